@@ -1,0 +1,48 @@
+// The lines that a client may send.
+import ./member { Name }
+
+pub const max_message_size = 4000
+pub const max_line_size = "SAY ".size + max_message_size
+
+pub data Join { room: Name, name: Name }
+pub type Command = join(Join) | say(message: Text) | quit
+
+// Why a command wasn't carried out, in words for the client.
+pub data Refusal { reason: Text }
+
+pub fn parse_command(line: [u8]) -> Command {
+  text = line.utf8() else fail Refusal { reason: "a line has to be UTF-8" }
+  (verb, rest) = text.cut(' ')
+  arguments = rest else ""
+  match verb.upper_ascii() {
+    "JOIN" => :join(parse_join(arguments))
+    "SAY" => :say(checked_message(arguments))
+    "QUIT" => :quit
+    else => fail Refusal { reason: "the commands are JOIN, SAY and QUIT" }
+  }
+}
+
+fn parse_join(arguments: Str) -> Join {
+  [room, name] = arguments.words().list() else fail Refusal { reason: "write JOIN ROOM NAME" }
+  Join { room: parse_name(room), name: parse_name(name) }
+}
+
+fn parse_name(word: Str) -> Name {
+  Name.of(word) else fail Refusal { reason: "a name has 1 to 32 of A-Z a-z 0-9 _ - ." }
+}
+
+// A message is passed on exactly or not at all, so one that isn't safe to show is refused.
+fn checked_message(message: Str) -> Text {
+  if message.is_blank() { fail Refusal { reason: "write SAY MESSAGE" } }
+  if message.chars.any(c => can_mislead(c)) {
+    fail Refusal { reason: "a message can't have control characters" }
+  }
+
+  message
+}
+
+// Control characters could forge a line, and a direction override could show a note's digits in
+// reverse. The other direction marks are allowed, since Hebrew needs them.
+fn can_mislead(c: Char) -> Bool {
+  Int(c) is 0..=8 | 0x0a..=0x1f | 0x7f..=0x9f | 0x2028 | 0x2029 | 0x202d | 0x202e
+}

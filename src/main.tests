@@ -1,0 +1,101 @@
+// These tests run the real main on a simulated network and clock.
+import tasks
+import server/scenarios { checkpoint, close, send_sigterm, write_bytes }
+
+fn with_broker(scenario: fn()) {
+  scenarios.run(main, settings: ["--listen", "127.0.0.1:8090"], scenario)
+}
+
+// Sends text on the named connection, which stays open, and returns what arrives within a second.
+fn send(connection: Str, text: Str) -> Text {
+  write_bytes(connection, text, 1s).bytes().utf8_lossy()
+}
+
+fn receive(connection: Str) -> Text { send(connection, "") }
+
+fn join(connection: Str, room: Str, name: Str) -> Text { send(connection, "JOIN {room} {name}\n") }
+
+// Puts dana and sam in one room, with nothing left to read.
+fn join_dana_and_sam() {
+  expect send("dana", "JOIN support dana\n").starts_with("WELCOME")
+  expect send("sam", "JOIN support sam\n").starts_with("WELCOME")
+  expect receive("dana").starts_with("JOINED sam")
+}
+
+test "a message reaches its own room and no other" with scenarios {
+  with_broker(() => {
+    join_dana_and_sam()
+    expect join("lee", "sales", "lee").starts_with("WELCOME sales lee")
+    expect send("dana", "SAY  שלום,\tSam \r\n") == "MSG dana  שלום,\tSam \nOK\n"
+    expect receive("sam") == "MSG dana  שלום,\tSam \n"
+    expect receive("lee") == ""
+  })
+}
+
+test "a name is held until its member leaves" with scenarios {
+  with_broker(() => {
+    join_dana_and_sam()
+    expect join("other", "SUPPORT", "Sam") == "ERROR that name is taken in this room\n"
+    close("sam")
+    expect receive("dana") == "LEFT sam\n"
+    expect join("again", "support", "Sam").starts_with("WELCOME")
+    expect receive("dana").starts_with("JOINED Sam")
+    expect send("again", "quit\n") == "BYE\n"
+    expect receive("dana") == "LEFT Sam\n"
+  })
+}
+
+test "a bad first line closes the connection" with scenarios {
+  with_broker(() => {
+    reply = write_bytes("a", "{each("SAY hello", "JOIN support", "hello")}\n", 1s)
+    expect reply.bytes().starts_with("ERROR ") and reply.is_closed()
+  })
+}
+
+test "a member's bad line is refused, and the next is still read" with scenarios {
+  with_broker(() => {
+    join_dana_and_sam()
+    for line in ["SAY a\rMSG lee b", "SAY \u{202e}", "SAY ", "hello", "SAY {"x".repeat(4001)}"] {
+      reply = send("dana", "{line}\n")
+      expect reply.starts_with("ERROR ") and reply.lines().size == 1
+    }
+
+    expect send("dana", "SAY {"x".repeat(4000)}\n").ends_with("OK\n")
+    expect receive("sam") == "MSG dana {"x".repeat(4000)}\n"
+  })
+}
+
+test "of those who ask for one name at once, one gets it" with scenarios {
+  with_broker(() => {
+    replies =
+      simulate(only: [], () => tasks.map_index(3, i => join("client-{i}", "support", "sam")))
+    expect replies.count(reply => reply.starts_with("WELCOME")) == 1
+  })
+}
+
+test "members who speak at once are all heard once, in one order" with scenarios {
+  with_broker(() => {
+    for i in 0..3 { _ = join("client-{i}", "support", "m{i}") }
+    replies =
+      simulate(only: [], () => tasks.map_index(3, i => send("client-{i}", "SAY a\nSAY b\n")))
+    var heard = List<List<Text>>()
+    for i, reply in replies {
+      all = reply + receive("client-{i}")
+      heard.push(all.lines().filter(line => line.starts_with("MSG")).map(line => "{line}"))
+    }
+
+    expect heard[0] == heard[1] and heard[1] == heard[2]
+    expect heard[0].sorted().join(",") == "MSG m0 a,MSG m0 b,MSG m1 a,MSG m1 b,MSG m2 a,MSG m2 b"
+  })
+}
+
+test "a shutdown says goodbye, and doesn't wait for idle members" with scenarios {
+  with_broker(() => {
+    _ = join("dana", "support", "dana")
+    since = checkpoint()
+    send_sigterm()
+    expect since.exit_codes() == [0]
+    expect checkpoint().at - since.at < 1000
+    expect receive("dana") == "BYE the broker is shutting down\n"
+  })
+}

@@ -1,0 +1,10 @@
+// A person in a room.
+
+// The name of a member or a room. It can't hold anything that could pass for part of the protocol.
+pub type Name = Text where 1 <= it.size <= 32 and it.bytes.all(byte => is_name_byte(byte))
+
+fn is_name_byte(byte: u8) -> Bool {
+  byte.is_letter() or byte.is_digit() or byte is '_' | '-' | '.'
+}
+
+pub data Member { name: Name }

@@ -1,0 +1,99 @@
+// The state that all connections share: who is in which room, and what each has yet to be sent.
+import shared_state { Queue, SharedState, Table, Tx, Visitor }
+import tasks
+import ./member { Member, Name }
+
+pub const max_room_size = 100
+const max_outbox_size = 1 << 20  // A member who falls further behind than this is disconnected.
+const output_added = tasks.Notify.new()
+
+pub shared port Broker = SharedState<Rooms>
+
+// One stay in a room. An id is never used again, even by someone who comes back under the same
+// name.
+pub type SeatId = distinct Int
+
+pub data Seat { id: SeatId, member: Frozen<Member> }
+
+type Outbox { lines: Queue<Text> = Queue(), size: Int = 0, has_overflowed: Bool = false }
+
+pub type Rooms {
+  seats: Table<Text, List<Seat>> = Table(),  // by the room's name in lower case
+  outboxes: Table<SeatId, Outbox> = Table(),
+  next_id: Int = 0,
+}
+
+fn Outbox.visit_tables(edit self, edit visitor: Visitor) { @lines.visit(edit visitor) }
+
+fn Rooms.visit_tables(edit self, edit visitor: Visitor) {
+  @seats.visit(edit visitor)
+  @outboxes.visit_with_rows(edit visitor, Outbox.visit_tables)
+}
+
+pub fn new() -> SharedState<Rooms> { shared_state.new(Rooms {}, Rooms.visit_tables) }
+
+pub type JoinRefusal = name_taken | room_full
+
+pub fn Rooms.join(edit self, edit tx: Tx, room: Name, member: Member) -> SeatId {
+  present = @seats_in(room)
+  if present.size >= max_room_size { fail JoinRefusal.room_full }
+  if present.any(seat => seat.member.name.equals_no_case_ascii(member.name)) {
+    fail JoinRefusal.name_taken
+  }
+
+  for seat in present { @deliver(edit tx, seat.id, "JOINED {member.name}") }
+
+  id = SeatId(@next_id)
+  @next_id += 1
+  @seats.get_or_insert(room.lower_ascii(), []).push(Seat { id, member: Frozen.of(member) })
+  @outboxes.put(id, Outbox {})
+  id
+}
+
+pub fn Rooms.leave(edit self, edit tx: Tx, room: Name, id: SeatId) {
+  var present = @seats_in(room)
+  at = present.find_where(seat => seat.id == id) else return
+  leaver = present.remove(at)
+  @outboxes.remove(id)
+  for seat in present { @deliver(edit tx, seat.id, "LEFT {leaver.member.name}") }
+
+  key = room.lower_ascii()
+  if present.is_empty() { @seats.remove(key) } else { @seats.put(key, present) }
+}
+
+// Returns the room's members, in the order that they joined.
+pub fn Rooms.seats_in(self, room: Name) -> List<Seat> {
+  if @seats.get(room.lower_ascii()) is some(seats) { seats } else { [] }
+}
+
+// Adds a line to a member's outbox, unless they have left.
+pub fn Rooms.deliver(edit self, edit tx: Tx, id: SeatId, line: Str) {
+  edit outbox = @outboxes.get_to_edit(id) else return
+  if outbox.has_overflowed { return }
+  if outbox.size + line.size > max_outbox_size {
+    outbox.has_overflowed = true
+  } else {
+    outbox.lines.push_back(line)
+    outbox.size += line.size
+  }
+
+  tx.wake_all(output_notify(id))
+}
+
+// What a member has yet to be sent. If `has_overflowed` is set, later lines were dropped.
+pub data Output { text: Text, has_overflowed: Bool }
+
+pub fn Rooms.take_output(edit self, id: SeatId) -> Output {
+  edit outbox = @outboxes.at_to_edit(id)
+  var text = ""
+  while outbox.lines.pop_front() is some(line) { text.add("{line}\n") }
+  outbox.size = 0
+  Output { text, has_overflowed: outbox.has_overflowed }
+}
+
+pub fn Rooms.has_output(self, id: SeatId) -> Bool {
+  outbox = @outboxes.at(id)
+  outbox.has_overflowed or not outbox.lines.is_empty()
+}
+
+pub fn output_notify(id: SeatId) -> tasks.Notify { output_added.derive(Int(id)) }

@@ -1,0 +1,105 @@
+// Handles one connection, from its JOIN until it ends. Only this task writes to its socket.
+import net
+import shared_state
+import tasks
+import server/listener { Connection }
+import ./commands { Join, Refusal, max_line_size, parse_command }
+import ./member { Member, Name }
+import ./rooms { Broker, JoinRefusal, SeatId }
+
+pub const options: listener.Options = listener.Options {
+  shutdown_timeout: 4s,
+  read_timeout: 60s,
+  memory_per_connection: 256 << 10,
+  limits: tasks.Limits { cpu: :per_slice(10s), memory: 64 << 20 },
+}
+
+// However the connection ends, its Stay is dropped, and the member leaves the room.
+unique type Stay { room: Name, id: SeatId, name: Name } cleanup leave(room, id)
+
+fn leave(room: Name, id: SeatId) {
+  shared_state.change(Broker, (state, tx) => state.leave(edit tx, room, id))
+}
+
+pub fn handle_connection(edit connection: Connection) {
+  connection.mark_idle()
+
+  // A bad first line closes the connection, since the client may be speaking some other protocol.
+  stay = join(connection.read_line(max_line_size)) catch Refusal(refusal) {
+    return connection.send("ERROR {refusal.reason}\n")
+  }
+
+  connection.send("WELCOME {stay.room} {stay.name}\n")
+  connection.idle_timeout = forever  // A member may only listen. TCP keepalive drops a dead one.
+  converse(edit connection, stay)
+}
+
+fn join(line: [u8]) -> Stay {
+  :join(Join { room, name }) = parse_command(line) else fail Refusal { reason: "JOIN a room first" }
+  member = Member { name }
+  id = shared_state.change(Broker, (state, tx) => state.join(edit tx, room, member)) catch e {
+    fail Refusal {
+      reason: match e {
+        :name_taken => "that name is taken in this room"
+        :room_full => "a room holds at most {rooms.max_room_size} members"
+      },
+    }
+  }
+
+  Stay { room, id, name }
+}
+
+// A command's reply waits here until the outbox has been sent, so that the sender of a message sees
+// it before what is said about it.
+fn converse(edit connection: Connection, stay: Stay) {
+  var reply = ""
+  loop {
+    output = shared_state.change(Broker, (state, _) => state.take_output(stay.id))
+    connection.send(output.text + replace(edit reply, ""))
+    if output.has_overflowed { return connection.send("BYE you fell too far behind\n") }
+
+    connection.mark_idle()
+    reply = {
+      line = next_line(edit connection, stay.id) else continue
+      match parse_command(line) {
+        :join(_) => fail Refusal { reason: "you're already in a room" }
+        :say(message) => say(stay, message)
+        :quit => return connection.send("BYE\n")
+      }
+    } catch Refusal(refusal) {
+      "ERROR {refusal.reason}\n"
+    }
+  }
+}
+
+// Returns the member's next line, or none if there's output to send first.
+fn next_line(edit connection: Connection, id: SeatId) -> List<u8>? {
+  connection.read_line_or(
+    max_line_size,
+    rooms.output_notify(id),
+    () => shared_state.read(Broker, state => state.has_output(id)),
+  ) catch :too_long {
+    connection.skip_line()
+    fail Refusal { reason: "a message has at most {commands.max_message_size} bytes" }
+  }
+}
+
+fn say(stay: Stay, message: Str) -> Text {
+  shared_state.change(Broker, (state, tx) => {
+    for seat in state.seats_in(stay.room) {
+      state.deliver(edit tx, seat.id, "MSG {stay.name} {message}")
+    }
+  })
+
+  "OK\n"
+}
+
+pub fn send_goodbye(socket: net.Conn, reason: listener.EndReason) {
+  match reason {
+    :full => _ = Net.write(socket, "BYE the broker is full\n")
+    :draining => _ = Net.write(socket, "BYE the broker is shutting down\n")
+    :idle => _ = Net.write(socket, "BYE you took too long to send a line\n")
+    :too_long => _ = Net.write(socket, "ERROR that line is too long\n")
+    :stopped(_) | :closed | :aborted => {}
+  }
+}
