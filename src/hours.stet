@@ -1,0 +1,59 @@
+// A member's working week, on their own clock.
+import time { TimeOfDay }
+import ./calendar { SecondOfDay, Weekday, day, hour, minute, week }
+
+pub const max_shifts = 70
+
+// One stretch of work. It may run past midnight, and then belongs to the day on which it starts.
+pub data Shift { weekday: Weekday, start: SecondOfDay, length: Int } where 0 < length <= day
+
+pub data WorkWeek { shifts: List<Shift> }
+
+// Reads hours such as "Sun-Thu 09:00-18:00, Fri 09:00-13:00".
+pub fn parse_work_week(text: Str) -> WorkWeek? {
+  var shifts = List<Shift>()
+  for part in text.lower_ascii().split(',') {
+    [days, times] = part.words().list() else return none
+    (first_day, last_day) = days.cut('-')
+    first = try calendar.parse_weekday(first_day)
+    last = try calendar.parse_weekday(last_day else first_day)
+    (start, length) = try parse_times(times)
+    for weekday in first.through(last) { shifts.push(Shift { weekday, start, length }) }
+  }
+
+  if shifts.size <= max_shifts { WorkWeek { shifts } } else { none }
+}
+
+// Returns the start and length of "09:00-18:00". "09:00-09:00" could be all day or none of it.
+fn parse_times(text: Str) -> (SecondOfDay, Int)? {
+  (start_text, end_text) = text.cut('-')
+  start = try parse_time(start_text)
+  end: Int = if end_text == "24:00" { day } else { try parse_time(try end_text) }
+  if start == end { return none }
+  (start, if start < end { end - start } else { end + day - start })
+}
+
+fn parse_time(text: Str) -> SecondOfDay? {
+  if text.size != "09:00".size { return none }
+  parsed = try TimeOfDay.parse(text)
+  parsed.hour * hour + parsed.minute * minute
+}
+
+// Whether the member is at work at this time. A shift includes its start but not its end.
+pub fn WorkWeek.includes(self, weekday: Weekday, second: SecondOfDay) -> Bool {
+  claim result == any shift in @shifts { is_during(shift, weekday, second) }
+
+  @shifts.any(shift => seconds_since_start(shift, weekday, second) < shift.length)
+}
+
+spec fn is_during(shift: Shift, weekday: Weekday, second: Int) -> Bool {
+  end = shift.start + shift.length
+  is_day_after = Int(weekday) == (Int(shift.weekday) + 1) % 7
+  (weekday == shift.weekday and shift.start <= second < end)
+    or (is_day_after and second + day < end)
+}
+
+// Returns how long ago the shift last started.
+fn seconds_since_start(shift: Shift, weekday: Weekday, second: SecondOfDay) -> Int {
+  ((Int(weekday) - Int(shift.weekday)) * day + second - shift.start).floor_mod(week)
+}
