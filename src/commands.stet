@@ -1,11 +1,12 @@
 // The lines that a client may send.
+import ./hours { WorkWeek, parse_work_week }
 import ./member { Name }
 
 pub const max_message_size = 4000
 pub const max_line_size = "SAY ".size + max_message_size
 
-pub data Join { room: Name, name: Name }
-pub type Command = join(Join) | say(message: Text) | quit
+pub data Join { room: Name, name: Name, zone: Text, hours: WorkWeek, profile: Text }
+pub type Command = join(Join) | say(message: Text) | who | quit
 
 // Why a command wasn't carried out, in words for the client.
 pub data Refusal { reason: Text }
@@ -17,14 +18,25 @@ pub fn parse_command(line: [u8]) -> Command {
   match verb.upper_ascii() {
     "JOIN" => :join(parse_join(arguments))
     "SAY" => :say(checked_message(arguments))
+    "WHO" => :who
     "QUIT" => :quit
-    else => fail Refusal { reason: "the commands are JOIN, SAY and QUIT" }
+    else => fail Refusal { reason: "the commands are JOIN, SAY, WHO and QUIT" }
   }
 }
 
 fn parse_join(arguments: Str) -> Join {
-  [room, name] = arguments.words().list() else fail Refusal { reason: "write JOIN ROOM NAME" }
-  Join { room: parse_name(room), name: parse_name(name) }
+  words = arguments.words().list()
+  [room, name, zone, _, ..] = words else fail Refusal { reason: "write JOIN ROOM NAME ZONE HOURS" }
+  hours = parse_work_week(words[3..].join(" "))
+    else fail Refusal { reason: "write hours like Sun-Thu 09:00-18:00, Fri 09:00-13:00" }
+
+  Join {
+    room: parse_name(room),
+    name: parse_name(name),
+    zone,
+    hours,
+    profile: words[2..].join(" "),
+  }
 }
 
 fn parse_name(word: Str) -> Name {

@@ -1,6 +1,7 @@
 // A chat broker that restates dates and times for each reader. README.md has the protocol.
 
 import cli
+import io
 import net
 import tasks
 import server/listener
@@ -9,17 +10,23 @@ import ./talk
 
 data Options is cli.Cli {
   listen: net.Address,  // where members connect
+  zones: cli.File,      // the folder of time zone tables, in the TZif format
 }
 
 fn main() {
-  Options { listen: address } = cli.read<Options>("times")
+  Options { listen: address, zones } = cli.read<Options>("times")
+  folder = zones.path()
+  if io.list_names(folder).is_empty() {
+    fail cli.invalid("times", "the folder that --zones names is empty")
+  }
+
   with Broker = rooms.new() {
     has_listened = listener.serve(
       address.host,
       address.port,
       talk.options,
       port => Console.line("listening on {address.line_with_port(port)}"),
-      connection => talk.handle_connection(edit connection),
+      connection => talk.handle_connection(edit connection, folder),
       talk.send_goodbye,
     )
     if not has_listened { tasks.quit(1) }

@@ -1,9 +1,30 @@
 // These tests run the real main on a simulated network and clock.
 import tasks
-import server/scenarios { checkpoint, close, send_sigterm, write_bytes }
+import tzdata
+import server/scenarios { checkpoint, close, move_clock, send_sigterm, write_bytes }
+import ./samples { utc }
 
+const israel = "Asia/Jerusalem Sun-Thu 09:00-18:00"
+const new_york = "America/New_York Mon-Fri 09:00-17:00"
+
+fn zone_file(name: Str) -> List<u8> { tzdata.tzif(name) else panic("no such zone") }
+
+// Starts the broker on Thursday 7 January 2027, at 16:00 in Israel and 09:00 in New York.
 fn with_broker(scenario: fn()) {
-  scenarios.run(main, settings: ["--listen", "127.0.0.1:8090"], scenario)
+  scenarios.run(
+    main,
+    settings: ["--listen", "127.0.0.1:8090", "--zones", "zones"],
+    files: [
+      ("zones/Asia/Jerusalem", zone_file("Asia/Jerusalem")),
+      ("zones/America/New_York", zone_file("America/New_York")),
+      ("zones/README", "not a table"),
+      ("outside", zone_file("UTC")),
+    ],
+    () => {
+      move_clock(utc("2027-01-07 14:00") - Moment.from_ms(checkpoint().at))
+      scenario()
+    },
+  )
 }
 
 // Sends text on the named connection, which stays open, and returns what arrives within a second.
@@ -13,13 +34,15 @@ fn send(connection: Str, text: Str) -> Text {
 
 fn receive(connection: Str) -> Text { send(connection, "") }
 
-fn join(connection: Str, room: Str, name: Str) -> Text { send(connection, "JOIN {room} {name}\n") }
+fn join(connection: Str, room: Str, name: Str) -> Text {
+  send(connection, "JOIN {room} {name} {new_york}\n")
+}
 
 // Puts dana and sam in one room, with nothing left to read.
 fn join_dana_and_sam() {
-  expect send("dana", "JOIN support dana\n").starts_with("WELCOME")
-  expect send("sam", "JOIN support sam\n").starts_with("WELCOME")
-  expect receive("dana").starts_with("JOINED sam")
+  expect send("dana", "JOIN support dana {israel}\n").starts_with("WELCOME")
+  expect send("sam", "JOIN support sam {new_york}\n").starts_with("WELCOME")
+  expect receive("dana") == "JOINED sam {new_york}\n"
 }
 
 test "a message reaches its own room and no other" with scenarios {
@@ -29,6 +52,31 @@ test "a message reaches its own room and no other" with scenarios {
     expect send("dana", "SAY  שלום,\tSam \r\n") == "MSG dana  שלום,\tSam \nOK\n"
     expect receive("sam") == "MSG dana  שלום,\tSam \n"
     expect receive("lee") == ""
+  })
+}
+
+test "members have a named zone or a rule of their own, and working hours" with scenarios {
+  with_broker(() => {
+    expect send("dana", "JOIN support dana {israel}\n")
+      == "WELCOME support dana Thu 7 Jan 2027 16:00 IST\n"
+    _ = send("kim", "JOIN support kim TZ=PST8PDT,M3.2.0,M11.1.0  Mon-Fri 09:00-17:00\n")
+    expect send("kim", "WHO\n") == """
+      MEMBER dana {israel}; at work at Thu 7 Jan 2027 16:00 IST
+      MEMBER kim TZ=PST8PDT,M3.2.0,M11.1.0 Mon-Fri 09:00-17:00; off work at Thu 7 Jan 2027 06:00 PST
+      OK
+
+      """
+  })
+}
+
+test "a zone that wasn't supplied is refused" with scenarios {
+  with_broker(() => {
+    for zone in ["Asia/Tokyo", "Asia", "README", "../outside", "UTC+2", "TZ=", "TZ=IST-2IDT"] {
+      expect send(zone, "JOIN support dana {zone} Mon 09:00-17:00\n")
+        .starts_with("ERROR write a zone")
+    }
+
+    expect send("a", "JOIN support dana TZ=JST-9 Mon 09:00-17:00\n").ends_with("23:00 JST\n")
   })
 }
 

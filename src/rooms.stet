@@ -41,7 +41,9 @@ pub fn Rooms.join(edit self, edit tx: Tx, room: Name, member: Member) -> SeatId 
     fail JoinRefusal.name_taken
   }
 
-  for seat in present { @deliver(edit tx, seat.id, "JOINED {member.name}") }
+  for seat in present {
+    @deliver(edit tx, seat.id, "JOINED {member.name} {member.profile}")
+  }
 
   id = SeatId(@next_id)
   @next_id += 1

@@ -6,6 +6,8 @@ import server/listener { Connection }
 import ./commands { Join, Refusal, max_line_size, parse_command }
 import ./member { Member, Name }
 import ./rooms { Broker, JoinRefusal, SeatId }
+import ./tables
+import ./wall
 
 pub const options: listener.Options = listener.Options {
   shutdown_timeout: 4s,
@@ -15,28 +17,38 @@ pub const options: listener.Options = listener.Options {
 }
 
 // However the connection ends, its Stay is dropped, and the member leaves the room.
-unique type Stay { room: Name, id: SeatId, name: Name } cleanup leave(room, id)
+unique type Stay { room: Name, id: SeatId, member: Member } cleanup leave(room, id)
 
 fn leave(room: Name, id: SeatId) {
   shared_state.change(Broker, (state, tx) => state.leave(edit tx, room, id))
 }
 
-pub fn handle_connection(edit connection: Connection) {
+pub fn handle_connection(edit connection: Connection, zones: Path) {
   connection.mark_idle()
 
   // A bad first line closes the connection, since the client may be speaking some other protocol.
-  stay = join(connection.read_line(max_line_size)) catch Refusal(refusal) {
+  stay = join(connection.read_line(max_line_size), zones) catch Refusal(refusal) {
     return connection.send("ERROR {refusal.reason}\n")
   }
 
-  connection.send("WELCOME {stay.room} {stay.name}\n")
+  connection.send("WELCOME {stay.room} {stay.member.name} {local_time(stay.member)}\n")
   connection.idle_timeout = forever  // A member may only listen. TCP keepalive drops a dead one.
   converse(edit connection, stay)
 }
 
-fn join(line: [u8]) -> Stay {
-  :join(Join { room, name }) = parse_command(line) else fail Refusal { reason: "JOIN a room first" }
-  member = Member { name }
+fn join(line: [u8], zones: Path) -> Stay {
+  :join(request) = parse_command(line) else fail Refusal { reason: "JOIN a room first" }
+  Join { room, name, zone: zone_text, hours, profile } = request
+  found = tables.member_zone(zones, zone_text) catch e {
+    Log.line("couldn't read a time zone table: {e}")
+    fail Refusal { reason: "that time zone's table can't be read" }
+  }
+
+  zone = found else fail Refusal {
+    reason: "write a zone like Asia/Jerusalem, or a rule like TZ=EST5EDT,M3.2.0,M11.1.0",
+  }
+
+  member = Member { name, zone, hours, profile }
   id = shared_state.change(Broker, (state, tx) => state.join(edit tx, room, member)) catch e {
     fail Refusal {
       reason: match e {
@@ -46,7 +58,7 @@ fn join(line: [u8]) -> Stay {
     }
   }
 
-  Stay { room, id, name }
+  Stay { room, id, member }
 }
 
 // A command's reply waits here until the outbox has been sent, so that the sender of a message sees
@@ -64,6 +76,7 @@ fn converse(edit connection: Connection, stay: Stay) {
       match parse_command(line) {
         :join(_) => fail Refusal { reason: "you're already in a room" }
         :say(message) => say(stay, message)
+        :who => who(stay.room)
         :quit => return connection.send("BYE\n")
       }
     } catch Refusal(refusal) {
@@ -87,11 +100,27 @@ fn next_line(edit connection: Connection, id: SeatId) -> List<u8>? {
 fn say(stay: Stay, message: Str) -> Text {
   shared_state.change(Broker, (state, tx) => {
     for seat in state.seats_in(stay.room) {
-      state.deliver(edit tx, seat.id, "MSG {stay.name} {message}")
+      state.deliver(edit tx, seat.id, "MSG {stay.member.name} {message}")
     }
   })
 
   "OK\n"
+}
+
+fn who(room: Name) -> Text {
+  var reply = ""
+  for seat in shared_state.read(Broker, state => state.seats_in(room)) {
+    member = seat.member.value
+    now = wall.wall_at(member.zone, Clock.now())
+    status = if member.hours.includes(now.weekday(), now.second) { "at work" } else { "off work" }
+    reply.add("MEMBER {member.name} {member.profile}; {status} at {local_time(member)}\n")
+  }
+
+  reply + "OK\n"
+}
+
+fn local_time(member: Member) -> Text {
+  wall.stamp(member.zone, Clock.now().round_down(1m)).describe()
 }
 
 pub fn send_goodbye(socket: net.Conn, reason: listener.EndReason) {
