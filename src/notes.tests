@@ -1,0 +1,5 @@
+expect annotate("ב 3 pm?", [Note { position: 6, text: "08:00" }]) == "ב 3 pm ⟦08:00⟧?"
+expect annotate("3 pm ⟦09:00⟧", [Note { position: 4, text: "08:00" }]) == "3 pm ⟦08:00⟧ ⟦⟦09:00⟧"
+
+expect annotate("ab", [Note { position: 2, text: "y" }, Note { position: 1, text: "x" }])
+  == "a ⟦x⟧b ⟦y⟧"
