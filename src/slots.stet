@@ -1,0 +1,129 @@
+// Reads ranges and lists of times, such as "3-4 pm" or "9 or 10 in the morning".
+import ./calendar { day, hour }
+import ./times { SaidTime, read_time }
+import ./tokens { Found, Tokens }
+
+// `start` is in seconds from the start of the day. `length` is 0 for a time that has no end.
+pub data Period { start: Int, length: Int }
+
+// One time or range, with every period that it could mean.
+pub data Slot { periods: List<Period>, is_bare: Bool }
+
+// The hours in which a time may be, if it's said to be in this part of the day.
+pub table DayPart | from_hour: Int | to_hour: Int {
+  morning         | 0              | 12
+  afternoon       | 12             | 19
+  evening         | 15             | 25
+  night           | 16             | 30
+}
+
+// Reads one slot, or several that are joined by "or", "and" or commas.
+pub fn read_slots(tokens: Tokens, at: Int) -> Found<List<Slot>>? {
+  first = try read_slot(tokens, at)
+  var slots: List<Slot> = [first.value], next = first.next
+  while read_further_slot(tokens, next) is some(further) {
+    slots.push(further.value)
+    next = further.next
+  }
+
+  for i in reverse 1..slots.size { slots[i - 1] = slots[i - 1].leading_up_to(slots[i]) }
+  Found { value: slots, next }
+}
+
+// "To" only gets here if it doesn't make a range, as in "moved from 3 pm to 2 pm".
+fn read_further_slot(tokens: Tokens, at: Int) -> Found<Slot>? {
+  slot = try read_slot(tokens, try tokens.after(at, [", or", ", and", ",", "or", "and", "to"]))
+  if slot.value.is_bare and not may_follow_bare_time(tokens, slot.next) { none } else { slot }
+}
+
+fn read_slot(tokens: Tokens, at: Int) -> Found<Slot>? {
+  start = try read_time_of_day(tokens, at)
+  is_between = tokens.text(at - 1) == "between"
+  range_end = read_range_end(tokens, start.next, is_between)
+  if range_end is some(end) and periods_between(start.value, end.value) is some(periods) {
+    is_bare = start.value.is_bare and end.value.is_bare
+    return Found { value: Slot { periods, is_bare }, next: end.next }
+  }
+
+  periods = start.value.seconds.map(second => Period { start: second, length: 0 })
+  Found { value: Slot { periods, is_bare: start.value.is_bare }, next: start.next }
+}
+
+fn read_range_end(tokens: Tokens, at: Int, is_between: Bool) -> Found<SaidTime>? {
+  has_and = is_between and tokens.text(at) == "and"
+  end_at = if has_and {
+    at + 1
+  } else {
+    try tokens.after(at, ["-", "to", "until", "till", "til", "through"])
+  }
+
+  end = try read_time_of_day(tokens, end_at)
+  if end.value.is_bare and not may_follow_bare_time(tokens, end.next) { none } else { end }
+}
+
+// Reads a time, and words such as "in the morning" after it.
+fn read_time_of_day(tokens: Tokens, at: Int) -> Found<SaidTime>? {
+  time = try read_time(tokens, at)
+  part_at = tokens.after(time.next, ["in the", "at"]) else return time
+  part = DayPart.from_name(tokens.text(part_at)) else return time
+  seconds = time.value.seconds.flat_map(second => part.places_for(second))
+  if seconds.is_empty() { return time }
+  Found { value: SaidTime { seconds: sorted_once(seconds), is_bare: false }, next: part_at + 1 }
+}
+
+// A range is as short as its words allow, so "11-1 pm" starts in the morning.
+fn periods_between(start: SaidTime, end: SaidTime) -> List<Period>? {
+  var periods = List<Period>()
+  for first in start.seconds {
+    for last in end.seconds {
+      length = (last - first).floor_mod(day)
+      runs_backward = last < first and length > 16 * hour
+      if length > 0 and not runs_backward { periods.push_unique(Period { start: first, length }) }
+    }
+  }
+
+  shortest = try periods.map(period => period.length).min()
+  periods.filter(period => period.length == shortest)
+}
+
+// In "3 or 4 pm", the first time takes its pm from the second. That's only safe if they're close.
+fn Slot.leading_up_to(self, following: Slot) -> Slot {
+  [only] = following.periods else return self
+  near = @periods.filter(period => (period.start - only.start).abs() <= 3 * hour)
+  if near.is_empty() { self } else { Slot { ..self, periods: near } }
+}
+
+// Keeps the meanings that suit a part of the day, as in "tomorrow morning at 9".
+pub fn Slot.during(self, part: DayPart) -> Slot {
+  var periods = List<Period>()
+  for period in @periods {
+    for start in part.places_for(period.start) { periods.push_unique(Period { ..period, start }) }
+  }
+
+  if periods.is_empty() { self } else { Slot { ..self, periods } }
+}
+
+// A night runs on past midnight, so 1 o'clock on Friday night is on Saturday.
+fn DayPart.places_for(self, second: Int) -> List<Int> {
+  [second, second + day].filter(place => @from_hour * hour <= place < @to_hour * hour)
+}
+
+fn sorted_once(take seconds: List<Int>) -> List<Int> {
+  seconds.sort()
+  seconds.dedup()
+  seconds
+}
+
+const words_after_times: [Str; 27] = [
+  "and", "or", "but", "so", "then", "if", "as", "at", "in", "on", "to", "for", "with", "until",
+  "sharp", "please", "ok", "okay", "instead", "works", "is", "would", "today", "tomorrow",
+  "tonight", "this", "next",
+]
+
+// Whether a bare number before this token may be a time, unlike those in "at 9 files" or "1,000".
+pub fn may_follow_bare_time(tokens: Tokens, at: Int) -> Bool {
+  if tokens.is_inside_something(at) or tokens.joins_number(at, "-") { return false }
+  if tokens.joins_number(at, ",") and tokens.text(at + 1).size == 3 { return false }
+  word = tokens.text(at)
+  not tokens.is_word(at) or words_after_times.has(word) or calendar.parse_weekday(word) is not none
+}
