@@ -6,6 +6,10 @@ pub const hour = 60 * minute
 pub const day = 24 * hour
 pub const week = 7 * day
 
+// The years that a message may name. They leave room at both ends of the calendar for any offset.
+pub const min_year = 1000
+pub const max_year = 9000
+
 // Seconds on the clock's face since midnight.
 pub type SecondOfDay = Int where 0 <= it < day
 
@@ -20,6 +24,10 @@ pub table Weekday | short: Str {
 }
 
 pub fn weekday_of(date: Date) -> Weekday { Weekday.all[date.weekday() - 1] }
+
+pub fn add_days(date: Date, days: Int) -> Date {
+  date.plus_days(days) else panic("dates stay far from the ends of the calendar")
+}
 
 // Reads a name in lower case, which may be cut short as in "thu" or "thurs".
 pub fn parse_weekday(word: Str) -> Weekday? {
