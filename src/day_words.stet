@@ -3,17 +3,26 @@ import time
 import ./calendar { Weekday }
 import ./days { Day, SaidDate }
 import ./slots { DayPart }
-import ./tokens { Found, Tokens }
+import ./tokens { Found, Tokens, max_list_size }
 
 // `choices` has everything that the words could mean. Words such as "sat" and "24/7" usually aren't
 // days at all, so they have `needs_time`, and only count with a time beside them.
 pub data SaidDay { choices: List<Day>, part: DayPart? = none, needs_time: Bool = false }
 
+pub fn SaidDay.or_else(self, other: SaidDay) -> SaidDay {
+  SaidDay {
+    choices: @choices + other.choices,
+    part: @part else other.part,
+    needs_time: @needs_time and other.needs_time,
+  }
+}
+
 // Reads one day, or a list such as "Monday, Tuesday or Friday". Commas alone don't make a list.
 pub fn read_days(tokens: Tokens, at: Int) -> Found<List<SaidDay>>? {
   first = try read_day(tokens, at)
   var days: List<SaidDay> = [first.value], next = first.next, list_size = 1, list_end = next
-  while tokens.after(next, [", or", ", and", "or", "and", "/", ","]) is some(after_joiner) {
+  while days.size < max_list_size
+      and tokens.after(next, [", or", ", and", "or", "and", "/", ","]) is some(after_joiner) {
     further = read_day(tokens, tokens.skip(after_joiner, ["on"])) else break
     days.push(further.value)
     next = further.next

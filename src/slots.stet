@@ -1,13 +1,15 @@
 // Reads ranges and lists of times, such as "3-4 pm" or "9 or 10 in the morning".
 import ./calendar { day, hour }
 import ./times { SaidTime, read_time }
-import ./tokens { Found, Tokens }
+import ./tokens { Found, Tokens, max_list_size }
 
 // `start` is in seconds from the start of the day. `length` is 0 for a time that has no end.
 pub data Period { start: Int, length: Int }
 
 // One time or range, with every period that it could mean.
 pub data Slot { periods: List<Period>, is_bare: Bool }
+
+pub fn Slot.is_range(self) -> Bool { @periods.any(period => period.length > 0) }
 
 // The hours in which a time may be, if it's said to be in this part of the day.
 pub table DayPart | from_hour: Int | to_hour: Int {
@@ -18,10 +20,10 @@ pub table DayPart | from_hour: Int | to_hour: Int {
 }
 
 // Reads one slot, or several that are joined by "or", "and" or commas.
-pub fn read_slots(tokens: Tokens, at: Int) -> Found<List<Slot>>? {
+pub fn read_slots(tokens: Tokens, at: Int, max_count: Int = max_list_size) -> Found<List<Slot>>? {
   first = try read_slot(tokens, at)
   var slots: List<Slot> = [first.value], next = first.next
-  while read_further_slot(tokens, next) is some(further) {
+  while slots.size < max_count and read_further_slot(tokens, next) is some(further) {
     slots.push(further.value)
     next = further.next
   }
@@ -32,6 +34,7 @@ pub fn read_slots(tokens: Tokens, at: Int) -> Found<List<Slot>>? {
 
 // "To" only gets here if it doesn't make a range, as in "moved from 3 pm to 2 pm".
 fn read_further_slot(tokens: Tokens, at: Int) -> Found<Slot>? {
+  if tokens.is_inside_something(at) { return none }
   slot = try read_slot(tokens, try tokens.after(at, [", or", ", and", ",", "or", "and", "to"]))
   if slot.value.is_bare and not may_follow_bare_time(tokens, slot.next) { none } else { slot }
 }
@@ -90,7 +93,11 @@ fn periods_between(start: SaidTime, end: SaidTime) -> List<Period>? {
 fn Slot.leading_up_to(self, following: Slot) -> Slot {
   [only] = following.periods else return self
   near = @periods.filter(period => (period.start - only.start).abs() <= 3 * hour)
-  if near.is_empty() { self } else { Slot { ..self, periods: near } }
+  if near.is_empty() {
+    self
+  } else {
+    Slot { periods: near, is_bare: @is_bare and following.is_bare }
+  }
 }
 
 // Keeps the meanings that suit a part of the day, as in "tomorrow morning at 9".
@@ -123,7 +130,6 @@ const words_after_times: [Str; 27] = [
 // Whether a bare number before this token may be a time, unlike those in "at 9 files" or "1,000".
 pub fn may_follow_bare_time(tokens: Tokens, at: Int) -> Bool {
   if tokens.is_inside_something(at) or tokens.joins_number(at, "-") { return false }
-  if tokens.joins_number(at, ",") and tokens.text(at + 1).size == 3 { return false }
   word = tokens.text(at)
   not tokens.is_word(at) or words_after_times.has(word) or calendar.parse_weekday(word) is not none
 }

@@ -8,6 +8,10 @@ pub data Tokens { items: List<Token> }
 // Something that was read from the tokens before position `next`.
 pub data Found<T> { value: T, next: Int }
 
+// A list of days or times ends after this many. A list is tried from each token, so with no limit,
+// a message of nothing but numbers would take quadratic time.
+pub const max_list_size = 12
+
 pub fn tokenize(message: Str) -> Tokens {
   chars = message.char_list().map(c => plain_form(c))
   var items = List<Token>(), start = 0
@@ -129,5 +133,6 @@ pub fn Tokens.is_inside_something(self, at: Int) -> Bool {
 }
 
 fn Tokens.is_within_number(self, at: Int) -> Bool {
-  @is_number(at - 1) and @text(at) is "." | ":" | "/" and @joins_number(at, @text(at))
+  is_separator = @text(at) is "." | ":" | "/" or (@text(at) == "," and @text(at + 1).size == 3)
+  @is_number(at - 1) and is_separator and @joins_number(at, @text(at))
 }

@@ -1,0 +1,133 @@
+// Puts days and times together into phrases, such as "tomorrow at 3 pm" or "9-5 on Friday".
+import ./calendar { hour, minute }
+import ./day_words { SaidDay, read_day, read_days }
+import ./slots { Slot, may_follow_bare_time, read_slots }
+import ./tokens { Found, Tokens }
+
+// In `dated`, either list may be empty, but not both.
+pub type Phrase = dated(days: List<SaidDay>, slots: List<Slot>) | from_now(seconds: Int)
+
+pub fn read_phrase(tokens: Tokens, at: Int) -> Found<Phrase>? {
+  if tokens.is_inside_something(at) { return none }
+  read_from_now(tokens, at) else read_day_then_time(tokens, at) else read_time_then_day(tokens, at)
+}
+
+const words_before_hours: [Str; 13] = [
+  "at around", "at about", "starting at", "at", "@", "around", "about", "by", "from", "between",
+  "after", "before", "until",
+]
+
+fn read_day_then_time(tokens: Tokens, at: Int) -> Found<Phrase>? {
+  days = try read_agreeing_days(tokens, at)
+  if read_slots_after_day(tokens, days.next) is some(slots) {
+    return with_later_day(tokens, days.value, slots)
+  }
+
+  if days.value.all(day => day.needs_time) { return none }
+  Found { value: :dated(days.value, []), next: days.next }
+}
+
+fn read_slots_after_day(tokens: Tokens, at: Int) -> Found<List<Slot>>? {
+  word_at = tokens.skip(at, [",", "-", ":", ")", "t"])
+  slots_at = tokens.skip(word_at, words_before_hours)
+  var slots = try read_whole_slots(tokens, slots_at)
+
+  // In "Monday at 3 or 4 pm on Tuesday", the last time starts a phrase of its own.
+  if slots.value.size > 1 and read_later_day(tokens, slots.next) is not none {
+    slots = try read_slots(tokens, slots_at, slots.value.size - 1)
+  }
+
+  if not slots.value[0].is_bare { return slots }
+  if tokens.text(slots_at - 1) is "at" | "@" {
+    return if tokens.text(slots.next) == "of" { none } else { slots }
+  }
+
+  is_introduced = slots_at > word_at or slots.value[0].is_range()
+  if is_introduced and may_follow_bare_time(tokens, slots.next) { slots } else { none }
+}
+
+fn read_time_then_day(tokens: Tokens, at: Int) -> Found<Phrase>? {
+  slots = try read_whole_slots(tokens, at)
+  days = read_later_day(tokens, slots.next)
+  if slots.value[0].is_bare {
+    is_time = if days is none {
+      is_large_number =
+        tokens.text(at).size >= 3 and tokens.is_number(at) and not tokens.text(at).starts_with("0")
+      tokens.text(at - 1) is "at" | "@"
+        and may_follow_bare_time(tokens, slots.next)
+        and not is_large_number
+    } else {
+      words_before_hours.has(tokens.text(at - 1)) or slots.value[0].is_range()
+    }
+
+    if not is_time { return none }
+  }
+
+  Found { value: :dated(days?.value else [], slots.value), next: days?.next else slots.next }
+}
+
+fn read_whole_slots(tokens: Tokens, at: Int) -> Found<List<Slot>>? {
+  slots = try read_slots(tokens, at)
+  if tokens.is_inside_something(slots.next) { none } else { slots }
+}
+
+// Reads the day after a time, unless it starts a new clause, as in "3 pm, Tuesday is full".
+fn read_later_day(tokens: Tokens, at: Int) -> Found<List<SaidDay>>? {
+  days = try read_agreeing_days(tokens, tokens.skip(at, [", on", "on", ",", "("]))
+  is_new_clause = tokens.is_word(days.next) or tokens.is_number(days.next)
+  if tokens.text(at) == "," and is_new_clause { none } else { days }
+}
+
+// A day may be named twice, as in "tomorrow (Friday)". Both names are kept as choices, so that it's
+// flagged if they differ.
+fn read_agreeing_days(tokens: Tokens, at: Int) -> Found<List<SaidDay>>? {
+  days = try read_days(tokens, at)
+  [first] = days.value else return days
+  again = read_day(tokens, tokens.skip(days.next, ["on", "("])) else return days
+  Found { value: [first.or_else(again.value)], next: again.next }
+}
+
+// The same goes for "Monday at 3 pm on 18 January".
+fn with_later_day(tokens: Tokens, days: List<SaidDay>, slots: Found<List<Slot>>) -> Found<Phrase> {
+  later = read_later_day(tokens, slots.next)
+  if days is [first]
+      and later is some(again)
+      and again.value is [second]
+      and read_slots_after_day(tokens, again.next) is none {
+    return Found { value: :dated([first.or_else(second)], slots.value), next: again.next }
+  }
+
+  Found { value: :dated(days, slots.value), next: slots.next }
+}
+
+// Reads "in 20 minutes", "in half an hour" or "in 2 hours and 15 minutes".
+fn read_from_now(tokens: Tokens, at: Int) -> Found<Phrase>? {
+  if tokens.text(at) != "in" { return none }
+  if tokens.after(at + 1, ["half an hour"]) is some(next) {
+    return Found { value: :from_now(30 * minute), next }
+  }
+
+  first = try read_length(tokens, at + 1)
+  if tokens.after(first.next, ["and a half"]) is some(next) and first.value % hour == 0 {
+    return Found { value: :from_now(first.value + 30 * minute), next }
+  }
+
+  rest = read_length(tokens, tokens.skip(first.next, ["and", ","]))
+  Found { value: :from_now(first.value + (rest?.value else 0)), next: rest?.next else first.next }
+}
+
+fn read_length(tokens: Tokens, at: Int) -> Found<Int>? {
+  count = if tokens.text(at) == "an" {
+    Found { value: 1, next: at + 1 }
+  } else {
+    try tokens.count(at)
+  }
+
+  unit = match tokens.text(count.next) {
+    "minute" | "minutes" | "min" | "mins" => minute
+    "hour" | "hours" | "hr" | "hrs" | "h" => hour
+    else => return none
+  }
+
+  Found { value: count.value * unit, next: count.next + 1 }
+}
