@@ -4,6 +4,7 @@ import ./calendar { Weekday, hour, weekday_of }
 import ./wall { Wall }
 
 pub type Day =
+  | unstated  // of a time with no day, which is today or, if that has passed, perhaps tomorrow
   | from_today(days: Int)
   | night(days: Int)  // "tonight" is 0, and "last night" is -1
   | plain(Weekday)
@@ -24,6 +25,7 @@ const recent_days = 90
 pub fn Day.dates(self, now: Wall) -> List<Date> {
   today = now.weekday()
   offsets: List<Int> = match self {
+    :unstated => [0]
     :from_today(days) => [days]
     :night(days) => if days == 0 and now.second < 5 * hour { [-1, 0] } else { [days] }
     :plain(weekday) => if weekday == today { [0, 7] } else { [today.days_until(weekday)] }
@@ -37,6 +39,15 @@ pub fn Day.dates(self, now: Wall) -> List<Date> {
   var dates = List<Date>()
   for offset in offsets.sorted() { dates.push_unique(calendar.add_days(now.date, offset)) }
   dates
+}
+
+// Whether talk of another week or month could change which date this is.
+pub fn Day.depends_on_context(self) -> Bool {
+  match self {
+    :unstated | :plain(_) | :last(_) => true
+    :date(said) => said.month is none
+    :from_today(_) | :night(_) | :this(_) | :next(_) | :in_week(_, _) => false
+  }
 }
 
 // Returns how many days away a day of this or another week is. For some people a week starts on

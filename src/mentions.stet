@@ -1,0 +1,128 @@
+// Finds every date and time in a message, and checks each against the words around it.
+import unicode
+import ./day_words { SaidDay, is_everyday_word, parse_month, read_day }
+import ./days { Day }
+import ./phrases { Phrase, read_phrase }
+import ./slots { Period }
+import ./tokens { Tokens, tokenize }
+
+pub const max_mentions = 32
+
+// `days` and `periods` have all that the words could mean. If the day can't be told, there are no
+// `days`.
+pub type Subject =
+  | timed(days: List<Day>, periods: List<Period>)
+  | whole_day(days: List<Day>)
+  | from_now(seconds: Int)
+
+// One date or time. `position` is how many of the message's characters come before its note.
+pub data Mention { quote: Text, position: Size, subject: Subject }
+
+pub data TooManyMentions {}
+
+// A phrase, and the tokens from `start` up to `end` that it was read from.
+data Located { phrase: Phrase, start: Int, end: Int }
+
+// What the rest of the message says about days.
+data Context {
+  named_days: List<Day> = [],
+  names_other_period: Bool = false,  // such as "next week" or "in March", outside any phrase
+  may_name_a_day: Bool = false,      // in words that aren't understood
+}
+
+pub fn find_mentions(message: Str) -> List<Mention> {
+  tokens = tokenize(message)
+  var phrases = List<Located>(), context = Context {}, at = 0
+  while at < tokens.items.size {
+    if read_phrase(tokens, at) is some(found) {
+      phrases.push(Located { phrase: found.value, start: at, end: found.next })
+      context.add_phrase(found.value)
+      at = found.next
+    } else {
+      context.add_loose_token(tokens, at)
+      at += 1
+    }
+  }
+
+  chars = message.char_list()
+  var mentions = List<Mention>()
+  for located in phrases {
+    position = tokens.items[located.end - 1].end
+    quote = Text.from_chars(chars[tokens.items[located.start].start..position])
+    for subject in subjects(located.phrase, context, is_modified(tokens, located)) {
+      if mentions.size == max_mentions { fail TooManyMentions {} }
+      mentions.push(Mention { quote, position, subject })
+    }
+  }
+
+  mentions
+}
+
+fn Context.add_phrase(edit self, phrase: Phrase) {
+  :dated(days, _) = phrase else return
+  for day in days {
+    for choice in day.choices { @named_days.push_unique(choice) }
+  }
+}
+
+fn Context.add_loose_token(edit self, tokens: Tokens, at: Int) {
+  word = tokens.text(at)
+  is_month = parse_month(word) is not none
+    and not is_everyday_word(tokens, at)
+    and not (word == "may" and tokens.text(at + 1) is "i" | "we")
+  is_pointed_at = tokens.text(at - 1) is "next" | "last" | "following" | "that" | "other" | "the"
+    | "every" | "each"
+  if is_month
+      or word is "weeks" | "months"
+      or (is_pointed_at and word is "week" | "weekend" | "month" | "year") {
+    @names_other_period = true
+  }
+
+  // Hebrew, for one, has its own word for "tomorrow".
+  is_other_script = word.chars.any(c => Int(c) >= 0x250 and unicode.is_letter(c))
+  is_about_days = word is "day" | "days" | "week" | "weekend" | "every" | "weekly" | "monthly"
+  if is_other_script or is_about_days or read_day(tokens, at) is not none { @may_name_a_day = true }
+}
+
+// Whether the words next to a phrase change its day in a way that isn't understood, as in "a week
+// from Monday" or "the Friday after next".
+fn is_modified(tokens: Tokens, located: Located) -> Bool {
+  before = tokens.text(located.start - 1)
+  is_counted = before is "from" | "after" | "before" | "on"
+    and tokens.text(located.start - 2) is "day" | "days" | "week" | "weeks" | "month" | "months"
+      | "fortnight"
+  is_counted
+    or before is "other" | "alternate" | "following" | "previous" | "first" | "second" | "third"
+      | "fourth" | "fifth"
+    or tokens.after(located.end, ["week", "after next", "after that", "before last"]) is not none
+}
+
+// A phrase has a subject for each of its days and each of its times.
+fn subjects(phrase: Phrase, context: Context, is_modified: Bool) -> List<Subject> {
+  match phrase {
+    :from_now(seconds) => [:from_now(seconds)]
+    :dated([], slots) =>
+      slots.map(slot => Subject.timed(context.days_for_lone_time(), slot.periods))
+    :dated(days, slots) => days.flat_map(day => {
+      choices: List<Day> = if is_modified or context.casts_doubt_on(day) { [] } else { day.choices }
+      if slots.is_empty() { return [Subject.whole_day(choices)] }
+      slots.map(slot => {
+        Subject.timed(
+          choices,
+          if day.part is some(part) { slot.during(part).periods } else { slot.periods },
+        )
+      })
+    })
+  }
+}
+
+// A time with no day beside it may be on any day that the message names.
+fn Context.days_for_lone_time(self) -> List<Day> {
+  if @names_other_period or @may_name_a_day { return [] }
+  if @named_days.is_empty() { [:unstated] } else { [Day.from_today(0)] + @named_days }
+}
+
+// After "next week is better", "Monday" needn't be the coming one.
+fn Context.casts_doubt_on(self, day: SaidDay) -> Bool {
+  @names_other_period and day.choices.any(choice => choice.depends_on_context())
+}

@@ -1,0 +1,50 @@
+import ./calendar { hour }
+
+// Returns the days that the message's last mention could be on.
+fn last_days(message: Str) -> List<Day> {
+  match find_mentions(message).last()?.subject {
+    some(:timed(days, _)) | some(:whole_day(days)) => days
+    else => panic("no day")
+  }
+}
+
+test "a mention knows its words, and where its note goes" {
+  expect find_mentions("שלום, Tomorrow morning at 9?") == [
+    Mention {
+      quote: "Tomorrow morning at 9",
+      position: 27,
+      subject: :timed([:from_today(1)], [Period { start: 9 * hour, length: 0 }]),
+    },
+  ]
+}
+
+test "each day and time that's offered is a mention of its own" {
+  expect find_mentions("Monday or Tuesday at 3 or 4 pm, else Friday").size == 5
+  expect find_mentions("today ".repeat(3)).size == 2
+}
+
+test "a lone time isn't taken for today if the message may mean another day" {
+  expect last_days("May I call at 3 pm?") == [:unstated]
+  expect last_days("Friday works. Say 3 pm?") == [:from_today(0), :plain(:friday)]
+  expect last_days(each("next week at 3 pm", "3 pm some day", "מחר ב-15:00", "3 pm in March")) == []
+}
+
+test "a day that other words move isn't taken as it stands" {
+  expect last_days(
+    each(
+      "a week from Monday at 3 pm",
+      "two days after tomorrow",
+      "the first Monday at 9 am",
+      "the last Friday of the month at noon",
+      "the Friday after next",
+      "Next week is better. Monday at 3 pm?",
+      "the 5th at noon, in June",
+    )
+  ) == []
+  expect last_days("Next week is full. Tomorrow at 3 pm?") == [:from_today(1)]
+}
+
+test "a message has a limited number of mentions" {
+  expect find_mentions("3 pm. ".repeat(32)).size == 32
+  expect find_mentions("3 pm. ".repeat(33)) fails TooManyMentions {}
+}
