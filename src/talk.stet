@@ -48,7 +48,7 @@ fn join(line: [u8], zones: Path) -> Stay {
     reason: "write a zone like Asia/Jerusalem, or a rule like TZ=EST5EDT,M3.2.0,M11.1.0",
   }
 
-  member = Member { name, zone, hours, profile }
+  member = Member { name, zone: Frozen.of(zone), hours, profile }
   id = shared_state.change(Broker, (state, tx) => state.join(edit tx, room, member)) catch e {
     fail Refusal {
       reason: match e {
@@ -111,7 +111,7 @@ fn who(room: Name) -> Text {
   var reply = ""
   for seat in shared_state.read(Broker, state => state.seats_in(room)) {
     member = seat.member.value
-    now = wall.wall_at(member.zone, Clock.now())
+    now = wall.wall_at(member.zone.value, Clock.now())
     status = if member.hours.includes(now.weekday(), now.second) { "at work" } else { "off work" }
     reply.add("MEMBER {member.name} {member.profile}; {status} at {local_time(member)}\n")
   }
@@ -120,7 +120,7 @@ fn who(room: Name) -> Text {
 }
 
 fn local_time(member: Member) -> Text {
-  wall.stamp(member.zone, Clock.now().round_down(1m)).describe()
+  wall.stamp(member.zone.value, Clock.now().round_down(1m)).describe()
 }
 
 pub fn send_goodbye(socket: net.Conn, reason: listener.EndReason) {

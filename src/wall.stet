@@ -42,6 +42,11 @@ pub fn instants_at(zone: Zone, wall: Wall) -> List<Moment> {
   }
 }
 
+// Returns what the clock shows when its hands have moved `seconds` on from the start of `date`.
+pub fn after_midnight(date: Date, seconds: Int) -> Wall {
+  Wall { date: calendar.add_days(date, seconds.floor_div(day)), second: seconds.floor_mod(day) }
+}
+
 pub fn Wall.local_time(self) -> LocalTime {
   claim result.date == @date and result.time.ms_since_midnight() == 1000 * @second
 

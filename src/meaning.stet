@@ -1,0 +1,150 @@
+// Turns what was said into instants. This is done once, and every reader's note is made from it.
+import time { Date }
+import zone { Zone }
+import ./calendar { day }
+import ./days { Day }
+import ./member { Member }
+import ./mentions { Subject }
+import ./slots { Period }
+import ./spans { Candidate, Span, certain_span, possible_spans }
+import ./wall { Wall, instants_at, wall_at }
+
+// A longer list of readings wouldn't help anyone, so the time is just flagged.
+const max_readings = 8
+
+pub type Reading = once(Span) | whole_day(Span)
+
+pub type Doubt = am_or_pm | which_day | no_such_date | skipped(Wall) | repeated(Wall)
+
+pub type Meaning = certain(Reading) | flagged(doubts: List<Doubt>, readings: List<Reading>)
+
+pub fn Meaning.readings(self) -> List<Reading> {
+  match self {
+    :certain(reading) => [reading]
+    :flagged(_, readings) => readings
+  }
+}
+
+// `now` is the start of the minute in which the message was sent.
+pub fn interpret(subject: Subject, sender: Member, now: Moment) -> Meaning {
+  match subject {
+    :from_now(seconds) =>
+      :certain(:once(Span { start: now + 1s * seconds, end: now + 1s * seconds }))
+    :timed([], _) | :whole_day([]) => :flagged([:which_day], [])
+    :timed(days, periods) => judge(candidates(days, periods, sender.zone, now))
+    :whole_day(days) => whole_day(days, sender.zone.value, now)
+  }
+}
+
+fn candidates(days: [Day], periods: [Period], zone: Frozen<Zone>, now: Moment) -> List<Candidate> {
+  sent = wall_at(zone.value, now)
+  var found = List<Candidate>()
+  for named in days {
+    for date in named.dates(sent) {
+      for period in periods {
+        starts: List<Int> = if named is :unstated {
+          starts_with_no_day(period, sent)
+        } else {
+          [period.start]
+        }
+
+        for start in starts {
+          found.push(candidate(zone, date, Period { ..period, start }))
+        }
+      }
+    }
+  }
+
+  found
+}
+
+// A time that's over may be today's or tomorrow's. But midnight is always the coming one.
+fn starts_with_no_day(period: Period, sent: Wall) -> List<Int> {
+  start = period.start.floor_mod(day)
+  if start == 0 {
+    [day]
+  } else if start + period.length < sent.second {
+    [start, start + day]
+  } else {
+    [start]
+  }
+}
+
+fn candidate(zone: Frozen<Zone>, date: Date, period: Period) -> Candidate {
+  Candidate {
+    zone,
+    start: wall.after_midnight(date, period.start),
+    end: wall.after_midnight(date, period.start + period.length),
+  }
+}
+
+fn judge(candidates: [Candidate]) -> Meaning {
+  claim if result is :certain(reading) {
+    reading is :once(span)
+      and not candidates.is_empty()
+      and every candidate in candidates { spans.can_only_mean(candidate, span) }
+  }
+
+  if certain_span(candidates) is some(span) { return :certain(:once(span)) }
+  if candidates.is_empty() { return :flagged([:no_such_date], []) }
+
+  possible =
+    candidates.flat_map(candidate => possible_spans(candidate)).sorted_by(span => span.start)
+  flagged(
+    differences(candidates) + candidates.flat_map(candidate => clock_changes(candidate)),
+    possible.map(span => Reading.once(span)),
+  )
+}
+
+// Says how the candidates differ from each other.
+fn differences(candidates: [Candidate]) -> List<Doubt> {
+  var doubts = List<Doubt>()
+  by_time = candidates.group_by(candidate => Int(candidate.start.second))
+  if by_time.size > 1 { doubts.push(:am_or_pm) }
+  if by_time.any((_, group) => group.any(other => other.start != group[0].start)) {
+    doubts.push(:which_day)
+  }
+
+  doubts
+}
+
+// Says which of a candidate's times the clocks skip or repeat.
+fn clock_changes(candidate: Candidate) -> List<Doubt> {
+  [candidate.start, candidate.end].filter_map(
+    shown => match instants_at(candidate.zone.value, shown).size {
+      0 => Doubt.skipped(shown)
+      1 => none
+      else => Doubt.repeated(shown)
+    }
+  )
+}
+
+fn flagged(doubts: [Doubt], readings: [Reading]) -> Meaning {
+  claim result is :flagged(_, _)
+
+  distinct = without_repeats(readings)
+  :flagged(without_repeats(doubts), if distinct.size <= max_readings { distinct } else { [] })
+}
+
+fn without_repeats<T: Equal + Copy + Owned>(items: [T]) -> List<T> {
+  var kept = List<T>()
+  for item in items { kept.push_unique(item) }
+  kept
+}
+
+// A day with no time is the whole of that day on the sender's clock.
+fn whole_day(days: [Day], zone: Zone, now: Moment) -> Meaning {
+  dates = without_repeats(days.flat_map(named => named.dates(wall_at(zone, now)))).sorted()
+  spans = dates.map(date => Span {
+    start: zone.start_of_day(date),
+    end: zone.start_of_day(calendar.add_days(date, 1)),
+  })
+
+  // A country that crosses the date line can skip a whole day.
+  readings = spans.filter(span => span.start < span.end).map(span => Reading.whole_day(span))
+  match readings {
+    [] => :flagged([:no_such_date], [])
+    [only] if dates.size == 1 => :certain(only)
+    else => flagged([:which_day], readings)
+  }
+}

@@ -1,0 +1,56 @@
+import ./calendar { minute }
+import ./mentions { find_mentions }
+import ./samples { dana, member_in, sam, utc }
+
+// Interprets a message that's sent on Thursday 7 January 2027, at 16:00 in Israel.
+fn means(sender: Member, message: Str, at: Str = "2027-01-07 14:00") -> Meaning {
+  [mention] = find_mentions(message) catch _ { panic("too many") } else panic("not one mention")
+  interpret(mention.subject, sender, utc(at))
+}
+
+fn once(at: Str) -> Reading { :once(Span { start: utc(at), end: utc(at) }) }
+
+fn shown(month: time.Month, day_of_month: time.Day, minutes: Int) -> Wall {
+  wall.after_midnight(Date { year: 2027, month, day: day_of_month }, minutes * minute)
+}
+
+test "a time is on the sender's clock and calendar" {
+  expect means(dana(), "tomorrow at 3 pm") == :certain(once("2027-01-08 13:00"))
+  expect means(sam(), "tomorrow at 3 pm") == :certain(once("2027-01-08 20:00"))
+  expect means(sam(), "tomorrow at 3 pm", "2027-01-08 03:00") == :certain(once("2027-01-08 20:00"))
+  expect means(sam(), "March 15 at 3 pm") == :certain(once("2027-03-15 19:00"))
+  expect means(sam(), "in 2 hours", "2027-03-14 06:00") == :certain(once("2027-03-14 08:00"))
+}
+
+test "a time with no day is today, and is flagged once it has passed" {
+  expect means(dana(), "at 4 pm") == :certain(once("2027-01-07 14:00"))
+  expect means(dana(), "at 3 pm")
+    == :flagged([:which_day], [once("2027-01-07 13:00"), once("2027-01-08 13:00")])
+  expect means(dana(), "by midnight") == :certain(once("2027-01-07 22:00"))
+}
+
+test "ambiguous words are flagged, with each reading" {
+  expect means(dana(), "Monday at nine")
+    == :flagged([:am_or_pm], [once("2027-01-11 07:00"), once("2027-01-11 19:00")])
+  expect means(dana(), "3/2 at noon")
+    == :flagged([:which_day], [once("2027-02-03 10:00"), once("2027-03-02 10:00")])
+  expect means(dana(), "Friday at midnight")
+    == :flagged([:which_day], [once("2027-01-07 22:00"), once("2027-01-08 22:00")])
+  expect means(dana(), "next week at noon") == :flagged([:which_day], [])
+  expect means(dana(), "30 Feb at noon") == :flagged([:no_such_date], [])
+}
+
+test "a time that the clocks skip or repeat is flagged" {
+  expect means(sam(), "March 14 at 2:30 am") == :flagged([:skipped(shown(3, 14, 150))], [])
+  expect means(sam(), "March 14, 1-2:30 am") == :flagged([:skipped(shown(3, 14, 150))], [])
+  expect means(dana(), "March 14 at 2:30 am") == :certain(once("2027-03-14 00:30"))
+  expect means(sam(), "2027-11-07 01:30")
+    == :flagged([:repeated(shown(11, 7, 90))], [once("2027-11-07 05:30"), once("2027-11-07 06:30")])
+}
+
+test "a whole day needn't have 24 hours, or any" {
+  expect means(sam(), "March 14")
+    == :certain(:whole_day(Span { start: utc("2027-03-14 05:00"), end: utc("2027-03-15 04:00") }))
+  samoan = member_in("sina", "Pacific/Apia", "Mon 09:00-17:00")
+  expect means(samoan, "30 Dec 2011") == :flagged([:no_such_date], [])
+}
