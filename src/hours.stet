@@ -46,11 +46,25 @@ pub fn WorkWeek.includes(self, weekday: Weekday, second: SecondOfDay) -> Bool {
   @shifts.any(shift => seconds_since_start(shift, weekday, second) < shift.length)
 }
 
-spec fn is_during(shift: Shift, weekday: Weekday, second: Int) -> Bool {
+pub spec fn is_during(shift: Shift, weekday: Weekday, second: Int) -> Bool {
   end = shift.start + shift.length
   is_day_after = Int(weekday) == (Int(shift.weekday) + 1) % 7
   (weekday == shift.weekday and shift.start <= second < end)
     or (is_day_after and second + day < end)
+}
+
+// Returns how long it is, on the clock's face, until a shift next starts or ends.
+pub fn WorkWeek.seconds_to_next_edge(self, weekday: Weekday, second: SecondOfDay) -> Int {
+  claim result > 0
+
+  var soonest = week
+  for shift in @shifts {
+    elapsed = seconds_since_start(shift, weekday, second)
+    soonest =
+      min(soonest, if elapsed < shift.length { shift.length - elapsed } else { week - elapsed })
+  }
+
+  soonest
 }
 
 // Returns how long ago the shift last started.
