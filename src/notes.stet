@@ -10,7 +10,7 @@ pub type NoteText = Text where it.char_list().all(c => c != opener and c != clos
 pub data Note { position: Size, text: NoteText }
 
 pub fn annotate(message: Str, notes: [Note]) -> Text {
-  claim read_back(result.char_list()).kept == message.char_list()
+  claim restores(result, message)
 
   chars = message.char_list()
   var out = List<Char>()
@@ -55,6 +55,11 @@ fn add_note(edit out: List<Char>, text: NoteText) {
 }
 
 // What follows says how a client removes the notes, reading one character at a time.
+
+// Whether removing the notes from `annotated` leaves exactly `message`.
+pub spec fn restores(annotated: Str, message: Str) -> Bool {
+  holds(annotated.char_list(), message.char_list())
+}
 
 spec type Place = message | after_opener | note
 spec data Reader { kept: List<Char>, place: Place }
