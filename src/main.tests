@@ -55,6 +55,42 @@ test "a message reaches its own room and no other" with scenarios {
   })
 }
 
+test "each member reads a time on their own clock" with scenarios {
+  with_broker(() => {
+    join_dana_and_sam()
+    expect send("sam", "SAY Call tomorrow at 9 am?\n") == """
+      MSG sam Call tomorrow at 9 am ⟦Fri 8 Jan 2027 09:00 EST⟧?
+      OFF dana "tomorrow at 9 am": off work: Fri 8 Jan 2027 16:00 IST
+      OK
+
+      """
+    expect receive("dana")
+      == "MSG sam Call tomorrow at 9 am ⟦Fri 8 Jan 2027 16:00 IST, outside your hours⟧?\n"
+  })
+}
+
+test "a message with too many times reaches nobody" with scenarios {
+  with_broker(() => {
+    join_dana_and_sam()
+    expect send("sam", "SAY {"3 pm. ".repeat(33)}\n")
+      == "ERROR a message has at most 32 dates and times\n"
+    expect receive("dana") == ""
+  })
+}
+
+test "someone who takes over a name never gets its last holder's times" with scenarios {
+  with_broker(() => {
+    join_dana_and_sam()
+    replies = simulate(only: [], () => tasks.map_index(2, i => {
+      if i == 0 { return send("sam", "SAY at noon\n") }
+      close("dana")
+      join("new", "support", "dana")
+    }))
+
+    expect not (replies[1] + receive("new")).contains("IST")
+  })
+}
+
 test "members have a named zone or a rule of their own, and working hours" with scenarios {
   with_broker(() => {
     expect send("dana", "JOIN support dana {israel}\n")

@@ -1,10 +1,13 @@
 // Handles one connection, from its JOIN until it ends. Only this task writes to its socket.
+import cores
 import net
 import shared_state
 import tasks
 import server/listener { Connection }
 import ./commands { Join, Refusal, max_line_size, parse_command }
 import ./member { Member, Name }
+import ./mentions { find_mentions }
+import ./restate { restate }
 import ./rooms { Broker, JoinRefusal, SeatId }
 import ./tables
 import ./wall
@@ -97,14 +100,27 @@ fn next_line(edit connection: Connection, id: SeatId) -> List<u8>? {
   }
 }
 
+// The work is done away from the shared state, so that a long message holds up nobody else. Its
+// readers are those who were in the room when it arrived, and are still there.
 fn say(stay: Stay, message: Str) -> Text {
+  now = Clock.now().round_down(1m)
+  seats = shared_state.read(Broker, state => state.seats_in(stay.room))
+  readers = seats.map(seat => seat.member)
+  sender = stay.member
+  computed = cores.compute(
+    () => restate(message, find_mentions(message), sender, readers, now)
+  ) catch _ {
+    fail Refusal { reason: "a message has at most {mentions.max_mentions} dates and times" }
+  }
+
+  restated = computed else fail listener.EndReason.draining
   shared_state.change(Broker, (state, tx) => {
-    for seat in state.seats_in(stay.room) {
-      state.deliver(edit tx, seat.id, "MSG {stay.member.name} {message}")
+    for i, seat in seats {
+      state.deliver(edit tx, seat.id, "MSG {sender.name} {restated.versions[i]}")
     }
   })
 
-  "OK\n"
+  restated.advice.map(line => "{line}\n").join("") + "OK\n"
 }
 
 fn who(room: Name) -> Text {
