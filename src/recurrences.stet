@@ -1,0 +1,85 @@
+// Reads the days of something that repeats each week, such as "every Monday" or "on weekdays".
+import ./calendar { Weekday }
+import ./hours { WorkWeek }
+import ./slots { DayPart }
+import ./tokens { Found, Tokens, max_list_size }
+
+pub type Recurrence = on(List<Weekday>) | working_days
+
+// `choices` has everything that the words could mean.
+pub data SaidRecurrence { choices: List<Recurrence>, part: DayPart? = none }
+
+// Lists the days from Monday on. The working days are those of the sender.
+pub fn Recurrence.weekdays(self, sender_hours: WorkWeek) -> List<Weekday> {
+  Weekday.all.filter(weekday => match self {
+    :on(weekdays) => weekdays.has(weekday)
+    :working_days => sender_hours.shifts.any(shift => shift.weekday == weekday)
+  })
+}
+
+pub fn read_recurrence(tokens: Tokens, at: Int) -> Found<SaidRecurrence>? {
+  days_at = tokens.skip(at, ["every week on", "weekly on", "every", "each"])
+  has_every = days_at > at
+  if has_every and DayPart.from_name(tokens.text(days_at)) is some(part) {
+    return Found { value: SaidRecurrence { choices: [every_day()], part }, next: days_at + 1 }
+  }
+
+  Found { value: choices, next } = try read_choices(tokens, days_at, has_every)
+  part: DayPart? = DayPart.from_name(tokens.text(next).trim_suffix("s"))
+  Found {
+    value: SaidRecurrence { choices, part },
+    next: if part is none { next } else { next + 1 },
+  }
+}
+
+fn every_day() -> Recurrence { :on(Weekday.monday.through(:sunday)) }
+
+fn read_choices(tokens: Tokens, at: Int, has_every: Bool) -> Found<List<Recurrence>>? {
+  if tokens.text(at) == "daily" or (has_every and tokens.text(at) == "day") {
+    return Found { value: [every_day()], next: at + 1 }
+  }
+
+  // In Israel, a weekday may or may not include Sunday.
+  if tokens.text(at) == "weekdays" or (has_every and tokens.text(at) == "weekday") {
+    return Found { value: [:working_days, :on(Weekday.monday.through(:friday))], next: at + 1 }
+  }
+
+  working = tokens.after(at, ["workdays", "working days", "business days"])
+    else (if has_every {
+      tokens.after(at, ["workday", "work day", "working day", "business day"])
+    } else {
+      none
+    })
+
+  if working is some(next) { return Found { value: [:working_days], next } }
+
+  Found { value: weekdays, next } = try read_weekdays(tokens, at)
+  is_plural = calendar.parse_weekday(tokens.text(at)) is none
+  is_range = weekdays.size > 1 and tokens.text(at + 1) is "-" | "through" | "thru"
+  if has_every or is_plural or is_range { Found { value: [:on(weekdays)], next } } else { none }
+}
+
+// Reads "Mondays", "Monday, Tuesday and Friday" or "Sun-Thu".
+fn read_weekdays(tokens: Tokens, at: Int) -> Found<List<Weekday>>? {
+  var last = try parse_weekday_or_plural(tokens.text(at))
+  var weekdays: List<Weekday> = [last], next = at + 1
+  for _ in 1..max_list_size {
+    range_end_at = tokens.after(next, ["-", "to", "through", "thru"])
+    name_at = (range_end_at else tokens.after(next, [", and", "and", "&", "/", ","])) else break
+    weekday = parse_weekday_or_plural(tokens.text(name_at)) else break
+    if range_end_at is none {
+      weekdays.push(weekday)
+    } else {
+      weekdays.append(last.through(weekday))
+    }
+
+    last = weekday
+    next = name_at + 1
+  }
+
+  Found { value: weekdays, next }
+}
+
+fn parse_weekday_or_plural(word: Str) -> Weekday? {
+  calendar.parse_weekday(word) else Weekday.from_name(word.trim_suffix("s"))
+}
