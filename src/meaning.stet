@@ -1,7 +1,7 @@
 // Turns what was said into instants. This is done once, and every reader's note is made from it.
 import time { Date }
 import zone { Zone }
-import ./calendar { day }
+import ./calendar { Weekday, day }
 import ./days { Day }
 import ./member { Member }
 import ./mentions { Subject }
@@ -12,7 +12,10 @@ import ./wall { Wall, instants_at, wall_at }
 // A longer list of readings wouldn't help anyone, so the time is just flagged.
 const max_readings = 8
 
-pub type Reading = once(Span) | whole_day(Span)
+// A recurring time is followed for a year, which takes in each change of the clocks.
+const days_ahead = 366
+
+pub type Reading = once(Span) | whole_day(Span) | recurring(occurrences: List<Span>)
 
 pub type Doubt = am_or_pm | which_day | no_such_date | skipped(Wall) | repeated(Wall)
 
@@ -30,9 +33,15 @@ pub fn interpret(subject: Subject, sender: Member, now: Moment) -> Meaning {
   match subject {
     :from_now(seconds) =>
       :certain(:once(Span { start: now + 1s * seconds, end: now + 1s * seconds }))
-    :timed([], _) | :whole_day([]) => :flagged([:which_day], [])
+    :timed([], _) | :whole_day([]) | :recurring([], _) => :flagged([:which_day], [])
     :timed(days, periods) => judge(candidates(days, periods, sender.zone, now))
     :whole_day(days) => whole_day(days, sender.zone.value, now)
+    :recurring(days, periods) => recurring(
+      without_repeats(days.map(said => said.weekdays(sender.hours))),
+      periods,
+      sender.zone,
+      now,
+    )
   }
 }
 
@@ -130,6 +139,50 @@ fn without_repeats<T: Equal + Copy + Owned>(items: [T]) -> List<T> {
   var kept = List<T>()
   for item in items { kept.push_unique(item) }
   kept
+}
+
+// An occurrence that the clocks skip or repeat is flagged, and left out of its reading.
+fn recurring(
+  weeks: [List<Weekday>],
+  periods: [Period],
+  zone: Frozen<Zone>,
+  now: Moment,
+) -> Meaning {
+  times_of_day = Set.of(periods.map(period => period.start.floor_mod(day)))
+  var doubts = List<Doubt>(), readings = List<Reading>()
+  if times_of_day.size > 1 { doubts.push(:am_or_pm) }
+  if weeks.size > 1 or times_of_day.size < periods.size { doubts.push(:which_day) }
+
+  for weekdays in weeks {
+    for period in periods {
+      var sure = List<Span>()
+      for occurrence in occurrences(weekdays, period, zone, now) {
+        if certain_span([occurrence]) is some(span) {
+          sure.push(span)
+        } else {
+          doubts.append(clock_changes(occurrence))
+        }
+      }
+
+      if not sure.is_empty() { readings.push_unique(:recurring(sure)) }
+    }
+  }
+
+  if doubts.is_empty() and readings is [only] { :certain(only) } else { flagged(doubts, readings) }
+}
+
+fn occurrences(
+  weekdays: [Weekday],
+  period: Period,
+  zone: Frozen<Zone>,
+  now: Moment,
+) -> List<Candidate> {
+  sent = wall_at(zone.value, now)
+  yesterday = calendar.add_days(sent.date, -1)  // whose night may not be over
+  yesterday.through(calendar.add_days(sent.date, days_ahead))
+    .filter(date => weekdays.has(calendar.weekday_of(date)))
+    .map(date => candidate(zone, date, period))
+    .filter(occurrence => occurrence.start >= sent)
 }
 
 // A day with no time is the whole of that day on the sender's clock.

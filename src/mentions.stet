@@ -3,6 +3,7 @@ import unicode
 import ./day_words { SaidDay, is_everyday_word, parse_month, read_day }
 import ./days { Day }
 import ./phrases { Phrase, read_phrase }
+import ./recurrences { Recurrence, SaidRecurrence }
 import ./slots { Period }
 import ./tokens { Tokens, tokenize }
 
@@ -13,6 +14,7 @@ pub const max_mentions = 32
 pub type Subject =
   | timed(days: List<Day>, periods: List<Period>)
   | whole_day(days: List<Day>)
+  | recurring(days: List<Recurrence>, periods: List<Period>)
   | from_now(seconds: Int)
 
 // One date or time. `position` is how many of the message's characters come before its note.
@@ -59,6 +61,7 @@ pub fn find_mentions(message: Str) -> List<Mention> {
 }
 
 fn Context.add_phrase(edit self, phrase: Phrase) {
+  if phrase is :recurring(_, _) { @may_name_a_day = true }
   :dated(days, _) = phrase else return
   for day in days {
     for choice in day.choices { @named_days.push_unique(choice) }
@@ -92,28 +95,35 @@ fn is_modified(tokens: Tokens, located: Located) -> Bool {
     and tokens.text(located.start - 2) is "day" | "days" | "week" | "weeks" | "month" | "months"
       | "fortnight"
   is_counted
-    or before is "other" | "alternate" | "following" | "previous" | "first" | "second" | "third"
-      | "fourth" | "fifth"
-    or tokens.after(located.end, ["week", "after next", "after that", "before last"]) is not none
+    or before is "every" | "each" | "other" | "alternate" | "following" | "previous" | "first"
+      | "second" | "third" | "fourth" | "fifth"
+    or tokens.after(located.end, [
+      "week", "after next", "after that", "weekly", "every week", "before last",
+    ]) is not none
 }
 
 // A phrase has a subject for each of its days and each of its times.
 fn subjects(phrase: Phrase, context: Context, is_modified: Bool) -> List<Subject> {
   match phrase {
     :from_now(seconds) => [:from_now(seconds)]
+    :recurring(days, []) => coming_days(days)
+    :recurring(days, slots) => slots.map(slot => {
+      Subject.recurring(if is_modified { [] } else { days.choices }, slot.during(days.part).periods)
+    })
     :dated([], slots) =>
       slots.map(slot => Subject.timed(context.days_for_lone_time(), slot.periods))
     :dated(days, slots) => days.flat_map(day => {
       choices: List<Day> = if is_modified or context.casts_doubt_on(day) { [] } else { day.choices }
       if slots.is_empty() { return [Subject.whole_day(choices)] }
-      slots.map(slot => {
-        Subject.timed(
-          choices,
-          if day.part is some(part) { slot.during(part).periods } else { slot.periods },
-        )
-      })
+      slots.map(slot => Subject.timed(choices, slot.during(day.part).periods))
     })
   }
+}
+
+// With no time, "every Friday" is restated as the coming Friday. "Every day" needs no note.
+fn coming_days(days: SaidRecurrence) -> List<Subject> {
+  [:on(weekdays)] = days.choices else return []
+  if weekdays.size >= 7 { [] } else { weekdays.map(weekday => Subject.whole_day([:this(weekday)])) }
 }
 
 // A time with no day beside it may be on any day that the message names.

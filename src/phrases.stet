@@ -1,21 +1,48 @@
 // Puts days and times together into phrases, such as "tomorrow at 3 pm" or "9-5 on Friday".
 import ./calendar { hour, minute }
 import ./day_words { SaidDay, read_day, read_days }
+import ./recurrences { SaidRecurrence, read_recurrence }
 import ./slots { Slot, may_follow_bare_time, read_slots }
 import ./tokens { Found, Tokens }
 
 // In `dated`, either list may be empty, but not both.
-pub type Phrase = dated(days: List<SaidDay>, slots: List<Slot>) | from_now(seconds: Int)
+pub type Phrase =
+  | dated(days: List<SaidDay>, slots: List<Slot>)
+  | recurring(SaidRecurrence, slots: List<Slot>)
+  | from_now(seconds: Int)
 
 pub fn read_phrase(tokens: Tokens, at: Int) -> Found<Phrase>? {
   if tokens.is_inside_something(at) { return none }
-  read_from_now(tokens, at) else read_day_then_time(tokens, at) else read_time_then_day(tokens, at)
+  read_from_now(tokens, at)
+    else read_recurring(tokens, at)
+    else read_day_then_time(tokens, at)
+    else read_time_then_day(tokens, at)
 }
 
 const words_before_hours: [Str; 13] = [
   "at around", "at about", "starting at", "at", "@", "around", "about", "by", "from", "between",
   "after", "before", "until",
 ]
+
+// Reads "every Monday at nine", "9 am on Mondays" or just "every Monday".
+fn read_recurring(tokens: Tokens, at: Int) -> Found<Phrase>? {
+  if read_recurrence(tokens, at) is some(days) {
+    if read_slots_after_day(tokens, days.next) is some(slots) {
+      return Found { value: :recurring(days.value, slots.value), next: slots.next }
+    }
+
+    return if tokens.text(at) is "every" | "each" {
+      Found { value: :recurring(days.value, []), next: days.next }
+    } else {
+      none
+    }
+  }
+
+  slots = try read_whole_slots(tokens, at)
+  days = try read_recurrence(tokens, tokens.skip(slots.next, [", on", "on", ","]))
+  if not is_time_before_day(tokens, at, slots.value[0]) { return none }
+  Found { value: :recurring(days.value, slots.value), next: days.next }
+}
 
 fn read_day_then_time(tokens: Tokens, at: Int) -> Found<Phrase>? {
   days = try read_agreeing_days(tokens, at)
@@ -49,21 +76,24 @@ fn read_slots_after_day(tokens: Tokens, at: Int) -> Found<List<Slot>>? {
 fn read_time_then_day(tokens: Tokens, at: Int) -> Found<Phrase>? {
   slots = try read_whole_slots(tokens, at)
   days = read_later_day(tokens, slots.next)
-  if slots.value[0].is_bare {
-    is_time = if days is none {
-      is_large_number =
-        tokens.text(at).size >= 3 and tokens.is_number(at) and not tokens.text(at).starts_with("0")
-      tokens.text(at - 1) is "at" | "@"
-        and may_follow_bare_time(tokens, slots.next)
-        and not is_large_number
-    } else {
-      words_before_hours.has(tokens.text(at - 1)) or slots.value[0].is_range()
-    }
-
-    if not is_time { return none }
+  is_time = if days is none {
+    is_lone_time(tokens, at, slots)
+  } else {
+    is_time_before_day(tokens, at, slots.value[0])
   }
 
+  if not is_time { return none }
   Found { value: :dated(days?.value else [], slots.value), next: days?.next else slots.next }
+}
+
+fn is_time_before_day(tokens: Tokens, at: Int, slot: Slot) -> Bool {
+  not slot.is_bare or slot.is_range() or words_before_hours.has(tokens.text(at - 1))
+}
+
+fn is_lone_time(tokens: Tokens, at: Int, slots: Found<List<Slot>>) -> Bool {
+  if not slots.value[0].is_bare { return true }
+  is_amount = tokens.digits(at, 3, 4) is not none and not tokens.text(at).starts_with("0")
+  tokens.text(at - 1) is "at" | "@" and may_follow_bare_time(tokens, slots.next) and not is_amount
 }
 
 fn read_whole_slots(tokens: Tokens, at: Int) -> Found<List<Slot>>? {

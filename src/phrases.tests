@@ -8,6 +8,7 @@ fn first_phrase(message: Str) -> Text {
     words = message[tokens.items[at].start..tokens.items[found.next - 1].end]
     return match found.value {
       :dated(days, slots) => "{words}: {days.size}x{slots.size}"
+      :recurring(_, slots) => "{words}: every x{slots.size}"
       :from_now(seconds) => "{words}: {seconds / minute}"
     }
   }
@@ -67,4 +68,9 @@ test "a time may be counted from now" {
   expect first_phrase("back in 20 min") == "in 20 min: 20"
   expect first_phrase("in an hour and a half") == "in an hour and a half: 90"
   expect first_phrase("in two hours and 15 minutes") == "in two hours and 15 minutes: 135"
+}
+
+test "a time may repeat each week" {
+  phrase = each("every Monday at nine", "9 am on Mondays", "Sun-Thu 9-5", "15:00 daily")
+  expect first_phrase("so {phrase} then?") == "{phrase}: every x1"
 }

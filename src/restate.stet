@@ -70,8 +70,12 @@ fn advise(
       "{quote} if it's {view(reading, sender).time}"
     }
 
-    for text, names in names_by_text(readers, i => views[i][at].absence) {
+    for text, names in names_by_text(readers, i => views[i][at].absences) {
       lines.push("OFF {names.join(",")} {subject}: {text}")
+    }
+
+    for text, names in names_by_text(readers, i => views[i][at].shifts) {
+      lines.push("SHIFT {names.join(",")} {subject}: {text}")
     }
   }
 
@@ -79,10 +83,13 @@ fn advise(
 }
 
 // Readers of whom the same thing is said share one line.
-fn names_by_text(readers: [Frozen<Member>], text_for: fn(Int) -> Text?) -> Map<Text, List<Text>> {
+fn names_by_text(
+  readers: [Frozen<Member>],
+  texts_for: fn(Int) -> List<Text>,
+) -> Map<Text, List<Text>> {
   var groups = Map<Text, List<Text>>()
   for i, reader in readers {
-    if text_for(i) is some(text) { groups.get_or_insert(text, []).push(reader.name) }
+    for text in texts_for(i) { groups.get_or_insert(text, []).push(reader.name) }
   }
 
   groups

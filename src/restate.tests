@@ -61,3 +61,59 @@ test "a reader whose own clock repeats the time is told which one it is" {
     "7 Nov 2027 08:30 ⟦Sun 7 Nov 2027 01:30 EST (after the clocks go back), outside your hours⟧",
   ]
 }
+
+// The United States changes on 14 March and 7 November, and Israel on 26 March and 31 October.
+test "the sender is told in which weeks a recurring time shifts" {
+  weeks = "from 15 Mar 2027 to 22 Mar 2027 and on 1 Nov 2027"
+  expect restated(sam(), "every Monday at 11 am", [sam(), dana()]) == Restated {
+    versions: [
+      "every Monday at 11 am ⟦every Mon 11:00, checked to 3 Jan 2028⟧",
+      "every Monday at 11 am ⟦every Mon 18:00 (outside your hours), but Mon 17:00 {weeks}, checked to 3 Jan 2028⟧",
+    ],
+    advice: [
+      "OFF dana \"every Monday at 11 am\": off work: Mon 18:00 in the usual weeks",
+      "SHIFT dana \"every Monday at 11 am\": Mon 17:00 instead of Mon 18:00 {weeks}",
+    ],
+  }
+}
+
+test "every Monday at nine is flagged, and followed both ways" {
+  advice = restated(dana(), "every Monday at nine", [sam()]).advice
+  expect advice[0] == `UNCLEAR "every Monday at nine": am or pm?`
+  expect advice.filter(line => line.starts_with("SHIFT")) == [
+    `SHIFT sam "every Monday at nine" if it's every Mon 09:00: Mon 03:00 instead of Mon 02:00 from 15 Mar 2027 to 22 Mar 2027 and on 1 Nov 2027`,
+    `SHIFT sam "every Monday at nine" if it's every Mon 21:00: Mon 15:00 instead of Mon 14:00 from 15 Mar 2027 to 22 Mar 2027 and on 1 Nov 2027`,
+  ]
+}
+
+test "a shift may move a call to another day, or out of someone's hours" {
+  expect restated(dana(), "Mondays at 6 am", [sam()]).advice.last()
+    == `SHIFT sam "Mondays at 6 am": Mon 00:00 instead of Sun 23:00 from 15 Mar 2027 to 22 Mar 2027 and on 1 Nov 2027`
+  expect restated(dana(), "Mondays 11 pm", [sam()]).advice[0]
+    == `OFF sam "Mondays 11 pm": off work: Mon 17:00 from 15 Mar 2027 to 22 Mar 2027 and on 1 Nov 2027`
+}
+
+test "a daily call is off on the days that the other side doesn't work" {
+  expect restated(dana(), "every working day at 5 pm", [sam()]).advice[0]
+    == `OFF sam "every working day at 5 pm": off work: Sun 10:00 in the usual weeks`
+  expect restated(dana(), "weekdays at 5 pm", [sam()]).advice[0]
+    == `UNCLEAR "weekdays at 5 pm": which day?`
+  expect restated(sam(), "weekdays at 9 am", [sam()]).advice == []
+}
+
+test "a week in which the clocks skip or repeat a recurring time is flagged" {
+  expect restated(sam(), "Sundays 02:30", []).advice
+    == [`UNCLEAR "Sundays 02:30": the clocks skip Sun 14 Mar 2027 02:30`]
+  expect restated(sam(), "Sundays 01:30", []).advice
+    == [`UNCLEAR "Sundays 01:30": the clocks repeat Sun 7 Nov 2027 01:30`]
+}
+
+test "a pattern that isn't understood is flagged" {
+  message = each(
+    "every other Monday at 9 am",
+    "alternate Mondays at 9 am",
+    "every last Friday at noon",
+    "Monday at 9 am weekly",
+  )
+  expect restated(sam(), message, [dana()]).versions[0].contains("⟦unclear (which day?)⟧")
+}

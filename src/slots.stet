@@ -101,7 +101,8 @@ fn Slot.leading_up_to(self, following: Slot) -> Slot {
 }
 
 // Keeps the meanings that suit a part of the day, as in "tomorrow morning at 9".
-pub fn Slot.during(self, part: DayPart) -> Slot {
+pub fn Slot.during(self, said_part: DayPart?) -> Slot {
+  part = said_part else return self
   var periods = List<Period>()
   for period in @periods {
     for start in part.places_for(period.start) { periods.push_unique(Period { ..period, start }) }
