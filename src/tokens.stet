@@ -1,7 +1,9 @@
 // Splits a message into words, numbers and signs, which the phrase grammar reads by position.
 
+pub type Capitals = lower | initial | upper
+
 // `text` is in lower case. `start` and `end` count the message's characters.
-pub data Token { text: Text, is_capitalized: Bool, start: Size, end: Size }
+pub data Token { text: Text, capitals: Capitals, start: Size, end: Size }
 
 pub data Tokens { items: List<Token> }
 
@@ -19,13 +21,23 @@ pub fn tokenize(message: Str) -> Tokens {
     end = token_end(chars, start)
     if chars[start] != ' ' {
       text = Text.from_chars(chars[start..end]).lower_ascii()
-      items.push(Token { text, is_capitalized: chars[start] is 'A'..='Z', start, end })
+      items.push(Token { text, capitals: capitals_of(chars[start..end]), start, end })
     }
 
     start = end
   }
 
   Tokens { items }
+}
+
+fn capitals_of(word: [Char]) -> Capitals {
+  if word[0] is not 'A'..='Z' {
+    :lower
+  } else if word.all(c => c is 'A'..='Z') {
+    :upper
+  } else {
+    :initial
+  }
 }
 
 // Undoes what word processors and phones do to spaces, dashes and apostrophes.
@@ -60,7 +72,11 @@ pub fn Tokens.is_word(self, at: Int) -> Bool { @text(at).get(0) is some('a'..='z
 
 pub fn Tokens.is_number(self, at: Int) -> Bool { @text(at).get(0) is some('0'..='9') }
 
-pub fn Tokens.is_capitalized(self, at: Int) -> Bool { @items.get(at)?.is_capitalized else false }
+pub fn Tokens.is_capitalized(self, at: Int) -> Bool {
+  @items.get(at)?.capitals is some(:initial | :upper)
+}
+
+pub fn Tokens.is_all_capitals(self, at: Int) -> Bool { @items.get(at)?.capitals is some(:upper) }
 
 // Whether there's no space between this token and the one before.
 pub fn Tokens.is_joined(self, at: Int) -> Bool {

@@ -1,0 +1,217 @@
+// Reads the name of a clock, such as "EST", "New York time", "UTC+2" or "your time".
+import tzdata
+import ./calendar { hour, minute }
+import ./tokens { Found, Tokens }
+
+pub type ClockName =
+  | senders
+  | readers
+  | anyones
+  | members(name: Text)
+  | offset(seconds: Int)
+  | place(table: Text)
+  | abbreviation(Abbreviation)
+  | unknown
+
+// Where an abbreviation has several uses, this has the Israeli or American one.
+pub table Abbreviation | hours_ahead: Int | table: Str {
+  est                  | -5               | "America/New_York"
+  edt                  | -4               | "America/New_York"
+  cst                  | -6               | "America/Chicago"
+  cdt                  | -5               | "America/Chicago"
+  mst                  | -7               | "America/Denver"
+  mdt                  | -6               | "America/Denver"
+  pst                  | -8               | "America/Los_Angeles"
+  pdt                  | -7               | "America/Los_Angeles"
+  ist                  | 2                | "Asia/Jerusalem"
+  idt                  | 3                | "Asia/Jerusalem"
+  gmt                  | 0                | "Europe/London"
+  bst                  | 1                | "Europe/London"
+  cet                  | 1                | "Europe/Berlin"
+  cest                 | 2                | "Europe/Berlin"
+}
+
+// Names that may come straight after a time, as in "3 pm Eastern".
+table common_place(name: Str) -> Str? {
+  "et" or "eastern" or "east coast" or "new york" or "ny" or "nyc" or "boston" => "America/New_York"
+  "ct" or "central" or "chicago" => "America/Chicago"
+  "mt" or "mountain" or "denver" => "America/Denver"
+  "pt" or "pacific" or "west coast" or "california" or "la" or "sf" => "America/Los_Angeles"
+  "los angeles" or "san francisco" or "seattle" => "America/Los_Angeles"
+  "israel" or "israeli" or "il" or "jerusalem" or "tel aviv" or "haifa" => "Asia/Jerusalem"
+  "uk" or "london"               => "Europe/London"
+  "central european"             => "Europe/Berlin"
+  else                           => none
+}
+
+// The other cities that have a table. Only their names are built in.
+const cities: Map<Text, Text> = Map.of(
+  tzdata.names().filter(
+    name => name.cut('/').0 is "Africa" | "America" | "Asia" | "Australia" | "Europe" | "Pacific"
+  ),
+  name => ((name.cut_last('/').1 else "").replace("_", " ").lower_ascii(), name),
+)
+
+// Reads the clock after a time. It may be in brackets, or after a comma.
+pub fn read_clock(tokens: Tokens, at: Int) -> Found<ClockName>? {
+  if read_plain_offset(tokens, at) is some(found) { return found }
+  name_at = tokens.skip(at, ["(", ",", "sharp"])
+  found = try read_clock_name(tokens, name_at)
+  if tokens.text(at) == "(" {
+    return Found { ..found, next: tokens.skip(found.next, [")"]) }
+  }
+
+  // In "3 pm, Israel is closed", the name starts a new clause.
+  is_new_clause =
+    tokens.text(at) == "," and tokens.text(found.next - 1) != "time" and tokens.is_word(found.next)
+  if is_new_clause { none } else { found }
+}
+
+// Reads a clock that isn't beside any time, as in "all times are ET". It takes clearer words than
+// `read_clock` does, since "thanks for your time" names no clock.
+pub fn read_distant_clock(tokens: Tokens, at: Int) -> ClockName? {
+  found = try read_clock_name(tokens, at)
+  is_marked =
+    tokens.text(at) == "in" or tokens.text(found.next - 1) == "time" or tokens.is_all_capitals(at)
+  is_courtesy = tokens.text(at - 1) is "for" | "of" | "appreciate" | "take" | "value" | "waste"
+  match found.value {
+    :offset(_) | :place(_) | :abbreviation(_) if is_marked => found.value
+    :readers if not is_courtesy => found.value
+    else => none
+  }
+}
+
+fn read_clock_name(tokens: Tokens, at: Int) -> Found<ClockName>? {
+  word = tokens.text(at)
+  if word is "utc" | "gmt" and read_offset(tokens, at + 1) is some(found) { return found }
+  if word is "utc" | "zulu" or (word == "z" and tokens.is_joined(at)) {
+    return Found { value: :offset(0), next: at + 1 }
+  }
+
+  if Abbreviation.from_name(word) is some(known) {
+    return Found { value: :abbreviation(known), next: tokens.skip(at + 1, ["time"]) }
+  }
+
+  read_persons_clock(tokens, tokens.skip(at, ["in"]))
+    else read_place(tokens, at)
+    else read_unknown_clock(tokens, at)
+}
+
+fn read_persons_clock(tokens: Tokens, at: Int) -> Found<ClockName>? {
+  if tokens.after(at + 1, ["' s time"]) is some(next) {
+    return Found { value: :members(tokens.text(at)), next }
+  }
+
+  next = try tokens.after(at + 1, ["local time", "time zone", "timezone", "time"])
+  match tokens.text(at) {
+    "my" | "our" => Found { value: :senders, next }
+    "your" | "their" | "his" | "her" => Found { value: :readers, next }
+    "local" => Found { value: :anyones, next }
+    else => none
+  }
+}
+
+// Reads "Eastern", "Eastern Standard Time", "in Paris", "Paris time" or "Europe/Paris".
+fn read_place(tokens: Tokens, at: Int) -> Found<ClockName>? {
+  has_area = tokens.is_word(at) and tokens.text(at + 1) == "/" and tokens.is_joined(at + 1)
+  name_at = if has_area { at + 2 } else { tokens.skip(at, ["in"]) }
+  for length in reverse 1..=3 {
+    if not tokens.is_word(name_at + length - 1) { continue }
+    name =
+      List.filled_by(length, i => tokens.text(name_at + i)).filter(word => word != "_").join(" ")
+    end = name_at + length
+    common = common_place(name)
+    table: Text = if common is some(known) { known } else { cities.get(name) else continue }
+    if tokens.after(end, ["standard time", "daylight time", "standard", "daylight"]) is some(next) {
+      is_standard = tokens.text(end) == "standard"
+      return Found { value: seasonal_clock(table, is_standard), next }
+    }
+
+    next = tokens.skip(end, ["time"])
+    if common is not none or next > end or tokens.is_capitalized(name_at) {
+      return Found { value: :place(table), next }
+    }
+  }
+
+  none
+}
+
+// "Eastern Standard Time" is EST.
+fn seasonal_clock(table: Str, is_standard: Bool) -> ClockName {
+  [standard, daylight] = Abbreviation.all.filter(known => known.table == table) else return :unknown
+  :abbreviation(if is_standard { standard } else { daylight })
+}
+
+const everyday_words: [Str; 32] = [
+  "a", "an", "the", "this", "that", "next", "last", "any", "every", "each", "same", "some", "no",
+  "is", "it", "in", "on", "at", "for", "to", "and", "or", "but", "not", "just", "if", "i", "we",
+  "you", "what", "today", "tomorrow",
+]
+
+// Reads "Narnia time" or "AEST". Ignoring those would put the time on the wrong clock.
+fn read_unknown_clock(tokens: Tokens, at: Int) -> Found<ClockName>? {
+  word = tokens.text(at)
+  is_calendar_word = word is "sat" | "oct" | "sept" | "night"
+  if tokens.is_all_capitals(at)
+      and 3 <= word.size <= 5
+      and (word.ends_with("t") or word == "msk")
+      and not everyday_words.has(word)
+      and not is_calendar_word {
+    return Found { value: :unknown, next: at + 1 }
+  }
+
+  for end in at..at + 3 {
+    if not tokens.is_word(end) or everyday_words.has(tokens.text(end)) { return none }
+
+    // In "3 pm Monday Israel time", the clock comes later.
+    if read_persons_clock(tokens, end) is not none or read_place(tokens, end) is not none {
+      return none
+    }
+
+    if calendar.parse_weekday(tokens.text(end)) is not none { return none }
+    if tokens.text(end + 1) == "time" { return Found { value: :unknown, next: end + 2 } }
+  }
+
+  none
+}
+
+// Reads an offset with no "UTC" before it. "3 pm +1" isn't one, and "09:00-10:00" is a range unless
+// it comes after the T of a timestamp.
+pub fn read_plain_offset(tokens: Tokens, at: Int) -> Found<ClockName>? {
+  has_four_digits = tokens.text(at + 1).size == 4
+  if not has_four_digits and not tokens.joins_number(at + 2, ":") { return none }
+  is_in_timestamp =
+    [4, 6, 8].any(back => tokens.text(at - back) == "t" and tokens.is_joined(at - back))
+  stands_apart = has_four_digits and not tokens.is_joined(at) and tokens.is_joined(at + 1)
+  if tokens.text(at) == "+" or is_in_timestamp or stands_apart {
+    read_offset(tokens, at)
+  } else {
+    none
+  }
+}
+
+// Reads "+2", "-05:00" or "+0530".
+fn read_offset(tokens: Tokens, at: Int) -> Found<ClockName>? {
+  if tokens.text(at) is not ("+" | "-") or not tokens.is_number(at + 1) { return none }
+
+  // In "9 am UTC - 5 pm UTC", the dash is no sign.
+  if tokens.text(at + 2) is "am" | "pm"
+      or (tokens.text(at) == "-" and not tokens.is_joined(at + 1)) {
+    return none
+  }
+
+  has_minutes = tokens.joins_number(at + 2, ":")
+  next = at + if has_minutes { 4 } else { 2 }
+  digits = if has_minutes {
+    tokens.text(at + 1) + tokens.text(at + 3)
+  } else {
+    copy tokens.text(at + 1)
+  }
+
+  number = (if digits.size <= 2 { digits + "00" } else { digits }).to_int()
+    else return Found { value: :unknown, next }
+
+  if number > 1400 or number % 100 >= 60 { return Found { value: :unknown, next } }
+  seconds = number / 100 * hour + number % 100 * minute
+  Found { value: :offset(if tokens.text(at) == "-" { -seconds } else { seconds }), next }
+}
