@@ -69,6 +69,18 @@ test "each member reads a time on their own clock" with scenarios {
   })
 }
 
+test "a named clock comes from the supplied tables" with scenarios {
+  with_broker(() => {
+    _ = join("sam", "support", "sam")
+    expect send("sam", "SAY 5 pm Israel time, or 5 pm in Paris\n") == """
+      MSG sam 5 pm Israel time ⟦Thu 7 Jan 2027 10:00 EST⟧, or 5 pm in Paris ⟦unclear (whose clock?)⟧
+      UNCLEAR "5 pm in Paris": whose clock?
+      OK
+
+      """
+  })
+}
+
 test "a message with too many times reaches nobody" with scenarios {
   with_broker(() => {
     join_dana_and_sam()

@@ -2,9 +2,9 @@
 import time { Date }
 import zone { Zone }
 import ./calendar { Weekday, day }
+import ./clocks { NamedClock, Occasion, clocks_named }
 import ./days { Day }
-import ./member { Member }
-import ./mentions { Subject }
+import ./mentions { Mention }
 import ./slots { Period }
 import ./spans { Candidate, Span, certain_span, possible_spans }
 import ./wall { Wall, instants_at, wall_at }
@@ -17,7 +17,7 @@ const days_ahead = 366
 
 pub type Reading = once(Span) | whole_day(Span) | recurring(occurrences: List<Span>)
 
-pub type Doubt = am_or_pm | which_day | no_such_date | skipped(Wall) | repeated(Wall)
+pub type Doubt = am_or_pm | which_day | which_clock | no_such_date | skipped(Wall) | repeated(Wall)
 
 pub type Meaning = certain(Reading) | flagged(doubts: List<Doubt>, readings: List<Reading>)
 
@@ -28,55 +28,68 @@ pub fn Meaning.readings(self) -> List<Reading> {
   }
 }
 
-// `now` is the start of the minute in which the message was sent.
-pub fn interpret(subject: Subject, sender: Member, now: Moment) -> Meaning {
-  match subject {
+pub fn interpret(mention: Mention, occasion: Occasion) -> Meaning {
+  Occasion { now, sender, .. } = occasion
+  clocks = clocks_named(mention.clocks, occasion)
+  if clocks.is_empty() { return :flagged([:which_clock], []) }
+
+  match mention.subject {
     :from_now(seconds) =>
       :certain(:once(Span { start: now + 1s * seconds, end: now + 1s * seconds }))
     :timed([], _) | :whole_day([]) | :recurring([], _) => :flagged([:which_day], [])
-    :timed(days, periods) => judge(candidates(days, periods, sender.zone, now))
+    :timed(days, periods) =>
+      judge(clocks.flat_map(clock => candidates(days, periods, clock, occasion)))
     :whole_day(days) => whole_day(days, sender.zone.value, now)
     :recurring(days, periods) => recurring(
       without_repeats(days.map(said => said.weekdays(sender.hours))),
       periods,
-      sender.zone,
+      clocks,
       now,
     )
   }
 }
 
-fn candidates(days: [Day], periods: [Period], zone: Frozen<Zone>, now: Moment) -> List<Candidate> {
-  sent = wall_at(zone.value, now)
+fn candidates(
+  days: [Day],
+  periods: [Period],
+  clock: NamedClock,
+  occasion: Occasion,
+) -> List<Candidate> {
+  sent = wall_at(clock.zone.value, occasion.now)
+  sent_locally = wall_at(occasion.sender.zone.value, occasion.now)
   var found = List<Candidate>()
   for named in days {
-    for date in named.dates(sent) {
-      for period in periods {
-        starts: List<Int> = if named is :unstated {
-          starts_with_no_day(period, sent)
-        } else {
-          [period.start]
-        }
-
-        for start in starts {
-          found.push(candidate(zone, date, Period { ..period, start }))
-        }
+    if named is :unstated {
+      for period in periods.flat_map(period => periods_with_no_day(period, sent)) {
+        found.push(candidate(clock.zone, sent.date, period))
+      }
+    } else {
+      // If it's already tomorrow on one of the two clocks, "tomorrow" may be either date.
+      for date in without_repeats(named.dates(sent) + named.dates(sent_locally)) {
+        for period in periods { found.push(candidate(clock.zone, date, period)) }
       }
     }
   }
 
-  found
+  excluded = clock.unless_offset else return found
+  found.filter(
+    option => not (is_at_offset(option.zone.value, option.start, excluded)
+      and is_at_offset(option.zone.value, option.end, excluded))
+  )
+}
+
+// Whether the zone is this far ahead of UTC when its clocks show `shown`, or one of the times they
+// do.
+fn is_at_offset(zone: Zone, shown: Wall, seconds: Int) -> Bool {
+  instants_at(zone, shown).any(instant => zone.offset_at(instant).seconds == seconds)
 }
 
 // A time that's over may be today's or tomorrow's. But midnight is always the coming one.
-fn starts_with_no_day(period: Period, sent: Wall) -> List<Int> {
-  start = period.start.floor_mod(day)
-  if start == 0 {
-    [day]
-  } else if start + period.length < sent.second {
-    [start, start + day]
-  } else {
-    [start]
-  }
+fn periods_with_no_day(period: Period, sent: Wall) -> List<Period> {
+  today = Period { ..period, start: period.start.floor_mod(day) }
+  tomorrow = Period { ..period, start: today.start + day }
+  if today.start == 0 { return [tomorrow] }
+  if today.start + today.length < sent.second { [today, tomorrow] } else { [today] }
 }
 
 fn candidate(zone: Frozen<Zone>, date: Date, period: Period) -> Candidate {
@@ -114,6 +127,13 @@ fn differences(candidates: [Candidate]) -> List<Doubt> {
     doubts.push(:which_day)
   }
 
+  by_start = candidates.group_by(candidate => candidate.start)
+  if by_start.any(
+    (_, group) => group.any(other => possible_spans(other) != possible_spans(group[0]))
+  ) {
+    doubts.push(:which_clock)
+  }
+
   doubts
 }
 
@@ -141,11 +161,10 @@ fn without_repeats<T: Equal + Copy + Owned>(items: [T]) -> List<T> {
   kept
 }
 
-// An occurrence that the clocks skip or repeat is flagged, and left out of its reading.
 fn recurring(
   weeks: [List<Weekday>],
   periods: [Period],
-  zone: Frozen<Zone>,
+  clocks: [NamedClock],
   now: Moment,
 ) -> Meaning {
   times_of_day = Set.of(periods.map(period => period.start.floor_mod(day)))
@@ -155,20 +174,31 @@ fn recurring(
 
   for weekdays in weeks {
     for period in periods {
-      var sure = List<Span>()
-      for occurrence in occurrences(weekdays, period, zone, now) {
-        if certain_span([occurrence]) is some(span) {
-          sure.push(span)
-        } else {
-          doubts.append(clock_changes(occurrence))
-        }
+      by_clock = without_repeats(
+        clocks.map(clock => sure_spans(occurrences(weekdays, period, clock.zone, now), edit doubts))
+      )
+      if by_clock.size > 1 { doubts.push(:which_clock) }
+      for sure in by_clock {
+        if not sure.is_empty() { readings.push(:recurring(sure)) }
       }
-
-      if not sure.is_empty() { readings.push_unique(:recurring(sure)) }
     }
   }
 
   if doubts.is_empty() and readings is [only] { :certain(only) } else { flagged(doubts, readings) }
+}
+
+// An occurrence that the clocks skip or repeat is flagged, and left out.
+fn sure_spans(occurrences: [Candidate], edit doubts: List<Doubt>) -> List<Span> {
+  var sure = List<Span>()
+  for occurrence in occurrences {
+    if certain_span([occurrence]) is some(span) {
+      sure.push(span)
+    } else {
+      doubts.append(clock_changes(occurrence))
+    }
+  }
+
+  sure
 }
 
 fn occurrences(

@@ -1,11 +1,12 @@
 import ./calendar { minute }
+import ./member { Member }
 import ./mentions { find_mentions }
-import ./samples { dana, member_in, sam, utc }
+import ./samples { dana, member_in, occasion, sam, utc }
 
 // Interprets a message that's sent on Thursday 7 January 2027, at 16:00 in Israel.
 fn means(sender: Member, message: Str, at: Str = "2027-01-07 14:00") -> Meaning {
   [mention] = find_mentions(message) catch _ { panic("too many") } else panic("not one mention")
-  interpret(mention.subject, sender, utc(at))
+  interpret(mention, occasion(sender, [dana(), sam()], at))
 }
 
 fn once(at: Str) -> Reading { :once(Span { start: utc(at), end: utc(at) }) }
@@ -53,4 +54,48 @@ test "a whole day needn't have 24 hours, or any" {
     == :certain(:whole_day(Span { start: utc("2027-03-14 05:00"), end: utc("2027-03-15 04:00") }))
   samoan = member_in("sina", "Pacific/Apia", "Mon 09:00-17:00")
   expect means(samoan, "30 Dec 2011") == :flagged([:no_such_date], [])
+}
+
+test "a time may name its clock" {
+  message = each(
+    "tomorrow at 3 pm ET",
+    "3 pm EST tomorrow",
+    "3 pm tomorrow, New York time",
+    "Friday 3pm your time",
+    "Friday at 3 pm Sam's time",
+    "8 Jan 20:00 UTC",
+    "2027-01-08T20:00:00.000Z",
+    "2027-01-08T12:00-08:00",
+    "2027-01-08 22:00:00 +0200",
+  )
+  expect means(dana(), message) == :certain(once("2027-01-08 20:00"))
+}
+
+test "an abbreviation settles a repeated time, and is flagged out of its season" {
+  expect means(dana(), "2027-11-07 01:30 EST") == :certain(once("2027-11-07 06:30"))
+  expect means(dana(), "2027-11-07 01:30 EDT") == :certain(once("2027-11-07 05:30"))
+  expect means(dana(), "July 1 at 3 pm EST")
+    == :flagged([:which_clock], [once("2027-07-01 19:00"), once("2027-07-01 20:00")])
+  expect means(dana(), "Mondays at 3 pm EST") is :flagged([:which_clock], [_, _])
+  expect means(dana(), "Mondays at 3 pm ET") == means(sam(), "Mondays at 3 pm")
+}
+
+test "a clock that isn't clear is never taken for the sender's" {
+  expect means(dana(), "Friday 3 pm {each("AEST", "Narnia time", "in Paris", "Lee's time")}")
+    == :flagged([:which_clock], [])
+  message = each("Friday 3 pm local time", "All times are ET. Friday at 3 pm?")
+  expect means(dana(), message)
+    == :flagged([:which_clock], [once("2027-01-08 13:00"), once("2027-01-08 20:00")])
+}
+
+test "tomorrow is unclear if the sender's date isn't that of the named clock" {
+  expect means(dana(), "tomorrow at 3 pm ET", "2027-01-07 23:00")
+    == :flagged([:which_day], [once("2027-01-08 20:00"), once("2027-01-09 20:00")])
+}
+
+test "an abbreviation is unclear if someone in the room has another use for it" {
+  mentions = find_mentions("Friday 3 pm IST")
+  room = [dana(), member_in("ravi", "Asia/Kolkata", "Mon-Fri 09:00-17:00")]
+  expect interpret(mentions[0], occasion(dana(), room))
+    == :flagged([:which_clock], [once("2027-01-08 09:30"), once("2027-01-08 13:00")])
 }

@@ -10,4 +10,4 @@ fn is_name_byte(byte: u8) -> Bool {
 }
 
 // `profile` is the zone and the hours as the member wrote them.
-pub data Member { name: Name, zone: Frozen<Zone>, hours: WorkWeek, profile: Text }
+pub data Member { name: Name, zone: Frozen<Zone>, zone_name: Text, hours: WorkWeek, profile: Text }

@@ -1,5 +1,6 @@
 // Finds every date and time in a message, and checks each against the words around it.
 import unicode
+import ./clock_words { ClockName, read_distant_clock }
 import ./day_words { SaidDay, is_everyday_word, parse_month, read_day }
 import ./days { Day }
 import ./phrases { Phrase, read_phrase }
@@ -17,17 +18,19 @@ pub type Subject =
   | recurring(days: List<Recurrence>, periods: List<Period>)
   | from_now(seconds: Int)
 
-// One date or time. `position` is how many of the message's characters come before its note.
-pub data Mention { quote: Text, position: Size, subject: Subject }
+// One date or time. `position` is how many of the message's characters come before its note, and
+// `clocks` has those that it could be on.
+pub data Mention { quote: Text, position: Size, subject: Subject, clocks: List<ClockName> }
 
 pub data TooManyMentions {}
 
 // A phrase, and the tokens from `start` up to `end` that it was read from.
 data Located { phrase: Phrase, start: Int, end: Int }
 
-// What the rest of the message says about days.
+// What the rest of the message says about days and clocks.
 data Context {
   named_days: List<Day> = [],
+  named_clocks: List<ClockName> = [],
   names_other_period: Bool = false,  // such as "next week" or "in March", outside any phrase
   may_name_a_day: Bool = false,      // in words that aren't understood
 }
@@ -51,9 +54,10 @@ pub fn find_mentions(message: Str) -> List<Mention> {
   for located in phrases {
     position = tokens.items[located.end - 1].end
     quote = Text.from_chars(chars[tokens.items[located.start].start..position])
+    clocks = context.clocks_for(located.phrase)
     for subject in subjects(located.phrase, context, is_modified(tokens, located)) {
       if mentions.size == max_mentions { fail TooManyMentions {} }
-      mentions.push(Mention { quote, position, subject })
+      mentions.push(Mention { quote, position, subject, clocks })
     }
   }
 
@@ -61,6 +65,7 @@ pub fn find_mentions(message: Str) -> List<Mention> {
 }
 
 fn Context.add_phrase(edit self, phrase: Phrase) {
+  if phrase.slots().first()?.clock is some(clock) { @named_clocks.push_unique(clock) }
   if phrase is :recurring(_, _) { @may_name_a_day = true }
   :dated(days, _) = phrase else return
   for day in days {
@@ -69,6 +74,8 @@ fn Context.add_phrase(edit self, phrase: Phrase) {
 }
 
 fn Context.add_loose_token(edit self, tokens: Tokens, at: Int) {
+  if read_distant_clock(tokens, at) is some(clock) { @named_clocks.push_unique(clock) }
+
   word = tokens.text(at)
   is_month = parse_month(word) is not none
     and not is_everyday_word(tokens, at)
@@ -130,6 +137,12 @@ fn coming_days(days: SaidRecurrence) -> List<Subject> {
 fn Context.days_for_lone_time(self) -> List<Day> {
   if @names_other_period or @may_name_a_day { return [] }
   if @named_days.is_empty() { [:unstated] } else { [Day.from_today(0)] + @named_days }
+}
+
+// A time with no clock beside it is on the sender's, or perhaps on another that the message names.
+fn Context.clocks_for(self, phrase: Phrase) -> List<ClockName> {
+  slot = phrase.slots().first() else return [:senders]
+  if slot.clock is some(clock) { [clock] } else { [ClockName.senders] + @named_clocks }
 }
 
 // After "next week is better", "Monday" needn't be the coming one.

@@ -14,6 +14,7 @@ test "a mention knows its words, and where its note goes" {
       quote: "Tomorrow morning at 9",
       position: 27,
       subject: :timed([:from_today(1)], [Period { start: 9 * hour, length: 0 }]),
+      clocks: [:senders],
     },
   ]
 }

@@ -2,7 +2,7 @@
 import ./calendar { hour, minute }
 import ./day_words { SaidDay, read_day, read_days }
 import ./recurrences { SaidRecurrence, read_recurrence }
-import ./slots { Slot, may_follow_bare_time, read_slots }
+import ./slots { Slot, may_follow_bare_time, read_slots, with_clock }
 import ./tokens { Found, Tokens }
 
 // In `dated`, either list may be empty, but not both.
@@ -13,10 +13,27 @@ pub type Phrase =
 
 pub fn read_phrase(tokens: Tokens, at: Int) -> Found<Phrase>? {
   if tokens.is_inside_something(at) { return none }
-  read_from_now(tokens, at)
+  Found { value: phrase, next } = try (read_from_now(tokens, at)
     else read_recurring(tokens, at)
     else read_day_then_time(tokens, at)
-    else read_time_then_day(tokens, at)
+    else read_time_then_day(tokens, at))
+
+  // The clock may come after the day, as in "3 pm tomorrow ET".
+  slots = with_clock(tokens, Found { value: phrase.slots(), next })
+  value: Phrase = match phrase {
+    :dated(days, _) => :dated(days, slots.value)
+    :recurring(days, _) => :recurring(days, slots.value)
+    :from_now(_) => phrase
+  }
+
+  Found { value, next: slots.next }
+}
+
+pub fn Phrase.slots(self) -> List<Slot> {
+  match self {
+    :dated(_, slots) | :recurring(_, slots) => slots
+    :from_now(_) => []
+  }
 }
 
 const words_before_hours: [Str; 13] = [
@@ -70,7 +87,7 @@ fn read_slots_after_day(tokens: Tokens, at: Int) -> Found<List<Slot>>? {
   }
 
   is_introduced = slots_at > word_at or slots.value[0].is_range()
-  if is_introduced and may_follow_bare_time(tokens, slots.next) { slots } else { none }
+  if is_introduced and ends_like_a_time(tokens, slots) { slots } else { none }
 }
 
 fn read_time_then_day(tokens: Tokens, at: Int) -> Found<Phrase>? {
@@ -93,7 +110,12 @@ fn is_time_before_day(tokens: Tokens, at: Int, slot: Slot) -> Bool {
 fn is_lone_time(tokens: Tokens, at: Int, slots: Found<List<Slot>>) -> Bool {
   if not slots.value[0].is_bare { return true }
   is_amount = tokens.digits(at, 3, 4) is not none and not tokens.text(at).starts_with("0")
-  tokens.text(at - 1) is "at" | "@" and may_follow_bare_time(tokens, slots.next) and not is_amount
+  if slots.value[0].clock is not none and slots.value[0].is_range() { return true }
+  tokens.text(at - 1) is "at" | "@" and ends_like_a_time(tokens, slots) and not is_amount
+}
+
+fn ends_like_a_time(tokens: Tokens, slots: Found<List<Slot>>) -> Bool {
+  slots.value[0].clock is not none or may_follow_bare_time(tokens, slots.next)
 }
 
 fn read_whole_slots(tokens: Tokens, at: Int) -> Found<List<Slot>>? {

@@ -1,5 +1,6 @@
 // Makes each reader's version of a message, and the advice for its sender.
-import ./meaning { Meaning, Reading, interpret }
+import ./clocks { Occasion }
+import ./meaning { Meaning, interpret }
 import ./member { Member }
 import ./mentions { Mention }
 import ./notes { Note, annotate }
@@ -11,21 +12,16 @@ const max_quote_size = 100
 // `versions` has the message for each reader, in the readers' order.
 pub data Restated { versions: List<Text>, advice: List<Text> }
 
-pub fn restate(
-  message: Str,
-  mentions: [Mention],
-  sender: Member,
-  readers: [Frozen<Member>],
-  now: Moment,
-) -> Restated {
-  claim result.versions.size == readers.size
+pub fn restate(message: Str, mentions: [Mention], occasion: Occasion) -> Restated {
+  claim result.versions.size == occasion.readers.size
   claim every version in result.versions { notes.restores(version, message) }
 
+  readers = occasion.readers
   var reader_notes = List.filled(readers.size, List<Note>()), advice = List<Text>()
   for mention in mentions {
     invariant reader_notes.size == readers.size
 
-    meaning = interpret(mention.subject, sender, now)
+    meaning = interpret(mention, occasion)
     views = readers.map(reader => meaning.readings().map(reading => view(reading, reader.value)))
     for i, reader_views in views {
       invariant reader_notes.size == readers.size
@@ -36,7 +32,7 @@ pub fn restate(
       })
     }
 
-    advice.append(advise(mention, meaning, sender, readers, views))
+    advice.append(advise(mention, meaning, occasion, views))
   }
 
   Restated { versions: reader_notes.map(own => annotate(message, own)), advice }
@@ -55,10 +51,10 @@ fn note_text(meaning: Meaning, views: [View]) -> Text {
 fn advise(
   mention: Mention,
   meaning: Meaning,
-  sender: Member,
-  readers: [Frozen<Member>],
+  occasion: Occasion,
   views: [List<View>],
 ) -> List<Text> {
+  Occasion { sender, readers, .. } = occasion
   quote = "\"{mention.quote.first_bytes(max_quote_size)}\""
   var lines = List<Text>()
   if meaning is :flagged(doubts, _) { lines.push("UNCLEAR {quote}: {doubts_text(doubts)}") }
@@ -67,7 +63,7 @@ fn advise(
     subject = if meaning is :certain(_) {
       quote
     } else {
-      "{quote} if it's {view(reading, sender).time}"
+      "{quote} if it's {view(reading, sender.value).time}"
     }
 
     for text, names in names_by_text(readers, i => views[i][at].absences) {

@@ -1,16 +1,10 @@
 import ./mentions { find_mentions }
-import ./samples { dana, member_in, sam, utc }
+import ./samples { dana, member_in, occasion, sam }
 
 // Restates a message that's sent on Thursday 7 January 2027, at 16:00 in Israel.
 fn restated(sender: Member, message: Str, readers: [Member]) -> Restated {
   mentions = find_mentions(message) catch _ { panic("too many mentions") }
-  restate(
-    message,
-    mentions,
-    sender,
-    readers.map(reader => Frozen.of(reader)),
-    utc("2027-01-07 14:00"),
-  )
+  restate(message, mentions, occasion(sender, readers))
 }
 
 test "each reader gets their own time, and the sender hears who is off" {

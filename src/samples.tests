@@ -2,6 +2,7 @@
 import time
 import tzdata
 import zone { Zone }
+import ./clocks { Occasion }
 import ./hours { parse_work_week }
 import ./member { Member, Name }
 
@@ -14,6 +15,7 @@ pub fn member_in(name: Name, zone: Str, hours: Str) -> Member {
   Member {
     name,
     zone: Frozen.of(zone_named(zone)),
+    zone_name: zone,
     hours: parse_work_week(hours) else panic("bad hours"),
     profile: "{zone} {hours}",
   }
@@ -22,3 +24,17 @@ pub fn member_in(name: Name, zone: Str, hours: Str) -> Member {
 pub fn dana() -> Member { member_in("dana", "Asia/Jerusalem", "Sun-Thu 09:00-18:00") }
 
 pub fn sam() -> Member { member_in("sam", "America/New_York", "Mon-Fri 09:00-17:00") }
+
+// Unless `at` says otherwise, it's Thursday 7 January 2027, at 16:00 in Israel and 09:00 in New
+// York.
+pub fn occasion(sender: Member, readers: [Member], at: Str = "2027-01-07 14:00") -> Occasion {
+  Occasion {
+    now: utc(at),
+    sender: Frozen.of(sender),
+    readers: readers.map(reader => Frozen.of(reader)),
+    tables: Map.of(
+      ["America/New_York", "Asia/Jerusalem"],
+      name => ("{name}", Frozen.of(zone_named(name))),
+    ),
+  }
+}

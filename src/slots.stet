@@ -1,5 +1,6 @@
 // Reads ranges and lists of times, such as "3-4 pm" or "9 or 10 in the morning".
 import ./calendar { day, hour }
+import ./clock_words { ClockName, read_clock, read_plain_offset }
 import ./times { SaidTime, read_time }
 import ./tokens { Found, Tokens, max_list_size }
 
@@ -7,7 +8,7 @@ import ./tokens { Found, Tokens, max_list_size }
 pub data Period { start: Int, length: Int }
 
 // One time or range, with every period that it could mean.
-pub data Slot { periods: List<Period>, is_bare: Bool }
+pub data Slot { periods: List<Period>, is_bare: Bool, clock: ClockName? = none }
 
 pub fn Slot.is_range(self) -> Bool { @periods.any(period => period.length > 0) }
 
@@ -29,7 +30,14 @@ pub fn read_slots(tokens: Tokens, at: Int, max_count: Int = max_list_size) -> Fo
   }
 
   for i in reverse 1..slots.size { slots[i - 1] = slots[i - 1].leading_up_to(slots[i]) }
-  Found { value: slots, next }
+  with_clock(tokens, Found { value: slots, next })
+}
+
+// If a clock is named next, it goes with all the slots.
+pub fn with_clock(tokens: Tokens, slots: Found<List<Slot>>) -> Found<List<Slot>> {
+  if slots.value.all(slot => slot.clock is not none) { return slots }
+  clock = read_clock(tokens, slots.next) else return slots
+  Found { value: slots.value.map(slot => Slot { ..slot, clock: clock.value }), next: clock.next }
 }
 
 // "To" only gets here if it doesn't make a range, as in "moved from 3 pm to 2 pm".
@@ -53,6 +61,7 @@ fn read_slot(tokens: Tokens, at: Int) -> Found<Slot>? {
 }
 
 fn read_range_end(tokens: Tokens, at: Int, is_between: Bool) -> Found<SaidTime>? {
+  if read_plain_offset(tokens, at) is not none { return none }
   has_and = is_between and tokens.text(at) == "and"
   end_at = if has_and {
     at + 1
@@ -131,6 +140,7 @@ const words_after_times: [Str; 27] = [
 // Whether a bare number before this token may be a time, unlike those in "at 9 files" or "1,000".
 pub fn may_follow_bare_time(tokens: Tokens, at: Int) -> Bool {
   if tokens.is_inside_something(at) or tokens.joins_number(at, "-") { return false }
+  if read_clock(tokens, at) is not none { return true }
   word = tokens.text(at)
   not tokens.is_word(at) or words_after_times.has(word) or calendar.parse_weekday(word) is not none
 }

@@ -19,7 +19,7 @@ pub fn member_zone(folder: Path, text: Str) -> Zone? {
 
 // Reads a table such as Asia/Jerusalem. It's read afresh each time, so that the operator can supply
 // new tables without a restart.
-pub fn load(folder: Path, name: Str) -> Zone? {
+fn load(folder: Path, name: Str) -> Zone? {
   if not zone.is_valid_name(name) { return none }
   bytes = io.read(try folder.inside(name), zone.max_file_bytes) catch e {
     if e.reason is :missing | :not_folder | :is_folder { return none }
@@ -27,4 +27,14 @@ pub fn load(folder: Path, name: Str) -> Zone? {
   }
 
   zone.parse_tzif(bytes)
+}
+
+// Reads those of the tables that were supplied.
+pub fn load_all(folder: Path, names: [Text]) -> Map<Text, Frozen<Zone>> {
+  var found = Map<Text, Frozen<Zone>>()
+  for name in Set.of(names) {
+    if load(folder, name) is some(table) { found[name] = Frozen.of(table) }
+  }
+
+  found
 }

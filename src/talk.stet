@@ -1,9 +1,11 @@
 // Handles one connection, from its JOIN until it ends. Only this task writes to its socket.
 import cores
+import io
 import net
 import shared_state
 import tasks
 import server/listener { Connection }
+import ./clocks { Occasion }
 import ./commands { Join, Refusal, max_line_size, parse_command }
 import ./member { Member, Name }
 import ./mentions { find_mentions }
@@ -36,22 +38,18 @@ pub fn handle_connection(edit connection: Connection, zones: Path) {
 
   connection.send("WELCOME {stay.room} {stay.member.name} {local_time(stay.member)}\n")
   connection.idle_timeout = forever  // A member may only listen. TCP keepalive drops a dead one.
-  converse(edit connection, stay)
+  converse(edit connection, stay, zones)
 }
 
 fn join(line: [u8], zones: Path) -> Stay {
   :join(request) = parse_command(line) else fail Refusal { reason: "JOIN a room first" }
   Join { room, name, zone: zone_text, hours, profile } = request
-  found = tables.member_zone(zones, zone_text) catch e {
-    Log.line("couldn't read a time zone table: {e}")
-    fail Refusal { reason: "that time zone's table can't be read" }
-  }
-
+  found = tables.member_zone(zones, zone_text) catch e { fail unreadable_table(e) }
   zone = found else fail Refusal {
     reason: "write a zone like Asia/Jerusalem, or a rule like TZ=EST5EDT,M3.2.0,M11.1.0",
   }
 
-  member = Member { name, zone: Frozen.of(zone), hours, profile }
+  member = Member { name, zone: Frozen.of(zone), zone_name: zone_text, hours, profile }
   id = shared_state.change(Broker, (state, tx) => state.join(edit tx, room, member)) catch e {
     fail Refusal {
       reason: match e {
@@ -64,9 +62,14 @@ fn join(line: [u8], zones: Path) -> Stay {
   Stay { room, id, member }
 }
 
+fn unreadable_table(error: io.Error) -> Refusal {
+  Log.line("couldn't read a time zone table: {error}")
+  Refusal { reason: "that time zone's table can't be read" }
+}
+
 // A command's reply waits here until the outbox has been sent, so that the sender of a message sees
 // it before what is said about it.
-fn converse(edit connection: Connection, stay: Stay) {
+fn converse(edit connection: Connection, stay: Stay, zones: Path) {
   var reply = ""
   loop {
     output = shared_state.change(Broker, (state, _) => state.take_output(stay.id))
@@ -78,7 +81,7 @@ fn converse(edit connection: Connection, stay: Stay) {
       line = next_line(edit connection, stay.id) else continue
       match parse_command(line) {
         :join(_) => fail Refusal { reason: "you're already in a room" }
-        :say(message) => say(stay, message)
+        :say(message) => say(stay, message, zones)
         :who => who(stay.room)
         :quit => return connection.send("BYE\n")
       }
@@ -102,18 +105,24 @@ fn next_line(edit connection: Connection, id: SeatId) -> List<u8>? {
 
 // The work is done away from the shared state, so that a long message holds up nobody else. Its
 // readers are those who were in the room when it arrived, and are still there.
-fn say(stay: Stay, message: Str) -> Text {
+fn say(stay: Stay, message: Str, zones: Path) -> Text {
   now = Clock.now().round_down(1m)
   seats = shared_state.read(Broker, state => state.seats_in(stay.room))
-  readers = seats.map(seat => seat.member)
-  sender = stay.member
-  computed = cores.compute(
-    () => restate(message, find_mentions(message), sender, readers, now)
-  ) catch _ {
+  found = find_mentions(message) catch _ {
     fail Refusal { reason: "a message has at most {mentions.max_mentions} dates and times" }
   }
 
-  restated = computed else fail listener.EndReason.draining
+  needed = found.flat_map(mention => mention.clocks.filter_map(name => clocks.table_needed(name)))
+  sender = Frozen.of(stay.member)
+  occasion = Occasion {
+    now,
+    sender,
+    readers: seats.map(seat => seat.member),
+    tables: tables.load_all(zones, needed) catch e { fail unreadable_table(e) },
+  }
+
+  restated =
+    cores.compute(() => restate(message, found, occasion)) else fail listener.EndReason.draining
   shared_state.change(Broker, (state, tx) => {
     for i, seat in seats {
       state.deliver(edit tx, seat.id, "MSG {sender.name} {restated.versions[i]}")

@@ -67,7 +67,7 @@ fn read_plain_time(tokens: Tokens, at: Int) -> Found<SaidTime>? {
 }
 
 // A time as it's written, before am or pm.
-data Face { second: Int, has_leading_zero: Bool, is_bare: Bool }
+data Face { second: Int, is_24_hour: Bool, is_bare: Bool }
 
 type Half = am | pm
 
@@ -75,7 +75,7 @@ fn meanings(face: Face, half: Half?) -> List<Int> {
   morning = face.second % half_day
   is_on_12_hour_clock = hour <= face.second < 13 * hour
   match half {
-    none if face.has_leading_zero or not is_on_12_hour_clock => [face.second]
+    none if face.is_24_hour or not is_on_12_hour_clock => [face.second]
     none => [morning, morning + half_day]
     some(:pm) => [morning + half_day]
     some(:am) if face.second == half_day => midnights
@@ -94,11 +94,11 @@ fn read_half(tokens: Tokens, at: Int) -> Found<Half>? {
 
 // Reads "9", "9:30", "9:30:15", "9.30" or "0930".
 fn read_digits(tokens: Tokens, at: Int) -> Found<Face>? {
-  has_leading_zero = tokens.text(at).starts_with("0")
+  is_24_hour = tokens.text(at).starts_with("0") or follows_iso_date(tokens, at)
   if tokens.digits(at, 3, 4) is some(number) {
     if number % 100 >= 60 { return none }
     second = number / 100 * hour + number % 100 * minute
-    return Found { value: Face { second, has_leading_zero, is_bare: true }, next: at + 1 }
+    return Found { value: Face { second, is_24_hour, is_bare: true }, next: at + 1 }
   }
 
   var second = try tokens.digits(at, 1, 2) * hour, next = at + 1
@@ -114,7 +114,20 @@ fn read_digits(tokens: Tokens, at: Int) -> Found<Face>? {
     next += 2
   }
 
-  Found { value: Face { second, has_leading_zero, is_bare: not has_colon }, next }
+  has_fraction = next == at + 5 and tokens.joins_number(next, ".")
+  Found {
+    value: Face { second, is_24_hour, is_bare: not has_colon },
+    next: if has_fraction { next + 2 } else { next },
+  }
+}
+
+// Whether this is the time of a timestamp, such as 2027-03-14T10:30.
+fn follows_iso_date(tokens: Tokens, at: Int) -> Bool {
+  date_at = at - if tokens.text(at - 1) == "t" { 6 } else { 5 }
+  tokens.digits(date_at, 4, 4) is not none
+    and tokens.joins_number(date_at + 1, "-")
+    and tokens.joins_number(date_at + 3, "-")
+    and tokens.joins_number(at + 1, ":")
 }
 
 // Reads "nine", "nine thirty" or "nine oh five".
@@ -135,5 +148,5 @@ fn read_words(tokens: Tokens, at: Int) -> Found<Face>? {
     next = minutes.next
   }
 
-  Found { value: Face { second, has_leading_zero: false, is_bare: true }, next }
+  Found { value: Face { second, is_24_hour: false, is_bare: true }, next }
 }

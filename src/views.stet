@@ -142,6 +142,7 @@ fn doubt_text(doubt: Doubt) -> Text {
   match doubt {
     :am_or_pm => "am or pm?"
     :which_day => "which day?"
+    :which_clock => "whose clock?"
     :no_such_date => "no such date"
     :skipped(shown) => "the clocks skip {shown.describe()}"
     :repeated(shown) => "the clocks repeat {shown.describe()}"
