@@ -71,8 +71,10 @@ pub fn read_clock(tokens: Tokens, at: Int) -> Found<ClockName>? {
 // `read_clock` does, since "thanks for your time" names no clock.
 pub fn read_distant_clock(tokens: Tokens, at: Int) -> ClockName? {
   found = try read_clock_name(tokens, at)
-  is_marked =
-    tokens.text(at) == "in" or tokens.text(found.next - 1) == "time" or tokens.is_all_capitals(at)
+  is_marked = tokens.text(at) == "in"
+    or tokens.text(found.next - 1) == "time"
+    or tokens.is_all_capitals(at)
+    or (tokens.after(at - 2, ["in the"]) is not none and tokens.is_capitalized(at))
   is_courtesy = tokens.text(at - 1) is "for" | "of" | "appreciate" | "take" | "value" | "waste"
   match found.value {
     :offset(_) | :place(_) | :abbreviation(_) if is_marked => found.value
@@ -98,6 +100,10 @@ fn read_clock_name(tokens: Tokens, at: Int) -> Found<ClockName>? {
 }
 
 fn read_persons_clock(tokens: Tokens, at: Int) -> Found<ClockName>? {
+  if tokens.after(at, ["for you", "on your end", "on your side"]) is some(next) {
+    return Found { value: :anyones, next }
+  }
+
   if tokens.after(at + 1, ["' s time"]) is some(next) {
     return Found { value: :members(tokens.text(at)), next }
   }
@@ -128,9 +134,13 @@ fn read_place(tokens: Tokens, at: Int) -> Found<ClockName>? {
     }
 
     next = tokens.skip(end, ["time"])
-    if common is not none or next > end or tokens.is_capitalized(name_at) {
+    is_introduced = name_at > at and tokens.is_capitalized(name_at)
+    if common is not none or next > end or is_introduced {
       return Found { value: :place(table), next }
     }
+
+    // In "at 3 pm Sofia will call", it may be a person.
+    if tokens.is_capitalized(name_at) { return Found { value: :unknown, next } }
   }
 
   none

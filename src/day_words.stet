@@ -190,7 +190,9 @@ fn read_day_first(tokens: Tokens, at: Int) -> Found<Dates>? {
     )
   }
 
-  if not tokens.is_word(day.next - 1) { return none }
+  // "The 2nd Monday" counts Mondays.
+  is_ordinal = tokens.is_word(day.next - 1)
+  if not is_ordinal or calendar.parse_weekday(tokens.text(day.next)) is not none { return none }
   Found {
     value: Dates { choices: [SaidDate { day: day.value }], needs_time: true },
     next: day.next,

@@ -52,7 +52,8 @@ pub fn find_mentions(message: Str) -> List<Mention> {
   chars = message.char_list()
   var mentions = List<Mention>()
   for located in phrases {
-    position = tokens.items[located.end - 1].end
+    // A note mustn't split a word such as "Monday's".
+    position = tokens.items[tokens.skip(located.end, ["' s", "- ish"]) - 1].end
     quote = Text.from_chars(chars[tokens.items[located.start].start..position])
     clocks = context.clocks_for(located.phrase)
     for subject in subjects(located.phrase, context, is_modified(tokens, located)) {
@@ -90,9 +91,20 @@ fn Context.add_loose_token(edit self, tokens: Tokens, at: Int) {
 
   // Hebrew, for one, has its own word for "tomorrow".
   is_other_script = word.chars.any(c => Int(c) >= 0x250 and unicode.is_letter(c))
-  is_about_days = word is "day" | "days" | "week" | "weekend" | "every" | "weekly" | "monthly"
-  if is_other_script or is_about_days or read_day(tokens, at) is not none { @may_name_a_day = true }
+  is_odd_date = tokens.text(at - 1) == "on" and tokens.is_number(at)
+  if is_other_script
+      or is_odd_date
+      or words_about_days.has(word)
+      or read_day(tokens, at) is not none {
+    @may_name_a_day = true
+  }
 }
+
+const words_about_days: [Str; 25] = [
+  "day", "days", "week", "weekend", "every", "weekly", "monthly", "holiday", "eve", "christmas",
+  "easter", "thanksgiving", "halloween", "shabbat", "passover", "pesach", "purim", "hanukkah",
+  "sukkot", "shavuot", "kippur", "hashanah", "tmr", "tommorow", "tomorow",
+]
 
 // Whether the words next to a phrase change its day in a way that isn't understood, as in "a week
 // from Monday" or "the Friday after next".
@@ -103,9 +115,10 @@ fn is_modified(tokens: Tokens, located: Located) -> Bool {
       | "fortnight"
   is_counted
     or before is "every" | "each" | "other" | "alternate" | "following" | "previous" | "first"
-      | "second" | "third" | "fourth" | "fifth"
+      | "second" | "third" | "fourth" | "fifth" | "st" | "nd" | "rd" | "th"
     or tokens.after(located.end, [
-      "week", "after next", "after that", "weekly", "every week", "before last",
+      "week", "after next", "after that", "weekly", "every week", "before last", "next year",
+      "last year",
     ]) is not none
 }
 

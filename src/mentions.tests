@@ -49,3 +49,23 @@ test "a message has a limited number of mentions" {
   expect find_mentions("3 pm. ".repeat(32)).size == 32
   expect find_mentions("3 pm. ".repeat(33)) fails TooManyMentions {}
 }
+
+test "a day that isn't understood is never replaced by another" {
+  message = each(
+    "Christmas at 3 pm",
+    "3 pm on 31/31",
+    "2nd Tuesday at 3 pm",
+    "12 January at 3 pm next year",
+  )
+  expect last_days(message) == []
+}
+
+test "words that hint at another clock leave it open" {
+  expect find_mentions("3 pm in the Chicago office")[0].clocks
+    == [:senders, :place("America/Chicago")]
+  expect find_mentions("3 pm for you")[0].clocks == [:anyones]
+  expect find_mentions("at 3 pm Sofia will call")[0].clocks == [:unknown]
+  expect find_mentions("Thanks for your time. 3 pm in the central office?")[0].clocks == [:senders]
+}
+
+expect find_mentions("Monday's call")[0].position == "Monday's".size

@@ -26,6 +26,7 @@ pub fn restate(message: Str, mentions: [Mention], occasion: Occasion) -> Restate
     for i, reader_views in views {
       invariant reader_notes.size == readers.size
 
+      // allow(slow-guard): a note is read once more, which costs less than writing it did.
       reader_notes[i].push(Note {
         position: mention.position,
         text: note_text(meaning, reader_views),
