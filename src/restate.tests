@@ -111,3 +111,43 @@ test "a pattern that isn't understood is flagged" {
   )
   expect restated(sam(), message, [dana()]).versions[0].contains("⟦unclear (which day?)⟧")
 }
+
+// Pieces that make phrases, near misses and clock changes when they're strung together.
+const pieces: List<Text> = [
+  " ", " at ", " on ", " in ", " or ", ", ", "-", ":", "/", ".", "(", "⟦", "⟧", " ⟦", "T", "Z", "+",
+  "'s", "every ", "next ", "Monday", "Sundays", "weekday", "tomorrow", "tonight", "March 14",
+  "Nov 7", "2027-03-26", "9000-12-31", "1000-01-01", "31st", "999 weeks", "0", "1", "2:30", "01:30",
+  "12", "24:00", "nine", "quarter to ", "midnight", " am", " pm", " night", " hours", " EST", " ET",
+  " UTC", " your time", " local time", "מחר",
+]
+
+type Piece = Int where 0 <= it < pieces.size
+
+// Removes notes in the way that README.md tells a client to.
+fn without_notes(version: Str) -> Text {
+  var kept = "", rest = version
+  while not rest.is_empty() {
+    if rest.starts_with("⟦⟦") {
+      kept.add("⟦")
+      rest = rest["⟦⟦".size..]
+    } else if rest.starts_with(" ⟦") and not rest.starts_with(" ⟦⟦") {
+      rest = rest.cut_text("⟧").1 else panic("a note has no end")
+    } else {
+      size = rest.char_list()[0].utf8_size()
+      kept.add(rest[..size])
+      rest = rest[size..]
+    }
+  }
+
+  kept
+}
+
+test "any message is restated, and is flagged for all or for none" (chosen: [Piece; 12]) {
+  message = chosen.map(piece => pieces[piece]).join("")
+  Restated { versions, advice } = restated(sam(), message, [sam(), dana()])
+  for version in versions {
+    expect without_notes(version) == message
+    expect version.count("⟦unclear (") == advice.count(line => line.starts_with("UNCLEAR"))
+    expect not version.contains("unclear ()")
+  }
+}
