@@ -44,6 +44,10 @@ table common_place(name: Str) -> Str? {
   else                           => none
 }
 
+const areas: [Str; 10] = [
+  "africa", "america", "asia", "atlantic", "australia", "europe", "indian", "pacific", "etc", "us",
+]
+
 // The other cities that have a table. Only their names are built in.
 const cities: Map<Text, Text> = Map.of(
   tzdata.names().filter(
@@ -119,7 +123,7 @@ fn read_persons_clock(tokens: Tokens, at: Int) -> Found<ClockName>? {
 
 // Reads "Eastern", "Eastern Standard Time", "in Paris", "Paris time" or "Europe/Paris".
 fn read_place(tokens: Tokens, at: Int) -> Found<ClockName>? {
-  has_area = tokens.is_word(at) and tokens.text(at + 1) == "/" and tokens.is_joined(at + 1)
+  has_area = areas.has(tokens.text(at)) and tokens.text(at + 1) == "/" and tokens.is_word(at + 2)
   name_at = if has_area { at + 2 } else { tokens.skip(at, ["in"]) }
   for length in reverse 1..=3 {
     if not tokens.is_word(name_at + length - 1) { continue }
@@ -143,7 +147,7 @@ fn read_place(tokens: Tokens, at: Int) -> Found<ClockName>? {
     if tokens.is_capitalized(name_at) { return Found { value: :unknown, next } }
   }
 
-  none
+  if has_area { Found { value: :unknown, next: name_at + 1 } } else { none }
 }
 
 // "Eastern Standard Time" is EST.

@@ -42,3 +42,8 @@ expect read_distant_clock(tokenize(each("my time", "central", "et al", "long tim
 expect read_distant_clock(tokenize("all your time"), 1) == :readers
 expect read_distant_clock(tokenize("for your time"), 1) is none
 expect clock(each("Monday Israel time", "tonight my time")) is none
+
+expect read_clock(tokenize("ET/10 pm IST"), 0)
+  == Found { value: :place("America/New_York"), next: 1 }
+
+expect clock(each("Atlantic/Azores", "Europe/Narnia")) == :unknown
