@@ -1,7 +1,9 @@
 // These tests run the real main on a simulated network and clock.
 import tasks
 import tzdata
-import server/scenarios { checkpoint, close, move_clock, send_sigterm, write_bytes }
+import server/scenarios {
+  checkpoint, close, move_clock, send_sigterm, write_bytes, write_bytes_until,
+}
 import ./samples { utc }
 
 const israel = "Asia/Jerusalem Sun-Thu 09:00-18:00"
@@ -182,6 +184,36 @@ test "members who speak at once are all heard once, in one order" with scenarios
 
     expect heard[0] == heard[1] and heard[1] == heard[2]
     expect heard[0].sorted().join(",") == "MSG m0 a,MSG m0 b,MSG m1 a,MSG m1 b,MSG m2 a,MSG m2 b"
+  })
+}
+
+test "a flood is slowed down, and none of it is lost" with scenarios {
+  with_broker(() => {
+    _ = join("sam", "support", "sam")
+    since = checkpoint()
+    reply = write_bytes_until(
+      "sam",
+      "SAY hi\n".repeat(150),
+      60s,
+      so_far => so_far.bytes().size >= 150 * "MSG sam hi\nOK\n".size,
+    )
+    expect reply.bytes() == "MSG sam hi\nOK\n".repeat(150)
+    expect checkpoint().at - since.at >= 5000
+  })
+}
+
+test "a member who stops reading holds up nobody, and is told what happened" with scenarios {
+  with_broker(() => {
+    join_dana_and_sam()
+    for i in 0..300 {
+      expect send("sam", "SAY n{i} {"x".repeat(3990)}\n").ends_with("OK\n")
+    }
+
+    backlog = write_bytes_until("dana", "", 60s, so_far => so_far.is_closed()).bytes().utf8_lossy()
+    lines = backlog.lines()
+    expect lines.last() == "BYE you fell too far behind"
+    for i in 0..lines.size - 1 { expect lines[i].starts_with("MSG sam n{i} ") }
+    expect receive("sam") == "LEFT dana\n"
   })
 }
 

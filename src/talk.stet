@@ -2,6 +2,7 @@
 import cores
 import io
 import net
+import rate_limit { Bucket, BucketLimit }
 import shared_state
 import tasks
 import server/listener { Connection }
@@ -20,6 +21,10 @@ pub const options: listener.Options = listener.Options {
   memory_per_connection: 256 << 10,
   limits: tasks.Limits { cpu: :per_slice(10s), memory: 64 << 20 },
 }
+
+// A member who sends faster than this is slowed down. Otherwise one flood would overflow the
+// outboxes of those on slow links, and disconnect them.
+const pace = BucketLimit { n: 10, per: 1s, burst: 100 }
 
 // However the connection ends, its Stay is dropped, and the member leaves the room.
 unique type Stay { room: Name, id: SeatId, member: Member } cleanup leave(room, id)
@@ -70,7 +75,7 @@ fn unreadable_table(error: io.Error) -> Refusal {
 // A command's reply waits here until the outbox has been sent, so that the sender of a message sees
 // it before what is said about it.
 fn converse(edit connection: Connection, stay: Stay, zones: Path) {
-  var reply = ""
+  var reply = "", allowance = Bucket.full(pace, Clock.monotonic())
   loop {
     output = shared_state.change(Broker, (state, _) => state.take_output(stay.id))
     connection.send(output.text + replace(edit reply, ""))
@@ -79,6 +84,7 @@ fn converse(edit connection: Connection, stay: Stay, zones: Path) {
     connection.mark_idle()
     reply = {
       line = next_line(edit connection, stay.id) else continue
+      wait_for_turn(edit connection, edit allowance)
       match parse_command(line) {
         :join(_) => fail Refusal { reason: "you're already in a room" }
         :say(message) => say(stay, message, zones)
@@ -88,6 +94,13 @@ fn converse(edit connection: Connection, stay: Stay, zones: Path) {
     } catch Refusal(refusal) {
       "ERROR {refusal.reason}\n"
     }
+  }
+}
+
+fn wait_for_turn(edit connection: Connection, edit allowance: Bucket) {
+  while allowance.try_take(pace, Clock.monotonic()) is :wait(delay) {
+    connection.flush()
+    if tasks.sleep(delay) is not :woke { fail listener.EndReason.draining }
   }
 }
 

@@ -1,0 +1,59 @@
+#!/usr/bin/env python3
+"""Runs the largest messages through a full room, and has all of its members speak at once."""
+import sys
+import time
+from concurrent.futures import ThreadPoolExecutor
+from pathlib import Path
+
+sys.dont_write_bytecode = True
+sys.path.insert(0, str(Path(__file__).parent / "support"))
+import broker
+
+ZONES = ["Asia/Jerusalem", "America/New_York", "America/Chicago", "Australia/Sydney"]
+MAX_MESSAGE_SIZE = 4000
+
+
+def profile(index):
+    return f"{ZONES[index % len(ZONES)]} Sun-Thu 09:00-17:{index % 60:02}"
+
+
+def filled(text):
+    return (text * MAX_MESSAGE_SIZE)[:MAX_MESSAGE_SIZE]
+
+
+def largest_messages():
+    members = [broker.Member("full", f"m{index}", profile(index)) for index in range(100)]
+    assert broker.Member("full", "late", profile(0)).welcome.startswith("ERROR a room holds")
+    bystander = broker.Member("quiet", "bystander", profile(0))
+
+    # The first has the most readings of the most occurrences, and the rest are the slowest to parse.
+    heaviest = "every weekday 9-5 EST. " * 32
+    for message in [heaviest, filled("1,"), filled("sat,"), filled("1-"), filled("a "), "⟦" * 1333]:
+        started = time.monotonic()
+        members[0].send(f"SAY {message}")
+        assert bystander.say("hello")[-1] == "OK"
+        bystander_wait = time.monotonic() - started
+        assert members[0].read_until("OK", "ERROR")[-1] == "OK"
+        for member in members[1:]:
+            assert member.next_message().count(" ⟦unclear") == (32 if message == heaviest else 0)
+        print(f"{message[:22]!r}: {time.monotonic() - started:.2f} s, and {bystander_wait:.2f} s for others")
+        assert bystander_wait < 5
+
+
+def everyone_at_once():
+    members = [broker.Member("busy", f"m{index}", profile(index)) for index in range(100)]
+
+    def speak_and_listen(member):
+        for index in range(10):
+            member.send(f"SAY {member.name}/{index} tomorrow at 3 pm")
+        return [member.next_message().split()[0] for _ in range(10 * len(members))]
+
+    with ThreadPoolExecutor(len(members)) as pool:
+        heard = list(pool.map(speak_and_listen, members))
+    assert all(order == heard[0] for order in heard)
+    assert len(set(heard[0])) == 10 * len(members)
+
+
+with broker.running():
+    largest_messages()
+    everyone_at_once()
