@@ -12,3 +12,38 @@
 4. When I propose a time, I'm told of everyone who would be off work then, and of nobody else.
 5. When I propose a recurring time, I'm told of every week in the coming year in which it moves on someone's clock.
 6. Everyone in my room gets my message once, in the same order as the others do, and nobody outside it does.
+
+## Other rules
+Days
+- "Monday" is the coming Monday, even in the past tense. On a Monday it's flagged, as today or a week on.
+- "Next Friday", "last Friday" and "Friday next week" are flagged unless they're the same date however they're counted, with weeks starting on Sunday or on Monday.
+- A date with no year is the coming one. It's flagged if it also came in the last 90 days, unless a weekday settles it.
+- "3/4" is flagged, whoever sends it. So is a date that doesn't exist, isn't on the weekday that's named, or is outside the years 1000 to 9000.
+- A time with no day is today. It's flagged if it has passed, or if the message names or hints at another day, or has words in a script such as Hebrew.
+- A day with no time is the whole of that day on the sender's clock. Someone is off for it only if they work in none of it.
+- A pattern that isn't understood, such as "every other Monday" or "a week from Friday", is flagged with no reading. So is a phrase with more than 8 readings.
+
+Times
+- "10:30" is flagged for am or pm. "09:30", "13:30" and a time after an ISO date are on the 24-hour clock.
+- "Friday at midnight" and "Friday at 12 am" are flagged. "Friday night at 1" is on Saturday.
+- A range is as short as its words allow, so "11-1 pm" starts at 11:00.
+- Working hours and ranges include their start but not their end. Holidays aren't known.
+- The sender is among those who may be reported as off work.
+
+Recurring times
+- They're followed for 366 days from now, whatever start or end the message gives. The commonest time on a reader's clock is the usual one, and the others are shifts.
+- A week in which the time is skipped or repeated is flagged, and left out of the notes.
+- "Every working day" is the sender's working days. "Weekdays" is flagged unless those are Monday to Friday.
+- With no time, "every Friday" is restated as the coming Friday.
+
+Clocks
+- A time is on the sender's clock unless it names another. If the message names one somewhere else, it's flagged unless the two agree.
+- Abbreviations have their Israeli, American or European meaning, and are flagged if a member's clock uses the same one for another offset. "EST" in summer is flagged, and so is "EST" for a recurring time.
+- "Your time" is the clock of everyone else in the room, and is flagged if those differ. A clock that isn't known, or whose table wasn't supplied, is flagged.
+- A member keeps the table that they joined with. A `TZ=` rule with summer time has to give its dates.
+
+Limits
+- A name has 1 to 32 ASCII letters, digits, `_`, `-` or `.`, and its case doesn't matter. A room holds 100 members, and a member has at most 70 shifts a week.
+- A message is refused whole if it's blank, over 4,000 bytes, or has more than 32 dates and times, a control character other than a tab, or a direction override.
+- After 100 lines in a burst, a member is slowed to 10 a second. One who falls 1 MiB behind in reading is disconnected.
+- A bad first line closes the connection, and so does a minute without one.
