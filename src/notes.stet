@@ -19,15 +19,11 @@ pub fn annotate(message: Str, notes: [Note]) -> Text {
 
     add_char(edit out, c)
     for note in notes {
-      invariant holds(out, chars[..at + 1])
-
       if note.position == at + 1 { add_note(edit out, note.text) }
     }
   }
 
-  text = Text.from_chars(out)
-  prove text.char_list() == out
-  text
+  Text.from_chars(out)
 }
 
 fn add_char(edit out: List<Char>, c: Char) {

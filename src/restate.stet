@@ -19,13 +19,9 @@ pub fn restate(message: Str, mentions: [Mention], occasion: Occasion) -> Restate
   readers = occasion.readers
   var reader_notes = List.filled(readers.size, List<Note>()), advice = List<Text>()
   for mention in mentions {
-    invariant reader_notes.size == readers.size
-
     meaning = interpret(mention, occasion)
     views = readers.map(reader => meaning.readings().map(reading => view(reading, reader.value)))
     for i, reader_views in views {
-      invariant reader_notes.size == readers.size
-
       // allow(slow-guard): a note is read once more, which costs less than writing it did.
       reader_notes[i].push(Note {
         position: mention.position,

@@ -64,8 +64,6 @@ fn runs(times: [ClockTime]) -> List<Run> {
   var found = List<Run>(), first = 0
   for at in 0..times.size {
     invariant first <= at and covers(found, first) and (at == times.size) == (first == times.size)
-    invariant every run in found { is_steady(times, run) }
-    invariant first == times.size or is_steady(times, Run { first, last: at })
 
     if at + 1 == times.size or times[at + 1] != times[at] {
       found.push(Run { first, last: at })

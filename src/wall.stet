@@ -17,7 +17,6 @@ pub fn wall_at(zone: Zone, instant: Moment) -> Wall {
   claim shows(zone, instant, result)
 
   seconds = instant.seconds() + zone.offset_at(instant).seconds
-  proof time.date_round_trip_from_day(seconds.floor_div(day))
   Wall { date: Date.from_day_number(seconds.floor_div(day)), second: seconds.floor_mod(day) }
 }
 
