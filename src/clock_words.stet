@@ -82,7 +82,7 @@ pub fn read_distant_clock(tokens: Tokens, at: Int) -> ClockName? {
   is_courtesy = tokens.text(at - 1) is "for" | "of" | "appreciate" | "take" | "value" | "waste"
   match found.value {
     :offset(_) | :place(_) | :abbreviation(_) if is_marked => found.value
-    :readers if not is_courtesy => found.value
+    :readers | :members(_) if not is_courtesy => found.value
     else => none
   }
 }

@@ -81,8 +81,10 @@ test "an abbreviation settles a repeated time, and is flagged out of its season"
 }
 
 test "a clock that isn't clear is never taken for the sender's" {
-  expect means(dana(), "Friday 3 pm {each("AEST", "Narnia time", "in Paris", "Lee's time")}")
-    == :flagged([:which_clock], [])
+  expect means(
+    dana(),
+    "Friday 3 pm {each("AEST", "Narnia time", "in Paris", "Lee's time", "lee2's time")}",
+  ) == :flagged([:which_clock], [])
   message = each("Friday 3 pm local time", "All times are ET. Friday at 3 pm?")
   expect means(dana(), message)
     == :flagged([:which_clock], [once("2027-01-08 13:00"), once("2027-01-08 20:00")])
