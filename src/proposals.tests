@@ -1,4 +1,6 @@
 // Everyday ways to propose a call, from the words to what dana and sam are told.
+import sim
+import ./calendar { Weekday }
 import ./member { Member }
 import ./mentions { find_mentions }
 import ./restate { Restated, restate }
@@ -59,4 +61,82 @@ test "a repeat word leaves alone what has no time of day, or no reading" {
   expect dana_reads(each("Weekly sync at 10am", "A weekly call next month, Monday at 10am"))
     == [which_day]
   expect dana_reads("A weekly call on Monday at 10am AEST") == ["unclear (whose clock?)"]
+}
+
+// Returns a note's readings, whether or not it's flagged.
+fn readings(note: Str) -> List<Text> {
+  listed = if note.starts_with("unclear") { note.cut_text("): ").1 else return [] } else { note }
+  listed.split_text("; or ").map(reading => "{reading}")
+}
+
+const repeat_words: List<Text> = [
+  "daily",
+  "weekly",
+  "recurring",
+  "biweekly",
+  "bi-weekly",
+  "fortnightly",
+  "monthly",
+  "quarterly",
+  "Weekly",
+  "BI\u{2011}WEEKLY",
+]
+
+const times: List<Text> = ["10am", "16:30", "9-11 am", "nine", "noon Israel time", "3pm EST"]
+
+type RepeatWord = Int where 0 <= it < repeat_words.size
+type Time = Int where 0 <= it < times.size
+
+data Call { weekday: Weekday, time: Time, is_time_first: Bool }
+
+fn Call.words(self) -> Text {
+  time = times[@time]
+  if @is_time_first { "at {time} on {@weekday.name}" } else { "on {@weekday.name} at {time}" }
+}
+
+fn Call.single_readings(self) -> List<Text> { readings(dana_reads(@words())[0]) }
+
+fn Call.weekly_readings(self) -> List<Text> {
+  readings(dana_reads("every {@weekday.name} at {times[@time]}")[0])
+}
+
+test "wherever a repeat word is, a time on a bare weekday is flagged" (call: Call, at: RepeatWord) {
+  word = repeat_words[at]
+  message = sim.one_of([
+    "A {word} call {call.words()}",
+    "Let's talk {call.words()}. It's {word}!",
+    "Standup is {word} on Sundays at noon. Let's talk {call.words()}",
+  ])
+
+  note = dana_reads(message).last() else panic("no note")
+  is_weekly = word.lower_ascii() is "weekly" | "recurring"
+  expect note.contains("once or repeating?")
+  expect readings(note)
+    == call.single_readings() + if is_weekly { call.weekly_readings() } else { [] }
+}
+
+test "a repeat word flags a time with no day, or only a day of the month" (
+  at: RepeatWord,
+  time: Time,
+) {
+  word = repeat_words[at]
+  for day in ["", "on the 20th "] {
+    call = "call {day}at {times[time]}"
+    [note] = dana_reads("A {word} {call}") else panic("not one note")
+
+    // These words hint at another day, so a time with none has no reading.
+    if day == ""
+        and word.lower_ascii() is not ("daily" | "recurring" | "biweekly" | "fortnightly"
+          | "quarterly") {
+      expect note == which_day
+      continue
+    }
+
+    var expected = readings(dana_reads(call)[0])
+    if day == "" and word == "daily" {
+      expected.append(readings(dana_reads("daily at {times[time]}")[0]))
+    }
+
+    expect note.contains("once or repeating?") and readings(note) == expected
+  }
 }
