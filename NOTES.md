@@ -1,6 +1,8 @@
 # Notes
 
 ## Open questions
+- **Does the "daily" of "daily at 9 am" cast doubt on a "Monday at 10 am" elsewhere in the message?** The ticket's rule is for a repeat word that isn't part of a recurring time, but what it says must hold (rule 7) has no such limit. So a bare weekday is flagged for any repeat word, and other days only for one outside a recurring time.
+- **What does "weekly sync at 10 am" get?** It has a repeat word and no day, but "weekly" and "monthly" also hint at another day. What's flagged with no reading stays so, so it's `which day?`, and so is "Monday at 9 am weekly".
 - **Is "every Monday at nine" 09:00?** The spec wants that phrase restated, and also wants nothing ambiguous guessed. So an hour with no am or pm is flagged, and restated both ways. Choosing the one in the sender's working hours would be quieter, but wrong for "dinner at nine".
 - **Who supplies the time zone tables?** Both can. The operator supplies a folder of them, and a member either names one of those or brings a rule of their own.
 - **Who may join?** The spec has no accounts and no history. So anyone who can reach the port may join any room under any free name, and a message only reaches those who are there.
@@ -12,6 +14,7 @@
 4. When I propose a time, I'm told of everyone who would be off work then, and of nobody else.
 5. When I propose a recurring time, I'm told of every week in the coming year in which it moves on someone's clock.
 6. Everyone in my room gets my message once, in the same order as the others do, and nobody outside it does.
+7. If my message has a repeat word, a time on a bare weekday is never shown as a single call with no flag.
 
 ## Other rules
 Days
@@ -35,6 +38,7 @@ Recurring times
 - A week in which the time is skipped or repeated is flagged, and left out of the notes.
 - "Every working day" is the sender's working days. "Weekdays" is flagged unless those are Monday to Friday.
 - With no time, "every Friday" is restated as the coming Friday.
+- A repeat word doesn't flag a day with no time, "in 20 minutes", "this coming Monday" or "Monday the 11th".
 
 Clocks
 - A time is on the sender's clock unless it names another. If the message names one somewhere else, it's flagged unless the two agree.

@@ -62,6 +62,11 @@ It reads English. Words that it doesn't recognize get no note.
 - **Every week:** every Monday, Mondays and Wednesdays, Sun-Thu, daily, every working day
 - **Other clocks, after a time:** ET, EST, UTC+2, Israel time, in Paris, your time, Dana's time
 
+### Once or repeating?
+The repeat words are daily, weekly, recurring, biweekly, bi-weekly, fortnightly, monthly and quarterly. If a message has one outside a recurring time, each time on a bare weekday, on a day of the month alone or with no day is flagged `once or repeating?`. One inside a recurring time only flags those on a bare weekday. The single readings come first. Then "weekly" and "recurring" add every week for a weekday, and "daily" adds every day if no day is given.
+
+The rule doesn't ask what the word describes, so "the weekly report on Monday at 10am" is flagged too. Other words, such as "regular" or "annual", aren't noticed. A full date isn't flagged, and nor is a time that's recurring already, so "biweekly on Mondays at 10am" is shown as every Monday. A time that's flagged with no reading gets none from this rule.
+
 ## What's proved, and what's tested
 These are proved for every input:
 - Removing the notes from any reader's version gives back the sender's message exactly.

@@ -7,14 +7,25 @@ import ./tokens { Found, Tokens, max_list_size }
 
 // `choices` has everything that the words could mean. Words such as "sat" and "24/7" usually aren't
 // days at all, so they have `needs_time`, and only count with a time beside them.
-pub data SaidDay { choices: List<Day>, part: DayPart? = none, needs_time: Bool = false }
+pub data SaidDay {
+  choices: List<Day>,
+  part: DayPart? = none,
+  needs_time: Bool = false,
+  bare_weekday: Weekday? = none,  // if nothing but its name was said, unlike "this coming Monday"
+}
 
 pub fn SaidDay.or_else(self, other: SaidDay) -> SaidDay {
   SaidDay {
     choices: @choices + other.choices,
     part: @part else other.part,
     needs_time: @needs_time and other.needs_time,
+    bare_weekday: if @bare_weekday == other.bare_weekday { @bare_weekday } else { none },
   }
+}
+
+// Whether this is like "the 5th", with no month or weekday.
+pub fn SaidDay.is_day_of_month_alone(self) -> Bool {
+  @choices.all(day => day is :date(said) and said.month is none and said.weekday is none)
 }
 
 // Reads one day, or a list such as "Monday, Tuesday or Friday". Commas alone don't make a list.
@@ -110,7 +121,8 @@ fn read_weekday(tokens: Tokens, at: Int) -> Found<SaidDay>? {
   needs_time = tokens.text(name_at) != weekday.name
     and not (tokens.is_capitalized(name_at)
       and tokens.text(name_at - 1) is "on" | "this" | "next" | "last")
-  Found { value: SaidDay { choices: [day], needs_time }, next: name_at + 1 }
+  bare_weekday: Weekday? = if name_at == at { weekday } else { none }
+  Found { value: SaidDay { choices: [day], needs_time, bare_weekday }, next: name_at + 1 }
 }
 
 // Reads "next week" as 1, and so on.

@@ -17,7 +17,14 @@ const days_ahead = 366
 
 pub type Reading = once(Span) | whole_day(Span) | recurring(occurrences: List<Span>)
 
-pub type Doubt = am_or_pm | which_day | which_clock | no_such_date | skipped(Wall) | repeated(Wall)
+pub type Doubt =
+  | once_or_repeating
+  | am_or_pm
+  | which_day
+  | which_clock
+  | no_such_date
+  | skipped(Wall)
+  | repeated(Wall)
 
 pub type Meaning = certain(Reading) | flagged(doubts: List<Doubt>, readings: List<Reading>)
 
@@ -28,7 +35,13 @@ pub fn Meaning.readings(self) -> List<Reading> {
   }
 }
 
+fn Meaning.doubts(self) -> List<Doubt> {
+  if self is :flagged(doubts, _) { doubts } else { [] }
+}
+
 pub fn interpret(mention: Mention, occasion: Occasion) -> Meaning {
+  claim if mention.subject is :once_or_repeating(_, _, _) { result is :flagged(_, _) }
+
   Occasion { now, sender, .. } = occasion
   clocks = clocks_named(mention.clocks, occasion)
   if clocks.is_empty() { return :flagged([:which_clock], []) }
@@ -36,9 +49,14 @@ pub fn interpret(mention: Mention, occasion: Occasion) -> Meaning {
   match mention.subject {
     :from_now(seconds) =>
       :certain(:once(Span { start: now + 1s * seconds, end: now + 1s * seconds }))
-    :timed([], _) | :whole_day([]) | :recurring([], _) => :flagged([:which_day], [])
+    :timed([], _) | :once_or_repeating([], _, _) | :whole_day([]) | :recurring([], _) =>
+      :flagged([:which_day], [])
     :timed(days, periods) =>
       judge(clocks.flat_map(clock => candidates(days, periods, clock, occasion)))
+    :once_or_repeating(days, periods, repeats) => once_or_repeating(
+      judge(clocks.flat_map(clock => candidates(days, periods, clock, occasion))),
+      repeats.map(said => recurring([said.weekdays(sender.hours)], periods, clocks, now)),
+    )
     :whole_day(days) => whole_day(days, sender.zone.value, now)
     :recurring(days, periods) => recurring(
       without_repeats(days.map(said => said.weekdays(sender.hours))),
@@ -146,6 +164,23 @@ fn clock_changes(candidate: Candidate) -> List<Doubt> {
       else => Doubt.repeated(shown)
     }
   )
+}
+
+// Lists the single readings first. What's flagged with no reading stays so, since a list of just
+// the others would look complete.
+fn once_or_repeating(once: Meaning, repeating: Meaning?) -> Meaning {
+  claim result is :flagged(_, _)
+
+  if once is :flagged(_, []) { return once }
+  doubts = [Doubt.once_or_repeating] + once.doubts()
+  other = repeating else return flagged(doubts, once.readings())
+  readings: List<Reading> = if other is :flagged(_, []) {
+    []
+  } else {
+    once.readings() + other.readings()
+  }
+
+  flagged(doubts + other.doubts(), readings)
 }
 
 fn flagged(doubts: [Doubt], readings: [Reading]) -> Meaning {

@@ -4,16 +4,17 @@ import ./clock_words { ClockName, read_distant_clock }
 import ./day_words { SaidDay, is_everyday_word, parse_month, read_day }
 import ./days { Day }
 import ./phrases { Phrase, read_phrase }
-import ./recurrences { Recurrence, SaidRecurrence }
+import ./recurrences { Frequency, Recurrence, SaidRecurrence, every_day, read_repeat_word }
 import ./slots { Period }
 import ./tokens { Tokens, tokenize }
 
 pub const max_mentions = 32
 
 // `days` and `periods` have all that the words could mean. If the day can't be told, there are no
-// `days`.
+// `days`. A time that may repeat has `repeats` if its words could mean days that can be followed.
 pub type Subject =
   | timed(days: List<Day>, periods: List<Period>)
+  | once_or_repeating(days: List<Day>, periods: List<Period>, repeats: Recurrence?)
   | whole_day(days: List<Day>)
   | recurring(days: List<Recurrence>, periods: List<Period>)
   | from_now(seconds: Int)
@@ -33,11 +34,17 @@ data Context {
   named_clocks: List<ClockName> = [],
   names_other_period: Bool = false,  // such as "next week" or "in March", outside any phrase
   may_name_a_day: Bool = false,      // in words that aren't understood
+  repeat_words: List<Frequency> = [],
+  loose_repeat_words: List<Frequency> = [],  // those that aren't part of a phrase
 }
 
 pub fn find_mentions(message: Str) -> List<Mention> {
   tokens = tokenize(message)
   var phrases = List<Located>(), context = Context {}, at = 0
+  for i in 0..tokens.items.size {
+    if read_repeat_word(tokens, i) is some(word) { context.repeat_words.push_unique(word) }
+  }
+
   while at < tokens.items.size {
     if read_phrase(tokens, at) is some(found) {
       phrases.push(Located { phrase: found.value, start: at, end: found.next })
@@ -76,6 +83,7 @@ fn Context.add_phrase(edit self, phrase: Phrase) {
 
 fn Context.add_loose_token(edit self, tokens: Tokens, at: Int) {
   if read_distant_clock(tokens, at) is some(clock) { @named_clocks.push_unique(clock) }
+  if read_repeat_word(tokens, at) is some(word) { @loose_repeat_words.push_unique(word) }
 
   word = tokens.text(at)
   is_month = parse_month(word) is not none
@@ -130,13 +138,35 @@ fn subjects(phrase: Phrase, context: Context, is_modified: Bool) -> List<Subject
     :recurring(days, slots) => slots.map(slot => {
       Subject.recurring(if is_modified { [] } else { days.choices }, slot.during(days.part).periods)
     })
-    :dated([], slots) =>
-      slots.map(slot => Subject.timed(context.days_for_lone_time(), slot.periods))
+    :dated([], slots) => slots.map(slot => context.lone_time(slot.periods))
     :dated(days, slots) => days.flat_map(day => {
       choices: List<Day> = if is_modified or context.casts_doubt_on(day) { [] } else { day.choices }
       if slots.is_empty() { return [Subject.whole_day(choices)] }
-      slots.map(slot => Subject.timed(choices, slot.during(day.part).periods))
+      slots.map(slot => context.time_on(day, choices, slot.during(day.part).periods))
     })
+  }
+}
+
+// Words can't tell "a daily call at 9" from "the daily report at 9", so both may repeat.
+fn Context.lone_time(self, periods: List<Period>) -> Subject {
+  days = @days_for_lone_time()
+  if @loose_repeat_words.is_empty() { return :timed(days, periods) }
+  :once_or_repeating(
+    days,
+    periods,
+    if @loose_repeat_words.has(:daily) { every_day() } else { none },
+  )
+}
+
+// Any repeat word casts doubt on a bare weekday, even one that's part of a recurring time.
+fn Context.time_on(self, day: SaidDay, choices: List<Day>, periods: List<Period>) -> Subject {
+  if day.bare_weekday is some(weekday) and not @repeat_words.is_empty() {
+    repeats: Recurrence? = if @repeat_words.has(:weekly) { :on([weekday]) } else { none }
+    :once_or_repeating(choices, periods, repeats)
+  } else if day.is_day_of_month_alone() and not @loose_repeat_words.is_empty() {
+    :once_or_repeating(choices, periods, none)
+  } else {
+    :timed(choices, periods)
   }
 }
 

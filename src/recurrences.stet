@@ -17,7 +17,21 @@ pub fn Recurrence.weekdays(self, sender_hours: WorkWeek) -> List<Weekday> {
   })
 }
 
+// What a repeat word says about how often. Only the first two can be followed through the year.
+pub type Frequency = daily | weekly | other
+
+pub fn read_repeat_word(tokens: Tokens, at: Int) -> Frequency? {
+  match tokens.text(at) {
+    "weekly" if tokens.after(at - 2, ["bi -"]) is not none or tokens.text(at - 1) == "bi" => :other
+    "daily" => :daily
+    "weekly" | "recurring" => :weekly
+    "biweekly" | "fortnightly" | "monthly" | "quarterly" => :other
+    else => none
+  }
+}
+
 pub fn read_recurrence(tokens: Tokens, at: Int) -> Found<SaidRecurrence>? {
+  if read_repeat_word(tokens, at) is some(:other) { return none }  // as in "bi-weekly on Monday"
   days_at = tokens.skip(at, ["every week on", "weekly on", "every", "each"])
   has_every = days_at > at
   if has_every and DayPart.from_name(tokens.text(days_at)) is some(part) {
@@ -32,7 +46,7 @@ pub fn read_recurrence(tokens: Tokens, at: Int) -> Found<SaidRecurrence>? {
   }
 }
 
-fn every_day() -> Recurrence { :on(Weekday.monday.through(:sunday)) }
+pub fn every_day() -> Recurrence { :on(Weekday.monday.through(:sunday)) }
 
 fn read_choices(tokens: Tokens, at: Int, has_every: Bool) -> Found<List<Recurrence>>? {
   if tokens.text(at) == "daily" or (has_every and tokens.text(at) == "day") {
