@@ -140,3 +140,42 @@ test "a repeat word flags a time with no day, or only a day of the month" (
     expect note.contains("once or repeating?") and readings(note) == expected
   }
 }
+
+test "a weekday that's joined to a recurring time may repeat too" {
+  expect dana_reads("every Monday at 10am and Thursday at 9am") == [
+    every_monday,
+    "{once_or_repeating}: Thu 14 Jan 2027 16:00 IST; or every Thu 16:00, but Thu 15:00 from 18 Mar 2027 to 25 Mar 2027 and on 4 Nov 2027, checked to 6 Jan 2028",
+  ]
+}
+
+test "a weekday that's only near a recurring time is a single call" {
+  between = each(". ", ", ", ", but this once ", " and the demo is on ")
+  expect dana_reads("every Thursday at 9am{between}Monday at 10am")[1] == monday
+}
+
+test "a time with every week after it is simply recurring" {
+  message = each(
+    "Monday at 10am every week",
+    "Monday at 10am, each week",
+    "10am on Monday every week",
+    "Monday at 5pm Israel time each week",
+    "Monday at 10am every week, New York time",
+  )
+
+  same = if message.contains("Israel") { "Mondays at 5pm Israel time" } else { "Mondays at 10am" }
+  expect dana_reads(message) == dana_reads(same)
+  expect dana_reads("Monday and Friday at 10am every week")
+    == dana_reads("every Monday and Friday at 10am")
+}
+
+test "every week leaves in doubt the days that it may not be about" {
+  message = each(
+    "Monday or Friday at 10am every week",
+    "Monday to Friday at 10am every week",
+    "Mon, Wed, Fri at 10am every week",
+    "Jan 11 at 10am every week",
+  )
+
+  expect dana_reads(message).all(note => note == which_day)
+  expect dana_reads("Thursday at 9am, Monday at 10am every week") == [which_day, every_monday]
+}
