@@ -179,3 +179,18 @@ test "every week leaves in doubt the days that it may not be about" {
   expect dana_reads(message).all(note => note == which_day)
   expect dana_reads("Thursday at 9am, Monday at 10am every week") == [which_day, every_monday]
 }
+
+test "a bare weekday in a list with a recurring time is flagged as with weekly" (call: Call) {
+  recurring = sim.one_of(["every Tuesday at 8am", "8am on Tuesdays", "Tuesday at 8am every week"])
+  joiner = sim.one_of([" and ", " or ", ", and ", " and also "])
+  (message, at) = sim.one_of([
+    ("{recurring}{joiner}{call.words()}", 1),
+    ("{call.words()}{joiner}{recurring}", 0),
+    ("{recurring}, {call.words()}{joiner}Friday at 7am", 1),
+    ("{recurring}{joiner}Friday at 7am{joiner}{call.words()}", 2),
+  ])
+
+  note = dana_reads(message)[at]
+  expect note.contains("once or repeating?")
+  expect readings(note) == call.single_readings() + call.weekly_readings()
+}
