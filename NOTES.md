@@ -39,6 +39,8 @@ Recurring times
 - "Every working day" is the sender's working days. "Weekdays" is flagged unless those are Monday to Friday.
 - With no time, "every Friday" is restated as the coming Friday.
 - A repeat word doesn't flag a day with no time, "in 20 minutes", "this coming Monday" or "Monday the 11th".
+- In "A, B and C", all three are joined. A comma alone joins nothing.
+- Elsewhere in a message with "Monday at 10 am every week", a bare weekday that isn't joined to a recurring time is flagged with no reading.
 
 Clocks
 - A time is on the sender's clock unless it names another. If the message names one somewhere else, it's flagged unless the two agree.

@@ -59,11 +59,13 @@ It reads English. Words that it doesn't recognize get no note.
 
 - **Times:** 3 pm, 15:00, at nine thirty, quarter to five, noon, 3-4 pm, 9 or 10 in the morning, in 20 minutes
 - **Days:** tomorrow, tonight, Friday, next Monday, Sunday next week, in two weeks, March 14, on 14/3, 2027-03-14
-- **Every week:** every Monday, Mondays and Wednesdays, Sun-Thu, daily, every working day
+- **Every week:** every Monday, Mondays and Wednesdays, Sun-Thu, daily, every working day, Monday at 10am every week
 - **Other clocks, after a time:** ET, EST, UTC+2, Israel time, in Paris, your time, Dana's time
 
 ### Once or repeating?
 The repeat words are daily, weekly, recurring, biweekly, bi-weekly, fortnightly, monthly and quarterly. If a message has one outside a recurring time, each time on a bare weekday, on a day of the month alone or with no day is flagged `once or repeating?`. One inside a recurring time only flags those on a bare weekday. The single readings come first. Then "weekly" and "recurring" add every week for a weekday, and "daily" adds every day if no day is given.
+
+A time on a bare weekday that "and" or "or" joins to a recurring one is flagged as with "weekly". "Monday at 10am every week", or "each week", is simply recurring, but "Monday or Friday" and "Monday to Friday" are flagged there.
 
 The rule doesn't ask what the word describes, so "the weekly report on Monday at 10am" is flagged too. Other words, such as "regular" or "annual", aren't noticed. A full date isn't flagged, and nor is a time that's recurring already, so "biweekly on Mondays at 10am" is shown as every Monday. A time that's flagged with no reading gets none from this rule.
 

@@ -3,8 +3,10 @@ import unicode
 import ./clock_words { ClockName, read_distant_clock }
 import ./day_words { SaidDay, is_everyday_word, parse_month, read_day }
 import ./days { Day }
-import ./phrases { Phrase, read_phrase }
-import ./recurrences { Frequency, Recurrence, SaidRecurrence, every_day, read_repeat_word }
+import ./phrases { Phrase, read_phrase, words_before_hours }
+import ./recurrences {
+  Frequency, Recurrence, SaidRecurrence, every_day, read_every_week, read_repeat_word,
+}
 import ./slots { Period }
 import ./tokens { Tokens, tokenize }
 
@@ -34,6 +36,7 @@ data Context {
   named_clocks: List<ClockName> = [],
   names_other_period: Bool = false,  // such as "next week" or "in March", outside any phrase
   may_name_a_day: Bool = false,      // in words that aren't understood
+  says_every_week: Bool = false,     // which may be about more than the time beside it
   repeat_words: List<Frequency> = [],
   loose_repeat_words: List<Frequency> = [],  // those that aren't part of a phrase
 }
@@ -41,10 +44,7 @@ data Context {
 pub fn find_mentions(message: Str) -> List<Mention> {
   tokens = tokenize(message)
   var phrases = List<Located>(), context = Context {}, at = 0
-  for i in 0..tokens.items.size {
-    if read_repeat_word(tokens, i) is some(word) { context.repeat_words.push_unique(word) }
-  }
-
+  for i in 0..tokens.items.size { context.add_token(tokens, i) }
   while at < tokens.items.size {
     if read_phrase(tokens, at) is some(found) {
       phrases.push(Located { phrase: found.value, start: at, end: found.next })
@@ -58,18 +58,54 @@ pub fn find_mentions(message: Str) -> List<Mention> {
 
   chars = message.char_list()
   var mentions = List<Mention>()
-  for located in phrases {
-    // A note mustn't split a word such as "Monday's".
-    position = tokens.items[tokens.skip(located.end, ["' s", "- ish"]) - 1].end
-    quote = Text.from_chars(chars[tokens.items[located.start].start..position])
-    clocks = context.clocks_for(located.phrase)
-    for subject in subjects(located.phrase, context, is_modified(tokens, located)) {
-      if mentions.size == max_mentions { fail TooManyMentions {} }
-      mentions.push(Mention { quote, position, subject, clocks })
+  for list in joined_lists(tokens, phrases) {
+    has_recurring = list.any(located => located.phrase is :recurring(_, _))
+    for located in list {
+      position = tokens.items[located.word_end(tokens) - 1].end
+      quote = Text.from_chars(chars[tokens.items[located.start].start..position])
+      clocks = context.clocks_for(located.phrase)
+      for subject in subjects(
+        located.phrase,
+        context,
+        is_modified(tokens, located),
+        has_recurring,
+      ) {
+        if mentions.size == max_mentions { fail TooManyMentions {} }
+        mentions.push(Mention { quote, position, subject, clocks })
+      }
     }
   }
 
   mentions
+}
+
+// A note mustn't split a word such as "Monday's".
+fn Located.word_end(self, tokens: Tokens) -> Int { tokens.skip(@end, ["' s", "- ish"]) }
+
+// Groups the phrases that "and" or "or" joins, as in "A, B and C". Commas alone don't make a list.
+fn joined_lists(tokens: Tokens, phrases: [Located]) -> List<List<Located>> {
+  var lists = List<List<Located>>(), end = phrases.size
+  for i in reverse 0..phrases.size {
+    if i > 0 {
+      comma_end = tokens.skip(phrases[i - 1].word_end(tokens), [",", "("])
+      joiner_end = tokens.skip(comma_end, ["and also", "and then", "and", "or", "&"])
+      is_next = phrases[i].start <= tokens.skip(tokens.skip(joiner_end, ["on"]), words_before_hours)
+      is_listed = joiner_end > comma_end or (tokens.text(comma_end - 1) == "," and end > i + 1)
+      if is_next and is_listed { continue }
+    }
+
+    lists.push(phrases[i..end])
+    end = i
+  }
+
+  lists.reverse()
+  lists
+}
+
+// Takes in what counts whether or not it's part of a phrase.
+fn Context.add_token(edit self, tokens: Tokens, at: Int) {
+  if read_repeat_word(tokens, at) is some(word) { @repeat_words.push_unique(word) }
+  if read_every_week(tokens, at) is not none { @says_every_week = true }
 }
 
 fn Context.add_phrase(edit self, phrase: Phrase) {
@@ -130,8 +166,9 @@ fn is_modified(tokens: Tokens, located: Located) -> Bool {
     ]) is not none
 }
 
-// A phrase has a subject for each of its days and each of its times.
-fn subjects(phrase: Phrase, context: Context, is_modified: Bool) -> List<Subject> {
+// A phrase has a subject for each of its days and each of its times. `is_joined` says whether it's
+// in a list with a recurring time.
+fn subjects(phrase: Phrase, context: Context, is_modified: Bool, is_joined: Bool) -> List<Subject> {
   match phrase {
     :from_now(seconds) => [:from_now(seconds)]
     :recurring(days, []) => coming_days(days)
@@ -140,9 +177,11 @@ fn subjects(phrase: Phrase, context: Context, is_modified: Bool) -> List<Subject
     })
     :dated([], slots) => slots.map(slot => context.lone_time(slot.periods))
     :dated(days, slots) => days.flat_map(day => {
-      choices: List<Day> = if is_modified or context.casts_doubt_on(day) { [] } else { day.choices }
+      may_be_weekly = is_joined and day.bare_weekday is not none and not slots.is_empty()
+      is_unknown = is_modified or context.casts_doubt_on(day, may_be_weekly)
+      choices: List<Day> = if is_unknown { [] } else { day.choices }
       if slots.is_empty() { return [Subject.whole_day(choices)] }
-      slots.map(slot => context.time_on(day, choices, slot.during(day.part).periods))
+      slots.map(slot => context.time_on(day, choices, slot.during(day.part).periods, may_be_weekly))
     })
   }
 }
@@ -159,9 +198,20 @@ fn Context.lone_time(self, periods: List<Period>) -> Subject {
 }
 
 // Any repeat word casts doubt on a bare weekday, even one that's part of a recurring time.
-fn Context.time_on(self, day: SaidDay, choices: List<Day>, periods: List<Period>) -> Subject {
-  if day.bare_weekday is some(weekday) and not @repeat_words.is_empty() {
-    repeats: Recurrence? = if @repeat_words.has(:weekly) { :on([weekday]) } else { none }
+fn Context.time_on(
+  self,
+  day: SaidDay,
+  choices: List<Day>,
+  periods: List<Period>,
+  may_be_weekly: Bool,
+) -> Subject {
+  if day.bare_weekday is some(weekday) and (may_be_weekly or not @repeat_words.is_empty()) {
+    repeats: Recurrence? = if may_be_weekly or @repeat_words.has(:weekly) {
+      :on([weekday])
+    } else {
+      none
+    }
+
     :once_or_repeating(choices, periods, repeats)
   } else if day.is_day_of_month_alone() and not @loose_repeat_words.is_empty() {
     :once_or_repeating(choices, periods, none)
@@ -188,7 +238,9 @@ fn Context.clocks_for(self, phrase: Phrase) -> List<ClockName> {
   if slot.clock is some(clock) { [clock] } else { [ClockName.senders] + @named_clocks }
 }
 
-// After "next week is better", "Monday" needn't be the coming one.
-fn Context.casts_doubt_on(self, day: SaidDay) -> Bool {
-  @names_other_period and day.choices.any(choice => choice.depends_on_context())
+// After "next week is better", "Monday" needn't be the coming one. Nor need it near "every week",
+// unless it's already read both ways.
+fn Context.casts_doubt_on(self, day: SaidDay, may_be_weekly: Bool) -> Bool {
+  (@names_other_period or (@says_every_week and not may_be_weekly))
+    and day.choices.any(choice => choice.depends_on_context())
 }

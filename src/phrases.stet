@@ -1,7 +1,7 @@
 // Puts days and times together into phrases, such as "tomorrow at 3 pm" or "9-5 on Friday".
 import ./calendar { hour, minute }
 import ./day_words { SaidDay, read_day, read_days }
-import ./recurrences { SaidRecurrence, read_recurrence }
+import ./recurrences { SaidRecurrence, read_every_week, read_recurrence }
 import ./slots { Slot, may_follow_bare_time, read_slots, with_clock }
 import ./tokens { Found, Tokens }
 
@@ -13,12 +13,33 @@ pub type Phrase =
 
 pub fn read_phrase(tokens: Tokens, at: Int) -> Found<Phrase>? {
   if tokens.is_inside_something(at) { return none }
-  Found { value: phrase, next } = try (read_from_now(tokens, at)
+  found = try (read_from_now(tokens, at)
     else read_recurring(tokens, at)
     else read_day_then_time(tokens, at)
     else read_time_then_day(tokens, at))
 
-  // The clock may come after the day, as in "3 pm tomorrow ET".
+  if ends_with_next_day(tokens, at, found.next) {
+    // allow(repeated-copy): it takes a phrase of several words to get here, and messages are short.
+    return read_phrase(Tokens { items: tokens.items[..found.next - 1] }, at)
+  }
+
+  phrase = with_later_clock(tokens, found)
+  with_later_clock(tokens, with_every_week(tokens, at, phrase) else return phrase)
+}
+
+// In "9 am on Mondays and Friday at 3 pm", the last day starts a phrase of its own.
+fn ends_with_next_day(tokens: Tokens, start: Int, end: Int) -> Bool {
+  joiner_at = end - if tokens.text(end - 2) == "on" { 3 } else { 2 }
+  joiner_at > start
+    and tokens.text(joiner_at) is "and" | "or"
+    and calendar.parse_weekday(tokens.text(end - 1)) is not none
+    and read_whole_slots(tokens, tokens.skip(end, ["at", "@"])) is some(slots)
+    and (not slots.value[0].is_bare or ends_like_a_time(tokens, slots))
+}
+
+// The clock may come after the day, as in "3 pm tomorrow ET".
+fn with_later_clock(tokens: Tokens, found: Found<Phrase>) -> Found<Phrase> {
+  Found { value: phrase, next } = found
   slots = with_clock(tokens, Found { value: phrase.slots(), next })
   value: Phrase = match phrase {
     :dated(days, _) => :dated(days, slots.value)
@@ -29,6 +50,22 @@ pub fn read_phrase(tokens: Tokens, at: Int) -> Found<Phrase>? {
   Found { value, next: slots.next }
 }
 
+// Makes "Monday at 9 am every week" recurring, if it's plain which days repeat. It isn't in "Monday
+// or Friday", or if the phrase only has the end of "Monday to Friday".
+fn with_every_week(tokens: Tokens, start: Int, found: Found<Phrase>) -> Found<Phrase>? {
+  :dated(days, slots) = found.value else return none
+  next = try read_every_week(tokens, tokens.skip(found.next, [","]))
+  part = (try days.first()).part
+  is_choice = days.size > 1 and any i in start..found.next { tokens.text(i) == "or" }
+  has_earlier_days = calendar.parse_weekday(tokens.text(start - 2)) is not none
+    and tokens.text(start - 1) is "," | "&" | "-" | "to" | "through" | "thru" | "until" | "till"
+  is_plain = days.all(day => day.bare_weekday is not none and day.part == part)
+  if slots.is_empty() or is_choice or has_earlier_days or not is_plain { return none }
+
+  weekdays = days.filter_map(day => day.bare_weekday)
+  Found { value: :recurring(SaidRecurrence { choices: [:on(weekdays)], part }, slots), next }
+}
+
 pub fn Phrase.slots(self) -> List<Slot> {
   match self {
     :dated(_, slots) | :recurring(_, slots) => slots
@@ -36,7 +73,7 @@ pub fn Phrase.slots(self) -> List<Slot> {
   }
 }
 
-const words_before_hours: [Str; 13] = [
+pub const words_before_hours: [Str; 13] = [
   "at around", "at about", "starting at", "at", "@", "around", "about", "by", "from", "between",
   "after", "before", "until",
 ]
@@ -63,7 +100,7 @@ fn read_recurring(tokens: Tokens, at: Int) -> Found<Phrase>? {
 
 fn read_day_then_time(tokens: Tokens, at: Int) -> Found<Phrase>? {
   days = try read_agreeing_days(tokens, at)
-  if read_slots_after_day(tokens, days.next) is some(slots) {
+  if read_slots_after_day(tokens, days.next, is_dated: true) is some(slots) {
     return with_later_day(tokens, days.value, slots)
   }
 
@@ -71,13 +108,17 @@ fn read_day_then_time(tokens: Tokens, at: Int) -> Found<Phrase>? {
   Found { value: :dated(days.value, []), next: days.next }
 }
 
-fn read_slots_after_day(tokens: Tokens, at: Int) -> Found<List<Slot>>? {
+fn read_slots_after_day(tokens: Tokens, at: Int, is_dated: Bool = false) -> Found<List<Slot>>? {
   word_at = tokens.skip(at, [",", "-", ":", ")", "t"])
   slots_at = tokens.skip(word_at, words_before_hours)
   var slots = try read_whole_slots(tokens, slots_at)
 
-  // In "Monday at 3 or 4 pm on Tuesday", the last time starts a phrase of its own.
-  if slots.value.size > 1 and read_later_day(tokens, slots.next) is not none {
+  // In "Monday at 3 or 4 pm on Tuesday", the last time starts a phrase of its own. So it does
+  // before "on Tuesdays", but not in "weekdays at 3 and 4 pm daily", which only says twice that it
+  // repeats.
+  has_own_day = read_later_day(tokens, slots.next) is not none
+    or (is_dated and read_recurrence(tokens, tokens.skip(slots.next, ["on"])) is not none)
+  if slots.value.size > 1 and has_own_day {
     slots = try read_slots(tokens, slots_at, slots.value.size - 1)
   }
 

@@ -74,3 +74,11 @@ test "a time may repeat each week" {
   phrase = each("every Monday at nine", "9 am on Mondays", "Sun-Thu 9-5", "15:00 daily")
   expect first_phrase("so {phrase} then?") == "{phrase}: every x1"
 }
+
+test "a list of days or times leaves the next phrase what belongs to it" {
+  expect first_phrase("8am on Tuesdays and Friday at 7am") == "8am on Tuesdays: every x1"
+  expect first_phrase("8am on Tuesday or on Friday 7am") == "8am on Tuesday: 1x1"
+  expect first_phrase("Friday at 7am and 8am on Tuesdays") == "Friday at 7am: 1x1"
+  expect first_phrase("8am Monday and Friday at 10 Main St") == "8am Monday and Friday: 2x1"
+  expect first_phrase("weekdays at 3 and 4 pm daily") == "weekdays at 3 and 4 pm: every x2"
+}
