@@ -194,3 +194,80 @@ test "a bare weekday in a list with a recurring time is flagged as with weekly" 
   expect note.contains("once or repeating?")
   expect readings(note) == call.single_readings() + call.weekly_readings()
 }
+
+test "a weekday that's left out isn't part of a recurring time, and has no note" {
+  message = each(
+    "Standup is every weekday except Friday at 10am",
+    "Standup is every weekday at 10am, except Fridays",
+    "Standup is every weekday but Friday at 10am",
+    "Standup is at 10am every day but Fri-Sun",
+    "every day except Friday at 10am (apart from Sat. and Sun.)",
+  )
+
+  expect dana_reads(message) == [
+    "every Mon/Tue/Wed/Thu 17:00, but Mon/Tue/Wed/Thu 16:00 from 15 Mar 2027 to 25 Mar 2027 and from 1 Nov 2027 to 4 Nov 2027, checked to 10 Jan 2028",
+  ]
+  expect sam_is_told(message) == ["SHIFT dana"]
+}
+
+test "a clock may come after the days that are left out" {
+  expect dana_reads("every weekday at 5pm except Friday, Israel time")
+    == dana_reads("Mon-Thu at 5pm Israel time")
+}
+
+test "a recurring time with no day left, or none that's known, is flagged" {
+  message = each(
+    "every Friday at nine except Fridays",
+    "every weekday except Mon-Fri at 10am",
+    "every Friday except Friday",
+    "every day at 10am except weekends",
+  )
+
+  expect dana_reads(message) == [which_day]
+  expect sam_is_told(message) == ["UNCLEAR"]
+}
+
+test "any other time on a day that's left out is flagged" {
+  message = each(
+    "Any day but Friday at 10am works",
+    "Any time except on Friday at 10am",
+    "Whenever, apart from Fridays at 10am",
+    "Any time except tomorrow at 10am",
+    "I'm free any day except Friday",
+    "every weekday except Friday 15 January at 10am",
+  )
+
+  expect dana_reads(message) == [which_day]
+  expect sam_is_told(message) == ["UNCLEAR"]
+  expect dana_reads("Any day but Friday or Sunday. Say 10am?") == [which_day, which_day, which_day]
+}
+
+test "a but that starts a clause leaves nothing out" {
+  friday = "Fri 15 Jan 2027 17:00 IST, outside your hours"
+  expect dana_reads("Monday is bad, but Friday at 10am works")[1] == friday
+  expect dana_reads("I'm busy every day, but Friday at 10am works") == [friday]
+}
+
+test "an exception is only about its own recurring time" {
+  weekdays = dana_reads("every weekday at 10am")[0]
+  standup = dana_reads("Mon-Thu at 10am")[0]
+  expect dana_reads(
+    each(
+      "Standup is every weekday at 10am. Lunch is free except Friday",
+      "Standup is every weekday at 10am, and I can do lunch any day except Friday",
+    )
+  ) == [weekdays, which_day]
+  expect dana_reads("every weekday at 10am except Jan 18") == [weekdays, which_day]
+  expect dana_reads("every weekday at 10am, except Friday at 9am") == [standup, which_day]
+  expect dana_reads("every weekday at 10am except Friday, and every Friday at 9am")
+    == [standup, dana_reads("every Friday at 9am")[0]]
+  expect dana_reads("every weekday at 10am except Friday, and Sunday at 9am")
+    == [standup, dana_reads("A weekly call on Sunday at 9am")[0]]
+  expect dana_reads("every Monday at 10am. Except Friday, we sync every weekday at 10am")
+    == [every_monday, standup]
+}
+
+test "with no time, a day that's left out of every day has no note" {
+  expect dana_reads("I'm in every day except Friday") == []
+  expect dana_reads("every Mon-Wed except Tuesday") == dana_reads("every Monday and Wednesday")
+}
