@@ -271,3 +271,70 @@ test "with no time, a day that's left out of every day has no note" {
   expect dana_reads("I'm in every day except Friday") == []
   expect dana_reads("every Mon-Wed except Tuesday") == dana_reads("every Monday and Wednesday")
 }
+
+// One to three weekdays, in any order and perhaps twice.
+type SomeDays = List<Weekday> where 1 <= it.size <= 3
+
+// Words that leave out these days, in one of the ways to put it.
+fn leaving_out(days: SomeDays) -> Text {
+  names = days.map(day => sim.one_of(["{day.name}", "{day.name}s", "{day.short}"]))
+  list = names.join(sim.one_of([" and ", " or ", ", ", "/", " and on "]))
+  "{sim.one_of(["except", "apart from", "except on", "except for"])} {list}"
+}
+
+fn every_but(days: [Weekday], left_out: [Weekday], time: Str) -> Text {
+  "every {days.filter(day => not left_out.has(day)).map(day => day.name).join(", ")} at {time}"
+}
+
+// Everything that anyone is told, without the sender's own words.
+fn all_told(message: Str) -> List<Text> {
+  Restated { versions, advice } = said(sam(), message)
+  versions.flat_map(version => notes_in(version))
+    + advice.map(line => "{line.cut('"').0}{line.cut_last('"').1 else ""}")
+}
+
+test "leaving days out is the same as listing the others" (left_out: SomeDays, at: Time) {
+  (often, days) = sim.one_of([
+    ("every day", Weekday.monday.through(:sunday)),
+    ("daily", Weekday.monday.through(:sunday)),
+    ("every weekday", Weekday.monday.through(:friday)),
+    ("each working day", Weekday.monday.through(:friday)),
+    ("Sun-Thu", Weekday.sunday.through(:thursday)),
+  ])
+
+  time = times[at]
+  words = leaving_out(left_out)
+  exception = sim.one_of([" {words}", ", {words},", " ({words})", " [{words}]"])
+  message = sim.one_of([
+    "{often}{exception} at {time}",
+    "{often} at {time}{exception}",
+    "at {time} {often}{exception}",
+    "{often} at {time} on Zoom{exception}",
+    "{exception} standup is {often} at {time}",
+    "{often} at {time}. Except {words.trim_prefix("except ").trim_prefix("apart from ")}.",
+  ])
+
+  expect all_told(message) == all_told(every_but(days, left_out, time))
+}
+
+test "nobody is told anything about a day that's left out" (left_out: SomeDays) {
+  words = leaving_out(left_out)
+  message = sim.one_of([
+    "Any day {words} at 10am",
+    "Any day {words}. Say 10am?",
+    "10am works, {words}",
+    "Daily standup {words} at 10am",
+    "Daily standup at 10am, {words}",
+    "A weekly call, {words} at 10am",
+  ])
+
+  for line in all_told(message) { expect left_out.all(day => not line.contains(day.short)) }
+}
+
+test "a call that may be daily is followed on the days that are left" {
+  message = "Daily standup at 10am, except {each("Friday", "Fridays", "Fri")}"
+  rest = dana_reads("Sat-Thu at 10am")[0]
+  expect dana_reads(message) == ["{once_or_repeating}: {dana_reads("today at 10am")[0]}; or {rest}"]
+  expect dana_reads("Daily standup at 10am, except Saturdays")
+    == ["{once_or_repeating}: {dana_reads("Sun-Fri at 10am")[0]}"]
+}
