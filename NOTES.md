@@ -6,6 +6,7 @@
 - **Is "every Monday at nine" 09:00?** The spec wants that phrase restated, and also wants nothing ambiguous guessed. So an hour with no am or pm is flagged, and restated both ways. Choosing the one in the sender's working hours would be quieter, but wrong for "dinner at nine".
 - **Who supplies the time zone tables?** Both can. The operator supplies a folder of them, and a member either names one of those or brings a rule of their own.
 - **Who may join?** The spec has no accounts and no history. So anyone who can reach the port may join any room under any free name, and a message only reaches those who are there.
+- **Should "every Monday at 10 am except Jan 18" lose its reading?** Only weekdays can be left out of a recurring time. Flagging all of it would hide its shifts (rule 5), so it's restated in full and "Jan 18" is flagged. If that date is in a shifted week, the note can name it, which rule 8 forbids.
 
 ## Rules that must always hold
 1. Whatever my clock, the time that I'm shown is the same instant that everyone else is shown.
@@ -15,6 +16,7 @@
 5. When I propose a recurring time, I'm told of every week in the coming year in which it moves on someone's clock.
 6. Everyone in my room gets my message once, in the same order as the others do, and nobody outside it does.
 7. If my message has a repeat word, a time on a bare weekday is never shown as a single call with no flag.
+8. Nobody is shown, or reported as off on, an occurrence that I left out.
 
 ## Other rules
 Days
@@ -41,6 +43,8 @@ Recurring times
 - A repeat word doesn't flag a day with no time, "in 20 minutes", "this coming Monday" or "Monday the 11th".
 - In "A, B and C", all three are joined. A comma alone joins nothing.
 - Elsewhere in a message with "Monday at 10 am every week", a bare weekday that isn't joined to a recurring time is flagged with no reading.
+- A day with no time is flagged after "except" too, unless it's a weekday that's left out of a recurring time.
+- "Daily standup at 9 am, except Fridays" leaves Fridays out of both its readings. Any other time with no day has no reading if the message leaves out a day.
 
 Clocks
 - A time is on the sender's clock unless it names another. If the message names one somewhere else, it's flagged unless the two agree.

@@ -69,6 +69,13 @@ A time on a bare weekday that "and" or "or" joins to a recurring one is flagged 
 
 The rule doesn't ask what the word describes, so "the weekly report on Monday at 10am" is flagged too. Other words, such as "regular" or "annual", aren't noticed. A full date isn't flagged, and nor is a time that's recurring already, so "biweekly on Mondays at 10am" is shown as every Monday. A time that's flagged with no reading gets none from this rule.
 
+### Days that are left out
+Weekdays after "except", "apart from", "every day but" or "every weekday but" are left out of a recurring time, and get no note. They may come before or after its time, with or without a comma or brackets. If no day is left, it's flagged `which day?` with no reading. So is any other time whose day comes straight after "except", "apart from" or "day but".
+
+- An exception applies to one recurring time: the last before it in its sentence, or else the next, or else the one in the sentence that it trails, as in "Daily at 10am. Except Fridays."
+- Only whole weekdays can be left out. In "except Jan 18" the date is flagged, but the recurring time is restated in full. "Except Friday mornings" leaves out Fridays. "Except weekends" and "except Shabbat" leave the days unknown.
+- Other wordings leave nothing out. They include "excluding", "other than", "but not", a "but" after the time or a comma, and "except 10am Friday".
+
 ## What's proved, and what's tested
 These are proved for every input:
 - Removing the notes from any reader's version gives back the sender's message exactly.

@@ -4,7 +4,9 @@ import zone { Zone }
 import ./calendar { Weekday, day }
 import ./clocks { NamedClock, Occasion, clocks_named }
 import ./days { Day }
+import ./hours { WorkWeek }
 import ./mentions { Mention }
+import ./recurrences { Recurrence }
 import ./slots { Period }
 import ./spans { Candidate, Span, certain_span, possible_spans }
 import ./wall { Wall, instants_at, wall_at }
@@ -53,18 +55,30 @@ pub fn interpret(mention: Mention, occasion: Occasion) -> Meaning {
       :flagged([:which_day], [])
     :timed(days, periods) =>
       judge(clocks.flat_map(clock => candidates(days, periods, clock, occasion)))
-    :once_or_repeating(days, periods, repeats) => once_or_repeating(
-      judge(clocks.flat_map(clock => candidates(days, periods, clock, occasion))),
-      repeats.map(said => recurring([said.weekdays(sender.hours)], periods, clocks, now)),
-    )
+    :once_or_repeating(days, periods, repeats) => {
+      singles = clocks.flat_map(clock => candidates(days, periods, clock, occasion))
+      kept = singles.filter(single => not mention.left_out.has(single.start.weekday()))
+      var ways = List<Meaning>()
+      if singles.is_empty() or not kept.is_empty() { ways.push(judge(kept)) }
+      if repeats is some(said) {
+        ways.push(
+          recurring(weeks_for([said], mention.left_out, sender.hours), periods, clocks, now)
+        )
+      }
+
+      once_or_repeating(ways)
+    }
     :whole_day(days) => whole_day(days, sender.zone.value, now)
-    :recurring(days, periods) => recurring(
-      without_repeats(days.map(said => said.weekdays(sender.hours))),
-      periods,
-      clocks,
-      now,
-    )
+    :recurring(days, periods) =>
+      recurring(weeks_for(days, mention.left_out, sender.hours), periods, clocks, now)
   }
+}
+
+// Lists each set of weekdays that a recurring time could be on.
+fn weeks_for(choices: [Recurrence], left_out: [Weekday], hours: WorkWeek) -> List<List<Weekday>> {
+  without_repeats(
+    choices.map(said => said.weekdays(hours).filter(weekday => not left_out.has(weekday)))
+  )
 }
 
 fn candidates(
@@ -166,21 +180,15 @@ fn clock_changes(candidate: Candidate) -> List<Doubt> {
   )
 }
 
-// Lists the single readings first. What's flagged with no reading stays so, since a list of just
-// the others would look complete.
-fn once_or_repeating(once: Meaning, repeating: Meaning?) -> Meaning {
+// `ways` has the single meaning first. What's flagged with no reading stays so, since a list of
+// just the others would look complete.
+fn once_or_repeating(ways: [Meaning]) -> Meaning {
   claim result is :flagged(_, _)
 
-  if once is :flagged(_, []) { return once }
-  doubts = [Doubt.once_or_repeating] + once.doubts()
-  other = repeating else return flagged(doubts, once.readings())
-  readings: List<Reading> = if other is :flagged(_, []) {
-    []
-  } else {
-    once.readings() + other.readings()
-  }
-
-  flagged(doubts + other.doubts(), readings)
+  if ways.first() is some(:flagged(doubts, [])) { return :flagged(doubts, []) }
+  doubts = [Doubt.once_or_repeating] + ways.flat_map(way => way.doubts())
+  if ways.any(way => way.readings().is_empty()) { return flagged(doubts, []) }
+  flagged(doubts, ways.flat_map(way => way.readings()))
 }
 
 fn flagged(doubts: [Doubt], readings: [Reading]) -> Meaning {
@@ -202,6 +210,8 @@ fn recurring(
   clocks: [NamedClock],
   now: Moment,
 ) -> Meaning {
+  if weeks.all(weekdays => weekdays.is_empty()) { return :flagged([:which_day], []) }
+
   times_of_day = Set.of(periods.map(period => period.start.floor_mod(day)))
   var doubts = List<Doubt>(), readings = List<Reading>()
   if times_of_day.size > 1 { doubts.push(:am_or_pm) }

@@ -1,8 +1,10 @@
 // Finds every date and time in a message, and checks each against the words around it.
 import unicode
+import ./calendar { Weekday }
 import ./clock_words { ClockName, read_distant_clock }
 import ./day_words { SaidDay, is_everyday_word, parse_month, read_day }
 import ./days { Day }
+import ./exceptions { Exception, read_exception }
 import ./phrases { Phrase, read_phrase, words_before_hours }
 import ./recurrences {
   Frequency, Recurrence, SaidRecurrence, every_day, read_every_week, read_repeat_word,
@@ -22,13 +24,26 @@ pub type Subject =
   | from_now(seconds: Int)
 
 // One date or time. `position` is how many of the message's characters come before its note, and
-// `clocks` has those that it could be on.
-pub data Mention { quote: Text, position: Size, subject: Subject, clocks: List<ClockName> }
+// `clocks` has those that it could be on. If it may repeat, it never falls on the days in
+// `left_out`.
+pub data Mention {
+  quote: Text,
+  position: Size,
+  subject: Subject,
+  clocks: List<ClockName>,
+  left_out: List<Weekday> = [],
+}
 
 pub data TooManyMentions {}
 
 // A phrase, and the tokens from `start` up to `end` that it was read from.
-data Located { phrase: Phrase, start: Int, end: Int }
+data Located {
+  phrase: Phrase,
+  start: Int,
+  end: Int,
+  is_left_out: Bool,             // as "Friday at 9" is in "any day but Friday at 9"
+  left_out: List<Weekday> = [],  // the days that are left out of it
+}
 
 // What the rest of the message says about days and clocks.
 data Context {
@@ -37,6 +52,7 @@ data Context {
   names_other_period: Bool = false,  // such as "next week" or "in March", outside any phrase
   may_name_a_day: Bool = false,      // in words that aren't understood
   says_every_week: Bool = false,     // which may be about more than the time beside it
+  exceptions: List<Exception> = [],
   repeat_words: List<Frequency> = [],
   loose_repeat_words: List<Frequency> = [],  // those that aren't part of a phrase
 }
@@ -47,14 +63,23 @@ pub fn find_mentions(message: Str) -> List<Mention> {
   for i in 0..tokens.items.size { context.add_token(tokens, i) }
   while at < tokens.items.size {
     if read_phrase(tokens, at) is some(found) {
-      phrases.push(Located { phrase: found.value, start: at, end: found.next })
-      context.add_phrase(found.value)
+      located = Located {
+        phrase: found.value,
+        start: at,
+        end: found.next,
+        is_left_out: context.leaves_out(at),
+      }
+
+      context.add_phrase(located)
+      phrases.push(located)
       at = found.next
     } else {
       context.add_loose_token(tokens, at)
       at += 1
     }
   }
+
+  for exception in context.exceptions { leave_out(tokens, exception, context, edit phrases) }
 
   chars = message.char_list()
   var mentions = List<Mention>()
@@ -64,14 +89,10 @@ pub fn find_mentions(message: Str) -> List<Mention> {
       position = tokens.items[located.word_end(tokens) - 1].end
       quote = Text.from_chars(chars[tokens.items[located.start].start..position])
       clocks = context.clocks_for(located.phrase)
-      for subject in subjects(
-        located.phrase,
-        context,
-        is_modified(tokens, located),
-        has_recurring,
-      ) {
+      is_unknown = located.is_left_out or is_modified(tokens, located)
+      for subject in subjects(located, context, is_unknown, has_recurring) {
         if mentions.size == max_mentions { fail TooManyMentions {} }
-        mentions.push(Mention { quote, position, subject, clocks })
+        mentions.push(Mention { quote, position, subject, clocks, left_out: located.left_out })
       }
     }
   }
@@ -81,6 +102,59 @@ pub fn find_mentions(message: Str) -> List<Mention> {
 
 // A note mustn't split a word such as "Monday's".
 fn Located.word_end(self, tokens: Tokens) -> Int { tokens.skip(@end, ["' s", "- ish"]) }
+
+// Takes an exception's weekdays out of the time that it's about. They then need no note.
+fn leave_out(tokens: Tokens, exception: Exception, context: Context, edit phrases: List<Located>) {
+  index = find_excepted(tokens, exception, context, phrases) else return
+  phrases[index].left_out.extend(exception.weekdays)
+  if exception.has_dates { return }
+  phrases.retain(
+    located => not (exception.covers(located.start) and located.phrase.slots().is_empty())
+  )
+}
+
+// An exception is about the last repeating time before it in its sentence, or else the next one.
+// One that trails after a full stop, as in "Daily at 9. Except Fridays.", is about the sentence
+// before.
+fn find_excepted(
+  tokens: Tokens,
+  exception: Exception,
+  context: Context,
+  phrases: [Located],
+) -> Int? {
+  Exception { start, end, .. } = exception
+  before = phrases.find_last_where(located => located.start < start and context.may_repeat(located))
+  after = phrases.find_where(located => located.start >= end and context.may_repeat(located))
+
+  // In "and I'm free any day except Friday", it's about "any day".
+  has_own_subject = tokens.text(start) == "but" or tokens.text(start - 2) == "any"
+  if before is some(i) and is_one_sentence(tokens, phrases[i].end, start) {
+    is_beside = start <= tokens.skip(tokens.skip(phrases[i].end, [",", "("]), ["any day"])
+    if is_beside or not has_own_subject { return i }
+  }
+
+  if has_own_subject { return none }
+  if after is some(i) and is_one_sentence(tokens, end, phrases[i].start) { return i }
+  is_trailing = tokens.text(start) == "except" or tokens.text(end) is "" | "." | "!"
+  if is_trailing and is_one_sentence(tokens, phrases[try before].end, start - 1) {
+    before
+  } else {
+    none
+  }
+}
+
+fn is_one_sentence(tokens: Tokens, start: Int, end: Int) -> Bool {
+  every at in start..end {
+    tokens.text(at) is not ("." | "!" | "?" | ";") or tokens.is_joined(at + 1)
+  }
+}
+
+fn Context.may_repeat(self, located: Located) -> Bool {
+  is_daily = located.phrase is :dated([], _) and @loose_repeat_words.has(:daily)
+  not located.is_left_out and (is_daily or located.phrase is :recurring(_, _))
+}
+
+fn Context.leaves_out(self, at: Int) -> Bool { @exceptions.any(exception => exception.covers(at)) }
 
 // Groups the phrases that "and" or "or" joins, as in "A, B and C". Commas alone don't make a list.
 fn joined_lists(tokens: Tokens, phrases: [Located]) -> List<List<Located>> {
@@ -106,10 +180,13 @@ fn joined_lists(tokens: Tokens, phrases: [Located]) -> List<List<Located>> {
 fn Context.add_token(edit self, tokens: Tokens, at: Int) {
   if read_repeat_word(tokens, at) is some(word) { @repeat_words.push_unique(word) }
   if read_every_week(tokens, at) is not none { @says_every_week = true }
+  if read_exception(tokens, at) is some(exception) { @exceptions.push(exception) }
 }
 
-fn Context.add_phrase(edit self, phrase: Phrase) {
+fn Context.add_phrase(edit self, located: Located) {
+  phrase = located.phrase
   if phrase.slots().first()?.clock is some(clock) { @named_clocks.push_unique(clock) }
+  if located.is_left_out { return }
   if phrase is :recurring(_, _) { @may_name_a_day = true }
   :dated(days, _) = phrase else return
   for day in days {
@@ -139,7 +216,7 @@ fn Context.add_loose_token(edit self, tokens: Tokens, at: Int) {
   if is_other_script
       or is_odd_date
       or words_about_days.has(word)
-      or read_day(tokens, at) is not none {
+      or (read_day(tokens, at) is not none and not @leaves_out(at)) {
     @may_name_a_day = true
   }
 }
@@ -168,18 +245,24 @@ fn is_modified(tokens: Tokens, located: Located) -> Bool {
 
 // A phrase has a subject for each of its days and each of its times. `is_joined` says whether it's
 // in a list with a recurring time.
-fn subjects(phrase: Phrase, context: Context, is_modified: Bool, is_joined: Bool) -> List<Subject> {
-  match phrase {
+fn subjects(
+  located: Located,
+  context: Context,
+  is_unknown: Bool,
+  is_joined: Bool,
+) -> List<Subject> {
+  match located.phrase {
     :from_now(seconds) => [:from_now(seconds)]
-    :recurring(days, []) => coming_days(days)
+    :recurring(_, []) if located.is_left_out => [:whole_day([])]
+    :recurring(days, []) => coming_days(days, located.left_out)
     :recurring(days, slots) => slots.map(slot => {
-      Subject.recurring(if is_modified { [] } else { days.choices }, slot.during(days.part).periods)
+      Subject.recurring(if is_unknown { [] } else { days.choices }, slot.during(days.part).periods)
     })
-    :dated([], slots) => slots.map(slot => context.lone_time(slot.periods))
+    :dated([], slots) => slots.map(slot => context.lone_time(slot.periods, located.left_out))
     :dated(days, slots) => days.flat_map(day => {
       may_be_weekly = is_joined and day.bare_weekday is not none and not slots.is_empty()
-      is_unknown = is_modified or context.casts_doubt_on(day, may_be_weekly)
-      choices: List<Day> = if is_unknown { [] } else { day.choices }
+      is_doubted = is_unknown or context.casts_doubt_on(day, may_be_weekly)
+      choices: List<Day> = if is_doubted { [] } else { day.choices }
       if slots.is_empty() { return [Subject.whole_day(choices)] }
       slots.map(slot => context.time_on(day, choices, slot.during(day.part).periods, may_be_weekly))
     })
@@ -187,8 +270,8 @@ fn subjects(phrase: Phrase, context: Context, is_modified: Bool, is_joined: Bool
 }
 
 // Words can't tell "a daily call at 9" from "the daily report at 9", so both may repeat.
-fn Context.lone_time(self, periods: List<Period>) -> Subject {
-  days = @days_for_lone_time()
+fn Context.lone_time(self, periods: List<Period>, left_out: [Weekday]) -> Subject {
+  days = @days_for_lone_time(left_out)
   if @loose_repeat_words.is_empty() { return :timed(days, periods) }
   :once_or_repeating(
     days,
@@ -221,14 +304,24 @@ fn Context.time_on(
 }
 
 // With no time, "every Friday" is restated as the coming Friday. "Every day" needs no note.
-fn coming_days(days: SaidRecurrence) -> List<Subject> {
+fn coming_days(days: SaidRecurrence, left_out: [Weekday]) -> List<Subject> {
   [:on(weekdays)] = days.choices else return []
-  if weekdays.size >= 7 { [] } else { weekdays.map(weekday => Subject.whole_day([:this(weekday)])) }
+  if weekdays.size >= 7 { return [] }
+  kept = weekdays.filter(weekday => not left_out.has(weekday))
+  if kept.is_empty() {
+    [:whole_day([])]
+  } else {
+    kept.map(weekday => Subject.whole_day([:this(weekday)]))
+  }
 }
 
-// A time with no day beside it may be on any day that the message names.
-fn Context.days_for_lone_time(self) -> List<Day> {
-  if @names_other_period or @may_name_a_day { return [] }
+// A time with no day beside it may be on any day that the message names. Its day is unknown if
+// the message leaves out any but those in its own `left_out`.
+fn Context.days_for_lone_time(self, left_out: [Weekday]) -> List<Day> {
+  leaves_out_more = @exceptions.any(
+    exception => exception.has_dates or exception.weekdays.any(day => not left_out.has(day))
+  )
+  if @names_other_period or @may_name_a_day or leaves_out_more { return [] }
   if @named_days.is_empty() { [:unstated] } else { [Day.from_today(0)] + @named_days }
 }
 

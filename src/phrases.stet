@@ -1,6 +1,7 @@
 // Puts days and times together into phrases, such as "tomorrow at 3 pm" or "9-5 on Friday".
 import ./calendar { hour, minute }
 import ./day_words { SaidDay, read_day, read_days }
+import ./exceptions { skip_exception }
 import ./recurrences { SaidRecurrence, read_every_week, read_recurrence }
 import ./slots { Slot, may_follow_bare_time, read_slots, with_clock }
 import ./tokens { Found, Tokens }
@@ -33,7 +34,11 @@ fn ends_with_next_day(tokens: Tokens, start: Int, end: Int) -> Bool {
   joiner_at > start
     and tokens.text(joiner_at) is "and" | "or"
     and calendar.parse_weekday(tokens.text(end - 1)) is not none
-    and read_whole_slots(tokens, tokens.skip(end, ["at", "@"])) is some(slots)
+    and starts_with_time(tokens, end)
+}
+
+pub fn starts_with_time(tokens: Tokens, at: Int) -> Bool {
+  read_whole_slots(tokens, tokens.skip(at, ["at", "@"])) is some(slots)
     and (not slots.value[0].is_bare or ends_like_a_time(tokens, slots))
 }
 
@@ -78,15 +83,18 @@ pub const words_before_hours: [Str; 13] = [
   "after", "before", "until",
 ]
 
-// Reads "every Monday at nine", "9 am on Mondays" or just "every Monday".
+// Reads "every Monday at nine", "9 am on Mondays" or just "every Monday". It takes in the days that
+// are left out beside it, and mentions.stet applies those along with any that are further off.
 fn read_recurring(tokens: Tokens, at: Int) -> Found<Phrase>? {
   if read_recurrence(tokens, at) is some(days) {
-    if read_slots_after_day(tokens, days.next) is some(slots) {
-      return Found { value: :recurring(days.value, slots.value), next: slots.next }
+    days_end = skip_exception(tokens, days.next)
+    if read_slots_after_day(tokens, days_end) is some(slots) {
+      next = skip_exception(tokens, slots.next)
+      return Found { value: :recurring(days.value, slots.value), next }
     }
 
     return if tokens.text(at) is "every" | "each" {
-      Found { value: :recurring(days.value, []), next: days.next }
+      Found { value: :recurring(days.value, []), next: days_end }
     } else {
       none
     }
@@ -95,7 +103,7 @@ fn read_recurring(tokens: Tokens, at: Int) -> Found<Phrase>? {
   slots = try read_whole_slots(tokens, at)
   days = try read_recurrence(tokens, tokens.skip(slots.next, [", on", "on", ","]))
   if not is_time_before_day(tokens, at, slots.value[0]) { return none }
-  Found { value: :recurring(days.value, slots.value), next: days.next }
+  Found { value: :recurring(days.value, slots.value), next: skip_exception(tokens, days.next) }
 }
 
 fn read_day_then_time(tokens: Tokens, at: Int) -> Found<Phrase>? {

@@ -269,7 +269,8 @@ test "an exception is only about its own recurring time" {
 
 test "with no time, a day that's left out of every day has no note" {
   expect dana_reads("I'm in every day except Friday") == []
-  expect dana_reads("every Mon-Wed except Tuesday") == dana_reads("every Monday and Wednesday")
+  expect dana_reads("every Mon, Tue and Wed except Tuesday")
+    == dana_reads("every Monday and Wednesday")
 }
 
 // One to three weekdays, in any order and perhaps twice.

@@ -100,6 +100,6 @@ fn read_weekdays(tokens: Tokens, at: Int) -> Found<List<Weekday>>? {
   Found { value: weekdays, next }
 }
 
-fn parse_weekday_or_plural(word: Str) -> Weekday? {
+pub fn parse_weekday_or_plural(word: Str) -> Weekday? {
   calendar.parse_weekday(word) else Weekday.from_name(word.trim_suffix("s"))
 }

@@ -1,0 +1,77 @@
+// Reads the days that a message leaves out, as in "except Fridays" or "any day but tomorrow".
+import ./calendar { Weekday }
+import ./day_words { read_day, read_days }
+import ./phrases { starts_with_time }
+import ./recurrences { parse_weekday_or_plural }
+import ./slots { DayPart }
+import ./tokens { Found, Tokens, max_list_size }
+
+// The tokens from `start` up to `end`. `weekdays` are left out of every week, and `has_dates` says
+// whether single days are named too.
+pub data Exception { start: Int, end: Int, weekdays: List<Weekday> = [], has_dates: Bool = false }
+
+pub fn Exception.covers(self, at: Int) -> Bool { @start <= at < @end }
+
+pub fn read_exception(tokens: Tokens, at: Int) -> Exception? {
+  is_day_but = tokens.text(at) == "but"
+    and tokens.text(at - if tokens.text(at - 1) == "(" { 2 } else { 1 }) is "day" | "weekday"
+      | "workday"
+  words_end = if is_day_but { at + 1 } else { try tokens.after(at, ["except", "apart from"]) }
+
+  var found = Exception { start: at, end: at }
+  var item_at = tokens.skip(tokens.skip(words_end, [",", ":", "("]), ["for"])
+  for count in 0..max_list_size {
+    days_at = tokens.skip(item_at, ["on", "every", "each"])
+    follows_comma =
+      count > 0 and (tokens.text(item_at - 1) == "," or tokens.text(item_at - 2) == ",")
+    if read_weekly_days(tokens, days_at) is some(days) {
+      // In "except Friday, and Sunday at 9", the comma ends the list.
+      is_new_clause =
+        count == 1 and tokens.text(item_at - 2) == "," and starts_with_time(tokens, days.next)
+      if is_new_clause { break }
+      found.weekdays.append(days.value)
+      found.end = days.next
+    } else if not follows_comma and read_days(tokens, days_at) is some(dates) {
+      found.has_dates = true
+      found.end = dates.next
+    } else {
+      break
+    }
+
+    // The full stop of "Fri." doesn't end the list.
+    name = tokens.text(found.end - 1)
+    is_short = calendar.parse_weekday(name) is some(weekday) and name != weekday.name
+    joiner_at = if is_short { tokens.skip(found.end, ["."]) } else { found.end }
+    item_at = tokens.after(joiner_at, [", and", ", or", "( and", "and", "or", "nor", "&", "/", ","])
+      else break
+  }
+
+  if found.end > at { found } else { none }
+}
+
+// Reads "Friday", "Friday mornings" or "Fri-Sun", but not "Friday the 15th".
+fn read_weekly_days(tokens: Tokens, at: Int) -> Found<List<Weekday>>? {
+  // People's weekends differ, so no day is sure to be left.
+  if tokens.after(tokens.skip(at, ["the"]), ["weekend", "weekends", "shabbat"]) is some(next) {
+    return Found { value: Weekday.monday.through(:sunday), next }
+  }
+
+  first = try parse_weekday_or_plural(tokens.text(at))
+  if read_day(tokens, at) is some(day) and day.value.bare_weekday is none { return none }
+  if tokens.after(at + 1, ["-", "to", "through", "thru"]) is some(last_at)
+      and parse_weekday_or_plural(tokens.text(last_at)) is some(last) {
+    return Found { value: first.through(last), next: last_at + 1 }
+  }
+
+  has_part = DayPart.from_name(tokens.text(at + 1).trim_suffix("s")) is not none
+  Found { value: [first], next: at + if has_part { 2 } else { 1 } }
+}
+
+// Returns the position after any weekdays that are left out here, with their comma or brackets. A
+// date isn't skipped, since it gets a note of its own.
+pub fn skip_exception(tokens: Tokens, at: Int) -> Int {
+  found = read_exception(tokens, tokens.skip(at, [",", "(", "[", "-"])) else return at
+  if found.has_dates { return at }
+  has_bracket = any i in at..found.end { tokens.text(i) is "(" | "[" }
+  if has_bracket { tokens.skip(found.end, [")", ". )", "]"]) } else { found.end }
+}
