@@ -14,18 +14,21 @@ pub type Phrase =
 
 pub fn read_phrase(tokens: Tokens, at: Int) -> Found<Phrase>? {
   if tokens.is_inside_something(at) { return none }
-  found = try (read_from_now(tokens, at)
-    else read_recurring(tokens, at)
-    else read_day_then_time(tokens, at)
-    else read_time_then_day(tokens, at))
-
+  var found = try read_longest(tokens, at)
   if ends_with_next_day(tokens, at, found.next) {
     // allow(repeated-copy): it takes a phrase of several words to get here, and messages are short.
-    return read_phrase(Tokens { items: tokens.items[..found.next - 1] }, at)
+    found = try read_longest(Tokens { items: tokens.items[..found.next - 1] }, at)
   }
 
   phrase = with_later_clock(tokens, found)
   with_later_clock(tokens, with_every_week(tokens, at, phrase) else return phrase)
+}
+
+fn read_longest(tokens: Tokens, at: Int) -> Found<Phrase>? {
+  read_from_now(tokens, at)
+    else read_recurring(tokens, at)
+    else read_day_then_time(tokens, at)
+    else read_time_then_day(tokens, at)
 }
 
 // In "9 am on Mondays and Friday at 3 pm", the last day starts a phrase of its own.
