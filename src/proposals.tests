@@ -339,3 +339,44 @@ test "a call that may be daily is followed on the days that are left" {
   expect dana_reads("Daily standup at 10am, except Saturdays")
     == ["{once_or_repeating}: {dana_reads("Sun-Fri at 10am")[0]}"]
 }
+
+// The notes that sam gets when dana speaks.
+fn sam_reads(message: Str) -> List<Text> { notes_in(said(dana(), message).versions[1]) }
+
+test "a time with your beside it may be on the reader's clock" {
+  message = each(
+    "Does your 10am Tuesday work?",
+    "Tuesday at 10am your end",
+    "Tuesday at 10am your side",
+    "Tuesday at 10am yours",
+  )
+
+  expect sam_reads(message) == [
+    "unclear (whose clock?): Tue 12 Jan 2027 03:00 EST, outside your hours; or Tue 12 Jan 2027 10:00 EST",
+  ]
+}
+
+test "your casts no doubt on a named clock, a whole day, or a time that's further off" {
+  expect sam_reads(each("Tuesday at 10am your time", "Does your 10am ET Tuesday work?"))
+    == ["Tue 12 Jan 2027 10:00 EST"]
+  expect sam_reads("Is your Tuesday free?") == sam_reads("Tuesday")
+  message = each(
+    "Your demo is Tuesday at 10am",
+    "Tuesday at 10am, your agenda is attached",
+    "Tuesday at 10am. Your thoughts?",
+    "Tuesday at 10am. I know that your 3pm Monday is taken",
+  )
+
+  expect sam_reads(message)[0] == "Tue 12 Jan 2027 03:00 EST, outside your hours"
+}
+
+test "Tel-Aviv is Tel Aviv" {
+  message = "Tuesday 10am Tel-Aviv time"
+  expect dana_reads(message) == ["Tue 12 Jan 2027 10:00 IST"]
+  expect said(sam(), message).advice
+    == [`OFF sam "Tuesday 10am Tel-Aviv time": off work: Tue 12 Jan 2027 03:00 EST`]
+}
+
+test "a hyphen in an everyday word names no clock" {
+  expect dana_reads("Monday at 10am {each("stand-up time", "in-person", "- see you")}") == [monday]
+}
