@@ -47,3 +47,16 @@ expect read_clock(tokenize("ET/10 pm IST"), 0)
   == Found { value: :place("America/New_York"), next: 1 }
 
 expect clock(each("Atlantic/Azores", "Europe/Narnia")) == :unknown
+
+test "a place is the same clock with hyphens as with spaces" {
+  others = [
+    "Tel Aviv", "East Coast", "San Francisco", "Central European", "Petah Tikva", "Rishon Le Zion",
+  ]
+  for name in cities.keys().map(city => city[..1].upper_ascii() + city[1..])
+      + others.map(other => "{other}") {
+    spaced = name.replace("-", " ")
+    for hyphen in ["-", "\u{2011}"] {
+      expect clock("{spaced.replace(" ", hyphen)} time") == clock("{spaced} time")
+    }
+  }
+}

@@ -380,3 +380,27 @@ test "Tel-Aviv is Tel Aviv" {
 test "a hyphen in an everyday word names no clock" {
   expect dana_reads("Monday at 10am {each("stand-up time", "in-person", "- see you")}") == [monday]
 }
+
+test "your beside any time is read as on your end is" (call: Call, other: Weekday) {
+  time = times[call.time]
+  if time.contains("Israel") or time.contains("EST") { return }
+
+  phrase = sim.one_of([
+    "{call.weekday.name} at {time}",
+    "tomorrow at {time}",
+    "every {call.weekday.name} at {time}",
+    "every day at {time} except {other.name}",
+    "{call.weekday.name} at {time} or Jan 20 at 8am",
+  ])
+
+  message = sim.one_of([
+    "Does your {phrase} work?",
+    "YOUR {phrase}",
+    "{phrase} yours",
+    "{phrase} your end",
+    "{phrase}, your side",
+    "{phrase} (your end)",
+  ])
+
+  expect all_told(message) == all_told("{phrase} on your end")
+}
