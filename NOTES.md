@@ -50,6 +50,7 @@ Clocks
 - A time is on the sender's clock unless it names another. If the message names one somewhere else, it's flagged unless the two agree.
 - Abbreviations have their Israeli, American or European meaning, and are flagged if a member's clock uses the same one for another offset. "EST" in summer is flagged, and so is "EST" for a recurring time.
 - "Your time" is the clock of everyone else in the room, and is flagged if those differ. A clock that isn't known, or whose table wasn't supplied, is flagged.
+- An unknown name with a hyphen is only taken for a clock if it's capitalized, so "Petah-Tikva time" is flagged and "stand-up time" isn't.
 - A member keeps the table that they joined with. A `TZ=` rule with summer time has to give its dates.
 
 Limits

@@ -125,11 +125,11 @@ fn read_persons_clock(tokens: Tokens, at: Int) -> Found<ClockName>? {
 fn read_place(tokens: Tokens, at: Int) -> Found<ClockName>? {
   has_area = areas.has(tokens.text(at)) and tokens.text(at + 1) == "/" and tokens.is_word(at + 2)
   name_at = if has_area { at + 2 } else { tokens.skip(at, ["in"]) }
-  for length in reverse 1..=3 {
-    if not tokens.is_word(name_at + length - 1) { continue }
-    name =
-      List.filled_by(length, i => tokens.text(name_at + i)).filter(word => word != "_").join(" ")
-    end = name_at + length
+  words = three_words(tokens, name_at)
+  for index, last in reverse words {
+    if not tokens.is_word(last) { continue }
+    name = words[..index + 1].map(i => tokens.text(i)).filter(word => word != "_").join(" ")
+    end = last + 1
     common = common_place(name)
     table: Text = if common is some(known) { known } else { cities.get(name) else continue }
     if tokens.after(end, ["standard time", "daylight time", "standard", "daylight"]) is some(next) {
@@ -148,6 +148,12 @@ fn read_place(tokens: Tokens, at: Int) -> Found<ClockName>? {
   }
 
   if has_area { Found { value: :unknown, next: name_at + 1 } } else { none }
+}
+
+// A name has at most three words, with spaces or hyphens between them.
+fn three_words(tokens: Tokens, at: Int) -> [Int; 3] {
+  second = tokens.next_word(at)
+  [at, second, tokens.next_word(second)]
 }
 
 // "Eastern Standard Time" is EST.
@@ -174,7 +180,9 @@ fn read_unknown_clock(tokens: Tokens, at: Int) -> Found<ClockName>? {
     return Found { value: :unknown, next: at + 1 }
   }
 
-  for end in at..at + 3 {
+  // "Petah-Tikva time" names a clock, but "stand-up time" doesn't.
+  words = if tokens.is_capitalized(at) { three_words(tokens, at) } else { [at, at + 1, at + 2] }
+  for end in words {
     if not tokens.is_word(end) or everyday_words.has(tokens.text(end)) { return none }
 
     // In "3 pm Monday Israel time", the clock comes later.

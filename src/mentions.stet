@@ -85,10 +85,11 @@ pub fn find_mentions(message: Str) -> List<Mention> {
   var mentions = List<Mention>()
   for list in joined_lists(tokens, phrases) {
     has_recurring = list.any(located => located.phrase is :recurring(_, _))
+    has_your = list.any(located => has_your_beside(tokens, located))
     for located in list {
       position = tokens.items[located.word_end(tokens) - 1].end
       quote = Text.from_chars(chars[tokens.items[located.start].start..position])
-      clocks = context.clocks_for(located.phrase)
+      clocks = context.clocks_for(located.phrase, has_your)
       is_unknown = located.is_left_out or is_modified(tokens, located)
       for subject in subjects(located, context, is_unknown, has_recurring) {
         if mentions.size == max_mentions { fail TooManyMentions {} }
@@ -326,9 +327,20 @@ fn Context.days_for_lone_time(self, left_out: [Weekday]) -> List<Day> {
 }
 
 // A time with no clock beside it is on the sender's, or perhaps on another that the message names.
-fn Context.clocks_for(self, phrase: Phrase) -> List<ClockName> {
+// With "your" beside it, or beside a time that it's joined to, it may be on anyone's.
+fn Context.clocks_for(self, phrase: Phrase, has_your: Bool) -> List<ClockName> {
   slot = phrase.slots().first() else return [:senders]
-  if slot.clock is some(clock) { [clock] } else { [ClockName.senders] + @named_clocks }
+  if slot.clock is some(clock) { return [clock] }
+  [if has_your { ClockName.anyones } else { :senders }] + @named_clocks
+}
+
+// Whether a time that names no clock is like "your 10 am", "10 am yours" or "10 am (your end)".
+fn has_your_beside(tokens: Tokens, located: Located) -> Bool {
+  slot = located.phrase.slots().first() else return false
+  end = located.word_end(tokens)
+  is_beside = [located.start - 1, end].any(at => tokens.text(at) is "your" | "yours")
+    or tokens.after(tokens.skip(end, [",", "("]), ["your end", "your side"]) is not none
+  is_beside and slot.clock is none
 }
 
 // After "next week is better", "Monday" needn't be the coming one. Nor need it near "every week",

@@ -88,6 +88,12 @@ pub fn Tokens.joins_number(self, at: Int, sign: Str) -> Bool {
   @text(at) == sign and @is_joined(at) and @is_joined(at + 1) and @is_number(at + 1)
 }
 
+// Returns where the word after this one would be, past a hyphen such as that of "Tel-Aviv".
+pub fn Tokens.next_word(self, at: Int) -> Int {
+  has_hyphen = @text(at + 1) == "-" and @is_joined(at + 1) and @is_joined(at + 2)
+  if has_hyphen and @is_word(at) and @is_word(at + 2) { at + 2 } else { at + 1 }
+}
+
 // Reads a number that has from `min_digits` to `max_digits` digits.
 pub fn Tokens.digits(self, at: Int, min_digits: Int, max_digits: Int) -> Int? {
   if @is_number(at) and min_digits <= @text(at).size <= max_digits {
