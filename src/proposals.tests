@@ -404,3 +404,12 @@ test "your beside any time is read as on your end is" (call: Call, other: Weekda
 
   expect all_told(message) == all_told("{phrase} on your end")
 }
+
+test "a weekday in the week of some date isn't the coming one" {
+  expect dana_reads("Week of Jan 25: Tuesday at 10am?")[1] == which_day
+}
+
+test "other words before a bare weekday leave it the coming one" {
+  before = each("I'm away until Jan 20.", "After a week of testing,", "Week 4 is full.")
+  expect dana_reads("{before} Monday at 10am?").last() == monday
+}
