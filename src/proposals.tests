@@ -413,3 +413,19 @@ test "other words before a bare weekday leave it the coming one" {
   before = each("I'm away until Jan 20.", "After a week of testing,", "Week 4 is full.")
   expect dana_reads("{before} Monday at 10am?").last() == monday
 }
+
+test "a period that's named by its date casts the same doubt without the" (call: Call) {
+  period = sim.one_of(["week", "Week", "weekend"])
+  date =
+    sim.one_of(["Jan 25", "25 January", "the 25th", "1/25", "25.1", "Monday Jan 25", "Passover"])
+  (before, after) = sim.one_of([
+    ("", ": {call.words()}?"),
+    ("How about ", "? Say {call.words()}"),
+    ("Let's talk {call.words()}, ", ""),
+    ("On the 26th at 10am (", ")"),
+  ])
+
+  notes = dana_reads("{before}{period} of {date}{after}")
+  expect notes.has(which_day)
+  expect notes == dana_reads("{before}the {period} of {date}{after}")
+}
