@@ -79,6 +79,9 @@ Weekdays after "except", "apart from", "every day but" or "every weekday but" ar
 ### Whose clock?
 A time that names no clock is flagged `whose clock?`, with a reading for each member's, if "your" or "yours" stands directly before or after its phrase. So are the times that "and" or "or" joins to it. The rule doesn't ask what the word describes, so "your 10am talk" is flagged too. "Your" further off isn't noticed, apart from ", your end" and "(your side)", and nor are "their" and "Dana's" without "time". A place may be written with hyphens, as in "Tel-Aviv time".
 
+### Which week?
+If a message has "the week of" or "Week of Jan 25", a bare weekday in it is flagged `which day?`, and the week isn't worked out. Other words don't move it. After "I'm away until Jan 20" or "w/c Jan 25", "Tuesday at 10am" is still the coming Tuesday, with no flag.
+
 ## What's proved, and what's tested
 These are proved for every input:
 - Removing the notes from any reader's version gives back the sender's message exactly.
@@ -86,4 +89,4 @@ These are proved for every input:
 - A single time or range on a clock goes unflagged only if all the meanings that were found for it are the same instants, and the clocks neither skip nor repeat them. Finding those meanings in English is only tested.
 - A member counts as at work at an instant exactly when their clock is within one of their shifts. Reading their hours and telling the sender are only tested.
 
-Everything else is only tested, including recurring times, whole days, who is off during a range, and delivery to rooms. test/reference.py checks notes, absences and shifts in ten zones against Python's time zone code, and test/load.py runs the largest messages through a full room. That a note holds no double brackets is checked as each is made.
+Everything else is only tested, including recurring times, repeat words, days that are left out, whole days, who is off during a range, and delivery to rooms. test/reference.py checks notes, absences and shifts in ten zones against Python's time zone code, and test/load.py runs the largest messages through a full room. That a note holds no double brackets is checked as each is made.

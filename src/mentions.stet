@@ -207,7 +207,8 @@ fn Context.add_loose_token(edit self, tokens: Tokens, at: Int) {
     | "every" | "each"
   if is_month
       or word is "weeks" | "months"
-      or (is_pointed_at and word is "week" | "weekend" | "month" | "year") {
+      or ((is_pointed_at or is_named_by_day(tokens, at))
+        and word is "week" | "weekend" | "month" | "year") {
     @names_other_period = true
   }
 
@@ -220,6 +221,15 @@ fn Context.add_loose_token(edit self, tokens: Tokens, at: Int) {
       or (read_day(tokens, at) is not none and not @leaves_out(at)) {
     @may_name_a_day = true
   }
+}
+
+// Whether this is like the "week" of "week of Jan 25", and not that of "a week of testing".
+fn is_named_by_day(tokens: Tokens, at: Int) -> Bool {
+  if tokens.text(at + 1) != "of" { return false }
+  not tokens.is_word(at - 1)
+    or tokens.is_number(at + 2)
+    or words_about_days.has(tokens.text(at + 2))
+    or read_day(tokens, at + 2) is not none
 }
 
 const words_about_days: [Str; 25] = [
