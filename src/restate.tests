@@ -118,7 +118,8 @@ const pieces: List<Text> = [
   "'s", "every ", "next ", "Monday", "Sundays", "weekday", "tomorrow", "tonight", "March 14",
   "Nov 7", "2027-03-26", "9000-12-31", "1000-01-01", "31st", "999 weeks", "0", "1", "2:30", "01:30",
   "12", "24:00", "nine", "quarter to ", "midnight", " am", " pm", " night", " hours", " EST", " ET",
-  " UTC", " your time", " local time", "מחר",
+  " UTC", " your time", " local time", "מחר", "daily ", "bi-weekly ", " every week", " except ",
+  "day but ", " and ", " your ", " Tel-Aviv", "week of ",
 ]
 
 type Piece = Int where 0 <= it < pieces.size

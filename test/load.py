@@ -26,16 +26,17 @@ def largest_messages():
     assert broker.Member("full", "late", profile(0)).welcome.startswith("ERROR a room holds")
     bystander = broker.Member("quiet", "bystander", profile(0))
 
-    # The first has the most readings of the most occurrences, and the rest are the slowest to parse.
-    heaviest = "every weekday 9-5 EST. " * 32
-    for message in [heaviest, filled("1,"), filled("sat,"), filled("1-"), filled("a "), "⟦" * 1333]:
+    # These have the most readings of the most occurrences, and the rest are the slowest to parse.
+    heaviest = ["every weekday 9-5 EST. " * 32, "Daily standup. " + "9-5 EST. " * 32]
+    slowest = ["1,", "sat,", "1-", "a ", "except sat,", "every day but sat "]
+    for message in [*heaviest, *map(filled, slowest), "⟦" * 1333]:
         started = time.monotonic()
         members[0].send(f"SAY {message}")
         assert bystander.say("hello")[-1] == "OK"
         bystander_wait = time.monotonic() - started
         assert members[0].read_until("OK", "ERROR")[-1] == "OK"
         for member in members[1:]:
-            assert member.next_message().count(" ⟦unclear") == (32 if message == heaviest else 0)
+            assert member.next_message().count(" ⟦unclear") == (32 if message in heaviest else 0)
         print(f"{message[:22]!r}: {time.monotonic() - started:.2f} s, and {bystander_wait:.2f} s for others")
         assert bystander_wait < 5
 
