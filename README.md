@@ -74,7 +74,7 @@ Weekdays after "except", "apart from", "every day but" or "every weekday but" ar
 
 - An exception applies to one recurring time: the last before it in its sentence, or else the next, or else the one in the sentence that it trails, as in "Daily at 10am. Except Fridays."
 - Only whole weekdays can be left out. In "except Jan 18" the date is flagged, but the recurring time is restated in full. "Except Friday mornings" leaves out Fridays. "Except weekends" and "except Shabbat" leave the days unknown.
-- Other wordings leave nothing out. They include "excluding", "other than", "but not", a "but" after the time or a comma, and "except 10am Friday".
+- Other wordings leave nothing out. They include "excluding", "other than", "but not", a "but" after the time or after a lone comma, and "except 10am Friday".
 
 ### Whose clock?
 A time that names no clock is flagged `whose clock?`, with a reading for each member's, if "your" or "yours" stands directly before or after its phrase. So are the times that "and" or "or" joins to it. The rule doesn't ask what the word describes, so "your 10am talk" is flagged too. "Your" further off isn't noticed, apart from ", your end" and "(your side)", and nor are "their" and "Dana's" without "time". A place may be written with hyphens, as in "Tel-Aviv time".

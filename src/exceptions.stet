@@ -13,13 +13,17 @@ pub data Exception { start: Int, end: Int, weekdays: List<Weekday> = [], has_dat
 pub fn Exception.covers(self, at: Int) -> Bool { @start <= at < @end }
 
 pub fn read_exception(tokens: Tokens, at: Int) -> Exception? {
-  is_day_but = tokens.text(at) == "but"
-    and tokens.text(at - if tokens.text(at - 1) == "(" { 2 } else { 1 }) is "day" | "weekday"
-      | "workday"
-  words_end = if is_day_but { at + 1 } else { try tokens.after(at, ["except", "apart from"]) }
+  words_end = if is_day_but(tokens, at) {
+    at + 1
+  } else {
+    try tokens.after(at, ["except", "apart from"])
+  }
 
   var found = Exception { start: at, end: at }
   var item_at = tokens.skip(tokens.skip(words_end, [",", ":", "("]), ["for"])
+
+  // which aren't known
+  item_at = tokens.skip(item_at, ["holidays and", "holidays or", "holidays ,"])
   for count in 0..max_list_size {
     days_at = tokens.skip(item_at, ["on", "every", "each"])
     follows_comma =
@@ -46,7 +50,16 @@ pub fn read_exception(tokens: Tokens, at: Int) -> Exception? {
       else break
   }
 
-  if found.end > at { found } else { none }
+  // "Every day, but Friday, at 9" leaves Friday out. In "busy every day, but Friday at 9 works", a
+  // new clause starts.
+  is_clause = tokens.after(at - 1, [", but"]) is not none
+    and (found.has_dates or tokens.text(at - 3) != "every" or tokens.text(found.end) != ",")
+  if found.end > at and not is_clause { found } else { none }
+}
+
+fn is_day_but(tokens: Tokens, at: Int) -> Bool {
+  day_at = at - if tokens.text(at - 1) is "(" | "[" | "," { 2 } else { 1 }
+  tokens.text(at) == "but" and tokens.text(day_at) is "day" | "weekday" | "workday"
 }
 
 // Reads "Friday", "Friday mornings" or "Fri-Sun", but not "Friday the 15th".

@@ -200,7 +200,10 @@ test "a weekday that's left out isn't part of a recurring time, and has no note"
     "Standup is every weekday except Friday at 10am",
     "Standup is every weekday at 10am, except Fridays",
     "Standup is every weekday but Friday at 10am",
+    "Standup is every weekday (but Friday) at 10am",
+    "Standup is every weekday, but Friday, at 10am",
     "Standup is at 10am every day but Fri-Sun",
+    "Standup is every weekday at 10am, except holidays and Fridays",
     "every day except Friday at 10am (apart from Sat. and Sun.)",
   )
 
