@@ -151,6 +151,7 @@ test "a weekday that's joined to a recurring time may repeat too" {
 test "a weekday that's only near a recurring time is a single call" {
   between = each(". ", ", ", ", but this once ", " and the demo is on ")
   expect dana_reads("every Thursday at 9am{between}Monday at 10am")[1] == monday
+  expect dana_reads("every week on working days at 9am{between}Monday at 10am")[1] == monday
 }
 
 test "a time with every week after it is simply recurring" {

@@ -49,7 +49,9 @@ pub fn read_recurrence(tokens: Tokens, at: Int) -> Found<SaidRecurrence>? {
 // Returns the position after an "every week" that has no days of its own.
 pub fn read_every_week(tokens: Tokens, at: Int) -> Int? {
   next = try tokens.after(at, ["every week", "each week"])
-  if read_weekdays(tokens, tokens.skip(next, ["on"])) is none { next } else { none }
+  has_days = read_recurrence(tokens, at) is not none
+    or read_weekdays(tokens, tokens.skip(next, ["on"])) is not none
+  if has_days { none } else { next }
 }
 
 pub fn every_day() -> Recurrence { :on(Weekday.monday.through(:sunday)) }
