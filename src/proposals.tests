@@ -433,3 +433,11 @@ test "a period that's named by its date casts the same doubt without the" (call:
   expect notes.has(which_day)
   expect notes == dana_reads("{before}the {period} of {date}{after}")
 }
+
+test "a date that's left out of a recurring time isn't among its shifts" {
+  told = all_told("every Monday at 10am except {each("Nov 1", "Jan 18 and Nov 1")}")
+  expect told.any(line => line.starts_with("SHIFT dana") and line.contains("15 Mar"))
+  expect told.all(line => not line.contains("1 Nov"))
+  expect dana_reads("every weekday at 10am except Jan 18 and Friday")[0]
+    == dana_reads("Mon-Thu at 10am")[0]
+}
