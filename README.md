@@ -73,7 +73,7 @@ The rule doesn't ask what the word describes, so "the weekly report on Monday at
 Weekdays after "except", "apart from", "every day but" or "every weekday but" are left out of a recurring time, and get no note. They may come before or after its time, with or without a comma or brackets. If no day is left, it's flagged `which day?` with no reading. So is any other time whose day comes straight after "except", "apart from" or "day but".
 
 - An exception applies to one recurring time: the last before it in its sentence, or else the next, or else the one in the sentence that it trails, as in "Daily at 10am. Except Fridays."
-- Only whole weekdays can be left out. In "except Jan 18" the date is flagged, but the recurring time is restated in full. "Except Friday mornings" leaves out Fridays. "Except weekends" and "except Shabbat" leave the days unknown.
+- In "except Jan 18" the date is flagged. It isn't reported as a shift unless it could be several dates, but the note still says "every Mon", and a run of shifted weeks may span it. Longer stretches, such as "except in March", aren't left out. "Except Friday mornings" leaves out Fridays. "Except weekends" and "except Shabbat" leave the days unknown.
 - Other wordings leave nothing out. They include "excluding", "other than", "but not", a "but" after the time or after a lone comma, and "except 10am Friday".
 
 ### Whose clock?

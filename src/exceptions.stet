@@ -1,14 +1,16 @@
 // Reads the days that a message leaves out, as in "except Fridays" or "any day but tomorrow".
 import ./calendar { Weekday }
-import ./day_words { read_day, read_days }
+import ./day_words { SaidDay, read_day, read_days }
 import ./phrases { starts_with_time }
 import ./recurrences { parse_weekday_or_plural }
 import ./slots { DayPart }
 import ./tokens { Found, Tokens, max_list_size }
 
-// The tokens from `start` up to `end`. `weekdays` are left out of every week, and `has_dates` says
-// whether single days are named too.
-pub data Exception { start: Int, end: Int, weekdays: List<Weekday> = [], has_dates: Bool = false }
+// The tokens from `start` up to `end`. `weekdays` are left out of every week, and `dates` are
+// single days.
+pub data Exception { start: Int, end: Int, weekdays: List<Weekday> = [], dates: List<SaidDay> = [] }
+
+pub fn Exception.has_dates(self) -> Bool { not @dates.is_empty() }
 
 pub fn Exception.covers(self, at: Int) -> Bool { @start <= at < @end }
 
@@ -36,7 +38,8 @@ pub fn read_exception(tokens: Tokens, at: Int) -> Exception? {
       found.weekdays.append(days.value)
       found.end = days.next
     } else if not follows_comma and read_days(tokens, days_at) is some(dates) {
-      found.has_dates = true
+      found.weekdays.append(dates.value.filter_map(day => day.bare_weekday))
+      found.dates.append(dates.value.filter(day => day.bare_weekday is none))
       found.end = dates.next
     } else {
       break
@@ -53,7 +56,7 @@ pub fn read_exception(tokens: Tokens, at: Int) -> Exception? {
   // "Every day, but Friday, at 9" leaves Friday out. In "busy every day, but Friday at 9 works", a
   // new clause starts.
   is_clause = tokens.after(at - 1, [", but"]) is not none
-    and (found.has_dates or tokens.text(at - 3) != "every" or tokens.text(found.end) != ",")
+    and (found.has_dates() or tokens.text(at - 3) != "every" or tokens.text(found.end) != ",")
   if found.end > at and not is_clause { found } else { none }
 }
 
@@ -84,7 +87,7 @@ fn read_weekly_days(tokens: Tokens, at: Int) -> Found<List<Weekday>>? {
 // date isn't skipped, since it gets a note of its own.
 pub fn skip_exception(tokens: Tokens, at: Int) -> Int {
   found = read_exception(tokens, tokens.skip(at, [",", "(", "[", "-"])) else return at
-  if found.has_dates { return at }
+  if found.has_dates() { return at }
   has_bracket = any i in at..found.end { tokens.text(i) is "(" | "[" }
   if has_bracket { tokens.skip(found.end, [")", ". )", "]"]) } else { found.end }
 }

@@ -3,6 +3,7 @@ import time { Date }
 import zone { Zone }
 import ./calendar { Weekday, day }
 import ./clocks { NamedClock, Occasion, clocks_named }
+import ./day_words { SaidDay }
 import ./days { Day }
 import ./hours { WorkWeek }
 import ./mentions { Mention }
@@ -62,16 +63,30 @@ pub fn interpret(mention: Mention, occasion: Occasion) -> Meaning {
       if singles.is_empty() or not kept.is_empty() { ways.push(judge(kept)) }
       if repeats is some(said) {
         ways.push(
-          recurring(weeks_for([said], mention.left_out, sender.hours), periods, clocks, now)
+          recurring(weeks_for([said], mention.left_out, sender.hours), [], periods, clocks, now)
         )
       }
 
       once_or_repeating(ways)
     }
     :whole_day(days) => whole_day(days, sender.zone.value, now)
-    :recurring(days, periods) =>
-      recurring(weeks_for(days, mention.left_out, sender.hours), periods, clocks, now)
+    :recurring(days, periods) => recurring(
+      weeks_for(days, mention.left_out, sender.hours),
+      sure_dates(mention.left_out_dates, wall_at(sender.zone.value, now)),
+      periods,
+      clocks,
+      now,
+    )
   }
+}
+
+// A day that could be several coming dates stays in, since the wrong one could hide a shift.
+fn sure_dates(days: [SaidDay], sent: Wall) -> List<Date> {
+  days.filter_map(said => {
+    coming = said.choices.flat_map(named => named.dates(sent)).filter(date => date >= sent.date)
+    [date] = without_repeats(coming) else return none
+    date
+  })
 }
 
 // Lists each set of weekdays that a recurring time could be on.
@@ -206,6 +221,7 @@ fn without_repeats<T: Equal + Copy + Owned>(items: [T]) -> List<T> {
 
 fn recurring(
   weeks: [List<Weekday>],
+  left_out: [Date],
   periods: [Period],
   clocks: [NamedClock],
   now: Moment,
@@ -220,7 +236,9 @@ fn recurring(
   for weekdays in weeks {
     for period in periods {
       by_clock = without_repeats(
-        clocks.map(clock => sure_spans(occurrences(weekdays, period, clock.zone, now), edit doubts))
+        clocks.map(
+          clock => sure_spans(occurrences(weekdays, left_out, period, clock.zone, now), edit doubts)
+        )
       )
       if by_clock.size > 1 { doubts.push(:which_clock) }
       for sure in by_clock {
@@ -248,6 +266,7 @@ fn sure_spans(occurrences: [Candidate], edit doubts: List<Doubt>) -> List<Span> 
 
 fn occurrences(
   weekdays: [Weekday],
+  left_out: [Date],
   period: Period,
   zone: Frozen<Zone>,
   now: Moment,
@@ -255,7 +274,7 @@ fn occurrences(
   sent = wall_at(zone.value, now)
   yesterday = calendar.add_days(sent.date, -1)  // whose night may not be over
   yesterday.through(calendar.add_days(sent.date, days_ahead))
-    .filter(date => weekdays.has(calendar.weekday_of(date)))
+    .filter(date => weekdays.has(calendar.weekday_of(date)) and not left_out.has(date))
     .map(date => candidate(zone, date, period))
     .filter(occurrence => occurrence.start >= sent)
 }

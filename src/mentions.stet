@@ -25,13 +25,14 @@ pub type Subject =
 
 // One date or time. `position` is how many of the message's characters come before its note, and
 // `clocks` has those that it could be on. If it may repeat, it never falls on the days in
-// `left_out`.
+// `left_out` or `left_out_dates`.
 pub data Mention {
   quote: Text,
   position: Size,
   subject: Subject,
   clocks: List<ClockName>,
   left_out: List<Weekday> = [],
+  left_out_dates: List<SaidDay> = [],
 }
 
 pub data TooManyMentions {}
@@ -43,6 +44,7 @@ data Located {
   end: Int,
   is_left_out: Bool,             // as "Friday at 9" is in "any day but Friday at 9"
   left_out: List<Weekday> = [],  // the days that are left out of it
+  left_out_dates: List<SaidDay> = [],
 }
 
 // What the rest of the message says about days and clocks.
@@ -93,7 +95,14 @@ pub fn find_mentions(message: Str) -> List<Mention> {
       is_unknown = located.is_left_out or is_modified(tokens, located)
       for subject in subjects(located, context, is_unknown, has_recurring) {
         if mentions.size == max_mentions { fail TooManyMentions {} }
-        mentions.push(Mention { quote, position, subject, clocks, left_out: located.left_out })
+        mentions.push(Mention {
+          quote,
+          position,
+          subject,
+          clocks,
+          left_out: located.left_out,
+          left_out_dates: located.left_out_dates,
+        })
       }
     }
   }
@@ -104,11 +113,12 @@ pub fn find_mentions(message: Str) -> List<Mention> {
 // A note mustn't split a word such as "Monday's".
 fn Located.word_end(self, tokens: Tokens) -> Int { tokens.skip(@end, ["' s", "- ish"]) }
 
-// Takes an exception's weekdays out of the time that it's about. They then need no note.
+// Takes an exception's days out of the time that it's about. Weekdays alone then need no note.
 fn leave_out(tokens: Tokens, exception: Exception, context: Context, edit phrases: List<Located>) {
   index = find_excepted(tokens, exception, context, phrases) else return
   phrases[index].left_out.extend(exception.weekdays)
-  if exception.has_dates { return }
+  phrases[index].left_out_dates.extend(exception.dates)
+  if exception.has_dates() { return }
   phrases.retain(
     located => not (exception.covers(located.start) and located.phrase.slots().is_empty())
   )
@@ -330,7 +340,7 @@ fn coming_days(days: SaidRecurrence, left_out: [Weekday]) -> List<Subject> {
 // the message leaves out any but those in its own `left_out`.
 fn Context.days_for_lone_time(self, left_out: [Weekday]) -> List<Day> {
   leaves_out_more = @exceptions.any(
-    exception => exception.has_dates or exception.weekdays.any(day => not left_out.has(day))
+    exception => exception.has_dates() or exception.weekdays.any(day => not left_out.has(day))
   )
   if @names_other_period or @may_name_a_day or leaves_out_more { return [] }
   if @named_days.is_empty() { [:unstated] } else { [Day.from_today(0)] + @named_days }
