@@ -273,8 +273,20 @@ test "an exception is only about its own recurring time" {
 
 test "with no time, a day that's left out of every day has no note" {
   expect dana_reads("I'm in every day except Friday") == []
-  expect dana_reads("every Mon, Tue and Wed except Tuesday")
+  expect dana_reads("every {each("Mon-Wed", "Mon, Tue and Wed")} except Tuesday")
     == dana_reads("every Monday and Wednesday")
+}
+
+test "with no time, each day of a range has one note" {
+  for first in Weekday.all {
+    for count in 2..7 {
+      days = List.filled_by(count, i => Weekday.all[(Int(first) + i) % 7])
+      range = "{first.name} to {days[count - 1].name}"
+      expected = days.flat_map(day => dana_reads("this {day.name}"))
+      expect dana_reads("every {range}") == expected
+      expect dana_reads("every {range} and {days[1].name}") == expected
+    }
+  }
 }
 
 // One to three weekdays, in any order and perhaps twice.

@@ -77,11 +77,11 @@ fn read_choices(tokens: Tokens, at: Int, has_every: Bool) -> Found<List<Recurren
 
   Found { value: weekdays, next } = try read_weekdays(tokens, at)
   is_plural = calendar.parse_weekday(tokens.text(at)) is none
-  is_range = weekdays.size > 1 and tokens.text(at + 1) is "-" | "through" | "thru"
+  is_range = next > at + 1 and tokens.text(at + 1) is "-" | "through" | "thru"
   if has_every or is_plural or is_range { Found { value: [:on(weekdays)], next } } else { none }
 }
 
-// Reads "Mondays", "Monday, Tuesday and Friday" or "Sun-Thu".
+// Reads "Mondays", "Monday, Tuesday and Friday" or "Sun-Thu", and lists each day once.
 fn read_weekdays(tokens: Tokens, at: Int) -> Found<List<Weekday>>? {
   var last = try parse_weekday_or_plural(tokens.text(at))
   var weekdays: List<Weekday> = [last], next = at + 1
@@ -89,12 +89,8 @@ fn read_weekdays(tokens: Tokens, at: Int) -> Found<List<Weekday>>? {
     range_end_at = tokens.after(next, ["-", "to", "through", "thru"])
     name_at = (range_end_at else tokens.after(next, [", and", "and", "&", "/", ","])) else break
     weekday = parse_weekday_or_plural(tokens.text(name_at)) else break
-    if range_end_at is none {
-      weekdays.push(weekday)
-    } else {
-      weekdays.append(last.through(weekday))
-    }
-
+    first = if range_end_at is none { weekday } else { last }
+    for named in first.through(weekday) { weekdays.push_unique(named) }
     last = weekday
     next = name_at + 1
   }
