@@ -277,7 +277,8 @@ fn subjects(
     :recurring(_, []) if located.is_left_out => [:whole_day([])]
     :recurring(days, []) => coming_days(days, located.left_out)
     :recurring(days, slots) => slots.map(slot => {
-      Subject.recurring(if is_unknown { [] } else { days.choices }, slot.during(days.part).periods)
+      choices: List<Recurrence> = if is_unknown or slot.is_between_days { [] } else { days.choices }
+      Subject.recurring(choices, slot.during(days.part).periods)
     })
     :dated([], slots) => slots.map(slot => context.lone_time(slot.periods, located.left_out))
     :dated(days, slots) => days.flat_map(day => {
@@ -285,7 +286,10 @@ fn subjects(
       is_doubted = is_unknown or context.casts_doubt_on(day, may_be_weekly)
       choices: List<Day> = if is_doubted { [] } else { day.choices }
       if slots.is_empty() { return [Subject.whole_day(choices)] }
-      slots.map(slot => context.time_on(day, choices, slot.during(day.part).periods, may_be_weekly))
+      slots.map(slot => {
+        if slot.is_between_days { return Subject.timed([], slot.periods) }
+        context.time_on(day, choices, slot.during(day.part).periods, may_be_weekly)
+      })
     })
   }
 }

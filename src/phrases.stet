@@ -2,7 +2,7 @@
 import ./calendar { hour, minute }
 import ./day_words { SaidDay, read_day, read_days }
 import ./exceptions { skip_exception }
-import ./recurrences { SaidRecurrence, read_every_week, read_recurrence }
+import ./recurrences { SaidRecurrence, every_day, read_every_week, read_recurrence }
 import ./slots { Slot, may_follow_bare_time, read_slots, with_clock }
 import ./tokens { Found, Tokens }
 
@@ -15,9 +15,9 @@ pub type Phrase =
 pub fn read_phrase(tokens: Tokens, at: Int) -> Found<Phrase>? {
   if tokens.is_inside_something(at) { return none }
   var found = try read_longest(tokens, at)
-  if ends_with_next_day(tokens, at, found.next) {
-    // allow(repeated-copy): it takes a phrase of several words to get here, and messages are short.
-    found = try read_longest(Tokens { items: tokens.items[..found.next - 1] }, at)
+  if last_listed_days(tokens, at, found.next) is some(last)
+      and starts_with_time(tokens, last.next) {
+    found = try read_up_to(tokens, at, last.value)
   }
 
   phrase = with_later_clock(tokens, found)
@@ -31,13 +31,40 @@ fn read_longest(tokens: Tokens, at: Int) -> Found<Phrase>? {
     else read_time_then_day(tokens, at)
 }
 
-// In "9 am on Mondays and Friday at 3 pm", the last day starts a phrase of its own.
-fn ends_with_next_day(tokens: Tokens, start: Int, end: Int) -> Bool {
-  joiner_at = end - if tokens.text(end - 2) == "on" { 3 } else { 2 }
-  joiner_at > start
-    and tokens.text(joiner_at) is "and" | "or"
-    and calendar.parse_weekday(tokens.text(end - 1)) is not none
-    and starts_with_time(tokens, end)
+// If the phrase from `start` up to `end` ends in a list of days, this finds the joiner before the
+// last of them, and where that day ends.
+fn last_listed_days(tokens: Tokens, start: Int, end: Int) -> Found<Int>? {
+  for at in reverse start + 1..end {
+    if tokens.text(at) is not ("and" | "or" | "&" | ",") { continue }
+    days_at = tokens.skip(at + 1, ["on"])
+    next =
+      (read_recurrence(tokens, days_at)?.next else read_day(tokens, days_at)?.next) else continue
+    return if next >= end { Found { value: at, next } } else { none }
+  }
+
+  none
+}
+
+// In "9 am on Mondays and Friday at 3 pm", the last day starts a phrase of its own, so this one
+// stops at the joiner. A day that's between the two could have either time, and so is unknown.
+fn read_up_to(tokens: Tokens, at: Int, joiner_at: Int) -> Found<Phrase>? {
+  // allow(repeated-copy): it takes a phrase of several words to get here, and messages are short.
+  before = Tokens { items: tokens.items[..joiner_at] }
+  found = try read_longest(before, at)
+  has_comma = tokens.text(joiner_at) == "," or tokens.text(joiner_at - 1) == ","
+  if has_comma or last_listed_days(before, at, found.next) is none { return found }
+
+  value: Phrase = match found.value {
+    :dated(days, slots) => :dated(
+      List.filled_by(days.size, i => if i == 0 { days[0] } else { SaidDay { choices: [] } }),
+      slots,
+    )
+    :recurring(_, slots) if read_recurrence(before, at) is none =>
+      :recurring(SaidRecurrence { choices: [] }, slots)
+    else => found.value
+  }
+
+  Found { value, next: found.next }
 }
 
 pub fn starts_with_time(tokens: Tokens, at: Int) -> Bool {
@@ -91,7 +118,7 @@ pub const words_before_hours: [Str; 13] = [
 fn read_recurring(tokens: Tokens, at: Int) -> Found<Phrase>? {
   if read_recurrence(tokens, at) is some(days) {
     days_end = skip_exception(tokens, days.next)
-    if read_slots_after_day(tokens, days_end) is some(slots) {
+    if read_slots_after_day(tokens, days_end, days.value.has_several_days()) is some(slots) {
       next = skip_exception(tokens, slots.next)
       return Found { value: :recurring(days.value, slots.value), next }
     }
@@ -111,7 +138,7 @@ fn read_recurring(tokens: Tokens, at: Int) -> Found<Phrase>? {
 
 fn read_day_then_time(tokens: Tokens, at: Int) -> Found<Phrase>? {
   days = try read_agreeing_days(tokens, at)
-  if read_slots_after_day(tokens, days.next, is_dated: true) is some(slots) {
+  if read_slots_after_day(tokens, days.next) is some(slots) {
     return with_later_day(tokens, days.value, slots)
   }
 
@@ -119,18 +146,18 @@ fn read_day_then_time(tokens: Tokens, at: Int) -> Found<Phrase>? {
   Found { value: :dated(days.value, []), next: days.next }
 }
 
-fn read_slots_after_day(tokens: Tokens, at: Int, is_dated: Bool = false) -> Found<List<Slot>>? {
+fn read_slots_after_day(tokens: Tokens, at: Int, is_daily: Bool = false) -> Found<List<Slot>>? {
   word_at = tokens.skip(at, [",", "-", ":", ")", "t"])
   slots_at = tokens.skip(word_at, words_before_hours)
   var slots = try read_whole_slots(tokens, slots_at)
 
-  // In "Monday at 3 or 4 pm on Tuesday", the last time starts a phrase of its own. So it does
-  // before "on Tuesdays", but not in "weekdays at 3 and 4 pm daily", which only says twice that it
-  // repeats.
-  has_own_day = read_later_day(tokens, slots.next) is not none
-    or (is_dated and read_recurrence(tokens, tokens.skip(slots.next, ["on"])) is not none)
-  if slots.value.size > 1 and has_own_day {
+  // In "Monday at 3 or 4 pm on Tuesday", the last time starts a phrase of its own. A time that's
+  // between the two could be on either day, unless a comma says which.
+  if slots.value.size > 1 and has_own_days(tokens, slots.next, is_daily) {
     slots = try read_slots(tokens, slots_at, slots.value.size - 1)
+    if tokens.text(slots.next) != "," {
+      for edit slot in slots.value[1..] { slot.is_between_days = true }
+    }
   }
 
   if not slots.value[0].is_bare { return slots }
@@ -140,6 +167,20 @@ fn read_slots_after_day(tokens: Tokens, at: Int, is_dated: Bool = false) -> Foun
 
   is_introduced = slots_at > word_at or slots.value[0].is_range()
   if is_introduced and ends_like_a_time(tokens, slots) { slots } else { none }
+}
+
+// Whether the time that ends here has its days after it. If `is_daily` is set, its phrase already
+// has several days a week, and "weekdays at 3 and 4 pm daily" only says twice that it repeats.
+fn has_own_days(tokens: Tokens, at: Int, is_daily: Bool) -> Bool {
+  if read_later_day(tokens, at) is not none { return true }
+  days = read_recurrence(tokens, tokens.skip(at, [", on", "on", ","])) else return false
+  if is_daily and days.value.choices == [every_day()] { return false }
+
+  // In "3 pm every Friday at 9 am", the days go with the later time.
+  has_own_time = tokens.text(at) != "on"
+    and starts_with_time(tokens, days.next)
+    and last_listed_days(tokens, at, days.next) is none
+  not has_own_time and not starts_clause(tokens, at, days.next)
 }
 
 fn read_time_then_day(tokens: Tokens, at: Int) -> Found<Phrase>? {
@@ -175,11 +216,15 @@ fn read_whole_slots(tokens: Tokens, at: Int) -> Found<List<Slot>>? {
   if tokens.is_inside_something(slots.next) { none } else { slots }
 }
 
-// Reads the day after a time, unless it starts a new clause, as in "3 pm, Tuesday is full".
+// Reads the day after a time, unless it starts a new clause.
 fn read_later_day(tokens: Tokens, at: Int) -> Found<List<SaidDay>>? {
   days = try read_agreeing_days(tokens, tokens.skip(at, [", on", "on", ",", "("]))
-  is_new_clause = tokens.is_word(days.next) or tokens.is_number(days.next)
-  if tokens.text(at) == "," and is_new_clause { none } else { days }
+  if starts_clause(tokens, at, days.next) { none } else { days }
+}
+
+// Whether the days from `start` up to `end` are like the ", Tuesday" of "3 pm, Tuesday is full".
+fn starts_clause(tokens: Tokens, start: Int, end: Int) -> Bool {
+  tokens.text(start) == "," and (tokens.is_word(end) or tokens.is_number(end))
 }
 
 // A day may be named twice, as in "tomorrow (Friday)". Both names are kept as choices, so that it's

@@ -9,6 +9,8 @@ pub type Recurrence = on(List<Weekday>) | working_days
 // `choices` has everything that the words could mean.
 pub data SaidRecurrence { choices: List<Recurrence>, part: DayPart? = none }
 
+pub fn SaidRecurrence.has_several_days(self) -> Bool { @choices is not [:on([_])] }
+
 // Lists the days from Monday on. The working days are those of the sender.
 pub fn Recurrence.weekdays(self, sender_hours: WorkWeek) -> List<Weekday> {
   Weekday.all.filter(weekday => match self {

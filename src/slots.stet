@@ -8,7 +8,12 @@ import ./tokens { Found, Tokens, max_list_size }
 pub data Period { start: Int, length: Int }
 
 // One time or range, with every period that it could mean.
-pub data Slot { periods: List<Period>, is_bare: Bool, clock: ClockName? = none }
+pub data Slot {
+  periods: List<Period>,
+  is_bare: Bool,
+  clock: ClockName? = none,
+  is_between_days: Bool = false,  // as "2 pm" is in "Monday at 1 pm or 2 pm or 3 pm on Friday"
+}
 
 pub fn Slot.is_range(self) -> Bool { @periods.any(period => period.length > 0) }
 
