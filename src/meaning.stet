@@ -49,6 +49,8 @@ pub fn interpret(mention: Mention, occasion: Occasion) -> Meaning {
   clocks = clocks_named(mention.clocks, occasion)
   if clocks.is_empty() { return :flagged([:which_clock], []) }
 
+  sent = wall_at(sender.zone.value, now)
+  left_out_dates = sure_dates(mention.left_out_dates, sent)
   match mention.subject {
     :from_now(seconds) =>
       :certain(:once(Span { start: now + 1s * seconds, end: now + 1s * seconds }))
@@ -59,25 +61,31 @@ pub fn interpret(mention: Mention, occasion: Occasion) -> Meaning {
     :once_or_repeating(days, periods, repeats) => {
       singles = clocks.flat_map(clock => candidates(days, periods, clock, occasion))
       kept = singles.filter(single => not mention.left_out.has(single.start.weekday()))
+      is_left_out =
+        (kept.is_empty() and not singles.is_empty()) or may_be_on(days, left_out_dates, sent)
       var ways = List<Meaning>()
-      if singles.is_empty() or not kept.is_empty() { ways.push(judge(kept)) }
+      if not is_left_out { ways.push(judge(kept)) }
       if repeats is some(said) {
-        ways.push(
-          recurring(weeks_for([said], mention.left_out, sender.hours), [], periods, clocks, now)
-        )
+        weeks = weeks_for([said], mention.left_out, sender.hours)
+        ways.push(recurring(weeks, left_out_dates, periods, clocks, now))
       }
 
       once_or_repeating(ways)
     }
+    :whole_day(days) if may_be_on(days, left_out_dates, sent) => :flagged([:which_day], [])
     :whole_day(days) => whole_day(days, sender.zone.value, now)
     :recurring(days, periods) => recurring(
       weeks_for(days, mention.left_out, sender.hours),
-      sure_dates(mention.left_out_dates, wall_at(sender.zone.value, now)),
+      left_out_dates,
       periods,
       clocks,
       now,
     )
   }
+}
+
+fn may_be_on(days: [Day], dates: [Date], sent: Wall) -> Bool {
+  days.any(named => named.dates(sent).any(date => dates.has(date)))
 }
 
 // A day that could be several coming dates stays in, since the wrong one could hide a shift.

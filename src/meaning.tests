@@ -1,3 +1,4 @@
+import sim
 import ./calendar { minute }
 import ./member { Member }
 import ./mentions { find_mentions }
@@ -100,4 +101,18 @@ test "an abbreviation is unclear if someone in the room has another use for it" 
   room = [dana(), member_in("ravi", "Asia/Kolkata", "Mon-Fri 09:00-17:00")]
   expect interpret(mentions[0], occasion(dana(), room))
     == :flagged([:which_clock], [once("2027-01-08 09:30"), once("2027-01-08 13:00")])
+}
+
+type DaysAhead = Int where 1 <= it <= 366
+
+test "leaving dates out takes away their occurrences, and no others" (offsets: [DaysAhead; 2]) {
+  dates = offsets.map(offset => calendar.add_days(Date { year: 2027, month: 1, day: 7 }, offset))
+  (time, days_late) = sim.one_of([("day at 10am", 0), ("day at 23:00-00:30", 0), ("night at 3", 1)])
+  :certain(:recurring(all)) = means(sam(), "every {time}") else panic("not certain")
+  expected = all.filter(span => {
+    not dates.has(calendar.add_days(wall_at(sam().zone.value, span.start).date, -days_late))
+  })
+
+  mentions = find_mentions("every {time} except {dates[0]} and {dates[1]}")
+  expect interpret(mentions[0], occasion(sam(), [])) == :certain(:recurring(expected))
 }

@@ -115,7 +115,13 @@ fn Located.word_end(self, tokens: Tokens) -> Int { tokens.skip(@end, ["' s", "- 
 
 // Takes an exception's days out of the time that it's about. Weekdays alone then need no note.
 fn leave_out(tokens: Tokens, exception: Exception, context: Context, edit phrases: List<Located>) {
-  index = find_excepted(tokens, exception, context, phrases) else return
+  // A time on a bare weekday may turn out to be weekly, so a date is left out of that too.
+  if find_excepted(tokens, exception, phrases, is_on_bare_weekday) is some(single) {
+    phrases[single].left_out_dates.extend(exception.dates)
+  }
+
+  index =
+    find_excepted(tokens, exception, phrases, located => context.may_repeat(located)) else return
   phrases[index].left_out.extend(exception.weekdays)
   phrases[index].left_out_dates.extend(exception.dates)
   if exception.has_dates() { return }
@@ -130,12 +136,12 @@ fn leave_out(tokens: Tokens, exception: Exception, context: Context, edit phrase
 fn find_excepted(
   tokens: Tokens,
   exception: Exception,
-  context: Context,
   phrases: [Located],
+  may_repeat: fn(Located) -> Bool,
 ) -> Int? {
   Exception { start, end, .. } = exception
-  before = phrases.find_last_where(located => located.start < start and context.may_repeat(located))
-  after = phrases.find_where(located => located.start >= end and context.may_repeat(located))
+  before = phrases.find_last_where(located => located.start < start and may_repeat(located))
+  after = phrases.find_where(located => located.start >= end and may_repeat(located))
 
   // In "and I'm free any day except Friday", it's about "any day".
   has_own_subject = tokens.text(start) == "but" or tokens.text(start - 2) == "any"
@@ -163,6 +169,11 @@ fn is_one_sentence(tokens: Tokens, start: Int, end: Int) -> Bool {
 fn Context.may_repeat(self, located: Located) -> Bool {
   is_daily = located.phrase is :dated([], _) and @loose_repeat_words.has(:daily)
   not located.is_left_out and (is_daily or located.phrase is :recurring(_, _))
+}
+
+fn is_on_bare_weekday(located: Located) -> Bool {
+  :dated(days, [_, ..]) = located.phrase else return false
+  not located.is_left_out and days.any(day => day.bare_weekday is not none)
 }
 
 fn Context.leaves_out(self, at: Int) -> Bool { @exceptions.any(exception => exception.covers(at)) }

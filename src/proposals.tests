@@ -1,5 +1,6 @@
 // Everyday ways to propose a call, from the words to what dana and sam are told.
 import sim
+import time { Date }
 import ./calendar { Weekday }
 import ./member { Member }
 import ./mentions { find_mentions }
@@ -545,4 +546,48 @@ test "each time in a longer list gets one note, on its own day" (calls: [(CallDa
   hours = ["8am", "10:30 am", "3-4 pm", "17:00"]
   offers = List.filled_by(4, i => offer(call_days[calls[i].0], hours[i], calls[i].1))
   expect_own_notes(offers, sim.one_of([" and ", " or ", ", ", ", and ", " & ", "; ", ". "]))
+}
+
+test "a date is left out of a call that may be weekly" {
+  weekly = dana_reads("every Monday at 10am except Nov 1")[0]
+  expect dana_reads("A weekly call on Monday at 10am except Nov 1")
+    == ["{once_or_repeating}: {monday}; or {weekly}", which_day]
+  expect dana_reads("A weekly call on Monday at 10am except Jan 11")
+    == ["{once_or_repeating}: {every_monday}", which_day]
+  expect dana_reads("every Monday at 10am and Thursday at 9am except Nov 1")[0] == weekly
+}
+
+test "with no time, a date that's left out isn't restated as the coming one" {
+  expect dana_reads("every Monday and Friday except Jan 15")
+    == [dana_reads("Monday")[0], which_day, which_day]
+  expect sam_is_told("every Friday except Jan 15") == ["UNCLEAR", "UNCLEAR"]
+  expect dana_reads("every Friday except Jan 22") == [dana_reads("Friday")[0], which_day]
+}
+
+// Days from 9 January. The notes name those of the first week and the last, and those on which only
+// one of the two countries is on summer time.
+fn named_date() -> Date {
+  (first, count) = sim.one_of([(1, 7), (64, 13), (295, 8), (359, 8)])
+  calendar.add_days(Date { year: 2027, month: 1, day: 9 }, first + Sim.below(count))
+}
+
+test "nobody is told anything about a date that's left out" (is_iso: Bool) {
+  date = named_date()
+  day = calendar.weekday_of(date).name
+  shown = calendar.date_text(date)
+  except =
+    "{sim.one_of(["except", "apart from", "except on"])} {if is_iso { "{date}" } else { shown }}"
+  message = sim.one_of([
+    "every {day} at 11am {except}",
+    "11am on {day}s ({except})",
+    "{day} at 11am every week, {except}",
+    "daily at 11am. Except {shown}.",
+    "{except}, we meet every {day} at 9am or 11am",
+    "A weekly call on {day} at 11am {except}",
+    "A monthly call on {day} at 11am {except}",
+    "every {calendar.weekday_of(calendar.add_days(date, 1)).name} at 9am and {day} at 11am {except}",
+    "every {day} {except}",
+  ])
+
+  for line in all_told(message) { expect not line.contains(" {shown}") }
 }
