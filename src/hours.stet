@@ -53,18 +53,45 @@ pub spec fn is_during(shift: Shift, weekday: Weekday, second: Int) -> Bool {
     or (is_day_after and second + day < end)
 }
 
+// The same, when the clock shows `local` seconds since the start of 1970, which was a Thursday.
+pub spec fn covers(shift: Shift, local: Int) -> Bool {
+  is_during(shift, weekday_at(local), local.floor_mod(day))
+}
+
+pub spec fn weekday_at(local: Int) -> Weekday {
+  Weekday.all[(local.floor_div(day) + 3).floor_mod(7)]
+}
+
+pub proof fn is_steady_until_edge(shift: Shift, local: Int, later: Int) {
+  require local <= later < local + seconds_to_edge(shift, weekday_at(local), local.floor_mod(day))
+  claim covers(shift, later) == covers(shift, local)
+
+  covers_by_week(shift, local)
+  covers_by_week(shift, later)
+}
+
+proof fn covers_by_week(shift: Shift, local: Int) {
+  spec elapsed = seconds_since_start(shift, weekday_at(local), local.floor_mod(day))
+  claim elapsed == (local + (3 - Int(shift.weekday)) * day - shift.start).floor_mod(week)
+  claim covers(shift, local) == (elapsed < shift.length)
+}
+
 // Returns how long it is, on the clock's face, until a shift next starts or ends.
 pub fn WorkWeek.seconds_to_next_edge(self, weekday: Weekday, second: SecondOfDay) -> Int {
-  claim result > 0
+  claim 0 < result <= week
+  claim every shift in @shifts { result <= seconds_to_edge(shift, weekday, second) }
 
   var soonest = week
   for shift in @shifts {
-    elapsed = seconds_since_start(shift, weekday, second)
-    soonest =
-      min(soonest, if elapsed < shift.length { shift.length - elapsed } else { week - elapsed })
+    soonest = min(soonest, seconds_to_edge(shift, weekday, second))
   }
 
   soonest
+}
+
+fn seconds_to_edge(shift: Shift, weekday: Weekday, second: SecondOfDay) -> Int {
+  elapsed = seconds_since_start(shift, weekday, second)
+  if elapsed < shift.length { shift.length - elapsed } else { week - elapsed }
 }
 
 // Returns how long ago the shift last started.
