@@ -1,5 +1,5 @@
 // Says whether a member would be at work.
-import ./calendar { day }
+import ./calendar { day, week }
 import ./hours
 import ./member { Member }
 import ./spans { Span }
@@ -33,6 +33,11 @@ spec fn is_within(instant: Moment, span: Span) -> Bool {
   instant == span.start or span.start < instant < span.end
 }
 
+pub spec fn Attendance.describes(self, member: Member, span: Span) -> Bool {
+  (self is :at_work) == works_throughout(member, span)
+    and (self is :off) == is_off_throughout(member, span)
+}
+
 pub fn is_at_work(member: Member, instant: Moment) -> Bool {
   claim result == works_at(member, instant)
 
@@ -41,8 +46,7 @@ pub fn is_at_work(member: Member, instant: Moment) -> Bool {
 }
 
 pub fn attendance(member: Member, span: Span) -> Attendance {
-  claim (result is :at_work) == works_throughout(member, span)
-  claim (result is :off) == is_off_throughout(member, span)
+  claim result.describes(member, span)
 
   starts_at_work = is_at_work(member, span.start)
   var at = next_edge(member, span.start)
@@ -86,4 +90,81 @@ fn next_edge(member: Member, after: Moment) -> Moment {
   }
 
   next
+}
+
+// Working hours repeat each week, so the first span at each place in the week speaks for the rest.
+pub fn attendances(member: Member, spans: [Span]) -> List<Attendance> {
+  claim result.size == spans.size and every i, span in spans { result[i].describes(member, span) }
+
+  var found = List<Attendance>(), firsts = Map<PlaceInWeek, Size>()
+  for at, span in spans {
+    invariant found.size == at and every i in 0..at { found[i].describes(member, spans[i]) }
+    invariant every place, i in firsts { i < at and place.is_of(member, spans[i]) }
+
+    place = place_in_week(member, span)
+    if place is some(known) and firsts.get(known) is some(first) {
+      proof weeks_are_alike(member, known, spans[first], span)
+      proof weeks_are_alike(member, known, span, spans[first])
+      found.push(found[first])
+    } else {
+      found.push(attendance(member, span))
+      if place is some(new) { firsts[new] = at }
+    }
+  }
+
+  found
+}
+
+const second_micros = 1_000_000
+
+// When a span starts in the week on a member's clock, and how long it lasts, in microseconds.
+data PlaceInWeek { start: Int, length: Int }
+
+// A span in which the member's clock changes has none, since it takes in other hours than usual.
+fn place_in_week(member: Member, span: Span) -> PlaceInWeek? {
+  claim if result is some(place) { place.is_of(member, span) }
+
+  zone = member.zone.value
+  if span.start < span.end and zone.next_change(span.start) is some(change) and change < span.end {
+    return none
+  }
+
+  local = span.start.micros() + second_micros * zone.offset_at(span.start).seconds
+  PlaceInWeek {
+    start: local.floor_mod(week * second_micros),
+    length: span.end.micros() - span.start.micros(),
+  }
+}
+
+spec fn PlaceInWeek.is_of(self, member: Member, span: Span) -> Bool {
+  offset = member.zone.value.offset_at(span.start).seconds
+  @start == (span.start.micros() + second_micros * offset).floor_mod(week * second_micros)
+    and @length == span.end.micros() - span.start.micros()
+    and every instant: Moment {
+      if is_within(instant, span) { member.zone.value.offset_at(instant).seconds == offset }
+    }
+}
+
+proof fn weeks_are_alike(member: Member, place: PlaceInWeek, known: Span, other: Span) {
+  require place.is_of(member, known), place.is_of(member, other)
+  claim if works_throughout(member, known) { works_throughout(member, other) }
+  claim if is_off_throughout(member, known) { is_off_throughout(member, other) }
+
+  prove every instant: Moment {
+    if is_within(instant, other) {
+      is_within(known.start + (instant - other.start), known)
+        and works_at(member, instant) == works_at(member, known.start + (instant - other.start))
+    }
+  } by {
+    spec twin = known.start + (instant - other.start)
+    prove twin.micros() == known.start.micros() + instant.micros() - other.start.micros()
+    prove is_within(twin, known)
+    prove (local_seconds(member, instant) - local_seconds(member, twin)).floor_mod(week) == 0
+    prove every shift in member.hours.shifts {
+      hours.covers(shift, local_seconds(member, instant))
+        == hours.covers(shift, local_seconds(member, twin))
+    } by {
+      hours.repeats_weekly(shift, local_seconds(member, instant), local_seconds(member, twin))
+    }
+  }
 }

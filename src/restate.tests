@@ -2,9 +2,14 @@ import ./mentions { find_mentions }
 import ./samples { dana, member_in, occasion, sam }
 
 // Restates a message that's sent on Thursday 7 January 2027, at 16:00 in Israel.
-fn restated(sender: Member, message: Str, readers: [Member]) -> Restated {
+fn restated(
+  sender: Member,
+  message: Str,
+  readers: [Member],
+  at: Str = "2027-01-07 14:00",
+) -> Restated {
   mentions = find_mentions(message) catch _ { panic("too many mentions") }
-  restate(message, mentions, occasion(sender, readers))
+  restate(message, mentions, occasion(sender, readers, at))
 }
 
 test "each reader gets their own time, and the sender hears who is off" {
@@ -93,6 +98,25 @@ test "a daily call is off on the days that the other side doesn't work" {
   expect restated(dana(), "weekdays at 5 pm", [sam()]).advice[0]
     == `UNCLEAR "weekdays at 5 pm": which day?`
   expect restated(sam(), "weekdays at 9 am", [sam()]).advice == []
+}
+
+test "a week in which the clocks change during a call doesn't speak for the others" {
+  // On 14 March, the clocks skip lee's break.
+  lee = member_in("lee", "America/New_York", "Sun 00:00-02:00, Sun 03:00-08:00")
+  expect restated(sam(), "Sundays 00:00-04:00", [lee], "2027-03-10 12:00") == Restated {
+    versions: [
+      "Sundays 00:00-04:00 ⟦every Sun 00:00-04:00 (partly outside your hours in some weeks), checked to 5 Mar 2028⟧",
+    ],
+    advice: [`OFF lee "Sundays 00:00-04:00": partly off work: Sun 00:00-04:00 in some weeks`],
+  }
+}
+
+test "nor do the others speak for that week" {
+  // On 7 November, the call ends when lee's clock shows 01:30 for the second time.
+  hal = member_in("hal", "America/Halifax", "Sun 00:00-24:00")
+  lee = member_in("lee", "America/New_York", "Sat 20:00-01:30")
+  expect restated(hal, "Sundays 00:00-02:30", [lee]).advice.last()
+    == `OFF lee "Sundays 00:00-02:30" if it's every Sun 00:00-02:30: partly off work: Sat 23:00-01:30 in some weeks`
 }
 
 test "a week in which the clocks skip or repeat a recurring time is flagged" {

@@ -1,6 +1,6 @@
 // Sorts the occurrences of a recurring time by what one member's clock shows at each.
 import time { Date }
-import ./attendance { Attendance, attendance }
+import ./attendance { Attendance, attendances }
 import ./calendar { SecondOfDay, Weekday }
 import ./member { Member }
 import ./spans { Span }
@@ -10,11 +10,12 @@ import ./wall { Pass, stamp, wall_at }
 pub data ClockTime { start: SecondOfDay, end: SecondOfDay, pass: Pass }
 
 // All the occurrences that are at one time on the member's clock. `dates` has the first and last of
-// each unbroken run of them.
+// each unbroken run of them. `days` has each weekday that they're on, with the member's attendance
+// then. That can differ from week to week, if the clock changes during an occurrence.
 pub data Variation {
   time: ClockTime,
   dates: List<(Date, Date)> = [],
-  weekdays: Map<Weekday, Attendance> = Map(),
+  days: List<(Weekday, Attendance)> = [],
   count: Int = 0,
 }
 
@@ -32,18 +33,14 @@ pub fn series_for(member: Member, occurrences: [Span]) -> Series {
     pass: starts[i].pass,
   })
 
+  statuses = attendances(member, occurrences)
   var by_time = Map<ClockTime, Variation>()
   for run in runs(times) {
     edit variation = by_time.get_or_insert(times[run.first], Variation { time: times[run.first] })
     variation.dates.push((starts[run.first].wall.date, starts[run.last].wall.date))
     for i in run.first..=run.last {
       variation.count += 1
-
-      // Working hours repeat each week, so one occurrence on each weekday speaks for the others.
-      weekday = starts[i].wall.weekday()
-      if not variation.weekdays.has(weekday) {
-        variation.weekdays[weekday] = attendance(member, occurrences[i])
-      }
+      variation.days.push_unique((starts[i].wall.weekday(), statuses[i]))
     }
   }
 

@@ -14,13 +14,13 @@ test "the usual time is the commonest, and the others are shifts" {
   series = series_for(member_in("dana", "Asia/Jerusalem", "Sun-Thu 09:00-17:00"), mondays())
   expect series.usual.time.start == 17 * hour
   expect series.usual.dates == [(date("2027-03-29"), date("2027-10-25"))]
-  expect series.usual.weekdays.get(:monday) == :off
+  expect series.usual.days == [(:monday, :off)]
 
   [winter] = series.shifts else panic("not one shift")
   expect winter.time.start == 16 * hour
   expect winter.dates
     == [(date("2027-01-11"), date("2027-03-22")), (date("2027-11-01"), date("2028-01-03"))]
-  expect winter.weekdays.get(:monday) == :at_work
+  expect winter.days == [(:monday, :at_work)]
 }
 
 expect series_for(member_in("aiko", "Asia/Tokyo", "Mon 09:00-17:00"), mondays()).shifts == []

@@ -55,7 +55,7 @@ fn series_view(series: Series) -> View {
 
 // Writes "Mon/Wed 09:00-10:00".
 fn weekly_text(variation: Variation) -> Text {
-  "{weekdays_text(variation.weekdays.keys())} {clock_text(variation)}"
+  "{weekdays_text(variation.days.map(((weekday, _)) => weekday))} {clock_text(variation)}"
 }
 
 fn clock_text(variation: Variation) -> Text {
@@ -83,35 +83,42 @@ fn dates_text(variation: Variation) -> Text {
     .join(" and ")
 }
 
-// Lists the weekdays on which the member is off, and then those on which they're partly off.
-fn days_off(variation: Variation) -> List<(Attendance, List<Weekday>)> {
-  [Attendance.off, :partly_off]
-    .map(
-      status => (
-        status,
-        variation.weekdays.keys().filter(weekday => variation.weekdays.get(weekday) == status),
-      )
-    )
-    .filter(((_, weekdays)) => not weekdays.is_empty())
+// Weekdays on which the member is off or partly off, either each time or only in some weeks.
+data DaysOff { status: Attendance, is_each_time: Bool, weekdays: List<Weekday> }
+
+fn days_off(variation: Variation) -> List<DaysOff> {
+  var found = List<DaysOff>()
+  for status in [Attendance.off, :partly_off] {
+    for is_each_time in [true, false] {
+      weekdays = Weekday.all.filter(weekday => {
+        variation.days.has((weekday, status))
+          and is_each_time == (variation.days.count(((other, _)) => other == weekday) == 1)
+      })
+
+      if not weekdays.is_empty() { found.push(DaysOff { status, is_each_time, weekdays }) }
+    }
+  }
+
+  found
 }
+
+const in_some_weeks = "in some weeks"
 
 fn hours_remark(variation: Variation) -> Text {
   days_off(variation)
-    .map(((status, weekdays)) => {
-      which = if weekdays.size == variation.weekdays.size {
-        ""
-      } else {
-        " on {weekdays_text(weekdays)}"
-      }
-
-      " ({degree(status)}outside your hours{which})"
+    .map(off => {
+      is_every_day = variation.days.all(((weekday, _)) => off.weekdays.has(weekday))
+      which = if is_every_day { "" } else { " on {weekdays_text(off.weekdays)}" }
+      when = if off.is_each_time { "" } else { " {in_some_weeks}" }
+      " ({degree(off.status)}outside your hours{which}{when})"
     })
     .join("")
 }
 
-fn absences(variation: Variation, when: Str) -> List<Text> {
-  days_off(variation).map(((status, weekdays)) => {
-    "{degree(status)}off work: {weekdays_text(weekdays)} {clock_text(variation)} {when}"
+fn absences(variation: Variation, dates: Str) -> List<Text> {
+  days_off(variation).map(off => {
+    when = if off.is_each_time { dates } else { in_some_weeks }
+    "{degree(off.status)}off work: {weekdays_text(off.weekdays)} {clock_text(variation)} {when}"
   })
 }
 
