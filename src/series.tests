@@ -24,4 +24,4 @@ test "the usual time is the commonest, and the others are shifts" {
 }
 
 expect series_for(member_in("aiko", "Asia/Tokyo", "Mon 09:00-17:00"), mondays()).shifts == []
-expect series_for(dana(), mondays()[..1]).last_date == date("2027-01-11")
+expect series_for(dana(), mondays()[..1]).last_date() == date("2027-01-11")

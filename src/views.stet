@@ -49,7 +49,7 @@ fn series_view(series: Series) -> View {
     seen.shifts.push("{weekly_text(shift)} instead of {usual} {dates}")
   }
 
-  seen.note.add(", checked to {date_text(series.last_date)}")
+  seen.note.add(", checked to {date_text(series.last_date())}")
   seen
 }
 

@@ -73,12 +73,13 @@ pub fn stamp(zone: Zone, instant: Moment) -> Stamp {
   claim shows(zone, instant, result.wall)
 
   wall = wall_at(zone, instant)
-  pass: Pass = match instants_at(zone, wall) {
-    [_, later] => if instant < later { :first } else { :second }
-    else => :only
-  }
+  Stamp { wall, abbreviation: zone.offset_at(instant).name, pass: pass_at(zone, instant, wall) }
+}
 
-  Stamp { wall, abbreviation: zone.offset_at(instant).name, pass }
+// `wall` is what the zone's clocks show at `instant`.
+pub fn pass_at(zone: Zone, instant: Moment, wall: Wall) -> Pass {
+  :ambiguous(_, later) = zone.to_moment(wall.local_time()) else return :only
+  if instant < later { :first } else { :second }
 }
 
 pub fn Stamp.describe(self) -> Text { "{@wall.describe()} {@abbreviation}{@pass.remark}" }
