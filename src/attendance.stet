@@ -1,4 +1,5 @@
 // Says whether a member would be at work.
+import zone { OffsetSeconds }
 import ./calendar { day, week }
 import ./hours
 import ./member { Member }
@@ -96,12 +97,21 @@ fn next_edge(member: Member, after: Moment) -> Moment {
 pub fn attendances(member: Member, spans: [Span]) -> List<Attendance> {
   claim result.size == spans.size and every i, span in spans { result[i].describes(member, span) }
 
-  var found = List<Attendance>(), firsts = Map<PlaceInWeek, Size>()
+  var found = List<Attendance>(), firsts = Map<PlaceInWeek, Size>(), season: Season? = none
   for at, span in spans {
     invariant found.size == at and every i in 0..at { found[i].describes(member, spans[i]) }
     invariant every place, i in firsts { i < at and place.is_of(member, spans[i]) }
+    invariant if season is some(latest) { latest.is_of(member) }
 
-    place = place_in_week(member, span)
+    current = if season is some(latest) and latest.has(span.start) {
+      latest
+    } else {
+      season_from(member, span.start)
+    }
+
+    season = current
+    place = place_in_week(span, current)
+    prove if place is some(own) { own.is_of(member, span) }
     if place is some(known) and firsts.get(known) is some(first) {
       proof weeks_are_alike(member, known, spans[first], span)
       proof weeks_are_alike(member, known, span, spans[first])
@@ -121,18 +131,33 @@ const second_micros = 1_000_000
 data PlaceInWeek { start: Int, length: Int }
 
 // A span in which the member's clock changes has none, since it takes in other hours than usual.
-fn place_in_week(member: Member, span: Span) -> PlaceInWeek? {
-  claim if result is some(place) { place.is_of(member, span) }
+fn place_in_week(span: Span, season: Season) -> PlaceInWeek? {
+  if season.end is some(change) and change < span.end { return none }
 
-  zone = member.zone.value
-  if span.start < span.end and zone.next_change(span.start) is some(change) and change < span.end {
-    return none
-  }
-
-  local = span.start.micros() + second_micros * zone.offset_at(span.start).seconds
+  local = span.start.micros() + second_micros * season.offset
   PlaceInWeek {
     start: local.floor_mod(week * second_micros),
     length: span.end.micros() - span.start.micros(),
+  }
+}
+
+// A time in which a clock doesn't change. Looking that up for each span would be slow.
+data Season { start: Moment, end: Moment?, offset: OffsetSeconds }
+
+fn season_from(member: Member, start: Moment) -> Season {
+  claim result.has(start) and result.is_of(member)
+
+  zone = member.zone.value
+  Season { start, end: zone.next_change(start), offset: zone.offset_at(start).seconds }
+}
+
+fn Season.has(self, instant: Moment) -> Bool {
+  @start <= instant and if @end is some(change) { instant < change } else { true }
+}
+
+spec fn Season.is_of(self, member: Member) -> Bool {
+  every instant: Moment {
+    if @has(instant) { member.zone.value.offset_at(instant).seconds == @offset }
   }
 }
 

@@ -4,7 +4,7 @@ import ./attendance { Attendance, attendances }
 import ./calendar { SecondOfDay, Weekday, day }
 import ./member { Member }
 import ./spans { Span }
-import ./wall { Pass, Wall, pass_at, shows, wall_at }
+import ./wall { Pass, Wall, pass_at, second_at, shows, wall_at }
 
 // Where an occurrence falls on the clock's face.
 pub data ClockTime { start: SecondOfDay, end: SecondOfDay, pass: Pass }
@@ -57,8 +57,8 @@ fn occurrence(member: Member, span: Span, attendance: Attendance) -> Occurrence 
 
   zone = member.zone.value
   start = wall_at(zone, span.start)
-  end = wall_at(zone, span.end)
-  time = ClockTime { start: start.second, end: end.second, pass: pass_at(zone, span.start, start) }
+  end = second_at(zone, span.end)
+  time = ClockTime { start: start.second, end, pass: pass_at(zone, span.start, start) }
   Occurrence { date: start.date, weekday: start.weekday(), time, attendance }
 }
 

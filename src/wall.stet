@@ -20,6 +20,11 @@ pub fn wall_at(zone: Zone, instant: Moment) -> Wall {
   Wall { date: Date.from_day_number(seconds.floor_div(day)), second: seconds.floor_mod(day) }
 }
 
+// The same, without the cost of working out the date.
+pub fn second_at(zone: Zone, instant: Moment) -> SecondOfDay {
+  (instant.seconds() + zone.offset_at(instant).seconds).floor_mod(day)
+}
+
 // Returns every instant at which the zone's clocks show `wall`. There are none if the clocks skip
 // it, and two if they repeat it.
 pub fn instants_at(zone: Zone, wall: Wall) -> List<Moment> {
