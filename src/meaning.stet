@@ -8,15 +8,13 @@ import ./days { Day }
 import ./hours { WorkWeek }
 import ./mentions { Mention }
 import ./recurrences { Recurrence }
+import ./schedules { Schedule }
 import ./slots { Period }
-import ./spans { Candidate, Span, certain_span, possible_spans }
+import ./spans { Candidate, Span, candidate, certain_span, possible_spans }
 import ./wall { Wall, instants_at, wall_at }
 
 // A longer list of readings wouldn't help anyone, so the time is just flagged.
 const max_readings = 8
-
-// A recurring time is followed for a year, which takes in each change of the clocks.
-const days_ahead = 366
 
 pub type Reading = once(Span) | whole_day(Span) | recurring(occurrences: List<Span>)
 
@@ -147,14 +145,6 @@ fn periods_with_no_day(period: Period, sent: Wall) -> List<Period> {
   if today.start + today.length < sent.second { [today, tomorrow] } else { [today] }
 }
 
-fn candidate(zone: Frozen<Zone>, date: Date, period: Period) -> Candidate {
-  Candidate {
-    zone,
-    start: wall.after_midnight(date, period.start),
-    end: wall.after_midnight(date, period.start + period.length),
-  }
-}
-
 fn judge(candidates: [Candidate]) -> Meaning {
   claim if result is :certain(reading) {
     reading is :once(span)
@@ -243,11 +233,15 @@ fn recurring(
 
   for weekdays in weeks {
     for period in periods {
-      by_clock = without_repeats(
-        clocks.map(
-          clock => sure_spans(occurrences(weekdays, left_out, period, clock.zone, now), edit doubts)
-        )
-      )
+      var by_clock = List<List<Span>>()
+      for clock in clocks {
+        year = Schedule { weekdays, left_out, period, zone: clock.zone, now }.follow()
+
+        // An occurrence that the clocks skip or repeat is flagged, and left out.
+        for occurrence in year.unclear { doubts.append(clock_changes(occurrence)) }
+        by_clock.push_unique(year.sure)
+      }
+
       if by_clock.size > 1 { doubts.push(:which_clock) }
       for sure in by_clock {
         if not sure.is_empty() { readings.push(:recurring(sure)) }
@@ -256,35 +250,6 @@ fn recurring(
   }
 
   if doubts.is_empty() and readings is [only] { :certain(only) } else { flagged(doubts, readings) }
-}
-
-// An occurrence that the clocks skip or repeat is flagged, and left out.
-fn sure_spans(occurrences: [Candidate], edit doubts: List<Doubt>) -> List<Span> {
-  var sure = List<Span>()
-  for occurrence in occurrences {
-    if certain_span([occurrence]) is some(span) {
-      sure.push(span)
-    } else {
-      doubts.append(clock_changes(occurrence))
-    }
-  }
-
-  sure
-}
-
-fn occurrences(
-  weekdays: [Weekday],
-  left_out: [Date],
-  period: Period,
-  zone: Frozen<Zone>,
-  now: Moment,
-) -> List<Candidate> {
-  sent = wall_at(zone.value, now)
-  yesterday = calendar.add_days(sent.date, -1)  // whose night may not be over
-  yesterday.through(calendar.add_days(sent.date, days_ahead))
-    .filter(date => weekdays.has(calendar.weekday_of(date)) and not left_out.has(date))
-    .map(date => candidate(zone, date, period))
-    .filter(occurrence => occurrence.start >= sent)
 }
 
 // A day with no time is the whole of that day on the sender's clock.

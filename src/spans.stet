@@ -1,5 +1,8 @@
 // Decides whether some words are sure to mean one stretch of time.
+import time { Date }
 import zone { Zone }
+import ./calendar { day }
+import ./slots { Period }
 import ./wall { Wall, instants_at }
 
 // A time with no end has the same `start` and `end`.
@@ -19,6 +22,31 @@ spec fn is_only_instant(zone: Zone, wall: Wall, instant: Moment) -> Bool {
 pub spec fn can_only_mean(candidate: Candidate, span: Span) -> Bool {
   is_only_instant(candidate.zone.value, candidate.start, span.start)
     and is_only_instant(candidate.zone.value, candidate.end, span.end)
+}
+
+// Whether this is the span that `period` is on `date`, and the clocks neither skip nor repeat it.
+pub spec fn falls_on(span: Span, zone: Zone, date: Date, period: Period) -> Bool {
+  start = date.day_number() * day + period.start
+  is_only_then(zone, start, span.start) and is_only_then(zone, start + period.length, span.end)
+}
+
+// `local` is what the clocks show, in seconds since they showed the start of 1970.
+spec fn is_only_then(zone: Zone, local: Int, instant: Moment) -> Bool {
+  every other: Moment {
+    (other.micros() == 1_000_000 * (local - zone.offset_at(other).seconds)) == (other == instant)
+  }
+}
+
+pub fn candidate(zone: Frozen<Zone>, date: Date, period: Period) -> Candidate {
+  claim every span: Span {
+    can_only_mean(result, span) == falls_on(span, zone.value, date, period)
+  }
+
+  Candidate {
+    zone,
+    start: wall.after_midnight(date, period.start),
+    end: wall.after_midnight(date, period.start + period.length),
+  }
 }
 
 // Returns the span that all the candidates mean, unless they differ, or the clocks skip or repeat

@@ -1,0 +1,99 @@
+// Follows one reading of a recurring time through the coming year.
+import time { Date }
+import zone { Zone }
+import ./calendar { Weekday, day }
+import ./slots { Period }
+import ./spans { Candidate, Span, can_only_mean, candidate, certain_span, falls_on }
+import ./wall { wall_at }
+
+// A year takes in each change of the clocks.
+const days_ahead = 366
+
+// The same period on each of the `weekdays` on one clock, from `now` on.
+pub data Schedule {
+  weekdays: [Weekday],
+  left_out: [Date],
+  period: Period,
+  zone: Frozen<Zone>,
+  now: Moment,
+}
+
+// Whether there's an occurrence for this date. Yesterday's night may not be over.
+pub spec fn Schedule.is_due(self, date: Date) -> Bool {
+  local = @now.seconds() + @zone.value.offset_at(@now).seconds
+  @weekdays.has(calendar.weekday_of(date))
+    and not @left_out.has(date)
+    and -1 <= date.day_number() - local.floor_div(day) <= 366
+    and date.day_number() * day + @period.start >= local
+}
+
+// Whether each span is an occurrence, and none is missing unless the clocks skip or repeat it.
+pub spec fn Schedule.is_followed_by(self, spans: [Span]) -> Bool {
+  (every span in spans {
+    any date: Date { @is_due(date) and falls_on(span, @zone.value, date, @period) }
+  })
+    and every date: Date {
+      every span: Span {
+        if @is_due(date) and falls_on(span, @zone.value, date, @period) { spans.has(span) }
+      }
+    }
+}
+
+// Whether the clocks neither skip nor repeat any occurrence.
+pub spec fn Schedule.is_clear(self) -> Bool {
+  every date: Date {
+    if @is_due(date) {
+      any span: Span { falls_on(span, @zone.value, date, @period) }
+    }
+  }
+}
+
+// `unclear` has the occurrences that the clocks skip or repeat, and `sure` has the others.
+pub data Year { sure: List<Span>, unclear: List<Candidate> }
+
+pub fn Schedule.follow(self) -> Year {
+  claim @is_followed_by(result.sure)
+  claim if result.unclear.is_empty() { @is_clear() }
+  claim every occurrence in result.unclear { certain_span([occurrence]) is none }
+
+  var sure = List<Span>(), unclear = List<Candidate>()
+  dates = @due_dates()
+  for at, date in dates {
+    invariant every span in sure {
+      any i in 0..at { falls_on(span, @zone.value, dates[i], @period) }
+    }
+
+    invariant every i in 0..at {
+      every span: Span {
+        if falls_on(span, @zone.value, dates[i], @period) { sure.has(span) }
+      }
+    }
+
+    invariant if unclear.is_empty() {
+      every i in 0..at {
+        any span in sure { falls_on(span, @zone.value, dates[i], @period) }
+      }
+    }
+
+    occurrence = candidate(@zone, date, @period)
+    if certain_span([occurrence]) is some(span) {
+      sure.push(span)
+    } else {
+      unclear.push(occurrence)
+    }
+  }
+
+  Year { sure, unclear }
+}
+
+fn Schedule.due_dates(self) -> List<Date> {
+  claim every date: Date { result.has(date) == @is_due(date) }
+
+  sent = wall_at(@zone.value, @now)
+  yesterday = calendar.add_days(sent.date, -1)
+  yesterday.through(calendar.add_days(sent.date, days_ahead)).filter(date => {
+    @weekdays.has(calendar.weekday_of(date))
+      and not @left_out.has(date)
+      and (date.day_number() - sent.date.day_number()) * day + @period.start >= sent.second
+  })
+}
