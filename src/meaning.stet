@@ -41,7 +41,38 @@ fn Meaning.doubts(self) -> List<Doubt> {
 }
 
 pub fn interpret(mention: Mention, occasion: Occasion) -> Meaning {
-  claim if mention.subject is :once_or_repeating(_, _, _) { result is :flagged(_, _) }
+  spec named_clocks = clocks_named(mention.clocks, occasion)
+  spec own_zone = occasion.sender.zone.value
+
+  // A time is only certain if all that it could mean comes to the same instants.
+  claim if mention.subject is :once_or_repeating(_, _, _) or named_clocks.is_empty() {
+    result is :flagged(_, _)
+  }
+
+  claim if mention.subject is :timed(days, periods) and result is :certain(reading) {
+    reading is :once(span) and every clock in named_clocks {
+      every found in candidates(days, periods, clock, occasion) { spans.can_only_mean(found, span) }
+    }
+  }
+
+  // Nor is a single time flagged for nothing.
+  claim if mention.subject is :timed(days, periods)
+      and not days.is_empty()
+      and certain_span(all_candidates(days, periods, named_clocks, occasion)) is some(span) {
+    result == :certain(:once(span))
+  }
+
+  claim if mention.subject is :whole_day(days) and result is :certain(reading) {
+    reading is :whole_day(span) and every named in days {
+      every date in named.dates(wall_at(own_zone, occasion.now)) { is_day(span, own_zone, date) }
+    }
+  }
+
+  claim if mention.subject is :from_now(seconds) and not named_clocks.is_empty() {
+    result is :certain(:once(span))
+      and span.start == occasion.now + 1s * seconds
+      and span.end == span.start
+  }
 
   Occasion { now, sender, .. } = occasion
   clocks = clocks_named(mention.clocks, occasion)
@@ -54,10 +85,9 @@ pub fn interpret(mention: Mention, occasion: Occasion) -> Meaning {
       :certain(:once(Span { start: now + 1s * seconds, end: now + 1s * seconds }))
     :timed([], _) | :once_or_repeating([], _, _) | :whole_day([]) | :recurring([], _) =>
       :flagged([:which_day], [])
-    :timed(days, periods) =>
-      judge(clocks.flat_map(clock => candidates(days, periods, clock, occasion)))
+    :timed(days, periods) => judge(all_candidates(days, periods, clocks, occasion))
     :once_or_repeating(days, periods, repeats) => {
-      singles = clocks.flat_map(clock => candidates(days, periods, clock, occasion))
+      singles = all_candidates(days, periods, clocks, occasion)
       kept = singles.filter(single => not mention.left_out.has(single.start.weekday()))
       is_left_out =
         (kept.is_empty() and not singles.is_empty()) or may_be_on(days, left_out_dates, sent)
@@ -102,33 +132,70 @@ fn weeks_for(choices: [Recurrence], left_out: [Weekday], hours: WorkWeek) -> Lis
   )
 }
 
+fn all_candidates(
+  days: [Day],
+  periods: [Period],
+  clocks: [NamedClock],
+  occasion: Occasion,
+) -> List<Candidate> {
+  clocks.flat_map(clock => candidates(days, periods, clock, occasion))
+}
+
 fn candidates(
   days: [Day],
   periods: [Period],
   clock: NamedClock,
   occasion: Occasion,
 ) -> List<Candidate> {
-  sent = wall_at(clock.zone.value, occasion.now)
-  sent_locally = wall_at(occasion.sender.zone.value, occasion.now)
-  var found = List<Candidate>()
-  for named in days {
-    if named is :unstated {
-      for period in periods.flat_map(period => periods_with_no_day(period, sent)) {
-        found.push(candidate(clock.zone, sent.date, period))
-      }
-    } else {
-      // If it's already tomorrow on one of the two clocks, "tomorrow" may be either date.
-      for date in without_repeats(named.dates(sent) + named.dates(sent_locally)) {
-        for period in periods { found.push(candidate(clock.zone, date, period)) }
+  // No date or time that the words could mean is passed over.
+  claim every named in days {
+    if named is not :unstated and clock.unless_offset is none {
+      every date in named.dates(wall_at(clock.zone.value, occasion.now)) {
+        every period in periods { result.has(candidate(clock.zone, date, period)) }
       }
     }
   }
+
+  sent = wall_at(clock.zone.value, occasion.now)
+  sent_locally = wall_at(occasion.sender.zone.value, occasion.now)
+  found = days.flat_map(named => candidates_on(named, periods, clock.zone, sent, sent_locally))
 
   excluded = clock.unless_offset else return found
   found.filter(
     option => not (is_at_offset(option.zone.value, option.start, excluded)
       and is_at_offset(option.zone.value, option.end, excluded))
   )
+}
+
+fn candidates_on(
+  named: Day,
+  periods: [Period],
+  zone: Frozen<Zone>,
+  sent: Wall,
+  sent_locally: Wall,
+) -> List<Candidate> {
+  claim if named is not :unstated {
+    every date in named.dates(sent) {
+      every period in periods { result.has(candidate(zone, date, period)) }
+    }
+  }
+
+  if named is :unstated {
+    today = periods.flat_map(period => periods_with_no_day(period, sent))
+    return today.map(period => candidate(zone, sent.date, period))
+  }
+
+  // If it's already tomorrow on one of the two clocks, "tomorrow" may be either date.
+  dates = without_repeats(named.dates(sent) + named.dates(sent_locally))
+  dates.flat_map(date => candidates_at(date, periods, zone))
+}
+
+fn candidates_at(date: Date, periods: [Period], zone: Frozen<Zone>) -> List<Candidate> {
+  claim every period in periods { result.has(candidate(zone, date, period)) }
+
+  var found = List<Candidate>()
+  for period in periods { found.push(candidate(zone, date, period)) }
+  found
 }
 
 // Whether the zone is this far ahead of UTC when its clocks show `shown`, or one of the times they
@@ -151,6 +218,8 @@ fn judge(candidates: [Candidate]) -> Meaning {
       and not candidates.is_empty()
       and every candidate in candidates { spans.can_only_mean(candidate, span) }
   }
+
+  claim if certain_span(candidates) is some(span) { result == :certain(:once(span)) }
 
   if certain_span(candidates) is some(span) { return :certain(:once(span)) }
   if candidates.is_empty() { return :flagged([:no_such_date], []) }
@@ -212,6 +281,9 @@ fn flagged(doubts: [Doubt], readings: [Reading]) -> Meaning {
 }
 
 fn without_repeats<T: Equal + Copy + Owned>(items: [T]) -> List<T> {
+  claim every item in items { result.has(item) }
+  claim every item in result { items.has(item) }
+
   var kept = List<T>()
   for item in items { kept.push_unique(item) }
   kept
@@ -254,17 +326,31 @@ fn recurring(
 
 // A day with no time is the whole of that day on the sender's clock.
 fn whole_day(days: [Day], zone: Zone, now: Moment) -> Meaning {
-  dates = without_repeats(days.flat_map(named => named.dates(wall_at(zone, now)))).sorted()
-  spans = dates.map(date => Span {
-    start: zone.start_of_day(date),
-    end: zone.start_of_day(calendar.add_days(date, 1)),
-  })
-
-  // A country that crosses the date line can skip a whole day.
-  readings = spans.filter(span => span.start < span.end).map(span => Reading.whole_day(span))
-  match readings {
-    [] => :flagged([:no_such_date], [])
-    [only] if dates.size == 1 => :certain(only)
-    else => flagged([:which_day], readings)
+  claim if result is :certain(reading) {
+    reading is :whole_day(span) and every named in days {
+      every date in named.dates(wall_at(zone, now)) { is_day(span, zone, date) }
+    }
   }
+
+  sent = wall_at(zone, now)
+  dates = without_repeats(days.flat_map(named => named.dates(sent)))
+  if dates is [date] and day_span(zone, date) is some(span) { return :certain(:whole_day(span)) }
+
+  spans = dates.sorted().filter_map(date => day_span(zone, date))
+  if spans.is_empty() { return :flagged([:no_such_date], []) }
+  flagged([:which_day], spans.map(span => Reading.whole_day(span)))
+}
+
+// A country that crosses the date line can skip a whole day.
+fn day_span(zone: Zone, date: Date) -> Span? {
+  claim if result is some(span) { is_day(span, zone, date) }
+
+  span = Span { start: zone.start_of_day(date), end: zone.start_of_day(calendar.add_days(date, 1)) }
+  if span.start < span.end { span } else { none }
+}
+
+spec fn is_day(span: Span, zone: Zone, date: Date) -> Bool {
+  date.plus_days(1) is some(next)
+    and span.start == zone.start_of_day(date)
+    and span.end == zone.start_of_day(next)
 }
