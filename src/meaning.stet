@@ -1,14 +1,13 @@
 // Turns what was said into instants. This is done once, and every reader's note is made from it.
 import time { Date }
 import zone { Zone }
-import ./calendar { Weekday, day }
+import ./calendar { day }
 import ./clocks { NamedClock, Occasion, clocks_named }
 import ./day_words { SaidDay }
 import ./days { Day }
-import ./hours { WorkWeek }
 import ./mentions { Mention }
+import ./patterns { Followed, Pattern, is_week, weeks_for }
 import ./recurrences { Recurrence }
-import ./schedules { Schedule }
 import ./slots { Period }
 import ./spans { Candidate, Span, candidate, certain_span, possible_spans }
 import ./wall { Wall, instants_at, wall_at }
@@ -68,10 +67,27 @@ pub fn interpret(mention: Mention, occasion: Occasion) -> Meaning {
     }
   }
 
+  claim if mention.subject is :recurring(days, periods) and result is :certain(reading) {
+    pattern_for(days, periods, mention, occasion).can_only_mean(reading)
+  }
+
   claim if mention.subject is :from_now(seconds) and not named_clocks.is_empty() {
     result is :certain(:once(span))
       and span.start == occasion.now + 1s * seconds
       and span.end == span.start
+  }
+
+  // A recurring time has each occurrence of the coming year, and none that was left out.
+  claim if mention.subject is :recurring(days, periods) {
+    every reading in result.readings() {
+      pattern_for(days, periods, mention, occasion).may_mean(reading)
+    }
+  }
+
+  claim if mention.subject is :once_or_repeating(_, periods, some(said)) {
+    every reading in result.readings() {
+      reading is :once(_) or pattern_for([said], periods, mention, occasion).may_mean(reading)
+    }
   }
 
   Occasion { now, sender, .. } = occasion
@@ -94,21 +110,14 @@ pub fn interpret(mention: Mention, occasion: Occasion) -> Meaning {
       var ways = List<Meaning>()
       if not is_left_out { ways.push(judge(kept)) }
       if repeats is some(said) {
-        weeks = weeks_for([said], mention.left_out, sender.hours)
-        ways.push(recurring(weeks, left_out_dates, periods, clocks, now))
+        ways.push(recurring(pattern_for([said], periods, mention, occasion)))
       }
 
       once_or_repeating(ways)
     }
     :whole_day(days) if may_be_on(days, left_out_dates, sent) => :flagged([:which_day], [])
     :whole_day(days) => whole_day(days, sender.zone.value, now)
-    :recurring(days, periods) => recurring(
-      weeks_for(days, mention.left_out, sender.hours),
-      left_out_dates,
-      periods,
-      clocks,
-      now,
-    )
+    :recurring(days, periods) => recurring(pattern_for(days, periods, mention, occasion))
   }
 }
 
@@ -125,11 +134,34 @@ fn sure_dates(days: [SaidDay], sent: Wall) -> List<Date> {
   })
 }
 
-// Lists each set of weekdays that a recurring time could be on.
-fn weeks_for(choices: [Recurrence], left_out: [Weekday], hours: WorkWeek) -> List<List<Weekday>> {
-  without_repeats(
-    choices.map(said => said.weekdays(hours).filter(weekday => not left_out.has(weekday)))
-  )
+fn pattern_for(
+  days: [Recurrence],
+  periods: [Period],
+  mention: Mention,
+  occasion: Occasion,
+) -> Pattern {
+  spec sent = wall_at(occasion.sender.zone.value, occasion.now)
+  spec hours = occasion.sender.hours
+  claim every week in result.weeks {
+    every weekday in mention.left_out { not week.has(weekday) }
+  }
+
+  claim every said in days {
+    any week in result.weeks { is_week(week, said, mention.left_out, hours) }
+  }
+
+  claim result.left_out == sure_dates(mention.left_out_dates, sent)
+  claim result.periods == periods and result.now == occasion.now
+  claim identical(result.clocks, clocks_named(mention.clocks, occasion))
+
+  Occasion { now, sender, .. } = occasion
+  Pattern {
+    weeks: weeks_for(days, mention.left_out, sender.hours),
+    left_out: sure_dates(mention.left_out_dates, wall_at(sender.zone.value, now)),
+    periods,
+    clocks: clocks_named(mention.clocks, occasion),
+    now,
+  }
 }
 
 fn all_candidates(
@@ -220,6 +252,7 @@ fn judge(candidates: [Candidate]) -> Meaning {
   }
 
   claim if certain_span(candidates) is some(span) { result == :certain(:once(span)) }
+  claim every reading in result.readings() { reading is :once(_) }
 
   if certain_span(candidates) is some(span) { return :certain(:once(span)) }
   if candidates.is_empty() { return :flagged([:no_such_date], []) }
@@ -252,20 +285,30 @@ fn differences(candidates: [Candidate]) -> List<Doubt> {
 }
 
 // Says which of a candidate's times the clocks skip or repeat.
-fn clock_changes(candidate: Candidate) -> List<Doubt> {
-  [candidate.start, candidate.end].filter_map(
-    shown => match instants_at(candidate.zone.value, shown).size {
-      0 => Doubt.skipped(shown)
-      1 => none
-      else => Doubt.repeated(shown)
-    }
-  )
+pub fn clock_changes(candidate: Candidate) -> List<Doubt> {
+  claim if result.is_empty() { certain_span([candidate]) is not none }
+
+  var doubts = List<Doubt>()
+  starts = instants_at(candidate.zone.value, candidate.start)
+  ends = instants_at(candidate.zone.value, candidate.end)
+  if starts.is_empty() { doubts.push(:skipped(candidate.start)) }
+  if starts.size > 1 { doubts.push(:repeated(candidate.start)) }
+  if ends.is_empty() { doubts.push(:skipped(candidate.end)) }
+  if ends.size > 1 { doubts.push(:repeated(candidate.end)) }
+  prove if doubts.is_empty() {
+    spans.can_only_mean(candidate, Span { start: starts[0], end: ends[0] })
+  }
+
+  doubts
 }
 
 // `ways` has the single meaning first. What's flagged with no reading stays so, since a list of
 // just the others would look complete.
 fn once_or_repeating(ways: [Meaning]) -> Meaning {
   claim result is :flagged(_, _)
+  claim every reading in result.readings() {
+    any way in ways { way.readings().has(reading) }
+  }
 
   if ways.first() is some(:flagged(doubts, [])) { return :flagged(doubts, []) }
   doubts = [Doubt.once_or_repeating] + ways.flat_map(way => way.doubts())
@@ -275,6 +318,7 @@ fn once_or_repeating(ways: [Meaning]) -> Meaning {
 
 fn flagged(doubts: [Doubt], readings: [Reading]) -> Meaning {
   claim result is :flagged(_, _)
+  claim every reading in result.readings() { readings.has(reading) }
 
   distinct = without_repeats(readings)
   :flagged(without_repeats(doubts), if distinct.size <= max_readings { distinct } else { [] })
@@ -289,38 +333,12 @@ fn without_repeats<T: Equal + Copy + Owned>(items: [T]) -> List<T> {
   kept
 }
 
-fn recurring(
-  weeks: [List<Weekday>],
-  left_out: [Date],
-  periods: [Period],
-  clocks: [NamedClock],
-  now: Moment,
-) -> Meaning {
-  if weeks.all(weekdays => weekdays.is_empty()) { return :flagged([:which_day], []) }
+fn recurring(pattern: Pattern) -> Meaning {
+  claim every reading in result.readings() { pattern.may_mean(reading) }
+  claim if result is :certain(reading) { pattern.can_only_mean(reading) }
 
-  times_of_day = Set.of(periods.map(period => period.start.floor_mod(day)))
-  var doubts = List<Doubt>(), readings = List<Reading>()
-  if times_of_day.size > 1 { doubts.push(:am_or_pm) }
-  if weeks.size > 1 or times_of_day.size < periods.size { doubts.push(:which_day) }
-
-  for weekdays in weeks {
-    for period in periods {
-      var by_clock = List<List<Span>>()
-      for clock in clocks {
-        year = Schedule { weekdays, left_out, period, zone: clock.zone, now }.follow()
-
-        // An occurrence that the clocks skip or repeat is flagged, and left out.
-        for occurrence in year.unclear { doubts.append(clock_changes(occurrence)) }
-        by_clock.push_unique(year.sure)
-      }
-
-      if by_clock.size > 1 { doubts.push(:which_clock) }
-      for sure in by_clock {
-        if not sure.is_empty() { readings.push(:recurring(sure)) }
-      }
-    }
-  }
-
+  if pattern.weeks.all(week => week.is_empty()) { return :flagged([:which_day], []) }
+  Followed { readings, doubts } = pattern.follow()
   if doubts.is_empty() and readings is [only] { :certain(only) } else { flagged(doubts, readings) }
 }
 

@@ -13,10 +13,16 @@ pub fn SaidRecurrence.has_several_days(self) -> Bool { @choices is not [:on([_])
 
 // Lists the days from Monday on. The working days are those of the sender.
 pub fn Recurrence.weekdays(self, sender_hours: WorkWeek) -> List<Weekday> {
-  Weekday.all.filter(weekday => match self {
+  claim every weekday: Weekday { result.has(weekday) == @names(weekday, sender_hours) }
+
+  Weekday.all.filter(weekday => @names(weekday, sender_hours))
+}
+
+pub fn Recurrence.names(self, weekday: Weekday, sender_hours: WorkWeek) -> Bool {
+  match self {
     :on(weekdays) => weekdays.has(weekday)
     :working_days => sender_hours.shifts.any(shift => shift.weekday == weekday)
-  })
+  }
 }
 
 // What a repeat word says about how often. Only the first two can be followed through the year.
