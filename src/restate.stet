@@ -3,7 +3,7 @@ import ./clocks { Occasion }
 import ./meaning { Meaning, interpret }
 import ./member { Member }
 import ./mentions { Mention }
-import ./notes { Note, annotate }
+import ./notes { Note, annotate, has_note }
 import ./views { View, doubts_text, view }
 
 // A mention is only quoted so that the sender can tell which it is.
@@ -16,23 +16,93 @@ pub fn restate(message: Str, mentions: [Mention], occasion: Occasion) -> Restate
   claim result.versions.size == occasion.readers.size
   claim every version in result.versions { notes.restores(version, message) }
 
-  readers = occasion.readers
-  var reader_notes = List.filled(readers.size, List<Note>()), advice = List<Text>()
-  for mention in mentions {
-    meaning = interpret(mention, occasion)
-    views = readers.map(reader => meaning.readings().map(reading => view(reading, reader.value)))
-    for i, reader_views in views {
-      // allow(slow-guard): a note is read once more, which costs less than writing it did.
-      reader_notes[i].push(Note {
-        position: mention.position,
-        text: note_text(meaning, reader_views),
-      })
+  // Each reader gets one note for each mention, made for them from the meaning that all share.
+  spec size = message.char_list().size
+  claim every i, reader in occasion.readers {
+    every mention in mentions {
+      if 1 <= mention.position <= size {
+        has_note(
+          result.versions[i],
+          mention.position,
+          note_for(interpret(mention, occasion), reader.value),
+        )
+      }
     }
-
-    advice.append(advise(mention, meaning, occasion, views))
   }
 
-  Restated { versions: reader_notes.map(own => annotate(message, own)), advice }
+  claim every version in result.versions {
+    notes.note_count(version) == mentions.count(mention => 1 <= mention.position <= size)
+  }
+
+  var told = List<Told>()
+  for at, mention in mentions {
+    invariant told.size == at and every j in 0..at { told[j].notes.size == occasion.readers.size }
+    invariant every j in 0..at {
+      every i, reader in occasion.readers {
+        told[j].notes[i] == note_for(interpret(mentions[j], occasion), reader.value)
+      }
+    }
+
+    told.push(tell(mention, occasion))
+  }
+
+  Restated {
+    versions: List.filled_by(occasion.readers.size, i => version(message, mentions, told, i)),
+    advice: told.flat_map(each => copy each.advice),
+  }
+}
+
+// What's said about one mention. `notes` has one for each reader.
+data Told { notes: List<Text>, advice: List<Text> }
+
+fn tell(mention: Mention, occasion: Occasion) -> Told {
+  claim result.notes.size == occasion.readers.size
+  claim every i, reader in occasion.readers {
+    result.notes[i] == note_for(interpret(mention, occasion), reader.value)
+  }
+
+  meaning = interpret(mention, occasion)
+  views = occasion.readers.map(reader => views_of(meaning, reader.value))
+  Told {
+    notes: views.map(own => note_text(meaning, own)),
+    advice: advise(mention, meaning, occasion, views),
+  }
+}
+
+fn version(message: Str, mentions: [Mention], told: [Told], reader: Size) -> Text {
+  spec size = message.char_list().size
+  claim notes.restores(result, message)
+  claim notes.note_count(result) == mentions.count(mention => 1 <= mention.position <= size)
+  claim every at, mention in mentions {
+    if 1 <= mention.position <= size { has_note(result, mention.position, told[at].notes[reader]) }
+  }
+
+  var own = List<Note>()
+  for at, mention in mentions {
+    invariant own.size == at and every j in 0..at {
+      own[j].position == mentions[j].position and own[j].text == told[j].notes[reader]
+    }
+
+    invariant own.count(note => 1 <= note.position <= size)
+      == mentions[..at].count(each => 1 <= each.position <= size)
+
+    // allow(slow-guard): a note is read once more, which costs less than writing it did.
+    own.push(Note { position: mention.position, text: told[at].notes[reader] })
+  }
+
+  annotate(message, own)
+}
+
+// This depends on nothing but the meaning and the reader. `tell` keeps the views for its advice.
+pub fn note_for(meaning: Meaning, reader: Member) -> Text {
+  claim if meaning is :flagged(_, _) { result.starts_with("unclear (") }
+  claim if meaning is :certain(reading) { result == view(reading, reader).note }
+
+  note_text(meaning, views_of(meaning, reader))
+}
+
+fn views_of(meaning: Meaning, reader: Member) -> List<View> {
+  meaning.readings().map(reading => view(reading, reader))
 }
 
 fn note_text(meaning: Meaning, views: [View]) -> Text {

@@ -5,12 +5,17 @@ import ./meaning { Doubt, Reading }
 import ./member { Member }
 import ./series { Series, Variation, series_for }
 import ./spans { Span }
-import ./wall { Stamp, shows, stamp }
+import ./wall { Stamp, shows, stamp, wall_at }
 
 // A reading on one member's clock. `note` is for that member, and the rest is for the sender.
 pub data View { time: Text, note: Text, absences: List<Text> = [], shifts: List<Text> = [] }
 
 pub fn view(reading: Reading, member: Member) -> View {
+  // A note starts with what the member's own clock shows at the reading's instant.
+  claim if reading is :once(span) {
+    result.note.starts_with(wall_at(member.zone.value, span.start).describe())
+  }
+
   match reading {
     :once(span) => single_view(span_text(span, member), attendance(member, span))
     :whole_day(span) => {
