@@ -13,7 +13,7 @@ pub spec fn works_at(member: Member, instant: Moment) -> Bool {
   any shift in member.hours.shifts { hours.covers(shift, local_seconds(member, instant)) }
 }
 
-spec fn local_seconds(member: Member, instant: Moment) -> Int {
+pub spec fn local_seconds(member: Member, instant: Moment) -> Int {
   instant.seconds() + member.zone.value.offset_at(instant).seconds
 }
 

@@ -1,13 +1,11 @@
 // Makes each reader's version of a message, and the advice for its sender.
+import ./advice { Advice, advise, is_complete }
 import ./clocks { Occasion }
 import ./meaning { Meaning, interpret }
 import ./member { Member }
 import ./mentions { Mention }
 import ./notes { Note, annotate, has_note }
 import ./views { View, doubts_text, view }
-
-// A mention is only quoted so that the sender can tell which it is.
-const max_quote_size = 100
 
 // `versions` has the message for each reader, in the readers' order.
 pub data Restated { versions: List<Text>, advice: List<Text> }
@@ -34,6 +32,17 @@ pub fn restate(message: Str, mentions: [Mention], occasion: Occasion) -> Restate
     notes.note_count(version) == mentions.count(mention => 1 <= mention.position <= size)
   }
 
+  // The sender gets all of the advice on each mention, and no other.
+  claim every mention in mentions {
+    every item in tell(mention, occasion).advice { result.advice.has(item.line()) }
+  }
+
+  claim every line in result.advice {
+    any mention in mentions {
+      any item in tell(mention, occasion).advice { line == item.line() }
+    }
+  }
+
   var told = List<Told>()
   for at, mention in mentions {
     invariant told.size == at and every j in 0..at { told[j].notes.size == occasion.readers.size }
@@ -43,17 +52,19 @@ pub fn restate(message: Str, mentions: [Mention], occasion: Occasion) -> Restate
       }
     }
 
+    invariant every j in 0..at { told[j] == tell(mentions[j], occasion) }
+
     told.push(tell(mention, occasion))
   }
 
   Restated {
     versions: List.filled_by(occasion.readers.size, i => version(message, mentions, told, i)),
-    advice: told.flat_map(each => copy each.advice),
+    advice: told.flat_map(each => each.advice.map(item => item.line())),
   }
 }
 
 // What's said about one mention. `notes` has one for each reader.
-data Told { notes: List<Text>, advice: List<Text> }
+data Told { notes: List<Text>, advice: List<Advice> }
 
 fn tell(mention: Mention, occasion: Occasion) -> Told {
   claim result.notes.size == occasion.readers.size
@@ -61,11 +72,13 @@ fn tell(mention: Mention, occasion: Occasion) -> Told {
     result.notes[i] == note_for(interpret(mention, occasion), reader.value)
   }
 
+  claim is_complete(result.advice, interpret(mention, occasion), occasion.readers)
+
   meaning = interpret(mention, occasion)
   views = occasion.readers.map(reader => views_of(meaning, reader.value))
   Told {
     notes: views.map(own => note_text(meaning, own)),
-    advice: advise(mention, meaning, occasion, views),
+    advice: advise(mention.quote, meaning, occasion, views),
   }
 }
 
@@ -102,6 +115,9 @@ pub fn note_for(meaning: Meaning, reader: Member) -> Text {
 }
 
 fn views_of(meaning: Meaning, reader: Member) -> List<View> {
+  claim result.size == meaning.readings().size
+  claim every at, seen in result { seen.warns_of(meaning.readings()[at], reader) }
+
   meaning.readings().map(reading => view(reading, reader))
 }
 
@@ -112,48 +128,4 @@ fn note_text(meaning: Meaning, views: [View]) -> Text {
     :flagged(doubts, []) => "unclear ({doubts_text(doubts)})"
     :flagged(doubts, _) => "unclear ({doubts_text(doubts)}): {readings}"
   }
-}
-
-// `views` has a list for each reader, with a view of each of the meaning's readings.
-fn advise(
-  mention: Mention,
-  meaning: Meaning,
-  occasion: Occasion,
-  views: [List<View>],
-) -> List<Text> {
-  Occasion { sender, readers, .. } = occasion
-  quote = "\"{mention.quote.first_bytes(max_quote_size)}\""
-  var lines = List<Text>()
-  if meaning is :flagged(doubts, _) { lines.push("UNCLEAR {quote}: {doubts_text(doubts)}") }
-
-  for at, reading in meaning.readings() {
-    subject = if meaning is :certain(_) {
-      quote
-    } else {
-      "{quote} if it's {view(reading, sender.value).time}"
-    }
-
-    for text, names in names_by_text(readers, i => views[i][at].absences) {
-      lines.push("OFF {names.join(",")} {subject}: {text}")
-    }
-
-    for text, names in names_by_text(readers, i => views[i][at].shifts) {
-      lines.push("SHIFT {names.join(",")} {subject}: {text}")
-    }
-  }
-
-  lines
-}
-
-// Readers of whom the same thing is said share one line.
-fn names_by_text(
-  readers: [Frozen<Member>],
-  texts_for: fn(Int) -> List<Text>,
-) -> Map<Text, List<Text>> {
-  var groups = Map<Text, List<Text>>()
-  for i, reader in readers {
-    for text in texts_for(i) { groups.get_or_insert(text, []).push(reader.name) }
-  }
-
-  groups
 }

@@ -1,6 +1,6 @@
 // Puts a reading into words for one member.
-import ./attendance { Attendance, attendance }
-import ./calendar { Weekday, date_text, time_text }
+import ./attendance { Attendance, attendance, is_off_throughout, local_seconds, works_throughout }
+import ./calendar { Weekday, date_text, day, time_text }
 import ./meaning { Doubt, Reading }
 import ./member { Member }
 import ./series { Series, Variation, series_for }
@@ -10,7 +10,32 @@ import ./wall { Stamp, shows, stamp, wall_at }
 // A reading on one member's clock. `note` is for that member, and the rest is for the sender.
 pub data View { time: Text, note: Text, absences: List<Text> = [], shifts: List<Text> = [] }
 
+// Whether the member would be off work. Nobody works all day, so for a whole day that means all of
+// it.
+pub spec fn is_absent(member: Member, reading: Reading) -> Bool {
+  match reading {
+    :once(span) => not works_throughout(member, span)
+    :whole_day(span) => is_off_throughout(member, span)
+    :recurring(occurrences) => any span in occurrences { not works_throughout(member, span) }
+  }
+}
+
+// Whether the member's clock shows different times at the start of two occurrences.
+pub spec fn moves(member: Member, reading: Reading) -> Bool {
+  reading is :recurring(occurrences) and any span in occurrences {
+    (local_seconds(member, span.start) - local_seconds(member, occurrences[0].start)).floor_mod(day)
+      != 0
+  }
+}
+
+pub spec fn View.warns_of(self, reading: Reading, member: Member) -> Bool {
+  @absences.is_empty() != is_absent(member, reading)
+    and if moves(member, reading) { not @shifts.is_empty() }
+}
+
 pub fn view(reading: Reading, member: Member) -> View {
+  claim result.warns_of(reading, member)
+
   // A note starts with what the member's own clock shows at the reading's instant.
   claim if reading is :once(span) {
     result.note.starts_with(wall_at(member.zone.value, span.start).describe())
@@ -19,7 +44,6 @@ pub fn view(reading: Reading, member: Member) -> View {
   match reading {
     :once(span) => single_view(span_text(span, member), attendance(member, span))
     :whole_day(span) => {
-      // Nobody works all day, so only a day with no working time at all is worth a warning.
       is_off = attendance(member, span) is :off
       single_view("the day from {span_text(span, member)}", if is_off { :off } else { :at_work })
     }
@@ -41,13 +65,21 @@ fn degree(status: Attendance) -> Str {
 }
 
 fn series_view(series: Series) -> View {
+  claim result.shifts.size == series.shifts.size
+  claim result.absences.is_empty()
+    == (is_never_off(series.usual) and every shift in series.shifts { is_never_off(shift) })
+
   usual = weekly_text(series.usual)
   var seen = View { time: "every {usual}", note: "every {usual}{hours_remark(series.usual)}" }
   seen.absences = absences(
     series.usual,
     if series.shifts.is_empty() { "every week" } else { "in the usual weeks" },
   )
-  for shift in series.shifts {
+  for at, shift in series.shifts {
+    invariant seen.shifts.size == at
+    invariant seen.absences.is_empty()
+      == (is_never_off(series.usual) and every i in 0..at { is_never_off(series.shifts[i]) })
+
     dates = dates_text(shift)
     seen.note.add(", but {weekly_text(shift)}{hours_remark(shift)} {dates}")
     seen.absences.append(absences(shift, dates))
@@ -56,6 +88,10 @@ fn series_view(series: Series) -> View {
 
   seen.note.add(", checked to {date_text(series.last_date())}")
   seen
+}
+
+spec fn is_never_off(variation: Variation) -> Bool {
+  every pair in variation.days { pair.1 is :at_work }
 }
 
 // Writes "Mon/Wed 09:00-10:00".
@@ -92,19 +128,23 @@ fn dates_text(variation: Variation) -> Text {
 data DaysOff { status: Attendance, is_each_time: Bool, weekdays: List<Weekday> }
 
 fn days_off(variation: Variation) -> List<DaysOff> {
-  var found = List<DaysOff>()
-  for status in [Attendance.off, :partly_off] {
-    for is_each_time in [true, false] {
-      weekdays = Weekday.all.filter(weekday => {
-        variation.days.has((weekday, status))
-          and is_each_time == (variation.days.count(((other, _)) => other == weekday) == 1)
-      })
+  claim result.is_empty() == is_never_off(variation)
 
-      if not weekdays.is_empty() { found.push(DaysOff { status, is_each_time, weekdays }) }
+  var found = List<DaysOff>()
+  for at, (weekday, status) in variation.days {
+    invariant found.is_empty() == every i in 0..at { variation.days[i].1 is :at_work }
+
+    if status is :at_work { continue }
+    is_each_time = variation.days.count(((other, _)) => other == weekday) == 1
+    if found.find_where(off => off.status == status and off.is_each_time == is_each_time)
+        is some(i) {
+      found[i].weekdays.push(weekday)
+    } else {
+      found.push(DaysOff { status, is_each_time, weekdays: [weekday] })
     }
   }
 
-  found
+  found.sorted_by(off => (off.status is :partly_off, not off.is_each_time))
 }
 
 const in_some_weeks = "in some weeks"
@@ -121,6 +161,8 @@ fn hours_remark(variation: Variation) -> Text {
 }
 
 fn absences(variation: Variation, dates: Str) -> List<Text> {
+  claim result.is_empty() == is_never_off(variation)
+
   days_off(variation).map(off => {
     when = if off.is_each_time { dates } else { in_some_weeks }
     "{degree(off.status)}off work: {weekdays_text(off.weekdays)} {clock_text(variation)} {when}"
