@@ -8,6 +8,9 @@ import server/listener
 import ./rooms { Broker }
 import ./talk
 
+// No other code can send a message, and so go round the claims on `say`.
+claim never uses rooms.Rooms.post except [talk.say]
+
 data Options is cli.Cli {
   listen: net.Address,  // where members connect
   zones: cli.File,      // the folder of time zone tables, in the TZif format

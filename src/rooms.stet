@@ -35,6 +35,18 @@ pub fn new() -> SharedState<Rooms> { shared_state.new(Rooms {}, Rooms.visit_tabl
 pub type JoinRefusal = name_taken | room_full
 
 pub fn Rooms.join(edit self, edit tx: Tx, room: Name, member: Member) -> SeatId {
+  // The member gets a new seat in this room, and in no other.
+  claim if succeeds {
+    result == SeatId(old @next_id)
+      and @next_id == old @next_id + 1
+      and @seats_in(room).map(seat => seat.id)
+        == (old self).seats_in(room).map(seat => seat.id) + [result]
+  }
+
+  claim every key: Text {
+    key == room.lower_ascii() or identical(@seats.get(key), (old @seats).get(key))
+  }
+
   present = @seats_in(room)
   if present.size >= max_room_size { fail JoinRefusal.room_full }
   if present.any(seat => seat.member.name.equals_no_case_ascii(member.name)) {
@@ -53,6 +65,14 @@ pub fn Rooms.join(edit self, edit tx: Tx, room: Name, member: Member) -> SeatId 
 }
 
 pub fn Rooms.leave(edit self, edit tx: Tx, room: Name, id: SeatId) {
+  claim every key: Text {
+    key == room.lower_ascii() or identical(@seats.get(key), (old @seats).get(key))
+  }
+
+  claim every seat in (old self).seats_in(room) {
+    seat.id == id or any kept in @seats_in(room) { kept.id == seat.id }
+  }
+
   var present = @seats_in(room)
   at = present.find_where(seat => seat.id == id) else return
   leaver = present.remove(at)
@@ -68,8 +88,32 @@ pub fn Rooms.seats_in(self, room: Name) -> List<Seat> {
   if @seats.get(room.lower_ascii()) is some(seats) { seats } else { [] }
 }
 
+// Sends a message in one change, so that no other can come between two of its readers.
+pub fn Rooms.post(edit self, edit tx: Tx, sender: Name, seats: [Seat], versions: [Text]) {
+  require versions.size == seats.size
+
+  // Each seat gets its own version, once, and no other seat gets anything.
+  claim Rooms.deliver.calls.size == seats.size
+  claim before Rooms.deliver(_, _, id, line) {
+    id == seats[Rooms.deliver.calls.size].id
+      and line == "MSG {sender} {versions[Rooms.deliver.calls.size]}"
+  }
+
+  for i, seat in seats {
+    invariant Rooms.deliver.calls.size == i
+
+    @deliver(edit tx, seat.id, "MSG {sender} {versions[i]}")
+  }
+}
+
 // Adds a line to a member's outbox, unless they have left.
-pub fn Rooms.deliver(edit self, edit tx: Tx, id: SeatId, line: Str) {
+fn Rooms.deliver(edit self, edit tx: Tx, id: SeatId, line: Str) {
+  claim every other: SeatId {
+    other == id or identical(@outboxes.get(other), (old @outboxes).get(other))
+  }
+
+  claim identical(@seats, old @seats)
+
   edit outbox = @outboxes.get_to_edit(id) else return
   if outbox.has_overflowed { return }
   if outbox.size + line.size > max_outbox_size {

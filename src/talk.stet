@@ -11,7 +11,7 @@ import ./commands { Join, Refusal, max_line_size, parse_command }
 import ./member { Member, Name }
 import ./mentions { find_mentions }
 import ./restate { restate }
-import ./rooms { Broker, JoinRefusal, SeatId }
+import ./rooms { Broker, JoinRefusal, Rooms, SeatId }
 import ./tables
 import ./wall
 
@@ -119,6 +119,23 @@ fn next_line(edit connection: Connection, id: SeatId) -> List<u8>? {
 // The work is done away from the shared state, so that a long message holds up nobody else. Its
 // readers are those who were in the room when it arrived, and are still there.
 fn say(stay: Stay, message: Str, zones: Path) -> Text {
+  // The message goes to the seats of the sender's room, each with the version for its member.
+  claim before Rooms.post(_, _, name, seats, versions) {
+    name == stay.member.name
+      and (any Rooms.seats_in(_, room) returned present {
+        room == stay.room and identical(present, seats)
+      })
+      and any restate(text, _, occasion) returned restated {
+        text == message
+          and restated.versions == versions
+          and identical(occasion.readers, seats.map(seat => seat.member))
+      }
+  }
+
+  // That takes one change. Its work may be run again, but it's only committed once.
+  claim shared_state.change.calls.size <= 1
+  claim if succeeds { Rooms.post returned _ }
+
   now = Clock.now().round_down(1m)
   seats = shared_state.read(Broker, state => state.seats_in(stay.room))
   found = find_mentions(message) catch _ {
@@ -136,11 +153,10 @@ fn say(stay: Stay, message: Str, zones: Path) -> Text {
 
   restated =
     cores.compute(() => restate(message, found, occasion)) else fail listener.EndReason.draining
-  shared_state.change(Broker, (state, tx) => {
-    for i, seat in seats {
-      state.deliver(edit tx, seat.id, "MSG {sender.name} {restated.versions[i]}")
-    }
-  })
+  shared_state.change(
+    Broker,
+    (state, tx) => state.post(edit tx, sender.name, seats, restated.versions),
+  )
 
   restated.advice.map(line => "{line}\n").join("") + "OK\n"
 }
