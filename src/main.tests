@@ -187,6 +187,105 @@ test "members who speak at once are all heard once, in one order" with scenarios
   })
 }
 
+type Client = ann | bo | cy | di
+type Room = support | sales
+
+type Action = enter(Client, Room) | quit(Client) | drop(Client) | speak(Client) | listen(Client)
+type Actions = List<Action> where it.size <= 24
+
+// Half of the clients are in Israel, so a version that goes to the wrong one is noticed.
+fn Client.profile(self) -> Str {
+  if self is :ann | :cy { israel } else { new_york }
+}
+
+// This names a clock, so the broker waits for a table before it sends the message.
+fn words(number: Int) -> Text { "No. {number}: Jan 20 at 10am ET" }
+
+fn version_for(reader: Client, sender: Client, number: Int) -> Text {
+  time = if reader.profile() == israel { "17:00 IST" } else { "10:00 EST" }
+  "MSG {sender.name} {words(number)} ⟦Wed 20 Jan 2027 {time}⟧\n"
+}
+
+// A member, and what they have yet to read.
+data Present { room: Room, unread: Text = "" }
+
+test "the broker agrees with a plain list of who is where" (actions: Actions) with scenarios {
+  set_time_limit(120s)
+  with_broker(() => {
+    var model = Map<Client, Present>()
+    opening: List<Action> = [:enter(:ann, :support), :enter(:bo, :support), :enter(:cy, :sales)]
+    for number, action in opening + actions {
+      match action {
+        :enter(client, room) => {
+          if model.has(client) { continue }
+          room_name = if number % 2 == 0 { room.name.upper_ascii() } else { "{room.name}" }
+          reply = send(client.name, "JOIN {room_name} {client.name} {client.profile()}\n")
+          expect reply.starts_with("WELCOME") and reply.lines().size == 1
+          tell(edit model, room, _ => "JOINED {client.name} {client.profile()}\n")
+          model[client] = Present { room }
+        }
+        :quit(client) | :drop(client) => {
+          leaver = model.swap_remove(client) else continue
+          if action is :quit(_) {
+            expect send(client.name, "QUIT\n") == leaver.unread + "BYE\n"
+          }
+
+          close(client.name)
+          _ = tasks.sleep(100ms)
+          tell(edit model, leaver.room, _ => "LEFT {client.name}\n")
+        }
+        :speak(client) => {
+          room = model.get(client)?.room else continue
+          tell(edit model, room, reader => version_for(reader, client, number))
+          expect send(client.name, "SAY {words(number)}\n")
+            == replace(edit model[client].unread, "") + "OK\n"
+        }
+        :listen(client) => if edit model.get(client) is some(present) {
+          expect receive(client.name) == replace(edit present.unread, "")
+        }
+      }
+    }
+
+    for client, present in model { expect receive(client.name) == present.unread }
+  })
+}
+
+fn tell(edit model: Map<Client, Present>, room: Room, line_for: fn(Client) -> Text) {
+  for client in model.keys() {
+    if model[client].room == room { model[client].unread.add(line_for(client)) }
+  }
+}
+
+test "those who stay get their own versions in one order, while others come and go" with scenarios {
+  with_broker(() => {
+    _ = join("leaver", "support", "leaver")
+    _ = join("outsider", "sales", "outsider")
+    stayers = [Client.ann, :bo, :cy]
+    for client in stayers {
+      _ = send(client.name, "JOIN support {client.name} {client.profile()}\n")
+    }
+
+    replies = simulate(only: [], () => tasks.map_index(5, i => match i {
+      0..=2 => send(stayers[i].name, "SAY {words(0)}\nSAY {words(1)}\n")
+      3 => join("di", "support", "di")
+      else => send("leaver", "QUIT\n")
+    }))
+
+    // Each line has to be the reader's own version of one of the six messages.
+    orders = List.filled_by(4, i => {
+      reader = Client.all[i]
+      heard = (replies[i] + receive(reader.name)).lines().filter(line => line.starts_with("MSG"))
+      sent = List.filled_by(6, n => version_for(reader, stayers[n / 2], n % 2))
+      heard.map(line => sent.find("{line}\n") else panic("not for this reader"))
+    })
+
+    expect orders[0].sorted() == [0, 1, 2, 3, 4, 5]
+    expect orders[1] == orders[0] and orders[2] == orders[0]
+    expect orders[3] == orders[0].filter(n => orders[3].has(n))
+    expect receive("outsider") == ""
+  })
+}
+
 test "a flood is slowed down, and none of it is lost" with scenarios {
   with_broker(() => {
     _ = join("sam", "support", "sam")
