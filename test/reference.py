@@ -3,7 +3,9 @@
 import random
 import re
 import sys
+from collections import Counter, namedtuple
 from datetime import datetime, timedelta, timezone
+from itertools import groupby
 from pathlib import Path
 from zoneinfo import ZoneInfo
 
@@ -30,11 +32,15 @@ def instants(zone, wall):
     return sorted(each for each in tried if each.astimezone(zone).replace(tzinfo=None) == wall)
 
 
+def which_pass(member, local):
+    if len(instants(member.zone, local.replace(tzinfo=None))) < 2:
+        return ""
+    return f" ({'after' if local.fold else 'before'} the clocks go back)"
+
+
 def expected_reading(member, instant):
     local = instant.astimezone(member.zone)
-    text = f"{local:%a} {local.day} {local:%b %Y %H:%M %Z}"
-    if len(instants(member.zone, local.replace(tzinfo=None))) == 2:
-        text += f" ({'after' if local.fold else 'before'} the clocks go back)"
+    text = f"{local:%a} {local.day} {local:%b %Y %H:%M %Z}{which_pass(member, local)}"
     return text if works(member, instant) else text + ", outside your hours"
 
 
@@ -95,6 +101,96 @@ def parse_shifts(lines):
             yield time, parse(start), parse(end or start)
 
 
+WEEK = ["Sunday", "Monday", "Tuesday", "Wednesday", "Thursday", "Friday", "Saturday"]
+LENGTH = timedelta(minutes=90)
+Seen = namedtuple("Seen", "date weekday time degree")
+
+
+def daily_calls(sender, weekdays_out, dates_out):
+    """Lists the starts of a daily call at 16:30 in the next 366 days."""
+    now = datetime.now(sender.zone).replace(second=0, microsecond=0)
+    calls = [(now + timedelta(days=n)).replace(hour=16, minute=30) for n in range(367)]
+    return [
+        call.astimezone(timezone.utc) for call in calls
+        if call >= now and f"{call:%A}" not in weekdays_out and call.date() not in dates_out
+    ]
+
+
+def seen_by(member, call):
+    """`degree` is None if the member is at work for all of the call."""
+    start, end = call.astimezone(member.zone), (call + LENGTH).astimezone(member.zone)
+    at_work = [works(member, call + timedelta(minutes=n)) for n in range(0, 90, 15)]
+    degree = None if all(at_work) else "partly " if any(at_work) else ""
+    time = f"{start:%H:%M}-{end:%H:%M}{which_pass(member, start)}"
+    return Seen(start.date(), f"{start:%A}", time, degree)
+
+
+def days_text(calls):
+    return "/".join(day[:3] for day in WEEK if any(call.weekday == day for call in calls))
+
+
+def date_text(date):
+    return f"{date.day} {date:%b %Y}"
+
+
+def expected_series(member, calls):
+    """Returns the member's note, and the verb and the text of each line that should name them."""
+    seen = [seen_by(member, call) for call in calls]
+    runs = [list(run) for _, run in groupby(seen, lambda call: call.time)]
+    counts = Counter(call.time for call in seen)
+    usual = max(counts, key=counts.get)
+    parts, lines = [], []
+    for time in [usual, *(other for other in counts if other != usual)]:
+        own = [call for call in seen if call.time == time]
+        weekly = f"{days_text(own)} {time}"
+        if time == usual:
+            usual_text, part = weekly, f"every {weekly}"
+            when = "in the usual weeks" if len(counts) > 1 else "every week"
+        else:
+            ends = [(date_text(run[0].date), date_text(run[-1].date)) for run in runs if run[0].time == time]
+            when = " and ".join(f"on {a}" if a == b else f"from {a} to {b}" for a, b in ends)
+            part = f"but {weekly}"
+            lines.append(("SHIFT", f"{weekly} instead of {usual_text} {when}"))
+
+        for degree in ("", "partly "):
+            if days := days_text([call for call in own if call.degree == degree]):
+                part += f" ({degree}outside your hours{'' if days == days_text(own) else ' on ' + days})"
+                lines.append(("OFF", f"{degree}off work: {days} {time} {when}"))
+        parts.append(part if time == usual else f"{part} {when}")
+    return ", ".join([*parts, f"checked to {date_text(seen[-1].date)}"]), sorted(lines)
+
+
+def dates_that_show(members, sender, weekdays_out):
+    """Lists the dates at either end of a run on someone's clock, which a note would name."""
+    calls = daily_calls(sender, weekdays_out, [])[2:-2]
+    edges = set()
+    for member in members:
+        for _, run in groupby(calls, lambda call: seen_by(member, call).time):
+            run = list(run)
+            edges |= {run[0], run[-1]}
+    return sorted(call.astimezone(sender.zone).date() for call in edges)
+
+
+def check_left_out(members, sender, weekdays_out, dates_out):
+    message = f"every day 16:30-18:00 except {' and '.join([*map(str, dates_out), *weekdays_out])}"
+
+    # The year's calls change at 16:30 and at midnight, so a message sent just then is sent again.
+    calls = None
+    while calls != daily_calls(sender, weekdays_out, dates_out):
+        calls = daily_calls(sender, weekdays_out, dates_out)
+        reply = sender.say(message)
+        versions = [reply[0] if member is sender else member.next_message() for member in members]
+
+    for member, version in zip(members, versions):
+        note, lines = expected_series(member, calls)
+        assert re.search("⟦(.*?)⟧", version)[1] == note, (version, note)
+        told = [
+            (verb, line.split('": ')[1])
+            for verb in ("OFF", "SHIFT") for line in reply if member.name in names_in([line], verb)
+        ]
+        assert sorted(told) == lines, (message, member.name, told, lines)
+
+
 with broker.running():
     members = []
     for index, name in enumerate(ZONES):
@@ -110,4 +206,8 @@ with broker.running():
         anywhen = [datetime(2020, 1, 1) + timedelta(minutes=dice.randrange(15_000_000)) for _ in range(30)]
         counts |= {check_once(members, sender, wall) for wall in [*walls_near_changes(sender.zone), *anywhen]}
         check_weekly(members, sender)
+        for weekday_count, date_count in [(1, 0), (5, 0), (0, 3), (2, 2)]:
+            weekdays = dice.sample(WEEK, weekday_count)
+            dates = dice.sample(dates_that_show(members, sender, weekdays), date_count)
+            check_left_out(members, sender, weekdays, dates)
     assert counts == {0, 1, 2}, "skipped, ordinary and repeated times should all have come up"
