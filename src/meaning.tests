@@ -28,6 +28,7 @@ test "a time with no day is today, and is flagged once it has passed" {
   expect means(dana(), "at 4 pm") == :certain(once("2027-01-07 14:00"))
   expect means(dana(), "at 3 pm")
     == :flagged([:which_day], [once("2027-01-07 13:00"), once("2027-01-08 13:00")])
+  expect means(dana(), "3-5 pm") == means(dana(), "today 3-5 pm")
   expect means(dana(), "by midnight") == :certain(once("2027-01-07 22:00"))
 }
 
@@ -101,6 +102,26 @@ test "an abbreviation is unclear if someone in the room has another use for it" 
   room = [dana(), member_in("ravi", "Asia/Kolkata", "Mon-Fri 09:00-17:00")]
   expect interpret(mentions[0], occasion(dana(), room))
     == :flagged([:which_clock], [once("2027-01-08 09:30"), once("2027-01-08 13:00")])
+}
+
+test "a recurring time has a reading for each way to take its days, its time and its clock" {
+  var expected = List<Reading>()
+  for days in ["Sun-Thu", "Mon-Fri"] {
+    for time in ["9 am", "9 pm"] {
+      for clock in ["Israel time", "ET"] {
+        expected.append(means(dana(), "{days} at {time} {clock}").readings())
+      }
+    }
+  }
+
+  expect means(dana(), "weekdays at nine local time")
+    == :flagged([:am_or_pm, :which_day, :which_clock], expected)
+}
+
+test "today can be left out too" {
+  mentions = find_mentions("every day at 10am except today")
+  :certain(:recurring(all)) = means(sam(), "every day at 10am") else panic("not certain")
+  expect interpret(mentions[0], occasion(sam(), [])) == :certain(:recurring(all[1..]))
 }
 
 type DaysAhead = Int where 1 <= it <= 366

@@ -29,6 +29,18 @@ test "a day with no time is off for those who don't work in any of it" {
   ]
 }
 
+test "everyone of whom the same thing is said is named on its line" {
+  readers = ["a", "b", "c", "d"].map(name => Member { ..dana(), name })
+  lines = restated(sam(), "Mondays at noon", readers).advice.map(line => "{line.cut_text(" \"").0}")
+  expect lines == ["OFF a,b,c,d", "OFF a,b,c,d", "SHIFT a,b,c,d"]
+}
+
+test "each end of a range is named in full if the reader's clock changes between them" {
+  expect restated(dana(), "14 March 2027 08:00-10:00", [sam()]).versions == [
+    "14 March 2027 08:00-10:00 ⟦Sun 14 Mar 2027 01:00 EST to Sun 14 Mar 2027 04:00 EDT, outside your hours⟧",
+  ]
+}
+
 test "a range may run past the end of someone's day" {
   expect restated(sam(), "Monday 10-12 pm", [dana()]) == Restated {
     versions: ["Monday 10-12 pm ⟦Mon 11 Jan 2027 17:00-19:00 IST, partly outside your hours⟧"],
