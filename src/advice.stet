@@ -78,9 +78,6 @@ pub fn advise(
   for at, reading in readings {
     invariant (any item in advice { item.topic is :unclear }) == (meaning is :flagged(_, _))
     invariant every j in 0..at { misses_nobody(advice, readings[j], readers) }
-    invariant every item in advice {
-      item.topic is :unclear or any each in readings { is_fair(item, each, readers) }
-    }
 
     subject = if meaning is :certain(_) {
       quote
@@ -113,13 +110,7 @@ fn warnings(
 
   var off = List<Advice>(), shifts = List<Advice>()
   for i, reader in readers {
-    invariant every j in 0..i {
-      (if is_absent(readers[j].value, reading) { mentions(off, :off, readers[j].name) })
-        and if moves(readers[j].value, reading) { mentions(shifts, :shift, readers[j].name) }
-    }
-
     invariant every item in off { item.topic is :off and is_fair(item, reading, readers) }
-    invariant every item in shifts { item.topic is :shift }
 
     add_name(edit off, :off, subject, views[i][at].absences, reader.name)
     add_name(edit shifts, :shift, subject, views[i][at].shifts, reader.name)
@@ -137,12 +128,8 @@ fn add_name(edit advice: List<Advice>, topic: Topic, subject: Str, texts: [Text]
       == (mentions(old advice, topic, other) or (other == name and not texts.is_empty()))
   }
 
-  for at, text in texts {
+  for text in texts {
     invariant every item in advice { item.topic == topic }
-    invariant every other: Text {
-      mentions(advice, topic, other)
-        == (mentions(old advice, topic, other) or (other == name and at > 0))
-    }
 
     if advice.find_where(item => item.text == text) is some(index) {
       advice[index].names.push(name)

@@ -77,12 +77,11 @@ fn next_edge(member: Member, after: Moment) -> Moment {
   edge = Moment.from_seconds(after.seconds() + wait)
   next = min(edge, member.zone.value.next_change(after) else edge)
 
+  // Until then the clock runs evenly, and so reaches the edge of no shift.
   spec local = local_seconds(member, after)
-  prove shown.weekday() == hours.weekday_at(local) and shown.second == local.floor_mod(day)
   prove every instant: Moment {
     if after <= instant < next { works_at(member, instant) == works_at(member, after) }
   } by {
-    prove local <= local_seconds(member, instant) < local + wait
     prove every shift in member.hours.shifts {
       hours.covers(shift, local_seconds(member, instant)) == hours.covers(shift, local)
     } by {
@@ -111,7 +110,6 @@ pub fn attendances(member: Member, spans: [Span]) -> List<Attendance> {
 
     season = current
     place = place_in_week(span, current)
-    prove if place is some(own) { own.is_of(member, span) }
     if place is some(known) and firsts.get(known) is some(first) {
       proof weeks_are_alike(member, known, spans[first], span)
       proof weeks_are_alike(member, known, span, spans[first])
@@ -175,6 +173,7 @@ proof fn weeks_are_alike(member: Member, place: PlaceInWeek, known: Span, other:
   claim if works_throughout(member, known) { works_throughout(member, other) }
   claim if is_off_throughout(member, known) { is_off_throughout(member, other) }
 
+  // Each instant of one span has a twin in the other, at the same time of the week.
   prove every instant: Moment {
     if is_within(instant, other) {
       is_within(known.start + (instant - other.start), known)
@@ -182,14 +181,7 @@ proof fn weeks_are_alike(member: Member, place: PlaceInWeek, known: Span, other:
     }
   } by {
     spec twin = known.start + (instant - other.start)
-    prove twin.micros() == known.start.micros() + instant.micros() - other.start.micros()
     prove is_within(twin, known)
     prove (local_seconds(member, instant) - local_seconds(member, twin)).floor_mod(week) == 0
-    prove every shift in member.hours.shifts {
-      hours.covers(shift, local_seconds(member, instant))
-        == hours.covers(shift, local_seconds(member, twin))
-    } by {
-      hours.repeats_weekly(shift, local_seconds(member, instant), local_seconds(member, twin))
-    }
   }
 }

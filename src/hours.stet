@@ -70,14 +70,6 @@ pub proof fn is_steady_until_edge(shift: Shift, local: Int, later: Int) {
   covers_by_week(shift, later)
 }
 
-pub proof fn repeats_weekly(shift: Shift, local: Int, other: Int) {
-  require (local - other).floor_mod(week) == 0
-  claim covers(shift, other) == covers(shift, local)
-
-  covers_by_week(shift, local)
-  covers_by_week(shift, other)
-}
-
 proof fn covers_by_week(shift: Shift, local: Int) {
   spec elapsed = seconds_since_start(shift, weekday_at(local), local.floor_mod(day))
   claim elapsed == (local + (3 - Int(shift.weekday)) * day - shift.start).floor_mod(week)

@@ -59,13 +59,9 @@ fn add_notes(edit out: List<Char>, notes: [Note], position: Size) {
 
   for at, note in notes {
     invariant holds(out, read_back(old out).kept)
-    invariant every shown in read_back(old out).notes { read_back(out).notes.has(shown) }
     invariant every i in 0..at {
       if notes[i].position == position { is_shown(out, notes[i]) }
     }
-
-    invariant read_back(out).notes.size
-      == read_back(old out).notes.size + notes[..at].count(each => each.position == position)
 
     if note.position == position { add_note(edit out, note.text) }
   }

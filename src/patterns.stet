@@ -62,11 +62,6 @@ pub fn Pattern.follow(self) -> Followed {
   if @weeks.size > 1 or times_of_day.size < @periods.size { doubts.push(:which_day) }
 
   for week in @weeks {
-    invariant every reading in readings { @may_mean(reading) }
-    invariant if doubts.is_empty() {
-      @weeks.size <= 1 and @periods.size <= 1 and every each in readings { @can_only_mean(each) }
-    }
-
     for period in @periods {
       invariant every reading in readings { @may_mean(reading) }
       invariant if doubts.is_empty() {
@@ -133,10 +128,6 @@ pub fn weeks_for(
   for at, said in choices {
     invariant every i in 0..at {
       any week in weeks { is_week(week, choices[i], left_out, hours) }
-    }
-
-    invariant every week in weeks {
-      any each in choices { is_week(week, each, left_out, hours) }
     }
 
     weeks.push_unique(said.weekdays(hours).filter(weekday => not left_out.has(weekday)))

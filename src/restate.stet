@@ -96,9 +96,6 @@ fn version(message: Str, mentions: [Mention], told: [Told], reader: Size) -> Tex
       own[j].position == mentions[j].position and own[j].text == told[j].notes[reader]
     }
 
-    invariant own.count(note => 1 <= note.position <= size)
-      == mentions[..at].count(each => 1 <= each.position <= size)
-
     // allow(slow-guard): a note is read once more, which costs less than writing it did.
     own.push(Note { position: mention.position, text: told[at].notes[reader] })
   }

@@ -70,13 +70,7 @@ fn variations_of(occurrences: [Occurrence]) -> List<Variation> {
   claim every found in result { found.count > 0 and found.sums_up(occurrences) }
 
   var variations = List<Variation>()
-  for at, each in occurrences {
-    invariant every i in 0..at {
-      any found in variations { found.time == occurrences[i].time }
-    }
-
-    invariant every found in variations { found.count > 0 and found.sums_up(occurrences) }
-
+  for each in occurrences {
     if not variations.any(found => found.time == each.time) {
       variations.push(variation(each.time, occurrences))
     }

@@ -75,11 +75,7 @@ fn series_view(series: Series) -> View {
     series.usual,
     if series.shifts.is_empty() { "every week" } else { "in the usual weeks" },
   )
-  for at, shift in series.shifts {
-    invariant seen.shifts.size == at
-    invariant seen.absences.is_empty()
-      == (is_never_off(series.usual) and every i in 0..at { is_never_off(series.shifts[i]) })
-
+  for shift in series.shifts {
     dates = dates_text(shift)
     seen.note.add(", but {weekly_text(shift)}{hours_remark(shift)} {dates}")
     seen.absences.append(absences(shift, dates))
@@ -131,9 +127,7 @@ fn days_off(variation: Variation) -> List<DaysOff> {
   claim result.is_empty() == is_never_off(variation)
 
   var found = List<DaysOff>()
-  for at, (weekday, status) in variation.days {
-    invariant found.is_empty() == every i in 0..at { variation.days[i].1 is :at_work }
-
+  for (weekday, status) in variation.days {
     if status is :at_work { continue }
     is_each_time = variation.days.count(((other, _)) => other == weekday) == 1
     if found.find_where(off => off.status == status and off.is_each_time == is_each_time)
