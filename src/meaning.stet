@@ -84,6 +84,11 @@ pub fn interpret(mention: Mention, occasion: Occasion) -> Meaning {
     }
   }
 
+  // If any of its readings is given, all are.
+  claim if mention.subject is :recurring(days, periods) and not result.readings().is_empty() {
+    pattern_for(days, periods, mention, occasion).is_listed_in(result.readings())
+  }
+
   claim if mention.subject is :once_or_repeating(_, periods, some(said)) {
     every reading in result.readings() {
       reading is :once(_) or pattern_for([said], periods, mention, occasion).may_mean(reading)
@@ -319,6 +324,7 @@ fn once_or_repeating(ways: [Meaning]) -> Meaning {
 fn flagged(doubts: [Doubt], readings: [Reading]) -> Meaning {
   claim result is :flagged(_, _)
   claim every reading in result.readings() { readings.has(reading) }
+  claim result.readings().is_empty() or every reading in readings { result.readings().has(reading) }
 
   distinct = without_repeats(readings)
   :flagged(without_repeats(doubts), if distinct.size <= max_readings { distinct } else { [] })
@@ -336,6 +342,7 @@ fn without_repeats<T: Equal + Copy + Owned>(items: [T]) -> List<T> {
 fn recurring(pattern: Pattern) -> Meaning {
   claim every reading in result.readings() { pattern.may_mean(reading) }
   claim if result is :certain(reading) { pattern.can_only_mean(reading) }
+  claim result.readings().is_empty() or pattern.is_listed_in(result.readings())
 
   if pattern.weeks.all(week => week.is_empty()) { return :flagged([:which_day], []) }
   Followed { readings, doubts } = pattern.follow()

@@ -44,6 +44,25 @@ spec fn Pattern.is_on_every_clock(self, reading: Reading, week: [Weekday], perio
   }
 }
 
+// Whether every way to take the words has a reading, unless it has no occurrence that's clear.
+pub spec fn Pattern.is_listed_in(self, readings: [Reading]) -> Bool {
+  every week in @weeks {
+    every period in @periods { @has_every_clock(readings, week, period) }
+  }
+}
+
+spec fn Pattern.has_every_clock(
+  self,
+  readings: [Reading],
+  week: [Weekday],
+  period: Period,
+) -> Bool {
+  every clock in @clocks {
+    is_year(:recurring([]), @schedule(week, period, clock))
+      or any reading in readings { is_year(reading, @schedule(week, period, clock)) }
+  }
+}
+
 spec fn is_year(reading: Reading, schedule: Schedule) -> Bool {
   reading is :recurring(sure) and schedule.is_followed_by(sure)
 }
@@ -51,6 +70,7 @@ spec fn is_year(reading: Reading, schedule: Schedule) -> Bool {
 pub data Followed { readings: List<Reading>, doubts: List<Doubt> }
 
 pub fn Pattern.follow(self) -> Followed {
+  claim @is_listed_in(result.readings)
   claim every reading in result.readings { @may_mean(reading) }
   claim if result.doubts.is_empty() {
     every reading in result.readings { @can_only_mean(reading) }
@@ -61,8 +81,17 @@ pub fn Pattern.follow(self) -> Followed {
   if times_of_day.size > 1 { doubts.push(:am_or_pm) }
   if @weeks.size > 1 or times_of_day.size < @periods.size { doubts.push(:which_day) }
 
-  for week in @weeks {
-    for period in @periods {
+  for weeks_done, week in @weeks {
+    invariant every i in 0..weeks_done {
+      every period in @periods { @has_every_clock(readings, @weeks[i], period) }
+    }
+
+    for done, period in @periods {
+      invariant every i in 0..weeks_done {
+        every each in @periods { @has_every_clock(readings, @weeks[i], each) }
+      }
+
+      invariant every i in 0..done { @has_every_clock(readings, week, @periods[i]) }
       invariant every reading in readings { @may_mean(reading) }
       invariant if doubts.is_empty() {
         @weeks.size <= 1 and @periods.size <= 1 and every each in readings { @can_only_mean(each) }
@@ -78,6 +107,7 @@ pub fn Pattern.follow(self) -> Followed {
 }
 
 fn Pattern.on_each_clock(self, week: [Weekday], period: Period) -> Followed {
+  claim @has_every_clock(result.readings, week, period)
   claim every reading in result.readings {
     any clock in @clocks { is_year(reading, @schedule(week, period, clock)) }
   }
