@@ -7,6 +7,8 @@
 - **Who supplies the time zone tables?** Both can. The operator supplies a folder of them, and a member either names one of those or brings a rule of their own.
 - **Who may join?** The spec has no accounts and no history. So anyone who can reach the port may join any room under any free name, and a message only reaches those who are there.
 - **What does "every Monday at 10 am except 1/11" leave out?** That's two dates, and leaving out the wrong one could hide a shift (rule 5). So it's flagged and neither is left out, and the notes may name the one that was meant (rule 8).
+- **Should a note name the dates that are left out?** "Every Monday at 10 am except Mar 22" is shown as "every Mon", and a stretch such as "from 15 Mar to 29 Mar" may span the date. No note or line names that occurrence, but none says that it's gone (rule 8).
+- **Does "A and B except Nov 1" leave the date out of both?** It's only left out of the nearer recurring time, since leaving it out of the other could hide a shift (rule 5). So the other's notes may name it (rule 8).
 
 ## Rules that must always hold
 1. Whatever my clock, the time that I'm shown is the same instant that everyone else is shown.
@@ -17,6 +19,7 @@
 6. Everyone in my room gets my message once, in the same order as the others do, and nobody outside it does.
 7. If my message has a repeat word, a time on a bare weekday is never shown as a single call with no flag.
 8. Nobody is shown, or reported as off on, an occurrence that I left out.
+9. Each time in my message gets one note, on its own day.
 
 ## Other rules
 Days
@@ -39,7 +42,9 @@ Recurring times
 - They're followed for 366 days from now, whatever start or end the message gives. The commonest time on a reader's clock is the usual one, and the others are shifts.
 - A week in which the time is skipped or repeated is flagged, and left out of the notes.
 - "Every working day" is the sender's working days. "Weekdays" is flagged unless those are Monday to Friday.
-- With no time, "every Friday" is restated as the coming Friday.
+- With no time, "every Friday" is restated as the coming Friday, or flagged with no reading if that date is left out.
+- "Daily" or "every day" after a list of times adds nothing if several days came before it, as in "weekdays at 3 and 4 pm daily".
+- A recurring range says which pass of a repeated hour it starts in, but not which it ends in.
 - A repeat word doesn't flag a day with no time, "in 20 minutes", "this coming Monday" or "Monday the 11th".
 - In "A, B and C", all three are joined. A comma alone joins nothing.
 - Elsewhere in a message with "Monday at 10 am every week", a bare weekday that isn't joined to a recurring time is flagged with no reading.

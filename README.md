@@ -50,7 +50,7 @@ Dana reads the first of those as:
 | `OK`, `ERROR WHY` | Your `SAY` or `WHO` is done, or a line was refused. |
 | `BYE`, perhaps with a reason | The connection is ending. |
 
-If a phrase is unclear, `OFF` and `SHIFT` are given for each reading, with `if it's TIME` after the phrase.
+If the clocks change during a recurring range, someone may be off in only some of its weeks, and `OFF` then says `in some weeks`. If a phrase is unclear, `OFF` and `SHIFT` are given for each reading, with `if it's TIME` after the phrase.
 
 A note is a space and then `⟦…⟧`. If the sender wrote a `⟦`, it's doubled, so nobody can forge a note. To get back exactly what they wrote, replace each match of `⟦(⟦)| ⟦[^⟦⟧]*⟧` with its first group.
 
@@ -61,6 +61,9 @@ It reads English. Words that it doesn't recognize get no note.
 - **Days:** tomorrow, tonight, Friday, next Monday, Sunday next week, in two weeks, March 14, on 14/3, 2027-03-14
 - **Every week:** every Monday, Mondays and Wednesdays, Sun-Thu, daily, every working day, Monday at 10am every week
 - **Other clocks, after a time:** ET, EST, UTC+2, Israel time, in Paris, your time, Dana's time
+
+### Several times in a row
+Each time keeps its own day, as in "every Monday at 10am and 3pm on Thursdays". A day or a time that could go with either side, like the 2pm of "Monday at 10am or 2pm or 3pm on Thursday", is flagged `which day?` with no reading, unless a comma comes before the last one. Days at the end only go with the last time, so "daily at 9am and 3pm on weekdays" has 9am every day.
 
 ### Once or repeating?
 The repeat words are daily, weekly, recurring, biweekly, bi-weekly, fortnightly, monthly and quarterly. If a message has one outside a recurring time, each time on a bare weekday, on a day of the month alone or with no day is flagged `once or repeating?`. One inside a recurring time only flags those on a bare weekday. The single readings come first. Then "weekly" and "recurring" add every week for a weekday, and "daily" adds every day if no day is given.
@@ -73,7 +76,7 @@ The rule doesn't ask what the word describes, so "the weekly report on Monday at
 Weekdays after "except", "apart from", "every day but" or "every weekday but" are left out of a recurring time, and get no note. They may come before or after its time, with or without a comma or brackets. If no day is left, it's flagged `which day?` with no reading. So is any other time whose day comes straight after "except", "apart from" or "day but".
 
 - An exception applies to one recurring time: the last before it in its sentence, or else the next, or else the one in the sentence that it trails, as in "Daily at 10am. Except Fridays."
-- In "except Jan 18" the date is flagged. It isn't reported as a shift unless it could be several dates, but the note still says "every Mon", and a run of shifted weeks may span it. Longer stretches, such as "except in March", aren't left out. "Except Friday mornings" leaves out Fridays. "Except weekends" and "except Shabbat" leave the days unknown.
+- In "except Jan 18" the date is flagged. It isn't reported as a shift unless it could be several dates, but the note still says "every Mon", and a run of shifted weeks may span it. It's also left out of a time on a bare weekday that's flagged `once or repeating?`. Longer stretches, such as "except in March", aren't left out. "Except Friday mornings" leaves out Fridays. "Except weekends" and "except Shabbat" leave the days unknown.
 - Other wordings leave nothing out. They include "excluding", "other than", "but not", a "but" after the time or after a lone comma, and "except 10am Friday".
 
 ### Whose clock?
@@ -83,10 +86,18 @@ A time that names no clock is flagged `whose clock?`, with a reading for each me
 If a message has "the week of" or "Week of Jan 25", a bare weekday in it is flagged `which day?`, and the week isn't worked out. Other words don't move it. After "I'm away until Jan 20" or "w/c Jan 25", "Tuesday at 10am" is still the coming Tuesday, with no flag.
 
 ## What's proved, and what's tested
-These are proved for every input:
-- Removing the notes from any reader's version gives back the sender's message exactly.
-- The date and time that are worked out for a reader are what their clock shows at the instant in question. Giving every reader the same instant, and putting it into words, are only tested.
-- A single time or range on a clock goes unflagged only if all the meanings that were found for it are the same instants, and the clocks neither skip nor repeat them. Finding those meanings in English is only tested.
-- A member counts as at work at an instant exactly when their clock is within one of their shifts. Reading their hours and telling the sender are only tested.
+No proof covers the reading of English. Each starts from the days, times, clocks and exceptions that were found in a message. Finding those, working out which dates "Monday" or "Jan 18" could be, and reading a member's hours are only tested. The proofs trust Stet's library to read a time zone table.
 
-Everything else is only tested, including recurring times, repeat words, days that are left out, whole days, who is off during a range, and delivery to rooms. test/reference.py checks notes, absences and shifts in ten zones against Python's time zone code, and test/load.py runs the largest messages through a full room. That a note holds no double brackets is checked as each is made.
+These are proved for every input:
+
+| | What's proved | Where it stops |
+|-|-|-|
+| The message | Removing the notes from any reader's version gives back the sender's message exactly. | That a note holds no double brackets is checked as each is made. |
+| One instant for all | A version has one note for each time that was found, at the position that it was given, and no others. Each is made for that reader from the one meaning that all share. For a single time that isn't flagged, it starts with the date and time on their clock at that instant. | How dates and times are spelled is only tested, and so is the rest of a note. |
+| No guesses | A single or recurring time goes unflagged only if all that it could mean comes to the same instants, and the clocks neither skip nor repeat them. A whole day does only if it's one day. A flagged time's note starts with `unclear` for everyone, and the sender gets `UNCLEAR` just for those. A clear single time isn't flagged, and one that's found to be "once or repeating" always is. | It's only tested that a clear day or recurring time isn't flagged, which reason is given, and which single readings a flag lists. So is what a single time could mean if it has no day, or has an abbreviation such as EST. |
+| Who is off | The `OFF` lines for a time name everyone who would be off work at any instant of any of its readings or occurrences, and nobody else. For a whole day, they name those who work in none of it. | Which of those lines a name is on, and their wording, are only tested. |
+| Recurring times | A recurring reading has every occurrence of the next 366 days that the clocks don't skip or repeat, and no others. If a recurring time has any readings, it has one for each way to take it that has an occurrence. Each occurrence is sorted under its own time of day on each member's clock, with stretches of dates that hold it and have none at another time inside them. Everyone on whose clock the start moves is on a `SHIFT` line. | Putting those dates into words is only tested, and so is that nobody else is on a `SHIFT` line. The stretches are only proved if a member's dates never run backward. A move of exactly 24 hours isn't a shift. |
+| Days that are left out | No recurring reading has an occurrence for a weekday or a date that was left out of it. | Which time an exception is about, and leaving a day out of a single reading or a whole day, are only tested. |
+| Delivery | A message is posted in one change, to those who were in the sender's room when it arrived. Each is handed their own version once, and nobody else's outbox is touched. Joining or leaving changes no other room's members. | It's only tested that an outbox keeps its lines in order and sends them to the right connection, and that someone who leaves is gone. |
+
+Everything else is only tested, including repeat words. src/proposals.tests checks that each time in a list gets the notes that it gets alone. src/main.tests compares delivery with a plain model, and has members speak, join and leave at once. test/reference.py checks notes, absences, shifts and left-out days in ten zones against Python's time zone code, and test/load.py runs the largest messages through a full room.
