@@ -129,8 +129,6 @@ fn add_name(edit advice: List<Advice>, topic: Topic, subject: Str, texts: [Text]
   }
 
   for text in texts {
-    invariant every item in advice { item.topic == topic }
-
     if advice.find_where(item => item.text == text) is some(index) {
       advice[index].names.push(name)
     } else {

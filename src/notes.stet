@@ -57,11 +57,8 @@ fn add_notes(edit out: List<Char>, notes: [Note], position: Size) {
   claim read_back(out).notes.size
     == read_back(old out).notes.size + notes.count(note => note.position == position)
 
-  for at, note in notes {
+  for note in notes {
     invariant holds(out, read_back(old out).kept)
-    invariant every i in 0..at {
-      if notes[i].position == position { is_shown(out, notes[i]) }
-    }
 
     if note.position == position { add_note(edit out, note.text) }
   }

@@ -82,10 +82,6 @@ pub fn Pattern.follow(self) -> Followed {
   if @weeks.size > 1 or times_of_day.size < @periods.size { doubts.push(:which_day) }
 
   for weeks_done, week in @weeks {
-    invariant every i in 0..weeks_done {
-      every period in @periods { @has_every_clock(readings, @weeks[i], period) }
-    }
-
     for done, period in @periods {
       invariant every i in 0..weeks_done {
         every each in @periods { @has_every_clock(readings, @weeks[i], each) }
