@@ -7,7 +7,7 @@
 - **Who supplies the time zone tables?** Both can. The operator supplies a folder of them, and a member either names one of those or brings a rule of their own.
 - **Who may join?** The spec has no accounts and no history. So anyone who can reach the port may join any room under any free name, and a message only reaches those who are there.
 - **What does "every Monday at 10 am except 1/11" leave out?** That's two dates, and leaving out the wrong one could hide a shift (rule 5). So it's flagged and neither is left out, and the notes may name the one that was meant (rule 8).
-- **Should a note name the dates that are left out?** "Every Monday at 10 am except Mar 22" is shown as "every Mon", and a stretch such as "from 15 Mar to 29 Mar" may span the date. No note or line names that occurrence, but none says that it's gone (rule 8).
+- **Should a note name the dates that are left out?** "Every weekday at 10 am except Mar 17" is still shown as every Wednesday, and the shift "from 15 Mar to 25 Mar" spans that date. No note or line names that occurrence, but none says that it's gone (rule 8).
 - **Does "A and B except Nov 1" leave the date out of both?** It's only left out of the nearer recurring time, since leaving it out of the other could hide a shift (rule 5). So the other's notes may name it (rule 8).
 
 ## Rules that must always hold
