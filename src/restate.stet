@@ -43,23 +43,34 @@ pub fn restate(message: Str, mentions: [Mention], occasion: Occasion) -> Restate
     }
   }
 
-  var told = List<Told>()
+  // The advice may come to many megabytes, so only its lines are kept.
+  var texts = List<List<Text>>(), lines = List<Text>()
   for at, mention in mentions {
-    invariant told.size == at and every j in 0..at { told[j].notes.size == occasion.readers.size }
+    invariant texts.size == at and every j in 0..at { texts[j].size == occasion.readers.size }
     invariant every j in 0..at {
       every i, reader in occasion.readers {
-        told[j].notes[i] == note_for(interpret(mentions[j], occasion), reader.value)
+        texts[j][i] == note_for(interpret(mentions[j], occasion), reader.value)
       }
     }
 
-    invariant every j in 0..at { told[j] == tell(mentions[j], occasion) }
+    invariant every j in 0..at {
+      every item in tell(mentions[j], occasion).advice { lines.has(item.line()) }
+    }
 
-    told.push(tell(mention, occasion))
+    invariant every line in lines {
+      any each in mentions {
+        any item in tell(each, occasion).advice { line == item.line() }
+      }
+    }
+
+    told = tell(mention, occasion)
+    lines.append(told.advice.map(item => item.line()))
+    texts.push(told.notes)
   }
 
   Restated {
-    versions: List.filled_by(occasion.readers.size, i => version(message, mentions, told, i)),
-    advice: told.flat_map(each => each.advice.map(item => item.line())),
+    versions: List.filled_by(occasion.readers.size, i => version(message, mentions, texts, i)),
+    advice: lines,
   }
 }
 
@@ -82,22 +93,23 @@ fn tell(mention: Mention, occasion: Occasion) -> Told {
   }
 }
 
-fn version(message: Str, mentions: [Mention], told: [Told], reader: Size) -> Text {
+// `texts` has a list for each mention, with its note for each reader.
+fn version(message: Str, mentions: [Mention], texts: [List<Text>], reader: Size) -> Text {
   spec size = message.char_list().size
   claim notes.restores(result, message)
   claim notes.note_count(result) == mentions.count(mention => 1 <= mention.position <= size)
   claim every at, mention in mentions {
-    if 1 <= mention.position <= size { has_note(result, mention.position, told[at].notes[reader]) }
+    if 1 <= mention.position <= size { has_note(result, mention.position, texts[at][reader]) }
   }
 
   var own = List<Note>()
   for at, mention in mentions {
     invariant own.size == at and every j in 0..at {
-      own[j].position == mentions[j].position and own[j].text == told[j].notes[reader]
+      own[j].position == mentions[j].position and own[j].text == texts[j][reader]
     }
 
     // allow(slow-guard): a note is read once more, which costs less than writing it did.
-    own.push(Note { position: mention.position, text: told[at].notes[reader] })
+    own.push(Note { position: mention.position, text: texts[at][reader] })
   }
 
   annotate(message, own)

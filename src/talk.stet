@@ -158,7 +158,9 @@ fn say(stay: Stay, message: Str, zones: Path) -> Text {
     (state, tx) => state.post(edit tx, sender.name, seats, restated.versions),
   )
 
-  restated.advice.map(line => "{line}\n").join("") + "OK\n"
+  var reply = ""
+  for line in restated.advice { reply.add("{line}\n") }
+  reply + "OK\n"
 }
 
 fn who(room: Name) -> Text {

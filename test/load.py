@@ -41,6 +41,16 @@ def largest_messages():
         assert bystander_wait < 5
 
 
+def longest_advice():
+    """No two members share a clock, so they share no line, and the advice comes to about 13 MB."""
+    listeners = []
+    for index in range(99):
+        rule = f"TZ=AAA{index % 12}:{index % 60:02}BBB,M{2 + index % 3}.{1 + index % 4}.0,M{9 + index % 3}.1.0"
+        listeners.append(broker.Member("apart", f"m{index}", f"{rule} Mon 09:00-12:00, Tue 00:00-24:00"))
+    reply = broker.Member("apart", "sender", profile(0)).say("every weekday 9-5 EST. " * 32)
+    assert reply[-1] == "OK" and sum(map(len, reply)) > 10_000_000
+
+
 def everyone_at_once():
     members = [broker.Member("busy", f"m{index}", profile(index)) for index in range(100)]
 
@@ -57,4 +67,5 @@ def everyone_at_once():
 
 with broker.running():
     largest_messages()
+    longest_advice()
     everyone_at_once()
