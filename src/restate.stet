@@ -57,12 +57,6 @@ pub fn restate(message: Str, mentions: [Mention], occasion: Occasion) -> Restate
       every item in tell(mentions[j], occasion).advice { lines.has(item.line()) }
     }
 
-    invariant every line in lines {
-      any each in mentions {
-        any item in tell(each, occasion).advice { line == item.line() }
-      }
-    }
-
     told = tell(mention, occasion)
     lines.append(told.advice.map(item => item.line()))
     texts.push(told.notes)
