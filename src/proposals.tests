@@ -2,31 +2,11 @@
 import sim
 import time { Date }
 import ./calendar { Weekday }
-import ./member { Member }
-import ./mentions { find_mentions }
-import ./restate { Restated, restate }
-import ./samples { dana, occasion, sam }
-
-// Restates a message for dana and sam, at 11:00 UTC on Saturday 9 January 2027.
-fn said(sender: Member, message: Str) -> Restated {
-  mentions = find_mentions(message) catch _ { panic("too many mentions") }
-  restate(message, mentions, occasion(sender, [dana(), sam()], "2027-01-09 11:00"))
+import ./chat {
+  all_told, dana_reads, once_or_repeating, readings, said, sam_is_told, sam_reads, which_day,
 }
+import ./samples { sam }
 
-fn notes_in(version: Str) -> List<Text> {
-  version.split_text("⟦").list()[1..].map(part => "{part.cut_text("⟧").0}")
-}
-
-// The notes that dana gets when sam speaks.
-fn dana_reads(message: Str) -> List<Text> { notes_in(said(sam(), message).versions[0]) }
-
-// The start of each line of advice that sam gets, such as "OFF dana".
-fn sam_is_told(message: Str) -> List<Text> {
-  said(sam(), message).advice.map(line => "{line.cut_text(" \"").0}")
-}
-
-const once_or_repeating = "unclear (once or repeating?)"
-const which_day = "unclear (which day?)"
 const monday = "Mon 11 Jan 2027 17:00 IST"
 const every_monday = "every Mon 17:00, but Mon 16:00 from 15 Mar 2027 to 22 Mar 2027 and on 1 Nov 2027, checked to 10 Jan 2028"
 
@@ -62,12 +42,6 @@ test "a repeat word leaves alone what has no time of day, or no reading" {
   expect dana_reads(each("Weekly sync at 10am", "A weekly call next month, Monday at 10am"))
     == [which_day]
   expect dana_reads("A weekly call on Monday at 10am AEST") == ["unclear (whose clock?)"]
-}
-
-// Returns a note's readings, whether or not it's flagged.
-fn readings(note: Str) -> List<Text> {
-  listed = if note.starts_with("unclear") { note.cut_text("): ").1 else return [] } else { note }
-  listed.split_text("; or ").map(reading => "{reading}")
 }
 
 const repeat_words: List<Text> = [
@@ -304,13 +278,6 @@ fn every_but(days: [Weekday], left_out: [Weekday], time: Str) -> Text {
   "every {days.filter(day => not left_out.has(day)).map(day => day.name).join(", ")} at {time}"
 }
 
-// Everything that anyone is told, without the sender's own words.
-fn all_told(message: Str) -> List<Text> {
-  Restated { versions, advice } = said(sam(), message)
-  versions.flat_map(version => notes_in(version))
-    + advice.map(line => "{line.cut('"').0}{line.cut_last('"').1 else ""}")
-}
-
 test "leaving days out is the same as listing the others" (left_out: SomeDays, at: Time) {
   (often, days) = sim.one_of([
     ("every day", Weekday.monday.through(:sunday)),
@@ -356,9 +323,6 @@ test "a call that may be daily is followed on the days that are left" {
   expect dana_reads("Daily standup at 10am, except Saturdays")
     == ["{once_or_repeating}: {dana_reads("Sun-Fri at 10am")[0]}"]
 }
-
-// The notes that sam gets when dana speaks.
-fn sam_reads(message: Str) -> List<Text> { notes_in(said(dana(), message).versions[1]) }
 
 test "a time with your beside it may be on the reader's clock" {
   message = each(
