@@ -1,5 +1,5 @@
 // A time is never shown as certain on a clock other than the one that its sender named.
-import ./chat { sam_reads }
+import ./chat { readings, sam_reads }
 
 const whose_clock = "unclear (whose clock?)"
 const in_new_york = "Tue 12 Jan 2027 15:00 EST"
@@ -51,4 +51,62 @@ test "everyday words name no clock" {
   )
 
   expect sam_reads(message)[0] == sam_reads("Tuesday at 3pm")[0]
+}
+
+// None of these is dana's clock, and the last few aren't known.
+const other_clocks: List<Text> = [
+  "ET",
+  "E.T.",
+  "EST",
+  "est",
+  "Eastern",
+  "US Eastern",
+  "eastern time",
+  "East Coast",
+  "New York",
+  "N.Y. time",
+  "NYC",
+  "UTC",
+  "utc",
+  "GMT-5",
+  "your time",
+  "Sam's time",
+  "Pacific",
+  "AEST",
+  "nzdt",
+  "Texas time",
+  "São Paulo time",
+  "India Standard Time",
+]
+
+test "wherever a clock is named, the time is on that clock or is flagged" {
+  set_time_limit(120s)
+  for clock in other_clocks {
+    for call in ["Tuesday at 3pm", "3-4 pm tomorrow", "every Monday at 15:00"] {
+      meant = readings(sam_reads("{call} {clock}")[0])
+      expect (clock, meant) != (clock, sam_reads(call))
+
+      for message in [
+        "{call} ({clock})",
+        "{call} [{clock}]",
+        "{call} - {clock}",
+        "{call}, {clock}",
+        "*{call}* {clock}",
+        "{call} on Zoom ({clock})",
+        "{call}. That's {clock}.",
+        "All times are {clock}. How about {call}?",
+        "In our calendar, {clock}: {call}",
+      ] {
+        note = sam_reads(message)[0]
+        is_flagged = note.starts_with(whose_clock)
+        is_right = if is_flagged {
+          meant.all(reading => readings(note).has(reading))
+        } else {
+          readings(note) == meant
+        }
+
+        expect (message, is_right) == (message, true)
+      }
+    }
+  }
 }
