@@ -53,6 +53,7 @@ Recurring times
 
 Clocks
 - A time is on the sender's clock unless it names another. If the message names one somewhere else, it's flagged unless the two agree.
+- Further off, a place is only taken for a clock if it has "in" before it, has "time" or no word after it, or is like "Eastern" or "NYC". So "the Boston team" isn't one. A name that isn't known needs "time", as in "Texas time", and mustn't start its sentence, unless it's an abbreviation such as AEST.
 - Abbreviations have their Israeli, American or European meaning, and are flagged if a member's clock uses the same one for another offset. "EST" in summer is flagged, and so is "EST" for a recurring time.
 - "Your time" is the clock of everyone else in the room, and is flagged if those differ. A clock that isn't known, or whose table wasn't supplied, is flagged.
 - An unknown name with a hyphen is only taken for a clock if it's capitalized, so "Petah-Tikva time" is flagged and "stand-up time" isn't.

@@ -56,38 +56,83 @@ const cities: Map<Text, Text> = Map.of(
   name => ((name.cut_last('/').1 else "").replace("_", " ").lower_ascii(), name),
 )
 
-// Reads the clock after a time. It may be in brackets, or after a comma.
+// Reads the clock after a time. It may be in brackets, or after a comma or a dash.
 pub fn read_clock(tokens: Tokens, at: Int) -> Found<ClockName>? {
   if read_plain_offset(tokens, at) is some(found) { return found }
-  name_at = tokens.skip(at, ["(", ",", "sharp"])
+  name_at = tokens.skip(at, ["(", "[", ",", "-", "sharp"])
   found = try read_clock_name(tokens, name_at)
-  if tokens.text(at) == "(" {
-    return Found { ..found, next: tokens.skip(found.next, [")"]) }
+  if tokens.text(at) is "(" | "[" {
+    return Found { ..found, next: tokens.skip(found.next, [")", "]"]) }
   }
 
-  // In "3 pm, Israel is closed", the name starts a new clause.
-  is_new_clause =
-    tokens.text(at) == "," and tokens.text(found.next - 1) != "time" and tokens.is_word(found.next)
-  if is_new_clause { none } else { found }
+  // In "3 pm, Israel is closed", the name starts a new clause. "3 pm - show time" names no clock.
+  is_new_clause = tokens.text(at) is "," | "-"
+    and tokens.text(found.next - 1) != "time"
+    and tokens.is_word(found.next)
+  if is_new_clause or (tokens.text(at) == "-" and found.value is :unknown) { none } else { found }
 }
 
 // Reads a clock that isn't beside any time, as in "all times are ET". It takes clearer words than
 // `read_clock` does, since "thanks for your time" names no clock.
 pub fn read_distant_clock(tokens: Tokens, at: Int) -> ClockName? {
   found = try read_clock_name(tokens, at)
-  is_marked = tokens.text(at) == "in"
-    or tokens.text(found.next - 1) == "time"
-    or tokens.is_all_capitals(at)
-    or (tokens.after(at - 2, ["in the"]) is not none and tokens.is_capitalized(at))
-  is_courtesy = tokens.text(at - 1) is "for" | "of" | "appreciate" | "take" | "value" | "waste"
-  match found.value {
-    :offset(_) | :place(_) | :abbreviation(_) if is_marked => found.value
-    :readers | :members(_) if not is_courtesy => found.value
-    else => none
+  is_clock = match found.value {
+    :offset(_) => tokens.text(at) != "z" or tokens.is_all_capitals(at)
+    :abbreviation(_) => true
+    :place(_) => is_place_as_clock(tokens, at, found.next)
+    :readers | :members(_) =>
+      tokens.text(at - 1) is not ("for" | "of" | "appreciate" | "take" | "value" | "waste")
+    :unknown => other_abbreviations.has(tokens.text(at)) or is_name_of_time(tokens, at, found.next)
+    :senders | :anyones => false
   }
+
+  if is_clock { found.value } else { none }
+}
+
+// Whether the place from `start` up to `end` may be a clock, unlike that of "the Boston team".
+fn is_place_as_clock(tokens: Tokens, start: Int, end: Int) -> Bool {
+  stands_for_clock = is_region(tokens.text(start))
+    or not tokens.is_word(end)
+    or tokens.after(start - 2, ["in the"]) is not none
+  tokens.text(start) == "in"
+    or tokens.text(end - 1) == "time"
+    or tokens.is_all_capitals(start)
+    or (tokens.is_capitalized(start) and stands_for_clock)
+}
+
+// Whether the word starts the name of one of America's zones.
+fn is_region(word: Str) -> Bool {
+  word is "eastern" | "central" | "mountain" | "pacific" | "east" | "west"
+}
+
+// Whether the words are like "Texas time", and not "CPU time", the "Start time" that begins a
+// sentence or the end of "New York time".
+fn is_name_of_time(tokens: Tokens, start: Int, end: Int) -> Bool {
+  if tokens.text(end - 1) != "time" or not tokens.is_capitalized(start) { return false }
+  ends_known_name = any earlier in start - 4..start {
+    read_clock_name(tokens, earlier) is some(known)
+      and known.value is not :unknown
+      and known.next > start
+  }
+
+  if ends_known_name { return false }
+  if tokens.text(end - 2) is "standard" | "daylight" | "us" | "." { return true }
+
+  starts_sentence =
+    tokens.text(start - 1) is "" | "." | "!" | "?" | ":" and tokens.text(start - 2) != "st"
+  end == start + 2
+    and not starts_sentence
+    and not tokens.is_all_capitals(start)
+    and not tokens.is_capitalized(start + 1)
 }
 
 fn read_clock_name(tokens: Tokens, at: Int) -> Found<ClockName>? {
+  if tokens.after(at, ["us", "u . s ."]) is some(region_at) and is_region(tokens.text(region_at)) {
+    return read_place(tokens, region_at)
+  }
+
+  if read_initials(tokens, at) is some(found) { return found }
+
   word = tokens.text(at)
   if word is "utc" | "gmt" and read_offset(tokens, at + 1) is some(found) { return found }
   if word is "utc" | "zulu" or (word == "z" and tokens.is_joined(at)) {
@@ -103,10 +148,33 @@ fn read_clock_name(tokens: Tokens, at: Int) -> Found<ClockName>? {
     else read_unknown_clock(tokens, at)
 }
 
-fn read_persons_clock(tokens: Tokens, at: Int) -> Found<ClockName>? {
-  if tokens.after(at, ["for you", "on your end", "on your side"]) is some(next) {
-    return Found { value: :anyones, next }
+// Reads "E.T." or "N.Y. time".
+fn read_initials(tokens: Tokens, at: Int) -> Found<ClockName>? {
+  var letters = "", end = at
+  while letters.size < 4 and tokens.is_word(end) and tokens.text(end).size == 1 {
+    letters.add(tokens.text(end))
+    end += 1
+    if tokens.text(end) != "." or not tokens.is_joined(end) { break }
+    end += 1
+    if not tokens.is_joined(end) { break }
   }
+
+  if letters.size < 2 { return none }
+  next = tokens.skip(end, ["time"])
+  if Abbreviation.from_name(letters) is some(known) {
+    return Found { value: :abbreviation(known), next }
+  }
+
+  if common_place(letters) is some(table) { return Found { value: :place(table), next } }
+  if next > end and tokens.is_capitalized(at) { Found { value: :unknown, next } } else { none }
+}
+
+const your_clock: [Str; 6] = [
+  "for you", "on your end", "at your end", "on your side", "on your clock", "by your clock",
+]
+
+fn read_persons_clock(tokens: Tokens, at: Int) -> Found<ClockName>? {
+  if tokens.after(at, your_clock) is some(next) { return Found { value: :anyones, next } }
 
   if tokens.after(at + 1, ["' s time"]) is some(next) {
     return Found { value: :members(tokens.text(at)), next }
@@ -168,15 +236,22 @@ const everyday_words: [Str; 32] = [
   "you", "what", "today", "tomorrow",
 ]
 
+// These are clocks wherever they are, and in either case. Most words in capitals aren't.
+const other_abbreviations: [Str; 22] = [
+  "acdt", "acst", "aedt", "aest", "akdt", "akst", "awst", "adt", "brt", "eest", "eet", "hkt", "hst",
+  "ict", "jst", "kst", "msk", "nzdt", "nzst", "pkt", "sast", "sgt",
+]
+
 // Reads "Narnia time" or "AEST". Ignoring those would put the time on the wrong clock.
 fn read_unknown_clock(tokens: Tokens, at: Int) -> Found<ClockName>? {
   word = tokens.text(at)
   is_calendar_word = word is "sat" | "oct" | "sept" | "night"
-  if tokens.is_all_capitals(at)
-      and 3 <= word.size <= 5
-      and (word.ends_with("t") or word == "msk")
-      and not everyday_words.has(word)
-      and not is_calendar_word {
+  is_like_abbreviation = tokens.is_all_capitals(at)
+    and 3 <= word.size <= 5
+    and word.ends_with("t")
+    and not everyday_words.has(word)
+    and not is_calendar_word
+  if is_like_abbreviation or other_abbreviations.has(word) {
     return Found { value: :unknown, next: at + 1 }
   }
 

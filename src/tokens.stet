@@ -55,8 +55,13 @@ fn token_end(chars: [Char], start: Int) -> Int {
   if chars[start] is not ('a'..='z' | 'A'..='Z') { return start + 1 }
 
   // A link is one token, since a note in the middle would break it.
-  end = run_end(chars, start, c => c is 'a'..='z' | 'A'..='Z')
+  end = run_end(chars, start, c => is_latin_letter(c))
   if chars[end..] is [':', '/', '/', ..] { run_end(chars, end, c => c != ' ') } else { end }
+}
+
+// A word may have accents after its first letter, as "Zürich" does.
+fn is_latin_letter(c: Char) -> Bool {
+  c is 'a'..='z' | 'A'..='Z' or Int(c) is 0xc0..=0xd6 | 0xd8..=0xf6 | 0xf8..=0x24f
 }
 
 fn run_end(chars: [Char], start: Int, continues: fn(Char) -> Bool) -> Int {
