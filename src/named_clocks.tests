@@ -110,3 +110,40 @@ test "wherever a clock is named, the time is on that clock or is flagged" {
     }
   }
 }
+
+test "a clock isn't taken for the one that its name starts with" {
+  clock = each(
+    "Eastern European Time",
+    "Central Europe time",
+    "Mountain View",
+    "(GMT - 05:00)",
+    "UTC minus 5",
+    "UTC+5.5",
+    "ET/PT",
+  )
+
+  expect sam_reads("Tuesday at 3pm {clock}")[0] == whose_clock
+}
+
+test "words after a whole name leave it as it is" {
+  rest = each("Tuesday", "on Tuesday", "Time Tuesday", "US Tuesday", "Tuesday I think")
+  expect sam_reads("3pm Eastern {rest}") == [in_new_york]
+  expect sam_reads("Tuesday 20:00 UTC - {each("30 min", "9 pm UTC", "21:00")}")[0] == in_new_york
+}
+
+test "an offset isn't taken for the end of a range, or dropped" {
+  timestamp = each(
+    "2027-01-12 15:00:00-05:00",
+    "2027-01-12T15:00:00-05",
+    "2027-01-12 20:00:00+00",
+    "Tuesday 15:00 (-05:00)",
+  )
+
+  expect sam_reads(timestamp) == [in_new_york]
+}
+
+test "nor is the end of a range taken for an offset" {
+  expect sam_reads("Tuesday 09:00 GMT-11:00 GMT")[0] == sam_reads("Tuesday 09:00 GMT")[0]
+  expect sam_reads("2027-01-12 {each("09:00:00-11:00:00", "09:00-11:00")}")
+    == sam_reads("Tuesday 9-11 am")
+}
