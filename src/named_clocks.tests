@@ -1,4 +1,5 @@
 // A time is never shown as certain on a clock other than the one that its sender named.
+import sim
 import ./chat { readings, sam_reads }
 
 const whose_clock = "unclear (whose clock?)"
@@ -146,4 +147,31 @@ test "nor is the end of a range taken for an offset" {
   expect sam_reads("Tuesday 09:00 GMT-11:00 GMT")[0] == sam_reads("Tuesday 09:00 GMT")[0]
   expect sam_reads("2027-01-12 {each("09:00:00-11:00:00", "09:00-11:00")}")
     == sam_reads("Tuesday 9-11 am")
+}
+
+type OffsetHours = Int where -12 <= it <= 13
+
+test "however an offset is written, all of it counts or the time is flagged" (
+  hours: OffsetHours,
+  has_half: Bool,
+) {
+  sign = if hours < 0 { "-" } else { "+" }
+  (whole, minutes) = (hours.abs().zero_pad(2), if has_half { "30" } else { "00" })
+  meant = sam_reads("Tuesday 15:00 UTC{sign}{whole}:{minutes}")
+
+  short = if has_half { "{whole}:30" } else { whole }
+  offset = sign + sim.one_of(["{whole}:{minutes}", "{whole}{minutes}", short])
+  timestamp = "2027-01-12{sim.one_of(["T", " "])}15:00:00{sim.one_of(["", ".000"])}"
+  expect sam_reads("{timestamp}{sim.one_of(["", " "])}{offset}") == meant
+
+  spelled = sim.one_of(["{sign}", " {sign} ", if hours < 0 { " minus " } else { " plus " }])
+  amount = "{hours.abs()}{if has_half { sim.one_of([":30", ".5", ".30"]) } else { "" }}"
+  note = sam_reads("Tuesday at 3pm {sim.one_of(["UTC", "GMT"])}{spelled}{amount}")[0]
+  expect note == meant[0] or note == whose_clock
+}
+
+test "a zone's name that runs on into another name is flagged" {
+  region = each("Eastern", "Central", "Mountain", "Pacific")
+  rest = each("Europe", "Africa Time", "Australia time", "Park", "/ UTC", "or Israel time")
+  expect sam_reads("Tuesday at 3pm {each("", "in ")}{region} {rest}") == [whose_clock]
 }

@@ -33,7 +33,10 @@ pub fn occasion(sender: Member, readers: [Member], at: Str = "2027-01-07 14:00")
     sender: Frozen.of(sender),
     readers: readers.map(reader => Frozen.of(reader)),
     tables: Map.of(
-      ["America/New_York", "Asia/Jerusalem"],
+      [
+        "America/New_York", "America/Chicago", "America/Denver", "America/Los_Angeles",
+        "Europe/London", "Asia/Jerusalem",
+      ],
       name => ("{name}", Frozen.of(zone_named(name))),
     ),
   }
