@@ -1,6 +1,8 @@
 // Reads the name of a clock, such as "EST", "New York time", "UTC+2" or "your time".
 import tzdata
 import ./calendar { hour, minute }
+import ./day_words { read_day }
+import ./recurrences { read_recurrence }
 import ./tokens { Found, Tokens }
 
 pub type ClockName =
@@ -59,17 +61,26 @@ const cities: Map<Text, Text> = Map.of(
 // Reads the clock after a time. It may be in brackets, or after a comma or a dash.
 pub fn read_clock(tokens: Tokens, at: Int) -> Found<ClockName>? {
   if read_plain_offset(tokens, at) is some(found) { return found }
-  name_at = tokens.skip(at, ["(", "[", ",", "-", "sharp"])
-  found = try read_clock_name(tokens, name_at)
   if tokens.text(at) is "(" | "[" {
-    return Found { ..found, next: tokens.skip(found.next, [")", "]"]) }
+    inside = try (read_one_clock(tokens, at + 1) else read_bracketed_offset(tokens, at + 1))
+    return Found { ..inside, next: tokens.skip(inside.next, [")", "]"]) }
   }
+
+  found = try read_one_clock(tokens, tokens.skip(at, [",", "-", "sharp"]))
 
   // In "3 pm, Israel is closed", the name starts a new clause. "3 pm - show time" names no clock.
   is_new_clause = tokens.text(at) is "," | "-"
     and tokens.text(found.next - 1) != "time"
     and tokens.is_word(found.next)
   if is_new_clause or (tokens.text(at) == "-" and found.value is :unknown) { none } else { found }
+}
+
+// A choice of clocks, such as "ET/PT", is unknown.
+fn read_one_clock(tokens: Tokens, at: Int) -> Found<ClockName>? {
+  found = try read_clock_name(tokens, at)
+  other_at = tokens.after(found.next, ["/", "or"]) else return found
+  other = read_clock_name(tokens, other_at) else return found
+  if other.value is :unknown { found } else { Found { value: :unknown, next: other.next } }
 }
 
 // Reads a clock that isn't beside any time, as in "all times are ET". It takes clearer words than
@@ -134,7 +145,7 @@ fn read_clock_name(tokens: Tokens, at: Int) -> Found<ClockName>? {
   if read_initials(tokens, at) is some(found) { return found }
 
   word = tokens.text(at)
-  if word is "utc" | "gmt" and read_offset(tokens, at + 1) is some(found) { return found }
+  if word is "utc" | "gmt" and read_utc_offset(tokens, at + 1) is some(found) { return found }
   if word is "utc" | "zulu" or (word == "z" and tokens.is_joined(at)) {
     return Found { value: :offset(0), next: at + 1 }
   }
@@ -205,7 +216,11 @@ fn read_place(tokens: Tokens, at: Int) -> Found<ClockName>? {
       return Found { value: seasonal_clock(table, is_standard), next }
     }
 
-    next = tokens.skip(end, ["time"])
+    if is_region(name) and starts_other_name(tokens, end) {
+      return Found { value: :unknown, next: end }
+    }
+
+    next = tokens.skip(end, ["time", "us time", "us"])
     is_introduced = name_at > at and tokens.is_capitalized(name_at)
     if common is not none or next > end or is_introduced {
       return Found { value: :place(table), next }
@@ -216,6 +231,15 @@ fn read_place(tokens: Tokens, at: Int) -> Found<ClockName>? {
   }
 
   if has_area { Found { value: :unknown, next: name_at + 1 } } else { none }
+}
+
+// Whether the word is like the "Europe" of "Eastern Europe", and not the day of "Eastern Tuesday".
+fn starts_other_name(tokens: Tokens, at: Int) -> Bool {
+  tokens.is_capitalized(at)
+    and not tokens.is_all_capitals(at)
+    and tokens.text(at) != "time"
+    and read_day(tokens, at) is none
+    and read_recurrence(tokens, at) is none
 }
 
 // A name has at most three words, with spaces or hyphens between them.
@@ -273,25 +297,47 @@ fn read_unknown_clock(tokens: Tokens, at: Int) -> Found<ClockName>? {
 }
 
 // Reads an offset with no "UTC" before it. "3 pm +1" isn't one, and "09:00-10:00" is a range unless
-// it comes after the T of a timestamp.
+// it's in a timestamp.
 pub fn read_plain_offset(tokens: Tokens, at: Int) -> Found<ClockName>? {
   has_four_digits = tokens.text(at + 1).size == 4
-  if not has_four_digits and not tokens.joins_number(at + 2, ":") { return none }
-  is_in_timestamp =
-    [4, 6, 8].any(back => tokens.text(at - back) == "t" and tokens.is_joined(at - back))
-  stands_apart = has_four_digits and not tokens.is_joined(at) and tokens.is_joined(at + 1)
-  if tokens.text(at) == "+" or is_in_timestamp or stands_apart {
-    read_offset(tokens, at)
-  } else {
-    none
+  if ends_timestamp(tokens, at) {
+    is_time = tokens.joins_number(at + 2, ":") and tokens.joins_number(at + 4, ":")
+    return if is_time or tokens.text(at + 1).size < 2 { none } else { read_offset(tokens, at) }
   }
+
+  if not has_four_digits and not tokens.joins_number(at + 2, ":") { return none }
+  stands_apart = has_four_digits and not tokens.is_joined(at) and tokens.is_joined(at + 1)
+  if tokens.text(at) == "+" or stands_apart { read_offset(tokens, at) } else { none }
+}
+
+// Whether the time that ends here has seconds, or comes after the T of a timestamp.
+fn ends_timestamp(tokens: Tokens, at: Int) -> Bool {
+  seconds_end = if tokens.joins_number(at - 2, ".") { at - 2 } else { at }
+  (tokens.joins_number(seconds_end - 2, ":") and tokens.joins_number(seconds_end - 4, ":"))
+    or (tokens.text(at - 4) == "t" and tokens.is_joined(at - 4) and tokens.is_joined(at - 3))
+}
+
+// Reads the offset of "15:00 (-05:00)".
+fn read_bracketed_offset(tokens: Tokens, at: Int) -> Found<ClockName>? {
+  if tokens.joins_number(at + 2, ":") { read_offset(tokens, at) } else { none }
+}
+
+// Reads what follows "UTC". It's unknown if it could be an offset but isn't plainly one, as in
+// "UTC - 5" or "UTC+5.5".
+fn read_utc_offset(tokens: Tokens, at: Int) -> Found<ClockName>? {
+  if tokens.text(at) is not ("+" | "-" | "plus" | "minus") { return none }
+  has_fraction = tokens.joins_number(at + 2, ".")
+  next = at + if has_fraction or tokens.joins_number(at + 2, ":") { 4 } else { 2 }
+
+  // In "9 am UTC - 5 pm UTC" and "09:00 UTC-11:00 UTC", the dash is no sign.
+  if tokens.text(next) is "am" | "pm" | "utc" | "gmt" { return none }
+  if not has_fraction and read_offset(tokens, at) is some(found) { return found }
+  if try tokens.digits(at + 1, 1, 2) <= 14 { Found { value: :unknown, next } } else { none }
 }
 
 // Reads "+2", "-05:00" or "+0530".
 fn read_offset(tokens: Tokens, at: Int) -> Found<ClockName>? {
   if tokens.text(at) is not ("+" | "-") or not tokens.is_number(at + 1) { return none }
-
-  // In "9 am UTC - 5 pm UTC", the dash is no sign.
   if tokens.text(at + 2) is "am" | "pm"
       or (tokens.text(at) == "-" and not tokens.is_joined(at + 1)) {
     return none
