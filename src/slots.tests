@@ -35,3 +35,11 @@ test "a part of the day settles am or pm" {
   expect means("5 at night") == "17/29"
   expect means("12 at night") == "24"
 }
+
+test "a time takes no pm from one that it would then come after" {
+  expect means("9 or 6 pm") == "9/21, 18"
+  expect means("9-10 or 6-7 pm") == "9-10/21-22, 18-19"
+  expect means("8 and 8 pm") == "8/20, 20"
+}
+
+test "twelve in the morning may be noon" { expect means("12:30 in the morning") == "0.5/12.5" }
