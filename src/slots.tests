@@ -43,3 +43,33 @@ test "a time takes no pm from one that it would then come after" {
 }
 
 test "twelve in the morning may be noon" { expect means("12:30 in the morning") == "0.5/12.5" }
+
+fn twelve_hour(hours: Int) -> Text { "{(hours + 11) % 12 + 1}" }
+
+// Nobody writes "1 or 2 pm" for two times that are thirteen hours apart.
+test "each time in a rising list keeps the meaning that was meant" {
+  for first in 1..23 {
+    for second in first + 1..=min(first + 12, 23) {
+      text = "{twelve_hour(first)} or {twelve_hour(second)} {if second < 12 { "am" } else { "pm" }}"
+      slots = read_slots(tokenize(text), 0) else panic("no times")
+      expect (text, slots.value[0].periods.any(period => period.start == first * hour))
+        == (text, true)
+    }
+  }
+}
+
+test "a part of the day keeps each time that people put in it" {
+  for (part, first, last) in [
+    (DayPart.morning, 0, 12),
+    (:afternoon, 12, 19),
+    (:evening, 16, 24),
+    (:night, 18, 29),
+  ] {
+    for meant in first..=last {
+      slots = read_slots(tokenize(twelve_hour(meant)), 0) else panic("no time")
+      periods = slots.value[0].during(part).periods
+      expect (part, meant, periods.any(period => period.start == meant * hour))
+        == (part, meant, true)
+    }
+  }
+}
