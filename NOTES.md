@@ -34,6 +34,7 @@ Days
 Times
 - "10:30" is flagged for am or pm. "09:30", "13:30" and a time after an ISO date are on the 24-hour clock.
 - "Friday at midnight" and "Friday at 12 am" are flagged. "Friday night at 1" is on Saturday.
+- In "3 or 4 pm", the first time takes the pm only if it's then up to three hours before the second. So the 9 of "9 or 6 pm" is flagged. So is "12:30 in the morning".
 - A range is as short as its words allow, so "11-1 pm" starts at 11:00.
 - Working hours and ranges include their start but not their end. Holidays aren't known.
 - The sender is among those who may be reported as off work.

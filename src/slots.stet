@@ -19,7 +19,7 @@ pub fn Slot.is_range(self) -> Bool { @periods.any(period => period.length > 0) }
 
 // The hours in which a time may be, if it's said to be in this part of the day.
 pub table DayPart | from_hour: Int | to_hour: Int {
-  morning         | 0              | 12
+  morning         | 0              | 13
   afternoon       | 12             | 19
   evening         | 15             | 25
   night           | 16             | 30
@@ -103,10 +103,11 @@ fn periods_between(start: SaidTime, end: SaidTime) -> List<Period>? {
   periods.filter(period => period.length == shortest)
 }
 
-// In "3 or 4 pm", the first time takes its pm from the second. That's only safe if they're close.
+// In "3 or 4 pm", the first time takes its pm from the second. That's only safe if it's then
+// shortly before it, unlike the 9 of "9 or 6 pm".
 fn Slot.leading_up_to(self, following: Slot) -> Slot {
   [only] = following.periods else return self
-  near = @periods.filter(period => (period.start - only.start).abs() <= 3 * hour)
+  near = @periods.filter(period => 0 < only.start - period.start <= 3 * hour)
   if near.is_empty() {
     self
   } else {
