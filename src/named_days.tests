@@ -1,4 +1,6 @@
 // A time is never shown as certain on a day other than the one that its sender named.
+import sim
+import ./calendar { Weekday }
 import ./chat { dana_reads, which_day }
 
 test "a time isn't taken for today if the message has another day that isn't read" {
@@ -20,4 +22,31 @@ test "a time isn't taken for today if the message has another day that isn't rea
 test "words that only look like days leave it today" {
   message = each("3pm on the first floor", "Version 19.1 is out. Call at 3pm?", "3pm this quarter")
   expect dana_reads(message) == dana_reads("today at 3pm")
+}
+
+// Drops, doubles or swaps letters before the "day" of a weekday's name.
+fn misspelled(weekday: Weekday) -> Text {
+  name = weekday.name
+  at = Sim.below(name.size - "day".size - 1)
+  sim.one_of([
+    name[..at] + name[at + 1..],
+    name[..at + 1] + name[at..],
+    name[..at] + name[at + 1..at + 2] + name[at..at + 1] + name[at + 2..],
+  ])
+}
+
+test "no way to name another day leaves a time certain to be today" (weekday: Weekday) {
+  days = sim.one_of([
+    "{weekday.name}s",
+    "most {weekday.name}s",
+    misspelled(weekday),
+    sim.one_of(["weekdays", "weekends", "workdays", "someday", "payday", "holidays"]),
+    sim.one_of(["tommorrow", "tomorow", "2morrow", "tmr", "tmw"]),
+    "{sim.one_of(["in a", "next"])} {sim.one_of(["fortnight", "month", "quarter", "year"])}",
+    "on the {sim.one_of(["first", "third", "twelfth", "twenty-second", "thirtieth"])}",
+    "{10 + Sim.below(19)}.{sim.one_of(["", "0"])}{1 + Sim.below(9)}",
+  ])
+
+  message = sim.one_of(["{days} at 15:00", "{days}, 15:00", "3pm ({days})", "3pm - {days}?"])
+  expect (message, dana_reads(message).has(dana_reads("today at 3pm")[0])) == (message, false)
 }
