@@ -233,15 +233,48 @@ fn Context.add_loose_token(edit self, tokens: Tokens, at: Int) {
     @names_other_period = true
   }
 
+  if hints_at_day(tokens, at) and not @leaves_out(at) { @may_name_a_day = true }
+}
+
+// Whether a token that's in no phrase may still name a day.
+fn hints_at_day(tokens: Tokens, at: Int) -> Bool {
+  word = tokens.text(at)
+
   // Hebrew, for one, has its own word for "tomorrow".
   is_other_script = word.chars.any(c => Int(c) >= 0x250 and unicode.is_letter(c))
-  is_odd_date = tokens.text(at - 1) == "on" and tokens.is_number(at)
-  if is_other_script
-      or is_odd_date
-      or words_about_days.has(word)
-      or (read_day(tokens, at) is not none and not @leaves_out(at)) {
-    @may_name_a_day = true
+  is_distant = word is "fortnight" | "month" | "quarter" | "year"
+    and (tokens.text(at - 1) == "next" or tokens.text(at - 2) == "in")
+  is_other_script
+    or is_distant
+    or word.trim_suffix("s").ends_with("day")  // as "Mondays", "payday" and "Wedensday" do
+    or words_about_days.has(word)
+    or read_day(tokens, at) is not none
+    or is_odd_date(tokens, at)
+}
+
+// Whether this is like "on 31/31", "on the twentieth" or "19.1", and not "on the first floor".
+fn is_odd_date(tokens: Tokens, at: Int) -> Bool {
+  if tokens.is_number(at) {
+    return tokens.text(at - 1) == "on"
+      or (is_dotted_date(tokens, at) and not tokens.is_word(at + 3))
   }
+
+  word = tokens.text(at)
+  is_ordinal = word is "first" | "second" | "third" | "fourth" | "fifth" | "sixth" | "seventh"
+      | "eighth" | "ninth" | "twelfth" | "twentieth" | "thirtieth"
+    or word.ends_with("enth")
+  is_ordinal
+    and (tokens.text(at - 1) == "the" or tokens.text(at - 2) is "twenty" | "thirty")
+    and (not tokens.is_word(at + 1) or tokens.text(at + 1) == "at")
+}
+
+// Whether this could be a day and a month as Israelis write them, though "19.1" is often a number.
+fn is_dotted_date(tokens: Tokens, at: Int) -> Bool {
+  tokens.digits(at, 1, 2) is some(1..=31)
+    and tokens.joins_number(at + 1, ".")
+    and tokens.digits(at + 2, 1, 2) is some(1..=12)
+    and not tokens.is_inside_something(at)
+    and not tokens.is_inside_something(at + 3)
 }
 
 // Whether this is like the "week" of "week of Jan 25", and not that of "a week of testing".
@@ -253,10 +286,11 @@ fn is_named_by_day(tokens: Tokens, at: Int) -> Bool {
     or read_day(tokens, at + 2) is not none
 }
 
-const words_about_days: [Str; 25] = [
-  "day", "days", "week", "weekend", "every", "weekly", "monthly", "holiday", "eve", "christmas",
-  "easter", "thanksgiving", "halloween", "shabbat", "passover", "pesach", "purim", "hanukkah",
-  "sukkot", "shavuot", "kippur", "hashanah", "tmr", "tommorow", "tomorow",
+const words_about_days: [Str; 30] = [
+  "day", "days", "week", "weekend", "weekends", "every", "weekly", "monthly", "holiday", "eve",
+  "christmas", "easter", "thanksgiving", "halloween", "shabbat", "passover", "pesach", "purim",
+  "hanukkah", "sukkot", "shavuot", "kippur", "hashanah", "tmr", "tmw", "tmrow", "morrow",
+  "tommorow", "tommorrow", "tomorow",
 ]
 
 // Whether the words next to a phrase change its day in a way that isn't understood, as in "a week

@@ -20,7 +20,12 @@ test "a time isn't taken for today if the message has another day that isn't rea
 }
 
 test "words that only look like days leave it today" {
-  message = each("3pm on the first floor", "Version 19.1 is out. Call at 3pm?", "3pm this quarter")
+  message = each(
+    "3pm on the first floor",
+    "At the booth at 3pm",
+    "Version 19.1 is out. Call at 3pm?",
+    "3pm this quarter",
+  )
   expect dana_reads(message) == dana_reads("today at 3pm")
 }
 
