@@ -1,7 +1,7 @@
 // A time is never shown as certain on a day other than the one that its sender named.
 import sim
 import ./calendar { Weekday }
-import ./chat { dana_reads, which_day }
+import ./chat { dana_reads, readings, which_day }
 
 test "a time isn't taken for today if the message has another day that isn't read" {
   message = each(
@@ -54,4 +54,60 @@ test "no way to name another day leaves a time certain to be today" (weekday: We
 
   message = sim.one_of(["{days} at 15:00", "{days}, 15:00", "3pm ({days})", "3pm - {days}?"])
   expect (message, dana_reads(message).has(dana_reads("today at 3pm")[0])) == (message, false)
+}
+
+// The note on the message's only time of day.
+fn time_note(message: Str) -> Text {
+  [note] = dana_reads(message)
+      .filter(note => note != which_day and not note.contains("the day from"))
+    else return which_day
+  note
+}
+
+const coming_tuesday = "Tue 12 Jan 2027 17:00 IST"
+
+test "a weekday beside its date isn't taken for the coming one" {
+  message = each(
+    "Jan 19, Tuesday at 10am",
+    "1/19 - Tuesday at 10am",
+    "Tuesday at 10am - Jan 19",
+    "Tuesday at 10am, Jan 19 if you can",
+  )
+
+  expect time_note(message) == "{which_day}: {coming_tuesday}; or Tue 19 Jan 2027 17:00 IST"
+}
+
+test "nor is one that other words move" {
+  message = each(
+    "In two weeks, Tuesday at 10am",
+    "Tuesday in two weeks at 10am",
+    "Week commencing Jan 25: Tuesday at 10am",
+    "w/c Jan 25, Tuesday at 10am",
+    "10am Tuesday 19.1",
+    "a week tomorrow at 10am",
+    "a year from today at 10am",
+    "this past Tuesday at 10am",
+    "the Tuesday after Jan 20 at 10am",
+    "Tuesday at 10am after Passover",
+    "next year on Jan 20 at 10am",
+    "In 2028, Jan 20 at 10am",
+    "in 2 business days at 10am",
+  )
+
+  expect time_note(message) == which_day
+}
+
+test "a date that isn't the weekday's own leaves it alone" {
+  message = each(
+    "Jan 12, Tuesday at 10am",
+    "I can't do Jan 20, Tuesday at 10am?",
+    "I'm away until Jan 19. Tuesday at 10am?",
+    "I'm back in two weeks. Tuesday at 10am?",
+    "Not tomorrow, Tuesday at 10am",
+    "Tuesday at 10am, 2nd floor",
+    "Tuesday at 10am after breakfast",
+    "I'm free all week, Tuesday at 10am?",
+  )
+
+  expect time_note(message) == coming_tuesday
 }
