@@ -1,5 +1,6 @@
 // A time is never shown as certain on a day other than the one that its sender named.
 import sim
+import time { Date }
 import ./calendar { Weekday }
 import ./chat { dana_reads, readings, which_day }
 
@@ -56,12 +57,10 @@ test "no way to name another day leaves a time certain to be today" (weekday: We
   expect (message, dana_reads(message).has(dana_reads("today at 3pm")[0])) == (message, false)
 }
 
-// The note on the message's only time of day.
+// The first note that gives a time of day, or else a flag with no reading.
 fn time_note(message: Str) -> Text {
-  [note] = dana_reads(message)
-      .filter(note => note != which_day and not note.contains("the day from"))
-    else return which_day
-  note
+  notes = dana_reads(message).filter(note => not note.contains("the day from"))
+  notes.first_where(note => note != which_day) else notes[0]
 }
 
 const coming_tuesday = "Tue 12 Jan 2027 17:00 IST"
@@ -110,4 +109,57 @@ test "a date that isn't the weekday's own leaves it alone" {
   )
 
   expect time_note(message) == coming_tuesday
+}
+
+// Expects the note to be the one that `date` gets, or a flag that lists that reading or none.
+fn expect_no_other_date(message: Str, date: Date) {
+  meant = dana_reads("{date} at 10am")[0]
+  listed = readings(time_note(message))
+  expect (message, listed.is_empty() or listed.has(meant)) == (message, true)
+}
+
+fn from_today(days: Int) -> Date {
+  calendar.add_days(Date { year: 2027, month: 1, day: 9 }, days)
+}
+
+type DaysAhead = Int where 8 <= it <= 250
+
+test "a weekday and its date mean that date, in either order" (days: DaysAhead) {
+  date = from_today(days)
+  weekday = calendar.weekday_of(date).name
+  month = time.month_names[date.month - 1]
+  written = sim.one_of([
+    "{month} {date.day}",
+    "{date.day} {month}",
+    "{date}",
+    "{date.month}/{date.day}",
+    "{date.day}.{date.month}",
+  ])
+
+  sign = sim.one_of([" ", ", ", " - ", ": "])
+  call = sim.one_of(["{weekday} at 10am", "10am {weekday}", "on {weekday} at 10am"])
+  message = sim.one_of([
+    "{written}{sign}{call}",
+    "{call}{sign}{written}",
+    "{call} ({written})",
+    "{call} [{written}]",
+    "{written} ({call})",
+  ])
+
+  expect_no_other_date(message, date)
+}
+
+type Weeks = Int where 1 <= it <= 9
+
+test "a day that's counted from another isn't taken for that other" (weeks: Weeks, is_back: Bool) {
+  (day, days) = sim.one_of([("today", 0), ("tomorrow", 1), ("Tuesday", 3)])
+  length = if weeks == 1 { "a week" } else { "{weeks} weeks" }
+  words = if is_back {
+    sim.one_of(["{length} ago {day}", "{length} before {day}"])
+  } else {
+    sim.one_of(["{length} {day}", "{length} from {day}", "{length} after {day}"])
+  }
+
+  message = sim.one_of(["{words} at 10am", "10am {words}", "It's {words}, 10am"])
+  expect_no_other_date(message, from_today(days + if is_back { -7 * weeks } else { 7 * weeks }))
 }
