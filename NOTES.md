@@ -29,7 +29,7 @@ Days
 - "3/4" is flagged, whoever sends it. So is a date that doesn't exist, isn't on the weekday that's named, or is outside the years 1000 to 9000.
 - A time with no day is today. It's flagged if it has passed, or if the message names or hints at another day, or has words in a script such as Hebrew. Any word that ends in "day" or "days" is such a hint, and so is a "19.1" with no word after it.
 - A day with no time is the whole of that day on the sender's clock. Someone is off for it only if they work in none of it.
-- A pattern that isn't understood, such as "every other Monday" or "a week from Friday", is flagged with no reading. So is a phrase with more than 8 readings.
+- A pattern that isn't understood, such as "every other Monday", "a week from Friday", "the Friday after Passover" or "in 2 business days", is flagged with no reading. So is a phrase with more than 8 readings.
 
 Times
 - "10:30" is flagged for am or pm. "09:30", "13:30" and a time after an ISO date are on the 24-hour clock.

@@ -83,7 +83,7 @@ Weekdays after "except", "apart from", "every day but" or "every weekday but" ar
 A time that names no clock is flagged `whose clock?`, with a reading for each member's, if "your" or "yours" stands directly before or after its phrase. So are the times that "and" or "or" joins to it. The rule doesn't ask what the word describes, so "your 10am talk" is flagged too. "Your" further off isn't noticed, apart from ", your end" and "(your side)", and nor are "their" and "Dana's" without "time". A place may be written with hyphens, as in "Tel-Aviv time".
 
 ### Which week?
-If a message has "the week of" or "Week of Jan 25", a bare weekday in it is flagged `which day?`, and the week isn't worked out. Other words don't move it. After "I'm away until Jan 20" or "w/c Jan 25", "Tuesday at 10am" is still the coming Tuesday, with no flag.
+If a message has "the week of", "Week of Jan 25", "week commencing" or "w/c", a bare weekday in it is flagged `which day?`, and the week isn't worked out. The same goes for one that's right beside "in two weeks". Beside a later date that's on that weekday, as in "Jan 19, Tuesday at 10am", it's flagged with both dates. Words further off don't move it. After "I'm away until Jan 20.", "Tuesday at 10am" is still the coming Tuesday, with no flag.
 
 ## What's proved, and what's tested
 No proof covers the reading of English. Each starts from the days, times, clocks and exceptions that were found in a message. Finding those, working out which dates "Monday" or "Jan 18" could be, and reading a member's hours are only tested. The proofs trust Stet's library to read a time zone table.

@@ -3,14 +3,14 @@ import unicode
 import ./calendar { Weekday }
 import ./clock_words { ClockName, read_distant_clock }
 import ./day_words { SaidDay, is_everyday_word, parse_month, read_day }
-import ./days { Day }
+import ./days { Day, SaidDate }
 import ./exceptions { Exception, read_exception }
-import ./phrases { Phrase, read_phrase, words_before_hours }
+import ./phrases { Phrase, read_phrase, starts_with_time, words_before_hours }
 import ./recurrences {
   Frequency, Recurrence, SaidRecurrence, every_day, read_every_week, read_repeat_word,
 }
 import ./slots { Period }
-import ./tokens { Tokens, tokenize }
+import ./tokens { Found, Tokens, tokenize }
 
 pub const max_mentions = 32
 
@@ -43,6 +43,7 @@ data Located {
   start: Int,
   end: Int,
   is_left_out: Bool,             // as "Friday at 9" is in "any day but Friday at 9"
+  is_modified: Bool,             // as "Friday" is in "a week from Friday"
   left_out: List<Weekday> = [],  // the days that are left out of it
   left_out_dates: List<SaidDay> = [],
 }
@@ -66,10 +67,11 @@ pub fn find_mentions(message: Str) -> List<Mention> {
   while at < tokens.items.size {
     if read_phrase(tokens, at) is some(found) {
       located = Located {
-        phrase: found.value,
+        phrase: with_days_beside(tokens, at, found),
         start: at,
         end: found.next,
         is_left_out: context.leaves_out(at),
+        is_modified: is_modified(tokens, at, found.next),
       }
 
       context.add_phrase(located)
@@ -92,7 +94,7 @@ pub fn find_mentions(message: Str) -> List<Mention> {
       position = tokens.items[located.word_end(tokens) - 1].end
       quote = Text.from_chars(chars[tokens.items[located.start].start..position])
       clocks = context.clocks_for(located.phrase, has_your)
-      is_unknown = located.is_left_out or is_modified(tokens, located)
+      is_unknown = located.is_left_out or located.is_modified
       for subject in subjects(located, context, is_unknown, has_recurring) {
         if mentions.size == max_mentions { fail TooManyMentions {} }
         mentions.push(Mention {
@@ -211,6 +213,7 @@ fn Context.add_phrase(edit self, located: Located) {
   if located.is_left_out { return }
   if phrase is :recurring(_, _) { @may_name_a_day = true }
   :dated(days, _) = phrase else return
+  if located.is_modified and not days.is_empty() { @may_name_a_day = true }
   for day in days {
     for choice in day.choices { @named_days.push_unique(choice) }
   }
@@ -228,6 +231,7 @@ fn Context.add_loose_token(edit self, tokens: Tokens, at: Int) {
     | "every" | "each"
   if is_month
       or word is "weeks" | "months"
+      or tokens.after(at, ["w / c"]) is not none
       or ((is_pointed_at or is_named_by_day(tokens, at))
         and word is "week" | "weekend" | "month" | "year") {
     @names_other_period = true
@@ -256,7 +260,7 @@ fn hints_at_day(tokens: Tokens, at: Int) -> Bool {
 fn is_odd_date(tokens: Tokens, at: Int) -> Bool {
   if tokens.is_number(at) {
     return tokens.text(at - 1) == "on"
-      or (is_dotted_date(tokens, at) and not tokens.is_word(at + 3))
+      or (read_dotted_date(tokens, at) is not none and not tokens.is_word(at + 3))
   }
 
   word = tokens.text(at)
@@ -268,17 +272,22 @@ fn is_odd_date(tokens: Tokens, at: Int) -> Bool {
     and (not tokens.is_word(at + 1) or tokens.text(at + 1) == "at")
 }
 
-// Whether this could be a day and a month as Israelis write them, though "19.1" is often a number.
-fn is_dotted_date(tokens: Tokens, at: Int) -> Bool {
-  tokens.digits(at, 1, 2) is some(1..=31)
-    and tokens.joins_number(at + 1, ".")
-    and tokens.digits(at + 2, 1, 2) is some(1..=12)
+// Reads a day and a month as Israelis write them, though "19.1" is often just a number.
+fn read_dotted_date(tokens: Tokens, at: Int) -> Day? {
+  (day, month) = (try tokens.digits(at, 1, 2), try tokens.digits(at + 2, 1, 2))
+  is_whole = tokens.joins_number(at + 1, ".")
     and not tokens.is_inside_something(at)
     and not tokens.is_inside_something(at + 3)
+  if is_whole and 1 <= day <= 31 and 1 <= month <= 12 {
+    :date(SaidDate { day, month })
+  } else {
+    none
+  }
 }
 
 // Whether this is like the "week" of "week of Jan 25", and not that of "a week of testing".
 fn is_named_by_day(tokens: Tokens, at: Int) -> Bool {
+  if tokens.text(at + 1) is "commencing" | "starting" | "beginning" { return true }
   if tokens.text(at + 1) != "of" { return false }
   not tokens.is_word(at - 1)
     or tokens.is_number(at + 2)
@@ -293,21 +302,96 @@ const words_about_days: [Str; 30] = [
   "tommorow", "tommorrow", "tomorow",
 ]
 
-// Whether the words next to a phrase change its day in a way that isn't understood, as in "a week
-// from Monday" or "the Friday after next".
-fn is_modified(tokens: Tokens, located: Located) -> Bool {
-  before = tokens.text(located.start - 1)
-  is_counted = before is "from" | "after" | "before" | "on"
-    and tokens.text(located.start - 2) is "day" | "days" | "week" | "weeks" | "month" | "months"
-      | "fortnight"
+const signs_between: [Str; 5] = [",", "-", ":", "(", "["]
+
+// In "Jan 19, Tuesday at 10 am", the weekday may be that date's, or the date may be about something
+// else. A date that's on another weekday then adds no reading.
+fn with_days_beside(tokens: Tokens, start: Int, found: Found<Phrase>) -> Phrase {
+  :dated([day], slots) = found.value else return found.value
+  weekday = day.bare_weekday else return found.value
+  var choices = day.choices
+  for other in days_before(tokens, start) + days_after(tokens, found.next) {
+    match other {
+      :date(said) if said.weekday is none => choices.push(:date(SaidDate { ..said, weekday }))
+      :from_today(days) if days >= 7 => choices.push(other)
+      else => {}
+    }
+  }
+
+  :dated([SaidDay { ..day, choices }], slots)
+}
+
+// Returns where the words before a phrase end, past a sign and an "on" or "at".
+fn end_before(tokens: Tokens, start: Int) -> Int {
+  word_at = if tokens.text(start - 1) is "on" | "at" { start - 1 } else { start }
+  if signs_between.has(tokens.text(word_at - 1)) { word_at - 1 } else { word_at }
+}
+
+fn days_before(tokens: Tokens, start: Int) -> List<Day> {
+  end = end_before(tokens, start)
+  if read_dotted_date(tokens, end - 3) is some(date) { return [date] }
+  for at in end - max_date_tokens..end {
+    if read_day(tokens, at) is some(day) and day.next == end { return day.value.choices }
+  }
+
+  []
+}
+
+const max_date_tokens = 7  // as in "the 19th of January, 2027"
+
+// A day with a time of its own isn't returned, and nor is the "2nd" of "2nd floor".
+fn days_after(tokens: Tokens, end: Int) -> List<Day> {
+  at = tokens.skip(end, signs_between)
+  if read_dotted_date(tokens, at) is some(date) { return [date] }
+  day = read_day(tokens, at) else return []
+  is_other =
+    starts_with_time(tokens, day.next) or (day.value.needs_time and tokens.is_word(day.next))
+  if is_other { [] } else { day.value.choices }
+}
+
+// Whether the words next to a phrase change its day in a way that isn't understood.
+fn is_modified(tokens: Tokens, start: Int, end: Int) -> Bool {
+  is_moved_from_before(tokens, start) or is_moved_from_after(tokens, start, end)
+}
+
+// As in "a week from Monday", "two weeks today", "the first Monday" or "in 2 business days".
+fn is_moved_from_before(tokens: Tokens, start: Int) -> Bool {
+  (two_back, before) = (tokens.text(start - 2), tokens.text(start - 1))
+  is_length = two_back is "day" | "days" | "week" | "weeks" | "month" | "months" | "fortnight"
+    | "year" | "years"
+  is_counted = (before is "from" | "after" | "before" | "on" and is_length)
+    or (before is "week" | "weeks" | "fortnight"
+      and (two_back == "a" or is_count(tokens, start - 2)))
+    or (before is "after" | "before" and calendar.parse_weekday(two_back) is not none)
+    or (two_back is "in" | "within"
+      and tokens.text(start + 1) == "days"
+      and is_count(tokens, start - 1))
+  year_at = end_before(tokens, start) - 2
   is_counted
-    or before is "every" | "each" | "other" | "alternate" | "following" | "previous" | "first"
-      | "second" | "third" | "fourth" | "fifth" | "st" | "nd" | "rd" | "th"
-    or tokens.after(located.end, [
+    or before is "every" | "each" | "other" | "alternate" | "alternating" | "following" | "previous"
+      | "past" | "next" | "ago" | "first" | "second" | "third" | "fourth" | "fifth" | "st" | "nd"
+      | "rd" | "th"
+    or tokens.after(year_at, ["next year", "last year"]) is not none
+    or (tokens.text(year_at) == "in" and is_year(tokens, year_at + 1))
+}
+
+// As in "the Friday after next" or "Friday at 3 pm after Passover".
+fn is_moved_from_after(tokens: Tokens, start: Int, end: Int) -> Bool {
+  has_weekday = any at in start..end { calendar.parse_weekday(tokens.text(at)) is not none }
+  is_counted = has_weekday
+    and tokens.text(end) is "after" | "before"
+    and (read_day(tokens, end + 1) is not none or words_about_days.has(tokens.text(end + 1)))
+  is_counted
+    or (tokens.text(end) is "of" | "in" and is_year(tokens, end + 1))
+    or tokens.after(end, [
       "week", "after next", "after that", "weekly", "every week", "before last", "next year",
-      "last year",
+      "last year", "of next year", "of last year",
     ]) is not none
 }
+
+fn is_count(tokens: Tokens, at: Int) -> Bool { tokens.count(at) is not none }
+
+fn is_year(tokens: Tokens, at: Int) -> Bool { tokens.digits(at, 4, 4) is some(2000..=2099) }
 
 // A phrase has a subject for each of its days and each of its times. `is_joined` says whether it's
 // in a list with a recurring time.
@@ -413,8 +497,9 @@ fn has_your_beside(tokens: Tokens, located: Located) -> Bool {
 }
 
 // After "next week is better", "Monday" needn't be the coming one. Nor need it near "every week",
-// unless it's already read both ways.
+// unless it's already read both ways, or in "Monday in two weeks".
 fn Context.casts_doubt_on(self, day: SaidDay, may_be_weekly: Bool) -> Bool {
-  (@names_other_period or (@says_every_week and not may_be_weekly))
+  is_weeks_away = day.choices.any(choice => choice is :from_today(days) and days >= 7)
+  (@names_other_period or is_weeks_away or (@says_every_week and not may_be_weekly))
     and day.choices.any(choice => choice.depends_on_context())
 }

@@ -70,6 +70,7 @@ test "a weekday beside its date isn't taken for the coming one" {
     "Jan 19, Tuesday at 10am",
     "1/19 - Tuesday at 10am",
     "Tuesday at 10am - Jan 19",
+    "10am Tuesday 19.1",
     "Tuesday at 10am, Jan 19 if you can",
   )
 
@@ -82,7 +83,6 @@ test "nor is one that other words move" {
     "Tuesday in two weeks at 10am",
     "Week commencing Jan 25: Tuesday at 10am",
     "w/c Jan 25, Tuesday at 10am",
-    "10am Tuesday 19.1",
     "a week tomorrow at 10am",
     "a year from today at 10am",
     "this past Tuesday at 10am",
@@ -104,6 +104,7 @@ test "a date that isn't the weekday's own leaves it alone" {
     "I'm back in two weeks. Tuesday at 10am?",
     "Not tomorrow, Tuesday at 10am",
     "Tuesday at 10am, 2nd floor",
+    "Release 3.4 Tuesday at 10am",
     "Tuesday at 10am after breakfast",
     "I'm free all week, Tuesday at 10am?",
   )
