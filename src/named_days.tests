@@ -164,3 +164,16 @@ test "a day that's counted from another isn't taken for that other" (weeks: Week
   message = sim.one_of(["{words} at 10am", "10am {words}", "It's {words}, 10am"])
   expect_no_other_date(message, from_today(days + if is_back { -7 * weeks } else { 7 * weeks }))
 }
+
+test "a day in a list isn't cut off from the list's month, year or week" {
+  expect dana_reads("March 19th or 20th at 10am")[1]
+    == "{which_day}: Wed 20 Jan 2027 17:00 IST; or Sat 20 Mar 2027 16:00 IST, outside your hours"
+  expect dana_reads("March 3 or March 4, 2028 at 10am")[0].starts_with(which_day)
+  expect dana_reads("Tuesday or Wednesday last week at 10am")[0]
+    == "{which_day}: Tue 5 Jan 2027 17:00 IST; or {coming_tuesday}"
+}
+
+test "it isn't flagged if that comes to the same date" {
+  expect dana_reads(each("Jan 12th or 13th at 10am", "Tuesday or Wednesday next week at 10am"))
+    == [coming_tuesday, "Wed 13 Jan 2027 17:00 IST"]
+}
