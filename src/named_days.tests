@@ -177,3 +177,29 @@ test "it isn't flagged if that comes to the same date" {
   expect dana_reads(each("Jan 12th or 13th at 10am", "Tuesday or Wednesday next week at 10am"))
     == [coming_tuesday, "Wed 13 Jan 2027 17:00 IST"]
 }
+
+type DayOfMonth = Int where 1 <= it <= 28
+
+test "each day in a list may mean what it does when it's written out" (
+  numbers: (DayOfMonth, DayOfMonth),
+  weekdays: (Weekday, Weekday),
+) {
+  month = sim.one_of(time.month_names.map(name => "{name}"))
+  week = sim.one_of(["last", "this", "next"])
+  (m, n) = ("{numbers.0}th", "{numbers.1}th")
+  (v, w) = (weekdays.0.name, weekdays.1.name)
+  joiner = sim.one_of([" or ", " and ", ", or on "])
+  (short, in_full) = sim.one_of([
+    (["{month} {m}", n], ["{month} {m}", "{month} {n}"]),
+    (["the {m}", "the {n} of {month} 2028"], ["{month} {m} 2028", "{month} {n} 2028"]),
+    (["{month} {m}", "{month} {n}, 2028"], ["{month} {m} 2028", "{month} {n} 2028"]),
+    (["{v}", "{w} {week} week"], ["{v} {week} week", "{w} {week} week"]),
+    (["{week} week on {v}", "{w}"], ["{v} {week} week", "{w} {week} week"]),
+  ])
+
+  message = "{short.join(joiner)} at 10am"
+  for i, note in dana_reads(message) {
+    meant = readings(dana_reads("{in_full[i]} at 10am")[0])
+    expect (message, meant.all(reading => readings(note).has(reading))) == (message, true)
+  }
+}
