@@ -44,7 +44,21 @@ pub fn read_days(tokens: Tokens, at: Int) -> Found<List<SaidDay>>? {
   }
 
   days.truncate(list_size)
-  Found { value: days, next: list_end }
+  Found { value: List.filled_by(days.size, i => completed(days, i)), next: list_end }
+}
+
+// In "March 19th or 20th", the 20th may be in March too, or be the coming one.
+fn completed(days: [SaidDay], index: Size) -> SaidDay {
+  var day = copy days[index]
+  for choice in days[index].choices {
+    for i, other in days {
+      for full in other.choices.filter_map(named => choice.completed_by(named, index > i)) {
+        day.choices.push_unique(full)
+      }
+    }
+  }
+
+  day
 }
 
 pub fn read_day(tokens: Tokens, at: Int) -> Found<SaidDay>? {

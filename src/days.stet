@@ -50,6 +50,19 @@ pub fn Day.depends_on_context(self) -> Bool {
   }
 }
 
+// Returns this day in the week, month or year of `other`, if only that one names it. A "next" only
+// reaches the days that come after it in a list.
+pub fn Day.completed_by(self, other: Day, comes_after: Bool) -> Day? {
+  match (self, other) {
+    (:plain(weekday), :next(_)) if comes_after => :next(weekday)
+    (:plain(weekday), :last(_)) if comes_after => :last(weekday)
+    (:plain(weekday), :in_week(_, weeks)) => :in_week(weekday, weeks)
+    (:date(own), :date(said)) if own.year is none =>
+      :date(SaidDate { ..own, month: own.month else said.month, year: said.year })
+    else => none
+  }
+}
+
 // Returns how many days away a day of this or another week is. For some people a week starts on
 // Sunday and for others on Monday, so there's an answer for each.
 fn in_week(today: Weekday, weekday: Weekday, weeks: Int) -> List<Int> {

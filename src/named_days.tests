@@ -170,7 +170,7 @@ test "a day in a list isn't cut off from the list's month, year or week" {
     == "{which_day}: Wed 20 Jan 2027 17:00 IST; or Sat 20 Mar 2027 16:00 IST, outside your hours"
   expect dana_reads("March 3 or March 4, 2028 at 10am")[0].starts_with(which_day)
   expect dana_reads("Tuesday or Wednesday last week at 10am")[0]
-    == "{which_day}: Tue 5 Jan 2027 17:00 IST; or {coming_tuesday}"
+    == "{which_day}: Tue 29 Dec 2026 17:00 IST; or {coming_tuesday}"
 }
 
 test "it isn't flagged if that comes to the same date" {
@@ -194,6 +194,7 @@ test "each day in a list may mean what it does when it's written out" (
     (["the {m}", "the {n} of {month} 2028"], ["{month} {m} 2028", "{month} {n} 2028"]),
     (["{month} {m}", "{month} {n}, 2028"], ["{month} {m} 2028", "{month} {n} 2028"]),
     (["{v}", "{w} {week} week"], ["{v} {week} week", "{w} {week} week"]),
+    (["{week} {v}", "{w}"], ["{week} {v}", "{week} {w}"]),
     (["{week} week on {v}", "{w}"], ["{v} {week} week", "{w} {week} week"]),
   ])
 
