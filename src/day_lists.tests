@@ -1,4 +1,6 @@
 // A time that's given for several days is never shown as certain for just some of them.
+import sim
+import ./calendar { Weekday }
 import ./chat { dana_reads, once_or_repeating, sam_is_told, which_day }
 
 test "a list of days may be joined in other ways" {
@@ -40,4 +42,42 @@ test "the end of a range of dates isn't taken for all of it" {
 
 test "two days with only a comma between them are no list" {
   expect dana_reads("I can't do Sunday, Monday at 10am?")[1] == dana_reads("Monday at 10am")[0]
+}
+
+// Expects each day to be in a note that gives the time, unless the time is flagged with no reading.
+fn expect_all_days(message: Str, days: [Text]) {
+  notes = dana_reads(message).filter(note => not note.contains("the day from"))
+  is_complete = days.all(day => notes.any(note => note.contains(day)))
+  expect (message, is_complete or notes.has(which_day)) == (message, true)
+}
+
+fn with_time(days: Str) -> Text {
+  sim.one_of(["{days} at 10am", "{days} 10-11 am", "10am {days}", "Is 10am on {days} OK?"])
+}
+
+test "however weekdays are listed, the time is given for each" (days: [Weekday; 3]) {
+  listed = days[..2 + Sim.below(2)]
+  (every_word, ending) = sim.one_of([("", ""), ("", "s"), ("every ", "")])
+  names = listed.map(day => if ending == "s" { "{day.name}s" } else { "{day.name}" })
+  joiner =
+    sim.one_of([" and ", " or ", " & ", " + ", "/", " and on ", ", or ", " and {every_word}"])
+  expect_all_days(with_time(every_word + names.join(joiner)), listed.map(day => "{day.short}"))
+}
+
+test "however a range of weekdays is written, the time is given for each" (
+  first: Weekday,
+  last: Weekday,
+) {
+  joiner = sim.one_of(["-", " - ", " to ", " through ", " until "])
+  (before, after) = sim.one_of([("", ""), ("every ", ""), ("next ", ""), ("", " next week")])
+  days = "{before}{first.short}{joiner}{last.short}{after}"
+  expect_all_days(with_time(days), first.through(last).map(day => "{day.short}"))
+}
+
+type DayOfMonth = Int where 1 <= it <= 28
+
+test "however two dates share a month, the time is given for each" (m: DayOfMonth, n: DayOfMonth) {
+  joiner = sim.one_of(["-", " to ", " or ", " and ", " & "])
+  days = sim.one_of(["{m}{joiner}{n} March", "March {m}{joiner}{n}", "{m}th{joiner}{n}th of March"])
+  expect_all_days(with_time(days), [" {m} Mar", " {n} Mar"])
 }
