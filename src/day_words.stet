@@ -33,7 +33,8 @@ pub fn read_days(tokens: Tokens, at: Int) -> Found<List<SaidDay>>? {
   first = try read_day(tokens, at)
   var days: List<SaidDay> = [first.value], next = first.next, list_size = 1, list_end = next
   while days.size < max_list_size
-      and tokens.after(next, [", or", ", and", "or", "and", "/", ","]) is some(after_joiner) {
+      and tokens.after(next, [", or", ", and", "or", "and", "&", "+", "/", ","])
+        is some(after_joiner) {
     further = read_day(tokens, tokens.skip(after_joiner, ["on"])) else break
     days.push(further.value)
     next = further.next

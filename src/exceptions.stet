@@ -2,7 +2,7 @@
 import ./calendar { Weekday }
 import ./day_words { SaidDay, read_day, read_days }
 import ./phrases { starts_with_time }
-import ./recurrences { parse_weekday_or_plural }
+import ./recurrences { parse_weekday_or_plural, skip_full_stop }
 import ./slots { DayPart }
 import ./tokens { Found, Tokens, max_list_size }
 
@@ -45,10 +45,7 @@ pub fn read_exception(tokens: Tokens, at: Int) -> Exception? {
       break
     }
 
-    // The full stop of "Fri." doesn't end the list.
-    name = tokens.text(found.end - 1)
-    is_short = calendar.parse_weekday(name) is some(weekday) and name != weekday.name
-    joiner_at = if is_short { tokens.skip(found.end, ["."]) } else { found.end }
+    joiner_at = skip_full_stop(tokens, found.end)
     item_at = tokens.after(joiner_at, [", and", ", or", "( and", "and", "or", "nor", "&", "/", ","])
       else break
   }

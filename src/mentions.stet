@@ -2,6 +2,7 @@
 import unicode
 import ./calendar { Weekday }
 import ./clock_words { ClockName, read_distant_clock }
+import ./day_runs { has_part_of_dates, weekday_run }
 import ./day_words { SaidDay, is_everyday_word, parse_month, read_day }
 import ./days { Day, SaidDate }
 import ./exceptions { Exception, read_exception }
@@ -44,6 +45,7 @@ data Located {
   end: Int,
   is_left_out: Bool,             // as "Friday at 9" is in "any day but Friday at 9"
   is_modified: Bool,             // as "Friday" is in "a week from Friday"
+  run: List<Weekday>?,           // the days of "Mon to Fri", if it only has one of them
   left_out: List<Weekday> = [],  // the days that are left out of it
   left_out_dates: List<SaidDay> = [],
 }
@@ -66,14 +68,7 @@ pub fn find_mentions(message: Str) -> List<Mention> {
   for i in 0..tokens.items.size { context.add_token(tokens, i) }
   while at < tokens.items.size {
     if read_phrase(tokens, at) is some(found) {
-      located = Located {
-        phrase: with_days_beside(tokens, at, found),
-        start: at,
-        end: found.next,
-        is_left_out: context.leaves_out(at),
-        is_modified: is_modified(tokens, at, found.next),
-      }
-
+      located = locate(tokens, at, found, phrases, context)
       context.add_phrase(located)
       phrases.push(located)
       at = found.next
@@ -110,6 +105,35 @@ pub fn find_mentions(message: Str) -> List<Mention> {
   }
 
   mentions
+}
+
+fn locate(
+  tokens: Tokens,
+  start: Int,
+  found: Found<Phrase>,
+  earlier: [Located],
+  context: Context,
+) -> Located {
+  end = found.next
+  free_from = earlier.last_where(located => not located.phrase.slots().is_empty())?.end else 0
+  run = weekday_run(tokens, free_from, start, end)
+  is_cut_off = match found.value {
+    :dated(days, _) => has_part_of_dates(tokens, free_from, start, end)
+      or (run is not none and days.all(day => day.bare_weekday is none))
+    // "Every Monday until Friday" may be a range, unless that Friday has a date.
+    :recurring(_, _) =>
+      run is not none and read_day(tokens, end + 1)?.value.bare_weekday is not none
+    :from_now(_) => false
+  }
+
+  Located {
+    phrase: with_days_beside(tokens, start, found),
+    start,
+    end,
+    is_left_out: context.leaves_out(start),
+    is_modified: is_cut_off or is_modified(tokens, start, end),
+    run,
+  }
 }
 
 // A note mustn't split a word such as "Monday's".
@@ -417,6 +441,10 @@ fn subjects(
       if slots.is_empty() { return [Subject.whole_day(choices)] }
       slots.map(slot => {
         if slot.is_between_days { return Subject.timed([], slot.periods) }
+        if located.run is some(run) {
+          return Subject.once_or_repeating(choices, slot.during(day.part).periods, :on(run))
+        }
+
         context.time_on(day, choices, slot.during(day.part).periods, may_be_weekly)
       })
     })
@@ -459,7 +487,12 @@ fn Context.time_on(
 
 // With no time, "every Friday" is restated as the coming Friday. "Every day" needs no note.
 fn coming_days(days: SaidRecurrence, left_out: [Weekday]) -> List<Subject> {
-  [:on(weekdays)] = days.choices else return []
+  var weekdays = List<Weekday>()
+  for choice in days.choices {
+    :on(named) = choice else return []
+    for weekday in named { weekdays.push_unique(weekday) }
+  }
+
   if weekdays.size >= 7 { return [] }
   kept = weekdays.filter(weekday => not left_out.has(weekday))
   if kept.is_empty() {

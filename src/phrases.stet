@@ -2,7 +2,7 @@
 import ./calendar { hour, minute }
 import ./day_words { SaidDay, read_day, read_days }
 import ./exceptions { skip_exception }
-import ./recurrences { SaidRecurrence, every_day, read_every_week, read_recurrence }
+import ./recurrences { SaidRecurrence, every_day, read_every_week, read_recurrence, skip_full_stop }
 import ./slots { Slot, may_follow_bare_time, read_slots, with_clock }
 import ./tokens { Found, Tokens }
 
@@ -17,7 +17,13 @@ pub fn read_phrase(tokens: Tokens, at: Int) -> Found<Phrase>? {
   var found = try read_longest(tokens, at)
   if last_listed_days(tokens, at, found.next) is some(last)
       and starts_with_time(tokens, last.next) {
-    found = try read_up_to(tokens, at, last.value)
+    joiner_at = if found.value is :recurring(_, _) {
+      start_of_listed_days(tokens, at, last.value)
+    } else {
+      last.value
+    }
+
+    found = try read_up_to(tokens, at, joiner_at)
   }
 
   phrase = with_later_clock(tokens, found)
@@ -35,7 +41,7 @@ fn read_longest(tokens: Tokens, at: Int) -> Found<Phrase>? {
 // last of them, and where that day ends.
 fn last_listed_days(tokens: Tokens, start: Int, end: Int) -> Found<Int>? {
   for at in reverse start + 1..end {
-    if tokens.text(at) is not ("and" | "or" | "&" | ",") { continue }
+    if tokens.text(at) is not ("and" | "or" | "&" | "+" | "/" | ",") { continue }
     days_at = tokens.skip(at + 1, ["on"])
     next =
       (read_recurrence(tokens, days_at)?.next else read_day(tokens, days_at)?.next) else continue
@@ -43,6 +49,18 @@ fn last_listed_days(tokens: Tokens, start: Int, end: Int) -> Found<Int>? {
   }
 
   none
+}
+
+// In "9 am every Monday and on Tuesday or Friday at 3 pm", the "on" shows where the later phrase's
+// days start. Without one, they start at the last joiner.
+fn start_of_listed_days(tokens: Tokens, start: Int, last_joiner: Int) -> Int {
+  for at in reverse start + 1..=last_joiner {
+    if tokens.text(at) is "and" | "or" | "&" and tokens.text(at + 1) is "on" | "every" | "each" {
+      return at
+    }
+  }
+
+  last_joiner
 }
 
 // In "9 am on Mondays and Friday at 3 pm", the last day starts a phrase of its own, so this one
@@ -147,7 +165,12 @@ fn read_day_then_time(tokens: Tokens, at: Int) -> Found<Phrase>? {
 }
 
 fn read_slots_after_day(tokens: Tokens, at: Int, is_daily: Bool = false) -> Found<List<Slot>>? {
-  word_at = tokens.skip(at, [",", "-", ":", ")", "t"])
+  word_at = if tokens.text(at + 1) == "at" and skip_full_stop(tokens, at) > at {
+    at + 1
+  } else {
+    tokens.skip(at, [",", "-", ":", ")", "t"])
+  }
+
   slots_at = tokens.skip(word_at, words_before_hours)
   var slots = try read_whole_slots(tokens, slots_at)
 

@@ -86,16 +86,29 @@ fn read_choices(tokens: Tokens, at: Int, has_every: Bool) -> Found<List<Recurren
   Found { value: weekdays, next } = try read_weekdays(tokens, at)
   is_plural = calendar.parse_weekday(tokens.text(at)) is none
   is_range = next > at + 1 and tokens.text(at + 1) is "-" | "through" | "thru"
-  if has_every or is_plural or is_range { Found { value: [:on(weekdays)], next } } else { none }
+  if not (has_every or is_plural or is_range) { return none }
+
+  // "Mondays or Fridays" has a reading for each.
+  var choices: List<Recurrence> = [:on(weekdays)], end = next
+  while choices.size < max_list_size and tokens.after(end, [", or", "or"]) is some(other_at) {
+    other = read_weekdays(tokens, tokens.skip(other_at, words_before_weekdays)) else break
+    choices.push(:on(other.value))
+    end = other.next
+  }
+
+  Found { value: choices, next: end }
 }
+
+const words_before_weekdays: [Str; 3] = ["on", "every", "each"]
 
 // Reads "Mondays", "Monday, Tuesday and Friday" or "Sun-Thu", and lists each day once.
 fn read_weekdays(tokens: Tokens, at: Int) -> Found<List<Weekday>>? {
   var last = try parse_weekday_or_plural(tokens.text(at))
   var weekdays: List<Weekday> = [last], next = at + 1
   for _ in 1..max_list_size {
-    range_end_at = tokens.after(next, ["-", "to", "through", "thru"])
-    name_at = (range_end_at else tokens.after(next, [", and", "and", "&", "/", ","])) else break
+    joiner_at = skip_full_stop(tokens, next)
+    range_end_at = tokens.after(joiner_at, ["-", "to", "through", "thru"])
+    name_at = (range_end_at else after_list_joiner(tokens, joiner_at)) else break
     weekday = parse_weekday_or_plural(tokens.text(name_at)) else break
     first = if range_end_at is none { weekday } else { last }
     for named in first.through(weekday) { weekdays.push_unique(named) }
@@ -104,6 +117,18 @@ fn read_weekdays(tokens: Tokens, at: Int) -> Found<List<Weekday>>? {
   }
 
   Found { value: weekdays, next }
+}
+
+fn after_list_joiner(tokens: Tokens, at: Int) -> Int? {
+  next = tokens.after(at, [", and", "and", "&", "+"]) else return tokens.after(at, ["/", ","])
+  tokens.skip(next, words_before_weekdays)
+}
+
+// Returns the position after the full stop of "Fri.", if that's what is here.
+pub fn skip_full_stop(tokens: Tokens, at: Int) -> Int {
+  name = tokens.text(at - 1)
+  is_short = calendar.parse_weekday(name) is some(weekday) and name != weekday.name
+  if is_short { tokens.skip(at, ["."]) } else { at }
 }
 
 pub fn parse_weekday_or_plural(word: Str) -> Weekday? {
