@@ -555,3 +555,28 @@ test "nobody is told anything about a date that's left out" (is_iso: Bool) {
 
   for line in all_told(message) { expect not line.contains(" {shown}") }
 }
+
+test "other everyday words leave a day out too" {
+  message = each(
+    "every weekday excluding Friday at 10am",
+    "every weekday other than Friday at 10am",
+    "every weekday but not Friday at 10am",
+    "every weekday at 10am (not Fridays)",
+  )
+
+  expect all_told(message) == all_told("Mon-Thu at 10am")
+}
+
+test "a time may come before the day that's left out" {
+  expect all_told("every weekday at 10am except 10am Friday")
+    == all_told("every weekday at 10am except Friday at 10am")
+}
+
+test "a left-out date that could be two is flagged" {
+  expect dana_reads("every Monday at 10am except 1/11") == [every_monday, which_day]
+}
+
+test "a not that isn't about a recurring time leaves nothing out" {
+  expect dana_reads("Monday at 10am, not Friday") == [monday, dana_reads("Friday")[0]]
+  expect dana_reads("every Monday at 10am, not just Mondays in winter") == [every_monday]
+}
