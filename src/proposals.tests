@@ -271,7 +271,12 @@ type SomeDays = List<Weekday> where 1 <= it.size <= 3
 fn leaving_out(days: SomeDays) -> Text {
   names = days.map(day => sim.one_of(["{day.name}", "{day.name}s", "{day.short}"]))
   list = names.join(sim.one_of([" and ", " or ", ", ", "/", " and on "]))
-  "{sim.one_of(["except", "apart from", "except on", "except for"])} {list}"
+  words = sim.one_of([
+    "except", "apart from", "except on", "except for", "excluding", "other than", "but not",
+    "but not on",
+  ])
+
+  "{words} {list}"
 }
 
 fn every_but(days: [Weekday], left_out: [Weekday], time: Str) -> Text {
@@ -296,7 +301,7 @@ test "leaving days out is the same as listing the others" (left_out: SomeDays, a
     "at {time} {often}{exception}",
     "{often} at {time} on Zoom{exception}",
     "{exception} standup is {often} at {time}",
-    "{often} at {time}. Except {words.trim_prefix("except ").trim_prefix("apart from ")}.",
+    "{often} at {time}. {words[..1].upper_ascii()}{words[1..]}.",
   ])
 
   expect all_told(message) == all_told(every_but(days, left_out, time))
@@ -579,4 +584,20 @@ test "a left-out date that could be two is flagged" {
 test "a not that isn't about a recurring time leaves nothing out" {
   expect dana_reads("Monday at 10am, not Friday") == [monday, dana_reads("Friday")[0]]
   expect dana_reads("every Monday at 10am, not just Mondays in winter") == [every_monday]
+}
+
+type DaysAhead = Int where 1 <= it <= 366
+
+test "however a left-out date is written, it has a flag of its own" (days: DaysAhead) {
+  date = calendar.add_days(Date { year: 2027, month: 1, day: 9 }, days)
+  written = sim.one_of([
+    "{date}",
+    "{date.month}/{date.day}",
+    "{date.day}/{date.month}",
+    "the {date.day}th",
+    calendar.date_text(date).lower_ascii(),
+  ])
+
+  expect dana_reads("every day at 11am except {written}").size == 2
+  expect sam_is_told("every day at 11am except {written}").last() == "UNCLEAR"
 }
