@@ -76,11 +76,11 @@ A time on a bare weekday that "and" or "or" joins to a recurring one is flagged 
 The rule doesn't ask what the word describes, so "the weekly report on Monday at 10am" is flagged too. Other words, such as "regular" or "annual", aren't noticed. A full date isn't flagged, and nor is a time that's recurring already, so "biweekly on Mondays at 10am" is shown as every Monday. A time that's flagged with no reading gets none from this rule.
 
 ### Days that are left out
-Weekdays after "except", "apart from", "every day but" or "every weekday but" are left out of a recurring time, and get no note. They may come before or after its time, with or without a comma or brackets. If no day is left, it's flagged `which day?` with no reading. So is any other time whose day comes straight after "except", "apart from" or "day but".
+Weekdays after "except", "apart from", "excluding", "other than", "but not", "every day but" or "every weekday but" are left out of a recurring time, and get no note. So are those of ", not Fridays". They may come before or after its time, with or without a comma or brackets. If no day is left, it's flagged `which day?` with no reading. So is any other time whose day comes straight after one of those words, or after "day but".
 
 - An exception applies to one recurring time: the last before it in its sentence, or else the next, or else the one in the sentence that it trails, as in "Daily at 10am. Except Fridays."
 - In "except Jan 18" the date is flagged. It isn't reported as a shift unless it could be several dates, but the note still says "every Mon", and a run of shifted weeks may span it. It's also left out of a time on a bare weekday that's flagged `once or repeating?`. Longer stretches, such as "except in March", aren't left out. "Except Friday mornings" leaves out Fridays. "Except weekends" and "except Shabbat" leave the days unknown.
-- Other wordings leave nothing out. They include "excluding", "other than", "but not", a "but" after the time or after a lone comma, and "except 10am Friday".
+- Other wordings leave nothing out. They include "skipping Fridays", "not Friday", and a "but" after the time or after a lone comma.
 
 ### Whose clock?
 A time that names no clock is flagged `whose clock?`, with a reading for each member's, if "your" or "yours" stands directly before or after its phrase. So are the times that "and" or "or" joins to it. The rule doesn't ask what the word describes, so "your 10am talk" is flagged too. "Your" further off isn't noticed, apart from ", your end" and "(your side)", and nor are "their" and "Dana's" without "time". A place may be written with hyphens, as in "Tel-Aviv time".

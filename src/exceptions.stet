@@ -3,29 +3,36 @@ import ./calendar { Weekday }
 import ./day_words { SaidDay, read_day, read_days }
 import ./phrases { starts_with_time }
 import ./recurrences { parse_weekday_or_plural, skip_full_stop }
-import ./slots { DayPart }
+import ./slots { DayPart, read_slots }
 import ./tokens { Found, Tokens, max_list_size }
 
 // The tokens from `start` up to `end`. `weekdays` are left out of every week, and `dates` are
 // single days.
-pub data Exception { start: Int, end: Int, weekdays: List<Weekday> = [], dates: List<SaidDay> = [] }
+pub data Exception {
+  start: Int,
+  end: Int,
+  weekdays: List<Weekday> = [],
+  dates: List<SaidDay> = [],
+  has_time: Bool = false,  // as in "except 9 am Friday"
+}
 
 pub fn Exception.has_dates(self) -> Bool { not @dates.is_empty() }
 
 pub fn Exception.covers(self, at: Int) -> Bool { @start <= at < @end }
 
 pub fn read_exception(tokens: Tokens, at: Int) -> Exception? {
-  words_end = if is_day_but(tokens, at) {
-    at + 1
-  } else {
-    try tokens.after(at, ["except", "apart from"])
-  }
-
+  words_end = try after_exception_words(tokens, at)
   var found = Exception { start: at, end: at }
   var item_at = tokens.skip(tokens.skip(words_end, [",", ":", "("]), ["for"])
 
-  // which aren't known
+  // Holidays aren't known, but the days that are listed after them still count.
   item_at = tokens.skip(item_at, ["holidays and", "holidays or", "holidays ,"])
+  if read_slots(tokens, tokens.skip(item_at, ["at"])) is some(slots)
+      and not slots.value[0].is_bare {
+    found.has_time = true
+    item_at = slots.next
+  }
+
   for count in 0..max_list_size {
     days_at = tokens.skip(item_at, ["on", "every", "each"])
     follows_comma =
@@ -52,14 +59,31 @@ pub fn read_exception(tokens: Tokens, at: Int) -> Exception? {
 
   // "Every day, but Friday, at 9" leaves Friday out. In "busy every day, but Friday at 9 works", a
   // new clause starts.
-  is_clause = tokens.after(at - 1, [", but"]) is not none
+  is_clause = is_day_but(tokens, at)
+    and tokens.text(at - 1) == ","
     and (found.has_dates() or tokens.text(at - 3) != "every" or tokens.text(found.end) != ",")
   if found.end > at and not is_clause { found } else { none }
 }
 
-fn is_day_but(tokens: Tokens, at: Int) -> Bool {
+fn after_exception_words(tokens: Tokens, at: Int) -> Int? {
+  if is_day_but(tokens, at) { return at + 1 }
+
+  // "Not Friday" may just correct a day, but "not Fridays" is about every week.
+  name = tokens.text(tokens.skip(at + 1, ["on"]))
+  is_plural = parse_weekday_or_plural(name) is not none and calendar.parse_weekday(name) is none
+  if tokens.text(at) == "not" and tokens.text(at - 1) is "," | "(" | "[" and is_plural {
+    return at + 1
+  }
+
+  tokens.after(at, ["except", "apart from", "excluding", "other than", "but not"])
+}
+
+// Whether this is the "but" of "any day but Friday".
+pub fn is_day_but(tokens: Tokens, at: Int) -> Bool {
   day_at = at - if tokens.text(at - 1) is "(" | "[" | "," { 2 } else { 1 }
-  tokens.text(at) == "but" and tokens.text(day_at) is "day" | "weekday" | "workday"
+  tokens.text(at) == "but"
+    and tokens.text(at + 1) != "not"
+    and tokens.text(day_at) is "day" | "weekday" | "workday"
 }
 
 // Reads "Friday", "Friday mornings" or "Fri-Sun", but not "Friday the 15th".
@@ -81,10 +105,10 @@ fn read_weekly_days(tokens: Tokens, at: Int) -> Found<List<Weekday>>? {
 }
 
 // Returns the position after any weekdays that are left out here, with their comma or brackets. A
-// date isn't skipped, since it gets a note of its own.
+// date or a time isn't skipped, since it gets a note of its own.
 pub fn skip_exception(tokens: Tokens, at: Int) -> Int {
   found = read_exception(tokens, tokens.skip(at, [",", "(", "[", "-"])) else return at
-  if found.has_dates() { return at }
+  if found.has_dates() or found.has_time { return at }
   has_bracket = any i in at..found.end { tokens.text(i) is "(" | "[" }
   if has_bracket { tokens.skip(found.end, [")", ". )", "]"]) } else { found.end }
 }

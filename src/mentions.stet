@@ -5,7 +5,7 @@ import ./clock_words { ClockName, read_distant_clock }
 import ./day_runs { has_part_of_dates, weekday_run }
 import ./day_words { SaidDay, is_everyday_word, parse_month, read_day }
 import ./days { Day, SaidDate }
-import ./exceptions { Exception, read_exception }
+import ./exceptions { Exception, is_day_but, read_exception }
 import ./phrases { Phrase, read_phrase, starts_with_time, words_before_hours }
 import ./recurrences {
   Frequency, Recurrence, SaidRecurrence, every_day, read_every_week, read_repeat_word,
@@ -67,7 +67,7 @@ pub fn find_mentions(message: Str) -> List<Mention> {
   var phrases = List<Located>(), context = Context {}, at = 0
   for i in 0..tokens.items.size { context.add_token(tokens, i) }
   while at < tokens.items.size {
-    if read_phrase(tokens, at) is some(found) {
+    if (read_phrase(tokens, at) else context.read_left_out_date(tokens, at)) is some(found) {
       located = locate(tokens, at, found, phrases, context)
       context.add_phrase(located)
       phrases.push(located)
@@ -170,7 +170,7 @@ fn find_excepted(
   after = phrases.find_where(located => located.start >= end and may_repeat(located))
 
   // In "and I'm free any day except Friday", it's about "any day".
-  has_own_subject = tokens.text(start) == "but" or tokens.text(start - 2) == "any"
+  has_own_subject = is_day_but(tokens, start) or tokens.text(start - 2) == "any"
   if before is some(i) and is_one_sentence(tokens, phrases[i].end, start) {
     is_beside = start <= tokens.skip(tokens.skip(phrases[i].end, [",", "("]), ["any day"])
     if is_beside or not has_own_subject { return i }
@@ -203,6 +203,14 @@ fn is_on_bare_weekday(located: Located) -> Bool {
 }
 
 fn Context.leaves_out(self, at: Int) -> Bool { @exceptions.any(exception => exception.covers(at)) }
+
+// A date such as "1/11" usually needs a time beside it, but not when it's left out.
+fn Context.read_left_out_date(self, tokens: Tokens, at: Int) -> Found<Phrase>? {
+  if not @leaves_out(at) { return none }
+  day = try read_day(tokens, at)
+  if day.value.bare_weekday is not none { return none }
+  Found { value: :dated([day.value], []), next: day.next }
+}
 
 // Groups the phrases that "and" or "or" joins, as in "A, B and C". Commas alone don't make a list.
 fn joined_lists(tokens: Tokens, phrases: [Located]) -> List<List<Located>> {
