@@ -1,0 +1,36 @@
+// A recurring time is never shown as certain on days or in weeks that its words rule out.
+import ./chat { all_told, dana_reads, which_day }
+
+test "a time that isn't every week isn't shown as weekly" {
+  message = each(
+    "biweekly on Mondays at 10am",
+    "Our monthly review is on Mondays at 10am",
+    "Mondays at 10am every other week",
+    "Mon-Wed at 10am next week",
+  )
+
+  expect dana_reads(message) == [which_day]
+}
+
+test "another sentence's repeat word leaves it weekly" {
+  expect dana_reads("The monthly report is late. We meet on Mondays at 10am")
+    == dana_reads("Mondays at 10am")
+  expect dana_reads("We meet on Mondays at 10am, next week too") == dana_reads("Mondays at 10am")
+}
+
+test "days after a daily time narrow it" {
+  message = each("daily at 10am on weekdays", "10am daily Mon-Fri", "every day at 10am, Mon-Fri")
+  expect all_told(message) == all_told("Mon-Fri at 10am")
+}
+
+test "unless they start a clause or have a time of their own" {
+  rest = each(", Fridays are optional", " Fridays included", ", Fridays at 9am")
+  expect dana_reads("every day at 10am{rest}")[0] == dana_reads("every day at 10am")[0]
+}
+
+test "days after the last of several daily times may be about them all" {
+  (daily, weekdays) = (dana_reads("daily at 9am")[0], dana_reads("weekdays at 9am")[0])
+  expect dana_reads("daily at 9am and 3pm on weekdays")
+    == ["{which_day}: {daily}; or {weekdays}", dana_reads("weekdays at 3pm")[0]]
+  expect dana_reads("daily at 9am, and 3pm on weekdays")[0] == daily
+}
