@@ -1,4 +1,6 @@
 // A recurring time is never shown as certain on days or in weeks that its words rule out.
+import sim
+import ./calendar { Weekday }
 import ./chat { all_told, dana_reads, which_day }
 
 test "a time that isn't every week isn't shown as weekly" {
@@ -33,4 +35,46 @@ test "days after the last of several daily times may be about them all" {
   expect dana_reads("daily at 9am and 3pm on weekdays")
     == ["{which_day}: {daily}; or {weekdays}", dana_reads("weekdays at 3pm")[0]]
   expect dana_reads("daily at 9am, and 3pm on weekdays")[0] == daily
+}
+
+test "wherever it's said that some weeks are missed, no weekly time is shown" (weekday: Weekday) {
+  often = sim.one_of([
+    "biweekly", "bi-weekly", "fortnightly", "monthly", "quarterly", "every other week",
+    "every second week", "every 2 weeks", "every three weeks", "alternate weeks", "once a month",
+    "twice a month",
+  ])
+
+  call = sim.one_of([
+    "{weekday.name}s at 10am",
+    "10am on {weekday.name}s",
+    "every {weekday.name} at 10am",
+    "{weekday.short}-{Weekday.all[(Int(weekday) + 2) % 7].short} 10-11 am",
+  ])
+
+  message = sim.one_of([
+    "{call} {often}",
+    "{call} ({often})",
+    "{often}, {call}",
+    "We meet {often} in the lab, {call}",
+    "It's {call}, but only {often}.",
+  ])
+
+  expect (message, dana_reads(message)) == (message, [which_day])
+}
+
+test "a daily time on some days is the same as a time on those days" (
+  first: Weekday,
+  last: Weekday,
+) {
+  days = sim.one_of([
+    "{first.short}-{last.short}",
+    "{first.name}s and {last.name}s",
+    "weekdays",
+    "working days",
+  ])
+
+  daily = sim.one_of(["daily", "every day", "each morning"])
+  call = sim.one_of(["{daily} at 10am", "10am {daily}", "{daily} at 10am ET", "10am ET {daily}"])
+  message = sim.one_of(["{call} on {days}", "{call} {days}.", "{call}, {days}", "{call} ({days})"])
+  expect (message, all_told(message)) == (message, all_told("{days} at 10am"))
 }
