@@ -63,7 +63,7 @@ It reads English. Words that it doesn't recognize get no note.
 - **Other clocks, after a time:** ET, EST, UTC+2, Israel time, in Paris, your time, Dana's time
 
 ### Several times in a row
-Each time keeps its own day, as in "every Monday at 10am and 3pm on Thursdays". A day or a time that could go with either side, like the 2pm of "Monday at 10am or 2pm or 3pm on Thursday", is flagged `which day?` with no reading, unless a comma comes before the last one. Days at the end only go with the last time, so "daily at 9am and 3pm on weekdays" has 9am every day.
+Each time keeps its own day, as in "every Monday at 10am and 3pm on Thursdays". A day or a time that could go with either side, like the 2pm of "Monday at 10am or 2pm or 3pm on Thursday", is flagged `which day?` with no reading, unless a comma comes before the last one. Days at the end narrow a daily time, as in "daily at 9am on weekdays". The 9am of "daily at 9am and 3pm on weekdays" is flagged with both readings.
 
 ### Several days
 Days may be joined by "and", "or", "&", "+" or "/". "Mondays or Fridays at 10am" is flagged with a reading for each. "Mon to Fri at 10am" and "Mon, Wed, Fri at 10am" are flagged `once or repeating?`, as that Friday or as a schedule. A time on "19-21 March", "March 19 or 20" or "Sun-Thu next week" is flagged with no reading.
@@ -73,7 +73,7 @@ The repeat words are daily, weekly, recurring, biweekly, bi-weekly, fortnightly,
 
 A time on a bare weekday that "and" or "or" joins to a recurring one is flagged as with "weekly". "Monday at 10am every week", or "each week", is simply recurring, but "Monday or Friday" and "Monday to Friday" are flagged there.
 
-The rule doesn't ask what the word describes, so "the weekly report on Monday at 10am" is flagged too. Other words, such as "regular" or "annual", aren't noticed. A full date isn't flagged, and nor is a time that's recurring already, so "biweekly on Mondays at 10am" is shown as every Monday. A time that's flagged with no reading gets none from this rule.
+The rule doesn't ask what the word describes, so "the weekly report on Monday at 10am" is flagged too. Other words, such as "regular" or "annual", aren't noticed. A full date isn't flagged. A time that's recurring already is flagged `which day?` with no reading if its sentence says that it misses weeks, as "biweekly on Mondays at 10am" and "every other week" do. A time that's flagged with no reading gets none from this rule.
 
 ### Days that are left out
 Weekdays after "except", "apart from", "excluding", "other than", "but not", "every day but" or "every weekday but" are left out of a recurring time, and get no note. So are those of ", not Fridays". They may come before or after its time, with or without a comma or brackets. If no day is left, it's flagged `which day?` with no reading. So is any other time whose day comes straight after one of those words, or after "day but".

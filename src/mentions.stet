@@ -8,7 +8,7 @@ import ./days { Day, SaidDate }
 import ./exceptions { Exception, is_day_but, read_exception }
 import ./phrases { Phrase, read_phrase, starts_with_time, words_before_hours }
 import ./recurrences {
-  Frequency, Recurrence, SaidRecurrence, every_day, read_every_week, read_repeat_word,
+  Frequency, Recurrence, SaidRecurrence, every_day, misses_weeks, read_every_week, read_repeat_word,
 }
 import ./slots { Period }
 import ./tokens { Found, Tokens, tokenize }
@@ -58,6 +58,7 @@ data Context {
   may_name_a_day: Bool = false,      // in words that aren't understood
   says_every_week: Bool = false,     // which may be about more than the time beside it
   exceptions: List<Exception> = [],
+  missed_weeks_at: List<Int> = [],  // where words such as "monthly" and "every other week" are
   repeat_words: List<Frequency> = [],
   loose_repeat_words: List<Frequency> = [],  // those that aren't part of a phrase
 }
@@ -131,9 +132,18 @@ fn locate(
     start,
     end,
     is_left_out: context.leaves_out(start),
-    is_modified: is_cut_off or is_modified(tokens, start, end),
+    is_modified: is_cut_off
+      or is_modified(tokens, start, end)
+      or (found.value is :recurring(_, _) and context.may_miss_weeks(tokens, start, end)),
     run,
   }
+}
+
+// Whether a recurring time may not be every week, as in "monthly on Mondays" or "Mon-Wed next
+// week".
+fn Context.may_miss_weeks(self, tokens: Tokens, start: Int, end: Int) -> Bool {
+  tokens.after(end, ["this week", "next week"]) is not none
+    or @missed_weeks_at.any(at => is_one_sentence(tokens, min(at, end), max(at, start)))
 }
 
 // A note mustn't split a word such as "Monday's".
@@ -236,6 +246,7 @@ fn joined_lists(tokens: Tokens, phrases: [Located]) -> List<List<Located>> {
 fn Context.add_token(edit self, tokens: Tokens, at: Int) {
   if read_repeat_word(tokens, at) is some(word) { @repeat_words.push_unique(word) }
   if read_every_week(tokens, at) is not none { @says_every_week = true }
+  if misses_weeks(tokens, at) { @missed_weeks_at.push(at) }
   if read_exception(tokens, at) is some(exception) { @exceptions.push(exception) }
 }
 

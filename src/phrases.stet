@@ -137,8 +137,7 @@ fn read_recurring(tokens: Tokens, at: Int) -> Found<Phrase>? {
   if read_recurrence(tokens, at) is some(days) {
     days_end = skip_exception(tokens, days.next)
     if read_slots_after_day(tokens, days_end, days.value.has_several_days()) is some(slots) {
-      next = skip_exception(tokens, slots.next)
-      return Found { value: :recurring(days.value, slots.value), next }
+      return with_narrower_days(tokens, days.value, slots)
     }
 
     return if tokens.text(at) is "every" | "each" {
@@ -151,7 +150,42 @@ fn read_recurring(tokens: Tokens, at: Int) -> Found<Phrase>? {
   slots = try read_whole_slots(tokens, at)
   days = try read_recurrence(tokens, tokens.skip(slots.next, [", on", "on", ","]))
   if not is_time_before_day(tokens, at, slots.value[0]) { return none }
-  Found { value: :recurring(days.value, slots.value), next: skip_exception(tokens, days.next) }
+  with_narrower_days(tokens, days.value, Found { ..slots, next: days.next })
+}
+
+// Ends a recurring phrase. "Daily at 9 am on weekdays" is only on weekdays, and the 9 am of "daily
+// at 9 am and 3 pm on weekdays" may be.
+fn with_narrower_days(
+  tokens: Tokens,
+  take days: SaidRecurrence,
+  slots: Found<List<Slot>>,
+) -> Found<Phrase> {
+  var said = days, next = slots.next
+  if said.choices == [every_day()] {
+    if read_trailing_days(tokens, next) is some(narrower) {
+      said = SaidRecurrence { ..narrower.value, part: narrower.value.part else said.part }
+      next = narrower.next
+    } else if tokens.after(next, ["and", "or"]) is some(time_at)
+        and read_whole_slots(tokens, time_at) is some(later)
+        and read_trailing_days(tokens, later.next) is some(narrower) {
+      for choice in narrower.value.choices { said.choices.push_unique(choice) }
+    }
+  }
+
+  Found { value: :recurring(said, slots.value), next: skip_exception(tokens, next) }
+}
+
+// Reads recurring days that have no time or clause of their own, unlike ", Fridays are optional".
+fn read_trailing_days(tokens: Tokens, at: Int) -> Found<SaidRecurrence>? {
+  days = try read_recurrence(tokens, tokens.skip(at, [", on", "on", ",", "("]))
+  if tokens.text(at) == "(" {
+    return Found { ..days, next: try tokens.after(days.next, [")"]) }
+  }
+
+  is_clause = tokens.text(at) != "on"
+    and tokens.is_word(days.next)
+    and skip_exception(tokens, days.next) == days.next
+  if is_clause or starts_with_time(tokens, days.next) { none } else { days }
 }
 
 fn read_day_then_time(tokens: Tokens, at: Int) -> Found<Phrase>? {

@@ -38,6 +38,17 @@ pub fn read_repeat_word(tokens: Tokens, at: Int) -> Frequency? {
   }
 }
 
+// Whether the words here say that something misses some weeks, as "monthly" and "every other week"
+// do.
+pub fn misses_weeks(tokens: Tokens, at: Int) -> Bool {
+  is_counted = tokens.text(at) == "every"
+    and (tokens.text(at + 1) is "other" | "second" | "third" or tokens.count(at + 1) is not none)
+    and tokens.text(at + 2) is "week" | "weeks"
+  is_counted
+    or read_repeat_word(tokens, at) is some(:other)
+    or tokens.after(at, ["alternate weeks", "once a month", "twice a month"]) is not none
+}
+
 pub fn read_recurrence(tokens: Tokens, at: Int) -> Found<SaidRecurrence>? {
   if read_repeat_word(tokens, at) is some(:other) { return none }  // as in "bi-weekly on Monday"
   days_at = tokens.skip(at, ["every week on", "weekly on", "every", "each"])
