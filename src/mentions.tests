@@ -69,3 +69,15 @@ test "words that hint at another clock leave it open" {
 }
 
 expect find_mentions("Monday's call")[0].position == "Monday's".size
+
+test "a name in an address isn't a day" {
+  expect find_mentions(each("monday.com", "friday@example.com", "www.x.test/2027/01/19/post")) == []
+  expect last_days("Meet at 3 pm on monday.com") == [:unstated]
+  expect last_days(each("It's Monday.Come at 3 pm", "Monday@3pm")).has(:plain(:monday))
+}
+
+test "a length of time isn't cut short" {
+  expect find_mentions(each("in 1h30", "in 1 hour 30"))[0].subject == :from_now(90 * 60)
+  expect find_mentions("in an hour and a quarter")[0].subject == :from_now(75 * 60)
+  expect find_mentions("in 2 hours 30 people arrive")[0].subject == :from_now(2 * hour)
+}
