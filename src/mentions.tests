@@ -1,3 +1,4 @@
+import sim
 import ./calendar { hour }
 
 // Returns the days that the message's last mention could be on.
@@ -80,4 +81,32 @@ test "a length of time isn't cut short" {
   expect find_mentions(each("in 1h30", "in 1 hour 30"))[0].subject == :from_now(90 * 60)
   expect find_mentions("in an hour and a quarter")[0].subject == :from_now(75 * 60)
   expect find_mentions("in 2 hours 30 people arrive")[0].subject == :from_now(2 * hour)
+}
+
+test "an address changes nothing, whatever day or time is in it" (is_first: Bool) {
+  inside = sim.one_of(["monday", "Today", "jan-20", "2027-01-19", "3pm", "noon", "weekly", "est"])
+  ending = sim.one_of(["com", "org", "net", "io", "co.il"])
+  address = sim.one_of([
+    "{inside}.{ending}",
+    "app.{inside}.{ending}/x",
+    "x.{ending}/{inside}/post",
+    "{inside}@example.{ending}",
+    "www.x.test/{inside}",
+    "https://x.test/{inside}",
+  ])
+
+  call = sim.one_of(["at 3 pm", "Tuesday at 3 pm"])
+  message = if is_first { "See {address} then, {call}" } else { "{call}, see {address}" }
+  expect (message, find_mentions(message).map(found => (found.subject, found.clocks)))
+    == (message, find_mentions(call).map(found => (found.subject, found.clocks)))
+}
+
+type Hours = Int where 1 <= it <= 48
+type Minutes = Int where 10 <= it < 60
+
+test "hours and minutes add up, however they're written" (hours: Hours, minutes: Minutes) {
+  first = sim.one_of(["{hours}h", "{hours} h ", "{hours} hours ", "{hours} hrs and "])
+  message = "Back in {first}{minutes}{sim.one_of(["", "m", " min", " minutes"])}"
+  [found] = find_mentions(message) else panic("not one mention")
+  expect found.subject == :from_now(hours * hour + minutes * 60) and found.position == message.size
 }
