@@ -63,6 +63,7 @@ Clocks
 - A member keeps the table that they joined with. A `TZ=` rule with summer time has to give its dates.
 
 Limits
+- Nothing in a link or an e-mail address gets a note. It's known by "://", "www." or an ending of .com, .org, .net, .io or .il.
 - A name has 1 to 32 ASCII letters, digits, `_`, `-` or `.`, and its case doesn't matter. A room holds 100 members, and a member has at most 70 shifts a week.
 - A message is refused whole if it's blank, over 4,000 bytes, or has more than 32 dates and times, a control character other than a tab, or a direction override.
 - After 100 lines in a burst, a member is slowed to 10 a second. One who falls 1 MiB behind in reading is disconnected.

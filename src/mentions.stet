@@ -285,6 +285,7 @@ fn Context.add_loose_token(edit self, tokens: Tokens, at: Int) {
 
 // Whether a token that's in no phrase may still name a day.
 fn hints_at_day(tokens: Tokens, at: Int) -> Bool {
+  if tokens.is_address(at) { return false }
   word = tokens.text(at)
 
   // Hebrew, for one, has its own word for "tomorrow".

@@ -314,12 +314,27 @@ fn read_from_now(tokens: Tokens, at: Int) -> Found<Phrase>? {
   }
 
   first = try read_length(tokens, at + 1)
-  if tokens.after(first.next, ["and a half"]) is some(next) and first.value % hour == 0 {
-    return Found { value: :from_now(first.value + 30 * minute), next }
+  minutes = if first.value % hour == 0 {
+    read_minutes_after_hours(tokens, first.next)
+  } else {
+    none
   }
 
-  rest = read_length(tokens, tokens.skip(first.next, ["and", ","]))
+  rest = read_length(tokens, tokens.skip(first.next, ["and", ","])) else minutes
   Found { value: :from_now(first.value + (rest?.value else 0)), next: rest?.next else first.next }
+}
+
+// Reads the end of "1h30", "1h30m" or "an hour and a half".
+fn read_minutes_after_hours(tokens: Tokens, at: Int) -> Found<Int>? {
+  for (words, minutes) in [("and a half", 30), ("and a quarter", 15)] {
+    if tokens.after(at, [words]) is some(next) { return Found { value: minutes * minute, next } }
+  }
+
+  number_at = tokens.skip(at, ["and"])
+  minutes = try tokens.digits(number_at, 2, 2)
+  next = tokens.skip(number_at + 1, ["m"])
+  is_minutes = minutes < 60 and may_follow_bare_time(tokens, next)
+  if is_minutes { Found { value: minutes * minute, next } } else { none }
 }
 
 fn read_length(tokens: Tokens, at: Int) -> Found<Int>? {

@@ -51,12 +51,30 @@ fn plain_form(c: Char) -> Char {
 }
 
 fn token_end(chars: [Char], start: Int) -> Int {
-  if chars[start] is '0'..='9' { return run_end(chars, start, c => c is '0'..='9') }
-  if chars[start] is not ('a'..='z' | 'A'..='Z') { return start + 1 }
+  if chars[start] is not ('0'..='9' | 'a'..='z' | 'A'..='Z') { return start + 1 }
 
-  // A link is one token, since a note in the middle would break it.
-  end = run_end(chars, start, c => is_latin_letter(c))
-  if chars[end..] is [':', '/', '/', ..] { run_end(chars, end, c => c != ' ') } else { end }
+  // A link or an e-mail address is one token, since a note in the middle would break it.
+  if starts_address(chars, start) { return run_end(chars, start, c => c != ' ') }
+  if chars[start] is '0'..='9' { return run_end(chars, start, c => c is '0'..='9') }
+  run_end(chars, start, c => is_latin_letter(c))
+}
+
+const address_endings: [Str; 5] = [".com", ".org", ".net", ".io", ".il"]
+
+fn starts_address(chars: [Char], start: Int) -> Bool {
+  if chars[run_end(chars, start, c => c is 'a'..='z' | 'A'..='Z')..] is [':', '/', '/', ..] {
+    return true
+  }
+
+  // Only the start of a name is tried, or a long one would take quadratic time.
+  if start > 0 and is_in_address(chars[start - 1]) { return false }
+  end = run_end(chars, start, c => is_in_address(c))
+  name = Text.from_chars(chars[start..end]).lower_ascii()
+  name.starts_with("www.") or address_endings.any(ending => name.trim_suffix(".").ends_with(ending))
+}
+
+fn is_in_address(c: Char) -> Bool {
+  c is '0'..='9' | 'a'..='z' | 'A'..='Z' | '.' | '-' | '_' | '@'
 }
 
 // A word may have accents after its first letter, as "Zürich" does.
@@ -75,7 +93,14 @@ pub fn Tokens.text(self, at: Int) -> Str {
 
 pub fn Tokens.is_word(self, at: Int) -> Bool { @text(at).get(0) is some('a'..='z') }
 
-pub fn Tokens.is_number(self, at: Int) -> Bool { @text(at).get(0) is some('0'..='9') }
+pub fn Tokens.is_number(self, at: Int) -> Bool {
+  @text(at).get(0) is some('0'..='9') and not @is_address(at)
+}
+
+pub fn Tokens.is_address(self, at: Int) -> Bool {
+  text = @text(at)
+  text.size > 1 and (text.has('.') or text.has('/'))
+}
 
 pub fn Tokens.is_capitalized(self, at: Int) -> Bool {
   @items.get(at)?.capitals is some(:initial | :upper)
