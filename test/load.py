@@ -41,14 +41,28 @@ def largest_messages():
         assert bystander_wait < 5
 
 
-def longest_advice():
-    """No two members share a clock, so they share no line, and the advice comes to about 13 MB."""
+def room_of_odd_clocks(room, hours, name_size=0):
+    """No two members share a clock, so they share no line of advice. Returns the sender first."""
     listeners = []
     for index in range(99):
         rule = f"TZ=AAA{index % 12}:{index % 60:02}BBB,M{2 + index % 3}.{1 + index % 4}.0,M{9 + index % 3}.1.0"
-        listeners.append(broker.Member("apart", f"m{index}", f"{rule} Mon 09:00-12:00, Tue 00:00-24:00"))
-    reply = broker.Member("apart", "sender", profile(0)).say("every weekday 9-5 EST. " * 32)
+        listeners.append(broker.Member(room, f"m{index}".ljust(name_size, "x"), f"{rule} {hours}"))
+    return broker.Member(room, "sender", profile(0)), listeners
+
+
+def longest_advice():
+    sender, _ = room_of_odd_clocks("apart", "Mon 09:00-12:00, Tue 00:00-24:00")
+    reply = sender.say("every weekday 9-5 EST. " * 32)
     assert reply[-1] == "OK" and sum(map(len, reply)) > 10_000_000
+
+
+def too_much_advice():
+    hours = "Mon 09:00-12:00, Tue 00:00-24:00, Sun 01:00-03:00, Sat 20:00-02:30"
+    sender, listeners = room_of_odd_clocks("heavy", hours, name_size=32)
+    reply = sender.say(f"every{' ' * 80}weekday 9-5 EST. " * 32)
+    assert reply[-1].startswith("ERROR"), reply[-1]
+    assert sender.say("hello") == ["MSG sender hello", "OK"]
+    assert listeners[0].next_message() == "hello"
 
 
 def everyone_at_once():
@@ -68,4 +82,5 @@ def everyone_at_once():
 with broker.running():
     largest_messages()
     longest_advice()
+    too_much_advice()
     everyone_at_once()
