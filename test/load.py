@@ -62,7 +62,20 @@ def too_much_advice():
     reply = sender.say(f"every{' ' * 80}weekday 9-5 EST. " * 32)
     assert reply[-1].startswith("ERROR"), reply[-1]
     assert sender.say("hello") == ["MSG sender hello", "OK"]
-    assert listeners[0].next_message() == "hello"
+    assert all(member.next_message() == "hello" for member in listeners)
+
+    # However heavy it is, a message is delivered or refused, and a lighter one is never refused.
+    for days in ["weekday", "Sun-Fri or Tue-Sun"]:
+        delivered = []
+        for count in [8, 16, 20, 24, 32]:
+            reply = sender.say(f"every{' ' * 75}{days} 3-2:59 EST. " * count)
+            delivered.append(reply[-1] == "OK")
+            assert sender.say("next")[-1] == "OK"
+            for member in listeners:
+                if delivered[-1]:
+                    assert member.next_message().count(" ⟦unclear") == count
+                assert member.next_message() == "next"
+        assert delivered[0] and delivered == sorted(delivered, reverse=True), delivered
 
 
 def everyone_at_once():
