@@ -66,5 +66,6 @@ Limits
 - Nothing in a link or an e-mail address gets a note. It's known by "://", "www." or an ending of .com, .org, .net, .io or .il.
 - A name has 1 to 32 ASCII letters, digits, `_`, `-` or `.`, and its case doesn't matter. A room holds 100 members, and a member has at most 70 shifts a week.
 - A message is refused whole if it's blank, over 4,000 bytes, or has more than 32 dates and times, a control character other than a tab, or a direction override.
+- It's also refused if its notes and advice for the whole room come to more than 24 MiB. That takes many unclear recurring times, in a large room of different clocks.
 - After 100 lines in a burst, a member is slowed to 10 a second. One who falls 1 MiB behind in reading is disconnected.
 - A bad first line closes the connection, and so does a minute without one.

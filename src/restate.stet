@@ -10,42 +10,66 @@ import ./views { View, doubts_text, view }
 // `versions` has the message for each reader, in the readers' order.
 pub data Restated { versions: List<Text>, advice: List<Text> }
 
+// The most bytes of notes and advice that one message may make. Making and sending them takes
+// nearly four times that much memory, which a connection's limit has to allow.
+pub const max_added_size = 24 << 20
+
+pub data TooMuchToSay {}
+
 pub fn restate(message: Str, mentions: [Mention], occasion: Occasion) -> Restated {
-  claim result.versions.size == occasion.readers.size
-  claim every version in result.versions { notes.restores(version, message) }
+  claim if succeeds { result.versions.size == occasion.readers.size }
+  claim if succeeds {
+    every version in result.versions { notes.restores(version, message) }
+  }
 
   // Each reader gets one note for each mention, made for them from the meaning that all share.
   spec size = message.char_list().size
-  claim every i, reader in occasion.readers {
-    every mention in mentions {
-      if 1 <= mention.position <= size {
-        has_note(
-          result.versions[i],
-          mention.position,
-          note_for(interpret(mention, occasion), reader.value),
-        )
+  claim if succeeds {
+    every i, reader in occasion.readers {
+      every mention in mentions {
+        if 1 <= mention.position <= size {
+          has_note(
+            result.versions[i],
+            mention.position,
+            note_for(interpret(mention, occasion), reader.value),
+          )
+        }
       }
     }
   }
 
-  claim every version in result.versions {
-    notes.note_count(version) == mentions.count(mention => 1 <= mention.position <= size)
+  claim if succeeds {
+    every version in result.versions {
+      notes.note_count(version) == mentions.count(mention => 1 <= mention.position <= size)
+    }
   }
 
   // The sender gets all of the advice on each mention, and no other.
-  claim every mention in mentions {
-    every item in tell(mention, occasion).advice { result.advice.has(item.line()) }
+  claim if succeeds {
+    every mention in mentions {
+      every item in tell(mention, occasion).advice { result.advice.has(item.line()) }
+    }
   }
 
-  claim every line in result.advice {
-    any mention in mentions {
-      any item in tell(mention, occasion).advice { line == item.line() }
+  claim if succeeds {
+    every line in result.advice {
+      any mention in mentions {
+        any item in tell(mention, occasion).advice { line == item.line() }
+      }
+    }
+  }
+
+  // A message is only refused for its size.
+  claim if fails {
+    any count in 0..=mentions.size {
+      mentions[..count].sum(mention => tell(mention, occasion).size()) > max_added_size
     }
   }
 
   // The advice may come to many megabytes, so only its lines are kept.
-  var texts = List<List<Text>>(), lines = List<Text>()
+  var texts = List<List<Text>>(), lines = List<Text>(), added_size = 0
   for at, mention in mentions {
+    invariant added_size == mentions[..at].sum(each => tell(each, occasion).size())
     invariant texts.size == at and every j in 0..at { texts[j].size == occasion.readers.size }
     invariant every j in 0..at {
       every i, reader in occasion.readers {
@@ -58,6 +82,10 @@ pub fn restate(message: Str, mentions: [Mention], occasion: Occasion) -> Restate
     }
 
     told = tell(mention, occasion)
+    added_size += told.size()
+    prove added_size == mentions[..at + 1].sum(each => tell(each, occasion).size())
+    if added_size > max_added_size { fail TooMuchToSay {} }
+
     lines.append(told.advice.map(item => item.line()))
     texts.push(told.notes)
   }
@@ -70,6 +98,10 @@ pub fn restate(message: Str, mentions: [Mention], occasion: Occasion) -> Restate
 
 // What's said about one mention. `notes` has one for each reader.
 data Told { notes: List<Text>, advice: List<Advice> }
+
+fn Told.size(self) -> Int {
+  @notes.sum(note => note.size) + @advice.sum(item => item.line().size)
+}
 
 fn tell(mention: Mention, occasion: Occasion) -> Told {
   claim result.notes.size == occasion.readers.size

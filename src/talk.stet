@@ -10,7 +10,7 @@ import ./clocks { Occasion }
 import ./commands { Join, Refusal, max_line_size, parse_command }
 import ./member { Member, Name }
 import ./mentions { find_mentions }
-import ./restate { restate }
+import ./restate { max_added_size, restate }
 import ./rooms { Broker, JoinRefusal, Rooms, SeatId }
 import ./tables
 import ./wall
@@ -19,7 +19,7 @@ pub const options: listener.Options = listener.Options {
   shutdown_timeout: 4s,
   read_timeout: 60s,
   memory_per_connection: 256 << 10,
-  limits: tasks.Limits { cpu: :per_slice(10s), memory: 64 << 20 },
+  limits: tasks.Limits { cpu: :per_slice(10s), memory: 5 * max_added_size },
 }
 
 // A member who sends faster than this is slowed down. Otherwise one flood would overflow the
@@ -151,8 +151,11 @@ fn say(stay: Stay, message: Str, zones: Path) -> Text {
     tables: tables.load_all(zones, needed) catch e { fail unreadable_table(e) },
   }
 
-  restated =
-    cores.compute(() => restate(message, found, occasion)) else fail listener.EndReason.draining
+  computed = cores.compute(() => restate(message, found, occasion)) catch _ {
+    fail Refusal { reason: "that's too much to restate for this room, so send fewer times at once" }
+  }
+
+  restated = computed else fail listener.EndReason.draining
   shared_state.change(
     Broker,
     (state, tx) => state.post(edit tx, sender.name, seats, restated.versions),
