@@ -119,14 +119,17 @@ fn next_line(edit connection: Connection, id: SeatId) -> List<u8>? {
 // The work is done away from the shared state, so that a long message holds up nobody else. Its
 // readers are those who were in the room when it arrived, and are still there.
 fn say(stay: Stay, message: Str, zones: Path) -> Text {
-  // The message goes to the seats of the sender's room, each with the version for its member.
+  // The message goes to the seats of the sender's room, each with the version for its member. Those
+  // are made from all of its times, as that sender meant them.
   claim before Rooms.post(_, _, name, seats, versions) {
     name == stay.member.name
       and (any Rooms.seats_in(_, room) returned present {
         room == stay.room and identical(present, seats)
       })
-      and any restate(text, _, occasion) returned restated {
+      and any restate(text, times, occasion) returned restated {
         text == message
+          and (any find_mentions(searched) returned all { searched == message and all == times })
+          and identical(occasion.sender.value, stay.member)
           and restated.versions == versions
           and identical(occasion.readers, seats.map(seat => seat.member))
       }
