@@ -81,3 +81,15 @@ test "however two dates share a month, the time is given for each" (m: DayOfMont
   days = sim.one_of(["{m}{joiner}{n} March", "March {m}{joiner}{n}", "{m}th{joiner}{n}th of March"])
   expect_all_days(with_time(days), [" {m} Mar", " {n} Mar"])
 }
+
+test "a run of weekdays has the days that are listed after it, and none that are left out" {
+  expect dana_reads("Mon to Fri at 10am except Wednesday")[0]
+    .ends_with(dana_reads("every Mon, Tue, Thu and Fri at 10am")[0])
+  expect dana_reads("Mon to Wed and Fri at 10am")[1]
+    .ends_with(dana_reads("every Mon, Tue, Wed and Fri at 10am")[0])
+}
+
+test "a day that starts a clause isn't part of the list before it" {
+  expect dana_reads("10am every Monday and on Friday I'm off")[0]
+    == dana_reads("Mondays at 10am")[0]
+}

@@ -74,7 +74,9 @@ expect find_mentions("Monday's call")[0].position == "Monday's".size
 test "a name in an address isn't a day" {
   expect find_mentions(each("monday.com", "friday@example.com", "www.x.test/2027/01/19/post")) == []
   expect last_days("Meet at 3 pm on monday.com") == [:unstated]
-  expect last_days(each("It's Monday.Come at 3 pm", "Monday@3pm")).has(:plain(:monday))
+  expect last_days(
+    each("It's Monday.Come at 3 pm", "Monday@3pm", "a@b.com,Monday 3pm", "Monday 3pm.Net loss")
+  ).has(:plain(:monday))
 }
 
 test "a length of time isn't cut short" {

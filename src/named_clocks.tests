@@ -45,6 +45,9 @@ test "everyday words name no clock" {
     "Start time: Tuesday at 3pm",
     "New Meeting Time: Tuesday at 3pm",
     "OK. Long time no see. Tuesday at 3pm?",
+    "Give us time to prepare. Tuesday at 3pm?",
+    "Give Sam time to prepare. Tuesday at 3pm?",
+    "It's time we met. Tuesday at 3pm?",
     "JUST a TEST on Tuesday at 3pm",
     "Tuesday at 3pm - New York is closed on Monday",
     "Tuesday at 3pm - show time",

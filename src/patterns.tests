@@ -78,3 +78,9 @@ test "a daily time on some days is the same as a time on those days" (
   message = sim.one_of(["{call} on {days}", "{call} {days}.", "{call}, {days}", "{call} ({days})"])
   expect (message, all_told(message)) == (message, all_told("{days} at 10am"))
 }
+
+test "days with words after them may or may not narrow a daily time" {
+  (daily, mondays) = (dana_reads("daily at 10am")[0], dana_reads("Mondays at 10am")[0])
+  expect dana_reads("daily at 10am on Mondays {each("we skip", "please")}")
+    == ["{which_day}: {daily}; or {mondays}"]
+}
