@@ -127,12 +127,14 @@ fn is_name_of_time(tokens: Tokens, start: Int, end: Int) -> Bool {
   }
 
   if ends_known_name { return false }
-  if tokens.text(end - 2) is "standard" | "daylight" | "us" | "." { return true }
+  if tokens.text(end - 2) is "standard" | "daylight" | "." { return true }
+  if tokens.text(start) == "us" { return tokens.is_all_capitals(start) }
 
   starts_sentence =
     tokens.text(start - 1) is "" | "." | "!" | "?" | ":" and tokens.text(start - 2) != "st"
   end == start + 2
     and not starts_sentence
+    and tokens.text(start - 1) is not ("give" | "gives")
     and not tokens.is_all_capitals(start)
     and not tokens.is_capitalized(start + 1)
 }
@@ -187,7 +189,8 @@ const your_clock: [Str; 6] = [
 fn read_persons_clock(tokens: Tokens, at: Int) -> Found<ClockName>? {
   if tokens.after(at, your_clock) is some(next) { return Found { value: :anyones, next } }
 
-  if tokens.after(at + 1, ["' s time"]) is some(next) {
+  if tokens.after(at + 1, ["' s time"]) is some(next)
+      and tokens.text(at) is not ("it" | "that" | "there" | "let") {
     return Found { value: :members(tokens.text(at)), next }
   }
 

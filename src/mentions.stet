@@ -204,7 +204,8 @@ fn is_one_sentence(tokens: Tokens, start: Int, end: Int) -> Bool {
 
 fn Context.may_repeat(self, located: Located) -> Bool {
   is_daily = located.phrase is :dated([], _) and @loose_repeat_words.has(:daily)
-  not located.is_left_out and (is_daily or located.phrase is :recurring(_, _))
+  is_run = located.run is not none and not located.phrase.slots().is_empty()
+  not located.is_left_out and (is_daily or is_run or located.phrase is :recurring(_, _))
 }
 
 fn is_on_bare_weekday(located: Located) -> Bool {
@@ -308,7 +309,8 @@ fn subjects(
       slots.map(slot => {
         if slot.is_between_days { return Subject.timed([], slot.periods) }
         if located.run is some(run) {
-          return Subject.once_or_repeating(choices, slot.during(day.part).periods, :on(run))
+          weekdays = run + days.filter_map(listed => listed.bare_weekday)
+          return Subject.once_or_repeating(choices, slot.during(day.part).periods, :on(weekdays))
         }
 
         context.time_on(day, choices, slot.during(day.part).periods, may_be_weekly)

@@ -2,7 +2,9 @@
 import ./calendar { hour, minute }
 import ./day_words { SaidDay, read_day, read_days }
 import ./exceptions { skip_exception }
-import ./recurrences { SaidRecurrence, every_day, read_every_week, read_recurrence, skip_full_stop }
+import ./recurrences {
+  Recurrence, SaidRecurrence, every_day, read_every_week, read_recurrence, skip_full_stop,
+}
 import ./slots { Slot, may_follow_bare_time, read_slots, with_clock }
 import ./tokens { Found, Tokens }
 
@@ -153,8 +155,7 @@ fn read_recurring(tokens: Tokens, at: Int) -> Found<Phrase>? {
   with_narrower_days(tokens, days.value, Found { ..slots, next: days.next })
 }
 
-// Ends a recurring phrase. "Daily at 9 am on weekdays" is only on weekdays, and the 9 am of "daily
-// at 9 am and 3 pm on weekdays" may be.
+// Ends a recurring phrase. "Daily at 9 am on weekdays" is only on weekdays.
 fn with_narrower_days(
   tokens: Tokens,
   take days: SaidRecurrence,
@@ -162,13 +163,11 @@ fn with_narrower_days(
 ) -> Found<Phrase> {
   var said = days, next = slots.next
   if said.choices == [every_day()] {
-    if read_trailing_days(tokens, next) is some(narrower) {
+    if read_narrower_days(tokens, next) is some(narrower) {
       said = SaidRecurrence { ..narrower.value, part: narrower.value.part else said.part }
       next = narrower.next
-    } else if tokens.after(next, ["and", "or"]) is some(time_at)
-        and read_whole_slots(tokens, time_at) is some(later)
-        and read_trailing_days(tokens, later.next) is some(narrower) {
-      for choice in narrower.value.choices { said.choices.push_unique(choice) }
+    } else {
+      for choice in possibly_narrower_days(tokens, next) { said.choices.push_unique(choice) }
     }
   }
 
@@ -176,16 +175,29 @@ fn with_narrower_days(
 }
 
 // Reads recurring days that have no time or clause of their own, unlike ", Fridays are optional".
-fn read_trailing_days(tokens: Tokens, at: Int) -> Found<SaidRecurrence>? {
+fn read_narrower_days(tokens: Tokens, at: Int) -> Found<SaidRecurrence>? {
   days = try read_recurrence(tokens, tokens.skip(at, [", on", "on", ",", "("]))
   if tokens.text(at) == "(" {
     return Found { ..days, next: try tokens.after(days.next, [")"]) }
   }
 
-  is_clause = tokens.text(at) != "on"
-    and tokens.is_word(days.next)
+  is_clause = tokens.is_word(days.next)
+    and tokens.text(days.next) is not ("and" | "only")
     and skip_exception(tokens, days.next) == days.next
   if is_clause or starts_with_time(tokens, days.next) { none } else { days }
+}
+
+// Returns the days that may be about the time that ends here, as in "9 am and 3 pm on weekdays" or
+// "9 am on Mondays please".
+fn possibly_narrower_days(tokens: Tokens, at: Int) -> List<Recurrence> {
+  if tokens.after(at, ["and", "or"]) is some(time_at) {
+    later = read_whole_slots(tokens, time_at) else return []
+    return read_narrower_days(tokens, later.next)?.value.choices else []
+  }
+
+  if tokens.text(at) != "on" { return [] }
+  days = read_recurrence(tokens, at + 1) else return []
+  if starts_with_time(tokens, days.next) { [] } else { days.value.choices }
 }
 
 fn read_day_then_time(tokens: Tokens, at: Int) -> Found<Phrase>? {

@@ -132,7 +132,14 @@ fn read_weekdays(tokens: Tokens, at: Int) -> Found<List<Weekday>>? {
 
 fn after_list_joiner(tokens: Tokens, at: Int) -> Int? {
   next = tokens.after(at, [", and", "and", "&", "+"]) else return tokens.after(at, ["/", ","])
-  tokens.skip(next, words_before_weekdays)
+  name_at = tokens.skip(next, words_before_weekdays)
+
+  // In "every Monday and on Friday I'm off", a new clause starts.
+  is_clause = tokens.text(next) == "on"
+    and calendar.parse_weekday(tokens.text(name_at)) is not none
+    and tokens.is_word(name_at + 1)
+    and tokens.text(name_at + 1) is not ("at" | "from" | "and" | "or")
+  if is_clause { none } else { name_at }
 }
 
 // Returns the position after the full stop of "Fri.", if that's what is here.

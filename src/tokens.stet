@@ -54,23 +54,26 @@ fn token_end(chars: [Char], start: Int) -> Int {
   if chars[start] is not ('0'..='9' | 'a'..='z' | 'A'..='Z') { return start + 1 }
 
   // A link or an e-mail address is one token, since a note in the middle would break it.
-  if starts_address(chars, start) { return run_end(chars, start, c => c != ' ') }
+  if address_end(chars, start) is some(end) { return end }
   if chars[start] is '0'..='9' { return run_end(chars, start, c => c is '0'..='9') }
   run_end(chars, start, c => is_latin_letter(c))
 }
 
 const address_endings: [Str; 5] = [".com", ".org", ".net", ".io", ".il"]
 
-fn starts_address(chars: [Char], start: Int) -> Bool {
+fn address_end(chars: [Char], start: Int) -> Int? {
   if chars[run_end(chars, start, c => c is 'a'..='z' | 'A'..='Z')..] is [':', '/', '/', ..] {
-    return true
+    return run_end(chars, start, c => c != ' ')
   }
 
   // Only the start of a name is tried, or a long one would take quadratic time.
-  if start > 0 and is_in_address(chars[start - 1]) { return false }
+  if start > 0 and is_in_address(chars[start - 1]) { return none }
   end = run_end(chars, start, c => is_in_address(c))
-  name = Text.from_chars(chars[start..end]).lower_ascii()
-  name.starts_with("www.") or address_endings.any(ending => name.trim_suffix(".").ends_with(ending))
+  name = Text.from_chars(chars[start..end])
+  is_address = name.starts_with("www.")
+    or address_endings.any(ending => name.trim_suffix(".").ends_with(ending))
+  if not is_address { return none }
+  if chars[end..] is ['/', ..] { run_end(chars, end, c => c != ' ') } else { end }
 }
 
 fn is_in_address(c: Char) -> Bool {
