@@ -155,7 +155,8 @@ const pieces: List<Text> = [
   "Nov 7", "2027-03-26", "9000-12-31", "1000-01-01", "31st", "999 weeks", "0", "1", "2:30", "01:30",
   "12", "24:00", "nine", "quarter to ", "midnight", " am", " pm", " night", " hours", " EST", " ET",
   " UTC", " your time", " local time", "מחר", "daily ", "bi-weekly ", " every week", " except ",
-  "day but ", " and ", " your ", " Tel-Aviv", "week of ",
+  "day but ", " and ", " your ", " Tel-Aviv", "week of ", " to ", " & ", "[", "Fri", "19th", "19.1",
+  "15:00:00", " E.T.", " US Eastern", " Texas time", " but not ", " monthly", ".com", "ü",
 ]
 
 type Piece = Int where 0 <= it < pieces.size

@@ -28,7 +28,7 @@ def largest_messages():
 
     # These have the most readings of the most occurrences, and the rest are the slowest to parse.
     heaviest = ["every weekday 9-5 EST. " * 32, "Daily standup. " + "9-5 EST. " * 32]
-    slowest = ["1,", "sat,", "1-", "a ", "except sat,", "every day but sat "]
+    slowest = ["1,", "sat,", "1-", "a ", "except sat,", "every day but sat ", "every day monthly ", "a.", "A time "]
     for message in [*heaviest, *map(filled, slowest), "⟦" * 1333]:
         started = time.monotonic()
         members[0].send(f"SAY {message}")
