@@ -9,6 +9,7 @@ test "a list of days may be joined in other ways" {
     "on Fridays and on Mondays at 10am",
     "every Friday and every Monday at 10am",
     "10am on Fridays and on Mondays",
+    "Is 10am every Friday and on Monday OK?",
     "every Fri. and Mon. at 10am",
     "every Fri + Mon at 10am",
   )
