@@ -10,7 +10,9 @@ import ./recurrences {
   Frequency, Recurrence, SaidRecurrence, every_day, misses_weeks, read_every_week, read_repeat_word,
 }
 import ./slots { Period }
-import ./surroundings { hints_at_day, is_modified, is_named_by_day, with_days_beside }
+import ./surroundings {
+  hints_at_day, is_modified, is_named_by_day, may_be_dotted_date, with_days_beside,
+}
 import ./tokens { Found, Tokens, tokenize }
 
 pub const max_mentions = 32
@@ -247,6 +249,7 @@ fn joined_lists(tokens: Tokens, phrases: [Located]) -> List<List<Located>> {
 fn Context.add_token(edit self, tokens: Tokens, at: Int) {
   if read_repeat_word(tokens, at) is some(word) { @repeat_words.push_unique(word) }
   if read_every_week(tokens, at) is not none { @says_every_week = true }
+  if may_be_dotted_date(tokens, at) { @may_name_a_day = true }
   if misses_weeks(tokens, at) { @missed_weeks_at.push(at) }
   if read_exception(tokens, at) is some(exception) { @exceptions.push(exception) }
 }

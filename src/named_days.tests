@@ -204,3 +204,8 @@ test "each day in a list may mean what it does when it's written out" (
     expect (message, meant.all(reading => readings(note).has(reading))) == (message, true)
   }
 }
+
+test "a date that looks like a time isn't taken for one today" {
+  expect dana_reads(each("12.01, 15:00", "12.01 - 15:00")).all(note => note == which_day)
+  expect dana_reads("at 12.10") == dana_reads("at 12:10")
+}

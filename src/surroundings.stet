@@ -23,12 +23,16 @@ pub fn hints_at_day(tokens: Tokens, at: Int) -> Bool {
     or is_odd_date(tokens, at)
 }
 
-// Whether this is like "on 31/31", "on the twentieth" or "19.1", and not "on the first floor".
+// Whether this is like "19.1", or the "12.01" of "12.01, 15:00", which could be a time too.
+pub fn may_be_dotted_date(tokens: Tokens, at: Int) -> Bool {
+  read_dotted_date(tokens, at) is not none
+    and not tokens.is_word(at + 3)
+    and tokens.text(at - 1) != "at"
+}
+
+// Whether this is like "on 31/31" or "on the twentieth", and not "on the first floor".
 fn is_odd_date(tokens: Tokens, at: Int) -> Bool {
-  if tokens.is_number(at) {
-    return tokens.text(at - 1) == "on"
-      or (read_dotted_date(tokens, at) is not none and not tokens.is_word(at + 3))
-  }
+  if tokens.is_number(at) { return tokens.text(at - 1) == "on" }
 
   word = tokens.text(at)
   is_ordinal = word is "first" | "second" | "third" | "fourth" | "fifth" | "sixth" | "seventh"
