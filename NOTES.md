@@ -9,6 +9,11 @@
 - **What does "every Monday at 10 am except 1/11" leave out?** That's two dates, and leaving out the wrong one could hide a shift (rule 5). So it's flagged and neither is left out, and the notes may name the one that was meant (rule 8).
 - **Should a note name the dates that are left out?** "Every weekday at 10 am except Mar 17" is still shown as every Wednesday, and the shift "from 15 Mar to 25 Mar" spans that date. No note or line names that occurrence, but none says that it's gone (rule 8).
 - **Does "A and B except Nov 1" leave the date out of both?** It's only left out of the nearer recurring time, since leaving it out of the other could hide a shift (rule 5). So the other's notes may name it (rule 8).
+- **Should a recurring time stop when the message says that it does?** It's followed for the whole year, so "every Monday at 10 am until Feb 28" and "except in March" both report the shift in March (rule 8). Flagging them would be easy, but would lose the note.
+- **Who is off for "Thursday afternoon"?** A day with no time is the whole day, and someone is off only if they work in none of it. So a New Yorker isn't told that it's evening in Israel, and a Californian's "Saturday" reaches an Israeli's Sunday morning, so she isn't reported (rule 4). The alternative is to give each part of the day its hours, and to report those who are off for most of it.
+- **Is "3 pm in Texas" on another clock?** A place that the broker doesn't know is only flagged with "time" after it, since "in Zoom" and "in Room B" look the same. So "in Texas", "in the US", "TLV", "there" and a clock that's named in Hebrew leave the time on the sender's clock, with no flag (rule 2). A list of places would catch some of them.
+- **Is the note on "an hour before 3 pm" about 3 pm?** It is now, and so is the `OFF` line, with no flag. Only "ten minutes before", "quarter to" and the like are worked out.
+- **Is "move it from 3 pm to 5 pm" a range?** It's read as one, and so is "3 pm - one on one". "Jan 18 to Jan 20 at 10 am" is read the other way, with the time on the 20th alone. None is flagged (rule 2), since a flag would fall on every plain range too.
 
 ## Rules that must always hold
 1. Whatever my clock, the time that I'm shown is the same instant that everyone else is shown.
@@ -46,6 +51,7 @@ Recurring times
 - "Every working day" is the sender's working days. "Weekdays" is flagged unless those are Monday to Friday.
 - With no time, "every Friday" is restated as the coming Friday, or flagged with no reading if that date is left out.
 - "Daily" or "every day" after a list of times adds nothing if several days came before it, as in "weekdays at 3 and 4 pm daily".
+- "Daily at 10 am on Mondays please" is flagged with both readings, since the words after the days may start a clause.
 - A recurring range says which pass of a repeated hour it starts in, but not which it ends in.
 - A repeat word doesn't flag a day with no time, "in 20 minutes", "this coming Monday" or "Monday the 11th".
 - In "A, B and C", all three are joined. A comma alone joins nothing.
@@ -56,7 +62,7 @@ Recurring times
 Clocks
 - A time is on the sender's clock unless it names another. If the message names one somewhere else, it's flagged unless the two agree.
 - Further off, a place is only taken for a clock if it has "in" before it, has "time" or no word after it, or is like "Eastern" or "NYC". So "the Boston team" isn't one. A name that isn't known needs "time", as in "Texas time", and mustn't start its sentence, unless it's an abbreviation such as AEST.
-- Abbreviations have their Israeli, American or European meaning, and are flagged if a member's clock uses the same one for another offset. "EST" in summer is flagged, and so is "EST" for a recurring time.
+- Abbreviations have their Israeli, American or European meaning, and are flagged if a member's clock is using the same one for another offset when the message is sent. "EST" in summer is flagged, and so is "EST" for a recurring time.
 - "Your time" is the clock of everyone else in the room, and is flagged if those differ. A clock that isn't known, or whose table wasn't supplied, is flagged.
 - A name that runs on, as in "Eastern Europe" or "ET/PT", is flagged, and so is an offset such as "UTC - 5" or "UTC+5.5". After a time with seconds or a timestamp's T, "-05:00" is an offset, and elsewhere it ends a range.
 - An unknown name with a hyphen is only taken for a clock if it's capitalized, so "Petah-Tikva time" is flagged and "stand-up time" isn't.

@@ -60,7 +60,7 @@ It reads English. Words that it doesn't recognize get no note.
 - **Times:** 3 pm, 15:00, at nine thirty, quarter to five, noon, 3-4 pm, 9 or 10 in the morning, in 20 minutes
 - **Days:** tomorrow, tonight, Friday, next Monday, Sunday next week, in two weeks, March 14, on 14/3, 2027-03-14
 - **Every week:** every Monday, Mondays and Wednesdays, Sun-Thu, daily, every working day, Monday at 10am every week
-- **Other clocks, after a time:** ET, EST, UTC+2, Israel time, in Paris, your time, Dana's time
+- **Other clocks, after a time:** ET, EST, US Eastern, UTC+2, Israel time, in Paris, your time, Dana's time
 
 ### Several times in a row
 Each time keeps its own day, as in "every Monday at 10am and 3pm on Thursdays". A day or a time that could go with either side, like the 2pm of "Monday at 10am or 2pm or 3pm on Thursday", is flagged `which day?` with no reading, unless a comma comes before the last one. Days at the end narrow a daily time, as in "daily at 9am on weekdays". The 9am of "daily at 9am and 3pm on weekdays" is flagged with both readings.
@@ -83,13 +83,13 @@ Weekdays after "except", "apart from", "excluding", "other than", "but not", "ev
 - Other wordings leave nothing out. They include "skipping Fridays", "not Friday", and a "but" after the time or after a lone comma.
 
 ### Whose clock?
-A time that names no clock is flagged `whose clock?`, with a reading for each member's, if "your" or "yours" stands directly before or after its phrase. So are the times that "and" or "or" joins to it. The rule doesn't ask what the word describes, so "your 10am talk" is flagged too. "Your" further off isn't noticed, apart from ", your end" and "(your side)", and nor are "their" and "Dana's" without "time". A place may be written with hyphens, as in "Tel-Aviv time".
+A time that names no clock is flagged `whose clock?`, with a reading for each member's, if "your" or "yours" stands directly before or after its phrase. So are the times that "and" or "or" joins to it. The rule doesn't ask what the word describes, so "your 10am talk" is flagged too. "Your" further off isn't noticed, apart from ", your end", "(your side)", "at your end" and "on your clock", and nor are "their" and "Dana's" without "time". A place may be written with hyphens, as in "Tel-Aviv time".
 
 ### Which week?
 If a message has "the week of", "Week of Jan 25", "week commencing" or "w/c", a bare weekday in it is flagged `which day?`, and the week isn't worked out. The same goes for one that's right beside "in two weeks". Beside a later date that's on that weekday, as in "Jan 19, Tuesday at 10am", it's flagged with both dates. Words further off don't move it. After "I'm away until Jan 20.", "Tuesday at 10am" is still the coming Tuesday, with no flag.
 
 ## What's proved, and what's tested
-No proof covers the reading of English. Each starts from the days, times, clocks and exceptions that were found in a message. Finding those, working out which dates "Monday" or "Jan 18" could be, and reading a member's hours are only tested. The proofs trust Stet's library to read a time zone table.
+No proof covers the reading of English. Each starts from the days, times, clocks and exceptions that were found in a message. Finding those, working out which dates "Monday" or "Jan 18" could be and which zone "ET" or "your time" is, and reading a member's hours are only tested. So is putting the `UNCLEAR`, `OFF` and `SHIFT` lines into the sender's reply. The proofs trust Stet's library to read a time zone table.
 
 These are proved for every input:
 
@@ -101,6 +101,6 @@ These are proved for every input:
 | Who is off | The `OFF` lines for a time name everyone who would be off work at any instant of any of its readings or occurrences, and nobody else. For a whole day, they name those who work in none of it. | Which of those lines a name is on, and their wording, are only tested. |
 | Recurring times | A recurring reading has every occurrence of the next 366 days that the clocks don't skip or repeat, and no others. If a recurring time has any readings, it has one for each way to take it that has an occurrence. Each occurrence is sorted under its own time of day on each member's clock, with stretches of dates that hold it and have none at another time inside them. Everyone on whose clock the start moves is on a `SHIFT` line. | Putting those dates into words is only tested, and so is that nobody else is on a `SHIFT` line. The stretches are only proved if a member's dates never run backward. A move of exactly 24 hours isn't a shift. |
 | Days that are left out | No recurring reading has an occurrence for a weekday or a date that was left out of it. | Which time an exception is about, and leaving a day out of a single reading or a whole day, are only tested. |
-| Delivery | A message is posted in one change, to those who were in the sender's room when it arrived. Each is handed their own version once, and nobody else's outbox is touched. Joining or leaving changes no other room's members. | It's only tested that an outbox keeps its lines in order and sends them to the right connection, and that someone who leaves is gone. |
+| Delivery | A message is posted in one change, to those who were in the sender's room when it arrived. Each is handed their own version once, made from all the times that were found and with that sender's clock, and nobody else's outbox is touched. Joining or leaving changes no other room's members. | It's only tested that an outbox keeps its lines, in order, and sends them to the right connection, and that someone who leaves is gone. A message that's over a limit is refused, and reaches nobody. |
 
-Everything else is only tested, including repeat words. src/proposals.tests checks that each time in a list gets the notes that it gets alone. src/main.tests compares delivery with a plain model, and has members speak, join and leave at once. test/reference.py checks notes, absences, shifts and left-out days in ten zones against Python's time zone code, and test/load.py runs the largest messages through a full room.
+Everything else is only tested, including repeat words. src/proposals.tests checks that each time in a list gets the notes that it gets alone. src/named_clocks.tests, src/named_days.tests, src/day_lists.tests and src/patterns.tests draw ways to name a clock or a day, and check that each gets the right note or a flag. src/main.tests compares delivery with a plain model, and has members speak, join and leave at once. test/reference.py checks notes, absences, shifts and left-out days in ten zones against Python's time zone code, and test/load.py runs the largest messages through a full room.
