@@ -1,7 +1,7 @@
 // Reads the days of something that repeats each week, such as "every Monday" or "on weekdays".
 import ./calendar { Weekday }
 import ./hours { WorkWeek }
-import ./slots { DayPart, may_follow_bare_time }
+import ./slots { DayPart, words_after_times }
 import ./tokens { Found, Tokens, max_list_size }
 
 pub type Recurrence = on(List<Weekday>) | working_days
@@ -137,7 +137,8 @@ fn after_list_joiner(tokens: Tokens, at: Int) -> Int? {
   // In "every Monday and on Friday I'm off", a new clause starts.
   is_clause = tokens.text(next) == "on"
     and calendar.parse_weekday(tokens.text(name_at)) is not none
-    and not may_follow_bare_time(tokens, name_at + 1)
+    and tokens.is_word(name_at + 1)
+    and not words_after_times.has(tokens.text(name_at + 1))
     and tokens.text(name_at + 1) != "from"
   if is_clause { none } else { name_at }
 }

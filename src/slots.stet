@@ -137,7 +137,7 @@ fn sorted_once(take seconds: List<Int>) -> List<Int> {
   seconds
 }
 
-const words_after_times: [Str; 27] = [
+pub const words_after_times: [Str; 27] = [
   "and", "or", "but", "so", "then", "if", "as", "at", "in", "on", "to", "for", "with", "until",
   "sharp", "please", "ok", "okay", "instead", "works", "is", "would", "today", "tomorrow",
   "tonight", "this", "next",
