@@ -1,6 +1,7 @@
 // A time is never shown as certain on a clock other than the one that its sender named.
 import sim
-import ./chat { readings, sam_reads }
+import ./chat { readings, said, sam_reads }
+import ./samples { dana }
 
 const whose_clock = "unclear (whose clock?)"
 const in_new_york = "Tue 12 Jan 2027 15:00 EST"
@@ -177,4 +178,11 @@ test "a zone's name that runs on into another name is flagged" {
   region = each("Eastern", "Central", "Mountain", "Pacific")
   rest = each("Europe", "Africa Time", "Australia time", "Park", "/ UTC", "or Israel time")
   expect sam_reads("Tuesday at 3pm {each("", "in ")}{region} {rest}") == [whose_clock]
+}
+
+test "a time in a place that isn't known is flagged" {
+  message = "Tuesday at 10am in {each("Dallas", "the US")}"
+  expect sam_reads(message) == [whose_clock]
+  expect said(dana(), message).advice == ["UNCLEAR \"{message}\": whose clock?"]
+  expect sam_reads("Tuesday at 10am in Zoom") == ["Tue 12 Jan 2027 03:00 EST, outside your hours"]
 }
