@@ -186,3 +186,55 @@ test "a time in a place that isn't known is flagged" {
   expect said(dana(), message).advice == ["UNCLEAR \"{message}\": whose clock?"]
   expect sam_reads("Tuesday at 10am in Zoom") == ["Tue 12 Jan 2027 03:00 EST, outside your hours"]
 }
+
+fn call_in(place: Str) -> Text {
+  sim.one_of([
+    "Tuesday at 3pm in {place}",
+    "3pm in {place} on Tuesday",
+    "3-4 pm tomorrow in {place}, OK?",
+    "every Monday at 15:00 (in {place})",
+    "Jan 20 at noon, in {place}.",
+    "Let's say Tuesday at three in {place} if you can",
+  ])
+}
+
+type Letter = u8 where 'a' <= it <= 'z'
+
+test "whatever a place is called, a time there isn't shown on the sender's clock" (
+  letters: [Letter; 4],
+) {
+  name = "X{letters.map(letter => "{Char(letter)}").join("")}"
+  place = sim.one_of([
+    "{name}",
+    "the {name}",
+    "San {name}",
+    "{name}-{name}",
+    "{name.upper_ascii()}",
+    "{name}2",
+    "the U.S.",
+    "the Paris office",
+    "{name} time",
+  ])
+
+  message = call_in(place)
+  expect (message, sam_reads(message)) == (message, [whose_clock])
+}
+
+test "what isn't a place leaves a time as it is" (is_shouted: Bool) {
+  words = sim.one_of([
+    "Zoom", "Teams", "Meet", "Slack", "Room 4", "the Zoom room", "January", "Feb", "Monday's slot",
+    "the Friday series", "person", "the lab",
+  ])
+
+  call = sim.one_of(["Jan 20 at 3pm", "every Monday at 15:00"])
+  message = "{call} in {if is_shouted and words != words.lower_ascii() { words.upper_ascii() } else { words }}"
+  expect (message, sam_reads(message)[0]) == (message, sam_reads(call)[0])
+}
+
+test "a known clock after in keeps its readings" {
+  expect sam_reads("Tuesday at 3pm in {each("New York", "ET")}") == [in_new_york]
+  expect sam_reads("Tuesday at 3pm in {each("EST", "the Boston office", "US Eastern")}")
+    == [either_clock]
+}
+
+test "a place doesn't make a time of two numbers" { expect sam_reads("We won 3-1 in Dallas") == [] }
