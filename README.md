@@ -85,6 +85,8 @@ Weekdays after "except", "apart from", "excluding", "other than", "but not", "ev
 ### Whose clock?
 A time that names no clock is flagged `whose clock?`, with a reading for each member's, if "your" or "yours" stands directly before or after its phrase. So are the times that "and" or "or" joins to it. The rule doesn't ask what the word describes, so "your 10am talk" is flagged too. "Your" further off isn't noticed, apart from ", your end", "(your side)", "at your end" and "on your clock", and nor are "their" and "Dana's" without "time". A place may be written with hyphens, as in "Tel-Aviv time".
 
+A time with "in" or "in the" and a capitalized word after it is flagged `whose clock?` with no reading, unless that's a known clock, a month, a weekday, Zoom, Teams, Meet, Slack or Room. Only the first word counts, so "in Google Meet" and "in Conference Room B" are flagged too. The "in" has to follow the time or its day. So "in Dallas at 10am", "10am on Zoom in Dallas", "in dallas", "TLV", "there" and a clock that's named in Hebrew leave the time on the sender's clock, with no flag.
+
 ### Which week?
 If a message has "the week of", "Week of Jan 25", "week commencing" or "w/c", a bare weekday in it is flagged `which day?`, and the week isn't worked out. The same goes for one that's right beside "in two weeks". Beside a later date that's on that weekday, as in "Jan 19, Tuesday at 10am", it's flagged with both dates. Words further off don't move it. After "I'm away until Jan 20.", "Tuesday at 10am" is still the coming Tuesday, with no flag.
 

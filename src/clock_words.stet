@@ -1,8 +1,8 @@
 // Reads the name of a clock, such as "EST", "New York time", "UTC+2" or "your time".
 import tzdata
 import ./calendar { hour, minute }
-import ./day_words { read_day }
-import ./recurrences { read_recurrence }
+import ./day_words { parse_month, read_day }
+import ./recurrences { parse_weekday_or_plural, read_recurrence }
 import ./tokens { Found, Tokens }
 
 pub type ClockName =
@@ -14,6 +14,7 @@ pub type ClockName =
   | place(table: Text)
   | abbreviation(Abbreviation)
   | unknown
+  | unknown_place  // as in "in Dallas", which is less sure to be about a time
 
 // Where an abbreviation has several uses, this has the Israeli or American one.
 pub table Abbreviation | hours_ahead: Int | table: Str {
@@ -72,12 +73,13 @@ pub fn read_clock(tokens: Tokens, at: Int) -> Found<ClockName>? {
   is_new_clause = tokens.text(at) is "," | "-"
     and tokens.text(found.next - 1) != "time"
     and tokens.is_word(found.next)
+    and found.value is not :unknown_place
   if is_new_clause or (tokens.text(at) == "-" and found.value is :unknown) { none } else { found }
 }
 
 // A choice of clocks, such as "ET/PT", is unknown.
 fn read_one_clock(tokens: Tokens, at: Int) -> Found<ClockName>? {
-  found = try read_clock_name(tokens, at)
+  found = read_clock_name(tokens, at) else return read_unknown_place(tokens, at)
   other_at = tokens.after(found.next, ["/", "or"]) else return found
   other = read_clock_name(tokens, other_at) else return found
   if other.value is :unknown { found } else { Found { value: :unknown, next: other.next } }
@@ -94,7 +96,7 @@ pub fn read_distant_clock(tokens: Tokens, at: Int) -> ClockName? {
     :readers | :members(_) =>
       tokens.text(at - 1) is not ("for" | "of" | "appreciate" | "take" | "value" | "waste")
     :unknown => other_abbreviations.has(tokens.text(at)) or is_name_of_time(tokens, at, found.next)
-    :senders | :anyones => false
+    :senders | :anyones | :unknown_place => false
   }
 
   if is_clock { found.value } else { none }
@@ -297,6 +299,39 @@ fn read_unknown_clock(tokens: Tokens, at: Int) -> Found<ClockName>? {
   }
 
   none
+}
+
+const meeting_places: [Str; 5] = ["zoom", "teams", "meet", "slack", "room"]
+
+// Reads "in Dallas" or "in the US". A known clock, as in "in the Boston office", is left to
+// `read_distant_clock`, which gives it a reading.
+fn read_unknown_place(tokens: Tokens, at: Int) -> Found<ClockName>? {
+  name_at = try tokens.after(at, ["in the", "in"])
+  word = tokens.text(name_at)
+  is_exempt = meeting_places.has(word)
+    or parse_month(word) is not none
+    or parse_weekday_or_plural(word) is not none
+    or read_day(tokens, at) is not none
+  if is_exempt or not tokens.is_capitalized(name_at) { return none }
+  if read_distant_clock(tokens, name_at) is some(clock) and clock is not :unknown { return none }
+
+  Found { value: :unknown_place, next: tokens.skip(end_of_name(tokens, name_at), ["time"]) }
+}
+
+// A note mustn't split a name such as "San Antonio", "Winston-Salem", "U.S." or "B12".
+fn end_of_name(tokens: Tokens, start: Int) -> Int {
+  var end = start + 1
+  loop {
+    has_sign = tokens.text(end) is "-" | "." | "'" and tokens.is_joined(end)
+    if has_sign and tokens.is_joined(end + 1) and tokens.is_word(end + 1) {
+      if read_day(tokens, end + 1) is not none { return end }
+      end += 2
+    } else if tokens.is_inside_something(end) or starts_other_name(tokens, end) {
+      end += 1
+    } else {
+      return if tokens.text(end - 2) == "." { tokens.skip(end, ["."]) } else { end }
+    }
+  }
 }
 
 // Reads an offset with no "UTC" before it. "3 pm +1" isn't one, and "09:00-10:00" is a range unless

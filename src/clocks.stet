@@ -24,7 +24,7 @@ pub fn table_needed(name: ClockName) -> Text? {
   match name {
     :place(table) => table
     :abbreviation(known) => known.table
-    :senders | :readers | :anyones | :members(_) | :offset(_) | :unknown => none
+    :senders | :readers | :anyones | :members(_) | :offset(_) | :unknown | :unknown_place => none
   }
 }
 
@@ -54,7 +54,7 @@ fn clocks_for(name: ClockName, occasion: Occasion) -> List<NamedClock> {
     :offset(seconds) => [fixed_clock(seconds)]
     :place(table) => [NamedClock { name: table, zone: occasion.tables.get(table) else return [] }]
     :abbreviation(known) => clocks_abbreviated(known, occasion)
-    :unknown => []
+    :unknown | :unknown_place => []
   }
 }
 

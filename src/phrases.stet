@@ -272,7 +272,14 @@ fn is_time_before_day(tokens: Tokens, at: Int, slot: Slot) -> Bool {
 fn is_lone_time(tokens: Tokens, at: Int, slots: Found<List<Slot>>) -> Bool {
   if not slots.value[0].is_bare { return true }
   is_amount = tokens.digits(at, 3, 4) is not none and not tokens.text(at).starts_with("0")
-  if slots.value[0].clock is not none and slots.value[0].is_range() { return true }
+
+  // "3-4 ET" is a time, but "3-1 in Dallas" needn't be.
+  if slots.value[0].clock is some(clock)
+      and clock is not :unknown_place
+      and slots.value[0].is_range() {
+    return true
+  }
+
   tokens.text(at - 1) is "at" | "@" and ends_like_a_time(tokens, slots) and not is_amount
 }
 
