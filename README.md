@@ -87,6 +87,9 @@ A time that names no clock is flagged `whose clock?`, with a reading for each me
 
 A time with "in" or "in the" and a capitalized word after it is flagged `whose clock?` with no reading, unless that's a known clock, a month, a weekday, Zoom, Teams, Meet, Slack or Room. Only the first word counts, so "in Google Meet" and "in Conference Room B" are flagged too. The "in" has to follow the time or its day. So "in Dallas at 10am", "10am on Zoom in Dallas", "in dallas", "TLV", "there" and a clock that's named in Hebrew leave the time on the sender's clock, with no flag.
 
+### Which time?
+A phrase straight after a length of time and "before" or "after" is flagged `which time?` with no reading, as in "an hour before 3pm" and "two days after Monday". Under an hour of "minutes" straight before a time of day is worked out, as in "15 minutes before 3pm". The rule doesn't ask what the length describes, so "free for an hour after 3pm" is flagged too. "An hour before the 3pm call", "an hour ahead of 3pm" and "shortly before 3pm" are noted as 3pm.
+
 ### Which week?
 If a message has "the week of", "Week of Jan 25", "week commencing" or "w/c", a bare weekday in it is flagged `which day?`, and the week isn't worked out. The same goes for one that's right beside "in two weeks". Beside a later date that's on that weekday, as in "Jan 19, Tuesday at 10am", it's flagged with both dates. Words further off don't move it. After "I'm away until Jan 20.", "Tuesday at 10am" is still the coming Tuesday, with no flag.
 

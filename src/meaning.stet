@@ -21,6 +21,7 @@ pub type Doubt =
   | once_or_repeating
   | am_or_pm
   | which_day
+  | which_time
   | which_clock
   | no_such_date
   | skipped(Wall)
@@ -47,6 +48,8 @@ pub fn interpret(mention: Mention, occasion: Occasion) -> Meaning {
   claim if mention.subject is :once_or_repeating(_, _, _) or named_clocks.is_empty() {
     result is :flagged(_, _)
   }
+
+  claim if mention.subject is :unknown_time { result is :flagged(_, []) }
 
   claim if mention.subject is :timed(days, periods) and result is :certain(reading) {
     reading is :once(span) and every clock in named_clocks {
@@ -104,6 +107,7 @@ pub fn interpret(mention: Mention, occasion: Occasion) -> Meaning {
   match mention.subject {
     :from_now(seconds) =>
       :certain(:once(Span { start: now + 1s * seconds, end: now + 1s * seconds }))
+    :unknown_time => :flagged([:which_time], [])
     :timed([], _) | :once_or_repeating([], _, _) | :whole_day([]) | :recurring([], _) =>
       :flagged([:which_day], [])
     :timed(days, periods) => judge(all_candidates(days, periods, clocks, occasion))

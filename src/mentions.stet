@@ -11,7 +11,7 @@ import ./recurrences {
 }
 import ./slots { Period }
 import ./surroundings {
-  hints_at_day, is_modified, is_named_by_day, may_be_dotted_date, with_days_beside,
+  hints_at_day, is_modified, is_offset, is_named_by_day, may_be_dotted_date, with_days_beside,
 }
 import ./tokens { Found, Tokens, tokenize }
 
@@ -25,6 +25,7 @@ pub type Subject =
   | whole_day(days: List<Day>)
   | recurring(days: List<Recurrence>, periods: List<Period>)
   | from_now(seconds: Int)
+  | unknown_time
 
 // One date or time. `position` is how many of the message's characters come before its note, and
 // `clocks` has those that it could be on. If it may repeat, it never falls on the days in
@@ -47,6 +48,7 @@ data Located {
   end: Int,
   is_left_out: Bool,             // as "Friday at 9" is in "any day but Friday at 9"
   is_modified: Bool,             // as "Friday" is in "a week from Friday"
+  is_offset: Bool,               // as "3 pm" is in "an hour before 3 pm"
   run: List<Weekday>?,           // the days of "Mon to Fri", if it only has one of them
   left_out: List<Weekday> = [],  // the days that are left out of it
   left_out_dates: List<SaidDay> = [],
@@ -98,7 +100,7 @@ pub fn find_mentions(message: Str) -> List<Mention> {
         mentions.push(Mention {
           quote,
           position,
-          subject,
+          subject: if located.is_offset { :unknown_time } else { subject },
           clocks,
           left_out: located.left_out,
           left_out_dates: located.left_out_dates,
@@ -137,6 +139,7 @@ fn locate(
     is_modified: is_cut_off
       or is_modified(tokens, start, end)
       or (found.value is :recurring(_, _) and context.may_miss_weeks(tokens, start, end)),
+    is_offset: is_offset(tokens, start),
     run,
   }
 }

@@ -35,7 +35,7 @@ test "a day that other words move isn't taken as it stands" {
   expect last_days(
     each(
       "a week from Monday at 3 pm",
-      "two days after tomorrow",
+      "two days from tomorrow",
       "the first Monday at 9 am",
       "the last Friday of the month at noon",
       "the Friday after next",
@@ -43,6 +43,7 @@ test "a day that other words move isn't taken as it stands" {
       "the 5th at noon, in June",
     )
   ) == []
+  expect find_mentions("two days after tomorrow")[0].subject == :unknown_time
   expect last_days("Next week is full. Tomorrow at 3 pm?") == [:from_today(1)]
 }
 

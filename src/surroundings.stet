@@ -163,3 +163,46 @@ fn is_moved_from_after(tokens: Tokens, start: Int, end: Int) -> Bool {
 fn is_count(tokens: Tokens, at: Int) -> Bool { tokens.count(at) is not none }
 
 fn is_year(tokens: Tokens, at: Int) -> Bool { tokens.digits(at, 4, 4) is some(2000..=2099) }
+
+// Whether the phrase that starts here is counted from, as it is in "an hour before 3 pm". In "an
+// hour and 15 minutes before 3 pm", it has only worked out the minutes.
+pub fn is_offset(tokens: Tokens, start: Int) -> Bool {
+  if tokens.text(start - 1) is "before" | "after" { return ends_length(tokens, start - 1) }
+
+  minutes_at =
+    tokens.after(start, ["a quarter", "quarter"]) else tokens.count(start)?.next else start
+  tokens.text(tokens.skip(minutes_at, ["minutes"])) is "before" | "after"
+    and ends_length(tokens, if tokens.text(start - 1) is "and" | "," { start - 1 } else { start })
+}
+
+const units: [Str; 24] = [
+  "second", "seconds", "sec", "secs", "minute", "minutes", "min", "mins", "m", "hour", "hours",
+  "hr", "hrs", "h", "day", "days", "week", "weeks", "fortnight", "fortnights", "month", "months",
+  "year", "years",
+]
+
+// A length needs an amount, unlike "the minutes" and "office hours".
+fn ends_length(tokens: Tokens, end: Int) -> Bool {
+  unit_at = end
+    - if tokens.after(end - 3, ["and a half", "and a quarter"]) is not none {
+      4
+    } else if tokens.text(end - 2) is "or" | "and" and is_amount(tokens, end - 1) {
+      3
+    } else if tokens.is_number(end - 1) {
+      2
+    } else {
+      1
+    }
+
+  amount_at = unit_at - if tokens.text(unit_at - 1) == "-" { 2 } else { 1 }
+  units.has(tokens.text(unit_at))
+    and (is_amount(tokens, amount_at) or tokens.after(amount_at, ["the hour"]) is not none)
+}
+
+fn is_amount(tokens: Tokens, at: Int) -> Bool {
+  tokens.is_number(at)
+    or is_count(tokens, at)
+    or tokens.text(at) is "a" | "an" | "half" | "quarter" | "few" | "couple" | "several" | "some"
+      | "½"
+    or tokens.after(at - 1, ["couple of", "or so"]) is not none
+}

@@ -191,6 +191,7 @@ fn doubt_text(doubt: Doubt) -> Text {
     :once_or_repeating => "once or repeating?"
     :am_or_pm => "am or pm?"
     :which_day => "which day?"
+    :which_time => "which time?"
     :which_clock => "whose clock?"
     :no_such_date => "no such date"
     :skipped(shown) => "the clocks skip {shown.describe()}"
