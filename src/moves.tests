@@ -1,5 +1,6 @@
 // A move is never shown as certain to be a range, nor a range as certain to be its last day.
-import ./chat { dana_reads, said, sam_is_told }
+import sim
+import ./chat { dana_reads, readings, said, sam_is_told }
 import ./samples { sam }
 
 const range_or_move = "unclear (range or move?)"
@@ -27,4 +28,43 @@ test "other ranges aren't flagged" {
 
   expect dana_reads(message) == ["Tue 12 Jan 2027 17:00-18:00 IST"]
   expect sam_is_told(message) == []
+}
+
+fn move_word() -> Str {
+  sim.one_of([
+    "Move", "moves", "moved", "moving", "push", "pushes", "pushed", "Pushing", "shift", "shifts",
+    "shifted", "shifting", "change", "changes", "CHANGED", "changing", "postpone", "postpones",
+    "postponed", "postponing", "reschedule", "reschedules", "rescheduled", "re-scheduling",
+  ])
+}
+
+fn twelve_hour(hours: Int) -> Text { "{(hours + 11) % 12 + 1}" }
+
+fn hour_text(hours: Int) -> Text { "{twelve_hour(hours)}{if hours < 12 { "am" } else { "pm" }}" }
+
+type Hour = Int where 6 <= it <= 20
+
+test "whatever is moved, it's read as the range and as the new time" (from: Hour, to: Hour) {
+  if to <= from and from - to < 8 { return }  // These make no range.
+  (before, after) = sim.one_of([
+    ("the call on Tuesday", ""),
+    ("Mr Lee's 9 a.m. call", " on Jan. 20"),
+    ("tomorrow", " Israel time"),
+    ("the call every Monday", ""),
+    ("the weekly call on Monday", ""),
+  ])
+
+  call = "{before} from {hour_text(from)} to {hour_text(to)}{after}"
+  note = dana_reads("{move_word()} {call}").last() else panic("no note")
+  as_range = dana_reads(call).last() else panic("no note")
+  as_move = dana_reads("{before} at {hour_text(to)}{after}").last() else panic("no note")
+  expect (call, note.starts_with("unclear (range or move?")) == (call, true)
+  expect (call, readings(note)) == (call, readings(as_range) + readings(as_move))
+}
+
+test "a new time with no am or pm keeps the one that was meant" (from: Hour, to: Hour) {
+  if (to - from).abs() > 8 { return }  // Nobody leaves the am or pm off a longer move.
+  message = "Move it on Jan 20 from {hour_text(from)} to {twelve_hour(to)}"
+  listed = dana_reads(message).flat_map(note => readings(note))
+  expect (message, listed.has(dana_reads("Jan 20 at {hour_text(to)}")[0])) == (message, true)
 }
