@@ -11,7 +11,7 @@
 - **Does "A and B except Nov 1" leave the date out of both?** It's only left out of the nearer recurring time, since leaving it out of the other could hide a shift (rule 5). So the other's notes may name it (rule 8).
 - **Should a recurring time stop when the message says that it does?** It's followed for the whole year, so "every Monday at 10 am until Feb 28" and "except in March" both report the shift in March (rule 8). Flagging them would be easy, but would lose the note.
 - **Who is off for "Thursday afternoon"?** A day with no time is the whole day, and someone is off only if they work in none of it. So a New Yorker isn't told that it's evening in Israel, and a Californian's "Saturday" reaches an Israeli's Sunday morning, so she isn't reported (rule 4). The alternative is to give each part of the day its hours, and to report those who are off for most of it.
-- **Is "move it from 3 pm to 5 pm" a range?** It's read as one, and so is "3 pm - one on one". "Jan 18 to Jan 20 at 10 am" is read the other way, with the time on the 20th alone. None is flagged (rule 2), since a flag would fall on every plain range too.
+- **Is "Jan 18 to Jan 20 at 10 am" on the 20th alone?** It's read so, with no flag (rule 2).
 
 ## Rules that must always hold
 1. Whatever my clock, the time that I'm shown is the same instant that everyone else is shown.
@@ -40,6 +40,7 @@ Times
 - "Friday at midnight" and "Friday at 12 am" are flagged. "Friday night at 1" is on Saturday.
 - In "3 or 4 pm", the first time takes the pm only if it's then up to three hours before the second. So the 9 of "9 or 6 pm" is flagged. So is "12:30 in the morning".
 - A range is as short as its words allow, so "11-1 pm" starts at 11:00.
+- The new time of a move takes its am or pm from the old one only if it's then up to three hours later. Otherwise it's read alone, on the same day, so the 10 of "from 11 am to 10" is flagged.
 - Working hours and ranges include their start but not their end. Holidays aren't known.
 - The sender is among those who may be reported as off work.
 

@@ -87,6 +87,9 @@ A time that names no clock is flagged `whose clock?`, with a reading for each me
 
 A time with "in" or "in the" and a capitalized word after it is flagged `whose clock?` with no reading, unless that's a known clock, a month, a weekday, Zoom, Teams, Meet, Slack or Room. Only the first word counts, so "in Google Meet" and "in Conference Room B" are flagged too. The "in" has to follow the time or its day. So "in Dallas at 10am", "10am on Zoom in Dallas", "in dallas", "TLV", "there" and a clock that's named in Hebrew leave the time on the sender's clock, with no flag.
 
+### Range or move?
+After any form of move, push, shift, change, postpone or reschedule in its sentence, a range of times with "to" is flagged `range or move?`. Its readings are the range, and then the second time alone. The rule doesn't ask what the word describes, so "my shift is 9am to 5pm" is flagged too. Other words, such as "bump" or "switch", aren't noticed, and nor is one that comes after the range. "10am-11am" and "10am until 11am" are always ranges. "3pm to 2pm" is too long for a range, so each time has its own note.
+
 ### Which time?
 A phrase straight after a length of time and "before" or "after" is flagged `which time?` with no reading, as in "an hour before 3pm" and "two days after Monday". Under an hour of "minutes" straight before a time of day is worked out, as in "15 minutes before 3pm". The rule doesn't ask what the length describes, so "free for an hour after 3pm" is flagged too. "An hour before the 3pm call", "an hour ahead of 3pm" and "shortly before 3pm" are noted as 3pm.
 

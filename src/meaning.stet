@@ -5,7 +5,7 @@ import ./calendar { day }
 import ./clocks { NamedClock, Occasion, clocks_named }
 import ./day_words { SaidDay }
 import ./days { Day }
-import ./mentions { Mention }
+import ./mentions { Mention, Subject }
 import ./patterns { Followed, Pattern, is_week, weeks_for }
 import ./recurrences { Recurrence }
 import ./slots { Period }
@@ -18,6 +18,7 @@ const max_readings = 8
 pub type Reading = once(Span) | whole_day(Span) | recurring(occurrences: List<Span>)
 
 pub type Doubt =
+  | range_or_move
   | once_or_repeating
   | am_or_pm
   | which_day
@@ -41,58 +42,73 @@ fn Meaning.doubts(self) -> List<Doubt> {
 }
 
 pub fn interpret(mention: Mention, occasion: Occasion) -> Meaning {
+  spec as_said = interpret_as(mention.subject, mention, occasion)
+  claim if mention.if_moved is none { result == as_said }
+
+  // What may be a move is flagged, and lists the readings of both ways to take it, or none.
+  claim if mention.if_moved is some(moved) {
+    result is :flagged(_, _)
+      and is_either(result, [as_said, interpret_as(moved, mention, occasion)])
+  }
+
+  said = interpret_as(mention.subject, mention, occasion)
+  moved = mention.if_moved else return said
+  either(:range_or_move, [said, interpret_as(moved, mention, occasion)])
+}
+
+fn interpret_as(subject: Subject, mention: Mention, occasion: Occasion) -> Meaning {
   spec named_clocks = clocks_named(mention.clocks, occasion)
   spec own_zone = occasion.sender.zone.value
 
   // A time is only certain if all that it could mean comes to the same instants.
-  claim if mention.subject is :once_or_repeating(_, _, _) or named_clocks.is_empty() {
+  claim if subject is :once_or_repeating(_, _, _) or named_clocks.is_empty() {
     result is :flagged(_, _)
   }
 
-  claim if mention.subject is :unknown_time { result is :flagged(_, []) }
+  claim if subject is :unknown_time { result is :flagged(_, []) }
 
-  claim if mention.subject is :timed(days, periods) and result is :certain(reading) {
+  claim if subject is :timed(days, periods) and result is :certain(reading) {
     reading is :once(span) and every clock in named_clocks {
       every found in candidates(days, periods, clock, occasion) { spans.can_only_mean(found, span) }
     }
   }
 
   // Nor is a single time flagged for nothing.
-  claim if mention.subject is :timed(days, periods)
+  claim if subject is :timed(days, periods)
       and not days.is_empty()
       and certain_span(all_candidates(days, periods, named_clocks, occasion)) is some(span) {
     result == :certain(:once(span))
   }
 
-  claim if mention.subject is :whole_day(days) and result is :certain(reading) {
+  claim if subject is :whole_day(days) and result is :certain(reading) {
     reading is :whole_day(span) and every named in days {
       every date in named.dates(wall_at(own_zone, occasion.now)) { is_day(span, own_zone, date) }
     }
   }
 
-  claim if mention.subject is :recurring(days, periods) and result is :certain(reading) {
+  claim if subject is :recurring(days, periods) and result is :certain(reading) {
     pattern_for(days, periods, mention, occasion).can_only_mean(reading)
   }
 
-  claim if mention.subject is :from_now(seconds) and not named_clocks.is_empty() {
+  claim if subject is :from_now(seconds) and not named_clocks.is_empty() {
     result is :certain(:once(span))
       and span.start == occasion.now + 1s * seconds
       and span.end == span.start
   }
 
   // A recurring time has each occurrence of the coming year, and none that was left out.
-  claim if mention.subject is :recurring(days, periods) {
+  claim if subject is :recurring(days, periods) {
     every reading in result.readings() {
       pattern_for(days, periods, mention, occasion).may_mean(reading)
     }
   }
 
   // If any of its readings is given, all are.
-  claim if mention.subject is :recurring(days, periods) and not result.readings().is_empty() {
+  claim if subject is :recurring(days, periods) and not result.readings().is_empty() {
     pattern_for(days, periods, mention, occasion).is_listed_in(result.readings())
   }
 
-  claim if mention.subject is :once_or_repeating(_, periods, some(said)) {
+  claim if subject is :once_or_repeating(_, periods, some(said)) {
     every reading in result.readings() {
       reading is :once(_) or pattern_for([said], periods, mention, occasion).may_mean(reading)
     }
@@ -104,7 +120,7 @@ pub fn interpret(mention: Mention, occasion: Occasion) -> Meaning {
 
   sent = wall_at(sender.zone.value, now)
   left_out_dates = sure_dates(mention.left_out_dates, sent)
-  match mention.subject {
+  match subject {
     :from_now(seconds) =>
       :certain(:once(Span { start: now + 1s * seconds, end: now + 1s * seconds }))
     :unknown_time => :flagged([:which_time], [])
@@ -320,9 +336,26 @@ fn once_or_repeating(ways: [Meaning]) -> Meaning {
   }
 
   if ways.first() is some(:flagged(doubts, [])) { return :flagged(doubts, []) }
-  doubts = [Doubt.once_or_repeating] + ways.flat_map(way => way.doubts())
+  either(:once_or_repeating, ways)
+}
+
+fn either(doubt: Doubt, ways: [Meaning]) -> Meaning {
+  claim result is :flagged(_, _) and is_either(result, ways)
+
+  doubts = [doubt] + ways.flat_map(way => way.doubts())
   if ways.any(way => way.readings().is_empty()) { return flagged(doubts, []) }
   flagged(doubts, ways.flat_map(way => way.readings()))
+}
+
+// Whether the meaning has just the readings of all the ways, or else none.
+spec fn is_either(meaning: Meaning, ways: [Meaning]) -> Bool {
+  listed = meaning.readings()
+  (every reading in listed {
+    any way in ways { way.readings().has(reading) }
+  })
+    and (listed.is_empty() or every way in ways {
+      every reading in way.readings() { listed.has(reading) }
+    })
 }
 
 fn flagged(doubts: [Doubt], readings: [Reading]) -> Meaning {

@@ -5,6 +5,7 @@ import ./day_runs { has_part_of_dates, weekday_run }
 import ./day_words { SaidDay, is_everyday_word, parse_month, read_day }
 import ./days { Day }
 import ./exceptions { Exception, is_day_but, read_exception }
+import ./moves { follows_move_word }
 import ./phrases { Phrase, read_phrase, starts_with_time, words_before_hours }
 import ./recurrences {
   Frequency, Recurrence, SaidRecurrence, every_day, misses_weeks, read_every_week, read_repeat_word,
@@ -34,6 +35,7 @@ pub data Mention {
   quote: Text,
   position: Size,
   subject: Subject,
+  if_moved: Subject? = none,  // the second time alone, if its range may be a move
   clocks: List<ClockName>,
   left_out: List<Weekday> = [],
   left_out_dates: List<SaidDay> = [],
@@ -94,13 +96,14 @@ pub fn find_mentions(message: Str) -> List<Mention> {
       position = tokens.items[located.word_end(tokens) - 1].end
       quote = Text.from_chars(chars[tokens.items[located.start].start..position])
       clocks = context.clocks_for(located.phrase, has_your)
-      is_unknown = located.is_left_out or located.is_modified
-      for subject in subjects(located, context, is_unknown, has_recurring) {
+      moved = subjects(as_move(tokens, located), context, has_recurring)
+      for i, subject in subjects(located, context, has_recurring) {
         if mentions.size == max_mentions { fail TooManyMentions {} }
         mentions.push(Mention {
           quote,
           position,
           subject: if located.is_offset { :unknown_time } else { subject },
+          if_moved: if located.is_offset or moved[i] == subject { none } else { moved[i] },
           clocks,
           left_out: located.left_out,
           left_out_dates: located.left_out_dates,
@@ -149,6 +152,13 @@ fn locate(
 fn Context.may_miss_weeks(self, tokens: Tokens, start: Int, end: Int) -> Bool {
   tokens.after(end, ["this week", "next week"]) is not none
     or @missed_weeks_at.any(at => is_one_sentence(tokens, min(at, end), max(at, start)))
+}
+
+// Returns the phrase with each range that may be a move taken as one.
+fn as_move(tokens: Tokens, located: Located) -> Located {
+  if not follows_move_word(tokens, located.start) { return located }
+  slots = located.phrase.slots().map(slot => slot.moved())
+  Located { ..located, phrase: located.phrase.with_slots(slots) }
 }
 
 // A note mustn't split a word such as "Monday's".
@@ -202,9 +212,7 @@ fn find_excepted(
 }
 
 fn is_one_sentence(tokens: Tokens, start: Int, end: Int) -> Bool {
-  every at in start..end {
-    tokens.text(at) is not ("." | "!" | "?" | ";") or tokens.is_joined(at + 1)
-  }
+  every at in start..end { not tokens.ends_sentence(at) }
 }
 
 fn Context.may_repeat(self, located: Located) -> Bool {
@@ -292,12 +300,8 @@ fn Context.add_loose_token(edit self, tokens: Tokens, at: Int) {
 
 // A phrase has a subject for each of its days and each of its times. `is_joined` says whether it's
 // in a list with a recurring time.
-fn subjects(
-  located: Located,
-  context: Context,
-  is_unknown: Bool,
-  is_joined: Bool,
-) -> List<Subject> {
+fn subjects(located: Located, context: Context, is_joined: Bool) -> List<Subject> {
+  is_unknown = located.is_left_out or located.is_modified
   match located.phrase {
     :from_now(seconds) => [:from_now(seconds)]
     :recurring(_, []) if located.is_left_out => [:whole_day([])]

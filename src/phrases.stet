@@ -96,13 +96,7 @@ pub fn starts_with_time(tokens: Tokens, at: Int) -> Bool {
 fn with_later_clock(tokens: Tokens, found: Found<Phrase>) -> Found<Phrase> {
   Found { value: phrase, next } = found
   slots = with_clock(tokens, Found { value: phrase.slots(), next })
-  value: Phrase = match phrase {
-    :dated(days, _) => :dated(days, slots.value)
-    :recurring(days, _) => :recurring(days, slots.value)
-    :from_now(_) => phrase
-  }
-
-  Found { value, next: slots.next }
+  Found { value: phrase.with_slots(slots.value), next: slots.next }
 }
 
 // Makes "Monday at 9 am every week" recurring, if it's plain which days repeat. It isn't in "Monday
@@ -125,6 +119,14 @@ pub fn Phrase.slots(self) -> List<Slot> {
   match self {
     :dated(_, slots) | :recurring(_, slots) => slots
     :from_now(_) => []
+  }
+}
+
+pub fn Phrase.with_slots(self, take slots: List<Slot>) -> Phrase {
+  match self {
+    :dated(days, _) => :dated(days, slots)
+    :recurring(days, _) => :recurring(days, slots)
+    :from_now(_) => self
   }
 }
 

@@ -13,9 +13,22 @@ pub data Slot {
   is_bare: Bool,
   clock: ClockName? = none,
   is_between_days: Bool = false,  // as "2 pm" is in "Monday at 1 pm or 2 pm or 3 pm on Friday"
+  second_time: List<Int> = [],    // what the end of a range with "to" could mean alone
+  may_leave_part: Bool = false,   // as "2" does in "move it on Monday morning from 10 to 2"
 }
 
 pub fn Slot.is_range(self) -> Bool { @periods.any(period => period.length > 0) }
+
+// Takes "10 am to 11" for a move, and returns the new time. That only takes its am or pm from the
+// first if it's then shortly after it, unlike the 10 of "11 am to 10".
+pub fn Slot.moved(self) -> Slot {
+  if @second_time.is_empty() { return self }
+  is_far = @periods.any(period => period.length > near_enough)
+  starts = if is_far { @second_time } else { @periods.map(period => period.start + period.length) }
+  Slot { ..self, periods: starts.map(start => Period { start, length: 0 }), may_leave_part: is_far }
+}
+
+const near_enough = 3 * hour
 
 // The hours in which a time may be, if it's said to be in this part of the day.
 pub table DayPart | from_hour: Int | to_hour: Int {
@@ -58,7 +71,8 @@ fn read_slot(tokens: Tokens, at: Int) -> Found<Slot>? {
   range_end = read_range_end(tokens, start.next, is_between)
   if range_end is some(end) and periods_between(start.value, end.value) is some(periods) {
     is_bare = start.value.is_bare and end.value.is_bare
-    return Found { value: Slot { periods, is_bare }, next: end.next }
+    second_time: List<Int> = if tokens.text(start.next) == "to" { end.value.seconds } else { [] }
+    return Found { value: Slot { periods, is_bare, second_time }, next: end.next }
   }
 
   periods = start.value.seconds.map(second => Period { start: second, length: 0 })
@@ -107,17 +121,18 @@ fn periods_between(start: SaidTime, end: SaidTime) -> List<Period>? {
 // shortly before it, unlike the 9 of "9 or 6 pm".
 fn Slot.leading_up_to(self, following: Slot) -> Slot {
   [only] = following.periods else return self
-  near = @periods.filter(period => 0 < only.start - period.start <= 3 * hour)
+  near = @periods.filter(period => 0 < only.start - period.start <= near_enough)
   if near.is_empty() {
     self
   } else {
-    Slot { periods: near, is_bare: @is_bare and following.is_bare }
+    Slot { ..self, periods: near, is_bare: @is_bare and following.is_bare }
   }
 }
 
 // Keeps the meanings that suit a part of the day, as in "tomorrow morning at 9".
 pub fn Slot.during(self, said_part: DayPart?) -> Slot {
   part = said_part else return self
+  if @may_leave_part { return self }
   var periods = List<Period>()
   for period in @periods {
     for start in part.places_for(period.start) { periods.push_unique(Period { ..period, start }) }

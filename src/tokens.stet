@@ -116,6 +116,10 @@ pub fn Tokens.is_joined(self, at: Int) -> Bool {
   0 < at < @items.size and @items[at - 1].end == @items[at].start
 }
 
+pub fn Tokens.ends_sentence(self, at: Int) -> Bool {
+  @text(at) is "." | "!" | "?" | ";" and not @is_joined(at + 1)
+}
+
 // Whether this is `sign` with no space on either side, and then a number, as in the ":30" of 9:30.
 pub fn Tokens.joins_number(self, at: Int, sign: Str) -> Bool {
   @text(at) == sign and @is_joined(at) and @is_joined(at + 1) and @is_number(at + 1)

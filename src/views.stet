@@ -188,6 +188,7 @@ pub fn doubts_text(doubts: [Doubt]) -> Text { doubts.map(doubt => doubt_text(dou
 
 fn doubt_text(doubt: Doubt) -> Text {
   match doubt {
+    :range_or_move => "range or move?"
     :once_or_repeating => "once or repeating?"
     :am_or_pm => "am or pm?"
     :which_day => "which day?"
