@@ -1,6 +1,6 @@
 // A move is never shown as certain to be a range, nor a range as certain to be its last day.
 import sim
-import ./chat { dana_reads, readings, said, sam_is_told }
+import ./chat { dana_reads, readings, said, sam_is_told, which_day }
 import ./samples { sam }
 
 const range_or_move = "unclear (range or move?)"
@@ -67,4 +67,10 @@ test "a new time with no am or pm keeps the one that was meant" (from: Hour, to:
   message = "Move it on Jan 20 from {hour_text(from)} to {twelve_hour(to)}"
   listed = dana_reads(message).flat_map(note => readings(note))
   expect (message, listed.has(dana_reads("Jan 20 at {hour_text(to)}")[0])) == (message, true)
+}
+
+test "a time on a range of dates isn't shown on the last alone" {
+  expect dana_reads("Training is Jan 18 to Jan 20, 9am-11am")
+    == [dana_reads("Jan 18")[0], which_day]
+  expect dana_reads("Move it from Jan 18 to Jan 20 at 10am")[1] == "Wed 20 Jan 2027 17:00 IST"
 }
