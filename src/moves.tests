@@ -1,5 +1,7 @@
 // A move is never shown as certain to be a range, nor a range as certain to be its last day.
 import sim
+import time { Date }
+import ./calendar
 import ./chat { dana_reads, readings, said, sam_is_told, which_day }
 import ./samples { sam }
 
@@ -73,4 +75,40 @@ test "a time on a range of dates isn't shown on the last alone" {
   expect dana_reads("Training is Jan 18 to Jan 20, 9am-11am")
     == [dana_reads("Jan 18")[0], which_day]
   expect dana_reads("Move it from Jan 18 to Jan 20 at 10am")[1] == "Wed 20 Jan 2027 17:00 IST"
+}
+
+type DaysAhead = Int where 1 <= it <= 250
+
+fn written(days: DaysAhead) -> Text {
+  date = calendar.add_days(Date { year: 2027, month: 1, day: 9 }, days)
+  month = time.month_names[date.month - 1]
+  sim.one_of([
+    "{month} {date.day}",
+    "{month[..3]}. {date.day}th",
+    "the {date.day}th of {month}",
+    "{date}",
+    "{calendar.weekday_of(date).short}, {calendar.date_text(date)}",
+  ])
+}
+
+test "however two dates make a range, its time has no reading unless it's a move" (
+  first: DaysAhead,
+  last: DaysAhead,
+) {
+  (from, to) = (written(first), written(last))
+  dates = "{from}{sim.one_of([" to ", " through ", " - ", " – "])}{to}"
+  time = sim.one_of(["at 10am", "from 9-11 am"])
+  for message in ["It's {dates} {time}", "It's {time} on {dates}", "It moved. {dates}, {time}?"] {
+    notes = dana_reads(message).filter(note => not note.starts_with("the day from"))
+    expect (message, notes) == (message, [which_day])
+  }
+
+  expect dana_reads("{move_word()} it from {dates} {time}").last() == dana_reads("{to} {time}")[0]
+}
+
+test "dates with times of their own are no range" {
+  expect dana_reads("{each("Jan 18 at 9am", "9am on Jan 18")} to Jan 20 at 10am")
+    == dana_reads("Jan 18 at 9am and Jan 20 at 10am")
+  expect dana_reads("{each("tomorrow - Sunday", "Sunday - Jan 10")} at 10am").last()
+    == dana_reads("tomorrow at 10am")[0]
 }
