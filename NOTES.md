@@ -11,7 +11,6 @@
 - **Does "A and B except Nov 1" leave the date out of both?** It's only left out of the nearer recurring time, since leaving it out of the other could hide a shift (rule 5). So the other's notes may name it (rule 8).
 - **Should a recurring time stop when the message says that it does?** It's followed for the whole year, so "every Monday at 10 am until Feb 28" and "except in March" both report the shift in March (rule 8). Flagging them would be easy, but would lose the note.
 - **Who is off for "Thursday afternoon"?** A day with no time is the whole day, and someone is off only if they work in none of it. So a New Yorker isn't told that it's evening in Israel, and a Californian's "Saturday" reaches an Israeli's Sunday morning, so she isn't reported (rule 4). The alternative is to give each part of the day its hours, and to report those who are off for most of it.
-- **Is "Jan 18 to Jan 20 at 10 am" on the 20th alone?** It's read so, with no flag (rule 2).
 
 ## Rules that must always hold
 1. Whatever my clock, the time that I'm shown is the same instant that everyone else is shown.

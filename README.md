@@ -66,7 +66,7 @@ It reads English. Words that it doesn't recognize get no note.
 Each time keeps its own day, as in "every Monday at 10am and 3pm on Thursdays". A day or a time that could go with either side, like the 2pm of "Monday at 10am or 2pm or 3pm on Thursday", is flagged `which day?` with no reading, unless a comma comes before the last one. Days at the end narrow a daily time, as in "daily at 9am on weekdays". The 9am of "daily at 9am and 3pm on weekdays" is flagged with both readings.
 
 ### Several days
-Days may be joined by "and", "or", "&", "+" or "/". "Mondays or Fridays at 10am" is flagged with a reading for each. "Mon to Fri at 10am" and "Mon, Wed, Fri at 10am" are flagged `once or repeating?`, as that Friday or as a schedule. A time on "19-21 March", "March 19 or 20" or "Sun-Thu next week" is flagged with no reading.
+Days may be joined by "and", "or", "&", "+" or "/". "Mondays or Fridays at 10am" is flagged with a reading for each. "Mon to Fri at 10am" and "Mon, Wed, Fri at 10am" are flagged `once or repeating?`, as that Friday or as a schedule. A time on "19-21 March", "March 19 or 20" or "Sun-Thu next week" is flagged with no reading. So is one before or after "Jan 18 to Jan 20", with "to", "through" or a dash, unless a word such as "move" comes earlier in its sentence. It's then on the date that it's beside, as it is in "Jan 18 until Jan 20 at 10am".
 
 ### Once or repeating?
 The repeat words are daily, weekly, recurring, biweekly, bi-weekly, fortnightly, monthly and quarterly. If a message has one outside a recurring time, each time on a bare weekday, on a day of the month alone or with no day is flagged `once or repeating?`. One inside a recurring time only flags those on a bare weekday. The single readings come first. Then "weekly" and "recurring" add every week for a weekday, and "daily" adds every day if no day is given.

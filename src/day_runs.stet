@@ -1,8 +1,9 @@
 // Finds the rest of a range or list of days that a phrase only has one end of, as "Fri at 9" does
 // in "Mon to Fri at 9". The tokens before `free_from` belong to an earlier time.
 import ./calendar { Weekday }
-import ./day_words { parse_month, read_day }
-import ./phrases { starts_with_time }
+import ./day_words { max_date_tokens, parse_month, read_day }
+import ./moves { follows_move_word }
+import ./phrases { read_phrase, starts_with_time }
 import ./slots { may_follow_bare_time }
 import ./tokens { Tokens, max_list_size }
 
@@ -58,6 +59,33 @@ pub fn has_part_of_dates(tokens: Tokens, free_from: Int, start: Int, end: Int) -
     and is_range_word(tokens.text(end))
     and is_suffix(tokens, tokens.skip(end + 1, ["the"]) + 1)
   has_last or has_first_ordinal or any at in start..end { starts_dates(tokens, at) }
+}
+
+// The same for a phrase with a time, which may also have just one end of "Jan 18 to Jan 20". After
+// a word such as "move", that's no range.
+pub fn has_time_on_part_of_dates(tokens: Tokens, free_from: Int, start: Int, end: Int) -> Bool {
+  has_last = is_range_of_days(tokens, free_from, start - 1)
+  has_first = is_range_of_days(tokens, start, end)
+    and (read_phrase(tokens, end + 1)?.value.slots() else []).is_empty()
+  ((has_last or has_first) and not follows_move_word(tokens, start))
+    or has_part_of_dates(tokens, if has_last { start } else { free_from }, start, end)
+}
+
+// Two bare weekdays are left to `weekday_run`. A dash may join two names of one day, as in
+// "Tuesday - Jan 19", so it needs a date on each side.
+fn is_range_of_days(tokens: Tokens, free_from: Int, joiner_at: Int) -> Bool {
+  joiner = tokens.text(joiner_at)
+  if joiner is not ("-" | "to" | "through" | "thru") { return false }
+  last = read_day(tokens, joiner_at + 1)?.value else return false
+  any at in max(free_from, joiner_at - max_date_tokens)..joiner_at {
+    read_day(tokens, at) is some(first)
+      and first.next == joiner_at
+      and if joiner == "-" {
+        first.value.is_date() and last.is_date()
+      } else {
+        first.value.bare_weekday is none or last.bare_weekday is none
+      }
+  }
 }
 
 fn is_suffix(tokens: Tokens, at: Int) -> Bool { tokens.text(at) is "st" | "nd" | "rd" | "th" }

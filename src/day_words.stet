@@ -23,6 +23,10 @@ pub fn SaidDay.or_else(self, other: SaidDay) -> SaidDay {
   }
 }
 
+pub const max_date_tokens = 7  // as in "the 19th of January, 2027"
+
+pub fn SaidDay.is_date(self) -> Bool { @choices.all(day => day is :date(_)) }
+
 // Whether this is like "the 5th", with no month or weekday.
 pub fn SaidDay.is_day_of_month_alone(self) -> Bool {
   @choices.all(day => day is :date(said) and said.month is none and said.weekday is none)
@@ -235,7 +239,9 @@ fn read_day_number(tokens: Tokens, at: Int) -> Found<Int>? {
 
 fn with_year(tokens: Tokens, at: Int, date: SaidDate, needs_time: Bool) -> Found<Dates> {
   year_at = tokens.skip(at, [",", "-"])
-  if tokens.digits(year_at, 4, 4) is some(year) and year >= 1900 {
+  if tokens.digits(year_at, 4, 4) is some(year)
+      and year >= 1900
+      and read_numeric_date(tokens, year_at) is none {
     return Found {
       value: Dates { choices: [SaidDate { ..date, year }], needs_time },
       next: year_at + 1,

@@ -1,7 +1,7 @@
 // Finds every date and time in a message, and checks each against the words around it.
 import ./calendar { Weekday }
 import ./clock_words { ClockName, read_distant_clock }
-import ./day_runs { has_part_of_dates, weekday_run }
+import ./day_runs { has_part_of_dates, has_time_on_part_of_dates, weekday_run }
 import ./day_words { SaidDay, is_everyday_word, parse_month, read_day }
 import ./days { Day }
 import ./exceptions { Exception, is_day_but, read_exception }
@@ -126,8 +126,9 @@ fn locate(
   free_from = earlier.last_where(located => not located.phrase.slots().is_empty())?.end else 0
   run = weekday_run(tokens, free_from, start, end)
   is_cut_off = match found.value {
-    :dated(days, _) => has_part_of_dates(tokens, free_from, start, end)
-      or (run is not none and days.all(day => day.bare_weekday is none))
+    :dated(days, _) if run is not none and days.all(day => day.bare_weekday is none) => true
+    :dated(_, []) => has_part_of_dates(tokens, free_from, start, end)
+    :dated(_, _) => has_time_on_part_of_dates(tokens, free_from, start, end)
     // "Every Monday until Friday" may be a range, unless that Friday has a date.
     :recurring(_, _) =>
       run is not none and read_day(tokens, end + 1)?.value.bare_weekday is not none

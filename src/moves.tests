@@ -98,13 +98,19 @@ test "however two dates make a range, its time has no reading unless it's a move
   (from, to) = (written(first), written(last))
   dates = "{from}{sim.one_of([" to ", " through ", " - ", " – "])}{to}"
   time = sim.one_of(["at 10am", "from 9-11 am"])
-  for message in ["It's {dates} {time}", "It's {time} on {dates}", "It moved. {dates}, {time}?"] {
-    notes = dana_reads(message).filter(note => not note.starts_with("the day from"))
-    expect (message, notes) == (message, [which_day])
+  for (message, at) in [
+    ("It's {time} on {dates}", 0),
+    ("It's {dates} {time}", 1),
+    ("It moved. {dates}, {time}?", 1),
+  ] {
+    notes = dana_reads(message)
+    expect (message, notes.size, notes[at]) == (message, 2, which_day)
   }
 
   expect dana_reads("{move_word()} it from {dates} {time}").last() == dana_reads("{to} {time}")[0]
 }
+
+expect dana_reads("Jan 18 - 2027-01-20 at 10am") == [dana_reads("Jan 18")[0], which_day]
 
 test "dates with times of their own are no range" {
   expect dana_reads("{each("Jan 18 at 9am", "9am on Jan 18")} to Jan 20 at 10am")

@@ -1,7 +1,7 @@
 // Looks at the words around a phrase for what could change its day, or name another one.
 import unicode
 import ./calendar
-import ./day_words { SaidDay, read_day }
+import ./day_words { SaidDay, max_date_tokens, read_day }
 import ./days { Day, SaidDate }
 import ./phrases { Phrase, starts_with_time }
 import ./tokens { Found, Tokens }
@@ -107,8 +107,6 @@ fn days_before(tokens: Tokens, start: Int) -> List<Day> {
 
   []
 }
-
-const max_date_tokens = 7  // as in "the 19th of January, 2027"
 
 // A day with a time of its own isn't returned, and nor is the "2nd" of "2nd floor".
 fn days_after(tokens: Tokens, end: Int) -> List<Day> {
