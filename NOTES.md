@@ -10,7 +10,7 @@
 - **Should a note name the dates that are left out?** "Every weekday at 10 am except Mar 17" is still shown as every Wednesday, and the shift "from 15 Mar to 25 Mar" spans that date. No note or line names that occurrence, but none says that it's gone (rule 8).
 - **Does "A and B except Nov 1" leave the date out of both?** It's only left out of the nearer recurring time, since leaving it out of the other could hide a shift (rule 5). So the other's notes may name it (rule 8).
 - **Should a recurring time stop when the message says that it does?** It's followed for the whole year, so "every Monday at 10 am until Feb 28" and "except in March" both report the shift in March (rule 8). Flagging them would be easy, but would lose the note.
-- **Who is off for "Thursday afternoon"?** A day with no time is the whole day, and someone is off only if they work in none of it. So a New Yorker isn't told that it's evening in Israel, and a Californian's "Saturday" reaches an Israeli's Sunday morning, so she isn't reported (rule 4). The alternative is to give each part of the day its hours, and to report those who are off for most of it.
+- **Whose afternoon is "your Thursday afternoon", or the one in "All times are ET. Thursday afternoon?"** The ticket puts a part of a day on the sender's clock unless one is named after it, but that would be a guess here (rule 2). So it's flagged as a time would be, unless the clocks agree.
 
 ## Rules that must always hold
 1. Whatever my clock, the time that I'm shown is the same instant that everyone else is shown.
@@ -31,7 +31,7 @@ Days
 - In a list such as "March 19th or 20th", "next Tuesday or Wednesday" or "Tuesday or Wednesday next week", a day may have the month, year or week of another. It's flagged if that isn't the coming one.
 - "3/4" is flagged, whoever sends it. So is a date that doesn't exist, isn't on the weekday that's named, or is outside the years 1000 to 9000.
 - A time with no day is today. It's flagged if it has passed, or if the message names or hints at another day, or has words in a script such as Hebrew. Any word that ends in "day" or "days" is such a hint, and so is a "19.1" with no word after it.
-- A day with no time is the whole of that day on the sender's clock. Someone is off for it only if they work in none of it.
+- A day with no time or part is the whole of that day on the sender's clock. Someone is off for it only if they work in none of it.
 - A pattern that isn't understood, such as "every other Monday", "a week from Friday", "the Friday after Passover" or "in 2 business days", is flagged with no reading. So is a phrase with more than 8 readings.
 
 Times
@@ -47,7 +47,7 @@ Recurring times
 - They're followed for 366 days from now, whatever start or end the message gives. The commonest time on a reader's clock is the usual one, and the others are shifts.
 - A week in which the time is skipped or repeated is flagged, and left out of the notes.
 - "Every working day" is the sender's working days. "Weekdays" is flagged unless those are Monday to Friday.
-- With no time, "every Friday" is restated as the coming Friday, or flagged with no reading if that date is left out.
+- With no time, "every Friday" is restated as the coming Friday, and "every Friday morning" as its morning. It's flagged with no reading if that date is left out.
 - "Daily" or "every day" after a list of times adds nothing if several days came before it, as in "weekdays at 3 and 4 pm daily".
 - "Daily at 10 am on Mondays please" is flagged with both readings, since the words after the days may start a clause.
 - A recurring range says which pass of a repeated hour it starts in, but not which it ends in.

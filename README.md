@@ -62,6 +62,9 @@ It reads English. Words that it doesn't recognize get no note.
 - **Every week:** every Monday, Mondays and Wednesdays, Sun-Thu, daily, every working day, Monday at 10am every week
 - **Other clocks, after a time:** ET, EST, US Eastern, UTC+2, Israel time, in Paris, your time, Dana's time
 
+### Parts of a day
+With no time, a morning is 06:00-12:00, an afternoon is 12:00-18:00, and an evening, a night or "tonight" is 18:00-24:00. That's on the sender's clock, or on one that's named after it. The note reads `some time from START to END`, and someone is off only if they work in none of it. Two parts, as in "Thursday morning or afternoon", stay the whole day. So does a part that isn't straight after its day or after "in the" there, as in "the morning of Jan 20", "Thursday late afternoon" and the Monday of "Monday or Tuesday afternoon".
+
 ### Several times in a row
 Each time keeps its own day, as in "every Monday at 10am and 3pm on Thursdays". A day or a time that could go with either side, like the 2pm of "Monday at 10am or 2pm or 3pm on Thursday", is flagged `which day?` with no reading, unless a comma comes before the last one. Days at the end narrow a daily time, as in "daily at 9am on weekdays". The 9am of "daily at 9am and 3pm on weekdays" is flagged with both readings.
 
@@ -105,8 +108,8 @@ These are proved for every input:
 |-|-|-|
 | The message | Removing the notes from any reader's version gives back the sender's message exactly. | That a note holds no double brackets is checked as each is made. |
 | One instant for all | A version has one note for each time that was found, at the position that it was given, and no others. Each is made for that reader from the one meaning that all share. For a single time that isn't flagged, it starts with the date and time on their clock at that instant. | How dates and times are spelled is only tested, and so is the rest of a note. |
-| No guesses | A single or recurring time goes unflagged only if all that it could mean comes to the same instants, and the clocks neither skip nor repeat them. A whole day does only if it's one day. A flagged time's note starts with `unclear` for everyone, and the sender gets `UNCLEAR` just for those. A clear single time isn't flagged, and one that's found to be "once or repeating" always is. | It's only tested that a clear day or recurring time isn't flagged, which reason is given, and which single readings a flag lists. So is what a single time could mean if it has no day, or has an abbreviation such as EST. |
-| Who is off | The `OFF` lines for a time name everyone who would be off work at any instant of any of its readings or occurrences, and nobody else. For a whole day, they name those who work in none of it. | Which of those lines a name is on, and their wording, are only tested. |
+| No guesses | A single time, a recurring one or a part of a day goes unflagged only if all that it could mean comes to the same instants, and the clocks neither skip nor repeat them. A whole day does only if it's one day. A flagged time's note starts with `unclear` for everyone, and the sender gets `UNCLEAR` just for those. A clear single time isn't flagged, and one that's found to be "once or repeating" always is. | It's only tested that a clear day or recurring time isn't flagged, which reason is given, and which single readings a flag lists. So is what a single time could mean if it has no day, or has an abbreviation such as EST. |
+| Who is off | The `OFF` lines for a time name everyone who would be off work at any instant of any of its readings or occurrences, and nobody else. For a whole day or a part of one, they name those who work in none of it. | Which of those lines a name is on, and their wording, are only tested. |
 | Recurring times | A recurring reading has every occurrence of the next 366 days that the clocks don't skip or repeat, and no others. If a recurring time has any readings, it has one for each way to take it that has an occurrence. Each occurrence is sorted under its own time of day on each member's clock, with stretches of dates that hold it and have none at another time inside them. Everyone on whose clock the start moves is on a `SHIFT` line. | Putting those dates into words is only tested, and so is that nobody else is on a `SHIFT` line. The stretches are only proved if a member's dates never run backward. A move of exactly 24 hours isn't a shift. |
 | Days that are left out | No recurring reading has an occurrence for a weekday or a date that was left out of it. | Which time an exception is about, and leaving a day out of a single reading or a whole day, are only tested. |
 | Delivery | A message is posted in one change, to those who were in the sender's room when it arrived. Each is handed their own version once, made from all the times that were found and with that sender's clock, and nobody else's outbox is touched. Joining or leaving changes no other room's members. | It's only tested that an outbox keeps its lines, in order, and sends them to the right connection, and that someone who leaves is gone. A message that's over a limit is refused, and reaches nobody. |

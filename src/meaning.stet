@@ -15,7 +15,11 @@ import ./wall { Wall, instants_at, wall_at }
 // A longer list of readings wouldn't help anyone, so the time is just flagged.
 const max_readings = 8
 
-pub type Reading = once(Span) | whole_day(Span) | recurring(occurrences: List<Span>)
+pub type Reading =
+  | once(Span)
+  | whole_day(Span)
+  | part_of_day(Span)
+  | recurring(occurrences: List<Span>)
 
 pub type Doubt =
   | range_or_move
@@ -86,6 +90,14 @@ fn interpret_as(subject: Subject, mention: Mention, occasion: Occasion) -> Meani
     }
   }
 
+  claim if subject is :part_of_day(days, period) and result is :certain(reading) {
+    reading is :part_of_day(span) and every clock in named_clocks {
+      every found in candidates(days, [period], clock, occasion) {
+        spans.can_only_mean(found, span)
+      }
+    }
+  }
+
   claim if subject is :recurring(days, periods) and result is :certain(reading) {
     pattern_for(days, periods, mention, occasion).can_only_mean(reading)
   }
@@ -124,8 +136,11 @@ fn interpret_as(subject: Subject, mention: Mention, occasion: Occasion) -> Meani
     :from_now(seconds) =>
       :certain(:once(Span { start: now + 1s * seconds, end: now + 1s * seconds }))
     :unknown_time => :flagged([:which_time], [])
-    :timed([], _) | :once_or_repeating([], _, _) | :whole_day([]) | :recurring([], _) =>
-      :flagged([:which_day], [])
+    :timed([], _)
+      | :once_or_repeating([], _, _)
+      | :whole_day([])
+      | :part_of_day([], _)
+      | :recurring([], _) => :flagged([:which_day], [])
     :timed(days, periods) => judge(all_candidates(days, periods, clocks, occasion))
     :once_or_repeating(days, periods, repeats) => {
       singles = all_candidates(days, periods, clocks, occasion)
@@ -140,8 +155,10 @@ fn interpret_as(subject: Subject, mention: Mention, occasion: Occasion) -> Meani
 
       once_or_repeating(ways)
     }
-    :whole_day(days) if may_be_on(days, left_out_dates, sent) => :flagged([:which_day], [])
+    :whole_day(days) | :part_of_day(days, _) if may_be_on(days, left_out_dates, sent) =>
+      :flagged([:which_day], [])
     :whole_day(days) => whole_day(days, sender.zone.value, now)
+    :part_of_day(days, period) => part_of_day(all_candidates(days, [period], clocks, occasion))
     :recurring(days, periods) => recurring(pattern_for(days, periods, mention, occasion))
   }
 }
@@ -287,6 +304,18 @@ fn judge(candidates: [Candidate]) -> Meaning {
   flagged(
     differences(candidates) + candidates.flat_map(candidate => clock_changes(candidate)),
     possible.map(span => Reading.once(span)),
+  )
+}
+
+// A part of a day is as clear as its hours would be, if they were written as a range.
+fn part_of_day(candidates: [Candidate]) -> Meaning {
+  if certain_span(candidates) is some(span) { return :certain(:part_of_day(span)) }
+  as_range = judge(candidates)
+  :flagged(
+    as_range.doubts(),
+    as_range.readings().map(reading => {
+      if reading is :once(span) { Reading.part_of_day(span) } else { reading }
+    }),
   )
 }
 

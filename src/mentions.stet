@@ -1,6 +1,7 @@
 // Finds every date and time in a message, and checks each against the words around it.
 import ./calendar { Weekday }
 import ./clock_words { ClockName, read_distant_clock }
+import ./day_parts { read_clock_of_part, without_first_of_two_parts }
 import ./day_runs { has_part_of_dates, has_time_on_part_of_dates, weekday_run }
 import ./day_words { SaidDay, is_everyday_word, parse_month, read_day }
 import ./days { Day }
@@ -10,7 +11,7 @@ import ./phrases { Phrase, read_phrase, starts_with_time, words_before_hours }
 import ./recurrences {
   Frequency, Recurrence, SaidRecurrence, every_day, misses_weeks, read_every_week, read_repeat_word,
 }
-import ./slots { Period }
+import ./slots { DayPart, Period, own_hours }
 import ./surroundings {
   hints_at_day, is_modified, is_offset, is_named_by_day, may_be_dotted_date, with_days_beside,
 }
@@ -24,6 +25,7 @@ pub type Subject =
   | timed(days: List<Day>, periods: List<Period>)
   | once_or_repeating(days: List<Day>, periods: List<Period>, repeats: Recurrence?)
   | whole_day(days: List<Day>)
+  | part_of_day(days: List<Day>, period: Period)
   | recurring(days: List<Recurrence>, periods: List<Period>)
   | from_now(seconds: Int)
   | unknown_time
@@ -48,6 +50,7 @@ data Located {
   phrase: Phrase,
   start: Int,
   end: Int,
+  clock: ClockName?,             // the one that it names
   is_left_out: Bool,             // as "Friday at 9" is in "any day but Friday at 9"
   is_modified: Bool,             // as "Friday" is in "a week from Friday"
   is_offset: Bool,               // as "3 pm" is in "an hour before 3 pm"
@@ -75,10 +78,10 @@ pub fn find_mentions(message: Str) -> List<Mention> {
   for i in 0..tokens.items.size { context.add_token(tokens, i) }
   while at < tokens.items.size {
     if (read_phrase(tokens, at) else context.read_left_out_date(tokens, at)) is some(found) {
-      located = locate(tokens, at, found, phrases, context)
+      located = locate(tokens, at, without_first_of_two_parts(tokens, found), phrases, context)
       context.add_phrase(located)
       phrases.push(located)
-      at = found.next
+      at = located.end
     } else {
       context.add_loose_token(tokens, at)
       at += 1
@@ -95,7 +98,7 @@ pub fn find_mentions(message: Str) -> List<Mention> {
     for located in list {
       position = tokens.items[located.word_end(tokens) - 1].end
       quote = Text.from_chars(chars[tokens.items[located.start].start..position])
-      clocks = context.clocks_for(located.phrase, has_your)
+      clocks = context.clocks_for(located, has_your)
       moved = subjects(as_move(tokens, located), context, has_recurring)
       for i, subject in subjects(located, context, has_recurring) {
         if mentions.size == max_mentions { fail TooManyMentions {} }
@@ -104,7 +107,7 @@ pub fn find_mentions(message: Str) -> List<Mention> {
           position,
           subject: if located.is_offset { :unknown_time } else { subject },
           if_moved: if located.is_offset or moved[i] == subject { none } else { moved[i] },
-          clocks,
+          clocks: if subject is :whole_day(_) { [:senders] } else { clocks },
           left_out: located.left_out,
           left_out_dates: located.left_out_dates,
         })
@@ -135,10 +138,12 @@ fn locate(
     :from_now(_) => false
   }
 
+  clock_of_part = read_clock_of_part(tokens, found)
   Located {
     phrase: with_days_beside(tokens, start, found),
     start,
-    end,
+    end: clock_of_part?.next else end,
+    clock: clock_of_part?.value else found.value.slots().first()?.clock,
     is_left_out: context.leaves_out(start),
     is_modified: is_cut_off
       or is_modified(tokens, start, end)
@@ -268,7 +273,7 @@ fn Context.add_token(edit self, tokens: Tokens, at: Int) {
 
 fn Context.add_phrase(edit self, located: Located) {
   phrase = located.phrase
-  if phrase.slots().first()?.clock is some(clock) { @named_clocks.push_unique(clock) }
+  if located.clock is some(clock) { @named_clocks.push_unique(clock) }
   if located.is_left_out { return }
   if phrase is :recurring(_, _) { @may_name_a_day = true }
   :dated(days, _) = phrase else return
@@ -316,7 +321,7 @@ fn subjects(located: Located, context: Context, is_joined: Bool) -> List<Subject
       may_be_weekly = is_joined and day.bare_weekday is not none and not slots.is_empty()
       is_doubted = is_unknown or context.casts_doubt_on(day, may_be_weekly)
       choices: List<Day> = if is_doubted { [] } else { day.choices }
-      if slots.is_empty() { return [Subject.whole_day(choices)] }
+      if slots.is_empty() { return [untimed(choices, day.part)] }
       slots.map(slot => {
         if slot.is_between_days { return Subject.timed([], slot.periods) }
         if located.run is some(run) {
@@ -377,8 +382,12 @@ fn coming_days(days: SaidRecurrence, left_out: [Weekday]) -> List<Subject> {
   if kept.is_empty() {
     [:whole_day([])]
   } else {
-    kept.map(weekday => Subject.whole_day([:this(weekday)]))
+    kept.map(weekday => untimed([:this(weekday)], days.part))
   }
+}
+
+fn untimed(days: [Day], said_part: DayPart?) -> Subject {
+  if said_part is some(part) { :part_of_day(days, own_hours(part)) } else { :whole_day(days) }
 }
 
 // A time with no day beside it may be on any day that the message names. Its day is unknown if
@@ -393,19 +402,18 @@ fn Context.days_for_lone_time(self, left_out: [Weekday]) -> List<Day> {
 
 // A time with no clock beside it is on the sender's, or perhaps on another that the message names.
 // With "your" beside it, or beside a time that it's joined to, it may be on anyone's.
-fn Context.clocks_for(self, phrase: Phrase, has_your: Bool) -> List<ClockName> {
-  slot = phrase.slots().first() else return [:senders]
-  if slot.clock is some(clock) { return [clock] }
+fn Context.clocks_for(self, located: Located, has_your: Bool) -> List<ClockName> {
+  if not located.phrase.has_hours() { return [:senders] }
+  if located.clock is some(clock) { return [clock] }
   [if has_your { ClockName.anyones } else { :senders }] + @named_clocks
 }
 
 // Whether a time that names no clock is like "your 10 am", "10 am yours" or "10 am (your end)".
 fn has_your_beside(tokens: Tokens, located: Located) -> Bool {
-  slot = located.phrase.slots().first() else return false
   end = located.word_end(tokens)
   is_beside = [located.start - 1, end].any(at => tokens.text(at) is "your" | "yours")
     or tokens.after(tokens.skip(end, [",", "("]), ["your end", "your side"]) is not none
-  is_beside and slot.clock is none
+  is_beside and located.phrase.has_hours() and located.clock is none
 }
 
 // After "next week is better", "Monday" needn't be the coming one. Nor need it near "every week",

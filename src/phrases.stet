@@ -122,6 +122,15 @@ pub fn Phrase.slots(self) -> List<Slot> {
   }
 }
 
+// Whether it says when in the day it is, with a time or with a part of the day.
+pub fn Phrase.has_hours(self) -> Bool {
+  match self {
+    :dated(days, slots) => not slots.is_empty() or days.any(day => day.part is not none)
+    :recurring(days, slots) => not slots.is_empty() or days.part is not none
+    :from_now(_) => false
+  }
+}
+
 pub fn Phrase.with_slots(self, take slots: List<Slot>) -> Phrase {
   match self {
     :dated(days, _) => :dated(days, slots)

@@ -38,6 +38,13 @@ pub table DayPart | from_hour: Int | to_hour: Int {
   night           | 16             | 30
 }
 
+// The hours that a part of the day stands for, if no time is given.
+pub table own_hours(part: DayPart) -> Period {
+  :morning           => Period { start: 6 * hour, length: 6 * hour }
+  :afternoon         => Period { start: 12 * hour, length: 6 * hour }
+  :evening or :night => Period { start: 18 * hour, length: 6 * hour }
+}
+
 // Reads one slot, or several that are joined by "or", "and" or commas.
 pub fn read_slots(tokens: Tokens, at: Int, max_count: Int = max_list_size) -> Found<List<Slot>>? {
   first = try read_slot(tokens, at)

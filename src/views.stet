@@ -10,12 +10,11 @@ import ./wall { Stamp, shows, stamp, wall_at }
 // A reading on one member's clock. `note` is for that member, and the rest is for the sender.
 pub data View { time: Text, note: Text, absences: List<Text> = [], shifts: List<Text> = [] }
 
-// Whether the member would be off work. Nobody works all day, so for a whole day that means all of
-// it.
+// Whether the member would be off work. For a whole day, or a part of one, that means all of it.
 pub spec fn is_absent(member: Member, reading: Reading) -> Bool {
   match reading {
     :once(span) => not works_throughout(member, span)
-    :whole_day(span) => is_off_throughout(member, span)
+    :whole_day(span) | :part_of_day(span) => is_off_throughout(member, span)
     :recurring(occurrences) => any span in occurrences { not works_throughout(member, span) }
   }
 }
@@ -43,12 +42,17 @@ pub fn view(reading: Reading, member: Member) -> View {
 
   match reading {
     :once(span) => single_view(span_text(span, member), attendance(member, span))
-    :whole_day(span) => {
-      is_off = attendance(member, span) is :off
-      single_view("the day from {span_text(span, member)}", if is_off { :off } else { :at_work })
+    :whole_day(span) => untimed_view("the day from {span_text(span, member)}", span, member)
+    :part_of_day(span) => {
+      LocalSpan { start, end } = local_span(span, member)
+      untimed_view("some time from {start.describe()} to {end.describe()}", span, member)
     }
     :recurring(occurrences) => series_view(series_for(member, occurrences))
   }
+}
+
+fn untimed_view(time: Text, span: Span, member: Member) -> View {
+  single_view(time, if attendance(member, span) is :off { :off } else { :at_work })
 }
 
 fn single_view(time: Text, status: Attendance) -> View {
