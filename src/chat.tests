@@ -25,11 +25,18 @@ pub fn sam_is_told(message: Str) -> List<Text> {
 // The notes that sam gets when dana speaks.
 pub fn sam_reads(message: Str) -> List<Text> { notes_in(said(dana(), message).versions[1]) }
 
+// The advice that sam gets, without his own words.
+pub fn advice_for(message: Str) -> List<Text> {
+  said(sam(), message).advice.map(line => without_quote(line))
+}
+
+fn without_quote(line: Str) -> Text { "{line.cut('"').0}{line.cut_last('"').1 else ""}" }
+
 // Everything that anyone is told, without the sender's own words.
 pub fn all_told(message: Str) -> List<Text> {
   Restated { versions, advice } = said(sam(), message)
   versions.flat_map(version => notes_in(version))
-    + advice.map(line => "{line.cut('"').0}{line.cut_last('"').1 else ""}")
+    + advice.map(line => without_quote(line))
 }
 
 // Returns a note's readings, whether or not it's flagged.

@@ -1,5 +1,9 @@
 // A recurring time has no occurrence that its sender ruled out, and loses no other.
-import ./chat { dana_reads, sam_is_told }
+import sim
+import time { Date }
+import ./chat { advice_for, dana_reads, sam_is_told }
+import ./weekly_model { CallDay, from_today, weekly_call }
+import ./calendar
 
 test "a date that's left out is named in the note, and isn't flagged" {
   message = "every Monday at 10am and every Thursday at 10am except Mar 15"
@@ -14,4 +18,76 @@ test "a month can be left out" {
   expect dana_reads("every Monday at 10am except in March") == [
     "every Mon 17:00, but Mon 16:00 on 1 Nov 2027, not from 1 Mar 2027 to 29 Mar 2027, checked to 10 Jan 2028",
   ]
+}
+
+// Half of the dates are around the weeks in which the call shifts.
+fn any_date() -> Date {
+  (first, count) = sim.one_of([(1, 364), (1, 364), (57, 28), (289, 21)])
+  from_today(first + Sim.below(count))
+}
+
+fn written(date: Date) -> Text {
+  month = time.month_names[date.month - 1]
+  sim.one_of([
+    "{month} {date.day}",
+    "{month[..3]}. {date.day}th",
+    "the {date.day}th of {month}",
+    "{date}",
+    "{calendar.weekday_of(date).short} {calendar.date_text(date)}",
+  ])
+}
+
+// Returns some words for what's left out, and the dates that they cover.
+fn any_gap() -> (Text, List<Date>) {
+  (date, other) = (any_date(), any_date())
+  (first, last) = (min(date, other), max(date, other))
+  month = time.month_names[date.month - 1]
+  year = from_today(0).through(from_today(366))
+  sim.one_of([
+    (written(date), date.through(date)),
+    ("in {month}", year.filter(each => each.month == date.month)),
+    ("during {month} {date.year}", year.filter(each => each.year_month() == date.year_month())),
+    (
+      "{written(first)}{sim.one_of([" to ", " through ", " - "])}{written(last)}",
+      first.through(last),
+    ),
+  ])
+}
+
+// Expects the notes and the advice that the model gives each call.
+fn expect_calls(message: Str, calls: [(Text, List<Text>)]) {
+  expect (message, dana_reads(message)) == (message, calls.map(call => call.0))
+  expect (message, advice_for(message)) == (message, calls.flat_map(call => call.1))
+}
+
+test "just what's left out is gone, from each time that's joined" (
+  first: CallDay,
+  second: CallDay,
+) {
+  gaps = List.filled_by(1 + Sim.below(3), _ => any_gap())
+  left_out = gaps.flat_map(gap => gap.1)
+  except = "{sim.one_of(["except", "apart from"])} {gaps.map(gap => gap.0).join(" and ")}"
+  (one, other) = ("every {first.name} at 10am", "every {second.name} at 10am")
+  joiner = sim.one_of(["and", "or"])
+
+  alone = sim.one_of([
+    "{one} {except}",
+    "{one} on Zoom, {except}.",
+    "{first.name}s {except} at 10am",
+    "10am on {first.name}s ({except})",
+    "{except}, we meet {one}",
+  ])
+  expect_calls(alone, [weekly_call(first, left_out)])
+
+  joined = sim.one_of([
+    "{one} {joiner} {other} {except}",
+    "{one} {except} {joiner} {other}",
+    "{one} ({except}), {joiner} 10am on {second.name}s",
+    "{except}, we meet {one} {joiner} {other}",
+  ])
+  expect_calls(joined, [weekly_call(first, left_out), weekly_call(second, left_out)])
+  expect_calls("{one}. The demo is {other} {except}", [
+    weekly_call(first, []),
+    weekly_call(second, left_out),
+  ])
 }
