@@ -7,9 +7,8 @@
 - **Who supplies the time zone tables?** Both can. The operator supplies a folder of them, and a member either names one of those or brings a rule of their own.
 - **Who may join?** The spec has no accounts and no history. So anyone who can reach the port may join any room under any free name, and a message only reaches those who are there.
 - **What does "every Monday at 10 am except 1/11" leave out?** That's two dates, and leaving out the wrong one could hide a shift (rule 5). So it's flagged and neither is left out, and the notes may name the one that was meant (rule 8).
-- **Should a note name the dates that are left out?** "Every weekday at 10 am except Mar 17" is still shown as every Wednesday, and the shift "from 15 Mar to 25 Mar" spans that date. No note or line names that occurrence, but none says that it's gone (rule 8).
-- **Does "A and B except Nov 1" leave the date out of both?** It's only left out of the nearer recurring time, since leaving it out of the other could hide a shift (rule 5). So the other's notes may name it (rule 8).
-- **Should a recurring time stop when the message says that it does?** It's followed for the whole year, so "every Monday at 10 am until Feb 28" and "except in March" both report the shift in March (rule 8). Flagging them would be easy, but would lose the note.
+- **May a shift's dates span one that's left out?** In a note they do, as in "from 15 Mar to 25 Mar, not on 17 Mar". `SHIFT` and `OFF` lines have no `not`, so their dates break around it (rule 8). An `OFF` line for the usual time still says "every week" or "in the usual weeks", which means those that have an occurrence.
+- **Should a recurring time stop when the message says that it does?** It's followed for the whole year, so "every Monday at 10 am until Feb 28" reports the shift in March (rule 8). Flagging them would be easy, but would lose the note.
 - **Whose afternoon is "your Thursday afternoon", or the one in "All times are ET. Thursday afternoon?"** The ticket puts a part of a day on the sender's clock unless one is named after it, but that would be a guess here (rule 2). So it's flagged as a time would be, unless the clocks agree.
 
 ## Rules that must always hold
@@ -20,14 +19,14 @@
 5. When I propose a recurring time, I'm told of every week in the coming year in which it moves on someone's clock.
 6. Everyone in my room gets my message once, in the same order as the others do, and nobody outside it does.
 7. If my message has a repeat word, a time on a bare weekday is never shown as a single call with no flag.
-8. Nobody is shown, or reported as off on, an occurrence that I left out.
+8. Nobody is shown, or reported as off or shifted on, an occurrence that I left out.
 9. Each time in my message gets one note, on its own day.
 
 ## Other rules
 Days
 - "Monday" is the coming Monday, even in the past tense. On a Monday it's flagged, as today or a week on.
 - "Next Friday", "last Friday" and "Friday next week" are flagged unless they're the same date however they're counted, with weeks starting on Sunday or on Monday.
-- A date with no year is the coming one. It's flagged if it also came in the last 90 days, unless a weekday settles it.
+- A date with no year is the coming one. It's flagged if it also came in the last 90 days, unless a weekday settles it or it's left out of a recurring time.
 - In a list such as "March 19th or 20th", "next Tuesday or Wednesday" or "Tuesday or Wednesday next week", a day may have the month, year or week of another. It's flagged if that isn't the coming one.
 - "3/4" is flagged, whoever sends it. So is a date that doesn't exist, isn't on the weekday that's named, or is outside the years 1000 to 9000.
 - A time with no day is today. It's flagged if it has passed, or if the message names or hints at another day, or has words in a script such as Hebrew. Any word that ends in "day" or "days" is such a hint, and so is a "19.1" with no word after it.
@@ -54,8 +53,10 @@ Recurring times
 - A repeat word doesn't flag a day with no time, "in 20 minutes", "this coming Monday" or "Monday the 11th".
 - In "A, B and C", all three are joined. A comma alone joins nothing.
 - Elsewhere in a message with "Monday at 10 am every week", a bare weekday that isn't joined to a recurring time is flagged with no reading.
-- A day with no time is flagged after "except" too, unless it's a weekday that's left out of a recurring time.
-- "Daily standup at 9 am, except Fridays" leaves Fridays out of both its readings. Any other time with no day has no reading if the message leaves out a day.
+- A day with no time is flagged after "except" too, unless it's left out of a time that may repeat.
+- A month with no year is left out wherever it comes, so in January that's both this one and the next. A run of months with a year is flagged, and so is a range of dates that runs backward.
+- `checked to` names the last occurrence that remains.
+- "Daily standup at 9 am, except Fridays" leaves Fridays out of both its readings, and the same goes for a date. Any other time with no day has no reading if the message leaves out a day.
 
 Clocks
 - A time is on the sender's clock unless it names another. If the message names one somewhere else, it's flagged unless the two agree.
@@ -69,7 +70,7 @@ Clocks
 Limits
 - Nothing in a link or an e-mail address gets a note. It's known by "://", "www." or an ending of .com, .org, .net, .io or .il.
 - A name has 1 to 32 ASCII letters, digits, `_`, `-` or `.`, and its case doesn't matter. A room holds 100 members, and a member has at most 70 shifts a week.
-- A message is refused whole if it's blank, over 4,000 bytes, or has more than 32 dates and times, a control character other than a tab, or a direction override.
+- A message is refused whole if it's blank, over 4,000 bytes, or has more than 32 dates and times (counting those that get no note), a control character other than a tab, or a direction override.
 - It's also refused if its notes and advice for the whole room come to more than 24 MiB. That takes many unclear recurring times, in a large room of different clocks.
 - After 100 lines in a burst, a member is slowed to 10 a second. One who falls 1 MiB behind in reading is disconnected.
 - A bad first line closes the connection, and so does a minute without one.

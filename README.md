@@ -81,9 +81,11 @@ The rule doesn't ask what the word describes, so "the weekly report on Monday at
 ### Days that are left out
 Weekdays after "except", "apart from", "excluding", "other than", "but not", "every day but" or "every weekday but" are left out of a recurring time, and get no note. So are those of ", not Fridays". They may come before or after its time, with or without a comma or brackets. If no day is left, it's flagged `which day?` with no reading. So is any other time whose day comes straight after one of those words, or after "day but".
 
-- An exception applies to one recurring time: the last before it in its sentence, or else the next, or else the one in the sentence that it trails, as in "Daily at 10am. Except Fridays."
-- In "except Jan 18" the date is flagged. It isn't reported as a shift unless it could be several dates, but the note still says "every Mon", and a run of shifted weeks may span it. It's also left out of a time on a bare weekday that's flagged `once or repeating?`. Longer stretches, such as "except in March", aren't left out. "Except Friday mornings" leaves out Fridays. "Except weekends" and "except Shabbat" leave the days unknown.
-- Other wordings leave nothing out. They include "skipping Fridays", "not Friday", and a "but" after the time or after a lone comma.
+- Weekdays are left out of one recurring time: the last before it in its sentence, or else the next, or else the one in the sentence that it trails, as in "Daily at 10am. Except Fridays."
+- Dates, months and ranges of either are left out too, as in "except Jan 18", "except in March" and "except Dec 24 to Jan 2". They come out of every recurring time that "and" or "or" joins, and of a time that's flagged `once or repeating?`. A date with no year is the coming one. They get no note, and the time's note names the missing occurrences on the reader's clock, as in `not on 18 Jan 2027, checked to 10 Jan 2028`.
+- A date that's unclear, such as "1/11", is flagged and isn't left out. Nor is "except April" with no "in", which may be a person. "Except March 15 and 22", "March 15-19" and "March 15 until March 29" leave out the 15th alone, and are flagged.
+- "Except Friday mornings" and "except Fridays in March" leave out all Fridays. "Except weekends" and "except Shabbat" leave the days unknown.
+- Other wordings leave nothing out. They include "except the week of Mar 15", "skipping Fridays", "not Friday", and a "but" after the time or after a lone comma.
 
 ### Whose clock?
 A time that names no clock is flagged `whose clock?`, with a reading for each member's, if "your" or "yours" stands directly before or after its phrase. So are the times that "and" or "or" joins to it. The rule doesn't ask what the word describes, so "your 10am talk" is flagged too. "Your" further off isn't noticed, apart from ", your end", "(your side)", "at your end" and "on your clock", and nor are "their" and "Dana's" without "time". A place may be written with hyphens, as in "Tel-Aviv time".

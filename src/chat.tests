@@ -35,8 +35,7 @@ fn without_quote(line: Str) -> Text { "{line.cut('"').0}{line.cut_last('"').1 el
 // Everything that anyone is told, without the sender's own words.
 pub fn all_told(message: Str) -> List<Text> {
   Restated { versions, advice } = said(sam(), message)
-  versions.flat_map(version => notes_in(version))
-    + advice.map(line => without_quote(line))
+  versions.flat_map(version => notes_in(version)) + advice.map(line => without_quote(line))
 }
 
 // Returns a note's readings, whether or not it's flagged.

@@ -99,7 +99,7 @@ fn starts_dates(tokens: Tokens, at: Int) -> Bool {
     and may_follow_bare_time(tokens, at + 4)
 }
 
-fn is_day_number(tokens: Tokens, at: Int) -> Bool {
+pub fn is_day_number(tokens: Tokens, at: Int) -> Bool {
   tokens.digits(at, 1, 2) is some(1..=31) and not tokens.is_inside_something(at)
 }
 

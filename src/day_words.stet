@@ -32,6 +32,11 @@ pub fn SaidDay.is_day_of_month_alone(self) -> Bool {
   @choices.all(day => day is :date(said) and said.month is none and said.weekday is none)
 }
 
+// In "March 15th to the 19th", the 19th may be in March too, or be the coming one.
+pub fn SaidDay.in_range_with(self, other: SaidDay) -> List<Day> {
+  if @is_day_of_month_alone() { completed([self, other], 0).choices } else { @choices }
+}
+
 // Reads one day, or a list such as "Monday, Tuesday or Friday". Commas alone don't make a list.
 pub fn read_days(tokens: Tokens, at: Int) -> Found<List<SaidDay>>? {
   first = try read_day(tokens, at)

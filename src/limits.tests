@@ -1,7 +1,7 @@
 // A recurring time has no occurrence that its sender ruled out, and loses no other.
 import sim
 import time { Date }
-import ./chat { advice_for, dana_reads, sam_is_told }
+import ./chat { advice_for, all_told, dana_reads, once_or_repeating, sam_is_told, which_day }
 import ./weekly_model { CallDay, from_today, weekly_call }
 import ./calendar
 
@@ -90,4 +90,46 @@ test "just what's left out is gone, from each time that's joined" (
     weekly_call(first, []),
     weekly_call(second, left_out),
   ])
+}
+
+fn mondays_without(days: [Int]) -> Text { weekly_call(:monday, days.map(day => from_today(day))).0 }
+
+test "a left-out date with no year is the coming one, though it came lately" {
+  expect dana_reads("every Monday at 10am except Jan 3") == [mondays_without([359])]
+}
+
+test "dates and months may be listed in other ways" {
+  expect dana_reads("every Monday at 10am except Jan 18, Feb 1.") == [mondays_without([9, 23])]
+  expect dana_reads("every Monday at 10am except from Jan 18 to Jan 25")
+    == [mondays_without([9, 16])]
+  summer = each("June through August", "in June, July and August", "in Jun-Aug")
+  expect dana_reads("every Monday at 10am except {summer}")
+    == dana_reads("every Monday at 10am except June 1 to Aug 31")
+}
+
+test "what may leave out more than is understood is flagged" {
+  dates = each("and 22", ", 22", "-29", ", 22nd", "until March 29", "or 22nd")
+  expect dana_reads("every Monday at 10am except March 15 {dates}")
+    == [mondays_without([65]), which_day]
+  unclear =
+    each("April", "in March next year", "Feb 30", "March 29 to March 15", "March 15 next year")
+  expect dana_reads("every Monday at 10am except {unclear}") == [mondays_without([]), which_day]
+}
+
+test "days with no time yet don't lose what's left out of them to a new time" {
+  expect all_told("every weekday except Jan 18 and every Friday at 10am")
+    == all_told("Mon-Thu at 10am except Jan 18")
+}
+
+test "a daily call that's flagged keeps its readings on the other dates" {
+  daily = dana_reads("daily at 10am except Jan 9")[0]
+  expect dana_reads("Daily standup at 10am except Jan 9") == ["{once_or_repeating}: {daily}"]
+}
+
+test "an occurrence that's left out isn't flagged for a change of the clocks" {
+  expect sam_is_told("Sundays 02:30 except March 14").all(line => line != "UNCLEAR")
+}
+
+test "a missing occurrence is named by its date on the reader's clock" {
+  expect dana_reads("every Monday at 9pm except Jan 18")[0].contains(", not on 19 Jan 2027,")
 }

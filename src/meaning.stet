@@ -3,11 +3,12 @@ import time { Date }
 import zone { Zone }
 import ./calendar { day }
 import ./clocks { NamedClock, Occasion, clocks_named }
-import ./day_words { SaidDay }
 import ./days { Day }
+import ./limits { Limit, clear_limits }
 import ./mentions { Mention, Subject }
 import ./patterns { Followed, Pattern, is_week, weeks_for }
 import ./recurrences { Recurrence }
+import ./schedules { Gap }
 import ./slots { Period }
 import ./spans { Candidate, Span, candidate, certain_span, possible_spans }
 import ./wall { Wall, instants_at, wall_at }
@@ -19,7 +20,7 @@ pub type Reading =
   | once(Span)
   | whole_day(Span)
   | part_of_day(Span)
-  | recurring(occurrences: List<Span>)
+  | recurring(occurrences: List<Span>, gaps: List<Gap>)
 
 pub type Doubt =
   | range_or_move
@@ -43,6 +44,12 @@ pub fn Meaning.readings(self) -> List<Reading> {
 
 fn Meaning.doubts(self) -> List<Doubt> {
   if self is :flagged(doubts, _) { doubts } else { [] }
+}
+
+// A date that limits a recurring time is told of in that time's note, unless it's unclear.
+pub fn needs_note(mention: Mention, occasion: Occasion) -> Bool {
+  :limit(said) = mention.subject else return true
+  said.settled(wall_at(occasion.sender.zone.value, occasion.now)) is none
 }
 
 pub fn interpret(mention: Mention, occasion: Occasion) -> Meaning {
@@ -131,11 +138,12 @@ fn interpret_as(subject: Subject, mention: Mention, occasion: Occasion) -> Meani
   if clocks.is_empty() { return :flagged([:which_clock], []) }
 
   sent = wall_at(sender.zone.value, now)
-  left_out_dates = sure_dates(mention.left_out_dates, sent)
+  limits = clear_limits(mention.limits, sent)
   match subject {
     :from_now(seconds) =>
       :certain(:once(Span { start: now + 1s * seconds, end: now + 1s * seconds }))
     :unknown_time => :flagged([:which_time], [])
+    :limit(_) => :flagged([:which_day], [])
     :timed([], _)
       | :once_or_repeating([], _, _)
       | :whole_day([])
@@ -144,9 +152,12 @@ fn interpret_as(subject: Subject, mention: Mention, occasion: Occasion) -> Meani
     :timed(days, periods) => judge(all_candidates(days, periods, clocks, occasion))
     :once_or_repeating(days, periods, repeats) => {
       singles = all_candidates(days, periods, clocks, occasion)
-      kept = singles.filter(single => not mention.left_out.has(single.start.weekday()))
+      kept = singles.filter(
+        single => not mention.left_out.has(single.start.weekday())
+          and limits.all(limit => limit.allows(single.start.date))
+      )
       is_left_out =
-        (kept.is_empty() and not singles.is_empty()) or may_be_on(days, left_out_dates, sent)
+        (kept.is_empty() and not singles.is_empty()) or may_be_ruled_out(days, limits, sent)
       var ways = List<Meaning>()
       if not is_left_out { ways.push(judge(kept)) }
       if repeats is some(said) {
@@ -155,7 +166,7 @@ fn interpret_as(subject: Subject, mention: Mention, occasion: Occasion) -> Meani
 
       once_or_repeating(ways)
     }
-    :whole_day(days) | :part_of_day(days, _) if may_be_on(days, left_out_dates, sent) =>
+    :whole_day(days) | :part_of_day(days, _) if may_be_ruled_out(days, limits, sent) =>
       :flagged([:which_day], [])
     :whole_day(days) => whole_day(days, sender.zone.value, now)
     :part_of_day(days, period) => part_of_day(all_candidates(days, [period], clocks, occasion))
@@ -163,17 +174,8 @@ fn interpret_as(subject: Subject, mention: Mention, occasion: Occasion) -> Meani
   }
 }
 
-fn may_be_on(days: [Day], dates: [Date], sent: Wall) -> Bool {
-  days.any(named => named.dates(sent).any(date => dates.has(date)))
-}
-
-// A day that could be several coming dates stays in, since the wrong one could hide a shift.
-fn sure_dates(days: [SaidDay], sent: Wall) -> List<Date> {
-  days.filter_map(said => {
-    coming = said.choices.flat_map(named => named.dates(sent)).filter(date => date >= sent.date)
-    [date] = without_repeats(coming) else return none
-    date
-  })
+fn may_be_ruled_out(days: [Day], limits: [Limit], sent: Wall) -> Bool {
+  days.any(named => named.dates(sent).any(date => not limits.all(limit => limit.allows(date))))
 }
 
 fn pattern_for(
@@ -192,14 +194,14 @@ fn pattern_for(
     any week in result.weeks { is_week(week, said, mention.left_out, hours) }
   }
 
-  claim result.left_out == sure_dates(mention.left_out_dates, sent)
+  claim result.limits == clear_limits(mention.limits, sent)
   claim result.periods == periods and result.now == occasion.now
   claim identical(result.clocks, clocks_named(mention.clocks, occasion))
 
   Occasion { now, sender, .. } = occasion
   Pattern {
     weeks: weeks_for(days, mention.left_out, sender.hours),
-    left_out: sure_dates(mention.left_out_dates, wall_at(sender.zone.value, now)),
+    limits: clear_limits(mention.limits, wall_at(sender.zone.value, now)),
     periods,
     clocks: clocks_named(mention.clocks, occasion),
     now,
@@ -410,8 +412,9 @@ fn recurring(pattern: Pattern) -> Meaning {
   claim if result is :certain(reading) { pattern.can_only_mean(reading) }
   claim result.readings().is_empty() or pattern.is_listed_in(result.readings())
 
-  if pattern.weeks.all(week => week.is_empty()) { return :flagged([:which_day], []) }
   Followed { readings, doubts } = pattern.follow()
+  has_none = readings.is_empty() and not doubts.any(doubt => doubt is :skipped(_) | :repeated(_))
+  if has_none { return :flagged([:which_day], []) }
   if doubts.is_empty() and readings is [only] { :certain(only) } else { flagged(doubts, readings) }
 }
 

@@ -118,10 +118,14 @@ test "a recurring time has a reading for each way to take its days, its time and
     == :flagged([:am_or_pm, :which_day, :which_clock], expected)
 }
 
+fn occurrences(message: Str) -> List<Span> {
+  meaning = interpret(find_mentions(message)[0], occasion(sam(), []))
+  :certain(:recurring(spans, _)) = meaning else panic("not certain")
+  spans
+}
+
 test "today can be left out too" {
-  mentions = find_mentions("every day at 10am except today")
-  :certain(:recurring(all)) = means(sam(), "every day at 10am") else panic("not certain")
-  expect interpret(mentions[0], occasion(sam(), [])) == :certain(:recurring(all[1..]))
+  expect occurrences("every day at 10am except today") == occurrences("every day at 10am")[1..]
 }
 
 type DaysAhead = Int where 1 <= it <= 366
@@ -129,11 +133,9 @@ type DaysAhead = Int where 1 <= it <= 366
 test "leaving dates out takes away their occurrences, and no others" (offsets: [DaysAhead; 2]) {
   dates = offsets.map(offset => calendar.add_days(Date { year: 2027, month: 1, day: 7 }, offset))
   (time, days_late) = sim.one_of([("day at 10am", 0), ("day at 23:00-00:30", 0), ("night at 3", 1)])
-  :certain(:recurring(all)) = means(sam(), "every {time}") else panic("not certain")
-  expected = all.filter(span => {
+  expected = occurrences("every {time}").filter(span => {
     not dates.has(calendar.add_days(wall_at(sam().zone.value, span.start).date, -days_late))
   })
 
-  mentions = find_mentions("every {time} except {dates[0]} and {dates[1]}")
-  expect interpret(mentions[0], occasion(sam(), [])) == :certain(:recurring(expected))
+  expect occurrences("every {time} except {dates[0]} and {dates[1]}") == expected
 }

@@ -5,7 +5,8 @@ import ./day_parts { read_clock_of_part, without_first_of_two_parts }
 import ./day_runs { has_part_of_dates, has_time_on_part_of_dates, weekday_run }
 import ./day_words { SaidDay, is_everyday_word, parse_month, read_day }
 import ./days { Day }
-import ./exceptions { Exception, is_day_but, read_exception }
+import ./exceptions { Exception, is_day_but, read_exception, read_exception_beside }
+import ./limits { SaidLimit, WrittenLimit }
 import ./moves { follows_move_word }
 import ./phrases { Phrase, read_phrase, starts_with_time, words_before_hours }
 import ./recurrences {
@@ -29,10 +30,11 @@ pub type Subject =
   | recurring(days: List<Recurrence>, periods: List<Period>)
   | from_now(seconds: Int)
   | unknown_time
+  | limit(SaidLimit)  // of a recurring time, which only gets a note if it's unclear
 
 // One date or time. `position` is how many of the message's characters come before its note, and
 // `clocks` has those that it could be on. If it may repeat, it never falls on the days in
-// `left_out` or `left_out_dates`.
+// `left_out`, or on a date that one of its `limits` rules out.
 pub data Mention {
   quote: Text,
   position: Size,
@@ -40,7 +42,7 @@ pub data Mention {
   if_moved: Subject? = none,  // the second time alone, if its range may be a move
   clocks: List<ClockName>,
   left_out: List<Weekday> = [],
-  left_out_dates: List<SaidDay> = [],
+  limits: List<SaidLimit> = [],
 }
 
 pub data TooManyMentions {}
@@ -56,7 +58,9 @@ data Located {
   is_offset: Bool,               // as "3 pm" is in "an hour before 3 pm"
   run: List<Weekday>?,           // the days of "Mon to Fri", if it only has one of them
   left_out: List<Weekday> = [],  // the days that are left out of it
-  left_out_dates: List<SaidDay> = [],
+  limits: List<SaidLimit> = [],
+  takes_limits: Bool = false,  // if the words so far show that it may repeat
+  outer_end: Int,              // past any limits that come straight after it
 }
 
 // What the rest of the message says about days and clocks.
@@ -78,26 +82,40 @@ pub fn find_mentions(message: Str) -> List<Mention> {
   for i in 0..tokens.items.size { context.add_token(tokens, i) }
   while at < tokens.items.size {
     if (read_phrase(tokens, at) else context.read_left_out_date(tokens, at)) is some(found) {
-      located = locate(tokens, at, without_first_of_two_parts(tokens, found), phrases, context)
+      var located = locate(tokens, at, without_first_of_two_parts(tokens, found), phrases, context)
+      located.takes_limits = context.takes_limits(tokens, located, phrases)
+      if located.takes_limits
+          and read_exception_beside(tokens, located.end) is some(exception)
+          and exception.value.has_dates() {
+        located.outer_end = exception.next
+      }
+
       context.add_phrase(located)
+      at = located.outer_end
       phrases.push(located)
-      at = located.end
     } else {
       context.add_loose_token(tokens, at)
       at += 1
     }
   }
 
-  for exception in context.exceptions { leave_out(tokens, exception, context, edit phrases) }
+  var limits = List<WrittenLimit>()
+  for exception in context.exceptions {
+    if leave_out(tokens, exception, context, edit phrases) { limits.extend(exception.dates) }
+  }
 
   chars = message.char_list()
-  var mentions = List<Mention>()
+  if limits.size > max_mentions { fail TooManyMentions {} }
+  var mentions = limits.map(written => {
+    (quote, position) = words_at(chars, tokens, written.start, written.end)
+    Mention { quote, position, subject: :limit(context.checked(written.limit)), clocks: [:senders] }
+  })
+
   for list in joined_lists(tokens, phrases) {
     has_recurring = list.any(located => located.phrase is :recurring(_, _))
     has_your = list.any(located => has_your_beside(tokens, located))
     for located in list {
-      position = tokens.items[located.word_end(tokens) - 1].end
-      quote = Text.from_chars(chars[tokens.items[located.start].start..position])
+      (quote, position) = words_at(chars, tokens, located.start, located.word_end(tokens))
       clocks = context.clocks_for(located, has_your)
       moved = subjects(as_move(tokens, located), context, has_recurring)
       for i, subject in subjects(located, context, has_recurring) {
@@ -109,13 +127,19 @@ pub fn find_mentions(message: Str) -> List<Mention> {
           if_moved: if located.is_offset or moved[i] == subject { none } else { moved[i] },
           clocks: if subject is :whole_day(_) { [:senders] } else { clocks },
           left_out: located.left_out,
-          left_out_dates: located.left_out_dates,
+          limits: context.limits_for(located, list),
         })
       }
     }
   }
 
-  mentions
+  mentions.sorted_by(mention => mention.position)
+}
+
+// Returns the sender's own words for some tokens, and how many characters come before their end.
+fn words_at(chars: [Char], tokens: Tokens, start: Int, end: Int) -> (Text, Size) {
+  position = tokens.items[end - 1].end
+  (Text.from_chars(chars[tokens.items[start].start..position]), position)
 }
 
 fn locate(
@@ -143,6 +167,7 @@ fn locate(
     phrase: with_days_beside(tokens, start, found),
     start,
     end: clock_of_part?.next else end,
+    outer_end: clock_of_part?.next else end,
     clock: clock_of_part?.value else found.value.slots().first()?.clock,
     is_left_out: context.leaves_out(start),
     is_modified: is_cut_off
@@ -170,21 +195,35 @@ fn as_move(tokens: Tokens, located: Located) -> Located {
 // A note mustn't split a word such as "Monday's".
 fn Located.word_end(self, tokens: Tokens) -> Int { tokens.skip(@end, ["' s", "- ish"]) }
 
-// Takes an exception's days out of the time that it's about. Weekdays alone then need no note.
-fn leave_out(tokens: Tokens, exception: Exception, context: Context, edit phrases: List<Located>) {
+// Takes an exception's days out of the time that it's about. If that may repeat, they lose their
+// own phrases, and this returns true.
+fn leave_out(
+  tokens: Tokens,
+  exception: Exception,
+  context: Context,
+  edit phrases: List<Located>,
+) -> Bool {
   // A time on a bare weekday may turn out to be weekly, so a date is left out of that too.
-  if find_excepted(tokens, exception, phrases, is_on_bare_weekday) is some(single) {
-    phrases[single].left_out_dates.extend(exception.dates)
+  nearest = find_excepted(
+    tokens,
+    exception,
+    phrases,
+    located => context.may_repeat(located) or is_on_bare_weekday(located),
+  ) else return false
+  dates = exception.dates.map(written => written.limit)
+  phrases[nearest].limits.extend(dates)
+  if find_excepted(tokens, exception, phrases, located => context.may_repeat(located))
+      is some(index) {
+    phrases[index].left_out.extend(exception.weekdays)
+    if index != nearest { phrases[index].limits.extend(dates) }
+  } else if dates.is_empty() or not phrases[nearest].takes_limits {
+    return false
   }
 
-  index =
-    find_excepted(tokens, exception, phrases, located => context.may_repeat(located)) else return
-  phrases[index].left_out.extend(exception.weekdays)
-  phrases[index].left_out_dates.extend(exception.dates)
-  if exception.has_dates() { return }
   phrases.retain(
     located => not (exception.covers(located.start) and located.phrase.slots().is_empty())
   )
+  true
 }
 
 // An exception is about the last repeating time before it in its sentence, or else the next one.
@@ -202,15 +241,15 @@ fn find_excepted(
 
   // In "and I'm free any day except Friday", it's about "any day".
   has_own_subject = is_day_but(tokens, start) or tokens.text(start - 2) == "any"
-  if before is some(i) and is_one_sentence(tokens, phrases[i].end, start) {
-    is_beside = start <= tokens.skip(tokens.skip(phrases[i].end, [",", "("]), ["any day"])
+  if before is some(i) and is_one_sentence(tokens, phrases[i].outer_end, start) {
+    is_beside = start <= tokens.skip(tokens.skip(phrases[i].outer_end, [",", "("]), ["any day"])
     if is_beside or not has_own_subject { return i }
   }
 
   if has_own_subject { return none }
   if after is some(i) and is_one_sentence(tokens, end, phrases[i].start) { return i }
   is_trailing = tokens.text(start) == "except" or tokens.text(end) is "" | "." | "!"
-  if is_trailing and is_one_sentence(tokens, phrases[try before].end, start - 1) {
+  if is_trailing and is_one_sentence(tokens, phrases[try before].outer_end, start - 1) {
     before
   } else {
     none
@@ -225,6 +264,30 @@ fn Context.may_repeat(self, located: Located) -> Bool {
   is_daily = located.phrase is :dated([], _) and @loose_repeat_words.has(:daily)
   is_run = located.run is not none and not located.phrase.slots().is_empty()
   not located.is_left_out and (is_daily or is_run or located.phrase is :recurring(_, _))
+}
+
+// A time on a bare weekday may repeat too, if there's a repeat word or it's joined to one that may.
+fn Context.takes_limits(self, tokens: Tokens, located: Located, earlier: [Located]) -> Bool {
+  is_joined =
+    earlier.last() is some(last) and last.takes_limits and are_joined(tokens, last, located, false)
+  @may_repeat(located)
+    or (is_on_bare_weekday(located) and (is_joined or not @repeat_words.is_empty()))
+}
+
+// The times in a list share their limits.
+fn Context.limits_for(self, located: Located, list: [Located]) -> List<SaidLimit> {
+  if not @may_repeat(located) and not is_on_bare_weekday(located) { return [] }
+  var limits = List<SaidLimit>()
+  for other in list {
+    for limit in other.limits { limits.push_unique(@checked(limit)) }
+  }
+
+  limits
+}
+
+// After "in March", "the 15th" needn't be the coming one.
+fn Context.checked(self, limit: SaidLimit) -> SaidLimit {
+  if @names_other_period and limit.depends_on_context() { limit.unknown() } else { limit }
 }
 
 fn is_on_bare_weekday(located: Located) -> Bool {
@@ -246,20 +309,21 @@ fn Context.read_left_out_date(self, tokens: Tokens, at: Int) -> Found<Phrase>? {
 fn joined_lists(tokens: Tokens, phrases: [Located]) -> List<List<Located>> {
   var lists = List<List<Located>>(), end = phrases.size
   for i in reverse 0..phrases.size {
-    if i > 0 {
-      comma_end = tokens.skip(phrases[i - 1].word_end(tokens), [",", "("])
-      joiner_end = tokens.skip(comma_end, ["and also", "and then", "and", "or", "&"])
-      is_next = phrases[i].start <= tokens.skip(tokens.skip(joiner_end, ["on"]), words_before_hours)
-      is_listed = joiner_end > comma_end or (tokens.text(comma_end - 1) == "," and end > i + 1)
-      if is_next and is_listed { continue }
-    }
-
+    if i > 0 and are_joined(tokens, phrases[i - 1], phrases[i], end > i + 1) { continue }
     lists.push(phrases[i..end])
     end = i
   }
 
   lists.reverse()
   lists
+}
+
+// A comma is enough if the list goes on.
+fn are_joined(tokens: Tokens, first: Located, second: Located, goes_on: Bool) -> Bool {
+  comma_end = tokens.skip(max(first.word_end(tokens), first.outer_end), [",", "("])
+  joiner_end = tokens.skip(comma_end, ["and also", "and then", "and", "or", "&"])
+  is_next = second.start <= tokens.skip(tokens.skip(joiner_end, ["on"]), words_before_hours)
+  is_next and (joiner_end > comma_end or (tokens.text(comma_end - 1) == "," and goes_on))
 }
 
 // Takes in what counts whether or not it's part of a phrase.
@@ -316,7 +380,7 @@ fn subjects(located: Located, context: Context, is_joined: Bool) -> List<Subject
       choices: List<Recurrence> = if is_unknown or slot.is_between_days { [] } else { days.choices }
       Subject.recurring(choices, slot.during(days.part).periods)
     })
-    :dated([], slots) => slots.map(slot => context.lone_time(slot.periods, located.left_out))
+    :dated([], slots) => slots.map(slot => context.lone_time(slot.periods, located))
     :dated(days, slots) => days.flat_map(day => {
       may_be_weekly = is_joined and day.bare_weekday is not none and not slots.is_empty()
       is_doubted = is_unknown or context.casts_doubt_on(day, may_be_weekly)
@@ -336,8 +400,8 @@ fn subjects(located: Located, context: Context, is_joined: Bool) -> List<Subject
 }
 
 // Words can't tell "a daily call at 9" from "the daily report at 9", so both may repeat.
-fn Context.lone_time(self, periods: List<Period>, left_out: [Weekday]) -> Subject {
-  days = @days_for_lone_time(left_out)
+fn Context.lone_time(self, periods: List<Period>, located: Located) -> Subject {
+  days = @days_for_lone_time(located)
   if @loose_repeat_words.is_empty() { return :timed(days, periods) }
   :once_or_repeating(
     days,
@@ -391,10 +455,11 @@ fn untimed(days: [Day], said_part: DayPart?) -> Subject {
 }
 
 // A time with no day beside it may be on any day that the message names. Its day is unknown if
-// the message leaves out any but those in its own `left_out`.
-fn Context.days_for_lone_time(self, left_out: [Weekday]) -> List<Day> {
+// the message leaves out any that aren't left out of it.
+fn Context.days_for_lone_time(self, located: Located) -> List<Day> {
   leaves_out_more = @exceptions.any(
-    exception => exception.has_dates() or exception.weekdays.any(day => not left_out.has(day))
+    exception => exception.dates.any(written => not located.limits.has(written.limit))
+      or exception.weekdays.any(day => not located.left_out.has(day))
   )
   if @names_other_period or @may_name_a_day or leaves_out_more { return [] }
   if @named_days.is_empty() { [:unstated] } else { [Day.from_today(0)] + @named_days }

@@ -1,8 +1,8 @@
 // Follows every way to take the words of a recurring time.
-import time { Date }
 import ./calendar { Weekday, day }
 import ./clocks { NamedClock }
 import ./hours { WorkWeek }
+import ./limits { Limit }
 import ./meaning { Doubt, Reading, clock_changes }
 import ./recurrences { Recurrence }
 import ./schedules { Schedule }
@@ -12,14 +12,14 @@ import ./slots { Period }
 // the clocks.
 pub data Pattern {
   weeks: List<List<Weekday>>,
-  left_out: List<Date>,
+  limits: List<Limit>,
   periods: List<Period>,
   clocks: List<NamedClock>,
   now: Moment,
 }
 
 fn Pattern.schedule(self, week: [Weekday], period: Period, clock: NamedClock) -> Schedule {
-  Schedule { weekdays: week, left_out: @left_out, period, zone: clock.zone, now: @now }
+  Schedule { weekdays: week, limits: @limits, period, zone: clock.zone, now: @now }
 }
 
 // Whether the reading has just the occurrences of one of the ways to take the words.
@@ -58,13 +58,13 @@ spec fn Pattern.has_every_clock(
   period: Period,
 ) -> Bool {
   every clock in @clocks {
-    is_year(:recurring([]), @schedule(week, period, clock))
+    @schedule(week, period, clock).is_followed_by([])
       or any reading in readings { is_year(reading, @schedule(week, period, clock)) }
   }
 }
 
 spec fn is_year(reading: Reading, schedule: Schedule) -> Bool {
-  reading is :recurring(sure) and schedule.is_followed_by(sure)
+  reading is :recurring(sure, _) and schedule.is_followed_by(sure)
 }
 
 pub data Followed { readings: List<Reading>, doubts: List<Doubt> }
@@ -127,13 +127,16 @@ fn Pattern.on_each_clock(self, week: [Weekday], period: Period) -> Followed {
     }
 
     // An occurrence that the clocks skip or repeat is flagged, and left out.
-    year = @schedule(week, period, clock).follow()
+    schedule = @schedule(week, period, clock)
+    year = schedule.follow()
     doubts.append(year.unclear.flat_map(occurrence => clock_changes(occurrence)))
-    readings.push_unique(:recurring(year.sure))
+    if not readings.any(reading => reading is :recurring(known, _) and known == year.sure) {
+      readings.push(:recurring(year.sure, schedule.gaps()))
+    }
   }
 
   if readings.size > 1 { doubts.push(:which_clock) }
-  Followed { readings: readings.filter(reading => reading is not :recurring([])), doubts }
+  Followed { readings: readings.filter(reading => reading is not :recurring([], _)), doubts }
 }
 
 // Lists each set of weekdays that a recurring time could be on.

@@ -1,7 +1,7 @@
 // Puts days and times together into phrases, such as "tomorrow at 3 pm" or "9-5 on Friday".
 import ./calendar { hour, minute }
 import ./day_words { SaidDay, read_day, read_days }
-import ./exceptions { skip_exception }
+import ./exceptions { read_exception_beside, skip_exception }
 import ./recurrences {
   Recurrence, SaidRecurrence, every_day, read_every_week, read_recurrence, skip_full_stop,
 }
@@ -148,13 +148,13 @@ pub const words_before_hours: [Str; 13] = [
 // are left out beside it, and mentions.stet applies those along with any that are further off.
 fn read_recurring(tokens: Tokens, at: Int) -> Found<Phrase>? {
   if read_recurrence(tokens, at) is some(days) {
-    days_end = skip_exception(tokens, days.next)
+    days_end = read_exception_beside(tokens, days.next)?.next else days.next
     if read_slots_after_day(tokens, days_end, days.value.has_several_days()) is some(slots) {
       return with_narrower_days(tokens, days.value, slots)
     }
 
     return if tokens.text(at) is "every" | "each" {
-      Found { value: :recurring(days.value, []), next: days_end }
+      Found { value: :recurring(days.value, []), next: skip_exception(tokens, days.next) }
     } else {
       none
     }
@@ -194,7 +194,7 @@ fn read_narrower_days(tokens: Tokens, at: Int) -> Found<SaidRecurrence>? {
 
   is_clause = tokens.is_word(days.next)
     and tokens.text(days.next) is not ("and" | "only")
-    and skip_exception(tokens, days.next) == days.next
+    and read_exception_beside(tokens, days.next) is none
   if is_clause or starts_with_time(tokens, days.next) { none } else { days }
 }
 

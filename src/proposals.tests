@@ -213,7 +213,6 @@ test "any other time on a day that's left out is flagged" {
     "Whenever, apart from Fridays at 10am",
     "Any time except tomorrow at 10am",
     "I'm free any day except Friday",
-    "every weekday except Friday 15 January at 10am",
   )
 
   expect dana_reads(message) == [which_day]
@@ -236,7 +235,10 @@ test "an exception is only about its own recurring time" {
       "Standup is every weekday at 10am, and I can do lunch any day except Friday",
     )
   ) == [weekdays, which_day]
-  expect dana_reads("every weekday at 10am except Jan 18") == [weekdays, which_day]
+  expect dana_reads("every weekday at 10am except Jan 18")
+    == [weekdays.replace(", checked", ", not on 18 Jan 2027, checked")]
+  expect dana_reads("every weekday except Friday 15 January at 10am")
+    == [weekdays.replace(", checked", ", not on 15 Jan 2027, checked")]
   expect dana_reads("every weekday at 10am, except Friday at 9am") == [standup, which_day]
   expect dana_reads("every weekday at 10am except Friday, and every Friday at 9am")
     == [standup, dana_reads("every Friday at 9am")[0]]
@@ -419,9 +421,16 @@ test "a period that's named by its date casts the same doubt without the" (call:
 test "a date that's left out of a recurring time isn't among its shifts" {
   told = all_told("every Monday at 10am except {each("Nov 1", "Jan 18 and Nov 1")}")
   expect told.any(line => line.starts_with("SHIFT dana") and line.contains("15 Mar"))
-  expect told.all(line => not line.contains("1 Nov"))
-  expect dana_reads("every weekday at 10am except Jan 18 and Friday")[0]
-    == dana_reads("Mon-Thu at 10am")[0]
+  expect told.all(line => not without_missing(line).contains("1 Nov"))
+  expect dana_reads("every weekday at 10am except Jan 18 and Friday")
+    == dana_reads("Mon-Thu at 10am except Jan 18")
+}
+
+// Drops the part of a note that names what's left out.
+fn without_missing(line: Str) -> Text {
+  (before, rest) = line.cut_text(", not on ")
+  missing = rest else return line
+  before + without_missing(missing.cut_text(", checked").1 else panic("a note has no end"))
 }
 
 test "a time with days of its own isn't put on those of the time before it" {
@@ -520,17 +529,16 @@ test "each time in a longer list gets one note, on its own day" (calls: [(CallDa
 test "a date is left out of a call that may be weekly" {
   weekly = dana_reads("every Monday at 10am except Nov 1")[0]
   expect dana_reads("A weekly call on Monday at 10am except Nov 1")
-    == ["{once_or_repeating}: {monday}; or {weekly}", which_day]
+    == ["{once_or_repeating}: {monday}; or {weekly}"]
   expect dana_reads("A weekly call on Monday at 10am except Jan 11")
-    == ["{once_or_repeating}: {every_monday}", which_day]
+    == ["{once_or_repeating}: {every_monday.replace(", checked", ", not on 11 Jan 2027, checked")}"]
   expect dana_reads("every Monday at 10am and Thursday at 9am except Nov 1")[0] == weekly
 }
 
 test "with no time, a date that's left out isn't restated as the coming one" {
-  expect dana_reads("every Monday and Friday except Jan 15")
-    == [dana_reads("Monday")[0], which_day, which_day]
-  expect sam_is_told("every Friday except Jan 15") == ["UNCLEAR", "UNCLEAR"]
-  expect dana_reads("every Friday except Jan 22") == [dana_reads("Friday")[0], which_day]
+  expect dana_reads("every Monday and Friday except Jan 15") == [dana_reads("Monday")[0], which_day]
+  expect sam_is_told("every Friday except Jan 15") == ["UNCLEAR"]
+  expect dana_reads("every Friday except Jan 22") == dana_reads("Friday")
 }
 
 // Days from 9 January. The notes name those of the first week and the last, and those on which only
@@ -540,7 +548,7 @@ fn named_date() -> Date {
   calendar.add_days(Date { year: 2027, month: 1, day: 9 }, first + Sim.below(count))
 }
 
-test "nobody is told anything about a date that's left out" (is_iso: Bool) {
+test "a date that's left out is only named as missing" (is_iso: Bool) {
   date = named_date()
   day = calendar.weekday_of(date).name
   shown = calendar.date_text(date)
@@ -558,7 +566,7 @@ test "nobody is told anything about a date that's left out" (is_iso: Bool) {
     "every {day} {except}",
   ])
 
-  for line in all_told(message) { expect not line.contains(" {shown}") }
+  for line in all_told(message) { expect not without_missing(line).contains(" {shown}") }
 }
 
 test "other everyday words leave a day out too" {
@@ -588,7 +596,7 @@ test "a not that isn't about a recurring time leaves nothing out" {
 
 type DaysAhead = Int where 1 <= it <= 366
 
-test "however a left-out date is written, it has a flag of its own" (days: DaysAhead) {
+test "however a left-out date is written, it's named as missing or has a flag" (days: DaysAhead) {
   date = calendar.add_days(Date { year: 2027, month: 1, day: 9 }, days)
   written = sim.one_of([
     "{date}",
@@ -598,6 +606,22 @@ test "however a left-out date is written, it has a flag of its own" (days: DaysA
     calendar.date_text(date).lower_ascii(),
   ])
 
-  expect dana_reads("every day at 11am except {written}").size == 2
-  expect sam_is_told("every day at 11am except {written}").last() == "UNCLEAR"
+  message = "every day at 11am except {written}"
+  if written.has('/') and date.day <= 12 and date.day != date.month {
+    expect dana_reads(message) == [dana_reads("every day at 11am")[0], which_day]
+    expect sam_is_told(message).last() == "UNCLEAR"
+  } else {
+    // With no year it may be today, and with no month it's the coming one.
+    meant = if written.starts_with("the") {
+      coming = calendar.add_days(date, -days).through(date)
+      coming.first_where(each => each.day == date.day) else panic("no such day")
+    } else if written.has('/') and days > 364 {
+      Date { ..date, year: 2027 }
+    } else {
+      date
+    }
+
+    [note] = dana_reads(message) else panic("not one note")
+    expect note.contains(", not on {calendar.date_text(meant)}, checked")
+  }
 }

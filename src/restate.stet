@@ -1,7 +1,7 @@
 // Makes each reader's version of a message, and the advice for its sender.
 import ./advice { Advice, advise, is_complete }
 import ./clocks { Occasion }
-import ./meaning { Meaning, interpret }
+import ./meaning { Meaning, interpret, needs_note }
 import ./member { Member }
 import ./mentions { Mention }
 import ./notes { Note, annotate, has_note }
@@ -16,7 +16,8 @@ pub const max_added_size = 24 << 20
 
 pub data TooMuchToSay {}
 
-pub fn restate(message: Str, mentions: [Mention], occasion: Occasion) -> Restated {
+pub fn restate(message: Str, found: [Mention], occasion: Occasion) -> Restated {
+  spec noted = to_note(found, occasion)
   claim if succeeds { result.versions.size == occasion.readers.size }
   claim if succeeds {
     every version in result.versions { notes.restores(version, message) }
@@ -26,7 +27,7 @@ pub fn restate(message: Str, mentions: [Mention], occasion: Occasion) -> Restate
   spec size = message.char_list().size
   claim if succeeds {
     every i, reader in occasion.readers {
-      every mention in mentions {
+      every mention in noted {
         if 1 <= mention.position <= size {
           has_note(
             result.versions[i],
@@ -40,20 +41,20 @@ pub fn restate(message: Str, mentions: [Mention], occasion: Occasion) -> Restate
 
   claim if succeeds {
     every version in result.versions {
-      notes.note_count(version) == mentions.count(mention => 1 <= mention.position <= size)
+      notes.note_count(version) == noted.count(mention => 1 <= mention.position <= size)
     }
   }
 
   // The sender gets all of the advice on each mention, and no other.
   claim if succeeds {
-    every mention in mentions {
+    every mention in noted {
       every item in tell(mention, occasion).advice { result.advice.has(item.line()) }
     }
   }
 
   claim if succeeds {
     every line in result.advice {
-      any mention in mentions {
+      any mention in noted {
         any item in tell(mention, occasion).advice { line == item.line() }
       }
     }
@@ -61,10 +62,12 @@ pub fn restate(message: Str, mentions: [Mention], occasion: Occasion) -> Restate
 
   // A message is only refused for its size.
   claim if fails {
-    any count in 0..=mentions.size {
-      mentions[..count].sum(mention => tell(mention, occasion).size()) > max_added_size
+    any count in 0..=noted.size {
+      noted[..count].sum(mention => tell(mention, occasion).size()) > max_added_size
     }
   }
+
+  mentions = to_note(found, occasion)
 
   // The advice may come to many megabytes, so only its lines are kept.
   var texts = List<List<Text>>(), lines = List<Text>(), added_size = 0
@@ -94,6 +97,14 @@ pub fn restate(message: Str, mentions: [Mention], occasion: Occasion) -> Restate
     versions: List.filled_by(occasion.readers.size, i => version(message, mentions, texts, i)),
     advice: lines,
   }
+}
+
+fn to_note(mentions: [Mention], occasion: Occasion) -> List<Mention> {
+  // Only a date that limits a recurring time can go without a note.
+  claim every mention in mentions { mention.subject is :limit(_) or result.has(mention) }
+  claim every mention in result { mentions.has(mention) }
+
+  mentions.filter(mention => needs_note(mention, occasion))
 }
 
 // What's said about one mention. `notes` has one for each reader.

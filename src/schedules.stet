@@ -2,9 +2,10 @@
 import time { Date }
 import zone { Zone }
 import ./calendar { Weekday, day }
+import ./limits { Limit }
 import ./slots { Period }
 import ./spans { Candidate, Span, can_only_mean, candidate, certain_span, falls_on }
-import ./wall { wall_at }
+import ./wall { after_midnight, instants_at, wall_at }
 
 // A year takes in each change of the clocks.
 const days_ahead = 366
@@ -12,7 +13,7 @@ const days_ahead = 366
 // The same period on each of the `weekdays` on one clock, from `now` on.
 pub data Schedule {
   weekdays: [Weekday],
-  left_out: [Date],
+  limits: [Limit],
   period: Period,
   zone: Frozen<Zone>,
   now: Moment,
@@ -22,7 +23,7 @@ pub data Schedule {
 pub spec fn Schedule.is_due(self, date: Date) -> Bool {
   local = @now.seconds() + @zone.value.offset_at(@now).seconds
   @weekdays.has(calendar.weekday_of(date))
-    and not @left_out.has(date)
+    and (every limit in @limits { not limit.rules_out(date) })
     and -1 <= date.day_number() - local.floor_div(day) <= 366
     and date.day_number() * day + @period.start >= local
 }
@@ -86,6 +87,20 @@ pub fn Schedule.follow(self) -> Year {
   Year { sure, unclear }
 }
 
+// When the first and the last of an unbroken run of left-out occurrences would have started.
+pub data Gap { first: Moment, last: Moment }
+
+pub fn Schedule.gaps(self) -> List<Gap> {
+  if @limits.is_empty() { return [] }
+  dates = Schedule { ..self, limits: [] }.due_dates()
+  dates.split_where(date => @allows(date)).filter_map(run => {
+    starts = run.flat_map(date => instants_at(@zone.value, after_midnight(date, @period.start)))
+    Gap { first: try starts.first(), last: try starts.last() }
+  })
+}
+
+fn Schedule.allows(self, date: Date) -> Bool { @limits.all(limit => limit.allows(date)) }
+
 fn Schedule.due_dates(self) -> List<Date> {
   claim every date: Date { result.has(date) == @is_due(date) }
 
@@ -93,7 +108,7 @@ fn Schedule.due_dates(self) -> List<Date> {
   yesterday = calendar.add_days(sent.date, -1)
   yesterday.through(calendar.add_days(sent.date, days_ahead)).filter(date => {
     @weekdays.has(calendar.weekday_of(date))
-      and not @left_out.has(date)
+      and @allows(date)
       and (date.day_number() - sent.date.day_number()) * day + @period.start >= sent.second
   })
 }

@@ -1,4 +1,5 @@
 // Puts a reading into words for one member.
+import time { Date }
 import ./attendance { Attendance, attendance, is_off_throughout, local_seconds, works_throughout }
 import ./calendar { Weekday, date_text, day, time_text }
 import ./meaning { Doubt, Reading }
@@ -15,13 +16,13 @@ pub spec fn is_absent(member: Member, reading: Reading) -> Bool {
   match reading {
     :once(span) => not works_throughout(member, span)
     :whole_day(span) | :part_of_day(span) => is_off_throughout(member, span)
-    :recurring(occurrences) => any span in occurrences { not works_throughout(member, span) }
+    :recurring(occurrences, _) => any span in occurrences { not works_throughout(member, span) }
   }
 }
 
 // Whether the member's clock shows different times at the start of two occurrences.
 pub spec fn moves(member: Member, reading: Reading) -> Bool {
-  reading is :recurring(occurrences) and any span in occurrences {
+  reading is :recurring(occurrences, _) and any span in occurrences {
     (local_seconds(member, span.start) - local_seconds(member, occurrences[0].start)).floor_mod(day)
       != 0
   }
@@ -47,7 +48,14 @@ pub fn view(reading: Reading, member: Member) -> View {
       LocalSpan { start, end } = local_span(span, member)
       untimed_view("some time from {start.describe()} to {end.describe()}", span, member)
     }
-    :recurring(occurrences) => series_view(series_for(member, occurrences))
+    :recurring(occurrences, gaps) => {
+      zone = member.zone.value
+      series_view(
+        series_for(member, occurrences),
+        gaps.map(gap => (wall_at(zone, gap.first).date, wall_at(zone, gap.last).date)),
+        gaps.map(gap => occurrences.partition_point(span => span.start < gap.first)),
+      )
+    }
   }
 }
 
@@ -68,7 +76,8 @@ fn degree(status: Attendance) -> Str {
   if status is :partly_off { "partly " } else { "" }
 }
 
-fn series_view(series: Series) -> View {
+// `missing` has the dates of each gap, and `cuts` has how many occurrences come before it.
+fn series_view(series: Series, missing: [(Date, Date)], cuts: [Int]) -> View {
   claim result.shifts.size == series.shifts.size
   claim result.absences.is_empty()
     == (is_never_off(series.usual) and every shift in series.shifts { is_never_off(shift) })
@@ -80,12 +89,15 @@ fn series_view(series: Series) -> View {
     if series.shifts.is_empty() { "every week" } else { "in the usual weeks" },
   )
   for shift in series.shifts {
-    dates = dates_text(shift)
-    seen.note.add(", but {weekly_text(shift)}{hours_remark(shift)} {dates}")
+    seen.note.add(", but {weekly_text(shift)}{hours_remark(shift)} {dates_text(shift.dates)}")
+
+    // Advice doesn't say what's missing, so its dates mustn't span a gap.
+    dates = dates_text(series.dates_cut_at(shift, cuts))
     seen.absences.append(absences(shift, dates))
     seen.shifts.push("{weekly_text(shift)} instead of {usual} {dates}")
   }
 
+  if not missing.is_empty() { seen.note.add(", not {dates_text(missing)}") }
   seen.note.add(", checked to {date_text(series.last_date())}")
   seen
 }
@@ -112,8 +124,8 @@ fn weekdays_text(weekdays: [Weekday]) -> Text {
     .join("/")
 }
 
-fn dates_text(variation: Variation) -> Text {
-  variation.dates
+fn dates_text(stretches: [(Date, Date)]) -> Text {
+  stretches
     .map(((first, last)) => {
       if first == last {
         "on {date_text(first)}"

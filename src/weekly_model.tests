@@ -29,8 +29,9 @@ fn runs_text(dates: [Date], among: [Date]) -> Text {
 pub fn weekly_call(weekday: CallDay, left_out: [Date]) -> (Text, List<Text>) {
   due = from_today(0).through(from_today(366)).filter(date => weekday_of(date) == weekday)
   kept = due.filter(date => not left_out.has(date))
-  commonest = kept.max_by(date => kept.count(other => time_in_israel(other) == time_in_israel(date)))
-    else return ("unclear (which day?)", ["UNCLEAR : which day?"])
+  commonest = kept.max_by(
+    date => kept.count(other => time_in_israel(other) == time_in_israel(date))
+  ) else return ("unclear (which day?)", ["UNCLEAR : which day?"])
 
   usual = "{weekday.short} {time_in_israel(commonest)}"
   shifted = kept.filter(date => time_in_israel(date) != time_in_israel(commonest))

@@ -133,10 +133,17 @@ def date_text(date):
     return f"{date.day} {date:%b %Y}"
 
 
-def expected_series(member, calls):
+def stretches_text(member, calls, is_wanted):
+    """Words each unbroken run of the calls that are wanted."""
+    runs = [list(run) for wanted, run in groupby(calls, is_wanted) if wanted]
+    ends = [[date_text(call.astimezone(member.zone)) for call in (run[0], run[-1])] for run in runs]
+    return " and ".join(f"on {a}" if a == b else f"from {a} to {b}" for a, b in ends)
+
+
+def expected_series(member, calls, with_left_out):
     """Returns the member's note, and the verb and the text of each line that should name them."""
     seen = [seen_by(member, call) for call in calls]
-    runs = [list(run) for _, run in groupby(seen, lambda call: call.time)]
+    times = {call: each.time for call, each in zip(calls, seen)}
     counts = Counter(call.time for call in seen)
     usual = max(counts, key=counts.get)
     parts, lines = [], []
@@ -147,8 +154,7 @@ def expected_series(member, calls):
             usual_text, part = weekly, f"every {weekly}"
             when = "in the usual weeks" if len(counts) > 1 else "every week"
         else:
-            ends = [(date_text(run[0].date), date_text(run[-1].date)) for run in runs if run[0].time == time]
-            when = " and ".join(f"on {a}" if a == b else f"from {a} to {b}" for a, b in ends)
+            when = stretches_text(member, with_left_out, lambda call: times.get(call) == time)
             part = f"but {weekly}"
             lines.append(("SHIFT", f"{weekly} instead of {usual_text} {when}"))
 
@@ -156,7 +162,11 @@ def expected_series(member, calls):
             if days := days_text([call for call in own if call.degree == degree]):
                 part += f" ({degree}outside your hours{'' if days == days_text(own) else ' on ' + days})"
                 lines.append(("OFF", f"{degree}off work: {days} {time} {when}"))
-        parts.append(part if time == usual else f"{part} {when}")
+        if time != usual:
+            part += " " + stretches_text(member, calls, lambda call: times[call] == time)
+        parts.append(part)
+    if missing := stretches_text(member, with_left_out, lambda call: call not in times):
+        parts.append(f"not {missing}")
     return ", ".join([*parts, f"checked to {date_text(seen[-1].date)}"]), sorted(lines)
 
 
@@ -178,12 +188,13 @@ def check_left_out(members, sender, weekdays_out, dates_out):
     calls = None
     while calls != daily_calls(sender, weekdays_out, dates_out):
         calls = daily_calls(sender, weekdays_out, dates_out)
+        with_left_out = daily_calls(sender, weekdays_out, [])
         reply = sender.say(message)
         versions = [reply[0] if member is sender else member.next_message() for member in members]
 
     for member, version in zip(members, versions):
-        note, lines = expected_series(member, calls)
-        assert re.search("⟦(.*?)⟧", version)[1] == note, (version, note)
+        note, lines = expected_series(member, calls, with_left_out)
+        assert re.findall("⟦(.*?)⟧", version) == [note], (version, note)
         told = [
             (verb, line.split('": ')[1])
             for verb in ("OFF", "SHIFT") for line in reply if member.name in names_in([line], verb)

@@ -1,0 +1,80 @@
+// Reads the dates and months after a word such as "except".
+import ./day_runs { is_day_number }
+import ./day_words { SaidDay, is_everyday_word, parse_month, read_day }
+import ./limits { SaidLimit, WrittenLimit }
+import ./slots { read_slots }
+import ./surroundings { is_modified }
+import ./tokens { Found, Tokens }
+
+// Takes the dates in a list of days that begins at `start`. The last may begin a range.
+pub fn read_gaps(
+  tokens: Tokens,
+  start: Int,
+  days: Found<List<SaidDay>>,
+) -> Found<List<WrittenLimit>> {
+  dates = days.value.filter(day => day.bare_weekday is none)
+  var limits = dates.map(day => SaidLimit.gap(day.choices, day.choices)), end = days.next
+  first = days.value[days.value.size - 1]
+  if first.bare_weekday is none {
+    if tokens.after(end, ["-", "to", "through", "thru"]) is some(last_at)
+        and read_day(tokens, last_at) is some(last) {
+      limits[limits.size - 1] =
+        :gap(first.in_range_with(last.value), last.value.in_range_with(first))
+      end = last.next
+    } else if tokens.after(end, ["until", "till", "til"]) is some(last_at)
+        and read_day(tokens, last_at) is some(last) {
+      // That may end the gap or the series. Either way, the first date is left out.
+      limits.push(:gap([], []))
+      end = last.next
+    } else if has_more_numbers(tokens, end) {
+      limits.push(:gap([], []))
+    }
+  }
+
+  if is_modified(tokens, start, end) { limits = limits.map(limit => limit.unknown()) }
+  Found { value: limits.map(limit => WrittenLimit { limit, start, end }), next: end }
+}
+
+// Whether the date that ends here may have more after it, as in "March 15, 22" or "March 15-19".
+fn has_more_numbers(tokens: Tokens, end: Int) -> Bool {
+  at = tokens.after(end, [
+    ", and", ", or", ",", "and", "or", "&", "+", "-", "to", "through", "thru", "until",
+  ]) else return false
+  is_day_number(tokens, at)
+    and read_day(tokens, at) is none
+    and (read_slots(tokens, at, 1)?.value[0].is_bare else true)
+}
+
+// Reads "in March", "March 2028" or "June through August". `follows_date` is set later in a list.
+pub fn read_months(tokens: Tokens, start: Int, follows_date: Bool) -> Found<WrittenLimit>? {
+  at = tokens.skip(start, ["in", "during"])
+  first = try month_at(tokens, at)
+  if at == start and not follows_date and is_everyday_word(tokens, at) { return none }
+
+  last_at = tokens.after(at + 1, ["-", "to", "through", "thru"]) else at
+  last = month_at(tokens, last_at) else first
+  year_at = if last == first { at + 1 } else { last_at + 1 }
+  year = tokens.digits(year_at, 4, 4)
+  end = if year is none { year_at } else { year_at + 1 }
+
+  // "Everyone except April" may be about a person, and a range needn't start in the year it ends.
+  may_be_person = at == start
+    and end == at + 1
+    and not follows_date
+    and tokens.text(at) is "jan" | "april" | "may" | "june"
+  limit: SaidLimit = if may_be_person
+      or (year is not none and last != first)
+      or is_modified(tokens, start, end) {
+    :gap([], [])
+  } else {
+    :months(List.filled_by((last - first).floor_mod(12) + 1, i => (first - 1 + i) % 12 + 1), year)
+  }
+
+  Found { value: WrittenLimit { limit, start: at, end }, next: end }
+}
+
+// The month of a date or of "March's" isn't one.
+fn month_at(tokens: Tokens, at: Int) -> Int? {
+  month = try parse_month(tokens.text(at))
+  if read_day(tokens, at) is none and tokens.text(at + 1) != "'" { month } else { none }
+}
