@@ -133,3 +133,17 @@ test "an occurrence that's left out isn't flagged for a change of the clocks" {
 test "a missing occurrence is named by its date on the reader's clock" {
   expect dana_reads("every Monday at 9pm except Jan 18")[0].contains(", not on 19 Jan 2027,")
 }
+
+test "a recurring time stops at its end" {
+  message = each("every Monday at 10am until Feb 28", "every Monday until Feb 28 at 10am")
+  expect dana_reads(message) == ["every Mon 17:00, checked to 22 Feb 2027"]
+  expect sam_is_told(message) == []
+}
+
+test "and doesn't begin before its start" {
+  message = "Starting March 1, every Monday at 10am until April 26"
+  weeks = "from 15 Mar 2027 to 22 Mar 2027"
+  expect dana_reads(message)
+    == ["every Mon 17:00, but Mon 16:00 {weeks}, checked from 1 Mar 2027 to 26 Apr 2027"]
+  expect advice_for(message) == ["SHIFT dana : Mon 16:00 instead of Mon 17:00 {weeks}"]
+}
