@@ -147,3 +147,55 @@ test "and doesn't begin before its start" {
     == ["every Mon 17:00, but Mon 16:00 {weeks}, checked from 1 Mar 2027 to 26 Apr 2027"]
   expect advice_for(message) == ["SHIFT dana : Mon 16:00 instead of Mon 17:00 {weeks}"]
 }
+
+// A start with no year is unclear if that date also came in the last 90 days.
+fn written_start(date: Date) -> Text {
+  if date < from_today(275) { written(date) } else { calendar.date_text(date) }
+}
+
+fn set_off(words: Str) -> Text { sim.one_of([" {words}", ", {words},", " ({words})"]) }
+
+test "just the occurrences from its start to its end remain" (first: CallDay, second: CallDay) {
+  (start, end) = (any_date(), any_date())
+  starting = "{sim.one_of(["starting", "Beginning", "from", "starting on", "starting from"])} {written_start(start)}"
+  until = "{sim.one_of(["until", "till", "through"])} {written(end)}"
+  open: Date? = none
+  (words, from, to) = sim.one_of([
+    (until, open, some(end)),
+    (starting, some(start), open),
+    ("{starting}{sim.one_of([" ", ", ", " and "])}{until}", some(start), some(end)),
+    ("from {written_start(start)} to {written(end)}", some(start), some(end)),
+  ])
+
+  (one, other) = ("every {first.name} at 10am", "every {second.name} at 10am")
+  (gap, left_out) = any_gap()
+  (alone, joined) = sim.one_of([
+    ("{one}{set_off(words)}", "{one} and {other}{set_off(words)}"),
+    ("{first.name}s{set_off(words)} at 10am", "{one}{set_off(words)} or {other}"),
+    ("10am every {first.name}{set_off(words)}", "every {first.name} {words} at 10am and {other}"),
+    ("at 10am{set_off(words)} on {first.name}s", "{one} and 10am on {second.name}s {words}"),
+    ("{first.name} at 10am every week{set_off(words)}", "{one} {words}, and {other}"),
+  ])
+
+  expect_calls(alone, [weekly_call(first, [], from, to)])
+  expect_calls(joined, [weekly_call(first, [], from, to), weekly_call(second, [], from, to)])
+  expect_calls(sim.one_of(["{one} {words} except {gap}", "{one}, except {gap}, {words}"]), [
+    weekly_call(first, left_out, from, to),
+  ])
+
+  expect_calls(
+    "{starting}{sim.one_of([" ", ", "])}{sim.one_of([one, "10am on {first.name}s"])} and {other} {until}",
+    [weekly_call(first, [], start, end), weekly_call(second, [], start, end)],
+  )
+}
+
+test "a time with an end of its own doesn't take that of the one that it's joined to" (
+  first: CallDay,
+  second: CallDay,
+) {
+  (one, other) = (any_date(), any_date())
+  expect_calls(
+    "every {first.name} at 10am until {written(one)} and every {second.name} at 10am until {written(other)}",
+    [weekly_call(first, [], end: one), weekly_call(second, [], end: other)],
+  )
+}

@@ -26,8 +26,11 @@ fn runs_text(dates: [Date], among: [Date]) -> Text {
 }
 
 // Returns dana's note and sam's advice, as `chat.advice_for` has it.
-pub fn weekly_call(weekday: CallDay, left_out: [Date]) -> (Text, List<Text>) {
-  due = from_today(0).through(from_today(366)).filter(date => weekday_of(date) == weekday)
+pub fn weekly_call(weekday: CallDay, left_out: [Date], start: Date? = none, end: Date? = none) -> (Text, List<Text>) {
+  due = from_today(0).through(from_today(366)).filter(date => {
+    weekday_of(date) == weekday and (start else date) <= date <= (end else date)
+  })
+
   kept = due.filter(date => not left_out.has(date))
   commonest = kept.max_by(
     date => kept.count(other => time_in_israel(other) == time_in_israel(date))
@@ -43,5 +46,6 @@ pub fn weekly_call(weekday: CallDay, left_out: [Date]) -> (Text, List<Text>) {
   }
 
   if kept.size < due.size { note.add(", not {runs_text(due, left_out)}") }
-  ("{note}, checked to {date_text(kept[kept.size - 1])}", advice)
+  from = if start is none { "" } else { " from {date_text(kept[0])}" }
+  ("{note}, checked{from} to {date_text(kept[kept.size - 1])}", advice)
 }
