@@ -7,8 +7,8 @@
 - **Who supplies the time zone tables?** Both can. The operator supplies a folder of them, and a member either names one of those or brings a rule of their own.
 - **Who may join?** The spec has no accounts and no history. So anyone who can reach the port may join any room under any free name, and a message only reaches those who are there.
 - **What does "every Monday at 10 am except 1/11" leave out?** That's two dates, and leaving out the wrong one could hide a shift (rule 5). So it's flagged and neither is left out, and the notes may name the one that was meant (rule 8).
+- **Should a start or an end count further off?** The ticket gives three places for it. So "Until Feb 28, every Monday at 10 am", "Starting March 1, we meet every Monday at 10 am" and "every Monday at 10 am on Zoom until Feb 28" are followed for the whole year with no flag, and the date gets a note of its own (rule 8).
 - **May a shift's dates span one that's left out?** In a note they do, as in "from 15 Mar to 25 Mar, not on 17 Mar". `SHIFT` and `OFF` lines have no `not`, so their dates break around it (rule 8). An `OFF` line for the usual time still says "every week" or "in the usual weeks", which means those that have an occurrence.
-- **Should a recurring time stop when the message says that it does?** It's followed for the whole year, so "every Monday at 10 am until Feb 28" reports the shift in March (rule 8). Flagging them would be easy, but would lose the note.
 - **Whose afternoon is "your Thursday afternoon", or the one in "All times are ET. Thursday afternoon?"** The ticket puts a part of a day on the sender's clock unless one is named after it, but that would be a guess here (rule 2). So it's flagged as a time would be, unless the clocks agree.
 
 ## Rules that must always hold
@@ -16,17 +16,17 @@
 2. If a time could mean two things, or the clocks skip it or repeat it, we're all told so. Nobody is shown a guess.
 3. If I remove the notes from a message, I have exactly what the sender wrote.
 4. When I propose a time, I'm told of everyone who would be off work then, and of nobody else.
-5. When I propose a recurring time, I'm told of every week in the coming year in which it moves on someone's clock.
+5. When I propose a recurring time, I'm told of every week in the coming year in which it's held and moves on someone's clock.
 6. Everyone in my room gets my message once, in the same order as the others do, and nobody outside it does.
 7. If my message has a repeat word, a time on a bare weekday is never shown as a single call with no flag.
-8. Nobody is shown, or reported as off or shifted on, an occurrence that I left out.
+8. Nobody is shown, or reported as off or shifted on, an occurrence before my start, after my end, or that I left out. I'm still told of every shift and absence in those that remain.
 9. Each time in my message gets one note, on its own day.
 
 ## Other rules
 Days
 - "Monday" is the coming Monday, even in the past tense. On a Monday it's flagged, as today or a week on.
 - "Next Friday", "last Friday" and "Friday next week" are flagged unless they're the same date however they're counted, with weeks starting on Sunday or on Monday.
-- A date with no year is the coming one. It's flagged if it also came in the last 90 days, unless a weekday settles it or it's left out of a recurring time.
+- A date with no year is the coming one. It's flagged if it also came in the last 90 days, unless a weekday settles it, or it ends or is left out of a recurring time.
 - In a list such as "March 19th or 20th", "next Tuesday or Wednesday" or "Tuesday or Wednesday next week", a day may have the month, year or week of another. It's flagged if that isn't the coming one.
 - "3/4" is flagged, whoever sends it. So is a date that doesn't exist, isn't on the weekday that's named, or is outside the years 1000 to 9000.
 - A time with no day is today. It's flagged if it has passed, or if the message names or hints at another day, or has words in a script such as Hebrew. Any word that ends in "day" or "days" is such a hint, and so is a "19.1" with no word after it.
@@ -43,10 +43,10 @@ Times
 - The sender is among those who may be reported as off work.
 
 Recurring times
-- They're followed for 366 days from now, whatever start or end the message gives. The commonest time on a reader's clock is the usual one, and the others are shifts.
+- They're followed for 366 days from now, even if they start later. The commonest time on a reader's clock is the usual one, and the others are shifts.
 - A week in which the time is skipped or repeated is flagged, and left out of the notes.
 - "Every working day" is the sender's working days. "Weekdays" is flagged unless those are Monday to Friday.
-- With no time, "every Friday" is restated as the coming Friday, and "every Friday morning" as its morning. It's flagged with no reading if that date is left out.
+- With no time, "every Friday" is restated as the coming Friday, and "every Friday morning" as its morning. It's flagged with no reading if that date is left out, or is before its start or after its end. The date of "every day until Feb 28" keeps its own note.
 - "Daily" or "every day" after a list of times adds nothing if several days came before it, as in "weekdays at 3 and 4 pm daily".
 - "Daily at 10 am on Mondays please" is flagged with both readings, since the words after the days may start a clause.
 - A recurring range says which pass of a repeated hour it starts in, but not which it ends in.
@@ -55,7 +55,11 @@ Recurring times
 - Elsewhere in a message with "Monday at 10 am every week", a bare weekday that isn't joined to a recurring time is flagged with no reading.
 - A day with no time is flagged after "except" too, unless it's left out of a time that may repeat.
 - A month with no year is left out wherever it comes, so in January that's both this one and the next. A run of months with a year is flagged, and so is a range of dates that runs backward.
-- `checked to` names the last occurrence that remains.
+- `checked from` and `checked to` name the first and last occurrences that remain.
+- Joined times share a start or an end unless they have their own. So in "A until Feb 28 and B from March 1", neither has an occurrence, and both are flagged. The start of "A and from March 1 B" is B's alone.
+- A start between two recurring times is the earlier one's, unless a comma comes before it. It's then the later one's, or is flagged if a comma follows it too.
+- An end with no year is the coming one even if the start is later, so "from Sep 1 to Feb 28" is flagged in January.
+- A start or an end that has a time of its own, as in "starting March 1 at 11 am", still counts, and that time gets its own note.
 - "Daily standup at 9 am, except Fridays" leaves Fridays out of both its readings, and the same goes for a date. Any other time with no day has no reading if the message leaves out a day.
 
 Clocks

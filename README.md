@@ -78,6 +78,13 @@ A time on a bare weekday that "and" or "or" joins to a recurring one is flagged 
 
 The rule doesn't ask what the word describes, so "the weekly report on Monday at 10am" is flagged too. Other words, such as "regular" or "annual", aren't noticed. A full date isn't flagged. A time that's recurring already is flagged `which day?` with no reading if its sentence says that it misses weeks, as "biweekly on Mondays at 10am" and "every other week" do. A time that's flagged with no reading gets none from this rule.
 
+### Starts and ends
+"Until", "till" or "through" and a date end a recurring time. "Starting", "beginning" or "from" and a date start it, and "from March 1 to April 26" does both. They count straight after it or between its days and its time, and a start also counts straight before it, with or without a comma. They apply to every recurring time that "and" or "or" joins, unless it has its own, and to a time that's flagged `once or repeating?`.
+
+- Both dates are included, on that time's own clock, and get no note. Notes, `OFF` and `SHIFT` cover only the occurrences between them, within the next 366 days. With a start, the note ends `checked from FIRST to LAST`. If no occurrence is left, the time is flagged `which day?` with no reading.
+- An end with no year is the coming one. An unclear date is flagged and bounds nothing, as in "until 3/4", "until March", "starting next week", "from March 1-29", or a start with no year that also came in the last 90 days.
+- Other wordings and places bound nothing, and aren't flagged. They include "for six weeks", "ending Feb 28", "until Passover", "from Monday to Friday", "on Zoom until Feb 28" and an end that comes before the recurring time.
+
 ### Days that are left out
 Weekdays after "except", "apart from", "excluding", "other than", "but not", "every day but" or "every weekday but" are left out of a recurring time, and get no note. So are those of ", not Fridays". They may come before or after its time, with or without a comma or brackets. If no day is left, it's flagged `which day?` with no reading. So is any other time whose day comes straight after one of those words, or after "day but".
 
@@ -112,7 +119,7 @@ These are proved for every input:
 | One instant for all | A version has one note for each time that was found, at the position that it was given, and no others. Each is made for that reader from the one meaning that all share. For a single time that isn't flagged, it starts with the date and time on their clock at that instant. | How dates and times are spelled is only tested, and so is the rest of a note. |
 | No guesses | A single time, a recurring one or a part of a day goes unflagged only if all that it could mean comes to the same instants, and the clocks neither skip nor repeat them. A whole day does only if it's one day. A flagged time's note starts with `unclear` for everyone, and the sender gets `UNCLEAR` just for those. A clear single time isn't flagged, and one that's found to be "once or repeating" always is. | It's only tested that a clear day or recurring time isn't flagged, which reason is given, and which single readings a flag lists. So is what a single time could mean if it has no day, or has an abbreviation such as EST. |
 | Who is off | The `OFF` lines for a time name everyone who would be off work at any instant of any of its readings or occurrences, and nobody else. For a whole day or a part of one, they name those who work in none of it. | Which of those lines a name is on, and their wording, are only tested. |
-| Recurring times | A recurring reading has every occurrence of the next 366 days that the clocks don't skip or repeat, and no others. If a recurring time has any readings, it has one for each way to take it that has an occurrence. Each occurrence is sorted under its own time of day on each member's clock, with stretches of dates that hold it and have none at another time inside them. Everyone on whose clock the start moves is on a `SHIFT` line. | Putting those dates into words is only tested, and so is that nobody else is on a `SHIFT` line. The stretches are only proved if a member's dates never run backward. A move of exactly 24 hours isn't a shift. |
+| Recurring times | A recurring reading has every occurrence of the next 366 days that the clocks don't skip or repeat and the sender didn't rule out, and no others. If a recurring time has any readings, it has one for each way to take it that has an occurrence. Each occurrence is sorted under its own time of day on each member's clock, with stretches of dates that hold it and have none at another time inside them. Everyone on whose clock the start moves is on a `SHIFT` line. | Putting those dates into words is only tested, and so is that nobody else is on a `SHIFT` line. The stretches are only proved if a member's dates never run backward. A move of exactly 24 hours isn't a shift. |
 | Days that are left out | No recurring reading has an occurrence for a weekday or a date that was left out of it. | Which time an exception is about, and leaving a day out of a single reading or a whole day, are only tested. |
 | Delivery | A message is posted in one change, to those who were in the sender's room when it arrived. Each is handed their own version once, made from all the times that were found and with that sender's clock, and nobody else's outbox is touched. Joining or leaving changes no other room's members. | It's only tested that an outbox keeps its lines, in order, and sends them to the right connection, and that someone who leaves is gone. A message that's over a limit is refused, and reaches nobody. |
 

@@ -74,7 +74,9 @@ fn read_dates(tokens: Tokens, start: Int, follows_date: Bool) -> Exception? {
     return Exception { start, end: months.next, dates: [months.value] }
   }
 
-  days_at = tokens.skip(start, ["from"])
+  // In "except Jan 18, from March 1 to April 26", the range is that of the whole series.
+  is_after_comma = follows_date and tokens.text(start - 1) == ","
+  days_at = if is_after_comma { start } else { tokens.skip(start, ["from"]) }
   days = try read_days(tokens, days_at)
   Found { value: gaps, next: end } = read_gaps(tokens, days_at, days)
   if days_at > start and end == days.next { return none }

@@ -26,7 +26,7 @@ pub fn read_gaps(
       // That may end the gap or the series. Either way, the first date is left out.
       limits.push(:gap([], []))
       end = last.next
-    } else if has_more_numbers(tokens, end) {
+    } else if after_bare_day(tokens, end) is not none {
       limits.push(:gap([], []))
     }
   }
@@ -35,14 +35,18 @@ pub fn read_gaps(
   Found { value: limits.map(limit => WrittenLimit { limit, start, end }), next: end }
 }
 
-// Whether the date that ends here may have more after it, as in "March 15, 22" or "March 15-19".
-fn has_more_numbers(tokens: Tokens, end: Int) -> Bool {
-  at = tokens.after(end, [
+// Returns the position after what may be another date, as in "March 15, 22" or "March 15-19".
+pub fn after_bare_day(tokens: Tokens, end: Int) -> Int? {
+  at = try tokens.after(end, [
     ", and", ", or", ",", "and", "or", "&", "+", "-", "to", "through", "thru", "until",
-  ]) else return false
-  is_day_number(tokens, at)
-    and read_day(tokens, at) is none
-    and (read_slots(tokens, at, 1)?.value[0].is_bare else true)
+  ])
+
+  is_time = read_slots(tokens, at, 1) is some(slots) and not slots.value[0].is_bare
+  if is_day_number(tokens, at) and read_day(tokens, at) is none and not is_time {
+    at + 1
+  } else {
+    none
+  }
 }
 
 // Reads "in March", "March 2028" or "June through August". `follows_date` is set later in a list.

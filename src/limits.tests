@@ -199,3 +199,105 @@ test "a time with an end of its own doesn't take that of the one that it's joine
     [weekly_call(first, [], end: one), weekly_call(second, [], end: other)],
   )
 }
+
+fn mondays(start: Int?, end: Int?) -> Text {
+  weekly_call(:monday, [], start.map(day => from_today(day)), end.map(day => from_today(day))).0
+}
+
+test "an end may be written in other ways" {
+  message = each(
+    "every Monday at 10am until 2/28",
+    "every Monday at 10am from now until Feb 28",
+    "every Monday through Monday, Feb 22 at 10am",
+    "every Monday at 10am EST until Feb 28",
+    "daily at 10am on Mondays until Feb 28",
+  )
+
+  expect dana_reads(message) == [mondays(none, 50)]
+  expect dana_reads("every Monday at 10am until Jan 3") == [mondays(none, 359)]
+}
+
+test "a range after a left-out date and a comma is the whole series" {
+  expect dana_reads("every Monday at 10am except Mar 8, from March 1 to April 26")
+    == dana_reads("every Monday at 10am from March 1 to April 26 except Mar 8")
+}
+
+test "both dates are on the time's own clock" {
+  expect dana_reads("every Monday at 1am Israel time from Feb 1 to Feb 22")
+    == ["every Mon 01:00 (outside your hours), checked from 1 Feb 2027 to 22 Feb 2027"]
+  expect dana_reads("every Monday at 9pm from Feb 1 to Feb 22")
+    == ["every Tue 04:00 (outside your hours), checked from 2 Feb 2027 to 23 Feb 2027"]
+}
+
+test "an unclear date is flagged, and bounds nothing" {
+  words = each(
+    "until 3/4",
+    "until next Sunday",
+    "until March",
+    "until the end of the month",
+    "starting Jan 4",
+    "starting next week",
+    "from March 1-29",
+    "starting March 1 or March 8",
+  )
+
+  expect dana_reads("every Monday at 10am {words}") == [mondays(none, none), which_day]
+  expect dana_reads("every Monday {words} at 10am") == [which_day, mondays(none, none)]
+}
+
+test "so is one that the words after it move" {
+  expect dana_reads("every Monday at 10am until Feb 28 next year")
+    == [mondays(none, none), which_day]
+  expect dana_reads("every Monday until Feb 28 next year at 10am")[1..] == [which_day, which_day]
+}
+
+test "it leaves the other date to do so" {
+  expect dana_reads("every Monday at 10am from Jan 4 to Feb 28") == [mondays(none, 50), which_day]
+  expect dana_reads("every Monday at 10am from March 1 to Feb 30")
+    == [mondays(51, none), "unclear (no such date)"]
+}
+
+test "with no occurrence left, a time has no reading" {
+  words = each(
+    "until Jan 10",
+    "until Jan 4, 2027",
+    "starting March 1, 2028",
+    "until Jan 31 except in January",
+  )
+  expect dana_reads("every Monday at {each("10am", "nine")} {words}") == [which_day]
+}
+
+test "other words bound nothing" {
+  rest = each(
+    "from the 3rd floor",
+    "from now on",
+    "from Monday to Friday",
+    "on Zoom. I'm away until Feb 28",
+  )
+  expect dana_reads("every Monday at 10am {rest}")[0] == mondays(none, none)
+  expect dana_reads(each("Monday at 10am until Feb 28", "I'm out every day until Feb 28")).last()
+    == dana_reads("Feb 28")[0]
+}
+
+test "a start between two times goes with the one that no comma sets it off from" {
+  call = "every Monday at 10am"
+  (all, later) = (mondays(none, none), mondays(51, none))
+  expect dana_reads("{call} starting March 1, {call}") == [later, all]
+  expect dana_reads("{call}, starting March 1 {call}") == [all, later]
+  expect dana_reads("{call}, starting March 1, {call}") == [all, which_day, all]
+}
+
+test "a call that may be weekly has no reading outside its dates" {
+  expect dana_reads("A weekly call on Monday at 10am until Feb 28")
+    == ["{once_or_repeating}: Mon 11 Jan 2027 17:00 IST; or {mondays(none, 50)}"]
+  expect dana_reads("every Thursday at 9am and Monday at 10am starting March 1")[1]
+    == "{once_or_repeating}: {mondays(51, none)}"
+  expect dana_reads("Daily standup at 10am starting March 1")
+    == ["{once_or_repeating}: {dana_reads("daily at 10am starting March 1")[0]}"]
+  expect dana_reads("every Friday starting March 1") == [which_day]
+}
+
+test "a time after a start keeps its own note" {
+  expect dana_reads("every Monday at 10am, starting March 1 at 10am")
+    == [mondays(51, none), "Mon 1 Mar 2027 17:00 IST"]
+}

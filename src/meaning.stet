@@ -8,7 +8,7 @@ import ./limits { Limit, clear_limits }
 import ./mentions { Mention, Subject }
 import ./patterns { Followed, Pattern, is_week, weeks_for }
 import ./recurrences { Recurrence }
-import ./schedules { Gap }
+import ./schedules { Extent }
 import ./slots { Period }
 import ./spans { Candidate, Span, candidate, certain_span, possible_spans }
 import ./wall { Wall, instants_at, wall_at }
@@ -20,7 +20,7 @@ pub type Reading =
   | once(Span)
   | whole_day(Span)
   | part_of_day(Span)
-  | recurring(occurrences: List<Span>, gaps: List<Gap>)
+  | recurring(occurrences: List<Span>, extent: Extent)
 
 pub type Doubt =
   | range_or_move
@@ -143,6 +143,9 @@ fn interpret_as(subject: Subject, mention: Mention, occasion: Occasion) -> Meani
     :from_now(seconds) =>
       :certain(:once(Span { start: now + 1s * seconds, end: now + 1s * seconds }))
     :unknown_time => :flagged([:which_time], [])
+    :limit(:start(days)) | :limit(:end(days))
+      if not days.is_empty() and days.all(named => named.dates(sent).is_empty()) =>
+        :flagged([:no_such_date], [])
     :limit(_) => :flagged([:which_day], [])
     :timed([], _)
       | :once_or_repeating([], _, _)

@@ -1,11 +1,12 @@
 // Finds every date and time in a message, and checks each against the words around it.
+import ./bounds { read_bounds_after, read_bounds_before }
 import ./calendar { Weekday }
 import ./clock_words { ClockName, read_distant_clock }
 import ./day_parts { read_clock_of_part, without_first_of_two_parts }
 import ./day_runs { has_part_of_dates, has_time_on_part_of_dates, weekday_run }
 import ./day_words { SaidDay, is_everyday_word, parse_month, read_day }
 import ./days { Day }
-import ./exceptions { Exception, is_day_but, read_exception, read_exception_beside }
+import ./exceptions { Exception, is_day_but, read_exception }
 import ./limits { SaidLimit, WrittenLimit }
 import ./moves { follows_move_word }
 import ./phrases { Phrase, read_phrase, starts_with_time, words_before_hours }
@@ -52,15 +53,16 @@ data Located {
   phrase: Phrase,
   start: Int,
   end: Int,
-  clock: ClockName?,             // the one that it names
-  is_left_out: Bool,             // as "Friday at 9" is in "any day but Friday at 9"
-  is_modified: Bool,             // as "Friday" is in "a week from Friday"
-  is_offset: Bool,               // as "3 pm" is in "an hour before 3 pm"
-  run: List<Weekday>?,           // the days of "Mon to Fri", if it only has one of them
-  left_out: List<Weekday> = [],  // the days that are left out of it
-  limits: List<SaidLimit> = [],
-  takes_limits: Bool = false,  // if the words so far show that it may repeat
-  outer_end: Int,              // past any limits that come straight after it
+  clock: ClockName?,                // the one that it names
+  is_left_out: Bool,                // as "Friday at 9" is in "any day but Friday at 9"
+  is_modified: Bool,                // as "Friday" is in "a week from Friday"
+  is_offset: Bool,                  // as "3 pm" is in "an hour before 3 pm"
+  run: List<Weekday>?,              // the days of "Mon to Fri", if it only has one of them
+  left_out: List<Weekday> = [],     // the days that are left out of it
+  gaps: List<SaidLimit> = [],       // the dates that are
+  bounds: List<WrittenLimit> = [],  // its start and its end
+  takes_limits: Bool = false,       // if the words so far show that it may repeat
+  outer_end: Int,                   // past any limits that come straight after it
 }
 
 // What the rest of the message says about days and clocks.
@@ -81,15 +83,7 @@ pub fn find_mentions(message: Str) -> List<Mention> {
   var phrases = List<Located>(), context = Context {}, at = 0
   for i in 0..tokens.items.size { context.add_token(tokens, i) }
   while at < tokens.items.size {
-    if (read_phrase(tokens, at) else context.read_left_out_date(tokens, at)) is some(found) {
-      var located = locate(tokens, at, without_first_of_two_parts(tokens, found), phrases, context)
-      located.takes_limits = context.takes_limits(tokens, located, phrases)
-      if located.takes_limits
-          and read_exception_beside(tokens, located.end) is some(exception)
-          and exception.value.has_dates() {
-        located.outer_end = exception.next
-      }
-
+    if context.read_located(tokens, at, phrases) is some(located) {
       context.add_phrase(located)
       at = located.outer_end
       phrases.push(located)
@@ -99,7 +93,7 @@ pub fn find_mentions(message: Str) -> List<Mention> {
     }
   }
 
-  var limits = List<WrittenLimit>()
+  var limits = phrases.flat_map(located => located.bounds)
   for exception in context.exceptions {
     if leave_out(tokens, exception, context, edit phrases) { limits.extend(exception.dates) }
   }
@@ -114,7 +108,7 @@ pub fn find_mentions(message: Str) -> List<Mention> {
   for list in joined_lists(tokens, phrases) {
     has_recurring = list.any(located => located.phrase is :recurring(_, _))
     has_your = list.any(located => has_your_beside(tokens, located))
-    for located in list {
+    for index, located in list {
       (quote, position) = words_at(chars, tokens, located.start, located.word_end(tokens))
       clocks = context.clocks_for(located, has_your)
       moved = subjects(as_move(tokens, located), context, has_recurring)
@@ -127,7 +121,7 @@ pub fn find_mentions(message: Str) -> List<Mention> {
           if_moved: if located.is_offset or moved[i] == subject { none } else { moved[i] },
           clocks: if subject is :whole_day(_) { [:senders] } else { clocks },
           left_out: located.left_out,
-          limits: context.limits_for(located, list),
+          limits: context.limits_for(list, index),
         })
       }
     }
@@ -142,13 +136,46 @@ fn words_at(chars: [Char], tokens: Tokens, start: Int, end: Int) -> (Text, Size)
   (Text.from_chars(chars[tokens.items[start].start..position]), position)
 }
 
+// Reads a phrase, along with the limits around it if it may repeat.
+fn Context.read_located(self, tokens: Tokens, at: Int, earlier: [Located]) -> Located? {
+  // In "from Monday at 10 am", the day is the time's own.
+  if not @leaves_out(at)
+      and read_bounds_before(tokens, at) is some(bounds)
+      and read_phrase(tokens, bounds.next) is some(found)
+      and found.value is not :dated([], _) {
+    located = locate(tokens, at, bounds.next, found, earlier, self)
+    if located.takes_limits { return with_bounds(tokens, located, bounds.value) }
+  }
+
+  found = try (read_phrase(tokens, at) else @read_left_out_date(tokens, at))
+  located = locate(tokens, at, at, found, earlier, self)
+  if located.takes_limits { with_bounds(tokens, located, []) } else { located }
+}
+
+fn with_bounds(tokens: Tokens, take located: Located, before: [WrittenLimit]) -> Located {
+  within: List<WrittenLimit> = if located.phrase is :recurring(days, _) { days.bounds } else { [] }
+  Found { value: after, next } = read_bounds_after(tokens, located.end)
+
+  // The date of "until Feb 28 at 5 pm" is read again, as that time's day.
+  outer_end = if after.last() is some(last) and starts_with_time(tokens, last.end) {
+    last.start
+  } else {
+    next
+  }
+
+  Located { ..located, bounds: before + within + after, outer_end }
+}
+
+// `outer_start` is before any start that comes straight before the phrase.
 fn locate(
   tokens: Tokens,
+  outer_start: Int,
   start: Int,
-  found: Found<Phrase>,
+  as_read: Found<Phrase>,
   earlier: [Located],
   context: Context,
 ) -> Located {
+  found = without_first_of_two_parts(tokens, as_read)
   end = found.next
   free_from = earlier.last_where(located => not located.phrase.slots().is_empty())?.end else 0
   run = weekday_run(tokens, free_from, start, end)
@@ -163,7 +190,7 @@ fn locate(
   }
 
   clock_of_part = read_clock_of_part(tokens, found)
-  Located {
+  located = Located {
     phrase: with_days_beside(tokens, start, found),
     start,
     end: clock_of_part?.next else end,
@@ -171,11 +198,13 @@ fn locate(
     clock: clock_of_part?.value else found.value.slots().first()?.clock,
     is_left_out: context.leaves_out(start),
     is_modified: is_cut_off
-      or is_modified(tokens, start, end)
+      or is_modified(tokens, outer_start, end)
       or (found.value is :recurring(_, _) and context.may_miss_weeks(tokens, start, end)),
     is_offset: is_offset(tokens, start),
     run,
   }
+
+  Located { ..located, takes_limits: context.takes_limits(tokens, located, earlier) }
 }
 
 // Whether a recurring time may not be every week, as in "monthly on Mondays" or "Mon-Wed next
@@ -211,11 +240,11 @@ fn leave_out(
     located => context.may_repeat(located) or is_on_bare_weekday(located),
   ) else return false
   dates = exception.dates.map(written => written.limit)
-  phrases[nearest].limits.extend(dates)
+  phrases[nearest].gaps.extend(dates)
   if find_excepted(tokens, exception, phrases, located => context.may_repeat(located))
       is some(index) {
     phrases[index].left_out.extend(exception.weekdays)
-    if index != nearest { phrases[index].limits.extend(dates) }
+    if index != nearest { phrases[index].gaps.extend(dates) }
   } else if dates.is_empty() or not phrases[nearest].takes_limits {
     return false
   }
@@ -268,21 +297,29 @@ fn Context.may_repeat(self, located: Located) -> Bool {
 
 // A time on a bare weekday may repeat too, if there's a repeat word or it's joined to one that may.
 fn Context.takes_limits(self, tokens: Tokens, located: Located, earlier: [Located]) -> Bool {
+  // "Every day" gets no note, so the date of "every day until Feb 28" keeps its own.
+  if located.phrase is :recurring(days, []) and coming_days(days, []).is_empty() { return false }
+
   is_joined =
     earlier.last() is some(last) and last.takes_limits and are_joined(tokens, last, located, false)
   @may_repeat(located)
     or (is_on_bare_weekday(located) and (is_joined or not @repeat_words.is_empty()))
 }
 
-// The times in a list share their limits.
-fn Context.limits_for(self, located: Located, list: [Located]) -> List<SaidLimit> {
-  if not @may_repeat(located) and not is_on_bare_weekday(located) { return [] }
-  var limits = List<SaidLimit>()
-  for other in list {
-    for limit in other.limits { limits.push_unique(@checked(limit)) }
-  }
-
-  limits
+// The times in a list share their gaps. One with no start of its own takes the last before it, and
+// one with no end takes the next after it, or else the nearest on the other side.
+fn Context.limits_for(self, list: [Located], index: Size) -> List<SaidLimit> {
+  if not @may_repeat(list[index]) and not is_on_bare_weekday(list[index]) { return [] }
+  starts = list.map(located => located.bounds.filter(bound => bound.limit is :start(_)))
+  ends = list.map(located => located.bounds.filter(bound => bound.limit is :end(_)))
+  start = starts[..index + 1].last_where(own => not own.is_empty())
+    else starts.first_where(own => not own.is_empty())
+    else []
+  end = ends[index..].first_where(own => not own.is_empty())
+    else ends.last_where(own => not own.is_empty())
+    else []
+  limits = (start + end).map(bound => bound.limit) + list.flat_map(located => located.gaps)
+  limits.map(limit => @checked(limit))
 }
 
 // After "in March", "the 15th" needn't be the coming one.
@@ -338,6 +375,10 @@ fn Context.add_token(edit self, tokens: Tokens, at: Int) {
 fn Context.add_phrase(edit self, located: Located) {
   phrase = located.phrase
   if located.clock is some(clock) { @named_clocks.push_unique(clock) }
+  if located.bounds.any(bound => bound.limit == bound.limit.unknown()) {
+    @names_other_period = true
+  }
+
   if located.is_left_out { return }
   if phrase is :recurring(_, _) { @may_name_a_day = true }
   :dated(days, _) = phrase else return
@@ -458,7 +499,7 @@ fn untimed(days: [Day], said_part: DayPart?) -> Subject {
 // the message leaves out any that aren't left out of it.
 fn Context.days_for_lone_time(self, located: Located) -> List<Day> {
   leaves_out_more = @exceptions.any(
-    exception => exception.dates.any(written => not located.limits.has(written.limit))
+    exception => exception.dates.any(written => not located.gaps.has(written.limit))
       or exception.weekdays.any(day => not located.left_out.has(day))
   )
   if @names_other_period or @may_name_a_day or leaves_out_more { return [] }

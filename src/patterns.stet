@@ -131,7 +131,7 @@ fn Pattern.on_each_clock(self, week: [Weekday], period: Period) -> Followed {
     year = schedule.follow()
     doubts.append(year.unclear.flat_map(occurrence => clock_changes(occurrence)))
     if not readings.any(reading => reading is :recurring(known, _) and known == year.sure) {
-      readings.push(:recurring(year.sure, schedule.gaps()))
+      readings.push(:recurring(year.sure, schedule.extent()))
     }
   }
 

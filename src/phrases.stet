@@ -1,7 +1,8 @@
 // Puts days and times together into phrases, such as "tomorrow at 3 pm" or "9-5 on Friday".
+import ./bounds { read_bounds }
 import ./calendar { hour, minute }
 import ./day_words { SaidDay, read_day, read_days }
-import ./exceptions { read_exception_beside, skip_exception }
+import ./exceptions { skip_exception }
 import ./recurrences {
   Recurrence, SaidRecurrence, every_day, read_every_week, read_recurrence, skip_full_stop,
 }
@@ -148,9 +149,14 @@ pub const words_before_hours: [Str; 13] = [
 // are left out beside it, and mentions.stet applies those along with any that are further off.
 fn read_recurring(tokens: Tokens, at: Int) -> Found<Phrase>? {
   if read_recurrence(tokens, at) is some(days) {
-    days_end = read_exception_beside(tokens, days.next)?.next else days.next
+    bounds = read_bounds(tokens, days.next)
+    days_end = skip_exception(tokens, bounds.next)
     if read_slots_after_day(tokens, days_end, days.value.has_several_days()) is some(slots) {
-      return with_narrower_days(tokens, days.value, slots)
+      return with_narrower_days(
+        tokens,
+        SaidRecurrence { ..days.value, bounds: bounds.value },
+        slots,
+      )
     }
 
     return if tokens.text(at) is "every" | "each" {
@@ -161,9 +167,17 @@ fn read_recurring(tokens: Tokens, at: Int) -> Found<Phrase>? {
   }
 
   slots = try read_whole_slots(tokens, at)
-  days = try read_recurrence(tokens, tokens.skip(slots.next, [", on", "on", ","]))
+  bounds = read_bounds(tokens, slots.next)
+  has_bounds = not bounds.value.is_empty()
+  days_at = if has_bounds { bounds.next } else { slots.next }
+  days = try read_recurrence(tokens, tokens.skip(days_at, [", on", "on", ","]))
   if not is_time_before_day(tokens, at, slots.value[0]) { return none }
-  with_narrower_days(tokens, days.value, Found { ..slots, next: days.next })
+  if has_bounds and starts_with_time(tokens, days.next) { return none }
+  with_narrower_days(
+    tokens,
+    SaidRecurrence { ..days.value, bounds: bounds.value },
+    Found { ..slots, next: days.next },
+  )
 }
 
 // Ends a recurring phrase. "Daily at 9 am on weekdays" is only on weekdays.
@@ -175,7 +189,8 @@ fn with_narrower_days(
   var said = days, next = slots.next
   if said.choices == [every_day()] {
     if read_narrower_days(tokens, next) is some(narrower) {
-      said = SaidRecurrence { ..narrower.value, part: narrower.value.part else said.part }
+      said.choices = narrower.value.choices
+      said.part = narrower.value.part else said.part
       next = narrower.next
     } else {
       for choice in possibly_narrower_days(tokens, next) { said.choices.push_unique(choice) }
@@ -194,7 +209,7 @@ fn read_narrower_days(tokens: Tokens, at: Int) -> Found<SaidRecurrence>? {
 
   is_clause = tokens.is_word(days.next)
     and tokens.text(days.next) is not ("and" | "only")
-    and read_exception_beside(tokens, days.next) is none
+    and skip_exception(tokens, read_bounds(tokens, days.next).next) == days.next
   if is_clause or starts_with_time(tokens, days.next) { none } else { days }
 }
 

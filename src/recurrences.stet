@@ -1,13 +1,20 @@
 // Reads the days of something that repeats each week, such as "every Monday" or "on weekdays".
 import ./calendar { Weekday }
+import ./day_words { read_day }
 import ./hours { WorkWeek }
+import ./limits { WrittenLimit }
 import ./slots { DayPart, words_after_times }
 import ./tokens { Found, Tokens, max_list_size }
 
 pub type Recurrence = on(List<Weekday>) | working_days
 
-// `choices` has everything that the words could mean.
-pub data SaidRecurrence { choices: List<Recurrence>, part: DayPart? = none }
+// `choices` has everything that the words could mean. `bounds` has any start and end that come
+// between these days and their time.
+pub data SaidRecurrence {
+  choices: List<Recurrence>,
+  part: DayPart? = none,
+  bounds: List<WrittenLimit> = [],
+}
 
 pub fn SaidRecurrence.has_several_days(self) -> Bool { @choices is not [:on([_])] }
 
@@ -121,6 +128,7 @@ fn read_weekdays(tokens: Tokens, at: Int) -> Found<List<Weekday>>? {
     range_end_at = tokens.after(joiner_at, ["-", "to", "through", "thru"])
     name_at = (range_end_at else after_list_joiner(tokens, joiner_at)) else break
     weekday = parse_weekday_or_plural(tokens.text(name_at)) else break
+    if is_last_date(tokens, at, name_at) { break }
     first = if range_end_at is none { weekday } else { last }
     for named in first.through(weekday) { weekdays.push_unique(named) }
     last = weekday
@@ -128,6 +136,16 @@ fn read_weekdays(tokens: Tokens, at: Int) -> Found<List<Weekday>>? {
   }
 
   Found { value: weekdays, next }
+}
+
+// Whether the weekday at `name_at` is like the last of "every Monday through Monday, Feb 22".
+fn is_last_date(tokens: Tokens, first_at: Int, name_at: Int) -> Bool {
+  repeats = tokens.text(first_at - 1) is "every" | "each"
+    or calendar.parse_weekday(tokens.text(first_at)) is none
+  repeats
+    and tokens.text(name_at - 1) is "through" | "thru"
+    and read_day(tokens, name_at)?.value.choices is some([:date(said), ..])
+    and said.month is not none
 }
 
 fn after_list_joiner(tokens: Tokens, at: Int) -> Int? {

@@ -90,9 +90,17 @@ pub fn Schedule.follow(self) -> Year {
 // When the first and the last of an unbroken run of left-out occurrences would have started.
 pub data Gap { first: Moment, last: Moment }
 
-pub fn Schedule.gaps(self) -> List<Gap> {
-  if @limits.is_empty() { return [] }
-  dates = Schedule { ..self, limits: [] }.due_dates()
+// What a note says of the limits.
+pub data Extent { gaps: List<Gap>, has_start: Bool }
+
+pub fn Schedule.extent(self) -> Extent {
+  Extent { gaps: @gaps(), has_start: @limits.any(limit => limit is :start(_)) }
+}
+
+fn Schedule.gaps(self) -> List<Gap> {
+  bounds = @limits.filter(limit => limit is :start(_) | :end(_))
+  if bounds.size == @limits.size { return [] }
+  dates = Schedule { ..self, limits: bounds }.due_dates()
   dates.split_where(date => @allows(date)).filter_map(run => {
     starts = run.flat_map(date => instants_at(@zone.value, after_midnight(date, @period.start)))
     Gap { first: try starts.first(), last: try starts.last() }

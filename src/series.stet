@@ -25,6 +25,8 @@ pub data Variation {
 // The usual time is the commonest one, and the shifts are all the others.
 pub data Series { occurrences: List<Occurrence>, usual: Variation, shifts: List<Variation> }
 
+pub fn Series.first_date(self) -> Date { @occurrences[0].date }
+
 pub fn Series.last_date(self) -> Date { @occurrences[@occurrences.size - 1].date }
 
 // Returns a variation's stretches of dates, with a break before each of the occurrences in `cuts`.

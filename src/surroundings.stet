@@ -145,7 +145,7 @@ fn is_moved_from_before(tokens: Tokens, start: Int) -> Bool {
 }
 
 // As in "the Friday after next" or "Friday at 3 pm after Passover".
-fn is_moved_from_after(tokens: Tokens, start: Int, end: Int) -> Bool {
+pub fn is_moved_from_after(tokens: Tokens, start: Int, end: Int) -> Bool {
   has_weekday = any at in start..end { calendar.parse_weekday(tokens.text(at)) is not none }
   is_counted = has_weekday
     and tokens.text(end) is "after" | "before"
@@ -180,7 +180,7 @@ const units: [Str; 24] = [
 ]
 
 // A length needs an amount, unlike "the minutes" and "office hours".
-fn ends_length(tokens: Tokens, end: Int) -> Bool {
+pub fn ends_length(tokens: Tokens, end: Int) -> Bool {
   unit_at = end
     - if tokens.after(end - 3, ["and a half", "and a quarter"]) is not none {
       4

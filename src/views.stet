@@ -4,6 +4,7 @@ import ./attendance { Attendance, attendance, is_off_throughout, local_seconds, 
 import ./calendar { Weekday, date_text, day, time_text }
 import ./meaning { Doubt, Reading }
 import ./member { Member }
+import ./schedules { Extent }
 import ./series { Series, Variation, series_for }
 import ./spans { Span }
 import ./wall { Stamp, shows, stamp, wall_at }
@@ -48,12 +49,13 @@ pub fn view(reading: Reading, member: Member) -> View {
       LocalSpan { start, end } = local_span(span, member)
       untimed_view("some time from {start.describe()} to {end.describe()}", span, member)
     }
-    :recurring(occurrences, gaps) => {
+    :recurring(occurrences, Extent { gaps, has_start }) => {
       zone = member.zone.value
       series_view(
         series_for(member, occurrences),
         gaps.map(gap => (wall_at(zone, gap.first).date, wall_at(zone, gap.last).date)),
         gaps.map(gap => occurrences.partition_point(span => span.start < gap.first)),
+        has_start,
       )
     }
   }
@@ -77,7 +79,7 @@ fn degree(status: Attendance) -> Str {
 }
 
 // `missing` has the dates of each gap, and `cuts` has how many occurrences come before it.
-fn series_view(series: Series, missing: [(Date, Date)], cuts: [Int]) -> View {
+fn series_view(series: Series, missing: [(Date, Date)], cuts: [Int], has_start: Bool) -> View {
   claim result.shifts.size == series.shifts.size
   claim result.absences.is_empty()
     == (is_never_off(series.usual) and every shift in series.shifts { is_never_off(shift) })
@@ -98,7 +100,8 @@ fn series_view(series: Series, missing: [(Date, Date)], cuts: [Int]) -> View {
   }
 
   if not missing.is_empty() { seen.note.add(", not {dates_text(missing)}") }
-  seen.note.add(", checked to {date_text(series.last_date())}")
+  from = if has_start { " from {date_text(series.first_date())}" } else { "" }
+  seen.note.add(", checked{from} to {date_text(series.last_date())}")
   seen
 }
 

@@ -26,7 +26,12 @@ fn runs_text(dates: [Date], among: [Date]) -> Text {
 }
 
 // Returns dana's note and sam's advice, as `chat.advice_for` has it.
-pub fn weekly_call(weekday: CallDay, left_out: [Date], start: Date? = none, end: Date? = none) -> (Text, List<Text>) {
+pub fn weekly_call(
+  weekday: CallDay,
+  left_out: [Date],
+  start: Date? = none,
+  end: Date? = none,
+) -> (Text, List<Text>) {
   due = from_today(0).through(from_today(366)).filter(date => {
     weekday_of(date) == weekday and (start else date) <= date <= (end else date)
   })

@@ -140,7 +140,7 @@ def stretches_text(member, calls, is_wanted):
     return " and ".join(f"on {a}" if a == b else f"from {a} to {b}" for a, b in ends)
 
 
-def expected_series(member, calls, with_left_out):
+def expected_series(member, calls, with_left_out, has_start):
     """Returns the member's note, and the verb and the text of each line that should name them."""
     seen = [seen_by(member, call) for call in calls]
     times = {call: each.time for call, each in zip(calls, seen)}
@@ -167,7 +167,8 @@ def expected_series(member, calls, with_left_out):
         parts.append(part)
     if missing := stretches_text(member, with_left_out, lambda call: call not in times):
         parts.append(f"not {missing}")
-    return ", ".join([*parts, f"checked to {date_text(seen[-1].date)}"]), sorted(lines)
+    first = f" from {date_text(seen[0].date)}" if has_start else ""
+    return ", ".join([*parts, f"checked{first} to {date_text(seen[-1].date)}"]), sorted(lines)
 
 
 def dates_that_show(members, sender, weekdays_out):
@@ -181,8 +182,13 @@ def dates_that_show(members, sender, weekdays_out):
     return sorted(call.astimezone(sender.zone).date() for call in edges)
 
 
-def check_left_out(members, sender, weekdays_out, dates_out):
-    message = f"every day 16:30-18:00 except {' and '.join([*map(str, dates_out), *weekdays_out])}"
+def check_left_out(members, sender, weekdays_out, dates_out, start=None, end=None):
+    bounds = (f" from {start}" if start else "") + (f" until {end}" if end else "")
+    message = f"every day 16:30-18:00{bounds} except {' and '.join([*map(str, dates_out), *weekdays_out])}"
+
+    def within(calls):
+        dates = [call.astimezone(sender.zone).date() for call in calls]
+        return [call for call, date in zip(calls, dates) if (start or date) <= date <= (end or date)]
 
     # The year's calls change at 16:30 and at midnight, so a message sent just then is sent again.
     calls = None
@@ -193,7 +199,7 @@ def check_left_out(members, sender, weekdays_out, dates_out):
         versions = [reply[0] if member is sender else member.next_message() for member in members]
 
     for member, version in zip(members, versions):
-        note, lines = expected_series(member, calls, with_left_out)
+        note, lines = expected_series(member, within(calls), within(with_left_out), start is not None)
         assert re.findall("⟦(.*?)⟧", version) == [note], (version, note)
         told = [
             (verb, line.split('": ')[1])
@@ -221,4 +227,7 @@ with broker.running():
             weekdays = dice.sample(WEEK, weekday_count)
             dates = dice.sample(dates_that_show(members, sender, weekdays), date_count)
             check_left_out(members, sender, weekdays, dates)
+        start, gap, end = sorted(dice.sample(dates_that_show(members, sender, []), 3))
+        for bounds in [(start, None), (None, end), (start, end)]:
+            check_left_out(members, sender, [], [gap], *bounds)
     assert counts == {0, 1, 2}, "skipped, ordinary and repeated times should all have come up"
