@@ -301,3 +301,12 @@ test "a time after a start keeps its own note" {
   expect dana_reads("every Monday at 10am, starting March 1 at 10am")
     == [mondays(51, none), "Mon 1 Mar 2027 17:00 IST"]
 }
+
+test "a verb or a person after a left-out date isn't taken for a month" {
+  call = "every Monday at 10am except Mar 15"
+  expect dana_reads("{call} and may run late") == dana_reads(call)
+  expect dana_reads("{call} and {each("Jan", "April", "June")} will host")
+    == [dana_reads(call)[0], which_day]
+  expect dana_reads("every Monday except in march and may at 10am")
+    == dana_reads("every Monday at 10am except in March and in May")
+}
