@@ -49,11 +49,18 @@ pub fn after_bare_day(tokens: Tokens, end: Int) -> Int? {
   }
 }
 
+const words_after_lists: [Str; 10] = [
+  "and", "or", "at", "to", "until", "till", "through", "from", "starting", "beginning",
+]
+
 // Reads "in March", "March 2028" or "June through August". `follows_date` is set later in a list.
 pub fn read_months(tokens: Tokens, start: Int, follows_date: Bool) -> Found<WrittenLimit>? {
   at = tokens.skip(start, ["in", "during"])
   first = try month_at(tokens, at)
-  if at == start and not follows_date and is_everyday_word(tokens, at) { return none }
+  is_listed =
+    follows_date and (not tokens.is_word(at + 1) or words_after_lists.has(tokens.text(at + 1)))
+  is_surely_month = at > start or is_listed
+  if not is_surely_month and is_everyday_word(tokens, at) { return none }
 
   last_at = tokens.after(at + 1, ["-", "to", "through", "thru"]) else at
   last = month_at(tokens, last_at) else first
@@ -62,10 +69,8 @@ pub fn read_months(tokens: Tokens, start: Int, follows_date: Bool) -> Found<Writ
   end = if year is none { year_at } else { year_at + 1 }
 
   // "Everyone except April" may be about a person, and a range needn't start in the year it ends.
-  may_be_person = at == start
-    and end == at + 1
-    and not follows_date
-    and tokens.text(at) is "jan" | "april" | "may" | "june"
+  may_be_person =
+    not is_surely_month and end == at + 1 and tokens.text(at) is "jan" | "april" | "may" | "june"
   limit: SaidLimit = if may_be_person
       or (year is not none and last != first)
       or is_modified(tokens, start, end) {
