@@ -76,7 +76,7 @@ fn interpret_as(subject: Subject, mention: Mention, occasion: Occasion) -> Meani
     result is :flagged(_, _)
   }
 
-  claim if subject is :unknown_time { result is :flagged(_, []) }
+  claim if subject is :unknown_time | :limit(_) { result is :flagged(_, []) }
 
   claim if subject is :timed(days, periods) and result is :certain(reading) {
     reading is :once(span) and every clock in named_clocks {

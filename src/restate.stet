@@ -6,6 +6,7 @@ import ./member { Member }
 import ./mentions { Mention }
 import ./notes { Note, annotate, has_note }
 import ./views { View, doubts_text, view }
+import ./wall { wall_at }
 
 // `versions` has the message for each reader, in the readers' order.
 pub data Restated { versions: List<Text>, advice: List<Text> }
@@ -100,8 +101,12 @@ pub fn restate(message: Str, found: [Mention], occasion: Occasion) -> Restated {
 }
 
 fn to_note(mentions: [Mention], occasion: Occasion) -> List<Mention> {
-  // Only a date that limits a recurring time can go without a note.
-  claim every mention in mentions { mention.subject is :limit(_) or result.has(mention) }
+  // Only a clear date that limits a recurring time goes without a note.
+  spec sent = wall_at(occasion.sender.zone.value, occasion.now)
+  claim every mention in mentions {
+    result.has(mention) != (mention.subject is :limit(said) and said.settled(sent) is not none)
+  }
+
   claim every mention in result { mentions.has(mention) }
 
   mentions.filter(mention => needs_note(mention, occasion))

@@ -157,6 +157,8 @@ const pieces: List<Text> = [
   " UTC", " your time", " local time", "מחר", "daily ", "bi-weekly ", " every week", " except ",
   "day but ", " and ", " your ", " Tel-Aviv", "week of ", " to ", " & ", "[", "Fri", "19th", "19.1",
   "15:00:00", " E.T.", " US Eastern", " Texas time", " but not ", " monthly", ".com", "ü",
+  " until ", " from ", "Starting ", " through ", " in March", "May", " move ", " afternoon",
+  " in Dallas", "an hour before ", ")",
 ]
 
 type Piece = Int where 0 <= it < pieces.size

@@ -28,7 +28,11 @@ def largest_messages():
 
     # These have the most readings of the most occurrences, and the rest are the slowest to parse.
     heaviest = ["every weekday 9-5 EST. " * 32, "Daily standup. " + "9-5 EST. " * 32]
+    gaps = " and ".join(f"2/{day}" for day in range(13, 29, 2))
+    heaviest.append(f"Move {' and '.join(['every day 9 to 5 EST'] * 24)} except {gaps}")
+    flags = dict(zip(heaviest, [32, 32, 24]))
     slowest = ["1,", "sat,", "1-", "a ", "except sat,", "every day but sat ", "every day monthly ", "a.", "A time "]
+    slowest += ["from sat ", "Mondays until sat or ", "Mondays except sat until sat ", "except May and ", "1 in A ", "In A-"]
     for message in [*heaviest, *map(filled, slowest), "⟦" * 1333]:
         started = time.monotonic()
         members[0].send(f"SAY {message}")
@@ -36,7 +40,7 @@ def largest_messages():
         bystander_wait = time.monotonic() - started
         assert members[0].read_until("OK", "ERROR")[-1] == "OK"
         for member in members[1:]:
-            assert member.next_message().count(" ⟦unclear") == (32 if message in heaviest else 0)
+            assert member.next_message().count(" ⟦unclear") == flags.get(message, 0)
         print(f"{message[:22]!r}: {time.monotonic() - started:.2f} s, and {bystander_wait:.2f} s for others")
         assert bystander_wait < 5
 
