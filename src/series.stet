@@ -31,7 +31,6 @@ pub fn Series.last_date(self) -> Date { @occurrences[@occurrences.size - 1].date
 
 // Returns a variation's stretches of dates, with a break before each of the occurrences in `cuts`.
 pub fn Series.dates_cut_at(self, variation: Variation, cuts: [Int]) -> List<(Date, Date)> {
-  if cuts.is_empty() { return variation.dates }
   var dates = List<(Date, Date)>(), start = 0
   for end in cuts + [@occurrences.size] {
     dates.append(stretches(variation.time, @occurrences[start..end]))

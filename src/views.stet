@@ -91,10 +91,11 @@ fn series_view(series: Series, missing: [(Date, Date)], cuts: [Int], has_start: 
     if series.shifts.is_empty() { "every week" } else { "in the usual weeks" },
   )
   for shift in series.shifts {
-    seen.note.add(", but {weekly_text(shift)}{hours_remark(shift)} {dates_text(shift.dates)}")
+    unbroken = dates_text(shift.dates)
+    seen.note.add(", but {weekly_text(shift)}{hours_remark(shift)} {unbroken}")
 
     // Advice doesn't say what's missing, so its dates mustn't span a gap.
-    dates = dates_text(series.dates_cut_at(shift, cuts))
+    dates = if cuts.is_empty() { unbroken } else { dates_text(series.dates_cut_at(shift, cuts)) }
     seen.absences.append(absences(shift, dates))
     seen.shifts.push("{weekly_text(shift)} instead of {usual} {dates}")
   }
