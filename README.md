@@ -63,7 +63,7 @@ It reads English. Words that it doesn't recognize get no note.
 - **Other clocks, after a time:** ET, EST, US Eastern, UTC+2, Israel time, in Paris, your time, Dana's time
 
 ### Parts of a day
-With no time, a morning is 06:00-12:00, an afternoon is 12:00-18:00, and an evening, a night or "tonight" is 18:00-24:00. That's on the sender's clock, or on one that's named after it. The note reads `some time from START to END`, and someone is off only if they work in none of it. Two parts, as in "Thursday morning or afternoon", stay the whole day. So does a part that isn't straight after its day or after "in the" there, as in "the morning of Jan 20", "Thursday late afternoon" and the Monday of "Monday or Tuesday afternoon".
+With no time, a morning is 06:00-12:00, an afternoon is 12:00-18:00, and an evening, a night or "tonight" is 18:00-24:00. That's on the sender's clock, or on one that's named after it. Beside "your", or with another clock elsewhere in the message, it's flagged as a time is. The note reads `some time from START to END`, and someone is off only if they work in none of it. Two parts, as in "Thursday morning or afternoon", stay the whole day. So does a part that isn't straight after its day or after "in the" there, as in "the morning of Jan 20", "Thursday late afternoon" and the Monday of "Monday or Tuesday afternoon".
 
 ### Several times in a row
 Each time keeps its own day, as in "every Monday at 10am and 3pm on Thursdays". A day or a time that could go with either side, like the 2pm of "Monday at 10am or 2pm or 3pm on Thursday", is flagged `which day?` with no reading, unless a comma comes before the last one. Days at the end narrow a daily time, as in "daily at 9am on weekdays". The 9am of "daily at 9am and 3pm on weekdays" is flagged with both readings.
@@ -83,14 +83,14 @@ The rule doesn't ask what the word describes, so "the weekly report on Monday at
 
 - Both dates are included, on that time's own clock, and get no note. Notes, `OFF` and `SHIFT` cover only the occurrences between them, within the next 366 days. With a start, the note ends `checked from FIRST to LAST`. If no occurrence is left, the time is flagged `which day?` with no reading.
 - An end with no year is the coming one. An unclear date is flagged and bounds nothing, as in "until 3/4", "until March", "starting next week", "from March 1-29", or a start with no year that also came in the last 90 days.
-- Other wordings and places bound nothing, and aren't flagged. They include "for six weeks", "ending Feb 28", "until Passover", "from Monday to Friday", "on Zoom until Feb 28" and an end that comes before the recurring time.
+- Other wordings and places bound nothing, and aren't flagged. They include "for six weeks", "ending Feb 28", "until Passover", "from Monday to Friday", "on Zoom until Feb 28" and an end that comes before the recurring time. A time that's only flagged `once or repeating?` takes none between its day and its time, so "a weekly call on Monday until Feb 28 at 10am" is one call on Feb 28.
 
 ### Days that are left out
 Weekdays after "except", "apart from", "excluding", "other than", "but not", "every day but" or "every weekday but" are left out of a recurring time, and get no note. So are those of ", not Fridays". They may come before or after its time, with or without a comma or brackets. If no day is left, it's flagged `which day?` with no reading. So is any other time whose day comes straight after one of those words, or after "day but".
 
 - Weekdays are left out of one recurring time: the last before it in its sentence, or else the next, or else the one in the sentence that it trails, as in "Daily at 10am. Except Fridays."
 - Dates, months and ranges of either are left out too, as in "except Jan 18", "except in March" and "except Dec 24 to Jan 2". They come out of every recurring time that "and" or "or" joins, and of a time that's flagged `once or repeating?`. A date with no year is the coming one. They get no note, and the time's note names the missing occurrences on the reader's clock, as in `not on 18 Jan 2027, checked to 10 Jan 2028`.
-- A date that's unclear, such as "1/11", is flagged and isn't left out. Nor is "except April" with no "in", which may be a person. "Except March 15 and 22", "March 15-19" and "March 15 until March 29" leave out the 15th alone, and are flagged.
+- A date that's unclear, such as "1/11", is flagged and isn't left out. The same goes for Jan, April, May or June with no "in", which may be a person. "Except March 15 and 22", "March 15-19" and "March 15 until March 29" leave out the 15th alone, and are flagged.
 - "Except Friday mornings" and "except Fridays in March" leave out all Fridays. "Except weekends" and "except Shabbat" leave the days unknown.
 - Other wordings leave nothing out. They include "except the week of Mar 15", "skipping Fridays", "not Friday", and a "but" after the time or after a lone comma.
 
@@ -109,18 +109,18 @@ A phrase straight after a length of time and "before" or "after" is flagged `whi
 If a message has "the week of", "Week of Jan 25", "week commencing" or "w/c", a bare weekday in it is flagged `which day?`, and the week isn't worked out. The same goes for one that's right beside "in two weeks". Beside a later date that's on that weekday, as in "Jan 19, Tuesday at 10am", it's flagged with both dates. Words further off don't move it. After "I'm away until Jan 20.", "Tuesday at 10am" is still the coming Tuesday, with no flag.
 
 ## What's proved, and what's tested
-No proof covers the reading of English. Each starts from the days, times, clocks and exceptions that were found in a message. Finding those, working out which dates "Monday" or "Jan 18" could be and which zone "ET" or "your time" is, and reading a member's hours are only tested. So is putting the `UNCLEAR`, `OFF` and `SHIFT` lines into the sender's reply. The proofs trust Stet's library to read a time zone table.
+No proof covers the reading of English. Each starts from the days, times, clocks, starts, ends and exceptions that were found in a message. Finding those, working out which dates "Monday" or "until Jan 18" could be, which hours "afternoon" is and which zone "ET" or "your time" is, and reading a member's hours are only tested. So is putting the `UNCLEAR`, `OFF` and `SHIFT` lines into the sender's reply. The proofs trust Stet's library to read a time zone table.
 
 These are proved for every input:
 
 | | What's proved | Where it stops |
 |-|-|-|
 | The message | Removing the notes from any reader's version gives back the sender's message exactly. | That a note holds no double brackets is checked as each is made. |
-| One instant for all | A version has one note for each time that was found, at the position that it was given, and no others. Each is made for that reader from the one meaning that all share. For a single time that isn't flagged, it starts with the date and time on their clock at that instant. | How dates and times are spelled is only tested, and so is the rest of a note. |
-| No guesses | A single time, a recurring one or a part of a day goes unflagged only if all that it could mean comes to the same instants, and the clocks neither skip nor repeat them. A whole day does only if it's one day. A flagged time's note starts with `unclear` for everyone, and the sender gets `UNCLEAR` just for those. A clear single time isn't flagged, and one that's found to be "once or repeating" always is. | It's only tested that a clear day or recurring time isn't flagged, which reason is given, and which single readings a flag lists. So is what a single time could mean if it has no day, or has an abbreviation such as EST. |
+| One instant for all | A version has one note for each time that was found, at the position that it was given, and no others. The only ones that get none are the clear dates that start, end or are left out of a recurring time. Each is made for that reader from the one meaning that all share. For a single time that isn't flagged, it starts with the date and time on their clock at that instant. | How dates and times are spelled is only tested, and so is the rest of a note. |
+| No guesses | A single time, a recurring one or a part of a day goes unflagged only if all that it could mean comes to the same instants, and the clocks neither skip nor repeat them. A whole day does only if it's one day. A flagged time's note starts with `unclear` for everyone, and the sender gets `UNCLEAR` just for those. A clear single time isn't flagged, unless it may be a move. What's found to be "once or repeating", a possible move, counted from another time or an unclear start, end or exception always is. A possible move lists the readings of both the range and the new time, or none. | It's only tested that a clear day, part of a day or recurring time isn't flagged, which reason is given, which single readings a flag lists, and that a possible move has any. So is what a single time could mean if it has no day, or has an abbreviation such as EST. |
 | Who is off | The `OFF` lines for a time name everyone who would be off work at any instant of any of its readings or occurrences, and nobody else. For a whole day or a part of one, they name those who work in none of it. | Which of those lines a name is on, and their wording, are only tested. |
-| Recurring times | A recurring reading has every occurrence of the next 366 days that the clocks don't skip or repeat and the sender didn't rule out, and no others. If a recurring time has any readings, it has one for each way to take it that has an occurrence. Each occurrence is sorted under its own time of day on each member's clock, with stretches of dates that hold it and have none at another time inside them. Everyone on whose clock the start moves is on a `SHIFT` line. | Putting those dates into words is only tested, and so is that nobody else is on a `SHIFT` line. The stretches are only proved if a member's dates never run backward. A move of exactly 24 hours isn't a shift. |
-| Days that are left out | No recurring reading has an occurrence for a weekday or a date that was left out of it. | Which time an exception is about, and leaving a day out of a single reading or a whole day, are only tested. |
+| Recurring times | A recurring reading has every occurrence of the next 366 days that the clocks don't skip or repeat and the sender didn't rule out, and no others. If a recurring time has any readings, it has one for each way to take it that has an occurrence. Each occurrence is sorted under its own time of day on each member's clock, with stretches of dates that hold it and have none at another time inside them. Everyone on whose clock the start moves is on a `SHIFT` line. | Putting those dates into words is only tested, and so are breaking them around a left-out date for `SHIFT` and `OFF`, and that nobody else is on a `SHIFT` line. The stretches are only proved if a member's dates never run backward. A move of exactly 24 hours isn't a shift. |
+| Starts, ends and days that are left out | No recurring reading has an occurrence for a weekday that was left out of it, or for a date that a clear start, end or exception rules out. | Which times each is about and whether it's clear are only tested. So are the dates after `not` and `checked`, and keeping a single reading or a whole day within them. |
 | Delivery | A message is posted in one change, to those who were in the sender's room when it arrived. Each is handed their own version once, made from all the times that were found and with that sender's clock, and nobody else's outbox is touched. Joining or leaving changes no other room's members. | It's only tested that an outbox keeps its lines, in order, and sends them to the right connection, and that someone who leaves is gone. A message that's over a limit is refused, and reaches nobody. |
 
-Everything else is only tested, including repeat words. src/proposals.tests checks that each time in a list gets the notes that it gets alone. src/named_clocks.tests, src/named_days.tests, src/day_lists.tests and src/patterns.tests draw ways to name a clock or a day, and check that each gets the right note or a flag. src/main.tests compares delivery with a plain model, and has members speak, join and leave at once. test/reference.py checks notes, absences, shifts and left-out days in ten zones against Python's time zone code, and test/load.py runs the largest messages through a full room.
+Everything else is only tested, including repeat words. src/proposals.tests checks that each time in a list gets the notes that it gets alone. src/named_clocks.tests, src/named_days.tests, src/day_lists.tests and src/patterns.tests draw ways to name a clock or a day, and check that each gets the right note or a flag. src/day_parts.tests, src/moves.tests and src/changed_times.tests do the same for parts of a day, moves and lengths of time. src/limits.tests compares drawn starts, ends and exceptions with a plain model. src/main.tests compares delivery with a plain model, and has members speak, join and leave at once. test/reference.py checks notes, absences, shifts, starts, ends and left-out days in ten zones against Python's time zone code, and test/load.py runs the largest messages through a full room.
