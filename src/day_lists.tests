@@ -94,3 +94,7 @@ test "a day that starts a clause isn't part of the list before it" {
   expect dana_reads("10am every Monday and on Friday I'm off")[0]
     == dana_reads("Mondays at 10am")[0]
 }
+
+test "the last day of a run isn't taken for the end of a recurring time" {
+  expect dana_reads("10am Thu until Wed next week")[0].ends_with(dana_reads("daily at 10am")[0])
+}

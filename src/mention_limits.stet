@@ -87,6 +87,13 @@ fn Context.takes_limits(self, tokens: Tokens, located: Located, earlier: [Locate
   // "Every day" gets no note, so the date of "every day until Feb 28" keeps its own.
   if located.phrase is :recurring(days, []) and coming_days(days, []).is_empty() { return false }
 
+  // The end of "10 am Thu until Wed next week" is part of its days.
+  if located.phrase is :dated(_, _)
+      and located.run is not none
+      and calendar.parse_weekday(tokens.text(located.end + 1)) is not none {
+    return false
+  }
+
   is_joined =
     earlier.last() is some(last) and last.takes_limits and are_joined(tokens, last, located, false)
   @may_repeat(located)
