@@ -12,9 +12,10 @@ pub fn read_gaps(
   start: Int,
   days: Found<List<SaidDay>>,
 ) -> Found<List<WrittenLimit>> {
-  dates = days.value.filter(day => day.bare_weekday is none)
+  listed = days.value.map(day => without_borrowed_year(day))
+  dates = listed.filter(day => day.bare_weekday is none)
   var limits = dates.map(day => SaidLimit.gap(day.choices, day.choices)), end = days.next
-  first = days.value[days.value.size - 1]
+  first = listed[listed.size - 1]
   if first.bare_weekday is none {
     if tokens.after(end, ["-", "to", "through", "thru"]) is some(last_at)
         and read_day(tokens, last_at) is some(last) {
@@ -33,6 +34,18 @@ pub fn read_gaps(
 
   if is_modified(tokens, start, end) { limits = limits.map(limit => limit.unknown()) }
   Found { value: limits.map(limit => WrittenLimit { limit, start, end }), next: end }
+}
+
+// A left-out date with no year is the coming one, whatever year another in its list has.
+fn without_borrowed_year(day: SaidDay) -> SaidDay {
+  if day.choices is [:date(own), ..] and own.month is not none and own.year is none {
+    SaidDay {
+      ..day,
+      choices: day.choices.filter(choice => choice is :date(said) and said.year is none),
+    }
+  } else {
+    day
+  }
 }
 
 // Returns the position after what may be another date, as in "March 15, 22" or "March 15-19".

@@ -98,6 +98,11 @@ test "a left-out date with no year is the coming one, though it came lately" {
   expect dana_reads("every Monday at 10am except Jan 3") == [mondays_without([359])]
 }
 
+test "and though another in its list has a year" {
+  dates = each("2027-01-18 and January 3", "Jan 18 and Jan 3, 2028")
+  expect dana_reads("every Monday at 10am except {dates}") == [mondays_without([9, 359])]
+}
+
 test "dates and months may be listed in other ways" {
   expect dana_reads("every Monday at 10am except Jan 18, Feb 1.") == [mondays_without([9, 23])]
   expect dana_reads("every Monday at 10am except from Jan 18 to Jan 25")
