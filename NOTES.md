@@ -27,7 +27,7 @@ Days
 - "Monday" is the coming Monday, even in the past tense. On a Monday it's flagged, as today or a week on.
 - "Next Friday", "last Friday" and "Friday next week" are flagged unless they're the same date however they're counted, with weeks starting on Sunday or on Monday.
 - A date with no year is the coming one. It's flagged if it also came in the last 90 days, unless a weekday settles it, or it ends or is left out of a recurring time.
-- In a list such as "March 19th or 20th", "next Tuesday or Wednesday" or "Tuesday or Wednesday next week", a day may have the month, year or week of another. It's flagged if that isn't the coming one.
+- In a list such as "March 19th or 20th", "next Tuesday or Wednesday" or "Tuesday or Wednesday next week", a day may have the month, year or week of another. It's flagged if that isn't the coming one. A left-out date takes no other's year.
 - "3/4" is flagged, whoever sends it. So is a date that doesn't exist, isn't on the weekday that's named, or is outside the years 1000 to 9000.
 - A time with no day is today. It's flagged if it has passed, or if the message names or hints at another day, or has words in a script such as Hebrew. Any word that ends in "day" or "days" is such a hint, and so is a "19.1" with no word after it.
 - A day with no time or part is the whole of that day on the sender's clock. Someone is off for it only if they work in none of it.
