@@ -5,11 +5,12 @@
 - **What does "weekly sync at 10 am" get?** It has a repeat word and no day, but "weekly" and "monthly" also hint at another day. What's flagged with no reading stays so, so it's `which day?`, and so is "Monday at 9 am weekly".
 - **Is "every Monday at nine" 09:00?** The spec wants that phrase restated, and also wants nothing ambiguous guessed. So an hour with no am or pm is flagged, and restated both ways. Choosing the one in the sender's working hours would be quieter, but wrong for "dinner at nine".
 - **Who supplies the time zone tables?** Both can. The operator supplies a folder of them, and a member either names one of those or brings a rule of their own.
-- **Who may join?** The spec has no accounts and no history. So anyone who can reach the port may join any room under any free name, and a message only reaches those who are there.
+- **Who may join?** The spec has no accounts. So anyone who can reach the port may join any room under any free name, and keep that seat. A message only reaches those who have a seat when it's sent.
 - **What does "every Monday at 10 am except 1/11" leave out?** That's two dates, and leaving out the wrong one could hide a shift (rule 5). So it's flagged and neither is left out, and the notes may name the one that was meant (rule 8).
-- **Should a start or an end count further off?** The ticket gives three places for it. So "Until Feb 28, every Monday at 10 am", "Starting March 1, we meet every Monday at 10 am" and "every Monday at 10 am on Zoom until Feb 28" are followed for the whole year with no flag, and the date gets a note of its own (rule 8).
-- **May a shift's dates span one that's left out?** In a note they do, as in "from 15 Mar to 25 Mar, not on 17 Mar". `SHIFT` and `OFF` lines have no `not`, so their dates break around it (rule 8). An `OFF` line for the usual time still says "every week" or "in the usual weeks", which means those that have an occurrence.
-- **Whose afternoon is "your Thursday afternoon", or the one in "All times are ET. Thursday afternoon?"** The ticket puts a part of a day on the sender's clock unless one is named after it, but that would be a guess here (rule 2). So it's flagged as a time would be, unless the clocks agree.
+- **Should wrong passwords be slowed down?** The ticket says that a wrong `RESUME` changes nothing else, so there's no lockout, which would also let a stranger keep a member out. Only the cost of the hash slows a guesser.
+- **Whose is the message that's partway out when I resume elsewhere?** The old connection can't get its `BYE` until that line ends, and sending it on both would repeat it (rule 10). So it stays with the old one. If that never takes it, the next `RESUME` counts it in `LOST`.
+- **When do the 60 days start for someone who was connected at a crash?** The time of the crash isn't known, so they start when the broker does.
+- **Should a kept seat pick up a newer time zone table?** A member keeps the table that they joined with, so it's saved with the seat. If a country changes its rules, they have to `LEAVE` and `JOIN` again.
 
 ## Rules that must always hold
 1. Whatever my clock, the time that I'm shown is the same instant that everyone else is shown.
@@ -21,6 +22,9 @@
 7. If my message has a repeat word, a time on a bare weekday is never shown as a single call with no flag.
 8. Nobody is shown, or reported as off or shifted on, an occurrence before my start, after my end, or that I left out. I'm still told of every shift and absence in those that remain.
 9. Each time in my message gets one note, on its own day.
+10. While I keep my seat, each message that's accepted in my room reaches me once, in the room's order, or is counted in `LOST`. Only a crash may repeat one.
+11. My being away changes neither the notes that anyone reads nor the sender's `UNCLEAR`, `OFF` and `SHIFT` lines.
+12. Without my password, nobody takes my kept seat, reads its messages or gives it up.
 
 ## Other rules
 Days
@@ -57,6 +61,8 @@ Recurring times
 - A month with no year is left out wherever it comes, so in January that's both this one and the next. A run of months with a year is flagged, and so is a range of dates that runs backward.
 - `checked from` and `checked to` name the first and last occurrences that remain.
 - Joined times share a start or an end unless they have their own. So in "A until Feb 28 and B from March 1", neither has an occurrence, and both are flagged. The start of "A and from March 1 B" is B's alone.
+- A start or an end that's further off, as in "Until Feb 28, every Monday at 10 am" or "Starting March 1, we meet every Monday at 10 am", bounds nothing and gets a note of its own.
+- In a note, a shift's dates may span one that's left out, as in "from 15 Mar to 25 Mar, not on 17 Mar". In `SHIFT` and `OFF` lines they break around it. "Every week" and "in the usual weeks" there mean those that have an occurrence.
 - A start between two recurring times is the earlier one's, unless a comma comes before it. It's then the later one's, or is flagged if a comma follows it too.
 - An end with no year is the coming one even if the start is later, so "from Sep 1 to Feb 28" is flagged in January.
 - A start or an end that has a time of its own, as in "starting March 1 at 11 am", still counts, and that time gets its own note.
@@ -70,6 +76,14 @@ Clocks
 - A name that runs on, as in "Eastern Europe" or "ET/PT", is flagged, and so is an offset such as "UTC - 5" or "UTC+5.5". After a time with seconds or a timestamp's T, "-05:00" is an offset, and elsewhere it ends a range.
 - An unknown name with a hyphen is only taken for a clock if it's capitalized, so "Petah-Tikva time" is flagged and "stand-up time" isn't.
 - A member keeps the table that they joined with. A `TZ=` rule with summer time has to give its dates.
+
+Kept seats
+- The 1 MiB of a seat counts its `MSG` lines, with their notes and without their line ends.
+- My own messages are held for me like any others, if I'm cut off before they're written back.
+- `WELCOME` and `BACK` spell the room and my name as I did when I joined.
+- `SENT` and `HELD` go by the minute in which the message arrived.
+- A connection that I've resumed elsewhere can't speak, change my password or give up my seat.
+- If the disk can't save a `STAY`, a `RESUME`, a kept seat's `LEAVE` or a message for a room that has a kept seat, that gets an `ERROR`. Other rooms don't use the disk.
 
 Limits
 - Nothing in a link or an e-mail address gets a note. It's known by "://", "www." or an ending of .com, .org, .net, .io or .il.
