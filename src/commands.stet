@@ -6,7 +6,7 @@ pub const max_message_size = 4000
 pub const max_line_size = "SAY ".size + max_message_size
 
 pub data Join { room: Name, name: Name, zone: Text, hours: WorkWeek, profile: Text }
-pub type Command = join(Join) | say(message: Text) | who | quit
+pub type Command = join(Join) | say(message: Text) | who | quit | leave
 
 // Why a command wasn't carried out, in words for the client.
 pub data Refusal { reason: Text }
@@ -20,7 +20,8 @@ pub fn parse_command(line: [u8]) -> Command {
     "SAY" => :say(checked_message(arguments))
     "WHO" => :who
     "QUIT" => :quit
-    else => fail Refusal { reason: "the commands are JOIN, SAY, WHO and QUIT" }
+    "LEAVE" => :leave
+    else => fail Refusal { reason: "the commands are JOIN, SAY, WHO, QUIT and LEAVE" }
   }
 }
 

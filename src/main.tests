@@ -1,51 +1,9 @@
 // These tests run the real main on a simulated network and clock.
 import tasks
-import tzdata
 import server/scenarios {
   checkpoint, close, move_clock, send_sigterm, write_bytes, write_bytes_until,
 }
-import ./samples { utc }
-
-const israel = "Asia/Jerusalem Sun-Thu 09:00-18:00"
-const new_york = "America/New_York Mon-Fri 09:00-17:00"
-
-fn zone_file(name: Str) -> List<u8> { tzdata.tzif(name) else panic("no such zone") }
-
-// Starts the broker on Thursday 7 January 2027, at 16:00 in Israel and 09:00 in New York.
-fn with_broker(scenario: fn()) {
-  scenarios.run(
-    main,
-    settings: ["--listen", "127.0.0.1:8090", "--zones", "zones"],
-    files: [
-      ("zones/Asia/Jerusalem", zone_file("Asia/Jerusalem")),
-      ("zones/America/New_York", zone_file("America/New_York")),
-      ("zones/README", "not a table"),
-      ("outside", zone_file("UTC")),
-    ],
-    () => {
-      move_clock(utc("2027-01-07 14:00") - Moment.from_ms(checkpoint().at))
-      scenario()
-    },
-  )
-}
-
-// Sends text on the named connection, which stays open, and returns what arrives within a second.
-fn send(connection: Str, text: Str) -> Text {
-  write_bytes(connection, text, 1s).bytes().utf8_lossy()
-}
-
-fn receive(connection: Str) -> Text { send(connection, "") }
-
-fn join(connection: Str, room: Str, name: Str) -> Text {
-  send(connection, "JOIN {room} {name} {new_york}\n")
-}
-
-// Puts dana and sam in one room, with nothing left to read.
-fn join_dana_and_sam() {
-  expect send("dana", "JOIN support dana {israel}\n").starts_with("WELCOME")
-  expect send("sam", "JOIN support sam {new_york}\n").starts_with("WELCOME")
-  expect receive("dana") == "JOINED sam {new_york}\n"
-}
+import ./scenes { israel, join, join_dana_and_sam, new_york, receive, send, with_broker }
 
 test "a message reaches its own room and no other" with scenarios {
   with_broker(() => {
@@ -140,6 +98,14 @@ test "a name is held until its member leaves" with scenarios {
     expect receive("dana").starts_with("JOINED Sam")
     expect send("again", "quit\n") == "BYE\n"
     expect receive("dana") == "LEFT Sam\n"
+  })
+}
+
+test "any member may leave" with scenarios {
+  with_broker(() => {
+    join_dana_and_sam()
+    expect send("dana", "LEAVE\n") == "BYE\n"
+    expect receive("sam") == "LEFT dana\n"
   })
 }
 

@@ -89,7 +89,7 @@ fn converse(edit connection: Connection, stay: Stay, zones: Path) {
         :join(_) => fail Refusal { reason: "you're already in a room" }
         :say(message) => say(stay, message, zones)
         :who => who(stay.room)
-        :quit => return connection.send("BYE\n")
+        :quit | :leave => return connection.send("BYE\n")
       }
     } catch Refusal(refusal) {
       "ERROR {refusal.reason}\n"
