@@ -1,6 +1,7 @@
 // The time zone tables that the operator and the members supply.
 import io
 import zone { Zone }
+import ./commands { Refusal }
 
 // A member's own table is a POSIX rule. It needs this prefix, since "UTC+2" is such a rule too, and
 // means two hours *behind* UTC.
@@ -37,4 +38,9 @@ pub fn load_all(folder: Path, names: [Text]) -> Map<Text, Frozen<Zone>> {
   }
 
   found
+}
+
+pub fn unreadable(error: io.Error) -> Refusal {
+  Log.line("couldn't read a time zone table: {error}")
+  Refusal { reason: "that time zone's table can't be read" }
 }

@@ -1,18 +1,18 @@
 // Handles one connection, from its JOIN until it ends. Only this task writes to its socket.
 import cores
-import io
 import net
 import rate_limit { Bucket, BucketLimit }
 import shared_state
 import tasks
 import server/listener { Connection }
 import ./clocks { Occasion }
-import ./commands { Join, Refusal, max_line_size, parse_command }
+import ./commands { Refusal, max_line_size, parse_command }
 import ./member { Member, Name }
 import ./mentions { find_mentions }
 import ./restate { max_added_size, restate }
-import ./rooms { Broker, JoinRefusal, Rooms, SeatId }
+import ./rooms { Broker, Rooms, SeatId }
 import ./tables
+import ./visits { Visit }
 import ./wall
 
 pub const options: listener.Options = listener.Options {
@@ -26,69 +26,41 @@ pub const options: listener.Options = listener.Options {
 // outboxes of those on slow links, and disconnect them.
 const pace = BucketLimit { n: 10, per: 1s, burst: 100 }
 
-// However the connection ends, its Stay is dropped, and the member leaves the room.
-unique type Stay { room: Name, id: SeatId, member: Member } cleanup leave(room, id)
-
-fn leave(room: Name, id: SeatId) {
-  shared_state.change(Broker, (state, tx) => state.leave(edit tx, room, id))
-}
-
 pub fn handle_connection(edit connection: Connection, zones: Path) {
   connection.mark_idle()
 
   // A bad first line closes the connection, since the client may be speaking some other protocol.
-  stay = join(connection.read_line(max_line_size), zones) catch Refusal(refusal) {
+  visit = join(connection.read_line(max_line_size), zones) catch Refusal(refusal) {
     return connection.send("ERROR {refusal.reason}\n")
   }
 
-  connection.send("WELCOME {stay.room} {stay.member.name} {local_time(stay.member)}\n")
+  connection.send("WELCOME {visit.room} {visit.member.name} {local_time(visit.member)}\n")
   connection.idle_timeout = forever  // A member may only listen. TCP keepalive drops a dead one.
-  converse(edit connection, stay, zones)
+  converse(edit connection, visit, zones)
 }
 
-fn join(line: [u8], zones: Path) -> Stay {
+fn join(line: [u8], zones: Path) -> Visit {
   :join(request) = parse_command(line) else fail Refusal { reason: "JOIN a room first" }
-  Join { room, name, zone: zone_text, hours, profile } = request
-  found = tables.member_zone(zones, zone_text) catch e { fail unreadable_table(e) }
-  zone = found else fail Refusal {
-    reason: "write a zone like Asia/Jerusalem, or a rule like TZ=EST5EDT,M3.2.0,M11.1.0",
-  }
-
-  member = Member { name, zone: Frozen.of(zone), zone_name: zone_text, hours, profile }
-  id = shared_state.change(Broker, (state, tx) => state.join(edit tx, room, member)) catch e {
-    fail Refusal {
-      reason: match e {
-        :name_taken => "that name is taken in this room"
-        :room_full => "a room holds at most {rooms.max_room_size} members"
-      },
-    }
-  }
-
-  Stay { room, id, member }
-}
-
-fn unreadable_table(error: io.Error) -> Refusal {
-  Log.line("couldn't read a time zone table: {error}")
-  Refusal { reason: "that time zone's table can't be read" }
+  visits.join(request, zones)
 }
 
 // A command's reply waits here until the outbox has been sent, so that the sender of a message sees
 // it before what is said about it.
-fn converse(edit connection: Connection, stay: Stay, zones: Path) {
+fn converse(edit connection: Connection, visit: Visit, zones: Path) {
   var reply = "", allowance = Bucket.full(pace, Clock.monotonic())
   loop {
-    output = shared_state.change(Broker, (state, _) => state.take_output(stay.id))
+    output = shared_state.change(Broker, (state, _) => state.take_output(visit.id))
     connection.send(output.text + replace(edit reply, ""))
     if output.has_overflowed { return connection.send("BYE you fell too far behind\n") }
 
     connection.mark_idle()
     reply = {
-      line = next_line(edit connection, stay.id) else continue
+      line = next_line(edit connection, visit.id) else continue
       wait_for_turn(edit connection, edit allowance)
       match parse_command(line) {
         :join(_) => fail Refusal { reason: "you're already in a room" }
-        :say(message) => say(stay, message, zones)
-        :who => who(stay.room)
+        :say(message) => say(visit, message, zones)
+        :who => who(visit.room)
         :quit | :leave => return connection.send("BYE\n")
       }
     } catch Refusal(refusal) {
@@ -118,18 +90,18 @@ fn next_line(edit connection: Connection, id: SeatId) -> List<u8>? {
 
 // The work is done away from the shared state, so that a long message holds up nobody else. Its
 // readers are those who were in the room when it arrived, and are still there.
-fn say(stay: Stay, message: Str, zones: Path) -> Text {
+fn say(visit: Visit, message: Str, zones: Path) -> Text {
   // The message goes to the seats of the sender's room, each with the version for its member. Those
   // are made from all of its times, as that sender meant them.
   claim before Rooms.post(_, _, name, seats, versions) {
-    name == stay.member.name
+    name == visit.member.name
       and (any Rooms.seats_in(_, room) returned present {
-        room == stay.room and identical(present, seats)
+        room == visit.room and identical(present, seats)
       })
       and any restate(text, times, occasion) returned restated {
         text == message
           and (any find_mentions(searched) returned all { searched == message and all == times })
-          and identical(occasion.sender.value, stay.member)
+          and identical(occasion.sender.value, visit.member)
           and restated.versions == versions
           and identical(occasion.readers, seats.map(seat => seat.member))
       }
@@ -140,18 +112,18 @@ fn say(stay: Stay, message: Str, zones: Path) -> Text {
   claim if succeeds { Rooms.post returned _ }
 
   now = Clock.now().round_down(1m)
-  seats = shared_state.read(Broker, state => state.seats_in(stay.room))
+  seats = shared_state.read(Broker, state => state.seats_in(visit.room))
   found = find_mentions(message) catch _ {
     fail Refusal { reason: "a message has at most {mentions.max_mentions} dates and times" }
   }
 
   needed = found.flat_map(mention => mention.clocks.filter_map(name => clocks.table_needed(name)))
-  sender = Frozen.of(stay.member)
+  sender = Frozen.of(visit.member)
   occasion = Occasion {
     now,
     sender,
     readers: seats.map(seat => seat.member),
-    tables: tables.load_all(zones, needed) catch e { fail unreadable_table(e) },
+    tables: tables.load_all(zones, needed) catch e { fail tables.unreadable(e) },
   }
 
   computed = cores.compute(() => restate(message, found, occasion)) catch _ {
