@@ -4,9 +4,11 @@ import ./member { Name }
 
 pub const max_message_size = 4000
 pub const max_line_size = "SAY ".size + max_message_size
+const min_password_size = 8
+const max_password_size = 64
 
 pub data Join { room: Name, name: Name, zone: Text, hours: WorkWeek, profile: Text }
-pub type Command = join(Join) | say(message: Text) | who | quit | leave
+pub type Command = join(Join) | say(message: Text) | who | stay(password: Text) | quit | leave
 
 // Why a command wasn't carried out, in words for the client.
 pub data Refusal { reason: Text }
@@ -19,9 +21,10 @@ pub fn parse_command(line: [u8]) -> Command {
     "JOIN" => :join(parse_join(arguments))
     "SAY" => :say(checked_message(arguments))
     "WHO" => :who
+    "STAY" => :stay(parse_password(arguments))
     "QUIT" => :quit
     "LEAVE" => :leave
-    else => fail Refusal { reason: "the commands are JOIN, SAY, WHO, QUIT and LEAVE" }
+    else => fail Refusal { reason: "the commands are JOIN, SAY, WHO, STAY, QUIT and LEAVE" }
   }
 }
 
@@ -42,6 +45,15 @@ fn parse_join(arguments: Str) -> Join {
 
 fn parse_name(word: Str) -> Name {
   Name.of(word) else fail Refusal { reason: "a name has 1 to 32 of A-Z a-z 0-9 _ - ." }
+}
+
+fn parse_password(arguments: Str) -> Text {
+  match arguments.words().list() {
+    [word] if min_password_size <= word.size <= max_password_size => word
+    else => fail Refusal {
+      reason: "a password is one word of {min_password_size} to {max_password_size} bytes",
+    }
+  }
 }
 
 // A message is passed on exactly or not at all, so one that isn't safe to show is refused.

@@ -5,8 +5,11 @@ import io
 import net
 import tasks
 import server/listener
+import server/saved_state
 import ./rooms { Broker }
+import ./saved { database }
 import ./talk
+import ./visits
 
 // No other code can send a message, and so go round the claims on `say`.
 claim never uses rooms.Rooms.post except [talk.say]
@@ -14,23 +17,27 @@ claim never uses rooms.Rooms.post except [talk.say]
 data Options is cli.Cli {
   listen: net.Address,  // where members connect
   zones: cli.File,      // the folder of time zone tables, in the TZif format
+  data: cli.File,       // the folder for kept seats and their messages
 }
 
 fn main() {
-  Options { listen: address, zones } = cli.read<Options>("times")
+  Options { listen: address, zones, data } = cli.read<Options>("times")
   folder = zones.path()
   if io.list_names(folder).is_empty() {
     fail cli.invalid("times", "the folder that --zones names is empty")
   }
 
-  with Broker = rooms.new() {
-    has_listened = listener.serve(
-      address.host,
-      address.port,
-      talk.options,
-      port => Console.line("listening on {address.line_with_port(port)}"),
-      connection => talk.handle_connection(edit connection, folder),
-      talk.send_goodbye,
+  with Broker = rooms.new(), saved_state.Store = database.open_in(data.path()) {
+    visits.restore_seats()
+    has_listened = database.upkeep().run(
+      () => listener.serve(
+        address.host,
+        address.port,
+        talk.options,
+        port => Console.line("listening on {address.line_with_port(port)}"),
+        connection => talk.handle_connection(edit connection, folder),
+        talk.send_goodbye,
+      )
     )
     if not has_listened { tasks.quit(1) }
   }

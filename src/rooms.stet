@@ -9,13 +9,18 @@ const output_added = tasks.Notify.new()
 
 pub shared port Broker = SharedState<Rooms>
 
-// One stay in a room. An id is never used again, even by someone who comes back under the same
-// name.
+// A place in a room, from a JOIN until it's given up. Later seats have higher ids. While the broker
+// runs, an id is never used again, even by someone who joins under the same name.
 pub type SeatId = distinct Int
 
 pub data Seat { id: SeatId, member: Frozen<Member> }
 
-type Outbox { lines: Queue<Text> = Queue(), size: Int = 0, has_overflowed: Bool = false }
+type Outbox {
+  is_away: Bool = false,
+  lines: Queue<Text> = Queue(),
+  size: Int = 0,
+  has_overflowed: Bool = false,
+}
 
 pub type Rooms {
   seats: Table<Text, List<Seat>> = Table(),  // by the room's name in lower case
@@ -83,6 +88,32 @@ pub fn Rooms.leave(edit self, edit tx: Tx, room: Name, id: SeatId) {
   if present.is_empty() { @seats.remove(key) } else { @seats.put(key, present) }
 }
 
+// Puts back a seat that was kept through a restart. They have to come in the order of their ids.
+pub fn Rooms.restore(edit self, room: Name, id: SeatId, member: Member) {
+  require Int(id) >= @next_id
+
+  @next_id = Int(id) + 1
+  @seats.get_or_insert(room.lower_ascii(), []).push(Seat { id, member: Frozen.of(member) })
+  @outboxes.put(id, Outbox { is_away: true })
+}
+
+pub fn Rooms.go_away(edit self, edit tx: Tx, room: Name, id: SeatId) {
+  if @is_away(id) { return }
+  @outboxes.put(id, Outbox { is_away: true })
+  @announce(edit tx, room, id, "AWAY")
+}
+
+// Tells the rest of the room that a member has gone away or come back.
+fn Rooms.announce(edit self, edit tx: Tx, room: Name, id: SeatId, news: Str) {
+  present = @seats_in(room)
+  mover = present.first_where(seat => seat.id == id) else panic("the seat is in this room")
+  for seat in present {
+    if seat.id != id { @deliver(edit tx, seat.id, "{news} {mover.member.name}") }
+  }
+}
+
+pub fn Rooms.is_away(self, id: SeatId) -> Bool { @outboxes.get(id)?.is_away else false }
+
 // Returns the room's members, in the order that they joined.
 pub fn Rooms.seats_in(self, room: Name) -> List<Seat> {
   if @seats.get(room.lower_ascii()) is some(seats) { seats } else { [] }
@@ -106,7 +137,7 @@ pub fn Rooms.post(edit self, edit tx: Tx, sender: Name, seats: [Seat], versions:
   }
 }
 
-// Adds a line to a member's outbox, unless they have left.
+// Adds a line to a member's outbox, unless they have left or are away.
 fn Rooms.deliver(edit self, edit tx: Tx, id: SeatId, line: Str) {
   claim every other: SeatId {
     other == id or identical(@outboxes.get(other), (old @outboxes).get(other))
@@ -115,7 +146,7 @@ fn Rooms.deliver(edit self, edit tx: Tx, id: SeatId, line: Str) {
   claim identical(@seats, old @seats)
 
   edit outbox = @outboxes.get_to_edit(id) else return
-  if outbox.has_overflowed { return }
+  if outbox.is_away or outbox.has_overflowed { return }
   if outbox.size + line.size > max_outbox_size {
     outbox.has_overflowed = true
   } else {

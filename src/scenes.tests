@@ -13,7 +13,7 @@ fn zone_file(name: Str) -> List<u8> { tzdata.tzif(name) else panic("no such zone
 pub fn with_broker(scenario: fn()) {
   scenarios.run(
     main.main,
-    settings: ["--listen", "127.0.0.1:8090", "--zones", "zones"],
+    settings: ["--listen", "127.0.0.1:8090", "--zones", "zones", "--data", "kept"],
     files: [
       ("zones/Asia/Jerusalem", zone_file("Asia/Jerusalem")),
       ("zones/America/New_York", zone_file("America/New_York")),

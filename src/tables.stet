@@ -8,9 +8,14 @@ import ./commands { Refusal }
 const rule_prefix = "TZ="
 const max_rule_size = 200
 
-// Returns the zone that a member asks for, or none if there's no such zone.
-pub fn member_zone(folder: Path, text: Str) -> Zone? {
-  rule = text.strip_prefix(rule_prefix) else return load(folder, text)
+// Returns the table that a member asks for. It's empty for a rule, or if there's no such table.
+pub fn member_table(folder: Path, text: Str) -> List<u8> {
+  if text.starts_with(rule_prefix) { [] } else { read(folder, text) else [] }
+}
+
+// Returns the zone that a member asks for, given its table, or none if there's no such zone.
+pub fn member_zone(text: Str, table: [u8]) -> Zone? {
+  rule = text.strip_prefix(rule_prefix) else return zone.parse_tzif(table)
 
   // Given summer time but no dates for it, the parser would assume those of the United States.
   parsed = try zone.parse_posix(rule)
@@ -20,21 +25,20 @@ pub fn member_zone(folder: Path, text: Str) -> Zone? {
 
 // Reads a table such as Asia/Jerusalem. It's read afresh each time, so that the operator can supply
 // new tables without a restart.
-fn load(folder: Path, name: Str) -> Zone? {
+fn read(folder: Path, name: Str) -> List<u8>? {
   if not zone.is_valid_name(name) { return none }
-  bytes = io.read(try folder.inside(name), zone.max_file_bytes) catch e {
+  io.read(try folder.inside(name), zone.max_file_bytes) catch e {
     if e.reason is :missing | :not_folder | :is_folder { return none }
     fail e
   }
-
-  zone.parse_tzif(bytes)
 }
 
 // Reads those of the tables that were supplied.
 pub fn load_all(folder: Path, names: [Text]) -> Map<Text, Frozen<Zone>> {
   var found = Map<Text, Frozen<Zone>>()
   for name in Set.of(names) {
-    if load(folder, name) is some(table) { found[name] = Frozen.of(table) }
+    bytes = read(folder, name) else continue
+    if zone.parse_tzif(bytes) is some(table) { found[name] = Frozen.of(table) }
   }
 
   found

@@ -61,7 +61,15 @@ fn converse(edit connection: Connection, visit: Visit, zones: Path) {
         :join(_) => fail Refusal { reason: "you're already in a room" }
         :say(message) => say(visit, message, zones)
         :who => who(visit.room)
-        :quit | :leave => return connection.send("BYE\n")
+        :stay(password) => {
+          visit.stay(password)
+          "OK\n"
+        }
+        :quit => return connection.send("BYE\n")
+        :leave => {
+          visit.leave()
+          return connection.send("BYE\n")
+        }
       }
     } catch Refusal(refusal) {
       "ERROR {refusal.reason}\n"
@@ -147,7 +155,8 @@ fn who(room: Name) -> Text {
     member = seat.member.value
     now = wall.wall_at(member.zone.value, Clock.now())
     status = if member.hours.includes(now.weekday(), now.second) { "at work" } else { "off work" }
-    reply.add("MEMBER {member.name} {member.profile}; {status} at {local_time(member)}\n")
+    away = if shared_state.read(Broker, state => state.is_away(seat.id)) { "; away" } else { "" }
+    reply.add("MEMBER {member.name} {member.profile}; {status} at {local_time(member)}{away}\n")
   }
 
   reply + "OK\n"

@@ -17,7 +17,7 @@ def running():
             reason.write("this machine has no time zone tables")
         sys.exit(0)
 
-    command = [os.environ["PROGRAM"], "--listen", f"127.0.0.1:{PORT}", "--zones", zones]
+    command = [os.environ["PROGRAM"], "--listen", f"127.0.0.1:{PORT}", "--zones", zones, "--data", "data"]
     with subprocess.Popen(command, stdout=subprocess.PIPE) as process:
         try:
             assert process.stdout.readline().startswith(b"listening")
