@@ -1,5 +1,6 @@
 // Scenes of members who keep their seats. The numbered cases are the ticket's.
-import server/scenarios { checkpoint, close, kill, move_clock, start }
+import tasks
+import server/scenarios { checkpoint, close, kill, move_clock, start, write_bytes }
 import ./samples { utc }
 import ./scenes { israel, join, join_dana_and_sam, new_york, receive, send, with_broker }
 
@@ -25,6 +26,17 @@ fn restart() {
   start([])
 }
 
+fn resume(connection: Str, password: Str = "olive-tree-7") -> Text {
+  send(connection, "RESUME support dana {password}\n")
+}
+
+fn is_refused(request: Str) -> Bool {
+  reply = write_bytes("refused", "RESUME {request}\n", 1s)
+  close("refused")
+  reply.bytes() == "ERROR wrong room, name or password\n" and reply.is_closed()
+}
+
+const welcome = "WELCOME support dana Sat 9 Jan 2027 15:00 IST\n"
 const dana_away = "MEMBER dana {israel}; off work at Sat 9 Jan 2027 15:00 IST; away\n"
 
 test "case 1: someone who's away is still a member" with scenarios {
@@ -71,5 +83,69 @@ test "kept seats outlast a restart, in their order and with their own tables" wi
       OK
 
       """
+  })
+}
+
+test "case 3: only the right room, name and password resume a seat" with scenarios {
+  with_dana_staying(() => {
+    dana_quits()
+    expect is_refused("support dana Olive-Tree-7")
+    expect is_refused("sales dana olive-tree-7")
+    expect is_refused("support sam olive-tree-7")
+    expect is_refused("support dana short") and is_refused("support dana")
+    expect is_refused("support d@na olive-tree-7") and is_refused("support dana olive-tree-7 x")
+    expect send("other", "JOIN support DANA UTC Mon 09:00-17:00\n")
+      == "ERROR that name is taken in this room\n"
+    expect receive("sam") == ""
+    expect send("back", "RESUME SUPPORT Dana olive-tree-7\n") == "{welcome}OK\n"
+    expect receive("sam") == "BACK dana\n"
+  })
+}
+
+test "case 4: a new password replaces the old, and so does a new connection" with scenarios {
+  with_dana_staying(() => {
+    expect send("dana", "STAY short\n").starts_with("ERROR ")
+    expect send("dana", "STAY cedar-tree-8\n") == "OK\n"
+    expect is_refused("support dana olive-tree-7")
+    expect resume("third", "cedar-tree-8") == "{welcome}OK\n"
+    last = write_bytes("dana", "", 1s)
+    expect last.bytes() == "BYE you resumed elsewhere\n" and last.is_closed()
+    expect send("sam", "SAY Hello\n") == "MSG sam Hello\nOK\n"
+    expect receive("third") == "MSG sam Hello\n"
+  })
+}
+
+test "case 7: LEAVE gives up a kept seat for good" with scenarios {
+  with_dana_staying(() => {
+    expect send("dana", "LEAVE\n") == "BYE\n"
+    expect receive("sam") == "LEFT dana\n"
+    expect send("sam", "SAY Call on Friday at 9 am?\n")
+      == "MSG sam Call on Friday at 9 am ⟦Fri 15 Jan 2027 09:00 EST⟧?\nOK\n"
+    expect is_refused("support dana olive-tree-7")
+    restart()
+    expect is_refused("support dana olive-tree-7")
+    expect send("again", "JOIN support dana {israel}\n") == welcome
+  })
+}
+
+test "wrong passwords don't lock a member out" with scenarios {
+  with_dana_staying(() => {
+    for i in 0..40 { expect is_refused("support dana wrong-guess-{i}") }
+    expect resume("back").ends_with("OK\n")
+  })
+}
+
+test "a seat that's left or given a new password during a RESUME goes one way or the other"
+    with scenarios {
+  with_dana_staying(() => {
+    (command, done) = each(("LEAVE", "BYE\n"), ("STAY cedar-tree-8", "OK\n"))
+    (first, second) =
+      simulate(only: [], () => tasks.all(() => send("dana", "{command}\n"), () => resume("new")))
+    if first == done {
+      expect second == "ERROR wrong room, name or password\n"
+    } else {
+      expect first == "BYE you resumed elsewhere\n" and second == "{welcome}OK\n"
+      expect receive("sam") == "" and resume("again") == "{welcome}OK\n"
+    }
   })
 }

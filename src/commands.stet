@@ -8,10 +8,22 @@ const min_password_size = 8
 const max_password_size = 64
 
 pub data Join { room: Name, name: Name, zone: Text, hours: WorkWeek, profile: Text }
-pub type Command = join(Join) | say(message: Text) | who | stay(password: Text) | quit | leave
+pub data Resume { room: Name, name: Name, password: Text }
+
+pub type Command =
+  | join(Join)
+  | resume(Resume)
+  | say(message: Text)
+  | who
+  | stay(password: Text)
+  | quit
+  | leave
 
 // Why a command wasn't carried out, in words for the client.
 pub data Refusal { reason: Text }
+
+// It doesn't say which of them was wrong.
+pub fn wrong_resume() -> Refusal { Refusal { reason: "wrong room, name or password" } }
 
 pub fn parse_command(line: [u8]) -> Command {
   text = line.utf8() else fail Refusal { reason: "a line has to be UTF-8" }
@@ -19,12 +31,15 @@ pub fn parse_command(line: [u8]) -> Command {
   arguments = rest else ""
   match verb.upper_ascii() {
     "JOIN" => :join(parse_join(arguments))
+    "RESUME" => :resume(parse_resume(arguments) else fail wrong_resume())
     "SAY" => :say(checked_message(arguments))
     "WHO" => :who
-    "STAY" => :stay(parse_password(arguments))
+    "STAY" => :stay(parse_password(arguments) else fail Refusal {
+      reason: "a password is one word of {min_password_size} to {max_password_size} bytes",
+    })
     "QUIT" => :quit
     "LEAVE" => :leave
-    else => fail Refusal { reason: "the commands are JOIN, SAY, WHO, STAY, QUIT and LEAVE" }
+    else => fail Refusal { reason: "the commands are JOIN, RESUME, SAY, WHO, STAY, QUIT and LEAVE" }
   }
 }
 
@@ -47,13 +62,18 @@ fn parse_name(word: Str) -> Name {
   Name.of(word) else fail Refusal { reason: "a name has 1 to 32 of A-Z a-z 0-9 _ - ." }
 }
 
-fn parse_password(arguments: Str) -> Text {
-  match arguments.words().list() {
-    [word] if min_password_size <= word.size <= max_password_size => word
-    else => fail Refusal {
-      reason: "a password is one word of {min_password_size} to {max_password_size} bytes",
-    }
+fn parse_resume(arguments: Str) -> Resume? {
+  [room, name, password] = arguments.words().list() else return none
+  Resume {
+    room: try Name.of(room),
+    name: try Name.of(name),
+    password: try parse_password(password),
   }
+}
+
+fn parse_password(text: Str) -> Text? {
+  [word] = text.words().list() else return none
+  if min_password_size <= word.size <= max_password_size { word } else { none }
 }
 
 // A message is passed on exactly or not at all, so one that isn't safe to show is refused.

@@ -9,6 +9,7 @@ import server/saved_state
 import ./rooms { Broker }
 import ./saved { database }
 import ./talk
+import ./turns { Turns }
 import ./visits
 
 // No other code can send a message, and so go round the claims on `say`.
@@ -27,7 +28,9 @@ fn main() {
     fail cli.invalid("times", "the folder that --zones names is empty")
   }
 
-  with Broker = rooms.new(), saved_state.Store = database.open_in(data.path()) {
+  with Broker = rooms.new(),
+      Turns = turns.new(),
+      saved_state.Store = database.open_in(data.path()) {
     visits.restore_seats()
     has_listened = database.upkeep().run(
       () => listener.serve(

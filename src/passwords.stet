@@ -8,6 +8,15 @@ pub fn hash(password: Str) -> Text {
   account.hash(exact(password)) catch e { fail busy(e) }
 }
 
+// With no hash, this takes as long as with one, so that it doesn't show which seats are kept.
+pub fn matches(password: Str, saved_hash: Str?) -> Bool {
+  found = account.any_unthrottled_check("member", saved_hash, exact(password)) catch e {
+    fail busy(e)
+  }
+
+  found is not none
+}
+
 // The library would take two spellings of an accent for the same password.
 fn exact(password: Str) -> Text { codec.hex(password) }
 

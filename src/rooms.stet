@@ -15,7 +15,11 @@ pub type SeatId = distinct Int
 
 pub data Seat { id: SeatId, member: Frozen<Member> }
 
+// One of the connections that a seat has had. They're numbered from 0, and only the latest counts.
+pub data Link { id: SeatId, number: Int = 0 }
+
 type Outbox {
+  link_number: Int = 0,
   is_away: Bool = false,
   lines: Queue<Text> = Queue(),
   size: Int = 0,
@@ -97,10 +101,29 @@ pub fn Rooms.restore(edit self, room: Name, id: SeatId, member: Member) {
   @outboxes.put(id, Outbox { is_away: true })
 }
 
-pub fn Rooms.go_away(edit self, edit tx: Tx, room: Name, id: SeatId) {
-  if @is_away(id) { return }
-  @outboxes.put(id, Outbox { is_away: true })
-  @announce(edit tx, room, id, "AWAY")
+pub fn Rooms.go_away(edit self, edit tx: Tx, room: Name, link: Link) {
+  if not @is_current(link) { return }
+  @outboxes.put(link.id, Outbox { link_number: link.number, is_away: true })
+  @announce(edit tx, room, link.id, "AWAY")
+}
+
+// Gives the seat to a new connection, in place of any that it has.
+pub fn Rooms.resume(edit self, edit tx: Tx, room: Name, id: SeatId) -> Link {
+  if @is_away(id) { @announce(edit tx, room, id, "BACK") }
+  link = Link { id, number: @outboxes.at(id).link_number + 1 }
+  @outboxes.put(id, Outbox { link_number: link.number })
+  tx.wake_all(output_notify(id))
+  link
+}
+
+pub fn Rooms.is_current(self, link: Link) -> Bool {
+  @outboxes.get(link.id) is some(outbox)
+    and outbox.link_number == link.number
+    and not outbox.is_away
+}
+
+pub fn Rooms.seat_named(self, room: Name, name: Name) -> SeatId? {
+  @seats_in(room).first_where(seat => seat.member.name.equals_no_case_ascii(name))?.id
 }
 
 // Tells the rest of the room that a member has gone away or come back.
@@ -160,16 +183,21 @@ fn Rooms.deliver(edit self, edit tx: Tx, id: SeatId, line: Str) {
 // What a member has yet to be sent. If `has_overflowed` is set, later lines were dropped.
 pub data Output { text: Text, has_overflowed: Bool }
 
-pub fn Rooms.take_output(edit self, id: SeatId) -> Output {
-  edit outbox = @outboxes.at_to_edit(id)
+// The seat has been resumed on another connection.
+pub data Replaced {}
+
+pub fn Rooms.take_output(edit self, link: Link) -> Output {
+  if not @is_current(link) { fail Replaced {} }
+  edit outbox = @outboxes.at_to_edit(link.id)
   var text = ""
   while outbox.lines.pop_front() is some(line) { text.add("{line}\n") }
   outbox.size = 0
   Output { text, has_overflowed: outbox.has_overflowed }
 }
 
-pub fn Rooms.has_output(self, id: SeatId) -> Bool {
-  outbox = @outboxes.at(id)
+pub fn Rooms.has_output(self, link: Link) -> Bool {
+  if not @is_current(link) { return true }
+  outbox = @outboxes.at(link.id)
   outbox.has_overflowed or not outbox.lines.is_empty()
 }
 

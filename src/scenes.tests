@@ -17,6 +17,7 @@ pub fn with_broker(scenario: fn()) {
     files: [
       ("zones/Asia/Jerusalem", zone_file("Asia/Jerusalem")),
       ("zones/America/New_York", zone_file("America/New_York")),
+      ("zones/UTC", zone_file("UTC")),
       ("zones/README", "not a table"),
       ("outside", zone_file("UTC")),
     ],

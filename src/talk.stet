@@ -1,4 +1,5 @@
-// Handles one connection, from its JOIN until it ends. Only this task writes to its socket.
+// Handles one connection, from its JOIN or RESUME until it ends. Only this task writes to its
+// socket.
 import cores
 import net
 import rate_limit { Bucket, BucketLimit }
@@ -10,7 +11,7 @@ import ./commands { Refusal, max_line_size, parse_command }
 import ./member { Member, Name }
 import ./mentions { find_mentions }
 import ./restate { max_added_size, restate }
-import ./rooms { Broker, Rooms, SeatId }
+import ./rooms { Broker, Link, Replaced, Rooms }
 import ./tables
 import ./visits { Visit }
 import ./wall
@@ -30,18 +31,24 @@ pub fn handle_connection(edit connection: Connection, zones: Path) {
   connection.mark_idle()
 
   // A bad first line closes the connection, since the client may be speaking some other protocol.
-  visit = join(connection.read_line(max_line_size), zones) catch Refusal(refusal) {
+  (visit, greeting) = enter(connection.read_line(max_line_size), zones) catch Refusal(refusal) {
     return connection.send("ERROR {refusal.reason}\n")
   }
 
-  connection.send("WELCOME {visit.room} {visit.member.name} {local_time(visit.member)}\n")
+  connection.send("WELCOME {visit.room} {visit.member.name} {local_time(visit.member)}\n{greeting}")
   connection.idle_timeout = forever  // A member may only listen. TCP keepalive drops a dead one.
-  converse(edit connection, visit, zones)
+  converse(edit connection, visit, zones) catch Replaced(_) {
+    connection.send("BYE you resumed elsewhere\n")
+  }
 }
 
-fn join(line: [u8], zones: Path) -> Visit {
-  :join(request) = parse_command(line) else fail Refusal { reason: "JOIN a room first" }
-  visits.join(request, zones)
+// Returns the visit, and what follows its WELCOME.
+fn enter(line: [u8], zones: Path) -> (Visit, Text) {
+  match parse_command(line) {
+    :join(request) => (visits.join(request, zones), "")
+    :resume(request) => (visits.resume(request), "OK\n")
+    else => fail Refusal { reason: "JOIN a room first" }
+  }
 }
 
 // A command's reply waits here until the outbox has been sent, so that the sender of a message sees
@@ -49,16 +56,20 @@ fn join(line: [u8], zones: Path) -> Visit {
 fn converse(edit connection: Connection, visit: Visit, zones: Path) {
   var reply = "", allowance = Bucket.full(pace, Clock.monotonic())
   loop {
-    output = shared_state.change(Broker, (state, _) => state.take_output(visit.id))
+    output = shared_state.change(Broker, (state, _) => state.take_output(visit.link)) catch e {
+      connection.send(reply)
+      fail e
+    }
+
     connection.send(output.text + replace(edit reply, ""))
     if output.has_overflowed { return connection.send("BYE you fell too far behind\n") }
 
     connection.mark_idle()
     reply = {
-      line = next_line(edit connection, visit.id) else continue
-      wait_for_turn(edit connection, edit allowance)
+      line = next_line(edit connection, visit.link) else continue
+      keep_pace(edit connection, edit allowance)
       match parse_command(line) {
-        :join(_) => fail Refusal { reason: "you're already in a room" }
+        :join(_) | :resume(_) => fail Refusal { reason: "you're already in a room" }
         :say(message) => say(visit, message, zones)
         :who => who(visit.room)
         :stay(password) => {
@@ -77,7 +88,7 @@ fn converse(edit connection: Connection, visit: Visit, zones: Path) {
   }
 }
 
-fn wait_for_turn(edit connection: Connection, edit allowance: Bucket) {
+fn keep_pace(edit connection: Connection, edit allowance: Bucket) {
   while allowance.try_take(pace, Clock.monotonic()) is :wait(delay) {
     connection.flush()
     if tasks.sleep(delay) is not :woke { fail listener.EndReason.draining }
@@ -85,11 +96,11 @@ fn wait_for_turn(edit connection: Connection, edit allowance: Bucket) {
 }
 
 // Returns the member's next line, or none if there's output to send first.
-fn next_line(edit connection: Connection, id: SeatId) -> List<u8>? {
+fn next_line(edit connection: Connection, link: Link) -> List<u8>? {
   connection.read_line_or(
     max_line_size,
-    rooms.output_notify(id),
-    () => shared_state.read(Broker, state => state.has_output(id)),
+    rooms.output_notify(link.id),
+    () => shared_state.read(Broker, state => state.has_output(link)),
   ) catch :too_long {
     connection.skip_line()
     fail Refusal { reason: "a message has at most {commands.max_message_size} bytes" }
@@ -139,10 +150,12 @@ fn say(visit: Visit, message: Str, zones: Path) -> Text {
   }
 
   restated = computed else fail listener.EndReason.draining
+  turn = visit.wait_for_turn()
   shared_state.change(
     Broker,
     (state, tx) => state.post(edit tx, sender.name, seats, restated.versions),
   )
+  turn.end()
 
   var reply = ""
   for line in restated.advice { reply.add("{line}\n") }

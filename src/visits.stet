@@ -1,19 +1,20 @@
 // How a connection comes to hold a seat, and what becomes of the seat when it ends.
 import shared_state
-import ./commands { Join, Refusal }
+import ./commands { Join, Refusal, Resume, wrong_resume }
 import ./member { Member, Name }
-import ./rooms { Broker, SeatId }
+import ./rooms { Broker, Link, Replaced, SeatId }
 import ./passwords
 import ./saved { Joined, database, save }
 import ./tables
+import ./turns { Turn }
 
 // One connection's hold on a seat. However the connection ends, its Visit is dropped.
 pub unique type Visit {
   pub readonly room: Name,
-  pub readonly id: SeatId,
+  pub readonly link: Link,
   pub readonly member: Member,
   joined: Joined,
-} cleanup depart(room, id)
+} cleanup depart(room, link)
 
 pub fn join(request: Join, zones: Path) -> Visit {
   Join { room, name, zone: zone_name, hours, profile } = request
@@ -32,7 +33,38 @@ pub fn join(request: Join, zones: Path) -> Visit {
     }
   }
 
-  Visit { room, id, member, joined }
+  Visit { room, link: Link { id }, member, joined }
+}
+
+pub fn resume(request: Resume) -> Visit {
+  lock = lock_on(request.room, request.name)
+  is_right = passwords.matches(request.password, lock?.password_hash)
+  id = lock?.id else fail wrong_resume()
+  if not is_right { fail wrong_resume() }
+
+  // The seat may have been given up in that time, or given another password.
+  turn = turns.wait_for(request.room)
+  if lock_on(request.room, request.name) != lock { fail wrong_resume() }
+
+  joined = database.state().joined.get(id) else panic("the seat is kept")
+  member = kept_member(joined)
+  link = shared_state.change(Broker, (state, tx) => state.resume(edit tx, joined.room, id))
+  visit = Visit { room: joined.room, link, member, joined }
+  turn.end()
+  visit
+}
+
+data Lock { id: SeatId, password_hash: Text }
+
+// Returns none unless the room has a kept seat with that name.
+fn lock_on(room: Name, name: Name) -> Lock? {
+  id = try shared_state.read(Broker, state => state.seat_named(room, name))
+  kept = try database.state().seats.get(id)
+  Lock { id, password_hash: kept.password_hash }
+}
+
+fn kept_member(joined: Joined) -> Member {
+  member_of(joined) else panic("the zone was read when its member joined")
 }
 
 fn member_of(joined: Joined) -> Member? {
@@ -41,15 +73,31 @@ fn member_of(joined: Joined) -> Member? {
   Member { name, zone: Frozen.of(zone), zone_name, hours, profile }
 }
 
+// Whatever a connection changes, it does in its room's turn, and only while the seat is its own.
+pub fn Visit.wait_for_turn(self) -> Turn {
+  turn = turns.wait_for(@room)
+  if not is_current(@link) { fail Replaced {} }
+  turn
+}
+
+fn is_current(link: Link) -> Bool { shared_state.read(Broker, state => state.is_current(link)) }
+
 // Makes the seat outlast its connection.
 pub fn Visit.stay(self, password: Str) {
   hash = passwords.hash(password)
-  if not save((state, _) => state.keep(@id, @joined, hash)) {
+  turn = @wait_for_turn()
+  if not save((state, _) => state.keep(@link.id, @joined, hash)) {
     fail Refusal { reason: "the broker keeps at most {saved.max_kept_seats} seats" }
   }
+
+  turn.end()
 }
 
-pub fn Visit.leave(self) { give_up(@room, @id) }
+pub fn Visit.leave(self) {
+  turn = @wait_for_turn()
+  give_up(@room, @link.id)
+  turn.end()
+}
 
 fn give_up(room: Name, id: SeatId) {
   if saved.is_kept(id) {
@@ -62,18 +110,18 @@ fn give_up(room: Name, id: SeatId) {
   shared_state.change(Broker, (state, tx) => state.leave(edit tx, room, id))
 }
 
-fn depart(room: Name, id: SeatId) {
-  if saved.is_kept(id) {
-    shared_state.change(Broker, (state, tx) => state.go_away(edit tx, room, id))
+fn depart(room: Name, link: Link) {
+  if saved.is_kept(link.id) {
+    shared_state.change(Broker, (state, tx) => state.go_away(edit tx, room, link))
   } else {
-    shared_state.change(Broker, (state, tx) => state.leave(edit tx, room, id))
+    shared_state.change(Broker, (state, tx) => state.leave(edit tx, room, link.id))
   }
 }
 
 // Puts the kept seats back in their rooms as the broker starts, with their members away.
 pub fn restore_seats() {
   for (id, joined) in database.state().joined.all().to_list() {
-    member = member_of(joined) else panic("the zone was read when its member joined")
+    member = kept_member(joined)
     shared_state.change(Broker, (state, _) => state.restore(joined.room, id, member))
   }
 }
