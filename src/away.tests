@@ -1,6 +1,10 @@
 // Scenes of members who keep their seats. The numbered cases are the ticket's.
+import codec
 import tasks
-import server/scenarios { checkpoint, close, kill, move_clock, start, write_bytes }
+import server/scenarios {
+  checkpoint, close, count_writes_containing, kill, move_clock, power_loss, start, write_bytes,
+  write_bytes_until,
+}
 import ./samples { utc }
 import ./scenes { israel, join, join_dana_and_sam, new_york, receive, send, with_broker }
 
@@ -21,6 +25,8 @@ fn dana_quits() {
   expect receive("sam") == "AWAY dana\n"
 }
 
+fn sam_says(message: Str) { expect send("sam", "SAY {message}\n").ends_with("OK\n") }
+
 fn restart() {
   kill()
   start([])
@@ -37,6 +43,7 @@ fn is_refused(request: Str) -> Bool {
 }
 
 const welcome = "WELCOME support dana Sat 9 Jan 2027 15:00 IST\n"
+const sent = "SENT Sat 9 Jan 2027 15:00 IST\n"
 const dana_away = "MEMBER dana {israel}; off work at Sat 9 Jan 2027 15:00 IST; away\n"
 
 test "case 1: someone who's away is still a member" with scenarios {
@@ -86,9 +93,41 @@ test "kept seats outlast a restart, in their order and with their own tables" wi
   })
 }
 
+test "case 2: held messages outlast a crash, and are received once" with scenarios {
+  with_dana_staying(() => {
+    since = checkpoint()
+    close("dana")
+    expect receive("sam") == "AWAY dana\n"
+    sam_says("Hello")
+    sam_says("Or tomorrow at 4pm your time")
+    if each(true, false) { kill() } else { power_loss() }
+    start([])
+    set_clock("2027-01-11 07:00")
+    monday = "WELCOME support dana Mon 11 Jan 2027 09:00 IST\n"
+    expect resume("back") == monday + """
+      SENT Sat 9 Jan 2027 15:00 IST
+      MSG sam Hello
+      SENT Sat 9 Jan 2027 15:00 IST
+      MSG sam Or tomorrow at 4pm your time ⟦Sun 10 Jan 2027 16:00 IST⟧
+      OK
+
+      """
+    expect send("back", "WHO\n")
+      == "MEMBER dana {israel}; at work at Mon 11 Jan 2027 09:00 IST\nOK\n"
+    expect send("back", "QUIT\n") == "BYE\n"
+    expect resume("again") == "{monday}OK\n"
+
+    expect count_writes_containing("Hello") > 0
+    for spelling in ["olive-tree-7", codec.hex("olive-tree-7")] {
+      expect count_writes_containing(spelling) == 0 and not since.was_logged(spelling)
+    }
+  })
+}
+
 test "case 3: only the right room, name and password resume a seat" with scenarios {
   with_dana_staying(() => {
     dana_quits()
+    sam_says("Hello")
     expect is_refused("support dana Olive-Tree-7")
     expect is_refused("sales dana olive-tree-7")
     expect is_refused("support sam olive-tree-7")
@@ -97,7 +136,8 @@ test "case 3: only the right room, name and password resume a seat" with scenari
     expect send("other", "JOIN support DANA UTC Mon 09:00-17:00\n")
       == "ERROR that name is taken in this room\n"
     expect receive("sam") == ""
-    expect send("back", "RESUME SUPPORT Dana olive-tree-7\n") == "{welcome}OK\n"
+    expect send("back", "RESUME SUPPORT Dana olive-tree-7\n")
+      == "{welcome}{sent}MSG sam Hello\nOK\n"
     expect receive("sam") == "BACK dana\n"
   })
 }
@@ -112,6 +152,46 @@ test "case 4: a new password replaces the old, and so does a new connection" wit
     expect last.bytes() == "BYE you resumed elsewhere\n" and last.is_closed()
     expect send("sam", "SAY Hello\n") == "MSG sam Hello\nOK\n"
     expect receive("third") == "MSG sam Hello\n"
+  })
+}
+
+// Sends text, and reads until what has arrived ends in this way.
+fn send_until(connection: Str, text: Str, ending: Str) -> Text {
+  write_bytes_until(connection, text, 10m, so_far => so_far.bytes().ends_with(ending))
+    .bytes()
+    .utf8_lossy()
+}
+
+// Leaves out the lines that say what time it is.
+fn without_times(text: Str) -> List<Text> {
+  text.lines().map(
+    line => "{if line.starts_with("SENT ") or line.starts_with("WELCOME ") { line.cut(' ').0 } else { line }}"
+  )
+}
+
+test "case 5: a full seat drops its oldest messages, and says how many" with scenarios {
+  set_time_limit(120s)
+  with_dana_staying(() => {
+    dana_quits()
+    said = List.filled_by(1003, i => "m{i + 1}")
+    replies = write_bytes_until(
+      "sam",
+      said.map(message => "SAY {message}\n").join(""),
+      10m,
+      so_far => so_far.bytes().contains("m1003\n") and so_far.bytes().ends_with("OK\n"),
+    )
+    expect replies.bytes().utf8_lossy().count("\nOK\n") == 1003
+
+    (heard, _) = tasks.all(
+      () => send_until("back", "RESUME support dana olive-tree-7\n", "late\n"),
+      () => {
+        expect send_until("sam", "", "\n") == "BACK dana\n"
+        sam_says("late")
+      },
+    )
+    held = said[3..].map(message => "SENT\nMSG sam {message}\n").join("")
+    expect without_times(heard).join("\n") == "WELCOME\nLOST 3\n{held}OK\nMSG sam late"
+    expect without_times(resume("again")) == ["WELCOME", "OK"]
   })
 }
 

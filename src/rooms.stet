@@ -18,10 +18,16 @@ pub data Seat { id: SeatId, member: Frozen<Member> }
 // One of the connections that a seat has had. They're numbered from 0, and only the latest counts.
 pub data Link { id: SeatId, number: Int = 0 }
 
+// If it has a `receipt`, the kept seat has received that many messages once this is written.
+pub data Line { text: Text, receipt: Int? = none }
+
+// A kept seat has `received` that many messages. `begun` also counts one that's being written.
 type Outbox {
   link_number: Int = 0,
   is_away: Bool = false,
-  lines: Queue<Text> = Queue(),
+  received: Int = 0,
+  begun: Int = 0,
+  lines: Queue<Line> = Queue(),
   size: Int = 0,
   has_overflowed: Bool = false,
 }
@@ -93,25 +99,34 @@ pub fn Rooms.leave(edit self, edit tx: Tx, room: Name, id: SeatId) {
 }
 
 // Puts back a seat that was kept through a restart. They have to come in the order of their ids.
-pub fn Rooms.restore(edit self, room: Name, id: SeatId, member: Member) {
+pub fn Rooms.restore(edit self, room: Name, id: SeatId, member: Member, received: Int) {
   require Int(id) >= @next_id
 
   @next_id = Int(id) + 1
   @seats.get_or_insert(room.lower_ascii(), []).push(Seat { id, member: Frozen.of(member) })
-  @outboxes.put(id, Outbox { is_away: true })
+  @outboxes.put(id, Outbox { is_away: true, received, begun: received })
 }
 
 pub fn Rooms.go_away(edit self, edit tx: Tx, room: Name, link: Link) {
   if not @is_current(link) { return }
-  @outboxes.put(link.id, Outbox { link_number: link.number, is_away: true })
+  received = @outboxes.at(link.id).received
+  @outboxes.put(link.id, Outbox {
+    link_number: link.number,
+    is_away: true,
+    received,
+    begun: received,
+  })
+
   @announce(edit tx, room, link.id, "AWAY")
 }
 
-// Gives the seat to a new connection, in place of any that it has.
+// Gives the seat to a new connection, in place of any that it has. A message that's being written
+// stays with the old one, which can't be told anything until that line ends.
 pub fn Rooms.resume(edit self, edit tx: Tx, room: Name, id: SeatId) -> Link {
   if @is_away(id) { @announce(edit tx, room, id, "BACK") }
   link = Link { id, number: @outboxes.at(id).link_number + 1 }
-  @outboxes.put(id, Outbox { link_number: link.number })
+  begun = @outboxes.at(id).begun
+  @outboxes.put(id, Outbox { link_number: link.number, received: begun, begun })
   tx.wake_all(output_notify(id))
   link
 }
@@ -142,26 +157,42 @@ pub fn Rooms.seats_in(self, room: Name) -> List<Seat> {
   if @seats.get(room.lower_ascii()) is some(seats) { seats } else { [] }
 }
 
-// Sends a message in one change, so that no other can come between two of its readers.
-pub fn Rooms.post(edit self, edit tx: Tx, sender: Name, seats: [Seat], versions: [Text]) {
-  require versions.size == seats.size
+// Sends a message in one change, so that no other can come between two of its readers. `numbers`
+// has its number at each seat that holds it.
+pub fn Rooms.post(
+  edit self,
+  edit tx: Tx,
+  sender: Name,
+  seats: [Seat],
+  versions: [Text],
+  numbers: [Int?],
+) {
+  require versions.size == seats.size, numbers.size == seats.size
 
   // Each seat gets its own version, once, and no other seat gets anything.
   claim Rooms.deliver.calls.size == seats.size
-  claim before Rooms.deliver(_, _, id, line) {
+  claim before Rooms.deliver(_, _, id, line, receipt) {
     id == seats[Rooms.deliver.calls.size].id
       and line == "MSG {sender} {versions[Rooms.deliver.calls.size]}"
+      and receipt == numbers[Rooms.deliver.calls.size].map(number => number + 1)
   }
 
   for i, seat in seats {
     invariant Rooms.deliver.calls.size == i
 
-    @deliver(edit tx, seat.id, "MSG {sender} {versions[i]}")
+    @deliver(
+      edit tx,
+      seat.id,
+      message_line(sender, versions[i]),
+      numbers[i].map(number => number + 1),
+    )
   }
 }
 
+pub fn message_line(sender: Name, version: Str) -> Text { "MSG {sender} {version}" }
+
 // Adds a line to a member's outbox, unless they have left or are away.
-fn Rooms.deliver(edit self, edit tx: Tx, id: SeatId, line: Str) {
+fn Rooms.deliver(edit self, edit tx: Tx, id: SeatId, line: Str, receipt: Int? = none) {
   claim every other: SeatId {
     other == id or identical(@outboxes.get(other), (old @outboxes).get(other))
   }
@@ -173,7 +204,7 @@ fn Rooms.deliver(edit self, edit tx: Tx, id: SeatId, line: Str) {
   if outbox.size + line.size > max_outbox_size {
     outbox.has_overflowed = true
   } else {
-    outbox.lines.push_back(line)
+    outbox.lines.push_back(Line { text: line, receipt })
     outbox.size += line.size
   }
 
@@ -181,7 +212,7 @@ fn Rooms.deliver(edit self, edit tx: Tx, id: SeatId, line: Str) {
 }
 
 // What a member has yet to be sent. If `has_overflowed` is set, later lines were dropped.
-pub data Output { text: Text, has_overflowed: Bool }
+pub data Output { lines: List<Line>, has_overflowed: Bool }
 
 // The seat has been resumed on another connection.
 pub data Replaced {}
@@ -189,11 +220,25 @@ pub data Replaced {}
 pub fn Rooms.take_output(edit self, link: Link) -> Output {
   if not @is_current(link) { fail Replaced {} }
   edit outbox = @outboxes.at_to_edit(link.id)
-  var text = ""
-  while outbox.lines.pop_front() is some(line) { text.add("{line}\n") }
+  var lines = List<Line>()
+  while outbox.lines.pop_front() is some(line) { lines.push(line) }
   outbox.size = 0
-  Output { text, has_overflowed: outbox.has_overflowed }
+  Output { lines, has_overflowed: outbox.has_overflowed }
 }
+
+pub fn Rooms.begin_write(edit self, link: Link, receipt: Int) {
+  if not @is_current(link) { fail Replaced {} }
+  @outboxes.at_to_edit(link.id).begun = receipt
+}
+
+pub fn Rooms.end_write(edit self, link: Link) {
+  if not @is_current(link) { return }
+  edit outbox = @outboxes.at_to_edit(link.id)
+  outbox.received = outbox.begun
+}
+
+// Returns none if the seat has been given up.
+pub fn Rooms.received(self, id: SeatId) -> Int? { @outboxes.get(id)?.received }
 
 pub fn Rooms.has_output(self, link: Link) -> Bool {
   if not @is_current(link) { return true }

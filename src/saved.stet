@@ -1,4 +1,4 @@
-// What survives a restart: the seats that are kept.
+// What survives a restart: the seats that are kept, and the messages that they have yet to receive.
 import tasks
 import server/rules
 import server/saved_state
@@ -6,9 +6,11 @@ import server/store
 import ./commands { Refusal }
 import ./hours { WorkWeek }
 import ./member { Name }
-import ./rooms { SeatId }
+import ./rooms { Seat, SeatId, message_line }
 
 pub const max_kept_seats = 1000
+const max_held_messages = 1000
+const max_held_size = 1 << 20
 
 // What a member joined with. `table` is their time zone's, and is empty if they brought a rule.
 pub data Joined {
@@ -20,12 +22,24 @@ pub data Joined {
   profile: Text,
 }
 
-pub data Kept { password_hash: Text }
+// A seat's messages are numbered from 0. Those before `received` have been written to its member,
+// those from there to `first` were dropped, and those from there to `next` are held, in `size`
+// bytes.
+pub data Kept {
+  password_hash: Text,
+  received: Int = 0,
+  first: Int = 0,
+  next: Int = 0,
+  size: Int = 0,
+}
+
+pub data Held { sent: Moment, line: Text }
 
 // A change writes each row that it touches whole, so what's large and never changes is kept apart.
 pub type Saved {
   pub readonly seats: store.Table<SeatId, Kept> = store.Table(),
-  pub readonly joined: store.Table<SeatId, Joined> = store.Table(),
+  joined: store.Table<SeatId, Joined> = store.Table(),
+  held: store.Table<(SeatId, Int), Held> = store.Table(),
 }
 
 pub Saved is store.Tables
@@ -61,7 +75,75 @@ pub fn Saved.keep(edit self, id: SeatId, joined: Joined, password_hash: Text) ->
   true
 }
 
+pub fn Saved.joined_with(self, id: SeatId) -> Joined {
+  @joined.get(id) else panic("the seat is kept")
+}
+
 pub fn Saved.remove(edit self, id: SeatId) {
   @seats.remove(id)
   @joined.remove(id)
+  _ = @held.remove_range(:under(id))
+}
+
+// Holds a message for each seat that's kept, even if its member is here, since they may be cut off
+// before it's written. Returns its number at each of those seats.
+pub fn Saved.hold(
+  edit self,
+  sent: Moment,
+  sender: Name,
+  seats: [Seat],
+  versions: [Text],
+) -> List<Int?> {
+  require versions.size == seats.size
+
+  var numbers = List<Int?>()
+  for i, seat in seats {
+    numbers.push(@hold_for(seat.id, Held { sent, line: message_line(sender, versions[i]) }))
+  }
+
+  numbers
+}
+
+fn Saved.hold_for(edit self, id: SeatId, message: Held) -> Int? {
+  var kept = try @seats.get(id)
+  number = kept.next
+  @held.put((id, number), message)
+  kept.next += 1
+  kept.size += message.line.size
+  while kept.next - kept.first > max_held_messages or kept.size > max_held_size {
+    @remove_oldest(id, edit kept)
+  }
+
+  @seats.put(id, kept)
+  number
+}
+
+// Records that the messages before number `received` have been written, or counted in a LOST that
+// was.
+pub fn Saved.receive(edit self, id: SeatId, received: Int) {
+  var kept = @seats.get(id) else return
+  while kept.first < received { @remove_oldest(id, edit kept) }
+  kept.received = max(kept.received, received)
+  @seats.put(id, kept)
+}
+
+fn Saved.remove_oldest(edit self, id: SeatId, edit kept: Kept) {
+  kept.size -= @message(id, kept.first).line.size
+  @held.remove((id, kept.first))
+  kept.first += 1
+}
+
+fn Saved.message(self, id: SeatId, number: Int) -> Held {
+  @held.get((id, number)) else panic("a seat has each message from its first to its next")
+}
+
+// What a member has missed. `lost` were dropped, and the `messages` are numbered from `first`.
+pub data Backlog { lost: Int, first: Int, messages: List<Held> }
+
+// `received` may be ahead of what has been saved.
+pub fn Saved.backlog(self, id: SeatId, received: Int) -> Backlog {
+  kept = @seats.get(id) else panic("the seat is kept")
+  first = max(kept.first, received)
+  messages = List.filled_by(kept.next - first, i => @message(id, first + i))
+  Backlog { lost: first - received, first, messages }
 }

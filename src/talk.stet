@@ -11,7 +11,8 @@ import ./commands { Refusal, max_line_size, parse_command }
 import ./member { Member, Name }
 import ./mentions { find_mentions }
 import ./restate { max_added_size, restate }
-import ./rooms { Broker, Link, Replaced, Rooms }
+import ./rooms { Broker, Line, Link, Replaced, Rooms }
+import ./saved { Backlog, save }
 import ./tables
 import ./visits { Visit }
 import ./wall
@@ -35,20 +36,56 @@ pub fn handle_connection(edit connection: Connection, zones: Path) {
     return connection.send("ERROR {refusal.reason}\n")
   }
 
-  connection.send("WELCOME {visit.room} {visit.member.name} {local_time(visit.member)}\n{greeting}")
+  connection.send("WELCOME {visit.room} {visit.member.name} {local_time(visit.member)}\n")
   connection.idle_timeout = forever  // A member may only listen. TCP keepalive drops a dead one.
-  converse(edit connection, visit, zones) catch Replaced(_) {
+  {
+    send_lines(edit connection, visit, greeting, "")
+    converse(edit connection, visit, zones)
+  } catch Replaced(_) {
     connection.send("BYE you resumed elsewhere\n")
   }
 }
 
 // Returns the visit, and what follows its WELCOME.
-fn enter(line: [u8], zones: Path) -> (Visit, Text) {
+fn enter(line: [u8], zones: Path) -> (Visit, List<Line>) {
   match parse_command(line) {
-    :join(request) => (visits.join(request, zones), "")
-    :resume(request) => (visits.resume(request), "OK\n")
+    :join(request) => (visits.join(request, zones), [])
+    :resume(request) => {
+      (visit, backlog) = visits.resume(request)
+      lines = catch_up(backlog, visit.member)
+      (visit, lines)
+    }
     else => fail Refusal { reason: "JOIN a room first" }
   }
+}
+
+fn catch_up(backlog: Backlog, reader: Member) -> List<Line> {
+  Backlog { lost, first, messages } = backlog
+  var lines = List<Line>()
+  if lost > 0 { lines.push(Line { text: "LOST {lost}", receipt: first }) }
+  for i, message in messages {
+    lines.push(Line { text: "SENT {wall.stamp(reader.zone.value, message.sent).describe()}" })
+    lines.push(Line { text: message.line, receipt: first + i + 1 })
+  }
+
+  lines.push(Line { text: "OK" })
+  lines
+}
+
+// Each held message is written by itself, so that it's known which were if the connection fails.
+fn send_lines(edit connection: Connection, visit: Visit, lines: [Line], reply: Str) {
+  var text = ""
+  for line in lines {
+    text.add("{line.text}\n")
+    receipt = line.receipt else continue
+    visit.hand_over(receipt, () => {
+      connection.send(replace(edit text, ""))
+      connection.flush()
+    })
+  }
+
+  connection.send(text + reply)
+  if lines.any(line => line.receipt is not none) { visits.save_receipts(visit.link.id) }
 }
 
 // A command's reply waits here until the outbox has been sent, so that the sender of a message sees
@@ -56,14 +93,18 @@ fn enter(line: [u8], zones: Path) -> (Visit, Text) {
 fn converse(edit connection: Connection, visit: Visit, zones: Path) {
   var reply = "", allowance = Bucket.full(pace, Clock.monotonic())
   loop {
-    output = shared_state.change(Broker, (state, _) => state.take_output(visit.link)) catch e {
+    has_overflowed = {
+      output = shared_state.change(Broker, (state, _) => state.take_output(visit.link))
+      send_lines(edit connection, visit, output.lines, reply)
+      output.has_overflowed
+    } catch Replaced(replaced) {
       connection.send(reply)
-      fail e
+      fail replaced
     }
 
-    connection.send(output.text + replace(edit reply, ""))
-    if output.has_overflowed { return connection.send("BYE you fell too far behind\n") }
+    if has_overflowed { return connection.send("BYE you fell too far behind\n") }
 
+    reply = ""
     connection.mark_idle()
     reply = {
       line = next_line(edit connection, visit.link) else continue
@@ -112,7 +153,7 @@ fn next_line(edit connection: Connection, link: Link) -> List<u8>? {
 fn say(visit: Visit, message: Str, zones: Path) -> Text {
   // The message goes to the seats of the sender's room, each with the version for its member. Those
   // are made from all of its times, as that sender meant them.
-  claim before Rooms.post(_, _, name, seats, versions) {
+  claim before Rooms.post(_, _, name, seats, versions, _) {
     name == visit.member.name
       and (any Rooms.seats_in(_, room) returned present {
         room == visit.room and identical(present, seats)
@@ -150,10 +191,18 @@ fn say(visit: Visit, message: Str, zones: Path) -> Text {
   }
 
   restated = computed else fail listener.EndReason.draining
+
+  // It's on the disk before anyone reads it, so one that can't be saved reaches nobody.
   turn = visit.wait_for_turn()
+  numbers = if seats.any(seat => saved.is_kept(seat.id)) {
+    save((state, _) => state.hold(now, sender.name, seats, restated.versions))
+  } else {
+    List.filled<Int?>(seats.size, none)
+  }
+
   shared_state.change(
     Broker,
-    (state, tx) => state.post(edit tx, sender.name, seats, restated.versions),
+    (state, tx) => state.post(edit tx, sender.name, seats, restated.versions, numbers),
   )
   turn.end()
 

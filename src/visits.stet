@@ -4,7 +4,7 @@ import ./commands { Join, Refusal, Resume, wrong_resume }
 import ./member { Member, Name }
 import ./rooms { Broker, Link, Replaced, SeatId }
 import ./passwords
-import ./saved { Joined, database, save }
+import ./saved { Backlog, Joined, database, save }
 import ./tables
 import ./turns { Turn }
 
@@ -36,7 +36,7 @@ pub fn join(request: Join, zones: Path) -> Visit {
   Visit { room, link: Link { id }, member, joined }
 }
 
-pub fn resume(request: Resume) -> Visit {
+pub fn resume(request: Resume) -> (Visit, Backlog) {
   lock = lock_on(request.room, request.name)
   is_right = passwords.matches(request.password, lock?.password_hash)
   id = lock?.id else fail wrong_resume()
@@ -46,12 +46,14 @@ pub fn resume(request: Resume) -> Visit {
   turn = turns.wait_for(request.room)
   if lock_on(request.room, request.name) != lock { fail wrong_resume() }
 
-  joined = database.state().joined.get(id) else panic("the seat is kept")
+  joined = database.state().joined_with(id)
   member = kept_member(joined)
   link = shared_state.change(Broker, (state, tx) => state.resume(edit tx, joined.room, id))
   visit = Visit { room: joined.room, link, member, joined }
+  received = received_at(id) else panic("the seat was just resumed")
+  backlog = database.state().backlog(id, received)
   turn.end()
-  visit
+  (visit, backlog)
 }
 
 data Lock { id: SeatId, password_hash: Text }
@@ -110,9 +112,30 @@ fn give_up(room: Name, id: SeatId) {
   shared_state.change(Broker, (state, tx) => state.leave(edit tx, room, id))
 }
 
+// Runs `write`, which sends a held message or a LOST, and counts it as received if that succeeds.
+pub fn Visit.hand_over<E>(self, receipt: Int, write: fn() fails E) {
+  shared_state.change(Broker, (state, _) => state.begin_write(@link, receipt))
+  write()
+  shared_state.change(Broker, (state, _) => state.end_write(@link))
+}
+
+fn received_at(id: SeatId) -> Int? { shared_state.read(Broker, state => state.received(id)) }
+
+// Until this is saved, a crash repeats those messages. If it fails, the next one makes up for it.
+pub fn save_receipts(id: SeatId) {
+  received = received_at(id) else return
+  kept = database.state().seats.get(id) else return
+  if received <= kept.received { return }
+  save((state, tx) => {
+    tx.allow_when_full()
+    state.receive(id, received)
+  }) catch _ {}
+}
+
 fn depart(room: Name, link: Link) {
   if saved.is_kept(link.id) {
     shared_state.change(Broker, (state, tx) => state.go_away(edit tx, room, link))
+    save_receipts(link.id)
   } else {
     shared_state.change(Broker, (state, tx) => state.leave(edit tx, room, link.id))
   }
@@ -120,8 +143,9 @@ fn depart(room: Name, link: Link) {
 
 // Puts the kept seats back in their rooms as the broker starts, with their members away.
 pub fn restore_seats() {
-  for (id, joined) in database.state().joined.all().to_list() {
+  for (id, kept) in database.state().seats.all().to_list() {
+    joined = database.state().joined_with(id)
     member = kept_member(joined)
-    shared_state.change(Broker, (state, _) => state.restore(joined.room, id, member))
+    shared_state.change(Broker, (state, _) => state.restore(joined.room, id, member, kept.received))
   }
 }
