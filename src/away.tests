@@ -2,8 +2,8 @@
 import codec
 import tasks
 import server/scenarios {
-  checkpoint, close, count_writes_containing, kill, move_clock, power_loss, start, write_bytes,
-  write_bytes_until,
+  checkpoint, close, count_writes_containing, kill, move_clock, power_loss, start, wait,
+  write_bytes, write_bytes_until,
 }
 import ./samples { utc }
 import ./scenes { israel, join, join_dana_and_sam, new_york, receive, send, with_broker }
@@ -227,5 +227,82 @@ test "a seat that's left or given a new password during a RESUME goes one way or
       expect first == "BYE you resumed elsewhere\n" and second == "{welcome}OK\n"
       expect receive("sam") == "" and resume("again") == "{welcome}OK\n"
     }
+  })
+}
+
+// Each is long enough that a few of them fill a connection that isn't being read.
+fn sam_says_long(count: Int) {
+  for i in 0..count { sam_says("{i} {"x".repeat(3990)}") }
+}
+
+// Returns the numbers of those messages, leaving out any that was cut short.
+fn numbers_in(text: Str) -> List<Int> {
+  whole = text.lines().filter(line => line.starts_with("MSG sam ") and line.count("x") == 3990)
+  whole.map(line => line.words().get(2)?.to_int() else panic("no number"))
+}
+
+fn read_to_end(connection: Str) -> Text {
+  write_bytes_until(connection, "", 10m, so_far => so_far.is_closed()).bytes().utf8_lossy()
+}
+
+fn catch_up(connection: Str) -> Text {
+  send_until(connection, "RESUME support dana olive-tree-7\n", "\nOK\n")
+}
+
+// Resumes, and reads none of the reply.
+fn resume_without_reading(connection: Str) {
+  _ = write_bytes(connection, "RESUME support dana olive-tree-7\n", 0s)
+  wait(1s)
+}
+
+test "someone who's cut off for falling behind gets the rest later" with scenarios {
+  with_dana_staying(() => {
+    sam_says_long(300)
+    before = read_to_end("dana")
+    expect before.ends_with("BYE you fell too far behind\n") and receive("sam") == "AWAY dana\n"
+    after = catch_up("back")
+    expect numbers_in(before) + numbers_in(after) == List.filled_by(300, i => i)
+    expect not numbers_in(after).is_empty() and not after.contains("LOST")
+  })
+}
+
+test "someone who's cut off while catching up gets the rest later" with scenarios {
+  with_dana_staying(() => {
+    dana_quits()
+    sam_says_long(100)
+    resume_without_reading("stalled")
+    match each(0..3) {
+      0 => close("stalled")
+      1 => wait(2m)  // The broker gives up on the connection.
+      else => start([])
+    }
+
+    // The simulated network takes 64 KB, which is 16 messages and a part of the next.
+    after = catch_up("back")
+    expect numbers_in(after) == List.filled_by(84, i => 16 + i) and not after.contains("LOST")
+  })
+}
+
+test "a stalled connection doesn't hold up a new one, and they share no message" with scenarios {
+  with_dana_staying(() => {
+    sam_says_long(100)
+    since = checkpoint()
+    after = catch_up("new")
+    expect checkpoint().at - since.at < 1000
+    before = read_to_end("dana")
+    expect before.ends_with("x\nBYE you resumed elsewhere\n")
+    expect numbers_in(before) + numbers_in(after) == List.filled_by(100, i => i)
+    expect receive("sam") == "" and without_times(resume("again")) == ["WELCOME", "OK"]
+  })
+}
+
+test "a message that a replaced connection never takes is counted as lost, once" with scenarios {
+  with_dana_staying(() => {
+    sam_says_long(100)
+    expect numbers_in(catch_up("new")) == List.filled_by(83, i => 17 + i)
+    wait(2m)
+    restart()
+    expect without_times(resume("again")) == ["WELCOME", "LOST 1", "OK"]
+    expect without_times(resume("once more")) == ["WELCOME", "OK"]
   })
 }

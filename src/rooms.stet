@@ -226,9 +226,12 @@ pub fn Rooms.take_output(edit self, link: Link) -> Output {
   Output { lines, has_overflowed: outbox.has_overflowed }
 }
 
-pub fn Rooms.begin_write(edit self, link: Link, receipt: Int) {
+// Returns how many messages the line stands for, which may be several for a LOST.
+pub fn Rooms.begin_write(edit self, link: Link, receipt: Int) -> Int {
   if not @is_current(link) { fail Replaced {} }
-  @outboxes.at_to_edit(link.id).begun = receipt
+  edit outbox = @outboxes.at_to_edit(link.id)
+  outbox.begun = receipt
+  receipt - outbox.received
 }
 
 pub fn Rooms.end_write(edit self, link: Link) {

@@ -31,6 +31,7 @@ pub data Kept {
   first: Int = 0,
   next: Int = 0,
   size: Int = 0,
+  cut_off: Int = 0,  // how many more were lost, partway out to a connection that had been replaced
 }
 
 pub data Held { sent: Moment, line: Text }
@@ -64,6 +65,14 @@ pub fn save<T: Copy + Owned>(change: saved_state.Edit<Saved, T>) -> T {
       },
     }
   }
+}
+
+// The same, for a change that needs no more room, and so is tried even if the disk is full.
+pub fn save_in_place<T: Copy + Owned>(change: pure fn(edit Saved) -> T) -> T {
+  save((state, tx) => {
+    tx.allow_when_full()
+    change(edit state)
+  })
 }
 
 // Keeps a seat, or replaces its password. Returns false if no more can be kept.
@@ -125,6 +134,17 @@ pub fn Saved.receive(edit self, id: SeatId, received: Int) {
   while kept.first < received { @remove_oldest(id, edit kept) }
   kept.received = max(kept.received, received)
   @seats.put(id, kept)
+}
+
+pub fn Saved.add_cut_off(edit self, id: SeatId, count: Int) {
+  _ = @seats.update(id, kept => { kept.cut_off += count })
+}
+
+// Returns how many messages were cut off since the member last came back.
+pub fn Saved.come_back(edit self, id: SeatId) -> Int {
+  kept = @seats.get(id) else panic("the seat is kept")
+  @seats.put(id, Kept { ..kept, cut_off: 0 })
+  kept.cut_off
 }
 
 fn Saved.remove_oldest(edit self, id: SeatId, edit kept: Kept) {

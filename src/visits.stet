@@ -4,7 +4,7 @@ import ./commands { Join, Refusal, Resume, wrong_resume }
 import ./member { Member, Name }
 import ./rooms { Broker, Link, Replaced, SeatId }
 import ./passwords
-import ./saved { Backlog, Joined, database, save }
+import ./saved { Backlog, Joined, database, save, save_in_place }
 import ./tables
 import ./turns { Turn }
 
@@ -46,6 +46,7 @@ pub fn resume(request: Resume) -> (Visit, Backlog) {
   turn = turns.wait_for(request.room)
   if lock_on(request.room, request.name) != lock { fail wrong_resume() }
 
+  cut_off = save_in_place(state => state.come_back(id))
   joined = database.state().joined_with(id)
   member = kept_member(joined)
   link = shared_state.change(Broker, (state, tx) => state.resume(edit tx, joined.room, id))
@@ -53,7 +54,7 @@ pub fn resume(request: Resume) -> (Visit, Backlog) {
   received = received_at(id) else panic("the seat was just resumed")
   backlog = database.state().backlog(id, received)
   turn.end()
-  (visit, backlog)
+  (visit, Backlog { ..backlog, lost: backlog.lost + cut_off })
 }
 
 data Lock { id: SeatId, password_hash: Text }
@@ -102,20 +103,22 @@ pub fn Visit.leave(self) {
 }
 
 fn give_up(room: Name, id: SeatId) {
-  if saved.is_kept(id) {
-    save((state, tx) => {
-      tx.allow_when_full()
-      state.remove(id)
-    })
-  }
-
+  if saved.is_kept(id) { save_in_place(state => state.remove(id)) }
   shared_state.change(Broker, (state, tx) => state.leave(edit tx, room, id))
 }
 
 // Runs `write`, which sends a held message or a LOST, and counts it as received if that succeeds.
 pub fn Visit.hand_over<E>(self, receipt: Int, write: fn() fails E) {
-  shared_state.change(Broker, (state, _) => state.begin_write(@link, receipt))
-  write()
+  count = shared_state.change(Broker, (state, _) => state.begin_write(@link, receipt))
+  write() catch e {
+    // It stays held, unless a new connection has gone on without it.
+    if not is_current(@link) {
+      save_in_place(state => state.add_cut_off(@link.id, count)) catch _ {}
+    }
+
+    fail e
+  }
+
   shared_state.change(Broker, (state, _) => state.end_write(@link))
 }
 
@@ -126,10 +129,7 @@ pub fn save_receipts(id: SeatId) {
   received = received_at(id) else return
   kept = database.state().seats.get(id) else return
   if received <= kept.received { return }
-  save((state, tx) => {
-    tx.allow_when_full()
-    state.receive(id, received)
-  }) catch _ {}
+  save_in_place(state => state.receive(id, received)) catch _ {}
 }
 
 fn depart(room: Name, link: Link) {
