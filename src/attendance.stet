@@ -61,6 +61,26 @@ pub fn attendance(member: Member, span: Span) -> Attendance {
   if starts_at_work { :at_work } else { :off }
 }
 
+// Returns the first instant at which the member is at work, from this one on.
+pub fn next_at_work(member: Member, from: Moment) -> Moment {
+  require not member.hours.shifts.is_empty()
+  claim from <= result and works_at(member, result)
+  claim every instant: Moment {
+    if from <= instant < result { not works_at(member, instant) }
+  }
+
+  var at = from
+  while not is_at_work(member, at) {
+    invariant from <= at and every instant: Moment {
+      if from <= instant < at { not works_at(member, instant) }
+    }
+
+    at = next_edge(member, at)
+  }
+
+  at
+}
+
 // Whether the member neither starts nor stops work from `start` up to `end`.
 spec fn is_steady(member: Member, start: Moment, end: Moment) -> Bool {
   every instant: Moment {

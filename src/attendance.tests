@@ -1,5 +1,5 @@
 import ./hours { Shift, WorkWeek }
-import ./samples { dana, sam, utc }
+import ./samples { dana, member_in, sam, utc }
 
 fn during(member: Member, start: Str, end: Str) -> Attendance {
   attendance(member, Span { start: utc(start), end: utc(end) })
@@ -16,6 +16,15 @@ test "a call may end as the working day does, but not start then" {
   expect during(dana(), "2027-01-07 15:00", "2027-01-07 16:00") == :at_work
   expect during(dana(), "2027-01-07 15:00", "2027-01-07 16:01") == :partly_off
   expect during(dana(), "2027-01-07 16:00", "2027-01-07 16:00") == :off
+}
+
+test "work next starts when the clock first shows a working hour" {
+  night = member_in("kim", "America/New_York", "Sun 02:30-03:30")
+  expect next_at_work(night, utc("2027-03-13 12:00")) == utc("2027-03-14 07:00")
+  skipped = member_in("kim", "America/New_York", "Sun 02:00-03:00")
+  expect next_at_work(skipped, utc("2027-03-13 12:00")) == utc("2027-03-21 06:00")
+  repeated = member_in("kim", "America/New_York", "Sun 01:00-01:30")
+  expect next_at_work(repeated, utc("2027-11-07 05:30")) == utc("2027-11-07 06:00")
 }
 
 type Quarters = Int where 0 <= it < 96

@@ -54,6 +54,7 @@ test "case 1: someone who's away is still a member" with scenarios {
     expect send("sam", "SAY Call on Friday at 9 am?\n") == """
       MSG sam Call on Friday at 9 am ⟦Fri 15 Jan 2027 09:00 EST⟧?
       OFF dana "Friday at 9 am": off work: Fri 15 Jan 2027 16:00 IST
+      HELD dana: next at work Sun 10 Jan 2027 02:00 EST
       OK
 
       """
@@ -192,6 +193,45 @@ test "case 5: a full seat drops its oldest messages, and says how many" with sce
     held = said[3..].map(message => "SENT\nMSG sam {message}\n").join("")
     expect without_times(heard).join("\n") == "WELCOME\nLOST 3\n{held}OK\nMSG sam late"
     expect without_times(resume("again")) == ["WELCOME", "OK"]
+  })
+}
+
+test "case 6: the sender is told when someone who's away is next at work" with scenarios {
+  with_dana_staying(() => {
+    set_clock("2027-03-18 15:59")
+    dana_quits()
+    expect send("sam", "SAY Hello\n") == "MSG sam Hello\nHELD dana: at work now\nOK\n"
+    set_clock("2027-03-18 16:00")
+    expect send("sam", "SAY Hello\n")
+      == "MSG sam Hello\nHELD dana: next at work Sun 21 Mar 2027 03:00 EDT\nOK\n"
+  })
+}
+
+test "HELD lines are in the order of joining, and not of staying or going" with scenarios {
+  with_broker(() => {
+    join_dana_and_sam()
+    _ = send("kim", "JOIN support kim {new_york}\nSTAY cedar-tree-8\nQUIT\n")
+    _ = send("dana", "STAY olive-tree-7\nQUIT\n")
+    expect send("sam", "SAY Hello\n")
+      .ends_with("Hello\nHELD dana: at work now\nHELD kim: at work now\nOK\n")
+  })
+}
+
+test "being away changes no notes and no advice" with scenarios {
+  with_dana_staying(() => {
+    message = "SAY Friday at 4pm your time, 9am Dana's time, or every Monday at 10am. Or at nine?\n"
+    (told, read) = (send("sam", message), receive("dana"))
+    expect ["UNCLEAR", "OFF dana", "SHIFT dana"].all(start => told.contains(start))
+    dana_quits()
+    if each(false, true) {
+      restart()
+      close("sam")
+      _ = join("sam", "support", "sam")
+    }
+
+    held = "HELD dana: next at work Sun 10 Jan 2027 02:00 EST\n"
+    expect send("sam", message) == told.replace("\nOK\n", "\n{held}OK\n")
+    expect resume("back") == "{welcome}{sent}{read}OK\n"
   })
 }
 
