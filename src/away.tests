@@ -2,8 +2,8 @@
 import codec
 import tasks
 import server/scenarios {
-  checkpoint, close, count_writes_containing, kill, move_clock, power_loss, start, wait,
-  write_bytes, write_bytes_until,
+  checkpoint, close, count_writes_containing, day, kill, move_clock, power_loss, start, stored_rows,
+  wait, write_bytes, write_bytes_until,
 }
 import ./samples { utc }
 import ./scenes { israel, join, join_dana_and_sam, new_york, receive, send, with_broker }
@@ -245,6 +245,43 @@ test "case 7: LEAVE gives up a kept seat for good" with scenarios {
     restart()
     expect is_refused("support dana olive-tree-7")
     expect send("again", "JOIN support dana {israel}\n") == welcome
+  })
+}
+
+test "case 8: after 60 days away, a seat and its messages are gone" with scenarios {
+  with_dana_staying(() => {
+    dana_quits()
+    sam_says("Hello")
+    set_clock("2027-03-10 12:59")
+    wait(5s)
+    expect send("sam", "WHO\n").starts_with("MEMBER dana ")
+    set_clock("2027-03-10 13:01")
+    expect is_refused("support dana olive-tree-7")
+    wait(2s)
+    expect receive("sam") == "LEFT dana\n" and stored_rows("held").is_empty()
+    expect send("new", "JOIN support dana {israel}\nSTAY olive-tree-7\nQUIT\n")
+      .ends_with("OK\nBYE\n")
+    expect without_times(resume("back")) == ["WELCOME", "OK"]
+  })
+}
+
+test "only days away in a row count, and restarts don't begin them again" with scenarios {
+  with_dana_staying(() => {
+    dana_quits()
+    move_clock(day * 59)
+    expect resume("back").ends_with("OK\n")
+    move_clock(day * 61)
+    wait(5s)
+    expect receive("sam") == "BACK dana\n"
+
+    restart()
+    move_clock(day * 59)
+    restart()
+    expect join("early", "support", "dana") == "ERROR that name is taken in this room\n"
+    kill()
+    move_clock(day * 1)
+    start([])
+    expect join("late", "support", "dana").starts_with("WELCOME")
   })
 }
 

@@ -40,6 +40,7 @@ fn main() {
         port => Console.line("listening on {address.line_with_port(port)}"),
         connection => talk.handle_connection(edit connection, folder),
         talk.send_goodbye,
+        background: visits.watch_absences,
       )
     )
     if not has_listened { tasks.quit(1) }

@@ -9,6 +9,7 @@ import ./member { Name }
 import ./rooms { Seat, SeatId, message_line }
 
 pub const max_kept_seats = 1000
+const max_absence = 24h * 60
 const max_held_messages = 1000
 const max_held_size = 1 << 20
 
@@ -27,11 +28,16 @@ pub data Joined {
 // bytes.
 pub data Kept {
   password_hash: Text,
+  away_since: Moment? = none,
   received: Int = 0,
   first: Int = 0,
   next: Int = 0,
   size: Int = 0,
   cut_off: Int = 0,  // how many more were lost, partway out to a connection that had been replaced
+}
+
+pub fn Kept.has_expired(self, now: Moment) -> Bool {
+  @away_since is some(since) and now - since >= max_absence
 }
 
 pub data Held { sent: Moment, line: Text }
@@ -140,10 +146,14 @@ pub fn Saved.add_cut_off(edit self, id: SeatId, count: Int) {
   _ = @seats.update(id, kept => { kept.cut_off += count })
 }
 
+pub fn Saved.start_absence(edit self, id: SeatId, now: Moment) {
+  _ = @seats.update(id, kept => { kept.away_since = now })
+}
+
 // Returns how many messages were cut off since the member last came back.
 pub fn Saved.come_back(edit self, id: SeatId) -> Int {
   kept = @seats.get(id) else panic("the seat is kept")
-  @seats.put(id, Kept { ..kept, cut_off: 0 })
+  @seats.put(id, Kept { ..kept, away_since: none, cut_off: 0 })
   kept.cut_off
 }
 

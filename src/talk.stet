@@ -12,10 +12,10 @@ import ./commands { Refusal, max_line_size, parse_command }
 import ./member { Member, Name }
 import ./mentions { find_mentions }
 import ./restate { max_added_size, restate }
-import ./rooms { Broker, Line, Link, Replaced, Rooms, Seat }
+import ./rooms { Broker, Line, Link, Replaced, Rooms }
 import ./saved { Backlog, save }
 import ./tables
-import ./visits { Visit }
+import ./visits { Visit, is_away }
 import ./wall
 
 pub const options: listener.Options = listener.Options {
@@ -210,15 +210,13 @@ fn say(visit: Visit, message: Str, zones: Path) -> Text {
   var reply = ""
   for line in restated.advice { reply.add("{line}\n") }
   for seat in seats {
-    if is_away(seat) {
+    if is_away(seat.id) {
       reply.add("{held_line(seat.member.value, visit.member, now)}\n")
     }
   }
 
   reply + "OK\n"
 }
-
-fn is_away(seat: Seat) -> Bool { shared_state.read(Broker, state => state.is_away(seat.id)) }
 
 fn held_line(absent: Member, sender: Member, now: Moment) -> Text {
   start = next_at_work(absent, now)
@@ -232,7 +230,7 @@ fn who(room: Name) -> Text {
     member = seat.member.value
     now = wall.wall_at(member.zone.value, Clock.now())
     status = if member.hours.includes(now.weekday(), now.second) { "at work" } else { "off work" }
-    away = if is_away(seat) { "; away" } else { "" }
+    away = if is_away(seat.id) { "; away" } else { "" }
     reply.add("MEMBER {member.name} {member.profile}; {status} at {local_time(member)}{away}\n")
   }
 

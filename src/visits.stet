@@ -1,5 +1,6 @@
 // How a connection comes to hold a seat, and what becomes of the seat when it ends.
 import shared_state
+import tasks
 import ./commands { Join, Refusal, Resume, wrong_resume }
 import ./member { Member, Name }
 import ./rooms { Broker, Link, Replaced, SeatId }
@@ -59,10 +60,11 @@ pub fn resume(request: Resume) -> (Visit, Backlog) {
 
 data Lock { id: SeatId, password_hash: Text }
 
-// Returns none unless the room has a kept seat with that name.
+// Returns none unless the room has a kept seat with that name, which hasn't expired.
 fn lock_on(room: Name, name: Name) -> Lock? {
   id = try shared_state.read(Broker, state => state.seat_named(room, name))
   kept = try database.state().seats.get(id)
+  if kept.has_expired(Clock.now()) { return none }
   Lock { id, password_hash: kept.password_hash }
 }
 
@@ -136,9 +138,38 @@ fn depart(room: Name, link: Link) {
   if saved.is_kept(link.id) {
     shared_state.change(Broker, (state, tx) => state.go_away(edit tx, room, link))
     save_receipts(link.id)
+    review_absence(room, link.id) catch _ {}  // If it can't be saved now, `watch_absences` does it.
   } else {
     shared_state.change(Broker, (state, tx) => state.leave(edit tx, room, link.id))
   }
+}
+
+// If the member is away, this saves when that began, or gives up their seat once it has expired.
+fn review_absence(room: Name, id: SeatId) {
+  turn = turns.wait_for(room)
+  now = Clock.now()
+  kept = database.state().seats.get(id) else return
+  if not is_away(id) { return }
+  if kept.away_since is none { save_in_place(state => state.start_absence(id, now)) }
+  if kept.has_expired(now) { give_up(room, id) }
+  turn.end()
+}
+
+pub fn is_away(id: SeatId) -> Bool { shared_state.read(Broker, state => state.is_away(id)) }
+
+// If the disk fails, the rest wait for the next time.
+fn review_absences() {
+  now = Clock.now()
+  for (id, kept) in database.state().seats.all().to_list() {
+    is_due = is_away(id) and (kept.away_since is none or kept.has_expired(now))
+    if is_due and saved.is_kept(id) {
+      review_absence(database.state().joined_with(id).room, id) catch _ { return }
+    }
+  }
+}
+
+pub fn watch_absences() {
+  while tasks.sleep(1s) is :woke { review_absences() }
 }
 
 // Puts the kept seats back in their rooms as the broker starts, with their members away.
@@ -148,4 +179,6 @@ pub fn restore_seats() {
     member = kept_member(joined)
     shared_state.change(Broker, (state, _) => state.restore(joined.room, id, member, kept.received))
   }
+
+  review_absences()
 }
