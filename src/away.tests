@@ -6,7 +6,9 @@ import server/scenarios {
   wait, write_bytes, write_bytes_until,
 }
 import ./samples { utc }
-import ./scenes { israel, join, join_dana_and_sam, new_york, receive, send, with_broker }
+import ./scenes {
+  israel, join, join_dana_and_sam, new_york, receive, send, with_broker, without_times,
+}
 
 fn set_clock(time: Str) { move_clock(utc(time) - Moment.from_ms(checkpoint().at)) }
 
@@ -161,13 +163,6 @@ fn send_until(connection: Str, text: Str, ending: Str) -> Text {
   write_bytes_until(connection, text, 10m, so_far => so_far.bytes().ends_with(ending))
     .bytes()
     .utf8_lossy()
-}
-
-// Leaves out the lines that say what time it is.
-fn without_times(text: Str) -> List<Text> {
-  text.lines().map(
-    line => "{if line.starts_with("SENT ") or line.starts_with("WELCOME ") { line.cut(' ').0 } else { line }}"
-  )
 }
 
 test "case 5: a full seat drops its oldest messages, and says how many" with scenarios {

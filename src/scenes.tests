@@ -45,3 +45,12 @@ pub fn join_dana_and_sam() {
   expect send("sam", "JOIN support sam {new_york}\n").starts_with("WELCOME")
   expect receive("dana") == "JOINED sam {new_york}\n"
 }
+
+// Returns the lines, without the rest of those that say what time it is.
+pub fn without_times(text: Str) -> List<Text> {
+  text.lines().map(line => match line.cut(' ').0 {
+    "SENT" => "SENT"
+    "WELCOME" => "WELCOME"
+    else => "{line}"
+  })
+}
