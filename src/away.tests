@@ -13,7 +13,7 @@ import ./scenes {
 fn set_clock(time: Str) { move_clock(utc(time) - Moment.from_ms(checkpoint().at)) }
 
 // It's Saturday 9 January 2027, at 08:00 in New York. Dana has kept her seat, and Sam hasn't.
-fn with_dana_staying(scene: fn()) {
+pub fn with_dana_staying(scene: fn()) {
   with_broker(() => {
     set_clock("2027-01-09 13:00")
     join_dana_and_sam()
@@ -22,19 +22,19 @@ fn with_dana_staying(scene: fn()) {
   })
 }
 
-fn dana_quits() {
+pub fn dana_quits() {
   expect send("dana", "QUIT\n") == "BYE\n"
   expect receive("sam") == "AWAY dana\n"
 }
 
-fn sam_says(message: Str) { expect send("sam", "SAY {message}\n").ends_with("OK\n") }
+pub fn sam_says(message: Str) { expect send("sam", "SAY {message}\n").ends_with("OK\n") }
 
-fn restart() {
+pub fn restart() {
   kill()
   start([])
 }
 
-fn resume(connection: Str, password: Str = "olive-tree-7") -> Text {
+pub fn resume(connection: Str, password: Str = "olive-tree-7") -> Text {
   send(connection, "RESUME support dana {password}\n")
 }
 
@@ -317,7 +317,7 @@ fn read_to_end(connection: Str) -> Text {
   write_bytes_until(connection, "", 10m, so_far => so_far.is_closed()).bytes().utf8_lossy()
 }
 
-fn catch_up(connection: Str) -> Text {
+pub fn catch_up(connection: Str) -> Text {
   send_until(connection, "RESUME support dana olive-tree-7\n", "\nOK\n")
 }
 
