@@ -1,6 +1,7 @@
 """Starts the built broker on this machine's time zone tables, and joins its rooms."""
 import contextlib
 import os
+import signal
 import socket
 import subprocess
 import sys
@@ -10,7 +11,7 @@ PORT = int(os.environ["PORT"])
 
 
 @contextlib.contextmanager
-def running():
+def running(crashes=False):
     zones = next((folder for folder in zoneinfo.TZPATH if os.path.isdir(folder)), None)
     if zones is None:
         with open(os.environ["SKIP_FILE"], "w") as reason:
@@ -23,16 +24,16 @@ def running():
             assert process.stdout.readline().startswith(b"listening")
             yield process
         finally:
-            process.terminate()
-    assert process.returncode == 0, process.returncode
+            process.send_signal(signal.SIGKILL if crashes else signal.SIGTERM)
+    assert crashes or process.returncode == 0, process.returncode
 
 
 class Member:
-    def __init__(self, room, name, profile):
+    def __init__(self, room, name, profile, verb="JOIN"):
         self.name = name
         self.socket = socket.create_connection(("127.0.0.1", PORT), timeout=60)
         self.lines = self.socket.makefile("r", encoding="utf-8", newline="\n")
-        self.send(f"JOIN {room} {name} {profile}")
+        self.send(f"{verb} {room} {name} {profile}")
         self.welcome = self.read()
 
     def send(self, line):
@@ -54,5 +55,19 @@ class Member:
         self.send(f"SAY {message}")
         return self.read_until("OK", "ERROR")
 
+    def stay(self, password):
+        self.send(f"STAY {password}")
+        return self.read_until("OK", "ERROR")[-1]
+
+    def quit(self):
+        self.send("QUIT")
+        self.read_until("BYE")
+        self.lines.close()
+        self.socket.close()
+
     def next_message(self):
         return self.read_until("MSG")[-1].split(" ", 2)[2]
+
+
+def resume(room, name, password):
+    return Member(room, name, password, verb="RESUME")

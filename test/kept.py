@@ -1,0 +1,96 @@
+#!/usr/bin/env python3
+"""Keeps the most seats, fills a room's with the largest messages, and kills the broker."""
+import sys
+import time
+from concurrent.futures import ThreadPoolExecutor
+from pathlib import Path
+
+sys.dont_write_bytecode = True
+sys.path.insert(0, str(Path(__file__).parent / "support"))
+import broker
+
+PASSWORD = "olive-tree-7".ljust(64, "!")
+HOURS = "Mon 09:00-12:00, Tue 00:00-24:00"
+LONGEST = "x" * 3996
+
+
+def profile(index):
+    """No two members of a room share a clock, so they share no line of advice."""
+    return f"TZ=AAA{index % 12}:{index % 60:02}BBB,M{2 + index % 3}.{1 + index % 4}.0,M{9 + index % 3}.1.0 {HOURS}"
+
+
+def keep_seats(room, count):
+    members = [broker.Member(room, f"m{index}", profile(index)) for index in range(count)]
+    assert all(member.stay(PASSWORD) == "OK" for member in members)
+    return members
+
+
+def catch_up(room, name):
+    lines = broker.resume(room, name, PASSWORD).read_until("OK")
+    return [line for line in lines[:-1] if not line.startswith("SENT ")]
+
+
+def everyone_at_once(members):
+    def speak_and_listen(member):
+        for index in range(3):
+            member.send(f"SAY {member.name}/{index}")
+        return [member.next_message() for _ in range(3 * len(members))]
+
+    with ThreadPoolExecutor(len(members)) as pool:
+        heard = list(pool.map(speak_and_listen, members))
+    assert all(order == heard[0] for order in heard) and len(set(heard[0])) == 3 * len(members)
+
+
+def fill_seats(room):
+    """Three senders take turns, so that none is slowed down."""
+    for member in keep_seats(room, 97):
+        member.quit()
+    senders = [broker.Member(room, f"s{index}", profile(0)) for index in range(3)]
+    for index in range(270):
+        reply = senders[index % 3].say(f"{index:03} {LONGEST}")
+        assert reply[-1] == "OK" and sum(line.startswith("HELD ") for line in reply) == 97
+
+
+def heaviest_message(members):
+    for member in members[1:]:
+        member.quit()
+    reply = members[0].say("every weekday 9-5 EST. " * 32)
+    assert reply[-1] == "OK" and sum(map(len, reply)) > 10_000_000
+
+
+def timed(title, work, *arguments):
+    started = time.monotonic()
+    result = work(*arguments)
+    print(f"{title}: {time.monotonic() - started:.2f} s")
+    return result
+
+
+with broker.running(crashes=True):
+    timed("filling 97 seats", fill_seats, "full")
+    timed("the heaviest message", heaviest_message, keep_seats("heavy", 100))
+
+with broker.running():
+    # Each line has 4,007 bytes, so 261 fit in 1 MiB.
+    expected = ["LOST 9"] + [f"MSG s{index % 3} {index:03} {LONGEST}" for index in range(9, 270)]
+    assert timed("catching up", catch_up, "full", "m96") == expected
+    assert [line.count(" ⟦unclear") for line in catch_up("heavy", "m99")] == [32]
+    assert broker.resume("full", "m0", PASSWORD.upper()).welcome == "ERROR wrong room, name or password"
+
+    for room in range(7):
+        for member in keep_seats(f"quiet{room}", 100):
+            member.quit()
+    busy = keep_seats("busy", 100)
+    timed("100 kept seats speaking at once", everyone_at_once, busy)
+    last = keep_seats("last", 3)
+    late = broker.Member("last", "late", profile(0))
+    assert late.stay(PASSWORD) == "ERROR the broker keeps at most 1000 seats"
+    last[0].send("LEAVE")
+    last[0].read_until("BYE")
+    assert late.stay(PASSWORD) == "OK"
+
+# A shutdown isn't a crash, so it repeats nothing.
+with broker.running():
+    assert catch_up("full", "m96") == [] and catch_up("busy", "m99") == []
+
+for file in Path("data").rglob("*"):
+    assert file.is_dir() or b"olive-tree-7" not in file.read_bytes(), file
