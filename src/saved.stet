@@ -90,6 +90,8 @@ pub fn Saved.keep(edit self, id: SeatId, joined: Joined, password_hash: Text) ->
   true
 }
 
+pub fn Saved.keeps_any(self, seats: [Seat]) -> Bool { seats.any(seat => @seats.has(seat.id)) }
+
 pub fn Saved.joined_with(self, id: SeatId) -> Joined {
   @joined.get(id) else panic("the seat is kept")
 }

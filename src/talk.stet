@@ -13,7 +13,7 @@ import ./member { Member, Name }
 import ./mentions { find_mentions }
 import ./restate { max_added_size, restate }
 import ./rooms { Broker, Line, Link, Replaced, Rooms }
-import ./saved { Backlog, save }
+import ./saved { Backlog, database, save }
 import ./tables
 import ./visits { Visit, is_away }
 import ./wall
@@ -74,10 +74,11 @@ fn catch_up(backlog: Backlog, reader: Member) -> List<Line> {
 }
 
 // Each held message is written by itself, so that it's known which were if the connection fails.
-fn send_lines(edit connection: Connection, visit: Visit, lines: [Line], reply: Str) {
+fn send_lines(edit connection: Connection, visit: Visit, take lines: List<Line>, reply: Str) {
   var text = ""
   for line in lines {
-    text.add("{line.text}\n")
+    text.add(line.text)
+    text.push('\n')
     receipt = line.receipt else continue
     visit.hand_over(receipt, () => {
       connection.send(replace(edit text, ""))
@@ -195,7 +196,7 @@ fn say(visit: Visit, message: Str, zones: Path) -> Text {
 
   // It's on the disk before anyone reads it, so one that can't be saved reaches nobody.
   turn = visit.wait_for_turn()
-  numbers = if seats.any(seat => saved.is_kept(seat.id)) {
+  numbers = if database.state().keeps_any(seats) {
     save((state, _) => state.hold(now, sender.name, seats, restated.versions))
   } else {
     List.filled<Int?>(seats.size, none)
@@ -209,8 +210,8 @@ fn say(visit: Visit, message: Str, zones: Path) -> Text {
 
   var reply = ""
   for line in restated.advice { reply.add("{line}\n") }
-  for seat in seats {
-    if is_away(seat.id) {
+  for i, seat in seats {
+    if numbers[i] is not none and is_away(seat.id) {
       reply.add("{held_line(seat.member.value, visit.member, now)}\n")
     }
   }
