@@ -14,6 +14,11 @@ import ./visits
 
 // No other code can send a message, and so go round the claims on `say`.
 claim never uses rooms.Rooms.post except [talk.say]
+claim never uses saved.Saved.hold except [talk.say]
+
+// Nor can any take a kept seat or read its messages, and so go round the claims on `resume`.
+claim never uses rooms.Rooms.resume except [visits.resume]
+claim never uses saved.Saved.backlog except [visits.resume]
 
 data Options is cli.Cli {
   listen: net.Address,  // where members connect

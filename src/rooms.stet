@@ -108,6 +108,9 @@ pub fn Rooms.restore(edit self, room: Name, id: SeatId, member: Member, received
 }
 
 pub fn Rooms.go_away(edit self, edit tx: Tx, room: Name, link: Link) {
+  claim identical(@seats, old @seats)
+  claim if not (old self).is_current(link) { identical(self, old self) }
+
   if not @is_current(link) { return }
   received = @outboxes.at(link.id).received
   @outboxes.put(link.id, Outbox {
@@ -123,6 +126,9 @@ pub fn Rooms.go_away(edit self, edit tx: Tx, room: Name, link: Link) {
 // Gives the seat to a new connection, in place of any that it has. A message that's being written
 // stays with the old one, which can't be told anything until that line ends.
 pub fn Rooms.resume(edit self, edit tx: Tx, room: Name, id: SeatId) -> Link {
+  claim identical(@seats, old @seats)
+  claim result.id == id and @is_current(result) and not (old self).is_current(result)
+
   if @is_away(id) { @announce(edit tx, room, id, "BACK") }
   link = Link { id, number: @outboxes.at(id).link_number + 1 }
   begun = @outboxes.at(id).begun

@@ -83,6 +83,15 @@ pub fn save_in_place<T: Copy + Owned>(change: pure fn(edit Saved) -> T) -> T {
 
 // Keeps a seat, or replaces its password. Returns false if no more can be kept.
 pub fn Saved.keep(edit self, id: SeatId, joined: Joined, password_hash: Text) -> Bool {
+  claim result == ((old @seats).row(id) is not none or (old @seats).size() < 1000)
+  claim if result {
+    @seats.row(id)?.password_hash == password_hash
+  } else {
+    identical(self, old self)
+  }
+
+  claim @seats.differs_only_at(old @seats, id) and identical(@held, old @held)
+
   if @seats.update(id, kept => { kept.password_hash = password_hash }) { return true }
   if @seats.size() >= max_kept_seats { return false }
   @seats.insert(id, Kept { password_hash })
@@ -113,8 +122,18 @@ pub fn Saved.hold(
 ) -> List<Int?> {
   require versions.size == seats.size
 
+  // Each seat is offered its own version, once, and no other seat is offered anything.
+  claim Saved.hold_for.calls.size == seats.size and result.size == seats.size
+  claim before Saved.hold_for(_, id, message) {
+    id == seats[Saved.hold_for.calls.size].id
+      and message.sent == sent
+      and message.line == "MSG {sender} {versions[Saved.hold_for.calls.size]}"
+  }
+
   var numbers = List<Int?>()
   for i, seat in seats {
+    invariant Saved.hold_for.calls.size == i and numbers.size == i
+
     numbers.push(@hold_for(seat.id, Held { sent, line: message_line(sender, versions[i]) }))
   }
 
@@ -122,6 +141,29 @@ pub fn Saved.hold(
 }
 
 fn Saved.hold_for(edit self, id: SeatId, message: Held) -> Int? {
+  claim result == (old @seats).row(id)?.next
+  claim @changes_only(old self, id)
+
+  // It becomes the newest, and nothing that's dropped for it counts as received.
+  claim if (old @seats).row(id) is some(before) {
+    @seats.row(id) is some(after)
+      and after.next == before.next + 1
+      and after.received == before.received
+      and after.first >= before.first
+      and after.next - after.first <= 1000
+      and (if after.first <= before.next { @held.row((id, before.next)) == message })
+      and every number in after.first..before.next {
+        @held.row((id, number)) == (old @held).row((id, number))
+      }
+  }
+
+  // A seat that has room drops nothing.
+  claim if (old @seats).row(id) is some(before)
+      and before.next - before.first < 1000
+      and before.size + message.line.size <= 1_048_576 {
+    @seats.row(id)?.first == before.first
+  }
+
   var kept = try @seats.get(id)
   number = kept.next
   @held.put((id, number), message)
@@ -138,8 +180,28 @@ fn Saved.hold_for(edit self, id: SeatId, message: Held) -> Int? {
 // Records that the messages before number `received` have been written, or counted in a LOST that
 // was.
 pub fn Saved.receive(edit self, id: SeatId, received: Int) {
+  claim @changes_only(old self, id)
+
+  // No later message is removed, or counts as received.
+  claim if (old @seats).row(id) is some(before) {
+    @seats.row(id) is some(after)
+      and after.next == before.next
+      and after.received == max(before.received, received)
+      and after.first == max(before.first, received)
+      and every number in after.first..after.next {
+        @held.row((id, number)) == (old @held).row((id, number))
+      }
+  }
+
   var kept = @seats.get(id) else return
-  while kept.first < received { @remove_oldest(id, edit kept) }
+  while kept.first < received {
+    invariant every number: Int {
+      number < kept.first or @held.row((id, number)) == (old @held).row((id, number))
+    }
+
+    @remove_oldest(id, edit kept)
+  }
+
   kept.received = max(kept.received, received)
   @seats.put(id, kept)
 }
@@ -159,6 +221,15 @@ pub fn Saved.come_back(edit self, id: SeatId) -> Int {
   kept.cut_off
 }
 
+// Whether all other seats and their messages are as they were.
+spec fn Saved.changes_only(self, before: Saved, id: SeatId) -> Bool {
+  @seats.differs_only_at(before.seats, id) and every other: SeatId {
+    every number: Int {
+      other == id or @held.row((other, number)) == before.held.row((other, number))
+    }
+  }
+}
+
 fn Saved.remove_oldest(edit self, id: SeatId, edit kept: Kept) {
   kept.size -= @message(id, kept.first).line.size
   @held.remove((id, kept.first))
@@ -174,6 +245,13 @@ pub data Backlog { lost: Int, first: Int, messages: List<Held> }
 
 // `received` may be ahead of what has been saved.
 pub fn Saved.backlog(self, id: SeatId, received: Int) -> Backlog {
+  // Each message that the seat hasn't received is either listed, in order, or counted as lost.
+  claim @seats.row(id) is some(seat)
+    and result.lost + result.messages.size == seat.next - received
+    and result.lost == max(seat.first - received, 0)
+    and result.first == received + result.lost
+  claim every i, message in result.messages { @held.row((id, result.first + i)) == message }
+
   kept = @seats.get(id) else panic("the seat is kept")
   first = max(kept.first, received)
   messages = List.filled_by(kept.next - first, i => @message(id, first + i))

@@ -13,7 +13,7 @@ import ./member { Member, Name }
 import ./mentions { find_mentions }
 import ./restate { max_added_size, restate }
 import ./rooms { Broker, Line, Link, Replaced, Rooms }
-import ./saved { Backlog, database, save }
+import ./saved { Backlog, Saved, database, save }
 import ./tables
 import ./visits { Visit, is_away }
 import ./wall
@@ -167,6 +167,12 @@ fn say(visit: Visit, message: Str, zones: Path) -> Text {
           and restated.versions == versions
           and identical(occasion.readers, seats.map(seat => seat.member))
       }
+  }
+
+  // If any of those seats is kept, the same versions have been saved for them first.
+  claim before Rooms.post(_, _, name, seats, versions, _) {
+    Saved.keeps_any(_, seats) returned false
+      or (Saved.hold(_, _, name, seats, versions) returned _ and save returned _)
   }
 
   // That takes one change. Its work may be run again, but it's only committed once.

@@ -3,9 +3,9 @@ import shared_state
 import tasks
 import ./commands { Join, Refusal, Resume, wrong_resume }
 import ./member { Member, Name }
-import ./rooms { Broker, Link, Replaced, SeatId }
+import ./rooms { Broker, Link, Replaced, Rooms, SeatId }
 import ./passwords
-import ./saved { Backlog, Joined, database, save, save_in_place }
+import ./saved { Backlog, Joined, Saved, database, save, save_in_place }
 import ./tables
 import ./turns { Turn }
 
@@ -38,6 +38,15 @@ pub fn join(request: Join, zones: Path) -> Visit {
 }
 
 pub fn resume(request: Resume) -> (Visit, Backlog) {
+  // A seat is only taken, or its messages read, with a password that matches its hash.
+  claim before Rooms.resume(_, _, _, id) {
+    last lock_on(request.room, request.name) returned some(latest)
+      and latest.id == id
+      and passwords.matches(request.password, some(latest.password_hash)) returned true
+  }
+
+  claim before Saved.backlog(_, id, _) { Rooms.resume(id: id) returned _ }
+
   lock = lock_on(request.room, request.name)
   is_right = passwords.matches(request.password, lock?.password_hash)
   id = lock?.id else fail wrong_resume()
