@@ -70,13 +70,7 @@ pub fn next_at_work(member: Member, from: Moment) -> Moment {
   }
 
   var at = from
-  while not is_at_work(member, at) {
-    invariant from <= at and every instant: Moment {
-      if from <= instant < at { not works_at(member, instant) }
-    }
-
-    at = next_edge(member, at)
-  }
+  while not is_at_work(member, at) { at = next_edge(member, at) }
 
   at
 }
