@@ -5,7 +5,7 @@
 - **What does "weekly sync at 10 am" get?** It has a repeat word and no day, but "weekly" and "monthly" also hint at another day. What's flagged with no reading stays so, so it's `which day?`, and so is "Monday at 9 am weekly".
 - **Is "every Monday at nine" 09:00?** The spec wants that phrase restated, and also wants nothing ambiguous guessed. So an hour with no am or pm is flagged, and restated both ways. Choosing the one in the sender's working hours would be quieter, but wrong for "dinner at nine".
 - **Who supplies the time zone tables?** Both can. The operator supplies a folder of them, and a member either names one of those or brings a rule of their own.
-- **Who may join?** The spec has no accounts. So anyone who can reach the port may join any room under any free name, and keep that seat. A message only reaches those who have a seat when it's sent.
+- **Who may join?** The spec has no accounts. So anyone who can reach the port may join any room under any free name, and keep that seat. A message only reaches those who have a seat when it arrives.
 - **What does "every Monday at 10 am except 1/11" leave out?** That's two dates, and leaving out the wrong one could hide a shift (rule 5). So it's flagged and neither is left out, and the notes may name the one that was meant (rule 8).
 - **Should wrong passwords be slowed down?** The ticket says that a wrong `RESUME` changes nothing else, so there's no lockout, which would also let a stranger keep a member out. Only the cost of the hash slows a guesser.
 - **Whose is the message that's partway out when I resume elsewhere?** The old connection can't get its `BYE` until that line ends, and sending it on both would repeat it (rule 10). So it stays with the old one. If that never takes it, the next `RESUME` counts it in `LOST`.
@@ -82,6 +82,7 @@ Kept seats
 - My own messages are held for me like any others, if I'm cut off before they're written back.
 - `WELCOME` and `BACK` spell the room and my name as I did when I joined.
 - `SENT` and `HELD` go by the minute in which the message arrived.
+- A `RESUME` that isn't a room, a name and a password gets the same `ERROR` as a wrong one.
 - A connection that I've resumed elsewhere can't speak, change my password or give up my seat.
 - If the disk can't save a `STAY`, a `RESUME`, a kept seat's `LEAVE` or a message for a room that has a kept seat, that gets an `ERROR`. Other rooms don't use the disk.
 

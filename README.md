@@ -3,9 +3,9 @@
 A chat broker that finds the dates and times in each message, and restates them for every reader's clock and working week. It tells the sender who would be off work, and in which weeks a recurring time shifts. If a time isn't clear, it says so and doesn't guess.
 
     stet build
-    tmp/main --listen 127.0.0.1:9000 --zones /usr/share/zoneinfo
+    tmp/main --listen 127.0.0.1:9000 --zones /usr/share/zoneinfo --data data
 
-`--zones` is a folder of time zone tables in the usual TZif format. The broker saves nothing. It has no passwords or encryption, so keep it on a network that you trust.
+`--zones` is a folder of time zone tables in the usual TZif format. `--data` is the folder where the broker saves kept seats and their unreceived messages, and is made if it's missing. There's no encryption. Passwords and messages cross the network unencrypted, so keep the broker on a network that you trust.
 
 ## A conversation
 Connect with any program that sends lines of UTF-8 over TCP. Dana has sent `JOIN support dana Asia/Jerusalem Sun-Thu 09:00-18:00`, and this is Sam's side, on 9 January 2027:
@@ -33,26 +33,53 @@ Dana reads the first of those as:
 | Send | To |
 |-|-|
 | `JOIN ROOM NAME ZONE HOURS` | Enter a room. This comes first, and a connection is in one room. |
+| `RESUME ROOM NAME PASSWORD` | Come back to a kept seat. This comes first, in place of `JOIN`. |
 | `SAY MESSAGE` | Send a message to everyone in the room, yourself included. |
-| `WHO` | List the members, with a `MEMBER` line for each that has their time and whether they're at work. |
-| `QUIT` | Leave. |
+| `WHO` | List the members, with a `MEMBER` line for each that has their time and whether they're at work. It ends `; away` if they are. |
+| `STAY PASSWORD` | Keep your seat when your connection ends, or replace its password. |
+| `QUIT` | End the connection. You leave the room, unless your seat is kept. |
+| `LEAVE` | Leave the room, and give up your seat and its held messages. |
 
 `ZONE` is a table in the folder, or a POSIX rule of your own such as `TZ=EST5EDT,M3.2.0,M11.1.0`. `HOURS` are on that clock, as in `Sun-Thu 09:00-18:00, Fri 09:00-13:00` or `Mon-Fri 22:00-06:00`.
 
 | You get | When |
 |-|-|
-| `WELCOME ROOM NAME TIME` | You've joined. Check that the time is yours. |
+| `WELCOME ROOM NAME TIME` | You've joined or resumed. Check that the time is yours. |
 | `MSG NAME MESSAGE` | Someone spoke. The notes are on your clock. |
 | `JOINED NAME ZONE HOURS`, `LEFT NAME` | Someone came or went. |
+| `AWAY NAME`, `BACK NAME` | Someone with a kept seat lost their connection, or resumed. |
+| `SENT TIME` | The next `MSG` was held for you. `TIME` is on your clock. |
+| `LOST N` | That many messages for you were dropped. |
 | `UNCLEAR "PHRASE": WHY` | A time of yours is ambiguous, skipped or repeated. The notes list what it could mean. |
 | `OFF NAMES "PHRASE": WHEN` | These members would be off work at a time of yours. `WHEN` is on their clock. |
 | `SHIFT NAMES "PHRASE": WHEN` | A recurring time of yours moves on these members' clocks in some weeks. |
-| `OK`, `ERROR WHY` | Your `SAY` or `WHO` is done, or a line was refused. |
+| `HELD NAME: at work now`, `HELD NAME: next at work TIME` | Your message is held for a member who's away. `TIME` is on your clock. |
+| `OK`, `ERROR WHY` | Your `SAY`, `WHO`, `STAY` or `RESUME` is done, or a line was refused. |
 | `BYE`, perhaps with a reason | The connection is ending. |
 
 If the clocks change during a recurring range, someone may be off in only some of its weeks, and `OFF` then says `in some weeks`. If a phrase is unclear, `OFF` and `SHIFT` are given for each reading, with `if it's TIME` after the phrase.
 
 A note is a space and then `⟦…⟧`. If the sender wrote a `⟦`, it's doubled, so nobody can forge a note. To get back exactly what they wrote, replace each match of `⟦(⟦)| ⟦[^⟦⟧]*⟧` with its first group.
+
+## Being away
+After `STAY`, you're away whenever you aren't connected, and you're still a member: for `OFF`, `SHIFT`, "your time", "Dana's time", your name and the room's size. Each message is held for you, with the notes that you'd have got when it was sent. News of comings and goings isn't held.
+
+    > RESUME support dana olive-tree-7
+    WELCOME support dana Mon 11 Jan 2027 09:00 IST
+    SENT Sat 9 Jan 2027 15:00 IST
+    MSG sam Or tomorrow at 4pm your time ⟦Sun 10 Jan 2027 16:00 IST⟧
+    OK
+
+Anything newer comes after that `OK`. If your old connection is still open, it gets `BYE you resumed elsewhere`, and the room hears nothing.
+
+- A password is one word of 8 to 64 bytes, and its case matters. Only a salted hash of it is saved, and it's never logged. Wrong guesses aren't limited, so choose one that's hard to guess.
+- A message counts as received once it's written to your connection. So **one that's written to a link that has silently died is lost**, and isn't counted in `LOST`. If you're cut off, the rest stay held.
+- Kept seats and their unreceived messages survive a restart or a crash, and their members are then away. A message is safe once its sender has `OK`. A crash may repeat one that was just received.
+- A seat holds its newest 1,000 messages, within 1 MiB. If older ones were dropped, `LOST N` straight after `WELCOME` says how many. Nobody's message is refused because a seat is full.
+- After 60 days away in a row, a seat is given up as if by `LEAVE`.
+- The broker keeps 1,000 seats at most, and beyond that refuses `STAY`. With all of them full, it took 1.4 GB of memory and 5 seconds to start. Give its folder five times that much disk.
+
+Held messages are saved unencrypted, and one that has been received or dropped can stay in the folder's files for a day.
 
 ## What it recognizes
 It reads English. Words that it doesn't recognize get no note.
@@ -109,7 +136,7 @@ A phrase straight after a length of time and "before" or "after" is flagged `whi
 If a message has "the week of", "Week of Jan 25", "week commencing" or "w/c", a bare weekday in it is flagged `which day?`, and the week isn't worked out. The same goes for one that's right beside "in two weeks". Beside a later date that's on that weekday, as in "Jan 19, Tuesday at 10am", it's flagged with both dates. Words further off don't move it. After "I'm away until Jan 20.", "Tuesday at 10am" is still the coming Tuesday, with no flag.
 
 ## What's proved, and what's tested
-No proof covers the reading of English. Each starts from the days, times, clocks, starts, ends and exceptions that were found in a message. Finding those, working out which dates "Monday" or "until Jan 18" could be, which hours "afternoon" is and which zone "ET" or "your time" is, and reading a member's hours are only tested. So is putting the `UNCLEAR`, `OFF` and `SHIFT` lines into the sender's reply. The proofs trust Stet's library to read a time zone table.
+No proof covers the reading of English. Each starts from the days, times, clocks, starts, ends and exceptions that were found in a message. Finding those, working out which dates "Monday" or "until Jan 18" could be, which hours "afternoon" is and which zone "ET" or "your time" is, and reading a member's hours are only tested. So is putting the `UNCLEAR`, `OFF` and `SHIFT` lines into the sender's reply. The proofs trust Stet's library to read a time zone table, and to store rows.
 
 These are proved for every input:
 
@@ -121,6 +148,9 @@ These are proved for every input:
 | Who is off | The `OFF` lines for a time name everyone who would be off work at any instant of any of its readings or occurrences, and nobody else. For a whole day or a part of one, they name those who work in none of it. | Which of those lines a name is on, and their wording, are only tested. |
 | Recurring times | A recurring reading has every occurrence of the next 366 days that the clocks don't skip or repeat and the sender didn't rule out, and no others. If a recurring time has any readings, it has one for each way to take it that has an occurrence. Each occurrence is sorted under its own time of day on each member's clock, with stretches of dates that hold it and have none at another time inside them. Everyone on whose clock the start moves is on a `SHIFT` line. | Putting those dates into words is only tested, and so are breaking them around a left-out date for `SHIFT` and `OFF`, and that nobody else is on a `SHIFT` line. The stretches are only proved if a member's dates never run backward. A move of exactly 24 hours isn't a shift. |
 | Starts, ends and days that are left out | No recurring reading has an occurrence for a weekday that was left out of it, or for a date that a clear start, end or exception rules out. | Which times each is about and whether it's clear are only tested. So are the dates after `not` and `checked`, and keeping a single reading or a whole day within them. |
-| Delivery | A message is posted in one change, to those who were in the sender's room when it arrived. Each is handed their own version once, made from all the times that were found and with that sender's clock, and nobody else's outbox is touched. Joining or leaving changes no other room's members. | It's only tested that an outbox keeps its lines, in order, and sends them to the right connection, and that someone who leaves is gone. A message that's over a limit is refused, and reaches nobody. |
+| Delivery | A message is posted in one change, to those who were in the sender's room when it arrived. Each is handed their own version once, made from all the times that were found and with that sender's clock, and nobody else's outbox is touched. Joining or leaving changes no other room's members. Going away or coming back changes nobody's seat. | It's only tested that an outbox keeps its lines, in order, and sends them to the right connection, and that someone who leaves is gone. A message that's over a limit is refused, and reaches nobody. |
+| Held messages | If a reader's seat is found to be kept, the readers' versions go to be held, and that change is saved, before the message is posted. Holding one adds it after the seat's others, leaves at most the newest 1,000, drops none if the seat has room by its count of bytes, and touches no other seat. Marking some as received removes no later one. What a returning member has missed is each message that isn't marked, either listed in order or counted as lost. | The count of bytes and the 1 MiB are only tested. So are writing that list to the connection, marking just what was written, surviving a crash, the 60 days, and everything about two connections or senders at once. |
+| Passwords | Only `RESUME` gives a kept seat to a connection or lists its held messages, and only once the password has matched the hash that was last looked up for that room and name. | Looking it up and matching it are only tested. So is it that the right password is let in, that a replaced connection can't act, and that no password is saved or logged. |
+| Next at work | The instant that's worked out for `HELD` is the first from then on at which that member works. | The line's wording, and who gets one, are only tested. |
 
-Everything else is only tested, including repeat words. src/proposals.tests checks that each time in a list gets the notes that it gets alone. src/named_clocks.tests, src/named_days.tests, src/day_lists.tests and src/patterns.tests draw ways to name a clock or a day, and check that each gets the right note or a flag. src/day_parts.tests, src/moves.tests and src/changed_times.tests do the same for parts of a day, moves and lengths of time. src/limits.tests compares drawn starts, ends and exceptions with a plain model. src/main.tests compares delivery with a plain model, and has members speak, join and leave at once. test/reference.py checks notes, absences, shifts, starts, ends and left-out days in ten zones against Python's time zone code, and test/load.py runs the largest messages through a full room.
+Everything else is only tested, including repeat words. src/proposals.tests checks that each time in a list gets the notes that it gets alone. src/named_clocks.tests, src/named_days.tests, src/day_lists.tests and src/patterns.tests draw ways to name a clock or a day, and check that each gets the right note or a flag. src/day_parts.tests, src/moves.tests and src/changed_times.tests do the same for parts of a day, moves and lengths of time. src/limits.tests compares drawn starts, ends and exceptions with a plain model. src/main.tests compares delivery with a plain model, and has members speak, join and leave at once. test/reference.py checks notes, absences, shifts, starts, ends and left-out days in ten zones against Python's time zone code, and test/load.py runs the largest messages through a full room. src/away.tests has scenes of members who are away, src/away_model.tests compares kept seats with a plain model, and src/away_faults.tests tries them with races, crashes and a bad disk. test/kept.py keeps the most seats, fills a room's, and kills the built broker.
