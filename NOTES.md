@@ -7,10 +7,7 @@
 - **Who supplies the time zone tables?** Both can. The operator supplies a folder of them, and a member either names one of those or brings a rule of their own.
 - **Who may join?** The spec has no accounts. So anyone who can reach the port may join any room under any free name, and keep that seat. A message only reaches those who have a seat when it arrives.
 - **What does "every Monday at 10 am except 1/11" leave out?** That's two dates, and leaving out the wrong one could hide a shift (rule 5). So it's flagged and neither is left out, and the notes may name the one that was meant (rule 8).
-- **Should wrong passwords be slowed down?** The ticket says that a wrong `RESUME` changes nothing else, so there's no lockout, which would also let a stranger keep a member out. Only the cost of the hash slows a guesser.
-- **Whose is the message that's partway out when I resume elsewhere?** The old connection can't get its `BYE` until that line ends, and sending it on both would repeat it (rule 10). So it stays with the old one. If that never takes it, the next `RESUME` counts it in `LOST`.
-- **When do the 60 days start for someone who was connected at a crash?** The time of the crash isn't known, so they start when the broker does.
-- **Should a kept seat pick up a newer time zone table?** A member keeps the table that they joined with, so it's saved with the seat. If a country changes its rules, they have to `LEAVE` and `JOIN` again.
+- **Which clock are my held messages on after I move?** Their notes stay as they were made (rule 11), for my old zone and hours, and `SENT` is on my new clock. But a note such as `every Mon 17:00` names no clock, and I'd take it for my new one (rule 1). So where a note could be misread, its `SENT` line names the zone that it was made for. The ticket doesn't ask for that.
 
 ## Rules that must always hold
 1. Whatever my clock, the time that I'm shown is the same instant that everyone else is shown.
@@ -25,6 +22,8 @@
 10. While I keep my seat, each message that's accepted in my room reaches me once, in the room's order, or is counted in `LOST`. Only a crash may repeat one.
 11. My being away changes neither the notes that anyone reads nor the sender's `UNCLEAR`, `OFF` and `SHIFT` lines.
 12. Without my password, nobody takes my kept seat, reads its messages or gives it up.
+13. A `RESUME` that's refused changes nothing, and the room hears nothing of it.
+14. Without my password, nobody changes my zone or hours.
 
 ## Other rules
 Days
@@ -75,14 +74,18 @@ Clocks
 - "Your time" is the clock of everyone else in the room, and is flagged if those differ. A clock that isn't known, or whose table wasn't supplied, is flagged.
 - A name that runs on, as in "Eastern Europe" or "ET/PT", is flagged, and so is an offset such as "UTC - 5" or "UTC+5.5". After a time with seconds or a timestamp's T, "-05:00" is an offset, and elsewhere it ends a range.
 - An unknown name with a hyphen is only taken for a clock if it's capitalized, so "Petah-Tikva time" is flagged and "stand-up time" isn't.
-- A member keeps the table that they joined with. A `TZ=` rule with summer time has to give its dates.
+- A member keeps the table that was read when they last gave their zone, so two who name the same zone may be on different clocks. A `TZ=` rule with summer time has to give its dates.
 
 Kept seats
 - The 1 MiB of a seat counts its `MSG` lines, with their notes and without their line ends.
 - My own messages are held for me like any others, if I'm cut off before they're written back.
-- `WELCOME` and `BACK` spell the room and my name as I did when I joined.
+- `WELCOME`, `BACK` and `MOVED` spell the room and my name as I did when I joined.
 - `SENT` and `HELD` go by the minute in which the message arrived.
-- A `RESUME` that isn't a room, a name and a password gets the same `ERROR` as a wrong one.
+- A `RESUME` that doesn't start with a room, a name and a password gets the same `ERROR` as a wrong one. Wrong passwords aren't slowed down, and lock nobody out.
+- For `MOVED`, a zone and hours are written as before if only the spaces between their words differ. Their case counts.
+- A message that arrives as I move is either posted before the move, or has its notes and advice for my new zone and hours.
+- A message that's partway out when I resume elsewhere stays with the old connection. If that never takes it, my next `RESUME` counts it in `LOST`.
+- If I was connected at a crash, my 60 days start when the broker does.
 - A connection that I've resumed elsewhere can't speak, change my password or give up my seat.
 - If the disk can't save a `STAY`, a `RESUME`, a kept seat's `LEAVE` or a message for a room that has a kept seat, that gets an `ERROR`. Other rooms don't use the disk.
 
