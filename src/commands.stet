@@ -7,7 +7,10 @@ pub const max_line_size = "SAY ".size + max_message_size
 const min_password_size = 8
 const max_password_size = 64
 
-pub data Join { room: Name, name: Name, zone: Text, hours: WorkWeek, profile: Text }
+// A zone and hours. `text` is both, as the member wrote them.
+pub data Profile { zone: Text, hours: WorkWeek, text: Text }
+
+pub data Join { room: Name, name: Name, profile: Profile }
 pub data Resume { room: Name, name: Name, password: Text }
 
 pub type Command =
@@ -46,16 +49,14 @@ pub fn parse_command(line: [u8]) -> Command {
 fn parse_join(arguments: Str) -> Join {
   words = arguments.words().list()
   [room, name, zone, _, ..] = words else fail Refusal { reason: "write JOIN ROOM NAME ZONE HOURS" }
-  hours = parse_work_week(words[3..].join(" "))
-    else fail Refusal { reason: "write hours like Sun-Thu 09:00-18:00, Fri 09:00-13:00" }
+  profile = parse_profile(zone, words[3..].join(" "))
+  Join { room: parse_name(room), name: parse_name(name), profile }
+}
 
-  Join {
-    room: parse_name(room),
-    name: parse_name(name),
-    zone,
-    hours,
-    profile: words[2..].join(" "),
-  }
+fn parse_profile(zone: Str, hours_text: Str) -> Profile {
+  hours = parse_work_week(hours_text)
+    else fail Refusal { reason: "write hours like Sun-Thu 09:00-18:00, Fri 09:00-13:00" }
+  Profile { zone, hours, text: "{zone} {hours_text}" }
 }
 
 fn parse_name(word: Str) -> Name {

@@ -1,7 +1,7 @@
 // How a connection comes to hold a seat, and what becomes of the seat when it ends.
 import shared_state
 import tasks
-import ./commands { Join, Refusal, Resume, wrong_resume }
+import ./commands { Join, Profile, Refusal, Resume, wrong_resume }
 import ./member { Member, Name }
 import ./rooms { Broker, Link, Replaced, Rooms, SeatId }
 import ./passwords
@@ -18,13 +18,8 @@ pub unique type Visit {
 } cleanup depart(room, link)
 
 pub fn join(request: Join, zones: Path) -> Visit {
-  Join { room, name, zone: zone_name, hours, profile } = request
-  table = tables.member_table(zones, zone_name) catch e { fail tables.unreadable(e) }
-  joined = Joined { room, name, zone_name, table, hours, profile }
-  member = member_of(joined) else fail Refusal {
-    reason: "write a zone like Asia/Jerusalem, or a rule like TZ=EST5EDT,M3.2.0,M11.1.0",
-  }
-
+  Join { room, name, profile } = request
+  (joined, member) = with_table(room, name, profile, zones)
   id = shared_state.change(Broker, (state, tx) => state.join(edit tx, room, member)) catch e {
     fail Refusal {
       reason: match e {
@@ -35,6 +30,18 @@ pub fn join(request: Join, zones: Path) -> Visit {
   }
 
   Visit { room, link: Link { id }, member, joined }
+}
+
+// Reads the table that a profile names, and refuses it if there's no such zone.
+fn with_table(room: Name, name: Name, profile: Profile, zones: Path) -> (Joined, Member) {
+  Profile { zone: zone_name, hours, text } = profile
+  table = tables.member_table(zones, zone_name) catch e { fail tables.unreadable(e) }
+  joined = Joined { room, name, zone_name, table, hours, profile: text }
+  member = member_of(joined) else fail Refusal {
+    reason: "write a zone like Asia/Jerusalem, or a rule like TZ=EST5EDT,M3.2.0,M11.1.0",
+  }
+
+  (joined, member)
 }
 
 pub fn resume(request: Resume) -> (Visit, Backlog) {
