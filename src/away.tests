@@ -135,7 +135,7 @@ test "case 3: only the right room, name and password resume a seat" with scenari
     expect is_refused("sales dana olive-tree-7")
     expect is_refused("support sam olive-tree-7")
     expect is_refused("support dana short") and is_refused("support dana")
-    expect is_refused("support d@na olive-tree-7") and is_refused("support dana olive-tree-7 x")
+    expect is_refused("support d@na olive-tree-7") and is_refused("support dana Olive-Tree-7 x")
     expect send("other", "JOIN support DANA UTC Mon 09:00-17:00\n")
       == "ERROR that name is taken in this room\n"
     expect receive("sam") == ""

@@ -11,7 +11,9 @@ const max_password_size = 64
 pub data Profile { zone: Text, hours: WorkWeek, text: Text }
 
 pub data Join { room: Name, name: Name, profile: Profile }
-pub data Resume { room: Name, name: Name, password: Text }
+
+// `rest` is what follows the password. Nothing is said about that until the password has matched.
+pub data Resume { room: Name, name: Name, password: Text, rest: Text }
 
 pub type Command =
   | join(Join)
@@ -64,12 +66,22 @@ fn parse_name(word: Str) -> Name {
 }
 
 fn parse_resume(arguments: Str) -> Resume? {
-  [room, name, password] = arguments.words().list() else return none
+  words = arguments.words().list()
+  [room, name, password, ..] = words else return none
   Resume {
     room: try Name.of(room),
     name: try Name.of(name),
     password: try parse_password(password),
+    rest: words[3..].join(" "),
   }
+}
+
+// Returns none if the member keeps the zone and hours that they have.
+pub fn Resume.new_profile(self) -> Profile? {
+  if @rest.is_empty() { return none }
+  (zone, some(hours_text)) = @rest.cut(' ')
+    else fail Refusal { reason: "write RESUME ROOM NAME PASSWORD ZONE HOURS" }
+  parse_profile(zone, hours_text)
 }
 
 fn parse_password(text: Str) -> Text? {

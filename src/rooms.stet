@@ -137,6 +137,16 @@ pub fn Rooms.resume(edit self, edit tx: Tx, room: Name, id: SeatId) -> Link {
   link
 }
 
+// Replaces a member's zone and hours, and tells the room unless they're written as before.
+pub fn Rooms.relocate(edit self, edit tx: Tx, room: Name, id: SeatId, member: Member) {
+  var present = @seats_in(room)
+  at = present.find_where(seat => seat.id == id) else panic("the seat is in this room")
+  is_news = present[at].member.profile != member.profile
+  present[at].member = Frozen.of(member)
+  @seats.put(room.lower_ascii(), present)
+  if is_news { @announce(edit tx, room, id, "MOVED", " {member.profile}") }
+}
+
 pub fn Rooms.is_current(self, link: Link) -> Bool {
   @outboxes.get(link.id) is some(outbox)
     and outbox.link_number == link.number
@@ -147,12 +157,14 @@ pub fn Rooms.seat_named(self, room: Name, name: Name) -> SeatId? {
   @seats_in(room).first_where(seat => seat.member.name.equals_no_case_ascii(name))?.id
 }
 
-// Tells the rest of the room that a member has gone away or come back.
-fn Rooms.announce(edit self, edit tx: Tx, room: Name, id: SeatId, news: Str) {
+// Tells the rest of the room that a member has gone away, come back or moved.
+fn Rooms.announce(edit self, edit tx: Tx, room: Name, id: SeatId, news: Str, details: Str = "") {
   present = @seats_in(room)
   mover = present.first_where(seat => seat.id == id) else panic("the seat is in this room")
   for seat in present {
-    if seat.id != id { @deliver(edit tx, seat.id, "{news} {mover.member.name}") }
+    if seat.id != id {
+      @deliver(edit tx, seat.id, "{news} {mover.member.name}{details}")
+    }
   }
 }
 

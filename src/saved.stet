@@ -13,7 +13,8 @@ const max_absence = 24h * 60
 const max_held_messages = 1000
 const max_held_size = 1 << 20
 
-// What a member joined with. `table` is their time zone's, and is empty if they brought a rule.
+// What a member joined with, and the zone and hours that they last gave. `table` is that zone's,
+// and is empty if they brought a rule.
 pub data Joined {
   room: Name,
   name: Name,
@@ -42,7 +43,7 @@ pub fn Kept.has_expired(self, now: Moment) -> Bool {
 
 pub data Held { sent: Moment, line: Text }
 
-// A change writes each row that it touches whole, so what's large and never changes is kept apart.
+// A change writes each row that it touches whole, so what's large and seldom changes is kept apart.
 pub type Saved {
   pub readonly seats: store.Table<SeatId, Kept> = store.Table(),
   joined: store.Table<SeatId, Joined> = store.Table(),
@@ -103,6 +104,12 @@ pub fn Saved.keeps_any(self, seats: [Seat]) -> Bool { seats.any(seat => @seats.h
 
 pub fn Saved.joined_with(self, id: SeatId) -> Joined {
   @joined.get(id) else panic("the seat is kept")
+}
+
+// Replaces a member's zone and hours. Their room and name keep the spelling that they joined with.
+pub fn Saved.relocate(edit self, id: SeatId, wanted: Joined) {
+  before = @joined_with(id)
+  @joined.put(id, Joined { ..wanted, room: before.room, name: before.name })
 }
 
 pub fn Saved.remove(edit self, id: SeatId) {

@@ -7,7 +7,7 @@ import ./samples { utc }
 pub const israel = "Asia/Jerusalem Sun-Thu 09:00-18:00"
 pub const new_york = "America/New_York Mon-Fri 09:00-17:00"
 
-fn zone_file(name: Str) -> List<u8> { tzdata.tzif(name) else panic("no such zone") }
+pub fn zone_file(name: Str) -> List<u8> { tzdata.tzif(name) else panic("no such zone") }
 
 // Starts the broker on Thursday 7 January 2027, at 16:00 in Israel and 09:00 in New York.
 pub fn with_broker(scenario: fn()) {
@@ -17,6 +17,7 @@ pub fn with_broker(scenario: fn()) {
     files: [
       ("zones/Asia/Jerusalem", zone_file("Asia/Jerusalem")),
       ("zones/America/New_York", zone_file("America/New_York")),
+      ("zones/America/Los_Angeles", zone_file("America/Los_Angeles")),
       ("zones/UTC", zone_file("UTC")),
       ("zones/README", "not a table"),
       ("outside", zone_file("UTC")),

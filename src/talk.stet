@@ -52,7 +52,7 @@ fn enter(line: [u8], zones: Path) -> (Visit, List<Line>) {
   match parse_command(line) {
     :join(request) => (visits.join(request, zones), [])
     :resume(request) => {
-      (visit, backlog) = visits.resume(request)
+      (visit, backlog) = visits.resume(request, zones)
       lines = catch_up(backlog, visit.member)
       (visit, lines)
     }

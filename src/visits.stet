@@ -44,7 +44,7 @@ fn with_table(room: Name, name: Name, profile: Profile, zones: Path) -> (Joined,
   (joined, member)
 }
 
-pub fn resume(request: Resume) -> (Visit, Backlog) {
+pub fn resume(request: Resume, zones: Path) -> (Visit, Backlog) {
   // A seat is only taken, or its messages read, with a password that matches its hash.
   claim before Rooms.resume(_, _, _, id) {
     last lock_on(request.room, request.name) returned some(latest)
@@ -59,14 +59,30 @@ pub fn resume(request: Resume) -> (Visit, Backlog) {
   id = lock?.id else fail wrong_resume()
   if not is_right { fail wrong_resume() }
 
+  wanted =
+    request.new_profile().map(profile => with_table(request.room, request.name, profile, zones).0)
+
   // The seat may have been given up in that time, or given another password.
   turn = turns.wait_for(request.room)
   if lock_on(request.room, request.name) != lock { fail wrong_resume() }
 
-  cut_off = save_in_place(state => state.come_back(id))
+  cut_off = if wanted is some(new) {
+    save((state, _) => {
+      state.relocate(id, new)
+      state.come_back(id)
+    })
+  } else {
+    save_in_place(state => state.come_back(id))
+  }
+
   joined = database.state().joined_with(id)
   member = kept_member(joined)
-  link = shared_state.change(Broker, (state, tx) => state.resume(edit tx, joined.room, id))
+  link = shared_state.change(Broker, (state, tx) => {
+    resumed = state.resume(edit tx, joined.room, id)
+    if wanted is not none { state.relocate(edit tx, joined.room, id, member) }
+    resumed
+  })
+
   visit = Visit { room: joined.room, link, member, joined }
   received = received_at(id) else panic("the seat was just resumed")
   backlog = database.state().backlog(id, received)
@@ -85,7 +101,7 @@ fn lock_on(room: Name, name: Name) -> Lock? {
 }
 
 fn kept_member(joined: Joined) -> Member {
-  member_of(joined) else panic("the zone was read when its member joined")
+  member_of(joined) else panic("the zone was read when its member gave it")
 }
 
 fn member_of(joined: Joined) -> Member? {
