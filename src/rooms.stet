@@ -13,7 +13,8 @@ pub shared port Broker = SharedState<Rooms>
 // runs, an id is never used again, even by someone who joins under the same name.
 pub type SeatId = distinct Int
 
-pub data Seat { id: SeatId, member: Frozen<Member> }
+// `moves` counts the times that the member's zone and hours have been replaced.
+pub data Seat { id: SeatId, member: Frozen<Member>, moves: Int = 0 }
 
 // One of the connections that a seat has had. They're numbered from 0, and only the latest counts.
 pub data Link { id: SeatId, number: Int = 0 }
@@ -142,7 +143,7 @@ pub fn Rooms.relocate(edit self, edit tx: Tx, room: Name, id: SeatId, member: Me
   var present = @seats_in(room)
   at = present.find_where(seat => seat.id == id) else panic("the seat is in this room")
   is_news = present[at].member.profile != member.profile
-  present[at].member = Frozen.of(member)
+  present[at] = Seat { id, member: Frozen.of(member), moves: present[at].moves + 1 }
   @seats.put(room.lower_ascii(), present)
   if is_news { @announce(edit tx, room, id, "MOVED", " {member.profile}") }
 }
@@ -173,6 +174,15 @@ pub fn Rooms.is_away(self, id: SeatId) -> Bool { @outboxes.get(id)?.is_away else
 // Returns the room's members, in the order that they joined.
 pub fn Rooms.seats_in(self, room: Name) -> List<Seat> {
   if @seats.get(room.lower_ascii()) is some(seats) { seats } else { [] }
+}
+
+// Returns the same seats as they are now, or none if nobody has moved since they were listed.
+pub fn Rooms.after_moves(self, room: Name, seats: [Seat]) -> List<Seat>? {
+  moved = @seats_in(room).filter(
+    now => now.moves > 0 and seats.any(seat => seat.id == now.id and seat.moves != now.moves)
+  )
+  if moved.is_empty() { return none }
+  seats.map(seat => moved.first_where(now => now.id == seat.id) else seat)
 }
 
 // Sends a message in one change, so that no other can come between two of its readers. `numbers`

@@ -10,8 +10,8 @@ import ./attendance { next_at_work }
 import ./clocks { Occasion }
 import ./commands { Refusal, max_line_size, parse_command }
 import ./member { Member, Name }
-import ./mentions { find_mentions }
-import ./restate { max_added_size, restate }
+import ./mentions { Mention, find_mentions }
+import ./restate { Restated, max_added_size, restate }
 import ./rooms { Broker, Line, Link, Replaced, Rooms }
 import ./saved { Backlog, Saved, database, save }
 import ./tables
@@ -153,12 +153,17 @@ fn next_line(edit connection: Connection, link: Link) -> List<u8>? {
 // The work is done away from the shared state, so that a long message holds up nobody else. Its
 // readers are those who were in the room when it arrived, and are still there.
 fn say(visit: Visit, message: Str, zones: Path) -> Text {
-  // The message goes to the seats of the sender's room, each with the version for its member. Those
-  // are made from all of its times, as that sender meant them.
+  // The message goes to the seats of the sender's room, each with the version for its member as
+  // they are after any moves. Those are made from all of its times, as that sender meant them.
   claim before Rooms.post(_, _, name, seats, versions, _) {
     name == visit.member.name
       and (any Rooms.seats_in(_, room) returned present {
-        room == visit.room and identical(present, seats)
+        room == visit.room
+          and any Rooms.after_moves(_, same_room, listed) returned latest {
+            same_room == room
+              and identical(listed, present)
+              and identical(seats, latest else present)
+          }
       })
       and any restate(text, times, occasion) returned restated {
         text == message
@@ -180,7 +185,7 @@ fn say(visit: Visit, message: Str, zones: Path) -> Text {
   claim if succeeds { Rooms.post returned _ }
 
   now = Clock.now().round_down(1m)
-  seats = shared_state.read(Broker, state => state.seats_in(visit.room))
+  var seats = shared_state.read(Broker, state => state.seats_in(visit.room))
   found = find_mentions(message) catch _ {
     fail Refusal { reason: "a message has at most {mentions.max_mentions} dates and times" }
   }
@@ -194,14 +199,18 @@ fn say(visit: Visit, message: Str, zones: Path) -> Text {
     tables: tables.load_all(zones, needed) catch e { fail tables.unreadable(e) },
   }
 
-  computed = cores.compute(() => restate(message, found, occasion)) catch _ {
-    fail Refusal { reason: "that's too much to restate for this room, so send fewer times at once" }
+  var restated = restate_aside(message, found, occasion)
+  turn = visit.wait_for_turn()
+
+  // If a reader has moved in that time, the work is done again. Nobody can move during the turn.
+  if shared_state.read(Broker, state => state.after_moves(visit.room, seats)) is some(latest) {
+    seats = latest
+    restated = Restated { versions: [], advice: [] }  // There may not be memory for both.
+    readers = seats.map(seat => seat.member)
+    restated = restate_aside(message, found, Occasion { ..occasion, readers })
   }
 
-  restated = computed else fail listener.EndReason.draining
-
   // It's on the disk before anyone reads it, so one that can't be saved reaches nobody.
-  turn = visit.wait_for_turn()
   numbers = if database.state().keeps_any(seats) {
     save((state, _) => state.hold(now, sender.name, seats, restated.versions))
   } else {
@@ -223,6 +232,14 @@ fn say(visit: Visit, message: Str, zones: Path) -> Text {
   }
 
   reply + "OK\n"
+}
+
+fn restate_aside(message: Str, found: [Mention], occasion: Occasion) -> Restated {
+  computed = cores.compute(() => restate(message, found, occasion)) catch _ {
+    fail Refusal { reason: "that's too much to restate for this room, so send fewer times at once" }
+  }
+
+  computed else fail listener.EndReason.draining
 }
 
 fn held_line(absent: Member, sender: Member, now: Moment) -> Text {

@@ -14,7 +14,7 @@ pub fn new() -> BusyRooms { BusyRooms {} }
 // A turn lasts until this is dropped. A cleanup may run twice, so each turn has its own number.
 pub unique type Turn { key: Text, number: Int } cleanup Turns.end(key, number)
 
-// Waits for the turn that's under way, which waits for nothing but the disk.
+// Waits for the turn that's under way, which never waits for a client.
 pub fn wait_for(room: Name) -> Turn {
   key = room.lower_ascii()
   loop {
