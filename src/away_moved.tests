@@ -157,3 +157,19 @@ test "a move keeps my name's spelling, my place and my password" with scenarios 
       """
   })
 }
+
+test "\"your time\" is flagged if two tables of one zone disagree" with scenarios {
+  with_dana_away(() => {
+    _ = send("kim", "JOIN support kim {israel}\n")
+    write_file("zones/Asia/Jerusalem", zone_file("UTC"))
+    _ = resume_in("back", israel)
+    _ = receive("sam")
+    expect send("sam", "SAY Tuesday at 5pm your time\n").lines()[0]
+      == "MSG sam Tuesday at 5pm your time ⟦unclear (whose clock?): Tue 12 Jan 2027 10:00 EST; or Tue 12 Jan 2027 12:00 EST⟧"
+
+    _ = send("kim", "STAY cedar-tree-8\n")
+    _ = send("new kim", "RESUME support kim cedar-tree-8 {israel}\n")
+    expect send("sam", "SAY Tuesday at 5pm your time\n")
+      == "MSG sam Tuesday at 5pm your time ⟦Tue 12 Jan 2027 12:00 EST⟧\nOK\n"
+  })
+}

@@ -20,6 +20,13 @@ pub data Occasion {
 // first of those has `unless_offset`, since it adds nothing while New York really is on EST.
 pub data NamedClock { name: Text, zone: Frozen<Zone>, unless_offset: Int? = none }
 
+// Two with one name may come from different tables, if those were read at different times.
+fn NamedClock.is_same_as(self, other: NamedClock) -> Bool {
+  @name == other.name
+    and @unless_offset == other.unless_offset
+    and @zone.name() == other.zone.name()
+}
+
 pub fn table_needed(name: ClockName) -> Text? {
   match name {
     :place(table) => table
@@ -35,9 +42,7 @@ pub fn clocks_named(names: [ClockName], occasion: Occasion) -> List<NamedClock> 
     found = clocks_for(name, occasion)
     if found.is_empty() { return [] }
     for clock in found {
-      is_known =
-        clocks.any(other => other.name == clock.name and other.unless_offset == clock.unless_offset)
-      if not is_known { clocks.push(clock) }
+      if not clocks.any(other => other.is_same_as(clock)) { clocks.push(clock) }
       if clocks.size > max_clocks { return [] }
     }
   }

@@ -1,5 +1,7 @@
 // The time zone tables that the operator and the members supply.
+import codec
 import io
+import sha256
 import zone { Zone }
 import ./commands { Refusal }
 
@@ -15,12 +17,18 @@ pub fn member_table(folder: Path, text: Str) -> List<u8> {
 
 // Returns the zone that a member asks for, given its table, or none if there's no such zone.
 pub fn member_zone(text: Str, table: [u8]) -> Zone? {
-  rule = text.strip_prefix(rule_prefix) else return zone.parse_tzif(table)
+  rule = text.strip_prefix(rule_prefix) else return parse(table)
 
   // Given summer time but no dates for it, the parser would assume those of the United States.
   parsed = try zone.parse_posix(rule)
   has_assumed_dates = not rule.has(',') and parsed.next_change(Moment.epoch()) is not none
   if rule.size > max_rule_size or has_assumed_dates { none } else { parsed }
+}
+
+// Zones have no `==`, so each is named by its table's hash. That name is never shown.
+fn parse(table: [u8]) -> Zone? {
+  parsed = try zone.parse_tzif(table)
+  parsed.named(codec.hex(sha256.sha256(table)))
 }
 
 // Reads a table such as Asia/Jerusalem. It's read afresh each time, so that the operator can supply
@@ -38,7 +46,7 @@ pub fn load_all(folder: Path, names: [Text]) -> Map<Text, Frozen<Zone>> {
   var found = Map<Text, Frozen<Zone>>()
   for name in Set.of(names) {
     bytes = read(folder, name) else continue
-    if zone.parse_tzif(bytes) is some(table) { found[name] = Frozen.of(table) }
+    if parse(bytes) is some(table) { found[name] = Frozen.of(table) }
   }
 
   found
