@@ -303,7 +303,7 @@ test "a seat that's left or given a new password during a RESUME goes one way or
 }
 
 // Each is long enough that a few of them fill a connection that isn't being read.
-fn sam_says_long(count: Int) {
+pub fn sam_says_long(count: Int) {
   for i in 0..count { sam_says("{i} {"x".repeat(3990)}") }
 }
 

@@ -1,6 +1,6 @@
 // Scenes of members who come back with another zone or hours. The numbered cases are the ticket's.
-import server/scenarios { close, kill, power_loss, start, write_bytes, write_file }
-import ./away { dana_quits, restart, resume, sam_says, with_dana_staying }
+import server/scenarios { close, kill, power_loss, start, wait, write_bytes, write_file }
+import ./away { catch_up, dana_quits, restart, resume, sam_says, sam_says_long, with_dana_staying }
 import ./scenes { israel, join, new_york, receive, send, zone_file }
 
 pub const los_angeles = "America/Los_Angeles Mon-Fri 07:00-15:00"
@@ -171,5 +171,83 @@ test "\"your time\" is flagged if two tables of one zone disagree" with scenario
     _ = send("new kim", "RESUME support kim cedar-tree-8 {israel}\n")
     expect send("sam", "SAY Tuesday at 5pm your time\n")
       == "MSG sam Tuesday at 5pm your time ⟦Tue 12 Jan 2027 12:00 EST⟧\nOK\n"
+  })
+}
+
+const weekly = "MSG sam every Monday at 10 am ⟦every Mon 17:00, but Mon 16:00 from 15 Mar 2027 to 22 Mar 2027 and on 1 Nov 2027, checked to 10 Jan 2028⟧"
+const single = "MSG sam Friday at 9 am ⟦Fri 15 Jan 2027 16:00 IST, outside your hours⟧"
+
+fn with_messages_held(scene: fn()) {
+  with_dana_away(() => {
+    for message in ["every Monday at 10 am", "Friday at 9 am", "every one of us"] {
+      sam_says(message)
+    }
+
+    scene()
+  })
+}
+
+test "held messages keep their notes, and one that names no clock is said to be on the old one"
+    with scenarios {
+  with_messages_held(() => {
+    if each(false, true) { restart() }
+    expect resume_in("back", los_angeles) == welcome_in_los_angeles + """
+      SENT Sat 9 Jan 2027 05:00 PST; notes on your old clock, Asia/Jerusalem
+      {weekly}
+      SENT Sat 9 Jan 2027 05:00 PST
+      {single}
+      SENT Sat 9 Jan 2027 05:00 PST
+      MSG sam every one of us
+      OK
+
+      """
+  })
+}
+
+test "a held note with the new clock's abbreviation is said to be on the old one" with scenarios {
+  with_messages_held(() => {
+    expect resume_in("back", "TZ=IST-5:30 Mon-Fri 09:00-17:00").contains(
+      "SENT Sat 9 Jan 2027 18:30 IST; notes on your old clock, Asia/Jerusalem\n{single}\n"
+    )
+  })
+}
+
+test "new hours alone leave held messages as they were, but a newer table is another clock"
+    with scenarios {
+  with_messages_held(() => {
+    is_newer = each(false, true)
+    if is_newer { write_file("zones/Asia/Jerusalem", zone_file("UTC")) }
+    expect resume_in("back", "Asia/Jerusalem Mon 09:00-17:00").lines()[1]
+      == if is_newer {
+        "SENT Sat 9 Jan 2027 13:00 UTC; notes on your old clock, Asia/Jerusalem"
+      } else {
+        "SENT Sat 9 Jan 2027 15:00 IST"
+      }
+  })
+}
+
+test "a message that's held through several moves names the zone that it was made for"
+    with scenarios {
+  with_dana_away(() => {
+    sam_says_long(40)  // These fill two connections that aren't read, so the rest stay held.
+    for profile in [los_angeles, "UTC Mon 09:00-17:00"] {
+      sam_says("every Monday at 10 am")
+      _ = write_bytes("stalled", "RESUME support dana olive-tree-7 {profile}\n", 0s)
+      wait(1s)
+      close("stalled")
+    }
+
+    sam_says("every Monday at 10 am")
+    restart()
+    expect catch_up("back")
+        .lines()
+        .filter(line => line.starts_with("SENT "))
+        .last_items(3)
+        .join("\n")
+      == """
+        SENT Sat 9 Jan 2027 13:00 UTC; notes on your old clock, Asia/Jerusalem
+        SENT Sat 9 Jan 2027 13:00 UTC; notes on your old clock, America/Los_Angeles
+        SENT Sat 9 Jan 2027 13:00 UTC
+        """
   })
 }

@@ -87,6 +87,14 @@ fn add_note(edit out: List<Char>, text: NoteText) {
   out.push(closer)
 }
 
+// Returns the text of each note in a version.
+pub fn notes_in(annotated: Str) -> List<Text> {
+  starts = annotated.split_text(" {opener}").list()
+  starts[1..]
+    .filter(start => not start.starts_with("{opener}"))
+    .map(start => "{start.cut_text("{closer}").0}")
+}
+
 // What follows says how a client finds and removes the notes, reading one character at a time.
 
 // Whether removing the notes from `annotated` leaves exactly `message`.

@@ -41,7 +41,8 @@ pub fn Kept.has_expired(self, now: Moment) -> Bool {
   @away_since is some(since) and now - since >= max_absence
 }
 
-pub data Held { sent: Moment, line: Text }
+// `old_zone` is the one that its notes were made for, if the member has left that clock since.
+pub data Held { sent: Moment, line: Text, old_zone: Text? = none }
 
 // A change writes each row that it touches whole, so what's large and seldom changes is kept apart.
 pub type Saved {
@@ -110,6 +111,15 @@ pub fn Saved.joined_with(self, id: SeatId) -> Joined {
 pub fn Saved.relocate(edit self, id: SeatId, wanted: Joined) {
   before = @joined_with(id)
   @joined.put(id, Joined { ..wanted, room: before.room, name: before.name })
+  if wanted.zone_name == before.zone_name and wanted.table == before.table { return }
+
+  kept = @seats.get(id) else panic("the seat is kept")
+  for number in kept.first..kept.next {
+    message = @message(id, number)
+    if message.old_zone is none {
+      @held.put((id, number), Held { ..message, old_zone: before.zone_name })
+    }
+  }
 }
 
 pub fn Saved.remove(edit self, id: SeatId) {

@@ -11,9 +11,10 @@ import ./clocks { Occasion }
 import ./commands { Refusal, max_line_size, parse_command }
 import ./member { Member, Name }
 import ./mentions { Mention, find_mentions }
+import ./notes { notes_in }
 import ./restate { Restated, max_added_size, restate }
 import ./rooms { Broker, Line, Link, Replaced, Rooms }
-import ./saved { Backlog, Saved, database, save }
+import ./saved { Backlog, Held, Saved, database, save }
 import ./tables
 import ./visits { Visit, is_away }
 import ./wall
@@ -65,12 +66,25 @@ fn catch_up(backlog: Backlog, reader: Member) -> List<Line> {
   var lines = List<Line>()
   if lost > 0 { lines.push(Line { text: "LOST {lost}", receipt: first }) }
   for i, message in messages {
-    lines.push(Line { text: "SENT {wall.stamp(reader.zone.value, message.sent).describe()}" })
+    lines.push(Line { text: sent_line(message, reader) })
     lines.push(Line { text: message.line, receipt: first + i + 1 })
   }
 
   lines.push(Line { text: "OK" })
   lines
+}
+
+// A note from before a move could be taken for the new clock if it's recurring, and so names no
+// clock, or if it has the new one's abbreviation, as Israel's "IST" is India's.
+fn sent_line(message: Held, reader: Member) -> Text {
+  sent = wall.stamp(reader.zone.value, message.sent)
+  if message.old_zone is some(zone)
+      and notes_in(message.line)
+        .any(note => note.contains("every ") or note.contains(" {sent.abbreviation}")) {
+    return "SENT {sent.describe()}; notes on your old clock, {zone}"
+  }
+
+  "SENT {sent.describe()}"
 }
 
 // Each held message is written by itself, so that it's known which were if the connection fails.
