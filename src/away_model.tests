@@ -1,4 +1,4 @@
-// Compares kept seats with a plain model, which is written from the ticket's words.
+// Compares kept seats with a plain model, which is written from the tickets' words.
 import server/scenarios { close, day, kill, move_clock, start, wait }
 import ./scenes { receive, send, with_broker, without_times }
 
@@ -9,6 +9,7 @@ type Action =
   | enter(Client)
   | stay(Client, Password)
   | resume(Client, Password)
+  | resume_in(Client, Password, Place)
   | speak(Client)
   | quit(Client)
   | drop(Client)
@@ -18,14 +19,20 @@ type Action =
 
 type Actions = List<Action> where it.size <= 24
 
-// They're always at work, so that no line depends on the time.
-const profile = "UTC Mon-Sun 00:00-24:00"
+// They're always at work, so that no line depends on the time. `noon` is 12:00 UTC on that clock.
+table Place | profile: Str                         | noon: Str {
+  home      | "UTC Mon-Sun 00:00-24:00"            | "12:00 UTC"
+  respelled | "UTC Sun-Sat 00:00-24:00"            | "12:00 UTC"
+  abroad    | "Asia/Jerusalem Mon-Sun 00:00-24:00" | "14:00 IST"
+  nowhere   | "Mars/Base Mon-Sun 00:00-24:00"      | ""
+}
 
 // `connection` is none while they're away.
 data Seated {
   client: Client,
   connection: Text?,
   password: Password? = none,
+  place: Place = :home,
   days_away: Int = 0,
   held: List<Text> = [],
 }
@@ -48,6 +55,7 @@ fn Model.expect_news(self, line: Str, except: Client) {
 
 fn Model.enter(edit self, client: Client) {
   connection = @new_connection()
+  profile = Place.home.profile
   reply = send(connection, "JOIN support {client.name} {profile}\n")
   if @seats.any(seat => seat.client == client) {
     expect reply == "ERROR that name is taken in this room\n"
@@ -59,23 +67,33 @@ fn Model.enter(edit self, client: Client) {
   @seats.push(Seated { client, connection })
 }
 
-fn Model.resume(edit self, client: Client, password: Password) {
+fn Model.resume(edit self, client: Client, password: Password, wanted: Place? = none) {
   connection = @new_connection()
-  reply = send(connection, "RESUME support {client.name} password-{password.name}\n")
+  rest = if wanted is some(new) { " {new.profile}" } else { "" }
+  reply = send(connection, "RESUME support {client.name} password-{password.name}{rest}\n")
   at = @seats.find_where(seat => seat.client == client and seat.password == password) else {
     expect reply == "ERROR wrong room, name or password\n"
     return
   }
 
+  if wanted == :nowhere {
+    expect reply.starts_with("ERROR write a zone ") and reply.lines().size == 1
+    return
+  }
+
   held = @seats[at].held.map(line => "SENT\n{line}\n").join("")
   expect without_times(reply).join("\n") == "WELCOME\n{held}OK"
+  var news = List<Text>()
   if @seats[at].connection is some(earlier) {
     expect receive(earlier) == "BYE you resumed elsewhere\n"
   } else {
-    @expect_news("BACK {client.name}", except: client)
+    news.push("BACK {client.name}")
   }
 
-  @seats[at] = Seated { client, connection, password }
+  place = wanted else @seats[at].place
+  if place != @seats[at].place { news.push("MOVED {client.name} {place.profile}") }
+  if not news.is_empty() { @expect_news(news.join("\n"), except: client) }
+  @seats[at] = Seated { client, connection, password, place }
 }
 
 // Returns the client's place in the room and their connection, if they're connected.
@@ -85,18 +103,26 @@ fn Model.find(self, client: Client) -> (Size, Text)? {
 }
 
 fn Model.speak(edit self, client: Client, number: Int) {
-  (_, connection) = @find(client) else return
-  line = "MSG {client.name} n{number}"
-  var reply = "{line}\n"
+  (at, connection) = @find(client) else return
+  words = "n{number}. 2035-01-10 at 12:00 pm UTC"
+  var reply = "{version(client, words, @seats[at])}\n"
   for edit seat in @seats {
     if seat.connection is none {
-      seat.held.push(line)
+      seat.held.push(version(client, words, seat))
       reply.add("HELD {seat.client.name}: at work now\n")
     }
   }
 
-  expect send(connection, "SAY n{number}\n") == "{reply}OK\n"
-  @expect_news(line, except: client)
+  expect send(connection, "SAY {words}\n") == "{reply}OK\n"
+  for seat in @seats {
+    if seat.client != client and seat.connection is some(other) {
+      expect receive(other) == "{version(client, words, seat)}\n"
+    }
+  }
+}
+
+fn version(sender: Client, words: Str, reader: Seated) -> Text {
+  "MSG {sender.name} {words} ⟦Wed 10 Jan 2035 {reader.place.noon}⟧"
 }
 
 // `command` is none if the connection drops.
@@ -137,6 +163,7 @@ fn Model.act(edit self, action: Action, number: Int) {
       @seats[at].password = password
     }
     :resume(client, password) => @resume(client, password)
+    :resume_in(client, password, place) => @resume(client, password, place)
     :speak(client) => @speak(client, number)
     :quit(client) => @go(client, "QUIT")
     :drop(client) => @go(client, none)
@@ -165,8 +192,9 @@ test "kept seats agree with a plain list of who is away, and what they've missed
     ]
     closing =
       Client.all.flat_map(client => Password.all.map(password => Action.resume(client, password)))
+    last_words = Client.all.map(client => Action.speak(client))
     var model = Model {}
-    for number, action in opening + actions + closing { model.act(action, number) }
+    for number, action in opening + actions + closing + last_words { model.act(action, number) }
     for seat in model.seats {
       if seat.connection is some(connection) { expect receive(connection) == "" }
     }

@@ -1,8 +1,10 @@
 // Moves when members act at once, and when the machine fails.
 import tasks
 import server/scenarios { kill, power_loss, set_disk_fault, start, wait, write_bytes }
-import ./away { restart, with_dana_staying }
-import ./away_moved { los_angeles, resume_in, with_dana_away }
+import ./away { restart, resume, with_dana_staying }
+import ./away_moved {
+  los_angeles, resume_in, welcome_in_israel, welcome_in_los_angeles, with_dana_away,
+}
 import ./scenes { israel, join, new_york, receive, send }
 
 test "a message that arrives while a move is being saved is for the new clock" with scenarios {
@@ -61,5 +63,64 @@ test "whoever moves or speaks at once, each message is for the zone that was las
     restart()
     _ = join("ann", "support", "ann")
     expect send("ann", "WHO\n").starts_with("MEMBER dana {profile};")
+  })
+}
+
+test "a move with a password that's being replaced either comes first or changes nothing"
+    with scenarios {
+  with_dana_staying(() => {
+    (first, second) = simulate(
+      only: [],
+      () => tasks.all(
+        () => send("dana", "STAY cedar-tree-8\n"),
+        () => resume_in("new", los_angeles),
+      ),
+    )
+    if first == "OK\n" {
+      expect second == "ERROR wrong room, name or password\n" and receive("sam") == ""
+      expect resume("again", "cedar-tree-8") == "{welcome_in_israel}OK\n"
+    } else {
+      expect first == "BYE you resumed elsewhere\n" and second == "{welcome_in_los_angeles}OK\n"
+      expect receive("sam") == "MOVED dana {los_angeles}\n"
+    }
+  })
+}
+
+test "a move that can't be saved is refused, and changes nothing" with scenarios {
+  with_dana_staying(() => {
+    set_disk_fault(each(:full, :error))
+    expect resume_in("new", los_angeles).starts_with("ERROR ") and receive("sam") == ""
+    expect send("dana", "WHO\n").starts_with("MEMBER dana {israel};")
+    set_disk_fault(:ok)
+    if each(false, true) { restart() } else { wait(1m) }
+    expect resume("again").lines()[0].ends_with(" IST")
+  })
+}
+
+// `reply` is what Dana got for a move to Los Angeles.
+fn expect_all_to_agree(reply: Str) {
+  wait(1m)
+  _ = join("kim", "support", "kim")
+  has_moved = send("kim", "WHO\n").starts_with("MEMBER dana {los_angeles};")
+  if reply.starts_with("WELCOME") { expect has_moved }
+  if reply.starts_with("ERROR") { expect not has_moved }
+
+  if each(false, true) {
+    power_loss()
+    start([])
+  }
+
+  expect resume("again").lines()[0].ends_with(if has_moved { " PST" } else { " IST" })
+}
+
+test "whatever fails during a move, the room, the member and the disk agree on it" with scenarios {
+  set_time_limit(120s)
+  with_dana_away(() => expect_all_to_agree(simulate(() => resume_in("back", los_angeles))))
+}
+
+test "a move that's stopped as it's saved is undone, even if that fails at first" with scenarios {
+  with_dana_away(() => {
+    faults = "task_panic(Disk.sync_yielding, 1), error(Disk.write_at, 3, failed(other))"
+    expect_all_to_agree(simulate(replay: faults, () => resume_in("back", los_angeles)))
   })
 }

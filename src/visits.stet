@@ -66,6 +66,7 @@ pub fn resume(request: Resume, zones: Path) -> (Visit, Backlog) {
   turn = turns.wait_for(request.room)
   if lock_on(request.room, request.name) != lock { fail wrong_resume() }
 
+  unfinished = wanted.map(_ => UnfinishedMove { id, before: database.state().joined_with(id) })
   cut_off = if wanted is some(new) {
     save((state, _) => {
       state.relocate(id, new)
@@ -83,11 +84,27 @@ pub fn resume(request: Resume, zones: Path) -> (Visit, Backlog) {
     resumed
   })
 
+  if take unfinished is some(finished) { finished.cancel_cleanup() }
   visit = Visit { room: joined.room, link, member, joined }
   received = received_at(id) else panic("the seat was just resumed")
   backlog = database.state().backlog(id, received)
   turn.end()
   (visit, Backlog { ..backlog, lost: backlog.lost + cut_off })
+}
+
+// A move may reach the disk even though its save fails, or its task is stopped. The room hasn't
+// heard of it then, so it's undone before the turn ends.
+unique type UnfinishedMove { id: SeatId, before: Joined } cleanup undo_move(id, before)
+
+fn undo_move(id: SeatId, before: Joined) {
+  loop {
+    // Even if there's nothing to undo yet, this waits for a save that's under way.
+    save_in_place(state => if state.joined_with(id) != before {
+      state.relocate(id, before)
+    }) catch _ {}
+
+    if database.state().joined_with(id) == before or tasks.sleep(1s) is not :woke { return }
+  }
 }
 
 data Lock { id: SeatId, password_hash: Text }
