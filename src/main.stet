@@ -16,9 +16,14 @@ import ./visits
 claim never uses rooms.Rooms.post except [talk.say]
 claim never uses saved.Saved.hold except [talk.say]
 
-// Nor can any take a kept seat or read its messages, and so go round the claims on `resume`.
+// Nor can any take a kept seat, read its messages or change its zone and hours, and so go round the
+// claims on `resume`.
 claim never uses rooms.Rooms.resume except [visits.resume]
 claim never uses saved.Saved.backlog except [visits.resume]
+claim never uses rooms.Rooms.relocate except [visits.resume]
+claim never uses saved.Saved.relocate except [visits.save_move]
+claim never uses visits.save_move except [visits.resume]
+claim never uses saved.Saved.put_back except [visits.resume]
 
 data Options is cli.Cli {
   listen: net.Address,  // where members connect

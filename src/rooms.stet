@@ -14,7 +14,7 @@ pub shared port Broker = SharedState<Rooms>
 pub type SeatId = distinct Int
 
 // `moves` counts the times that the member's zone and hours have been replaced.
-pub data Seat { id: SeatId, member: Frozen<Member>, moves: Int = 0 }
+pub data Seat { id: SeatId, member: Frozen<Member>, moves: Size = 0 }
 
 // One of the connections that a seat has had. They're numbered from 0, and only the latest counts.
 pub data Link { id: SeatId, number: Int = 0 }
@@ -140,6 +140,15 @@ pub fn Rooms.resume(edit self, edit tx: Tx, room: Name, id: SeatId) -> Link {
 
 // Replaces a member's zone and hours, and tells the room unless they're written as before.
 pub fn Rooms.relocate(edit self, edit tx: Tx, room: Name, id: SeatId, member: Member) {
+  // Everyone keeps their place, and nobody else's zone or hours change.
+  spec before = (old self).seats_in(room)
+  claim @seats_in(room).map(seat => seat.id) == before.map(seat => seat.id)
+  claim any seat in @seats_in(room) { seat.id == id and identical(seat.member.value, member) }
+  claim every i, seat in before { seat.id == id or identical(@seats_in(room)[i], seat) }
+  claim every key: Text {
+    key == room.lower_ascii() or identical(@seats.get(key), (old @seats).get(key))
+  }
+
   var present = @seats_in(room)
   at = present.find_where(seat => seat.id == id) else panic("the seat is in this room")
   is_news = present[at].member.profile != member.profile
@@ -178,8 +187,19 @@ pub fn Rooms.seats_in(self, room: Name) -> List<Seat> {
 
 // Returns the same seats as they are now, or none if nobody has moved since they were listed.
 pub fn Rooms.after_moves(self, room: Name, seats: [Seat]) -> List<Seat>? {
+  // Nobody is added or left out, and no move goes unnoticed.
+  claim if result is some(latest) {
+    latest.map(seat => seat.id) == seats.map(seat => seat.id) and every i, seat in latest {
+      identical(seat, seats[i]) or any now in @seats_in(room) { identical(seat, now) }
+    }
+  }
+
+  claim (result is none) == every now in @seats_in(room) {
+    every seat in seats { seat.id != now.id or seat.moves >= now.moves }
+  }
+
   moved = @seats_in(room).filter(
-    now => now.moves > 0 and seats.any(seat => seat.id == now.id and seat.moves != now.moves)
+    now => now.moves > 0 and seats.any(seat => seat.id == now.id and seat.moves < now.moves)
   )
   if moved.is_empty() { return none }
   seats.map(seat => moved.first_where(now => now.id == seat.id) else seat)

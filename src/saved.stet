@@ -93,6 +93,7 @@ pub fn Saved.keep(edit self, id: SeatId, joined: Joined, password_hash: Text) ->
   }
 
   claim @seats.differs_only_at(old @seats, id) and identical(@held, old @held)
+  claim if (old @seats).row(id) is not none { identical(@joined, old @joined) }
 
   if @seats.update(id, kept => { kept.password_hash = password_hash }) { return true }
   if @seats.size() >= max_kept_seats { return false }
@@ -109,6 +110,16 @@ pub fn Saved.joined_with(self, id: SeatId) -> Joined {
 
 // Replaces a member's zone and hours. Their room and name keep the spelling that they joined with.
 pub fn Saved.relocate(edit self, id: SeatId, wanted: Joined) {
+  claim (old @joined).row(id) is some(was)
+    and @joined.row(id) == Joined { ..wanted, room: was.room, name: was.name }
+
+  // No other seat moves, and no password or held message is lost or changed.
+  claim @joined.differs_only_at(old @joined, id) and identical(@seats, old @seats)
+  claim every key: (SeatId, Int) {
+    @held.row(key)?.line == (old @held).row(key)?.line
+      and @held.row(key)?.sent == (old @held).row(key)?.sent
+  }
+
   before = @joined_with(id)
   @joined.put(id, Joined { ..wanted, room: before.room, name: before.name })
   if wanted.zone_name == before.zone_name and wanted.table == before.table { return }
@@ -121,6 +132,9 @@ pub fn Saved.relocate(edit self, id: SeatId, wanted: Joined) {
     }
   }
 }
+
+// Undoes a move that never took effect.
+pub fn Saved.put_back(edit self, id: SeatId, before: Joined) { @joined.put(id, before) }
 
 pub fn Saved.remove(edit self, id: SeatId) {
   @seats.remove(id)

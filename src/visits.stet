@@ -54,6 +54,21 @@ pub fn resume(request: Resume, zones: Path) -> (Visit, Backlog) {
 
   claim before Saved.backlog(_, id, _) { Rooms.resume(id: id) returned _ }
 
+  // The same goes for changing its zone and hours, which the room only hears of once it's saved.
+  claim before save_move(id, _) {
+    last lock_on(request.room, request.name) returned some(latest)
+      and latest.id == id
+      and passwords.matches(request.password, some(latest.password_hash)) returned true
+  }
+
+  claim before Rooms.relocate(_, _, _, id, _) {
+    Rooms.resume(id: id) returned _ and save_move(id: id) returned _
+  }
+
+  // One that's refused changes nothing in the room, and hasn't tried to save unless a save failed.
+  claim if fails { shared_state.change never called }
+  claim if fails { save never called or save failed _ }
+
   lock = lock_on(request.room, request.name)
   is_right = passwords.matches(request.password, lock?.password_hash)
   id = lock?.id else fail wrong_resume()
@@ -68,10 +83,7 @@ pub fn resume(request: Resume, zones: Path) -> (Visit, Backlog) {
 
   unfinished = wanted.map(_ => UnfinishedMove { id, before: database.state().joined_with(id) })
   cut_off = if wanted is some(new) {
-    save((state, _) => {
-      state.relocate(id, new)
-      state.come_back(id)
-    })
+    save_move(id, new)
   } else {
     save_in_place(state => state.come_back(id))
   }
@@ -92,6 +104,16 @@ pub fn resume(request: Resume, zones: Path) -> (Visit, Backlog) {
   (visit, Backlog { ..backlog, lost: backlog.lost + cut_off })
 }
 
+// Saves the move and the return as one change, which may need more room for the table.
+fn save_move(id: SeatId, wanted: Joined) -> Int {
+  claim before Saved.relocate(_, moved, to) { moved == id and to == wanted }
+
+  save((state, _) => {
+    state.relocate(id, wanted)
+    state.come_back(id)
+  })
+}
+
 // A move may reach the disk even though its save fails, or its task is stopped. The room hasn't
 // heard of it then, so it's undone before the turn ends.
 unique type UnfinishedMove { id: SeatId, before: Joined } cleanup undo_move(id, before)
@@ -100,7 +122,7 @@ fn undo_move(id: SeatId, before: Joined) {
   loop {
     // Even if there's nothing to undo yet, this waits for a save that's under way.
     save_in_place(state => if state.joined_with(id) != before {
-      state.relocate(id, before)
+      state.put_back(id, before)
     }) catch _ {}
 
     if database.state().joined_with(id) == before or tasks.sleep(1s) is not :woke { return }
