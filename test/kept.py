@@ -1,5 +1,5 @@
 #!/usr/bin/env python3
-"""Keeps the most seats, fills a room's with the largest messages, and kills the broker."""
+"""Keeps the most seats, fills a room's with the largest messages, moves members, and kills the broker."""
 import sys
 import time
 from concurrent.futures import ThreadPoolExecutor
@@ -12,6 +12,8 @@ import broker
 PASSWORD = "olive-tree-7".ljust(64, "!")
 HOURS = "Mon 09:00-12:00, Tue 00:00-24:00"
 LONGEST = "x" * 3996
+HEAVIEST = "every weekday 9-5 EST. " * 32
+MOST_SHIFTS = ", ".join(f"{day} {hour:02}:00-{hour:02}:30" for day in "Sun Mon Tue Wed Thu Fri Sat".split() for hour in range(10))
 
 
 def profile(index):
@@ -25,8 +27,8 @@ def keep_seats(room, count):
     return members
 
 
-def catch_up(room, name):
-    lines = broker.resume(room, name, PASSWORD).read_until("OK")
+def catch_up(room, name, new_profile=None):
+    lines = broker.resume(room, name, PASSWORD, new_profile).read_until("OK")
     return [line for line in lines[:-1] if not line.startswith("SENT ")]
 
 
@@ -54,8 +56,21 @@ def fill_seats(room):
 def heaviest_message(members):
     for member in members[1:]:
         member.quit()
-    reply = members[0].say("every weekday 9-5 EST. " * 32)
+    reply = members[0].say(HEAVIEST)
     assert reply[-1] == "OK" and sum(map(len, reply)) > 10_000_000
+
+
+def move_during_heaviest_message(room):
+    """A reader keeps moving until the message is posted, which mustn't hold it up for good."""
+    sender = broker.resume(room, "m0", PASSWORD)
+    sender.read_until("OK")
+    with ThreadPoolExecutor(1) as pool:
+        said = pool.submit(sender.say, HEAVIEST)
+        moves = 0
+        while not said.done():
+            moves += 1
+            catch_up(room, "m1", profile(100 + moves % 2))
+    assert said.result()[-1] == "OK" and sum(map(len, said.result())) > 10_000_000
 
 
 def timed(title, work, *arguments):
@@ -68,12 +83,15 @@ def timed(title, work, *arguments):
 with broker.running(crashes=True):
     timed("filling 97 seats", fill_seats, "full")
     timed("the heaviest message", heaviest_message, keep_seats("heavy", 100))
+    timed("the heaviest message, while a reader moves", move_during_heaviest_message, "heavy")
+    moved = timed("moving a full seat", catch_up, "full", "m95", f"Asia/Tokyo {MOST_SHIFTS}")
 
 with broker.running():
     # Each line has 4,007 bytes, so 261 fit in 1 MiB.
     expected = ["LOST 9"] + [f"MSG s{index % 3} {index:03} {LONGEST}" for index in range(9, 270)]
-    assert timed("catching up", catch_up, "full", "m96") == expected
-    assert [line.count(" ⟦unclear") for line in catch_up("heavy", "m99")] == [32]
+    assert timed("catching up", catch_up, "full", "m96") == expected == moved
+    assert broker.resume("full", "m95", PASSWORD).welcome.endswith(" JST")
+    assert [line.count(" ⟦unclear") for line in catch_up("heavy", "m99")] == [32, 32]
     assert broker.resume("full", "m0", PASSWORD.upper()).welcome == "ERROR wrong room, name or password"
 
     for room in range(7):

@@ -69,5 +69,5 @@ class Member:
         return self.read_until("MSG")[-1].split(" ", 2)[2]
 
 
-def resume(room, name, password):
-    return Member(room, name, password, verb="RESUME")
+def resume(room, name, password, profile=None):
+    return Member(room, name, f"{password} {profile}" if profile else password, verb="RESUME")
