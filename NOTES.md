@@ -84,6 +84,7 @@ Kept seats
 - A `RESUME` that doesn't start with a room, a name and a password gets the same `ERROR` as a wrong one. Wrong passwords aren't slowed down, and lock nobody out.
 - For `MOVED`, a zone and hours are written as before if only the spaces between their words differ. Their case counts.
 - A message that arrives as I move is either posted before the move, or has its notes and advice for my new zone and hours.
+- If my `RESUME` gets no answer, as in a crash, its zone and hours may or may not have been saved. The next `WELCOME` and `WHO` show which.
 - A message that's partway out when I resume elsewhere stays with the old connection. If that never takes it, my next `RESUME` counts it in `LOST`.
 - If I was connected at a crash, my 60 days start when the broker does.
 - A connection that I've resumed elsewhere can't speak, change my password or give up my seat.

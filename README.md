@@ -34,6 +34,7 @@ Dana reads the first of those as:
 |-|-|
 | `JOIN ROOM NAME ZONE HOURS` | Enter a room. This comes first, and a connection is in one room. |
 | `RESUME ROOM NAME PASSWORD` | Come back to a kept seat. This comes first, in place of `JOIN`. |
+| `RESUME ROOM NAME PASSWORD ZONE HOURS` | The same, and replace your zone and hours. |
 | `SAY MESSAGE` | Send a message to everyone in the room, yourself included. |
 | `WHO` | List the members, with a `MEMBER` line for each that has their time and whether they're at work. It ends `; away` if they are. |
 | `STAY PASSWORD` | Keep your seat when your connection ends, or replace its password. |
@@ -48,7 +49,8 @@ Dana reads the first of those as:
 | `MSG NAME MESSAGE` | Someone spoke. The notes are on your clock. |
 | `JOINED NAME ZONE HOURS`, `LEFT NAME` | Someone came or went. |
 | `AWAY NAME`, `BACK NAME` | Someone with a kept seat lost their connection, or resumed. |
-| `SENT TIME` | The next `MSG` was held for you. `TIME` is on your clock. |
+| `MOVED NAME ZONE HOURS` | Someone resumed with another zone or hours. |
+| `SENT TIME` | The next `MSG` was held for you. `TIME` is on your clock. After a move, it may end `; notes on your old clock, ZONE`. |
 | `LOST N` | That many messages for you were dropped. |
 | `UNCLEAR "PHRASE": WHY` | A time of yours is ambiguous, skipped or repeated. The notes list what it could mean. |
 | `OFF NAMES "PHRASE": WHEN` | These members would be off work at a time of yours. `WHEN` is on their clock. |
@@ -70,7 +72,7 @@ After `STAY`, you're away whenever you aren't connected, and you're still a memb
     MSG sam Or tomorrow at 4pm your time ⟦Sun 10 Jan 2027 16:00 IST⟧
     OK
 
-Anything newer comes after that `OK`. If your old connection is still open, it gets `BYE you resumed elsewhere`, and the room hears nothing.
+Anything newer comes after that `OK`. If your old connection is still open, it gets `BYE you resumed elsewhere`, and the room gets no `AWAY` or `BACK`.
 
 - A password is one word of 8 to 64 bytes, and its case matters. Only a salted hash of it is saved, and it's never logged. Wrong guesses aren't limited, so choose one that's hard to guess.
 - A message counts as received once it's written to your connection. So **one that's written to a link that has silently died is lost**, and isn't counted in `LOST`. If you're cut off, the rest stay held.
@@ -80,6 +82,20 @@ Anything newer comes after that `OK`. If your old connection is still open, it g
 - The broker keeps 1,000 seats at most, and beyond that refuses `STAY`. With all of them full, it took 1.4 GB of memory and 5 seconds to start. Give its folder five times that much disk.
 
 Held messages are saved unencrypted, and one that has been received or dropped can stay in the folder's files for a day.
+
+### Changing your zone and hours
+Give both after your password, written as for `JOIN`:
+
+    > RESUME support dana olive-tree-7 America/New_York Mon-Fri 08:00-16:00
+    WELCOME support dana Sat 9 Jan 2027 08:00 EST
+    OK
+
+They count from then on, through a restart or a crash, and you keep your password and your place in the room. The others get `MOVED dana America/New_York Mon-Fri 08:00-16:00`, straight after any `BACK`, unless the zone and hours are written just as before. The zone's table is read afresh, so this is also how to pick up a newer one. A `RESUME` that's refused changes nothing, and the room doesn't hear of it.
+
+Messages that were already held keep the notes that were made for your old zone and hours. A recurring note names no clock, and Israel's `IST` looks like India's. So where a note could be taken for your new clock, its `SENT` line says whose it is:
+
+    SENT Sat 9 Jan 2027 08:00 EST; notes on your old clock, Asia/Jerusalem
+    MSG sam Every Sunday at noon Israel time ⟦every Sun 12:00, checked to 9 Jan 2028⟧
 
 ## What it recognizes
 It reads English. Words that it doesn't recognize get no note.
@@ -148,9 +164,10 @@ These are proved for every input:
 | Who is off | The `OFF` lines for a time name everyone who would be off work at any instant of any of its readings or occurrences, and nobody else. For a whole day or a part of one, they name those who work in none of it. | Which of those lines a name is on, and their wording, are only tested. |
 | Recurring times | A recurring reading has every occurrence of the next 366 days that the clocks don't skip or repeat and the sender didn't rule out, and no others. If a recurring time has any readings, it has one for each way to take it that has an occurrence. Each occurrence is sorted under its own time of day on each member's clock, with stretches of dates that hold it and have none at another time inside them. Everyone on whose clock the start moves is on a `SHIFT` line. | Putting those dates into words is only tested, and so are breaking them around a left-out date for `SHIFT` and `OFF`, and that nobody else is on a `SHIFT` line. The stretches are only proved if a member's dates never run backward. A move of exactly 24 hours isn't a shift. |
 | Starts, ends and days that are left out | No recurring reading has an occurrence for a weekday that was left out of it, or for a date that a clear start, end or exception rules out. | Which times each is about and whether it's clear are only tested. So are the dates after `not` and `checked`, and keeping a single reading or a whole day within them. |
-| Delivery | A message is posted in one change, to those who were in the sender's room when it arrived. Each is handed their own version once, made from all the times that were found and with that sender's clock, and nobody else's outbox is touched. Joining or leaving changes no other room's members. Going away or coming back changes nobody's seat. | It's only tested that an outbox keeps its lines, in order, and sends them to the right connection, and that someone who leaves is gone. A message that's over a limit is refused, and reaches nobody. |
+| Delivery | A message is posted in one change, to those who were in the sender's room when it arrived. Each is handed their own version once, made from all the times that were found and with that sender's clock, and nobody else's outbox is touched. Joining or leaving changes no other room's members. Going away or coming back changes nobody's seat, apart from a move. | It's only tested that an outbox keeps its lines, in order, and sends them to the right connection, that someone who leaves is gone, and that a reader who moves before a message is posted gets it on their new clock. A message that's over a limit is refused, and reaches nobody. |
 | Held messages | If a reader's seat is found to be kept, the readers' versions go to be held, and that change is saved, before the message is posted. Holding one adds it after the seat's others, leaves at most the newest 1,000, drops none if the seat has room by its count of bytes, and touches no other seat. Marking some as received removes no later one. What a returning member has missed is each message that isn't marked, either listed in order or counted as lost. | The count of bytes and the 1 MiB are only tested. So are writing that list to the connection, marking just what was written, surviving a crash, the 60 days, and everything about two connections or senders at once. |
-| Passwords | Only `RESUME` gives a kept seat to a connection or lists its held messages, and only once the password has matched the hash that was last looked up for that room and name. | Looking it up and matching it are only tested. So is it that the right password is let in, that a replaced connection can't act, and that no password is saved or logged. |
+| Passwords | Only `RESUME` gives a kept seat to a connection, lists its held messages or moves it to another zone or hours, and only once the password has matched the hash that was last looked up for that room and name. | Looking it up and matching it are only tested. So is it that the right password is let in, that a replaced connection can't act, and that no password is saved or logged. |
+| New zone and hours | A move is saved before it's made in the room. It changes no other member's zone or hours, nobody's place or password, and no held message's text or time. A `RESUME` that's refused changes no room and sends it nothing, and hasn't tried to save anything unless a save failed. | It's only tested that the zone and hours are the ones that were written, who gets `MOVED`, which `ERROR` is given, and which `SENT` lines name the old clock. So are surviving a crash, and undoing a move whose save failed or was cut short. |
 | Next at work | The instant that's worked out for `HELD` is the first from then on at which that member works. | The line's wording, and who gets one, are only tested. |
 
-Everything else is only tested, including repeat words. src/proposals.tests checks that each time in a list gets the notes that it gets alone. src/named_clocks.tests, src/named_days.tests, src/day_lists.tests and src/patterns.tests draw ways to name a clock or a day, and check that each gets the right note or a flag. src/day_parts.tests, src/moves.tests and src/changed_times.tests do the same for parts of a day, moves and lengths of time. src/limits.tests compares drawn starts, ends and exceptions with a plain model. src/main.tests compares delivery with a plain model, and has members speak, join and leave at once. test/reference.py checks notes, absences, shifts, starts, ends and left-out days in ten zones against Python's time zone code, and test/load.py runs the largest messages through a full room. src/away.tests has scenes of members who are away, src/away_model.tests compares kept seats with a plain model, and src/away_faults.tests tries them with races, crashes and a bad disk. test/kept.py keeps the most seats, fills a room's, and kills the built broker.
+Everything else is only tested, including repeat words. src/proposals.tests checks that each time in a list gets the notes that it gets alone. src/named_clocks.tests, src/named_days.tests, src/day_lists.tests and src/patterns.tests draw ways to name a clock or a day, and check that each gets the right note or a flag. src/day_parts.tests, src/moves.tests and src/changed_times.tests do the same for parts of a day, moves and lengths of time. src/limits.tests compares drawn starts, ends and exceptions with a plain model. src/main.tests compares delivery with a plain model, and has members speak, join and leave at once. test/reference.py checks notes, absences, shifts, starts, ends and left-out days in ten zones against Python's time zone code, and test/load.py runs the largest messages through a full room. src/away.tests has scenes of members who are away, src/away_model.tests compares kept seats with a plain model, and src/away_faults.tests tries them with races, crashes and a bad disk. src/away_moved.tests and src/away_moved_faults.tests have scenes and faults for changes of zone and hours. test/kept.py keeps the most seats, fills a room's, moves members, and kills the built broker.
