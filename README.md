@@ -152,22 +152,30 @@ A phrase straight after a length of time and "before" or "after" is flagged `whi
 If a message has "the week of", "Week of Jan 25", "week commencing" or "w/c", a bare weekday in it is flagged `which day?`, and the week isn't worked out. The same goes for one that's right beside "in two weeks". Beside a later date that's on that weekday, as in "Jan 19, Tuesday at 10am", it's flagged with both dates. Words further off don't move it. After "I'm away until Jan 20.", "Tuesday at 10am" is still the coming Tuesday, with no flag.
 
 ## What's proved, and what's tested
-No proof covers the reading of English. Each starts from the days, times, clocks, starts, ends and exceptions that were found in a message. Finding those, working out which dates "Monday" or "until Jan 18" could be, which hours "afternoon" is and which zone "ET" or "your time" is, and reading a member's hours are only tested. So is putting the `UNCLEAR`, `OFF` and `SHIFT` lines into the sender's reply. The proofs trust Stet's library to read a time zone table, and to store rows.
+Four gaps apply to all the rules below:
 
-These are proved for every input:
+- **Reading English is only tested.** The proofs start from the days, times, clocks, starts, ends and exceptions that were found in a message. They don't say that those are what the sender meant, so a phrase that's misread can get a wrong note with no flag. Nor do they say which date "Monday" is, which hours "afternoon" is, or which zone "ET" or "your time" is.
+- **Reading commands and writing replies are only tested.** That includes a member's zone and hours, how dates and times are spelled, the wording of every line, and putting `UNCLEAR`, `OFF`, `SHIFT` and `HELD` into the sender's reply.
+- **It isn't proved that a message arrives.** Sending each member's queue of lines to the right connection, in order, is only tested. So are crashes, and connections that act at the same time. A message that's written to your connection counts as received, even if you never read it.
+- **Stet's library is trusted** to read time zone tables and to store data.
+
+Within those, these are proved for every input:
 
 | | What's proved | Where it stops |
 |-|-|-|
-| The message | Removing the notes from any reader's version gives back the sender's message exactly. | That a note holds no double brackets is checked as each is made. |
-| One instant for all | A version has one note for each time that was found, at the position that it was given, and no others. The only ones that get none are the clear dates that start, end or are left out of a recurring time. Each is made for that reader from the one meaning that all share. For a single time that isn't flagged, it starts with the date and time on their clock at that instant. | How dates and times are spelled is only tested, and so is the rest of a note. |
-| No guesses | A single time, a recurring one or a part of a day goes unflagged only if all that it could mean comes to the same instants, and the clocks neither skip nor repeat them. A whole day does only if it's one day. A flagged time's note starts with `unclear` for everyone, and the sender gets `UNCLEAR` just for those. A clear single time isn't flagged, unless it may be a move. What's found to be "once or repeating", a possible move, counted from another time or an unclear start, end or exception always is. A possible move lists the readings of both the range and the new time, or none. | It's only tested that a clear day, part of a day or recurring time isn't flagged, which reason is given, which single readings a flag lists, and that a possible move has any. So is what a single time could mean if it has no day, or has an abbreviation such as EST. |
-| Who is off | The `OFF` lines for a time name everyone who would be off work at any instant of any of its readings or occurrences, and nobody else. For a whole day or a part of one, they name those who work in none of it. | Which of those lines a name is on, and their wording, are only tested. |
-| Recurring times | A recurring reading has every occurrence of the next 366 days that the clocks don't skip or repeat and the sender didn't rule out, and no others. If a recurring time has any readings, it has one for each way to take it that has an occurrence. Each occurrence is sorted under its own time of day on each member's clock, with stretches of dates that hold it and have none at another time inside them. Everyone on whose clock the start moves is on a `SHIFT` line. | Putting those dates into words is only tested, and so are breaking them around a left-out date for `SHIFT` and `OFF`, and that nobody else is on a `SHIFT` line. The stretches are only proved if a member's dates never run backward. A move of exactly 24 hours isn't a shift. |
-| Starts, ends and days that are left out | No recurring reading has an occurrence for a weekday that was left out of it, or for a date that a clear start, end or exception rules out. | Which times each is about and whether it's clear are only tested. So are the dates after `not` and `checked`, and keeping a single reading or a whole day within them. |
-| Delivery | A message is posted in one change, to those who were in the sender's room when it arrived. Each is handed their own version once, made from all the times that were found and with that sender's clock, and nobody else's outbox is touched. Joining or leaving changes no other room's members. Going away or coming back changes nobody's seat, apart from a move. | It's only tested that an outbox keeps its lines, in order, and sends them to the right connection, that someone who leaves is gone, and that a reader who moves before a message is posted gets it on their new clock. A message that's over a limit is refused, and reaches nobody. |
-| Held messages | If a reader's seat is found to be kept, the readers' versions go to be held, and that change is saved, before the message is posted. Holding one adds it after the seat's others, leaves at most the newest 1,000, drops none if the seat has room by its count of bytes, and touches no other seat. Marking some as received removes no later one. What a returning member has missed is each message that isn't marked, either listed in order or counted as lost. | The count of bytes and the 1 MiB are only tested. So are writing that list to the connection, marking just what was written, surviving a crash, the 60 days, and everything about two connections or senders at once. |
-| Passwords | Only `RESUME` gives a kept seat to a connection, lists its held messages or moves it to another zone or hours, and only once the password has matched the hash that was last looked up for that room and name. | Looking it up and matching it are only tested. So is it that the right password is let in, that a replaced connection can't act, and that no password is saved or logged. |
-| New zone and hours | A move is saved before it's made in the room. It changes no other member's zone or hours, nobody's place or password, and no held message's text or time. A `RESUME` that's refused changes no room and sends it nothing, and hasn't tried to save anything unless a save failed. | It's only tested that the zone and hours are the ones that were written, who gets `MOVED`, which `ERROR` is given, and which `SENT` lines name the old clock. So are surviving a crash, and undoing a move whose save failed or was cut short. |
-| Next at work | The instant that's worked out for `HELD` is the first from then on at which that member works. | The line's wording, and who gets one, are only tested. |
+| The message | Removing the notes from your version gives back the sender's message exactly. | That a note holds no double brackets is checked as each is made. |
+| One instant for all | Each time that was found gets one note, except a clear date that starts, ends or is left out of a recurring time. There are no other notes. Everyone's note is made from the same meaning. For a single time with no flag, yours starts with the date and time on your clock at that instant. | The rest of a note is only tested, and so is what the note of a day or a recurring time says. |
+| No guesses | A single time, a recurring time or a part of a day is flagged if it could mean two instants, or the clocks skip or repeat it. A whole day is flagged if it could be two days. | What a single time could mean is only tested if it has no day, or has an abbreviation such as EST. |
+| Flags | Whatever is found to be "once or repeating", a possible move, counted from another time, or an unclear start, end or exception is flagged. Any other single time that's clear isn't. A flagged time's note starts with `unclear` for everyone. Each flagged time has an `UNCLEAR` line, and no other time does. A possible move lists the readings of both the range and the new time, or none. | It's only tested that a clear day, part of a day or recurring time isn't flagged. So are the reason that a flag gives, which single readings it lists, and that a possible move lists any. |
+| Who is off | The `OFF` lines for a time name everyone who'd be off work at any moment of any of its readings, and nobody else. For a day or a part of one, they name those who work in none of it. | A time that's flagged with no reading has no `OFF` lines. Which line a name is on is only tested. |
+| Recurring times | A reading has every occurrence of the next 366 days, except those that the clocks skip or repeat or that the sender ruled out. It has no others. If any readings are listed, there's one for each way to take the words that has an occurrence. | |
+| Shifts | Everyone on whose clock the start moves is on a `SHIFT` line. The dates that are worked out for each time of day on your clock cover all the occurrences at that time, and span none at another. | A move of exactly 24 hours isn't a shift, and the dates aren't proved for a clock that goes back to an earlier date. It's only tested that nobody else is on a `SHIFT` line, and that its dates break around one that's left out. |
+| Starts, ends and days that are left out | A recurring reading has no occurrence on a weekday that was left out, or on a date that a clear start, end or exception rules out. | Which times each is about, and whether it's clear, are only tested. So are the dates after `not` and `checked`, and keeping a single reading or a whole day within them. |
+| Delivery | A message goes out in one step, to those who were in the sender's room when it arrived, and to nobody else. Each is handed their own version, once. Joining or leaving changes no other room's members. Marking you as away or back changes nobody's seat. | It's only tested that a kept seat stays when its connection ends, that someone who leaves is gone, and that a reader who has just moved gets their new clock. A message that's over a limit is refused, and reaches nobody. |
+| Holding a message | If a reader's seat is found to be kept, the message is saved for the kept seats before it goes out. Holding it touches no other seat, and keeps the order. A seat holds at most 1,000 messages, and drops none while it has room. | It's only tested that a full seat drops no more than it must. So are the count of its bytes, the 1 MiB and the 60 days. |
+| Catching up | The list of what you've missed has each message that isn't marked as received, in order, or counts it as lost. Marking some as received removes no later one. | It's only tested that just the messages written to you are marked, and that you're sent that list and count. |
+| Passwords | Only `RESUME` takes a kept seat, lists its held messages or changes its zone and hours. It only does so once the check of that seat's password has passed. | Finding the seat and the check itself are only tested. So is it that the right password is let in, that nobody can `JOIN` under your name, that a replaced connection can't act, and that no password is saved or logged. |
+| New zone and hours | They're saved before the room sees them. Replacing them changes nobody else's, nobody's place or password, and no held message's text or time. A `RESUME` that's refused changes no room and sends it nothing. It saves nothing, unless it was refused because a save failed. | `RESUME` also marks your saved seat as back, and it's only tested that this keeps your password and messages. So are who gets `MOVED`, which `ERROR` is given, which `SENT` lines name the old clock, and undoing a move whose save failed or was cut short. |
+| Next at work | The time for `HELD` is the first moment from then on at which that member works. | Who gets a `HELD` line is only tested. |
 
 Everything else is only tested, including repeat words. src/proposals.tests checks that each time in a list gets the notes that it gets alone. src/named_clocks.tests, src/named_days.tests, src/day_lists.tests and src/patterns.tests draw ways to name a clock or a day, and check that each gets the right note or a flag. src/day_parts.tests, src/moves.tests and src/changed_times.tests do the same for parts of a day, moves and lengths of time. src/limits.tests compares drawn starts, ends and exceptions with a plain model. src/main.tests compares delivery with a plain model, and has members speak, join and leave at once. test/reference.py checks notes, absences, shifts, starts, ends and left-out days in ten zones against Python's time zone code, and test/load.py runs the largest messages through a full room. src/away.tests has scenes of members who are away, src/away_model.tests compares kept seats with a plain model, and src/away_faults.tests tries them with races, crashes and a bad disk. src/away_moved.tests and src/away_moved_faults.tests have scenes and faults for changes of zone and hours. test/kept.py keeps the most seats, fills a room's, moves members, and kills the built broker.
