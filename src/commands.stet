@@ -31,6 +31,13 @@ pub data Refusal { reason: Text }
 pub fn wrong_resume() -> Refusal { Refusal { reason: "wrong room, name or password" } }
 
 pub fn parse_command(line: [u8]) -> Command {
+  // What can't be undone takes a line that nobody would write as a part of a message.
+  claim if succeeds and result is :stay(_) { line.starts_with("STAY") }
+  claim if succeeds and result is :leave { line.starts_with("LEAVE") }
+  claim if succeeds and result is :leave | :quit {
+    line.utf8() is some(written) and (written.cut(' ').1 else "").is_blank()
+  }
+
   text = line.utf8() else fail Refusal { reason: "a line has to be UTF-8" }
   (verb, rest) = text.cut(' ')
   arguments = rest else ""
