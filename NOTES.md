@@ -24,6 +24,7 @@
 12. Without my password, nobody takes my kept seat, reads its messages or gives it up.
 13. A `RESUME` that's refused changes nothing, and the room hears nothing of it.
 14. Without my password, nobody changes my zone or hours.
+15. A line that's refused changes neither my seat nor my password.
 
 ## Other rules
 Days

@@ -41,6 +41,8 @@ Dana reads the first of those as:
 | `QUIT` | End the connection. You leave the room, unless your seat is kept. |
 | `LEAVE` | Leave the room, and give up your seat and its held messages. |
 
+`STAY` and `LEAVE` only count in capitals, and `LEAVE` and `QUIT` only with no words after them. Otherwise you get an `ERROR` that says how to write the command, nothing changes, and you stay in the room. The other commands may be in any case. So a pasted "Say hello" is still sent, and "STAY CONNECTED!" is still a new password.
+
 `ZONE` is a table in the folder, or a POSIX rule of your own such as `TZ=EST5EDT,M3.2.0,M11.1.0`. `HOURS` are on that clock, as in `Sun-Thu 09:00-18:00, Fri 09:00-13:00` or `Mon-Fri 22:00-06:00`.
 
 | You get | When |

@@ -46,11 +46,16 @@ pub fn parse_command(line: [u8]) -> Command {
     "RESUME" => :resume(parse_resume(arguments) else fail wrong_resume())
     "SAY" => :say(checked_message(arguments))
     "WHO" => :who
+    "STAY" if verb != "STAY" => fail Refusal {
+      reason: "write STAY PASSWORD, with STAY in capitals",
+    }
     "STAY" => :stay(parse_password(arguments) else fail Refusal {
       reason: "a password is one word of {min_password_size} to {max_password_size} bytes",
     })
-    "QUIT" => :quit
-    "LEAVE" => :leave
+    "QUIT" if arguments.is_blank() => :quit
+    "QUIT" => fail Refusal { reason: "write QUIT, with nothing after it" }
+    "LEAVE" if verb == "LEAVE" and arguments.is_blank() => :leave
+    "LEAVE" => fail Refusal { reason: "write LEAVE in capitals, with nothing after it" }
     else => fail Refusal { reason: "the commands are JOIN, RESUME, SAY, WHO, STAY, QUIT and LEAVE" }
   }
 }

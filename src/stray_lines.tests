@@ -55,3 +55,15 @@ test "whatever is pasted, I keep my connection, my seat and my password" (verbs:
     expect resume("back").starts_with("WELCOME ")
   })
 }
+
+test "the refusal says how to write the command, and spaces after one are no words" with scenarios {
+  with_dana_staying(() => {
+    expect send("dana", "Stay connected!\nleave\nQUIT now\n") == """
+      ERROR write STAY PASSWORD, with STAY in capitals
+      ERROR write LEAVE in capitals, with nothing after it
+      ERROR write QUIT, with nothing after it
+
+      """
+    expect send("dana", "{each("LEAVE", "Quit")}  \r\n") == "BYE\n"
+  })
+}
