@@ -90,6 +90,7 @@ Kept seats
 - If I was connected at a crash, my 60 days start when the broker does.
 - A connection that I've resumed elsewhere can't speak, change my password or give up my seat.
 - If the disk can't save a `STAY`, a `RESUME`, a kept seat's `LEAVE` or a message for a room that has a kept seat, that gets an `ERROR`. Other rooms don't use the disk.
+- An `ERROR` that says "may or may not have been saved" means just that. The disk failed partway, so after a crash the line may turn out to have counted.
 
 Limits
 - Nothing in a link or an e-mail address gets a note. It's known by "://", "www." or an ending of .com, .org, .net, .io or .il.

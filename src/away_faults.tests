@@ -119,6 +119,19 @@ test "whatever fails during a STAY or a LEAVE, the seat is either kept or gone" 
   })
 }
 
+test "whatever fails, a STAY or a LEAVE that's refused leaves my seat and my password"
+    with scenarios {
+  set_time_limit(120s)
+  with_dana_staying(() => {
+    command = each("STAY cedar-tree-8", "LEAVE")
+    reply = simulate(() => send("dana", "{command}\n"))
+    wait(1m)
+    if not (reply + receive("dana")).starts_with("ERROR ") { return }
+    if each(false, true) { restart() }
+    expect resume("back").starts_with("WELCOME ")
+  })
+}
+
 test "what can't be saved is refused, and other rooms go on" with scenarios {
   with_dana_staying(() => {
     _ = join("lee", "sales", "lee")
