@@ -1,4 +1,5 @@
 // A time that's given on two clocks is never shown as certain on just one of them.
+import sim
 import ./chat { advice_for, dana_reads, readings, sam_reads }
 
 const whose_clock = "unclear (whose clock?)"
@@ -40,4 +41,79 @@ test "an abbreviation's second clock counts, if it's known or ends in time" {
 test "a second clock's offset isn't a time of its own" {
   expect dana_reads("Tuesday at 10am ET ({each("UTC-05:00", "-05:00")})")
     == ["Tue 12 Jan 2027 17:00 IST"]
+}
+
+// Each of these is a clock when it follows a time.
+const clocks: List<Text> = [
+  "ET",
+  "Eastern Time",
+  "EST",
+  "EDT",
+  "Central Standard Time",
+  "Pacific",
+  "Jerusalem",
+  "IST",
+  "Israel time",
+  "in London",
+  "UTC",
+  "UTC-05:00",
+  "GMT-4",
+  "UTC+2",
+  "+03:00",
+  "your time",
+  "my time",
+  "Dana's time",
+  "Mike's time",
+  "Beijing time",
+  "India Standard Time",
+  "Central Africa Time",
+]
+
+type Clock = Int where 0 <= it < clocks.size
+
+// Expects the note of a call that may be on either clock, going by what it gets on each alone.
+fn expect_either_clock(message: Str, note: Str, call: Str, first: Str, second: Str) {
+  alone = [first, second].map(clock => dana_reads("{call} {clock}")[0])
+  if alone[0] == alone[1] {
+    expect (message, note) == (message, alone[0])
+    return
+  }
+
+  is_unknown = alone.any(each => readings(each).is_empty())
+  listed: List<Text> = if is_unknown { [] } else { alone.flat_map(each => readings(each)) }
+  expect (message, note.starts_with(whose_clock)) == (message, true)
+  expect (message, Set.of(readings(note))) == (message, Set.of(listed))
+}
+
+test "whichever two clocks follow a time, it's on both or is flagged" (
+  first: Clock,
+  second: Clock,
+) {
+  call = sim.one_of([
+    "Tuesday at 10am",
+    "July 6 at 16:00",
+    "March 17, 9-11 am",
+    "every Monday at 15:00",
+    "Thursday afternoon",
+    "10am on July 6",
+  ])
+
+  (one, other) = (clocks[first], clocks[second])
+
+  // With only a space between them, "Pacific Jerusalem" and "UTC +03:00" are each one name, and
+  // "UTC-05:00 UTC" is the end of a range.
+  runs_on = one == "Pacific"
+    or (one == "UTC" and other == "+03:00")
+    or (one is "UTC-05:00" | "GMT-4" | "UTC+2" and other.first_bytes(3) is "UTC" | "GMT")
+  pair = if runs_on { "{one} ({other})" } else { "{one} {other}" }
+  message = sim.one_of([
+    "{call} {one} ({other})",
+    "{call} ({one}) {other}",
+    "{call} [{one}] [{other}], OK?",
+    "{call} ({pair})",
+    "{call} {pair}.",
+  ])
+
+  [note] = dana_reads(message) else panic("not one note in {message}")
+  expect_either_clock(message, note, call, one, other)
 }
