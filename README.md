@@ -144,6 +144,14 @@ A time that names no clock is flagged `whose clock?`, with a reading for each me
 
 A time with "in" or "in the" and a capitalized word after it is flagged `whose clock?` with no reading, unless that's a known clock, a month, a weekday, Zoom, Teams, Meet, Slack or Room. Only the first word counts, so "in Google Meet" and "in Conference Room B" are flagged too. The "in" has to follow the time or its day. So "in Dallas at 10am", "10am on Zoom in Dallas", "in dallas", "TLV", "there" and a clock that's named in Hebrew leave the time on the sender's clock, with no flag.
 
+### Two clocks
+A time's clock may be followed by another, with only spaces or brackets between, as in "10:00 AM (UTC-05:00) Eastern Time". If they differ then, or at any occurrence, the time is flagged `whose clock?` with a reading for each. If they agree, it isn't. Either way, the note comes after the first. If the second isn't known but ends in "time", as in "10am CST (Beijing time)", the time is flagged with no reading.
+
+- Any other second name is passed over. So "10am IST (India)" stays on Israel's clock, and so do "10am IST (UTC+5.5)" and "10am IST (SGT)". A city such as Amsterdam only counts with "in" before it, or with "time" or no word after it.
+- So is one that's set off by anything else, as in "10am ET, Israel time" and "10am ET tomorrow (UTC+2)".
+- The rule doesn't ask what the name describes, so "10am ET (Israel 5pm)" is flagged too.
+- A day, a start or an end after the second clock isn't that time's. So write "Tuesday at 10am ET (UTC-5)", and not "10am ET (UTC-5) on Tuesday", which is flagged `which day?`.
+
 ### Range or move?
 After any form of move, push, shift, change, postpone or reschedule in its sentence, a range of times with "to" is flagged `range or move?`. Its readings are the range, and then the second time alone. The rule doesn't ask what the word describes, so "my shift is 9am to 5pm" is flagged too. Other words, such as "bump" or "switch", aren't noticed, and nor is one that comes after the range. "10am-11am" and "10am until 11am" are always ranges. "3pm to 2pm" is too long for a range, so each time has its own note.
 

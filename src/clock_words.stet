@@ -3,7 +3,7 @@ import tzdata
 import ./calendar { hour, minute }
 import ./day_words { parse_month, read_day }
 import ./recurrences { parse_weekday_or_plural, read_recurrence }
-import ./tokens { Found, Tokens }
+import ./tokens { Found, Tokens, max_list_size }
 
 pub type ClockName =
   | senders
@@ -83,6 +83,54 @@ fn read_one_clock(tokens: Tokens, at: Int) -> Found<ClockName>? {
   other_at = tokens.after(found.next, ["/", "or"]) else return found
   other = read_clock_name(tokens, other_at) else return found
   if other.value is :unknown { found } else { Found { value: :unknown, next: other.next } }
+}
+
+// Reads the clocks that come after a time's first, with only spaces or brackets between, as in
+// "(UTC-05:00) Eastern Time". There may be none.
+pub fn read_further_clocks(tokens: Tokens, start: Int) -> Found<List<ClockName>> {
+  var clocks = List<ClockName>(), end = start
+  while clocks.size < max_list_size and read_further_clock(tokens, end) is some(found) {
+    clocks.push(found.value)
+    end = found.next
+  }
+
+  Found { value: clocks, next: end }
+}
+
+fn read_further_clock(tokens: Tokens, start: Int) -> Found<ClockName>? {
+  var at = start
+  while tokens.text(at) is "(" | ")" | "[" | "]" { at += 1 }
+  if tokens.text(at) == "for" { return none }  // as in "I booked 3 pm ET for you"
+
+  offset = if tokens.text(at - 1) is "(" | "[" { read_bracketed_offset(tokens, at) } else { none }
+  found = (offset else read_plain_offset(tokens, at) else read_clock_name(tokens, at))
+    else return read_name_of_time(tokens, at)
+  if found.value is not :unknown { return found }
+
+  // "3 pm ET gives us time" names no second clock.
+  is_clause = at == start and not tokens.is_capitalized(at) and found.next > at + 2
+  if tokens.text(found.next - 1) == "time" and not is_clause { return found }
+
+  // With no word after it, a city isn't like the person of "3 pm ET Sofia will call".
+  name = List.filled_by(found.next - at, i => tokens.text(at + i)).join(" ")
+  if cities.get(name) is some(table) and not tokens.is_word(found.next) {
+    return Found { value: :place(table), next: found.next }
+  }
+
+  read_name_of_time(tokens, at)
+}
+
+// Reads a name that isn't known, however it starts, as in "Central America Standard Time".
+fn read_name_of_time(tokens: Tokens, at: Int) -> Found<ClockName>? {
+  start = tokens.skip(at, ["in", "st ."])
+  var end = start
+  while tokens.text(end) != "time" {
+    is_name = tokens.is_capitalized(end) and not everyday_words.has(tokens.text(end))
+    if not is_name and tokens.text(end) != "local" { return none }
+    end = tokens.next_word(end)
+  }
+
+  if end > start { Found { value: :unknown, next: end + 1 } } else { none }
 }
 
 // Reads a clock that isn't beside any time, as in "all times are ET". It takes clearer words than

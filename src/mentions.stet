@@ -3,7 +3,7 @@ part mention_limits
 
 import ./bounds { read_bounds_after, read_bounds_before }
 import ./calendar { Weekday }
-import ./clock_words { ClockName, read_distant_clock }
+import ./clock_words { ClockName, read_distant_clock, read_further_clocks }
 import ./day_parts { read_clock_of_part, without_first_of_two_parts }
 import ./day_runs { has_part_of_dates, has_time_on_part_of_dates, weekday_run }
 import ./day_words { SaidDay, is_everyday_word, parse_month, read_day }
@@ -55,16 +55,17 @@ data Located {
   phrase: Phrase,
   start: Int,
   end: Int,
-  clock: ClockName?,                // the one that it names
-  is_left_out: Bool,                // as "Friday at 9" is in "any day but Friday at 9"
-  is_modified: Bool,                // as "Friday" is in "a week from Friday"
-  is_offset: Bool,                  // as "3 pm" is in "an hour before 3 pm"
-  run: List<Weekday>?,              // the days of "Mon to Fri", if it only has one of them
-  left_out: List<Weekday> = [],     // the days that are left out of it
-  gaps: List<SaidLimit> = [],       // the dates that are
-  bounds: List<WrittenLimit> = [],  // its start and its end
-  takes_limits: Bool = false,       // if the words so far show that it may repeat
-  outer_end: Int,                   // past any limits that come straight after it
+  clock: ClockName?,                        // the one that it names
+  further_clocks: Found<List<ClockName>>?,  // those straight after that, which may disagree
+  is_left_out: Bool,                        // as "Friday at 9" is in "any day but Friday at 9"
+  is_modified: Bool,                        // as "Friday" is in "a week from Friday"
+  is_offset: Bool,                          // as "3 pm" is in "an hour before 3 pm"
+  run: List<Weekday>?,                      // the days of "Mon to Fri", if it only has one of them
+  left_out: List<Weekday> = [],             // the days that are left out of it
+  gaps: List<SaidLimit> = [],               // the dates that are
+  bounds: List<WrittenLimit> = [],          // its start and its end
+  takes_limits: Bool = false,               // if the words so far show that it may repeat
+  outer_end: Int,                           // past any limits that come straight after it
 }
 
 // What the rest of the message says about days and clocks.
@@ -85,7 +86,9 @@ pub fn find_mentions(message: Str) -> List<Mention> {
   var phrases = List<Located>(), context = Context {}, at = 0
   for i in 0..tokens.items.size { context.add_token(tokens, i) }
   while at < tokens.items.size {
-    if context.read_located(tokens, at, phrases) is some(located) {
+    // The 05:00 of "10 am ET (UTC-05:00)" is no time.
+    is_in_clock = phrases.last()?.further_clocks is some(clocks) and at < clocks.next
+    if not is_in_clock and context.read_located(tokens, at, phrases) is some(located) {
       context.add_phrase(located)
       at = located.outer_end
       phrases.push(located)
@@ -178,12 +181,14 @@ fn locate(
   }
 
   clock_of_part = read_clock_of_part(tokens, found)
+  clock_end = clock_of_part?.next else found.value.slots().first()?.clock_end
   located = Located {
     phrase: with_days_beside(tokens, start, found),
     start,
     end: clock_of_part?.next else end,
     outer_end: clock_of_part?.next else end,
     clock: clock_of_part?.value else found.value.slots().first()?.clock,
+    further_clocks: clock_end.map(at => read_further_clocks(tokens, at)),
     is_left_out: context.leaves_out(start),
     is_modified: is_cut_off
       or is_modified(tokens, outer_start, end)
@@ -394,7 +399,7 @@ fn Context.days_for_lone_time(self, located: Located) -> List<Day> {
 // With "your" beside it, or beside a time that it's joined to, it may be on anyone's.
 fn Context.clocks_for(self, located: Located, has_your: Bool) -> List<ClockName> {
   if not located.phrase.has_hours() { return [:senders] }
-  if located.clock is some(clock) { return [clock] }
+  if located.clock is some(clock) { return [clock] + (located.further_clocks?.value else []) }
   [if has_your { ClockName.anyones } else { :senders }] + @named_clocks
 }
 

@@ -12,6 +12,7 @@ pub data Slot {
   periods: List<Period>,
   is_bare: Bool,
   clock: ClockName? = none,
+  clock_end: Int? = none,         // the position after that clock, where another may be
   is_between_days: Bool = false,  // as "2 pm" is in "Monday at 1 pm or 2 pm or 3 pm on Friday"
   second_time: List<Int> = [],    // what the end of a range with "to" could mean alone
   may_leave_part: Bool = false,   // as "2" does in "move it on Monday morning from 10 to 2"
@@ -62,7 +63,8 @@ pub fn read_slots(tokens: Tokens, at: Int, max_count: Int = max_list_size) -> Fo
 pub fn with_clock(tokens: Tokens, slots: Found<List<Slot>>) -> Found<List<Slot>> {
   if slots.value.all(slot => slot.clock is not none) { return slots }
   clock = read_clock(tokens, slots.next) else return slots
-  Found { value: slots.value.map(slot => Slot { ..slot, clock: clock.value }), next: clock.next }
+  value = slots.value.map(slot => Slot { ..slot, clock: clock.value, clock_end: clock.next })
+  Found { value, next: clock.next }
 }
 
 // "To" only gets here if it doesn't make a range, as in "moved from 3 pm to 2 pm".

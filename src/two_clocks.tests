@@ -117,3 +117,28 @@ test "whichever two clocks follow a time, it's on both or is flagged" (
   [note] = dana_reads(message) else panic("not one note in {message}")
   expect_either_clock(message, note, call, one, other)
 }
+
+test "a city is a second clock if no word follows it, and a third clock counts too" {
+  expect dana_reads("July 6 at 10am {each("(UTC+00:00) Dublin, Edinburgh", "UTC (UTC+0) Dublin")}")
+    == ["{whose_clock}: Tue 6 Jul 2027 12:00 IDT; or Tue 6 Jul 2027 13:00 IDT"]
+}
+
+test "a second name that ends in time is flagged, however it starts" {
+  name = each("St. Louis", "Beijing local", "AUS Eastern Standard", "in Dallas", "new delhi")
+  expect dana_reads("Tuesday at 10am ET ({name} time)") == [whose_clock]
+}
+
+test "other words after a clock leave it as it is" {
+  rest = each(
+    "(India)",
+    "in Dallas",
+    "Sofia will call",
+    "for you",
+    "this time",
+    "gives us time to prepare",
+    "(DRAFT)",
+    ", Israel time",
+  )
+
+  expect dana_reads("Tuesday at 10am ET {rest}") == ["Tue 12 Jan 2027 17:00 IST"]
+}
