@@ -1,6 +1,6 @@
 // A time is never shown as certain when the words around it make it another time.
 import sim
-import ./chat { dana_reads, sam_is_told }
+import ./chat { dana_reads, readings, sam_is_told }
 
 const which_time = "unclear (which time?)"
 
@@ -44,4 +44,21 @@ test "before and after change nothing with no length" {
   words = each("Call me", "Send the minutes", "I have office hours", "It takes an hour. Do it")
   expect dana_reads("{words} {each("before", "after")} 3pm on Tuesday")
     == dana_reads("3pm on Tuesday")
+}
+
+test "a call that's put off by some minutes isn't shown that much early" {
+  message = "Let's push the call by 30 minutes to 4pm on Tuesday"
+  expect dana_reads(message) == [
+    "{which_time}: Tue 12 Jan 2027 22:30 IST, outside your hours; or Tue 12 Jan 2027 23:00 IST, outside your hours",
+  ]
+  expect sam_is_told(message) == ["UNCLEAR", "OFF dana", "OFF dana"]
+
+  [note] = dana_reads("Moved by 15 minutes to 10:15am every Monday") else panic("not one note")
+  expect note.starts_with(which_time)
+  expect readings(note) == dana_reads("Mondays at 10am") + dana_reads("Mondays at 10:15am")
+}
+
+test "minutes are counted back after at, and an hour or more never is" {
+  expect dana_reads("Tuesday at 10 minutes to 4pm") == dana_reads("Tuesday at 15:50")
+  expect dana_reads("Push it by 90 minutes to 4pm on Tuesday") == dana_reads("Tuesday at 16:00")
 }
