@@ -62,3 +62,34 @@ test "minutes are counted back after at, and an hour or more never is" {
   expect dana_reads("Tuesday at 10 minutes to 4pm") == dana_reads("Tuesday at 15:50")
   expect dana_reads("Push it by 90 minutes to 4pm on Tuesday") == dana_reads("Tuesday at 16:00")
 }
+
+type Minutes = Int where 1 <= it < 60
+
+test "wherever minutes come before to and a time, that time is a reading unless they follow at" (
+  minutes: Minutes,
+) {
+  (before, after) = sim.one_of([
+    ("We're delayed", "tomorrow"),
+    ("Put Tuesday by", ""),
+    ("Tuesday by", "Israel time"),
+    ("Tuesday afternoon, about", ""),
+    ("Later by an hour and", "on July 6"),
+    ("Back", "every Monday"),
+    ("Our weekly call slips", "on Monday"),
+    ("It's", "- 5pm on Tuesday"),
+    ("It's Tuesday from 2pm until", ""),
+    ("It's Tuesday at noon or", ""),
+    ("Move it on Tuesday from 2pm to", ""),
+    ("Move it on Tuesday from", "to 5pm"),
+  ])
+
+  counted = "3:{(60 - minutes).zero_pad(2)}pm"
+  note = dana_reads("{before} {minutes} minutes to 4pm {after}").last() else panic("no note")
+  meant = [counted, "4pm"].flat_map(
+    time => readings(dana_reads("{before} {time} {after}").last() else panic("no note"))
+  )
+
+  expect (before, note.starts_with("unclear (which time?")) == (before, true)
+  expect (before, Set.of(readings(note))) == (before, Set.of(meant))
+  expect dana_reads("Tuesday at {minutes} minutes to 4pm") == dana_reads("Tuesday at {counted}")
+}
