@@ -43,6 +43,7 @@ Times
 - In "3 or 4 pm", the first time takes the pm only if it's then up to three hours before the second. So the 9 of "9 or 6 pm" is flagged. So is "12:30 in the morning".
 - A range is as short as its words allow, so "11-1 pm" starts at 11:00.
 - The new time of a move takes its am or pm from the old one only if it's then up to three hours later. Otherwise it's read alone, on the same day, so the 10 of "from 11 am to 10" is flagged.
+- If "N minutes to" is flagged at both ends of a range, its readings count back at both or at neither.
 - Working hours and ranges include their start but not their end. Holidays aren't known.
 - The sender is among those who may be reported as off work.
 

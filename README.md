@@ -158,6 +158,8 @@ After any form of move, push, shift, change, postpone or reschedule in its sente
 ### Which time?
 A phrase straight after a length of time and "before" or "after" is flagged `which time?` with no reading, as in "an hour before 3pm" and "two days after Monday". Under an hour of "minutes" straight before a time of day is worked out, as in "15 minutes before 3pm". The rule doesn't ask what the length describes, so "free for an hour after 3pm" is flagged too. "An hour before the 3pm call", "an hour ahead of 3pm" and "shortly before 3pm" are noted as 3pm.
 
+"N minutes to" is only counted back from a time straight after "at", as in "at 10 minutes to 4pm". Anywhere else, under an hour of them is flagged `which time?`, so "push it by 30 minutes to 4pm" reads as 15:30 or 16:00. The rule doesn't ask what the minutes describe, so "it's 10 minutes to 4pm" and "at about 10 minutes to 4pm" are flagged too. "Quarter to" and "at ten to" are always counted back, and "30 mins to 4pm" and "90 minutes to 4pm" never are.
+
 ### Which week?
 If a message has "the week of", "Week of Jan 25", "week commencing" or "w/c", a bare weekday in it is flagged `which day?`, and the week isn't worked out. The same goes for one that's right beside "in two weeks". Beside a later date that's on that weekday, as in "Jan 19, Tuesday at 10am", it's flagged with both dates. Words further off don't move it. After "I'm away until Jan 20.", "Tuesday at 10am" is still the coming Tuesday, with no flag.
 

@@ -93,3 +93,14 @@ test "wherever minutes come before to and a time, that time is a reading unless 
   expect (before, Set.of(readings(note))) == (before, Set.of(meant))
   expect dana_reads("Tuesday at {minutes} minutes to 4pm") == dana_reads("Tuesday at {counted}")
 }
+
+test "either time takes its am or pm from the words after it" {
+  rest = each("in the afternoon", "or 5pm")
+  expect dana_reads("Tuesday by 30 minutes to 4 {rest}")[0]
+    == dana_reads("Tuesday by 30 minutes to 4pm")[0]
+}
+
+test "other ways to count back aren't flagged" {
+  words = each("by a quarter to", "by quarter to", "by 15 minutes before", "at fifteen minutes to")
+  expect dana_reads("Tuesday {words} 4pm") == dana_reads("Tuesday at 15:45")
+}

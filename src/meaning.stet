@@ -53,6 +53,25 @@ pub fn needs_note(mention: Mention, occasion: Occasion) -> Bool {
 }
 
 pub fn interpret(mention: Mention, occasion: Occasion) -> Meaning {
+  spec as_counted = interpret_counted(mention, occasion)
+  claim if mention.if_uncounted.is_empty() { result == as_counted }
+
+  // If its minutes may not count back, it's flagged, and lists the readings of every way, or none.
+  claim if not mention.if_uncounted.is_empty() {
+    result is :flagged(_, _)
+      and is_either(
+        result,
+        [as_counted] + mention.if_uncounted.map(other => interpret_as(other, mention, occasion)),
+      )
+  }
+
+  counted = interpret_counted(mention, occasion)
+  if mention.if_uncounted.is_empty() { return counted }
+  others = mention.if_uncounted.map(other => interpret_as(other, mention, occasion))
+  either(:which_time, [counted] + others)
+}
+
+fn interpret_counted(mention: Mention, occasion: Occasion) -> Meaning {
   spec as_said = interpret_as(mention.subject, mention, occasion)
   claim if mention.if_moved is none { result == as_said }
 

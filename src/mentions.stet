@@ -1,6 +1,7 @@
 // Finds every date and time in a message, and checks each against the words around it.
 part mention_limits
 
+import arrays
 import ./bounds { read_bounds_after, read_bounds_before }
 import ./calendar { Weekday }
 import ./clock_words { ClockName, read_distant_clock, read_further_clocks }
@@ -42,7 +43,8 @@ pub data Mention {
   quote: Text,
   position: Size,
   subject: Subject,
-  if_moved: Subject? = none,  // the second time alone, if its range may be a move
+  if_moved: Subject? = none,         // the second time alone, if its range may be a move
+  if_uncounted: List<Subject> = [],  // the same two, if "30 minutes to" may not count back
   clocks: List<ClockName>,
   left_out: List<Weekday> = [],
   limits: List<SaidLimit> = [],
@@ -116,14 +118,24 @@ pub fn find_mentions(message: Str) -> List<Mention> {
     for index, located in list {
       (quote, position) = words_at(chars, tokens, located.start, located.word_end(tokens))
       clocks = context.clocks_for(located, has_your)
-      moved = subjects(as_move(tokens, located), context, has_recurring)
-      for i, subject in subjects(located, context, has_recurring) {
+      uncounted = as_uncounted(located)
+      [said, moved, later, later_moved] = arrays.map(
+        [located, as_move(tokens, located), uncounted, as_move(tokens, uncounted)],
+        way => subjects(way, context, has_recurring),
+      )
+
+      for i, subject in said {
         if mentions.size == max_mentions { fail TooManyMentions {} }
         mentions.push(Mention {
           quote,
           position,
           subject: if located.is_offset { :unknown_time } else { subject },
           if_moved: if located.is_offset or moved[i] == subject { none } else { moved[i] },
+          if_uncounted: if located.is_offset or later[i] == subject {
+            []
+          } else {
+            [later[i], later_moved[i]]
+          },
           clocks: if subject is :whole_day(_) { [:senders] } else { clocks },
           left_out: located.left_out,
           limits: context.limits_for(list, index),
@@ -211,6 +223,12 @@ fn Context.may_miss_weeks(self, tokens: Tokens, start: Int, end: Int) -> Bool {
 fn as_move(tokens: Tokens, located: Located) -> Located {
   if not follows_move_word(tokens, located.start) { return located }
   slots = located.phrase.slots().map(slot => slot.moved())
+  Located { ..located, phrase: located.phrase.with_slots(slots) }
+}
+
+// Returns the phrase with the minutes of "by 30 minutes to 4 pm" taken as a length of time.
+fn as_uncounted(located: Located) -> Located {
+  slots = located.phrase.slots().map(slot => slot.uncounted())
   Located { ..located, phrase: located.phrase.with_slots(slots) }
 }
 

@@ -16,6 +16,16 @@ pub data Slot {
   is_between_days: Bool = false,  // as "2 pm" is in "Monday at 1 pm or 2 pm or 3 pm on Friday"
   second_time: List<Int> = [],    // what the end of a range with "to" could mean alone
   may_leave_part: Bool = false,   // as "2" does in "move it on Monday morning from 10 to 2"
+  if_uncounted: Uncounted? = none,
+}
+
+// A slot's `periods` and `second_time`, if the minutes of "by 30 minutes to 4 pm" aren't counted
+// back.
+pub data Uncounted { periods: List<Period>, second_time: List<Int> = [] }
+
+pub fn Slot.uncounted(self) -> Slot {
+  Uncounted { periods, second_time } = @if_uncounted else return self
+  Slot { ..self, periods, second_time }
 }
 
 pub fn Slot.is_range(self) -> Bool { @periods.any(period => period.length > 0) }
@@ -26,7 +36,7 @@ pub fn Slot.moved(self) -> Slot {
   if @second_time.is_empty() { return self }
   is_far = @periods.any(period => period.length > near_enough)
   starts = if is_far { @second_time } else { @periods.map(period => period.start + period.length) }
-  Slot { ..self, periods: starts.map(start => Period { start, length: 0 }), may_leave_part: is_far }
+  Slot { ..self, periods: without_ends(starts), may_leave_part: is_far }
 }
 
 const near_enough = 3 * hour
@@ -78,15 +88,40 @@ fn read_slot(tokens: Tokens, at: Int) -> Found<Slot>? {
   start = try read_time_of_day(tokens, at)
   is_between = tokens.text(at - 1) == "between"
   range_end = read_range_end(tokens, start.next, is_between)
-  if range_end is some(end) and periods_between(start.value, end.value) is some(periods) {
-    is_bare = start.value.is_bare and end.value.is_bare
-    second_time: List<Int> = if tokens.text(start.next) == "to" { end.value.seconds } else { [] }
-    return Found { value: Slot { periods, is_bare, second_time }, next: end.next }
+  if range_end is some(end)
+      and range(start.value, end.value, tokens.text(start.next) == "to") is some(slot) {
+    return Found { value: slot, next: end.next }
   }
 
-  periods = start.value.seconds.map(second => Period { start: second, length: 0 })
-  Found { value: Slot { periods, is_bare: start.value.is_bare }, next: start.next }
+  SaidTime { seconds, is_bare, if_uncounted } = start.value
+  slot = Slot {
+    periods: without_ends(seconds),
+    is_bare,
+    if_uncounted: if_uncounted.map(others => Uncounted { periods: without_ends(others) }),
+  }
+
+  Found { value: slot, next: start.next }
 }
+
+fn range(start: SaidTime, end: SaidTime, has_to: Bool) -> Slot? {
+  var slot = Slot {
+    periods: try periods_between(start.seconds, end.seconds),
+    is_bare: start.is_bare and end.is_bare,
+    second_time: if has_to { end.seconds } else { [] },
+  }
+
+  if start.if_uncounted is not none or end.if_uncounted is not none {
+    slot.if_uncounted = Uncounted {
+      periods: periods_between(start.uncounted(), end.uncounted())
+        else without_ends(start.uncounted()),
+      second_time: if has_to { end.uncounted() } else { [] },
+    }
+  }
+
+  slot
+}
+
+fn without_ends(starts: [Int]) -> List<Period> { starts.map(start => Period { start, length: 0 }) }
 
 fn read_range_end(tokens: Tokens, at: Int, is_between: Bool) -> Found<SaidTime>? {
   if read_plain_offset(tokens, at) is not none { return none }
@@ -106,16 +141,16 @@ fn read_time_of_day(tokens: Tokens, at: Int) -> Found<SaidTime>? {
   time = try read_time(tokens, at)
   part_at = tokens.after(time.next, ["in the", "at"]) else return time
   part = DayPart.from_name(tokens.text(part_at)) else return time
-  seconds = time.value.seconds.flat_map(second => part.places_for(second))
-  if seconds.is_empty() { return time }
-  Found { value: SaidTime { seconds: sorted_once(seconds), is_bare: false }, next: part_at + 1 }
+  seconds = part.places_among(time.value.seconds) else return time
+  if_uncounted = time.value.if_uncounted.map(others => part.places_among(others) else others)
+  Found { value: SaidTime { seconds, is_bare: false, if_uncounted }, next: part_at + 1 }
 }
 
 // A range is as short as its words allow, so "11-1 pm" starts in the morning.
-fn periods_between(start: SaidTime, end: SaidTime) -> List<Period>? {
+fn periods_between(starts: [Int], ends: [Int]) -> List<Period>? {
   var periods = List<Period>()
-  for first in start.seconds {
-    for last in end.seconds {
+  for first in starts {
+    for last in ends {
       length = (last - first).floor_mod(day)
       runs_backward = last < first and length > 16 * hour
       if length > 0 and not runs_backward { periods.push_unique(Period { start: first, length }) }
@@ -130,12 +165,20 @@ fn periods_between(start: SaidTime, end: SaidTime) -> List<Period>? {
 // shortly before it, unlike the 9 of "9 or 6 pm".
 fn Slot.leading_up_to(self, following: Slot) -> Slot {
   [only] = following.periods else return self
-  near = @periods.filter(period => 0 < only.start - period.start <= near_enough)
-  if near.is_empty() {
-    self
-  } else {
-    Slot { ..self, periods: near, is_bare: @is_bare and following.is_bare }
+  Slot {
+    ..self,
+    periods: shortly_before(@periods, only) else return self,
+    is_bare: @is_bare and following.is_bare,
+    if_uncounted: @if_uncounted.map(other => Uncounted {
+      ..other,
+      periods: shortly_before(other.periods, only) else other.periods,
+    }),
   }
+}
+
+fn shortly_before(periods: [Period], later: Period) -> List<Period>? {
+  near = periods.filter(period => 0 < later.start - period.start <= near_enough)
+  if near.is_empty() { none } else { near }
 }
 
 // Keeps the meanings that suit a part of the day, as in "tomorrow morning at 9".
@@ -155,10 +198,11 @@ fn DayPart.places_for(self, second: Int) -> List<Int> {
   [second, second + day].filter(place => @from_hour * hour <= place < @to_hour * hour)
 }
 
-fn sorted_once(take seconds: List<Int>) -> List<Int> {
-  seconds.sort()
-  seconds.dedup()
-  seconds
+// Returns none if the part of the day has no place for any of them.
+fn DayPart.places_among(self, seconds: [Int]) -> List<Int>? {
+  var places = seconds.flat_map(second => @places_for(second)).sorted()
+  places.dedup()
+  if places.is_empty() { none } else { places }
 }
 
 pub const words_after_times: [Str; 27] = [
