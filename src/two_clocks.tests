@@ -142,3 +142,21 @@ test "other words after a clock leave it as it is" {
 
   expect dana_reads("Tuesday at 10am ET {rest}") == ["Tue 12 Jan 2027 17:00 IST"]
 }
+
+test "one call on both clocks isn't shown as two calls" {
+  expect dana_reads("Call on Tuesday at 10am, 5pm your time") == [
+    "{whose_clock}: Tue 12 Jan 2027 10:00 IST; or Tue 12 Jan 2027 17:00 IST",
+    "Tue 12 Jan 2027 17:00 IST",
+  ]
+  expect sam_reads("Tuesday at 17:00, 10am ET") == [
+    "{whose_clock}: Tue 12 Jan 2027 10:00 EST; or Tue 12 Jan 2027 17:00 EST, outside your hours",
+    "Tue 12 Jan 2027 10:00 EST",
+  ]
+}
+
+test "times share a clock that's the sender's, or that comes after an or" {
+  expect dana_reads("Tuesday at 10am, 11am ET")
+    == ["Tue 12 Jan 2027 17:00 IST", "Tue 12 Jan 2027 18:00 IST, outside your hours"]
+  expect dana_reads("Tuesday at 10am, 11am or 2pm your time")
+    == ["10:00", "11:00", "14:00"].map(time => "Tue 12 Jan 2027 {time} IST")
+}
