@@ -160,3 +160,33 @@ test "times share a clock that's the sender's, or that comes after an or" {
   expect dana_reads("Tuesday at 10am, 11am or 2pm your time")
     == ["10:00", "11:00", "14:00"].map(time => "Tue 12 Jan 2027 {time} IST")
 }
+
+test "in any list, a time is only sure to be on the last one's clock after and or or" (at: Clock) {
+  clock = clocks[at]
+  times = ["8am", "10-11 am", "14:30", "5pm"][Sim.below(3)..].map(time => "{time}")
+  (earlier, last) = (times[..times.size - 1], times[times.size - 1])
+  joiner = sim.one_of([", ", ", ", ",", " or ", " and ", ", or ", ", and "])
+  list = "{earlier.join(sim.one_of([", ", " or "]))}{joiner}{last}"
+  day = sim.one_of(["Tuesday", "July 6", "every Monday"])
+  message = sim.one_of([
+    "{day} at {list} {clock}",
+    "{day} at {list} ({clock})",
+    "{list} {clock} {day}",
+    "{list} {day} {clock}",
+  ])
+
+  // A name that runs on ends its phrase, so a day after it is on its own.
+  if message.contains("Africa Time {day}") { return }
+  notes = dana_reads(message)
+  expect (message, notes.size) == (message, times.size)
+  for i, time in times {
+    is_own = time == last or joiner.trim() != ","
+    expect_either_clock(
+      message,
+      notes[i],
+      "{day} at {time}",
+      if is_own { clock } else { "my time" },
+      clock,
+    )
+  }
+}
