@@ -152,6 +152,8 @@ A time's clock may be followed by another, with only spaces or brackets between,
 - The rule doesn't ask what the name describes, so "10am ET (Israel 5pm)" is flagged too.
 - A day, a start or an end after the second clock isn't that time's. So write "Tuesday at 10am ET (UTC-5)", and not "10am ET (UTC-5) on Tuesday", which is flagged `which day?`.
 
+"10am, 5pm your time" may be one call on both clocks. So if only a comma comes before the last of several times, and that one names a clock, each earlier one that names none is flagged `whose clock?`, unless that clock agrees with the sender's. Its readings are on those two, and the last time keeps its note and its day. The rule doesn't ask whether they come to one instant, so "9am, 10am, 11am your time" is flagged too. With "and", "or" or "to" before the last, they all share its clock with no flag, even in "10am or 11am, 5pm or 6pm your time". "10am - 5pm your time" is a range on that clock.
+
 ### Range or move?
 After any form of move, push, shift, change, postpone or reschedule in its sentence, a range of times with "to" is flagged `range or move?`. Its readings are the range, and then the second time alone. The rule doesn't ask what the word describes, so "my shift is 9am to 5pm" is flagged too. Other words, such as "bump" or "switch", aren't noticed, and nor is one that comes after the range. "10am-11am" and "10am until 11am" are always ranges. "3pm to 2pm" is too long for a range, so each time has its own note.
 

@@ -117,7 +117,6 @@ pub fn find_mentions(message: Str) -> List<Mention> {
     has_your = list.any(located => has_your_beside(tokens, located))
     for index, located in list {
       (quote, position) = words_at(chars, tokens, located.start, located.word_end(tokens))
-      clocks = context.clocks_for(located, has_your)
       uncounted = as_uncounted(located)
       [said, moved, later, later_moved] = arrays.map(
         [located, as_move(tokens, located), uncounted, as_move(tokens, uncounted)],
@@ -136,7 +135,11 @@ pub fn find_mentions(message: Str) -> List<Mention> {
           } else {
             [later[i], later_moved[i]]
           },
-          clocks: if subject is :whole_day(_) { [:senders] } else { clocks },
+          clocks: if subject is :whole_day(_) {
+            [:senders]
+          } else {
+            context.clocks_for(located, i, has_your)
+          },
           left_out: located.left_out,
           limits: context.limits_for(list, index),
         })
@@ -415,10 +418,19 @@ fn Context.days_for_lone_time(self, located: Located) -> List<Day> {
 
 // A time with no clock beside it is on the sender's, or perhaps on another that the message names.
 // With "your" beside it, or beside a time that it's joined to, it may be on anyone's.
-fn Context.clocks_for(self, located: Located, has_your: Bool) -> List<ClockName> {
+fn Context.clocks_for(self, located: Located, subject: Size, has_your: Bool) -> List<ClockName> {
   if not located.phrase.has_hours() { return [:senders] }
-  if located.clock is some(clock) { return [clock] + (located.further_clocks?.value else []) }
-  [if has_your { ClockName.anyones } else { :senders }] + @named_clocks
+  unnamed = if has_your { ClockName.anyones } else { :senders }
+  clock = located.clock else return [unnamed] + @named_clocks
+  named = [clock] + (located.further_clocks?.value else [])
+  if located.may_be_on_other_clock(subject) { [unnamed] + named } else { named }
+}
+
+// In "10 am, 5 pm your time", the first time may be the same call on another clock. A phrase's
+// subjects go through its times for each of its days.
+fn Located.may_be_on_other_clock(self, subject: Size) -> Bool {
+  slots = @phrase.slots()
+  slots.last() is some(last) and last.follows_comma and subject % slots.size < slots.size - 1
 }
 
 // Whether a time that names no clock is like "your 10 am", "10 am yours" or "10 am (your end)".
@@ -426,7 +438,8 @@ fn has_your_beside(tokens: Tokens, located: Located) -> Bool {
   end = located.word_end(tokens)
   is_beside = [located.start - 1, end].any(at => tokens.text(at) is "your" | "yours")
     or tokens.after(tokens.skip(end, [",", "("]), ["your end", "your side"]) is not none
-  is_beside and located.phrase.has_hours() and located.clock is none
+  (is_beside and located.phrase.has_hours() and located.clock is none)
+    or (tokens.text(located.start - 1) == "your" and located.may_be_on_other_clock(0))
 }
 
 // After "next week is better", "Monday" needn't be the coming one. Nor need it near "every week",

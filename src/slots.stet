@@ -13,6 +13,7 @@ pub data Slot {
   is_bare: Bool,
   clock: ClockName? = none,
   clock_end: Int? = none,         // the position after that clock, where another may be
+  follows_comma: Bool = false,    // with no "and" or "or", as "5 pm" does in "10 am, 5 pm ET"
   is_between_days: Bool = false,  // as "2 pm" is in "Monday at 1 pm or 2 pm or 3 pm on Friday"
   second_time: List<Int> = [],    // what the end of a range with "to" could mean alone
   may_leave_part: Bool = false,   // as "2" does in "move it on Monday morning from 10 to 2"
@@ -80,8 +81,10 @@ pub fn with_clock(tokens: Tokens, slots: Found<List<Slot>>) -> Found<List<Slot>>
 // "To" only gets here if it doesn't make a range, as in "moved from 3 pm to 2 pm".
 fn read_further_slot(tokens: Tokens, at: Int) -> Found<Slot>? {
   if tokens.is_inside_something(at) { return none }
-  slot = try read_slot(tokens, try tokens.after(at, [", or", ", and", ",", "or", "and", "to"]))
-  if slot.value.is_bare and not may_follow_bare_time(tokens, slot.next) { none } else { slot }
+  start = try tokens.after(at, [", or", ", and", ",", "or", "and", "to"])
+  Found { value: slot, next } = try read_slot(tokens, start)
+  if slot.is_bare and not may_follow_bare_time(tokens, next) { return none }
+  Found { value: Slot { ..slot, follows_comma: tokens.text(start - 1) == "," }, next }
 }
 
 fn read_slot(tokens: Tokens, at: Int) -> Found<Slot>? {

@@ -190,3 +190,13 @@ test "in any list, a time is only sure to be on the last one's clock after and o
     )
   }
 }
+
+test "each day of such a list has both of its times" {
+  expect dana_reads("Tuesday or Wednesday at 10am, 5pm your time")
+    == ["Tuesday", "Wednesday"].flat_map(day => dana_reads("{day} at 10am, 5pm your time"))
+}
+
+test "with your before it, the first time may be on the reader's clock" {
+  expect sam_reads("Your 10am, 5pm my time on Tuesday")
+    == sam_reads("Your 10am on Tuesday") + sam_reads("5pm on Tuesday")
+}
