@@ -1,6 +1,6 @@
 // A time is never shown as certain on a clock other than the one that its sender named.
 import sim
-import ./chat { readings, said, sam_reads }
+import ./chat { dana_reads, readings, said, sam_is_told, sam_reads }
 import ./samples { dana }
 
 const whose_clock = "unclear (whose clock?)"
@@ -241,3 +241,18 @@ test "a known clock after in keeps its readings" {
 }
 
 test "a place doesn't make a time of two numbers" { expect sam_reads("We won 3-1 in Dallas") == [] }
+
+test "someone else's time isn't taken for the reader's" {
+  message = each(
+    "Our customer in Chicago can do Tuesday at 10am their time",
+    "Mike in London says Tuesday at 10am his time",
+  )
+
+  expect dana_reads(message) == [whose_clock] and sam_is_told(message) == ["UNCLEAR"]
+}
+
+test "your time is, and time that's wasted is no clock" {
+  expect dana_reads("Tuesday at 10am your time") == ["Tue 12 Jan 2027 10:00 IST"]
+  expect dana_reads("Call Tuesday at 10am, I don't want to waste his time")
+    == ["Tue 12 Jan 2027 17:00 IST"]
+}
