@@ -256,3 +256,26 @@ test "your time is, and time that's wasted is no clock" {
   expect dana_reads("Call Tuesday at 10am, I don't want to waste his time")
     == ["Tue 12 Jan 2027 17:00 IST"]
 }
+
+test "wherever it stands, the time of someone who isn't named is a stranger's" (is_shouted: Bool) {
+  whose = sim.one_of(["their", "his", "her"])
+  call = sim.one_of(["Tuesday at 10am", "3-4 pm tomorrow", "Mondays at 15:00", "Friday morning"])
+  message = sim.one_of([
+    "{call} WHOSE",
+    "{call} (WHOSE)",
+    "{call}, WHOSE",
+    "{call} - WHOSE",
+    "{call} in WHOSE",
+    "{call} ET (WHOSE)",
+    "{call} WHOSE (Chicago)",
+    "{call} on Zoom, WHOSE",
+    "{call} or Jan 20 at noon WHOSE",
+    "All times are in WHOSE. {call}?",
+    "Thank Lee for WHOSE. {call}?",
+  ])
+
+  clock = "{whose} {sim.one_of(["time", "local time", "time zone", "timezone"])}"
+  unnamed = message.replace("WHOSE", if is_shouted { clock.upper_ascii() } else { clock })
+  expect (unnamed, dana_reads(unnamed))
+    == (unnamed, dana_reads(message.replace("WHOSE", "mike's time")))
+}
