@@ -142,6 +142,8 @@ Weekdays after "except", "apart from", "excluding", "other than", "but not", "ev
 ### Whose clock?
 A time that names no clock is flagged `whose clock?`, with a reading for each member's, if "your" or "yours" stands directly before or after its phrase. So are the times that "and" or "or" joins to it. The rule doesn't ask what the word describes, so "your 10am talk" is flagged too. "Your" further off isn't noticed, apart from ", your end", "(your side)", "at your end" and "on your clock", and nor are "their" and "Dana's" without "time". A place may be written with hyphens, as in "Tel-Aviv time".
 
+"Their time", "his time" and "her time" are flagged `whose clock?` with no reading, as "Mike's time" is if no member has that name. The broker doesn't work out who is meant, even if the message says where they are. Further off, those words flag each time that names no clock, unless they follow for, of, appreciate, take, value or waste.
+
 A time with "in" or "in the" and a capitalized word after it is flagged `whose clock?` with no reading, unless that's a known clock, a month, a weekday, Zoom, Teams, Meet, Slack or Room. Only the first word counts, so "in Google Meet" and "in Conference Room B" are flagged too. The "in" has to follow the time or its day. So "in Dallas at 10am", "10am on Zoom in Dallas", "in dallas", "TLV", "there" and a clock that's named in Hebrew leave the time on the sender's clock, with no flag.
 
 ### Two clocks

@@ -10,6 +10,7 @@ pub type ClockName =
   | readers
   | anyones
   | members(name: Text)
+  | someone_elses  // as in "their time"
   | offset(seconds: Int)
   | place(table: Text)
   | abbreviation(Abbreviation)
@@ -141,7 +142,7 @@ pub fn read_distant_clock(tokens: Tokens, at: Int) -> ClockName? {
     :offset(_) => tokens.text(at) != "z" or tokens.is_all_capitals(at)
     :abbreviation(_) => true
     :place(_) => is_place_as_clock(tokens, at, found.next)
-    :readers | :members(_) =>
+    :readers | :members(_) | :someone_elses =>
       tokens.text(at - 1) is not ("for" | "of" | "appreciate" | "take" | "value" | "waste")
     :unknown => other_abbreviations.has(tokens.text(at)) or is_name_of_time(tokens, at, found.next)
     :senders | :anyones | :unknown_place => false
@@ -247,7 +248,8 @@ fn read_persons_clock(tokens: Tokens, at: Int) -> Found<ClockName>? {
   next = try tokens.after(at + 1, ["local time", "time zone", "timezone", "time"])
   match tokens.text(at) {
     "my" | "our" => Found { value: :senders, next }
-    "your" | "their" | "his" | "her" => Found { value: :readers, next }
+    "your" => Found { value: :readers, next }
+    "their" | "his" | "her" => Found { value: :someone_elses, next }
     "local" => Found { value: :anyones, next }
     else => none
   }

@@ -31,7 +31,14 @@ pub fn table_needed(name: ClockName) -> Text? {
   match name {
     :place(table) => table
     :abbreviation(known) => known.table
-    :senders | :readers | :anyones | :members(_) | :offset(_) | :unknown | :unknown_place => none
+    :senders
+      | :readers
+      | :anyones
+      | :members(_)
+      | :someone_elses
+      | :offset(_)
+      | :unknown
+      | :unknown_place => none
   }
 }
 
@@ -59,7 +66,7 @@ fn clocks_for(name: ClockName, occasion: Occasion) -> List<NamedClock> {
     :offset(seconds) => [fixed_clock(seconds)]
     :place(table) => [NamedClock { name: table, zone: occasion.tables.get(table) else return [] }]
     :abbreviation(known) => clocks_abbreviated(known, occasion)
-    :unknown | :unknown_place => []
+    :someone_elses | :unknown | :unknown_place => []
   }
 }
 
