@@ -19,12 +19,21 @@ type Action =
 
 type Actions = List<Action> where it.size <= 24
 
-// They're always at work, so that no line depends on the time. `noon` is 12:00 UTC on that clock.
+// They're at work all afternoon, so that no line depends on the time. `noon` is 12:00 UTC on that
+// clock.
 table Place | profile: Str                         | noon: Str {
   home      | "UTC Mon-Sun 00:00-24:00"            | "12:00 UTC"
   respelled | "UTC Sun-Sat 00:00-24:00"            | "12:00 UTC"
+  daytime   | "UTC Mon-Sun 06:00-22:00"            | "12:00 UTC"
   abroad    | "Asia/Jerusalem Mon-Sun 00:00-24:00" | "14:00 IST"
   nowhere   | "Mars/Base Mon-Sun 00:00-24:00"      | ""
+}
+
+// How the SENT line ends, if a note that was made for one place is read at another.
+fn warning(made_for: Place, now: Place) -> Text {
+  zone = made_for.profile.cut(' ').0
+  if zone != now.profile.cut(' ').0 { return "notes on your old clock, {zone}" }
+  if (made_for == :daytime) != (now == :daytime) { "notes for your old hours" } else { "" }
 }
 
 // `connection` is none while they're away.
@@ -91,6 +100,12 @@ fn Model.resume(edit self, client: Client, password: Password, wanted: Place? = 
   }
 
   place = wanted else @seats[at].place
+  for line in reply.lines() {
+    if line.starts_with("SENT ") {
+      expect (line.cut_text("; ").1 else "") == warning(@seats[at].place, place)
+    }
+  }
+
   if place != @seats[at].place { news.push("MOVED {client.name} {place.profile}") }
   if not news.is_empty() { @expect_news(news.join("\n"), except: client) }
   @seats[at] = Seated { client, connection, password, place }

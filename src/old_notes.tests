@@ -1,6 +1,6 @@
 // If a held note was made for a clock or hours that I no longer have, I'm told so.
-import server/scenarios { write_file }
-import ./away { sam_says }
+import server/scenarios { close, wait, write_bytes, write_file }
+import ./away { catch_up, restart, sam_says, sam_says_long }
 import ./away_moved { los_angeles, resume_in, welcome_in_israel, with_dana_away }
 import ./scenes { israel, receive, send, zone_file }
 
@@ -45,5 +45,53 @@ test "Havana's summer time isn't taken for Chicago's" with scenarios {
       "SENT Sat 9 Jan 2027 07:00 CST; notes on your old clock, America/Havana",
       "MSG sam July 6 at 10am ⟦Tue 6 Jul 2027 10:00 CDT⟧",
     ]
+  })
+}
+
+// Those with the same `hours` are at work at the same times, however that's written.
+table Profile | zone: Str             | written: Str          | hours: Int {
+  joined      | "Asia/Jerusalem"      | "Sun-Thu 09:00-18:00" | 1
+  respelled   | "Asia/Jerusalem"      | "mon-thu 09:00-18:00, Sun 09:00-13:00, Sun 12:00-18:00" | 1
+  fridays     | "Asia/Jerusalem"      | "Sun-Fri 09:00-18:00" | 2
+  inside_out  | "Asia/Jerusalem"      | "Sun-Wed 18:00-09:00, Thu-Sat 18:00-18:30, Thu-Sat 18:30-09:00, Fri-Sat 09:00-18:00" | 3
+  west        | "America/Los_Angeles" | "Sun-Thu 09:00-18:00" | 1
+  india       | "TZ=IST-5:30"         | "Sun-Fri 09:00-18:00" | 2
+}
+
+test "through any moves, a held note warns me just if I no longer have what it was made for" (
+  moves: [Profile; 3],
+  restarts: Bool,
+) with scenarios {
+  set_time_limit(120s)
+  with_dana_away(() => {
+    sam_says_long(50)  // These fill three connections that aren't read, so the rest stay held.
+    for profile in moves {
+      sam_says("July 6 at 10am")
+      sam_says("⟦no note⟧")
+      _ = write_bytes(
+        "stalled",
+        "RESUME support dana olive-tree-7 {profile.zone} {profile.written}\n",
+        0s,
+      )
+      wait(1s)
+      close("stalled")
+    }
+
+    if restarts { restart() }
+    now = moves[2]
+    expected = [Profile.joined, moves[0], moves[1]].flat_map(made_for => {
+      warning = if made_for.zone != now.zone {
+        "notes on your old clock, {made_for.zone}"
+      } else if made_for.hours != now.hours {
+        "notes for your old hours"
+      } else {
+        ""
+      }
+
+      List<Text>() + [warning, ""]
+    })
+
+    sent = catch_up("back").lines().filter(line => line.starts_with("SENT ")).last_items(6)
+    expect sent.map(line => "{line.cut_text("; ").1 else ""}") == expected
   })
 }
