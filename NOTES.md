@@ -7,7 +7,6 @@
 - **Who supplies the time zone tables?** Both can. The operator supplies a folder of them, and a member either names one of those or brings a rule of their own.
 - **Who may join?** The spec has no accounts. So anyone who can reach the port may join any room under any free name, and keep that seat. A message only reaches those who have a seat when it arrives.
 - **What does "every Monday at 10 am except 1/11" leave out?** That's two dates, and leaving out the wrong one could hide a shift (rule 5). So it's flagged and neither is left out, and the notes may name the one that was meant (rule 8).
-- **Which clock are my held messages on after I move?** Their notes stay as they were made (rule 11), for my old zone and hours, and `SENT` is on my new clock. But a note such as `every Mon 17:00` names no clock, and I'd take it for my new one (rule 1). So where a note could be misread, its `SENT` line names the zone that it was made for. The ticket doesn't ask for that.
 
 ## Rules that must always hold
 1. Whatever my clock, the time that I'm shown is the same instant that everyone else is shown.
@@ -25,6 +24,7 @@
 13. A `RESUME` that's refused changes nothing, and the room hears nothing of it.
 14. Without my password, nobody changes my zone or hours.
 15. A line that's refused changes neither my seat nor my password.
+16. If a held note was made for a clock or hours that I no longer have, I'm told so.
 
 ## Other rules
 Days
@@ -87,6 +87,7 @@ Kept seats
 - `SENT` and `HELD` go by the minute in which the message arrived.
 - A `RESUME` that doesn't start with a room, a name and a password gets the same `ERROR` as a wrong one. Wrong passwords aren't slowed down, and lock nobody out.
 - For `MOVED`, a zone and hours are written as before if only the spaces between their words differ. Their case counts.
+- Earlier brokers didn't save which hours a held note was for. So a change of hours that was made under one gets no warning, and a change of clock gets one even if I move back.
 - A message that arrives as I move is either posted before the move, or has its notes and advice for my new zone and hours.
 - If my `RESUME` gets no answer, as in a crash, its zone and hours may or may not have been saved. The next `WELCOME` and `WHO` show which.
 - A message that's partway out when I resume elsewhere stays with the old connection. If that never takes it, my next `RESUME` counts it in `LOST`.

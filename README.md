@@ -52,7 +52,7 @@ Dana reads the first of those as:
 | `JOINED NAME ZONE HOURS`, `LEFT NAME` | Someone came or went. |
 | `AWAY NAME`, `BACK NAME` | Someone with a kept seat lost their connection, or resumed. |
 | `MOVED NAME ZONE HOURS` | Someone resumed with another zone or hours. |
-| `SENT TIME` | The next `MSG` was held for you. `TIME` is on your clock. After a move, it may end `; notes on your old clock, ZONE`. |
+| `SENT TIME` | The next `MSG` was held for you. `TIME` is on your clock. After a move, it may end `; notes on your old clock, ZONE` or `; notes for your old hours`. |
 | `LOST N` | That many messages for you were dropped. |
 | `UNCLEAR "PHRASE": WHY` | A time of yours is ambiguous, skipped or repeated. The notes list what it could mean. |
 | `OFF NAMES "PHRASE": WHEN` | These members would be off work at a time of yours. `WHEN` is on their clock. |
@@ -94,10 +94,14 @@ Give both after your password, written as for `JOIN`:
 
 They count from then on, through a restart or a crash, and you keep your password and your place in the room. The others get `MOVED dana America/New_York Mon-Fri 08:00-16:00`, straight after any `BACK`, unless the zone and hours are written just as before. The zone's table is read afresh, so this is also how to pick up a newer one. A `RESUME` that's refused changes nothing, and the room doesn't hear of it.
 
-Messages that were already held keep the notes that were made for your old zone and hours. A recurring note names no clock, and Israel's `IST` looks like India's. So where a note could be taken for your new clock, its `SENT` line says whose it is:
+Messages that were already held keep the notes that were made for your old zone and hours. So if one has a note, its `SENT` line warns you. It names the zone if your clock has changed since, and otherwise says if your hours have:
 
     SENT Sat 9 Jan 2027 08:00 EST; notes on your old clock, Asia/Jerusalem
     MSG sam Every Sunday at noon Israel time ⟦every Sun 12:00, checked to 9 Jan 2028⟧
+    SENT Sat 9 Jan 2027 09:30 EST; notes for your old hours
+    MSG sam Friday at 9am ⟦Fri 15 Jan 2027 09:00 EST⟧
+
+Another name for your zone, or a newer table of it, counts as another clock. The same hours written another way are no change, and there's no warning once you're back on the zone and hours that a note was made for.
 
 ## What it recognizes
 It reads English. Words that it doesn't recognize get no note.

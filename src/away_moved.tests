@@ -187,14 +187,13 @@ fn with_messages_held(scene: fn()) {
   })
 }
 
-test "held messages keep their notes, and one that names no clock is said to be on the old one"
-    with scenarios {
+test "held messages keep their notes, which are said to be on the old clock" with scenarios {
   with_messages_held(() => {
     if each(false, true) { restart() }
     expect resume_in("back", los_angeles) == welcome_in_los_angeles + """
       SENT Sat 9 Jan 2027 05:00 PST; notes on your old clock, Asia/Jerusalem
       {weekly}
-      SENT Sat 9 Jan 2027 05:00 PST
+      SENT Sat 9 Jan 2027 05:00 PST; notes on your old clock, Asia/Jerusalem
       {single}
       SENT Sat 9 Jan 2027 05:00 PST
       MSG sam every one of us
@@ -212,8 +211,7 @@ test "a held note with the new clock's abbreviation is said to be on the old one
   })
 }
 
-test "new hours alone leave held messages as they were, but a newer table is another clock"
-    with scenarios {
+test "new hours alone aren't another clock, but a newer table is" with scenarios {
   with_messages_held(() => {
     is_newer = each(false, true)
     if is_newer { write_file("zones/Asia/Jerusalem", zone_file("UTC")) }
@@ -221,7 +219,7 @@ test "new hours alone leave held messages as they were, but a newer table is ano
       == if is_newer {
         "SENT Sat 9 Jan 2027 13:00 UTC; notes on your old clock, Asia/Jerusalem"
       } else {
-        "SENT Sat 9 Jan 2027 15:00 IST"
+        "SENT Sat 9 Jan 2027 15:00 IST; notes for your old hours"
       }
   })
 }

@@ -1,7 +1,7 @@
 // Moves when members act at once, and when the machine fails.
 import tasks
 import server/scenarios { kill, power_loss, set_disk_fault, start, wait, write_bytes }
-import ./away { restart, resume, with_dana_staying }
+import ./away { restart, resume, sam_says, with_dana_staying }
 import ./away_moved {
   los_angeles, resume_in, welcome_in_israel, welcome_in_los_angeles, with_dana_away,
 }
@@ -122,5 +122,14 @@ test "a move that's stopped as it's saved is undone, even if that fails at first
   with_dana_away(() => {
     faults = "task_panic(Disk.sync_yielding, 1), error(Disk.write_at, 3, failed(other))"
     expect_all_to_agree(simulate(replay: faults, () => resume_in("back", los_angeles)))
+  })
+}
+
+test "a move that's undone leaves no warning on a held note" with scenarios {
+  with_dana_away(() => {
+    sam_says("every Monday at 10 am")
+    _ = simulate(replay: "task_panic(Disk.sync_yielding, 1)", () => resume_in("back", los_angeles))
+    wait(1m)
+    expect resume("again").lines()[1] == "SENT Sat 9 Jan 2027 15:00 IST"
   })
 }

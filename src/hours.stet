@@ -46,6 +46,26 @@ pub fn WorkWeek.includes(self, weekday: Weekday, second: SecondOfDay) -> Bool {
   @shifts.any(shift => seconds_since_start(shift, weekday, second) < shift.length)
 }
 
+// Says when in the week work starts and stops, which doesn't depend on how the shifts were written.
+pub fn WorkWeek.outline(self) -> Text {
+  var edges = @shifts
+    .flat_map(shift => {
+      start = Int(shift.weekday) * day + shift.start
+      List<Int>() + [start, (start + shift.length) % week]
+    })
+    .sorted()
+  edges.dedup()
+  edges
+    .filter(edge => @includes_at(edge) != @includes_at(edge - 1))
+    .map(edge => "{if @includes_at(edge) { "+" } else { "-" }}{edge}")
+    .join("")
+}
+
+// `second` counts from the start of a Monday.
+fn WorkWeek.includes_at(self, second: Int) -> Bool {
+  @includes(Weekday.all[second.floor_div(day).floor_mod(7)], second.floor_mod(day))
+}
+
 pub spec fn is_during(shift: Shift, weekday: Weekday, second: Int) -> Bool {
   end = shift.start + shift.length
   is_day_after = Int(weekday) == (Int(shift.weekday) + 1) % 7

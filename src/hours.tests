@@ -34,3 +34,33 @@ test "hours that aren't clear are refused" {
 }
 
 expect parse_work_week("Mon-Sun 09:00-10:00,".repeat(10) + "Mon 11:00-12:00") is none
+
+type FewShifts = List<(Weekday, u8, u8)> where 1 <= it.size <= 3
+
+// Each shift starts and ends on a quarter of the day, so that many of them meet or overlap.
+fn quartered(shifts: FewShifts) -> WorkWeek {
+  WorkWeek {
+    shifts: shifts.map(((weekday, start, length)) => Shift {
+      weekday,
+      start: Int(start) % 4 * 6 * hour,
+      length: (1 + Int(length) % 4) * 6 * hour,
+    }),
+  }
+}
+
+test "two weeks have one outline just if they have the same hours" (
+  first: FewShifts,
+  more: FewShifts,
+) {
+  (one, other) = (quartered(first), quartered(more))
+  both = WorkWeek { shifts: other.shifts + one.shifts }
+  for work in [other, both] {
+    is_same = Weekday.all.all(
+      weekday => [0, 6, 12, 18].all(
+        at => one.includes(weekday, at * hour) == work.includes(weekday, at * hour)
+      )
+    )
+
+    expect (one.outline() == work.outline()) == is_same
+  }
+}

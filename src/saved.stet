@@ -1,4 +1,5 @@
 // What survives a restart: the seats that are kept, and the messages that they have yet to receive.
+import sha256
 import tasks
 import server/rules
 import server/saved_state
@@ -41,8 +42,34 @@ pub fn Kept.has_expired(self, now: Moment) -> Bool {
   @away_since is some(since) and now - since >= max_absence
 }
 
-// `old_zone` is the one that its notes were made for, if the member has left that clock since.
-pub data Held { sent: Moment, line: Text, old_zone: Text? = none }
+// The clock and the hours that a note is made for. Each held message may have one, so it only has
+// hashes of the table and the hours.
+pub data Basis { zone_name: Text, table_hash: List<u8>, hours_hash: List<u8> }
+
+pub fn Joined.basis(self) -> Basis {
+  Basis {
+    zone_name: @zone_name,
+    table_hash: sha256.sha256(@table),
+    hours_hash: sha256.sha256(@hours.outline()),
+  }
+}
+
+// Until its member moves, it has no `made_for`, and its notes are for the zone and hours that they
+// have.
+pub data Held { sent: Moment, line: Text, made_for: Basis? = none }
+
+pub Held is store.Row {
+  version = 2
+
+  // Only the name of an old clock was saved, and it counts as old from then on.
+  fn upgrade(take old: HeldV1) -> Held {
+    made_for = old.old_zone.map(zone_name => Basis { zone_name, table_hash: [], hours_hash: [] })
+    Held { sent: old.sent, line: old.line, made_for }
+  }
+}
+
+data HeldV1 { sent: Moment, line: Text, old_zone: Text? = none }
+pub HeldV1 is store.Row
 
 // A change writes each row that it touches whole, so what's large and seldom changes is kept apart.
 pub type Saved {
@@ -120,17 +147,34 @@ pub fn Saved.relocate(edit self, id: SeatId, wanted: Joined) {
       and @held.row(key)?.sent == (old @held).row(key)?.sent
   }
 
+  // Each held message still says which clock and hours its notes were made for.
+  claim @seats.row(id) is some(seat) and every number in seat.first..seat.next {
+    @basis_of(id, number) == (old self).basis_of(id, number)
+  }
+
   before = @joined_with(id)
   @joined.put(id, Joined { ..wanted, room: before.room, name: before.name })
-  if wanted.zone_name == before.zone_name and wanted.table == before.table { return }
-
   kept = @seats.get(id) else panic("the seat is kept")
+  made_for = before.basis()
+  if wanted.basis() == made_for { return }
+
   for number in kept.first..kept.next {
-    message = @message(id, number)
-    if message.old_zone is none {
-      @held.put((id, number), Held { ..message, old_zone: before.zone_name })
+    invariant every at in kept.first..kept.next {
+      @held.row((id, at))?.made_for
+        == if at < number {
+          (old self).basis_of(id, at)
+        } else {
+          (old @held).row((id, at))?.made_for
+        }
     }
+
+    message = @message(id, number)
+    if message.made_for is none { @held.put((id, number), Held { ..message, made_for }) }
   }
+}
+
+spec fn Saved.basis_of(self, id: SeatId, number: Int) -> Basis? {
+  @held.row((id, number))?.made_for else @joined.row(id).map(joined => joined.basis())
 }
 
 // Undoes a move that never took effect.

@@ -46,3 +46,10 @@ test "1,000 seats are kept, and those can still change their passwords" {
   state.remove(id)
   expect state.held.size() == 0 and state.keep(SeatId(1000), joined(), "hash")
 }
+
+test "a message that an earlier broker marked as on an old clock still is" {
+  upgraded = Held.upgrade(HeldV1 { sent: Moment.epoch(), line: "x", old_zone: "TZ=UTC0" })
+  expect upgraded.made_for?.zone_name == "TZ=UTC0"
+  expect upgraded.made_for?.table_hash != joined().basis().table_hash
+  expect Held.upgrade(HeldV1 { sent: Moment.epoch(), line: "x" }) == of_size(1)
+}

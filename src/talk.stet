@@ -14,7 +14,7 @@ import ./mentions { Mention, find_mentions }
 import ./notes { notes_in }
 import ./restate { Restated, max_added_size, restate }
 import ./rooms { Broker, Line, Link, Replaced, Rooms }
-import ./saved { Backlog, Held, Saved, database, save }
+import ./saved { Backlog, Basis, Held, Saved, database, save }
 import ./tables
 import ./visits { Visit, is_away }
 import ./wall
@@ -54,19 +54,21 @@ fn enter(line: [u8], zones: Path) -> (Visit, List<Line>) {
     :join(request) => (visits.join(request, zones), [])
     :resume(request) => {
       (visit, backlog) = visits.resume(request, zones)
-      lines = catch_up(backlog, visit.member)
+      lines = catch_up(backlog, visit)
       (visit, lines)
     }
     else => fail Refusal { reason: "JOIN a room first" }
   }
 }
 
-fn catch_up(backlog: Backlog, reader: Member) -> List<Line> {
+fn catch_up(backlog: Backlog, visit: Visit) -> List<Line> {
   Backlog { lost, first, messages } = backlog
+  basis = visit.basis()
   var lines = List<Line>()
   if lost > 0 { lines.push(Line { text: "LOST {lost}", receipt: first }) }
   for i, message in messages {
-    lines.push(Line { text: sent_line(message, reader) })
+    sent = wall.stamp(visit.member.zone.value, message.sent)
+    lines.push(Line { text: "SENT {sent.describe()}{warning(message, basis)}" })
     lines.push(Line { text: message.line, receipt: first + i + 1 })
   }
 
@@ -74,17 +76,16 @@ fn catch_up(backlog: Backlog, reader: Member) -> List<Line> {
   lines
 }
 
-// A note from before a move could be taken for the new clock if it's recurring, and so names no
-// clock, or if it has the new one's abbreviation, as Israel's "IST" is India's.
-fn sent_line(message: Held, reader: Member) -> Text {
-  sent = wall.stamp(reader.zone.value, message.sent)
-  if message.old_zone is some(zone)
-      and notes_in(message.line)
-        .any(note => note.contains("every ") or note.contains(" {sent.abbreviation}")) {
-    return "SENT {sent.describe()}; notes on your old clock, {zone}"
+// Returns the end of a held message's SENT line, for a reader who now has this clock and these
+// hours.
+fn warning(message: Held, now: Basis) -> Text {
+  made_for = message.made_for else return ""
+  if made_for == now or notes_in(message.line).is_empty() { return "" }
+  if made_for.zone_name == now.zone_name and made_for.table_hash == now.table_hash {
+    "; notes for your old hours"
+  } else {
+    "; notes on your old clock, {made_for.zone_name}"
   }
-
-  "SENT {sent.describe()}"
 }
 
 // Each held message is written by itself, so that it's known which were if the connection fails.

@@ -5,7 +5,7 @@ import ./commands { Join, Profile, Refusal, Resume, wrong_resume }
 import ./member { Member, Name }
 import ./rooms { Broker, Link, Replaced, Rooms, SeatId }
 import ./passwords
-import ./saved { Backlog, Joined, Saved, database, save, save_in_place }
+import ./saved { Backlog, Basis, Joined, Saved, database, save, save_in_place }
 import ./tables
 import ./turns { Turn }
 
@@ -148,6 +148,8 @@ fn member_of(joined: Joined) -> Member? {
   zone = try tables.member_zone(zone_name, table)
   Member { name, zone: Frozen.of(zone), zone_name, hours, profile }
 }
+
+pub fn Visit.basis(self) -> Basis { @joined.basis() }
 
 // Whatever a connection changes, it does in its room's turn, and only while the seat is its own.
 pub fn Visit.wait_for_turn(self) -> Turn {
