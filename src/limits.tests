@@ -315,3 +315,12 @@ test "a verb or a person after a left-out date isn't taken for a month" {
   expect dana_reads("every Monday except in march and may at 10am")
     == dana_reads("every Monday at 10am except in March and in May")
 }
+
+test "OFF names no dates on which nobody is off" {
+  (gap, fridays) = each(("Mar 19", ""), ("Mar 17", "from 18 Mar 2027 to 25 Mar 2027 and "))
+  expect advice_for("Every weekday at 10am except {gap}").filter(line => line.starts_with("OFF"))
+    == [
+      "OFF dana : off work: Fri 17:00 in the usual weeks",
+      "OFF dana : off work: Fri 16:00 {fridays}from 1 Nov 2027 to 5 Nov 2027",
+    ]
+}
