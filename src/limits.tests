@@ -2,7 +2,7 @@
 import sim
 import time { Date }
 import ./chat { advice_for, all_told, dana_reads, once_or_repeating, sam_is_told, which_day }
-import ./weekly_model { CallDay, from_today, weekly_call }
+import ./weekly_model { CallDay, from_today, runs_text, weekly_call }
 import ./calendar
 
 test "a date that's left out is named in the note, and isn't flagged" {
@@ -323,4 +323,27 @@ test "OFF names no dates on which nobody is off" {
       "OFF dana : off work: Fri 17:00 in the usual weeks",
       "OFF dana : off work: Fri 16:00 {fridays}from 1 Nov 2027 to 5 Nov 2027",
     ]
+}
+
+test "OFF has just those of a shift's stretches that hold a day off" (has_end: Bool) {
+  shifted = from_today(64).through(from_today(75)) + from_today(295).through(from_today(301))
+  left_out = List.filled_by(1 + Sim.below(4), _ => sim.one_of(shifted))
+  end = if has_end { sim.one_of(shifted) } else { from_today(366) }
+  message = "Every day at 10am until {end} except {left_out.map(date => "{date}").join(" and ")}"
+
+  // Dana is off on Fridays and Saturdays, and in these weeks the call is at 16:00 for her.
+  stretches = from_today(0)
+    .through(end)
+    .split_where(date => not shifted.has(date) or left_out.has(date))
+    .filter(run => run.any(date => calendar.weekday_of(date) is :friday | :saturday))
+  expected = stretches.map(run => runs_text(run, run)).join(" and ")
+  told = advice_for(message).filter_map(line => {
+    if line.starts_with("OFF dana") {
+      line.cut_text(" 16:00 ").1.map(dates => "{dates}")
+    } else {
+      none
+    }
+  })
+
+  expect (message, told.join("; ")) == (message, expected)
 }

@@ -14,7 +14,7 @@ fn time_in_israel(date: Date) -> Str {
 }
 
 // Words each unbroken run of the dates that are `among` them.
-fn runs_text(dates: [Date], among: [Date]) -> Text {
+pub fn runs_text(dates: [Date], among: [Date]) -> Text {
   dates
     .split_where(date => not among.has(date))
     .filter(run => not run.is_empty())

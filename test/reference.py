@@ -133,9 +133,10 @@ def date_text(date):
     return f"{date.day} {date:%b %Y}"
 
 
-def stretches_text(member, calls, is_wanted):
-    """Words each unbroken run of the calls that are wanted."""
+def stretches_text(member, calls, is_wanted, holding=None):
+    """Words each unbroken run of the calls that are wanted, or just the runs that hold one of `holding`."""
     runs = [list(run) for wanted, run in groupby(calls, is_wanted) if wanted]
+    runs = [run for run in runs if holding is None or holding.intersection(run)]
     ends = [[date_text(call.astimezone(member.zone)) for call in (run[0], run[-1])] for run in runs]
     return " and ".join(f"on {a}" if a == b else f"from {a} to {b}" for a, b in ends)
 
@@ -150,18 +151,21 @@ def expected_series(member, calls, with_left_out, has_start):
     for time in [usual, *(other for other in counts if other != usual)]:
         own = [call for call in seen if call.time == time]
         weekly = f"{days_text(own)} {time}"
+        is_then = lambda call: times.get(call) == time
         if time == usual:
             usual_text, part = weekly, f"every {weekly}"
             when = "in the usual weeks" if len(counts) > 1 else "every week"
         else:
-            when = stretches_text(member, with_left_out, lambda call: times.get(call) == time)
+            when = stretches_text(member, with_left_out, is_then)
             part = f"but {weekly}"
             lines.append(("SHIFT", f"{weekly} instead of {usual_text} {when}"))
 
         for degree in ("", "partly "):
             if days := days_text([call for call in own if call.degree == degree]):
                 part += f" ({degree}outside your hours{'' if days == days_text(own) else ' on ' + days})"
-                lines.append(("OFF", f"{degree}off work: {days} {time} {when}"))
+                off = {call for call, each in zip(calls, seen) if each.degree == degree}
+                dates = when if time == usual else stretches_text(member, with_left_out, is_then, holding=off)
+                lines.append(("OFF", f"{degree}off work: {days} {time} {dates}"))
         if time != usual:
             part += " " + stretches_text(member, calls, lambda call: times[call] == time)
         parts.append(part)
