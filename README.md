@@ -61,7 +61,7 @@ Dana reads the first of those as:
 | `OK`, `ERROR WHY` | Your `SAY`, `WHO`, `STAY` or `RESUME` is done, or a line was refused. |
 | `BYE`, perhaps with a reason | The connection is ending. |
 
-If the clocks change during a recurring range, someone may be off in only some of its weeks, and `OFF` then says `in some weeks`. If a phrase is unclear, `OFF` and `SHIFT` are given for each reading, with `if it's TIME` after the phrase.
+If the clocks change during a recurring range, someone may be off in only some of its weeks, and `OFF` then says `in some weeks`. An `OFF` line for a shift only names the stretches of dates that hold one of its absences, though a stretch may start or end on a day when they're at work. If a phrase is unclear, `OFF` and `SHIFT` are given for each reading, with `if it's TIME` after the phrase.
 
 A note is a space and then `⟦…⟧`. If the sender wrote a `⟦`, it's doubled, so nobody can forge a note. To get back exactly what they wrote, replace each match of `⟦(⟦)| ⟦[^⟦⟧]*⟧` with its first group.
 

@@ -40,6 +40,18 @@ pub fn Series.dates_cut_at(self, variation: Variation, cuts: [Int]) -> List<(Dat
   dates
 }
 
+// Keeps those of a variation's stretches in which it falls on one of the weekdays.
+pub fn Series.stretches_on(
+  self,
+  weekdays: [Weekday],
+  variation: Variation,
+  all: [(Date, Date)],
+) -> List<(Date, Date)> {
+  on_those_days =
+    @occurrences.filter(each => each.time == variation.time and weekdays.has(each.weekday))
+  all.filter(((first, last)) => on_those_days.any(each => first <= each.date <= last))
+}
+
 pub fn series_for(member: Member, spans: [Span]) -> Series {
   require not spans.is_empty()
   claim result.occurrences.size == spans.size

@@ -86,18 +86,21 @@ fn series_view(series: Series, missing: [(Date, Date)], cuts: [Int], has_start: 
 
   usual = weekly_text(series.usual)
   var seen = View { time: "every {usual}", note: "every {usual}{hours_remark(series.usual)}" }
-  seen.absences = absences(
-    series.usual,
-    if series.shifts.is_empty() { "every week" } else { "in the usual weeks" },
-  )
+  seen.absences = absences(series.usual, _ => if series.shifts.is_empty() {
+    "every week"
+  } else {
+    "in the usual weeks"
+  })
+
   for shift in series.shifts {
-    unbroken = dates_text(shift.dates)
-    seen.note.add(", but {weekly_text(shift)}{hours_remark(shift)} {unbroken}")
+    seen.note.add(", but {weekly_text(shift)}{hours_remark(shift)} {dates_text(shift.dates)}")
 
     // Advice doesn't say what's missing, so its dates mustn't span a gap.
-    dates = if cuts.is_empty() { unbroken } else { dates_text(series.dates_cut_at(shift, cuts)) }
-    seen.absences.append(absences(shift, dates))
-    seen.shifts.push("{weekly_text(shift)} instead of {usual} {dates}")
+    dates = if cuts.is_empty() { shift.dates } else { series.dates_cut_at(shift, cuts) }
+    seen.absences.append(
+      absences(shift, weekdays => dates_text(series.stretches_on(weekdays, shift, dates)))
+    )
+    seen.shifts.push("{weekly_text(shift)} instead of {usual} {dates_text(dates)}")
   }
 
   if not missing.is_empty() { seen.note.add(", not {dates_text(missing)}") }
@@ -174,11 +177,12 @@ fn hours_remark(variation: Variation) -> Text {
     .join("")
 }
 
-fn absences(variation: Variation, dates: Str) -> List<Text> {
+// `dates_for` words the dates of an absence that's on these weekdays.
+fn absences(variation: Variation, dates_for: fn([Weekday]) -> Text) -> List<Text> {
   claim result.is_empty() == is_never_off(variation)
 
   days_off(variation).map(off => {
-    when = if off.is_each_time { dates } else { in_some_weeks }
+    when = if off.is_each_time { dates_for(off.weekdays) } else { in_some_weeks }
     "{degree(off.status)}off work: {weekdays_text(off.weekdays)} {clock_text(variation)} {when}"
   })
 }
