@@ -126,7 +126,9 @@ fn read_name_of_time(tokens: Tokens, at: Int) -> Found<ClockName>? {
   start = tokens.skip(at, ["in", "st ."])
   var end = start
   while tokens.text(end) != "time" {
-    is_name = tokens.is_capitalized(end) and not everyday_words.has(tokens.text(end))
+    is_name = tokens.is_capitalized(end)
+      and not everyday_words.has(tokens.text(end))
+      and read_day(tokens, end) is none
     if not is_name and tokens.text(end) != "local" { return none }
     end = tokens.next_word(end)
   }

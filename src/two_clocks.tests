@@ -143,6 +143,8 @@ test "other words after a clock leave it as it is" {
   expect dana_reads("Tuesday at 10am ET {rest}") == ["Tue 12 Jan 2027 17:00 IST"]
 }
 
+expect dana_reads("10am ET Tuesday time permitting") == ["Tue 12 Jan 2027 17:00 IST"]
+
 test "one call on both clocks isn't shown as two calls" {
   expect dana_reads("Call on Tuesday at 10am, 5pm your time") == [
     "{whose_clock}: Tue 12 Jan 2027 10:00 IST; or Tue 12 Jan 2027 17:00 IST",
