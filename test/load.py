@@ -30,9 +30,12 @@ def largest_messages():
     heaviest = ["every weekday 9-5 EST. " * 32, "Daily standup. " + "9-5 EST. " * 32]
     gaps = " and ".join(f"2/{day}" for day in range(13, 29, 2))
     heaviest.append(f"Move {' and '.join(['every day 9 to 5 EST'] * 24)} except {gaps}")
-    flags = dict(zip(heaviest, [32, 32, 24]))
+    heaviest.append(f"daily 9am ET {''.join(f'(UTC+{hours})' for hours in range(1, 8))}. " * 32)
+    heaviest.append("Move daily by 5 minutes to 9am to 5pm EST. " * 32)
+    flags = dict(zip(heaviest, [32, 32, 24, 32, 32]))
     slowest = ["1,", "sat,", "1-", "a ", "except sat,", "every day but sat ", "every day monthly ", "a.", "A time "]
     slowest += ["from sat ", "Mondays until sat or ", "Mondays except sat until sat ", "except May and ", "1 in A ", "In A-"]
+    slowest += ["1 ET ", "1 ET A ", "1 ET (((", "1,1 ET "]
     for message in [*heaviest, *map(filled, slowest), "⟦" * 1333]:
         started = time.monotonic()
         members[0].send(f"SAY {message}")
