@@ -7,6 +7,8 @@
 - **Who supplies the time zone tables?** Both can. The operator supplies a folder of them, and a member either names one of those or brings a rule of their own.
 - **Who may join?** The spec has no accounts. So anyone who can reach the port may join any room under any free name, and keep that seat. A message only reaches those who have a seat when it arrives.
 - **What does "every Monday at 10 am except 1/11" leave out?** That's two dates, and leaving out the wrong one could hide a shift (rule 5). So it's flagged and neither is left out, and the notes may name the one that was meant (rule 8).
+- **Is a second clock such as "10am CST (HKT)" or "10am IST (UTC+5.5)" flagged?** It isn't known and doesn't end in "time", so by the ticket it's passed over, as "(India)" is. But those are surely clocks, so the note may be a guess (rule 2).
+- **Is "Amsterdam" a known second clock?** Alone after a time it's flagged with no reading, since a city may be a person. Passing it over would leave "(UTC+01:00) Amsterdam, Berlin" an hour out all summer (rule 2), so a city that has a table counts if no word follows it.
 
 ## Rules that must always hold
 1. Whatever my clock, the time that I'm shown is the same instant that everyone else is shown.

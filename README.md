@@ -175,7 +175,7 @@ If a message has "the week of", "Week of Jan 25", "week commencing" or "w/c", a 
 Four gaps apply to all the rules below:
 
 - **Reading English is only tested.** The proofs start from the days, times, clocks, starts, ends and exceptions that were found in a message. They don't say that those are what the sender meant, so a phrase that's misread can get a wrong note with no flag. Nor do they say which date "Monday" is, which hours "afternoon" is, or which zone "ET" or "your time" is.
-- **Reading commands and writing replies are only tested.** That includes a member's zone and hours, how dates and times are spelled, the wording of every line, and putting `UNCLEAR`, `OFF`, `SHIFT` and `HELD` into the sender's reply.
+- **Reading commands and writing replies are only tested,** apart from the rule on stray lines below. That includes a member's zone and hours, how dates and times are spelled, the wording of every line, and putting `UNCLEAR`, `OFF`, `SHIFT` and `HELD` into the sender's reply.
 - **It isn't proved that a message arrives.** Sending each member's queue of lines to the right connection, in order, is only tested. So are crashes, and connections that act at the same time. A message that's written to your connection counts as received, even if you never read it.
 - **Stet's library is trusted** to read time zone tables and to store data.
 
@@ -186,8 +186,8 @@ Within those, these are proved for every input:
 | The message | Removing the notes from your version gives back the sender's message exactly. | That a note holds no double brackets is checked as each is made. |
 | One instant for all | Each time that was found gets one note, except a clear date that starts, ends or is left out of a recurring time. There are no other notes. Everyone's note is made from the same meaning. For a single time with no flag, yours starts with the date and time on your clock at that instant. | The rest of a note is only tested, and so is what the note of a day or a recurring time says. |
 | No guesses | A single time, a recurring time or a part of a day is flagged if it could mean two instants, or the clocks skip or repeat it. A whole day is flagged if it could be two days. | What a single time could mean is only tested if it has no day, or has an abbreviation such as EST. |
-| Flags | Whatever is found to be "once or repeating", a possible move, counted from another time, or an unclear start, end or exception is flagged. Any other single time that's clear isn't. A flagged time's note starts with `unclear` for everyone. Each flagged time has an `UNCLEAR` line, and no other time does. A possible move lists the readings of both the range and the new time, or none. | It's only tested that a clear day, part of a day or recurring time isn't flagged. So are the reason that a flag gives, which single readings it lists, and that a possible move lists any. |
-| Who is off | The `OFF` lines for a time name everyone who'd be off work at any moment of any of its readings, and nobody else. For a day or a part of one, they name those who work in none of it. | A time that's flagged with no reading has no `OFF` lines. Which line a name is on is only tested. |
+| Flags | Whatever is found to be "once or repeating", a possible move, counted from another time, after minutes that may not count back, or an unclear start, end or exception is flagged. Any other single time that's clear isn't. A flagged time's note starts with `unclear` for everyone. Each flagged time has an `UNCLEAR` line, and no other time does. A possible move lists the readings of both the range and the new time, or none. So does a time after such minutes, of both ways to take it. | It's only tested that a clear day, part of a day or recurring time isn't flagged. So are the reason that a flag gives, which single readings it lists, and that either of those two lists any. |
+| Who is off | The `OFF` lines for a time name everyone who'd be off work at any moment of any of its readings, and nobody else. For a day or a part of one, they name those who work in none of it. | A time that's flagged with no reading has no `OFF` lines. Which line a name is on is only tested, and so are that line's dates. |
 | Recurring times | A reading has every occurrence of the next 366 days, except those that the clocks skip or repeat or that the sender ruled out. It has no others. If any readings are listed, there's one for each way to take the words that has an occurrence. | |
 | Shifts | Everyone on whose clock the start moves is on a `SHIFT` line. The dates that are worked out for each time of day on your clock cover all the occurrences at that time, and span none at another. | A move of exactly 24 hours isn't a shift, and the dates aren't proved for a clock that goes back to an earlier date. It's only tested that nobody else is on a `SHIFT` line, and that its dates break around one that's left out. |
 | Starts, ends and days that are left out | A recurring reading has no occurrence on a weekday that was left out, or on a date that a clear start, end or exception rules out. | Which times each is about, and whether it's clear, are only tested. So are the dates after `not` and `checked`, and keeping a single reading or a whole day within them. |
@@ -195,7 +195,8 @@ Within those, these are proved for every input:
 | Holding a message | If a reader's seat is found to be kept, the message is saved for the kept seats before it goes out. Holding it touches no other seat, and keeps the order. A seat holds at most 1,000 messages, and drops none while it has room. | It's only tested that a full seat drops no more than it must. So are the count of its bytes, the 1 MiB and the 60 days. |
 | Catching up | The list of what you've missed has each message that isn't marked as received, in order, or counts it as lost. Marking some as received removes no later one. | It's only tested that just the messages written to you are marked, and that you're sent that list and count. |
 | Passwords | Only `RESUME` takes a kept seat, lists its held messages or changes its zone and hours. It only does so once the check of that seat's password has passed. | Finding the seat and the check itself are only tested. So is it that the right password is let in, that nobody can `JOIN` under your name, that a replaced connection can't act, and that no password is saved or logged. |
-| New zone and hours | They're saved before the room sees them. Replacing them changes nobody else's, nobody's place or password, and no held message's text or time. A `RESUME` that's refused changes no room and sends it nothing. It saves nothing, unless it was refused because a save failed. | `RESUME` also marks your saved seat as back, and it's only tested that this keeps your password and messages. So are who gets `MOVED`, which `ERROR` is given, which `SENT` lines name the old clock, and undoing a move whose save failed or was cut short. |
+| New zone and hours | They're saved before the room sees them. Replacing them changes nobody else's, nobody's place or password, and no held message's text or time. Nor does it change which clock and hours a held message is known to have been made for. A `RESUME` that's refused changes no room and sends it nothing. It saves nothing, unless it was refused because a save failed. | `RESUME` also marks your saved seat as back, and it's only tested that this keeps your password and messages. So are who gets `MOVED`, which `ERROR` is given, which `SENT` lines warn of an old clock or old hours, and undoing a move whose save failed or was cut short. |
+| Stray lines | A line is only read as `STAY` or `LEAVE` if it starts with that word in capitals. It's only read as `LEAVE` or `QUIT` if it has no second word. | It's only tested that those commands are accepted, and that a line that's refused changes nothing. |
 | Next at work | The time for `HELD` is the first moment from then on at which that member works. | Who gets a `HELD` line is only tested. |
 
-Everything else is only tested, including repeat words. src/proposals.tests checks that each time in a list gets the notes that it gets alone. src/named_clocks.tests, src/named_days.tests, src/day_lists.tests and src/patterns.tests draw ways to name a clock or a day, and check that each gets the right note or a flag. src/day_parts.tests, src/moves.tests and src/changed_times.tests do the same for parts of a day, moves and lengths of time. src/limits.tests compares drawn starts, ends and exceptions with a plain model. src/main.tests compares delivery with a plain model, and has members speak, join and leave at once. test/reference.py checks notes, absences, shifts, starts, ends and left-out days in ten zones against Python's time zone code, and test/load.py runs the largest messages through a full room. src/away.tests has scenes of members who are away, src/away_model.tests compares kept seats with a plain model, and src/away_faults.tests tries them with races, crashes and a bad disk. src/away_moved.tests and src/away_moved_faults.tests have scenes and faults for changes of zone and hours. test/kept.py keeps the most seats, fills a room's, moves members, and kills the built broker.
+Everything else is only tested, including repeat words. src/proposals.tests checks that each time in a list gets the notes that it gets alone. src/named_clocks.tests, src/named_days.tests, src/day_lists.tests and src/patterns.tests draw ways to name a clock or a day, and check that each gets the right note or a flag. src/two_clocks.tests, src/day_parts.tests, src/moves.tests and src/changed_times.tests do the same for two clocks, parts of a day, moves and lengths of time. src/limits.tests compares drawn starts, ends and exceptions with a plain model. src/main.tests compares delivery with a plain model, and has members speak, join and leave at once. test/reference.py checks notes, absences, shifts, starts, ends and left-out days in ten zones against Python's time zone code, and test/load.py runs the largest messages through a full room. src/away.tests has scenes of members who are away, src/away_model.tests compares kept seats with a plain model, and src/away_faults.tests tries them with races, crashes and a bad disk. src/away_moved.tests and src/away_moved_faults.tests have scenes and faults for changes of zone and hours. src/old_notes.tests holds messages through drawn moves, and src/stray_lines.tests draws lines that start like commands. test/kept.py keeps the most seats, fills a room's, moves members, and kills the built broker.
