@@ -76,7 +76,7 @@ Clocks
 - Further off, a place is only taken for a clock if it has "in" before it, has "time" or no word after it, or is like "Eastern" or "NYC". So "the Boston team" isn't one. A name that isn't known needs "time", as in "Texas time", and mustn't start its sentence, unless it's an abbreviation such as AEST.
 - Abbreviations have their Israeli, American or European meaning, and are flagged if a member's clock is using the same one for another offset when the message is sent. "EST" in summer is flagged, and so is "EST" for a recurring time.
 - "Your time" is the clock of everyone else in the room, and is flagged if those differ. A clock that isn't known, or whose table wasn't supplied, is flagged.
-- A third clock after a time counts as its second does. "For you" isn't a second clock, and nor are two or three words in lower case before "time", as in "gives us time", unless they're in brackets.
+- A third clock after a time counts as its second does. With no bracket before them, these are no second clock: "for you", the rest of a name such as "New York City time" or "Israel local time", and two or three words in lower case before "time", as in "gives us time".
 - Only the word before the last time of a list says whether they share its clock, so both earlier times of "10am or 11am, 5pm your time" are flagged. In "your 10am, 5pm ET", the 10am may be on anyone's clock.
 - A name that runs on, as in "Eastern Europe" or "ET/PT", is flagged, and so is an offset such as "UTC - 5" or "UTC+5.5". After a time with seconds or a timestamp's T, "-05:00" is an offset, and elsewhere it ends a range.
 - An unknown name with a hyphen is only taken for a clock if it's capitalized, so "Petah-Tikva time" is flagged and "stand-up time" isn't.

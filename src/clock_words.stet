@@ -98,11 +98,17 @@ pub fn read_further_clocks(tokens: Tokens, start: Int) -> Found<List<ClockName>>
   Found { value: clocks, next: end }
 }
 
+// These go with the clock before them, as in "New York City time" or "I booked 3 pm ET for you".
+const words_after_clocks: [Str; 11] = [
+  "city time", "area time", "local time", "standard time", "daylight time", "saving time",
+  "savings time", "summer time", "winter time", "us time", "for you",
+]
+
 fn read_further_clock(tokens: Tokens, start: Int) -> Found<ClockName>? {
+  if tokens.after(start, words_after_clocks) is not none { return none }
+
   var at = start
   while tokens.text(at) is "(" | ")" | "[" | "]" { at += 1 }
-  if tokens.text(at) == "for" { return none }  // as in "I booked 3 pm ET for you"
-
   offset = if tokens.text(at - 1) is "(" | "[" { read_bracketed_offset(tokens, at) } else { none }
   found = (offset else read_plain_offset(tokens, at) else read_clock_name(tokens, at))
     else return read_name_of_time(tokens, at)

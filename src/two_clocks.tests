@@ -143,6 +143,20 @@ test "other words after a clock leave it as it is" {
   expect dana_reads("Tuesday at 10am ET {rest}") == ["Tue 12 Jan 2027 17:00 IST"]
 }
 
+test "the rest of a clock's name isn't a second clock" {
+  name = each(
+    "New York City time",
+    "New York local time",
+    "Boston area time",
+    "Eastern Daylight Savings Time",
+    "Eastern summer time",
+    "UTC-4 daylight time",
+    "EDT US time",
+  )
+
+  expect dana_reads("July 6 at 10am {name}") == ["Tue 6 Jul 2027 17:00 IDT"]
+}
+
 expect dana_reads("10am ET Tuesday time permitting") == ["Tue 12 Jan 2027 17:00 IST"]
 
 test "one call on both clocks isn't shown as two calls" {
