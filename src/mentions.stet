@@ -1,7 +1,6 @@
 // Finds every date and time in a message, and checks each against the words around it.
 part mention_limits
 
-import arrays
 import ./bounds { read_bounds_after, read_bounds_before }
 import ./calendar { Weekday }
 import ./clock_words { ClockName, read_distant_clock, read_further_clocks }
@@ -118,12 +117,10 @@ pub fn find_mentions(message: Str) -> List<Mention> {
     for index, located in list {
       (quote, position) = words_at(chars, tokens, located.start, located.word_end(tokens))
       uncounted = as_uncounted(located)
-      [said, moved, later, later_moved] = arrays.map(
-        [located, as_move(tokens, located), uncounted, as_move(tokens, uncounted)],
-        way => subjects(way, context, has_recurring),
-      )
-
-      for i, subject in said {
+      moved = subjects(as_move(tokens, located), context, has_recurring)
+      later = subjects(uncounted, context, has_recurring)
+      later_moved = subjects(as_move(tokens, uncounted), context, has_recurring)
+      for i, subject in subjects(located, context, has_recurring) {
         if mentions.size == max_mentions { fail TooManyMentions {} }
         mentions.push(Mention {
           quote,
