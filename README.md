@@ -32,7 +32,7 @@ Dana reads the first of those as:
 ## The protocol
 | Send | To |
 |-|-|
-| `JOIN ROOM NAME ZONE HOURS` | Enter a room. This comes first, and a connection is in one room. |
+| `JOIN ROOM NAME ZONE HOURS` | Enter any room, under any name that's free in it. This comes first, and a connection is in one room. |
 | `RESUME ROOM NAME PASSWORD` | Come back to a kept seat. This comes first, in place of `JOIN`. |
 | `RESUME ROOM NAME PASSWORD ZONE HOURS` | The same, and replace your zone and hours. |
 | `SAY MESSAGE` | Send a message to everyone in the room, yourself included. |
@@ -76,7 +76,7 @@ After `STAY`, you're away whenever you aren't connected, and you're still a memb
 
 Anything newer comes after that `OK`. If your old connection is still open, it gets `BYE you resumed elsewhere`, and the room gets no `AWAY` or `BACK`.
 
-- A password is one word of 8 to 64 bytes, and its case matters. Only a salted hash of it is saved, and it's never logged. Wrong guesses aren't limited, so choose one that's hard to guess.
+- A password is one word of 8 to 64 bytes, and its case matters. Only a salted hash of it is saved, and it's never logged. Wrong guesses aren't limited or slowed down, and lock nobody out, so choose one that's hard to guess.
 - A message counts as received once it's written to your connection. So **one that's written to a link that has silently died is lost**, and isn't counted in `LOST`. If you're cut off, the rest stay held.
 - Kept seats and their unreceived messages survive a restart or a crash, and their members are then away. A message is safe once its sender has `OK`. A crash may repeat one that was just received.
 - A seat holds its newest 1,000 messages, within 1 MiB. If older ones were dropped, `LOST N` straight after `WELCOME` says how many. Nobody's message is refused because a seat is full.
@@ -125,14 +125,14 @@ The repeat words are daily, weekly, recurring, biweekly, bi-weekly, fortnightly,
 
 A time on a bare weekday that "and" or "or" joins to a recurring one is flagged as with "weekly". "Monday at 10am every week", or "each week", is simply recurring, but "Monday or Friday" and "Monday to Friday" are flagged there.
 
-The rule doesn't ask what the word describes, so "the weekly report on Monday at 10am" is flagged too. Other words, such as "regular" or "annual", aren't noticed. A full date isn't flagged. A time that's recurring already is flagged `which day?` with no reading if its sentence says that it misses weeks, as "biweekly on Mondays at 10am" and "every other week" do. A time that's flagged with no reading gets none from this rule.
+The rule doesn't ask what the word describes, so "the weekly report on Monday at 10am" is flagged too. Other words, such as "regular" or "annual", aren't noticed. A full date isn't flagged, and nor is a day with no time, "in 20 minutes", "this coming Monday" or "Monday the 11th". A time that's recurring already is flagged `which day?` with no reading if its sentence says that it misses weeks, as "biweekly on Mondays at 10am" and "every other week" do. A time that's flagged with no reading gets none from this rule.
 
 ### Starts and ends
 "Until", "till" or "through" and a date end a recurring time. "Starting", "beginning" or "from" and a date start it, and "from March 1 to April 26" does both. They count straight after it or between its days and its time, and a start also counts straight before it, with or without a comma. They apply to every recurring time that "and" or "or" joins, unless it has its own, and to a time that's flagged `once or repeating?`.
 
 - Both dates are included, on that time's own clock, and get no note. Notes, `OFF` and `SHIFT` cover only the occurrences between them, within the next 366 days. With a start, the note ends `checked from FIRST to LAST`. If no occurrence is left, the time is flagged `which day?` with no reading.
 - An end with no year is the coming one. An unclear date is flagged and bounds nothing, as in "until 3/4", "until March", "starting next week", "from March 1-29", or a start with no year that also came in the last 90 days.
-- Other wordings and places bound nothing, and aren't flagged. They include "for six weeks", "ending Feb 28", "until Passover", "from Monday to Friday", "on Zoom until Feb 28" and an end that comes before the recurring time. A time that's only flagged `once or repeating?` takes none between its day and its time, so "a weekly call on Monday until Feb 28 at 10am" is one call on Feb 28.
+- Other wordings and places bound nothing, and aren't flagged. They include "for six weeks", "ending Feb 28", "until Passover", "from Monday to Friday", "on Zoom until Feb 28", "Starting March 1, we meet every Monday at 10am" and an end that comes before the recurring time. A date that's too far off to count gets a note of its own. A time that's only flagged `once or repeating?` takes none between its day and its time, so "a weekly call on Monday until Feb 28 at 10am" is one call on Feb 28.
 
 ### Days that are left out
 Weekdays after "except", "apart from", "excluding", "other than", "but not", "every day but" or "every weekday but" are left out of a recurring time, and get no note. So are those of ", not Fridays". They may come before or after its time, with or without a comma or brackets. If no day is left, it's flagged `which day?` with no reading. So is any other time whose day comes straight after one of those words, or after "day but".
@@ -153,7 +153,7 @@ A time with "in" or "in the" and a capitalized word after it is flagged `whose c
 ### Two clocks
 A time's clock may be followed by another, with only spaces or brackets between, as in "10:00 AM (UTC-05:00) Eastern Time". If they differ then, or at any occurrence, the time is flagged `whose clock?` with a reading for each. If they agree, it isn't. Either way, the note comes after the first. If the second isn't known but ends in "time", as in "10am CST (Beijing time)", the time is flagged with no reading.
 
-- Any other second name is passed over. So "10am IST (India)" stays on Israel's clock, and so do "10am IST (UTC+5.5)" and "10am IST (SGT)". A city such as Amsterdam only counts with "in" before it, or with "time" or no word after it.
+- Any other second name is passed over. So "10am IST (India)" stays on Israel's clock, and so does "10am IST (UTC+5.5)". "10am CST (HKT)" stays on Chicago's. A city only counts with "in" before it, or with "time" or no word after it. So "(Amsterdam)" counts, and "(Amsterdam office)" doesn't.
 - So is one that's set off by anything else, as in "10am ET, Israel time" and "10am ET tomorrow (UTC+2)".
 - The rule doesn't ask what the name describes, so "10am ET (Israel 5pm)" is flagged too.
 - A day, a start or an end after the second clock isn't that time's. So write "Tuesday at 10am ET (UTC-5)", and not "10am ET (UTC-5) on Tuesday", which is flagged `which day?`.
