@@ -104,3 +104,16 @@ test "other ways to count back aren't flagged" {
   words = each("by a quarter to", "by quarter to", "by 15 minutes before", "at fifteen minutes to")
   expect dana_reads("Tuesday {words} 4pm") == dana_reads("Tuesday at 15:45")
 }
+
+test "minutes that may not count back, in a range that may be a move, have all four readings" {
+  expect dana_reads("Move the call on Tuesday from 9am to 30 minutes to 11am") == [
+    "unclear (which time?, range or move?): Tue 12 Jan 2027 16:00-17:30 IST; or Tue 12 Jan 2027 17:30 IST; or Tue 12 Jan 2027 16:00-18:00 IST; or Tue 12 Jan 2027 18:00 IST, outside your hours",
+  ]
+}
+
+test "minutes that may not count back are read both ways on each clock that the time may be on" {
+  expect dana_reads("Push it by 30 minutes to 10am, 5pm your time on Tuesday") == [
+    "unclear (which time?, whose clock?): Tue 12 Jan 2027 09:30 IST; or Tue 12 Jan 2027 16:30 IST; or Tue 12 Jan 2027 10:00 IST; or Tue 12 Jan 2027 17:00 IST",
+    "Tue 12 Jan 2027 17:00 IST",
+  ]
+}

@@ -50,6 +50,17 @@ test "a message with too many times reaches nobody" with scenarios {
   })
 }
 
+test "an end that gets no note counts toward a message's dates and times" with scenarios {
+  with_broker(() => {
+    join_dana_and_sam()
+    most = "Every Monday at 10am until Feb 28. ".repeat(16)
+    expect send("sam", "SAY {most}\n").ends_with("\nOK\n") and receive("dana").count(" ⟦") == 16
+    expect send("sam", "SAY {most}Tuesday at 10am\n")
+      == "ERROR a message has at most 32 dates and times\n"
+    expect receive("dana") == ""
+  })
+}
+
 test "someone who takes over a name never gets its last holder's times" with scenarios {
   with_broker(() => {
     join_dana_and_sam()
@@ -113,6 +124,30 @@ test "a bad first line closes the connection" with scenarios {
   with_broker(() => {
     reply = write_bytes("a", "{each("SAY hello", "JOIN support", "hello")}\n", 1s)
     expect reply.bytes().starts_with("ERROR ") and reply.is_closed()
+  })
+}
+
+test "a command that comes before JOIN is refused, and closes the connection" with scenarios {
+  with_broker(() => {
+    (line, reason) = each(
+      ("WHO", "JOIN a room first"),
+      ("LEAVE", "JOIN a room first"),
+      ("leave", "write LEAVE in capitals, with nothing after it"),
+    )
+
+    reply = write_bytes("a", "{line}\n", 1s)
+    expect reply.bytes() == "ERROR {reason}\n" and reply.is_closed()
+  })
+}
+
+test "a line that isn't UTF-8 and a second JOIN leave a member in the room" with scenarios {
+  with_broker(() => {
+    join_dana_and_sam()
+    expect write_bytes("sam", concat(["SAY ", [0xff], "\n"]), 1s).bytes()
+      == "ERROR a line has to be UTF-8\n"
+    expect send("sam", "JOIN sales sam UTC Mon 09:00-17:00\n") == "ERROR you're already in a room\n"
+    expect send("sam", "SAY Hello\n") == "MSG sam Hello\nOK\n"
+    expect receive("dana") == "MSG sam Hello\n"
   })
 }
 

@@ -48,6 +48,20 @@ test "Havana's summer time isn't taken for Chicago's" with scenarios {
   })
 }
 
+test "another name for my zone counts as another clock" with scenarios {
+  with_dana_away(() => {
+    write_file("zones/Asia/Tel_Aviv", zone_file("Asia/Jerusalem"))
+    sam_says("Tuesday at 10am")
+    expect resume_in("back", "Asia/Tel_Aviv Sun-Thu 09:00-18:00") == welcome_in_israel + """
+      SENT Sat 9 Jan 2027 15:00 IST; notes on your old clock, Asia/Jerusalem
+      MSG sam Tuesday at 10am ⟦Tue 12 Jan 2027 17:00 IST⟧
+      OK
+
+      """
+    expect receive("sam") == "BACK dana\nMOVED dana Asia/Tel_Aviv Sun-Thu 09:00-18:00\n"
+  })
+}
+
 // Those with the same `hours` are at work at the same times, however that's written.
 table Profile | zone: Str             | written: Str          | hours: Int {
   joined      | "Asia/Jerusalem"      | "Sun-Thu 09:00-18:00" | 1

@@ -35,6 +35,11 @@ test "everyone of whom the same thing is said is named on its line" {
   expect lines == ["OFF a,b,c,d", "OFF a,b,c,d", "SHIFT a,b,c,d"]
 }
 
+test "advice quotes the first 100 bytes of a phrase" {
+  expect restated(sam(), "Friday{" ".repeat(100)}at 9am", [dana()], "2027-01-09 13:00").advice
+    == ["OFF dana \"Friday{" ".repeat(94)}\": off work: Fri 15 Jan 2027 16:00 IST"]
+}
+
 test "each end of a range is named in full if the reader's clock changes between them" {
   expect restated(dana(), "14 March 2027 08:00-10:00", [sam()]).versions == [
     "14 March 2027 08:00-10:00 ⟦Sun 14 Mar 2027 01:00 EST to Sun 14 Mar 2027 04:00 EDT, outside your hours⟧",

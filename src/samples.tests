@@ -35,7 +35,7 @@ pub fn occasion(sender: Member, readers: [Member], at: Str = "2027-01-07 14:00")
     tables: Map.of(
       [
         "America/New_York", "America/Chicago", "America/Denver", "America/Los_Angeles",
-        "Europe/London", "Europe/Dublin", "Asia/Jerusalem",
+        "Europe/London", "Europe/Dublin", "Europe/Amsterdam", "Asia/Jerusalem",
       ],
       name => ("{name}", Frozen.of(zone_named(name))),
     ),

@@ -123,6 +123,18 @@ test "a city is a second clock if no word follows it, and a third clock counts t
     == ["{whose_clock}: Tue 6 Jul 2027 12:00 IDT; or Tue 6 Jul 2027 13:00 IDT"]
 }
 
+test "a city in brackets is a second clock, but its office isn't" {
+  expect dana_reads("Tuesday at 10am ET (Amsterdam)")
+    == ["{whose_clock}: Tue 12 Jan 2027 11:00 IST; or Tue 12 Jan 2027 17:00 IST"]
+  expect dana_reads("Tuesday at 10am ET (Amsterdam office)") == ["Tue 12 Jan 2027 17:00 IST"]
+}
+
+test "a second clock that isn't known and doesn't end in time is passed over" {
+  expect dana_reads("Tuesday at 10am CST (HKT)")
+    == ["Tue 12 Jan 2027 18:00 IST, outside your hours"]
+  expect dana_reads("Tuesday at 10am IST (UTC+5.5)") == ["Tue 12 Jan 2027 10:00 IST"]
+}
+
 test "a second name that ends in time is flagged, however it starts" {
   name = each("St. Louis", "Beijing local", "AUS Eastern Standard", "in Dallas", "new delhi")
   expect dana_reads("Tuesday at 10am ET ({name} time)") == [whose_clock]
