@@ -6,6 +6,7 @@ import ./clocks { NamedClock, Occasion, clocks_named }
 import ./days { Day }
 import ./limits { Limit, clear_limits }
 import ./mentions { Mention, Subject }
+import ./other_ways { Reason }
 import ./patterns { Followed, Pattern, is_week, weeks_for }
 import ./recurrences { Recurrence }
 import ./schedules { Extent }
@@ -53,37 +54,28 @@ pub fn needs_note(mention: Mention, occasion: Occasion) -> Bool {
 }
 
 pub fn interpret(mention: Mention, occasion: Occasion) -> Meaning {
-  spec as_counted = interpret_counted(mention, occasion)
-  claim if mention.if_uncounted.is_empty() { result == as_counted }
+  spec as_said = interpret_as(mention.subject, mention, occasion)
+  claim if mention.other_ways.is_empty() { result == as_said }
 
-  // If its minutes may not count back, it's flagged, and lists the readings of every way, or none.
-  claim if not mention.if_uncounted.is_empty() {
+  // If it can be taken in another way, it's flagged, and lists the readings of every way, or none.
+  claim if not mention.other_ways.is_empty() {
     result is :flagged(_, _)
       and is_either(
         result,
-        [as_counted] + mention.if_uncounted.map(other => interpret_as(other, mention, occasion)),
+        [as_said] + mention.other_ways.map(way => interpret_as(way.value, mention, occasion)),
       )
   }
 
-  counted = interpret_counted(mention, occasion)
-  if mention.if_uncounted.is_empty() { return counted }
-  others = mention.if_uncounted.map(other => interpret_as(other, mention, occasion))
-  either(:which_time, [counted] + others)
+  said = interpret_as(mention.subject, mention, occasion)
+  if mention.other_ways.is_empty() { return said }
+  reasons = Reason.all.filter(reason => mention.other_ways.any(way => way.reason == reason))
+  others = mention.other_ways.map(way => interpret_as(way.value, mention, occasion))
+  either(reasons.map(reason => doubt_for(reason)), [said] + others)
 }
 
-fn interpret_counted(mention: Mention, occasion: Occasion) -> Meaning {
-  spec as_said = interpret_as(mention.subject, mention, occasion)
-  claim if mention.if_moved is none { result == as_said }
-
-  // What may be a move is flagged, and lists the readings of both ways to take it, or none.
-  claim if mention.if_moved is some(moved) {
-    result is :flagged(_, _)
-      and is_either(result, [as_said, interpret_as(moved, mention, occasion)])
-  }
-
-  said = interpret_as(mention.subject, mention, occasion)
-  moved = mention.if_moved else return said
-  either(:range_or_move, [said, interpret_as(moved, mention, occasion)])
+table doubt_for(reason: Reason) -> Doubt {
+  :uncounted   => :which_time
+  :rescheduled => :range_or_move
 }
 
 fn interpret_as(subject: Subject, mention: Mention, occasion: Occasion) -> Meaning {
@@ -389,13 +381,13 @@ fn once_or_repeating(ways: [Meaning]) -> Meaning {
   }
 
   if ways.first() is some(:flagged(doubts, [])) { return :flagged(doubts, []) }
-  either(:once_or_repeating, ways)
+  either([:once_or_repeating], ways)
 }
 
-fn either(doubt: Doubt, ways: [Meaning]) -> Meaning {
+fn either(reasons: [Doubt], ways: [Meaning]) -> Meaning {
   claim result is :flagged(_, _) and is_either(result, ways)
 
-  doubts = [doubt] + ways.flat_map(way => way.doubts())
+  doubts = reasons + ways.flat_map(way => way.doubts())
   if ways.any(way => way.readings().is_empty()) { return flagged(doubts, []) }
   flagged(doubts, ways.flat_map(way => way.readings()))
 }

@@ -11,11 +11,12 @@ import ./days { Day }
 import ./exceptions { Exception, is_day_but, read_exception }
 import ./limits { SaidLimit, WrittenLimit }
 import ./moves { follows_move_word }
+import ./other_ways { OtherWay }
 import ./phrases { Phrase, read_phrase, starts_with_time, words_before_hours }
 import ./recurrences {
   Frequency, Recurrence, SaidRecurrence, every_day, misses_weeks, read_every_week, read_repeat_word,
 }
-import ./slots { DayPart, Period, own_hours }
+import ./slots { DayPart, Period, Slot, Timing, own_hours }
 import ./surroundings {
   hints_at_day, is_modified, is_offset, is_named_by_day, may_be_dotted_date, with_days_beside,
 }
@@ -42,8 +43,7 @@ pub data Mention {
   quote: Text,
   position: Size,
   subject: Subject,
-  if_moved: Subject? = none,         // the second time alone, if its range may be a move
-  if_uncounted: List<Subject> = [],  // the same two, if "30 minutes to" may not count back
+  other_ways: List<OtherWay<Subject>> = [],
   clocks: List<ClockName>,
   left_out: List<Weekday> = [],
   limits: List<SaidLimit> = [],
@@ -116,27 +116,14 @@ pub fn find_mentions(message: Str) -> List<Mention> {
     has_your = list.any(located => has_your_beside(tokens, located))
     for index, located in list {
       (quote, position) = words_at(chars, tokens, located.start, located.word_end(tokens))
-      uncounted = as_uncounted(located)
-      moved = subjects(as_move(tokens, located), context, has_recurring)
-      later = subjects(uncounted, context, has_recurring)
-      later_moved = subjects(as_move(tokens, uncounted), context, has_recurring)
-      for i, subject in subjects(located, context, has_recurring) {
+      for offer in offers(located, context, has_recurring) {
         if mentions.size == max_mentions { fail TooManyMentions {} }
         mentions.push(Mention {
           quote,
           position,
-          subject: if located.is_offset { :unknown_time } else { subject },
-          if_moved: if located.is_offset or moved[i] == subject { none } else { moved[i] },
-          if_uncounted: if located.is_offset or later[i] == subject {
-            []
-          } else {
-            [later[i], later_moved[i]]
-          },
-          clocks: if subject is :whole_day(_) {
-            [:senders]
-          } else {
-            context.clocks_for(located, i, has_your)
-          },
+          subject: if located.is_offset { :unknown_time } else { offer.subject },
+          other_ways: located.ways_that_count(tokens, offer),
+          clocks: context.clocks_for(located, offer, has_your),
           left_out: located.left_out,
           limits: context.limits_for(list, index),
         })
@@ -217,19 +204,6 @@ fn locate(
 fn Context.may_miss_weeks(self, tokens: Tokens, start: Int, end: Int) -> Bool {
   tokens.after(end, ["this week", "next week"]) is not none
     or @missed_weeks_at.any(at => is_one_sentence(tokens, min(at, end), max(at, start)))
-}
-
-// Returns the phrase with each range that may be a move taken as one.
-fn as_move(tokens: Tokens, located: Located) -> Located {
-  if not follows_move_word(tokens, located.start) { return located }
-  slots = located.phrase.slots().map(slot => slot.moved())
-  Located { ..located, phrase: located.phrase.with_slots(slots) }
-}
-
-// Returns the phrase with the minutes of "by 30 minutes to 4 pm" taken as a length of time.
-fn as_uncounted(located: Located) -> Located {
-  slots = located.phrase.slots().map(slot => slot.uncounted())
-  Located { ..located, phrase: located.phrase.with_slots(slots) }
 }
 
 // A note mustn't split a word such as "Monday's".
@@ -316,35 +290,77 @@ fn Context.add_loose_token(edit self, tokens: Tokens, at: Int) {
   if hints_at_day(tokens, at) and not @leaves_out(at) { @may_name_a_day = true }
 }
 
-// A phrase has a subject for each of its days and each of its times. `is_joined` says whether it's
-// in a list with a recurring time.
-fn subjects(located: Located, context: Context, is_joined: Bool) -> List<Subject> {
+// One of a phrase's days, with one of its times if it has any.
+data Offer {
+  subject: Subject,
+  other_ways: List<OtherWay<Subject>> = [],
+  may_be_on_other_clock: Bool = false,
+}
+
+// `is_joined` says whether the phrase is in a list with a recurring time.
+fn offers(located: Located, context: Context, is_joined: Bool) -> List<Offer> {
   is_unknown = located.is_left_out or located.is_modified
   match located.phrase {
-    :from_now(seconds) => [:from_now(seconds)]
-    :recurring(_, []) if located.is_left_out => [:whole_day([])]
-    :recurring(days, []) => coming_days(days, located.left_out)
+    :from_now(seconds) => [Offer { subject: :from_now(seconds) }]
+    :recurring(_, []) if located.is_left_out => [Offer { subject: :whole_day([]) }]
+    :recurring(days, []) => coming_days(days, located.left_out).map(subject => Offer { subject })
     :recurring(days, slots) => slots.map(slot => {
       choices: List<Recurrence> = if is_unknown or slot.is_between_days { [] } else { days.choices }
-      Subject.recurring(choices, slot.during(days.part).periods)
+      offer_of(slot, timing => :recurring(choices, timing.during(days.part)))
     })
-    :dated([], slots) => slots.map(slot => context.lone_time(slot.periods, located))
+    :dated([], slots) =>
+      slots.map(slot => offer_of(slot, timing => context.lone_time(timing.periods, located)))
     :dated(days, slots) => days.flat_map(day => {
       may_be_weekly = is_joined and day.bare_weekday is not none and not slots.is_empty()
       is_doubted = is_unknown or context.casts_doubt_on(day, may_be_weekly)
       choices: List<Day> = if is_doubted { [] } else { day.choices }
-      if slots.is_empty() { return [untimed(choices, day.part)] }
-      slots.map(slot => {
-        if slot.is_between_days { return Subject.timed([], slot.periods) }
+      if slots.is_empty() { return [Offer { subject: untimed(choices, day.part) }] }
+      slots.map(slot => offer_of(slot, timing => {
+        if slot.is_between_days { return Subject.timed([], timing.periods) }
         if located.run is some(run) {
           weekdays = run + days.filter_map(listed => listed.bare_weekday)
-          return Subject.once_or_repeating(choices, slot.during(day.part).periods, :on(weekdays))
+          return Subject.once_or_repeating(choices, timing.during(day.part), :on(weekdays))
         }
 
-        context.time_on(day, choices, slot.during(day.part).periods, may_be_weekly)
-      })
+        context.time_on(day, choices, timing.during(day.part), may_be_weekly)
+      }))
     })
   }
+}
+
+// `subject_for` puts one way to take the slot on its day.
+fn offer_of(slot: Slot, subject_for: fn(Timing) -> Subject) -> Offer {
+  subject = subject_for(slot.timing)
+  Offer {
+    subject,
+    other_ways: other_subjects(slot.timing, subject, subject_for),
+    may_be_on_other_clock: slot.may_be_on_other_clock,
+  }
+}
+
+// Lists the ways that come to something other than `plain`, each followed by its own.
+fn other_subjects(
+  timing: Timing,
+  plain: Subject,
+  subject_for: fn(Timing) -> Subject,
+) -> List<OtherWay<Subject>> {
+  var ways = List<OtherWay<Subject>>()
+  for way in timing.other_ways {
+    subject = subject_for(way.value)
+    if subject == plain { continue }
+    ways.push(OtherWay { reason: way.reason, value: subject })
+    ways.append(other_subjects(way.value, subject, subject_for))
+  }
+
+  ways
+}
+
+// A range may only be a call's old time and its new one after a word such as "move".
+fn Located.ways_that_count(self, tokens: Tokens, offer: Offer) -> List<OtherWay<Subject>> {
+  if @is_offset { return [] }
+  offer.other_ways.filter(
+    way => way.reason is not :rescheduled or follows_move_word(tokens, @start)
+  )
 }
 
 // Words can't tell "a daily call at 9" from "the daily report at 9", so both may repeat.
@@ -415,19 +431,12 @@ fn Context.days_for_lone_time(self, located: Located) -> List<Day> {
 
 // A time with no clock beside it is on the sender's, or perhaps on another that the message names.
 // With "your" beside it, or beside a time that it's joined to, it may be on anyone's.
-fn Context.clocks_for(self, located: Located, subject: Size, has_your: Bool) -> List<ClockName> {
-  if not located.phrase.has_hours() { return [:senders] }
+fn Context.clocks_for(self, located: Located, offer: Offer, has_your: Bool) -> List<ClockName> {
+  if offer.subject is :whole_day(_) or not located.phrase.has_hours() { return [:senders] }
   unnamed = if has_your { ClockName.anyones } else { :senders }
   clock = located.clock else return [unnamed] + @named_clocks
   named = [clock] + (located.further_clocks?.value else [])
-  if located.may_be_on_other_clock(subject) { [unnamed] + named } else { named }
-}
-
-// In "10 am, 5 pm your time", the first time may be the same call on another clock. A phrase's
-// subjects go through its times for each of its days.
-fn Located.may_be_on_other_clock(self, subject: Size) -> Bool {
-  slots = @phrase.slots()
-  slots.last() is some(last) and last.follows_comma and subject % slots.size < slots.size - 1
+  if offer.may_be_on_other_clock { [unnamed] + named } else { named }
 }
 
 // Whether a time that names no clock is like "your 10 am", "10 am yours" or "10 am (your end)".
@@ -436,7 +445,8 @@ fn has_your_beside(tokens: Tokens, located: Located) -> Bool {
   is_beside = [located.start - 1, end].any(at => tokens.text(at) is "your" | "yours")
     or tokens.after(tokens.skip(end, [",", "("]), ["your end", "your side"]) is not none
   (is_beside and located.phrase.has_hours() and located.clock is none)
-    or (tokens.text(located.start - 1) == "your" and located.may_be_on_other_clock(0))
+    or (tokens.text(located.start - 1) == "your"
+      and located.phrase.slots().first()?.may_be_on_other_clock == true)
 }
 
 // After "next week is better", "Monday" needn't be the coming one. Nor need it near "every week",

@@ -1,44 +1,33 @@
 // Reads ranges and lists of times, such as "3-4 pm" or "9 or 10 in the morning".
 import ./calendar { day, hour }
 import ./clock_words { ClockName, read_clock, read_plain_offset }
+import ./other_ways { OtherWay }
 import ./times { SaidTime, read_time }
 import ./tokens { Found, Tokens, max_list_size }
 
 // `start` is in seconds from the start of the day. `length` is 0 for a time that has no end.
 pub data Period { start: Int, length: Int }
 
-// One time or range, with every period that it could mean.
-pub data Slot {
+// Every period that a time or a range could mean, if its words are taken in one way. Another way
+// may have more of its own, since the range of "from 9 to 30 minutes to 11" may be rescheduled
+// whether or not its minutes are counted back.
+pub data Timing {
   periods: List<Period>,
+  may_leave_part: Bool = false,  // as "2" does in "move it on Monday morning from 10 to 2"
+  other_ways: List<OtherWay<Timing>> = [],
+}
+
+// One time or range.
+pub data Slot {
+  timing: Timing,
   is_bare: Bool,
   clock: ClockName? = none,
-  clock_end: Int? = none,         // the position after that clock, where another may be
-  follows_comma: Bool = false,    // with no "and" or "or", as "5 pm" does in "10 am, 5 pm ET"
+  clock_end: Int? = none,  // the position after that clock, where another may be
+  may_be_on_other_clock: Bool = false,  // as "10 am" may in "10 am, 5 pm your time"
   is_between_days: Bool = false,  // as "2 pm" is in "Monday at 1 pm or 2 pm or 3 pm on Friday"
-  second_time: List<Int> = [],    // what the end of a range with "to" could mean alone
-  may_leave_part: Bool = false,   // as "2" does in "move it on Monday morning from 10 to 2"
-  if_uncounted: Uncounted? = none,
 }
 
-// A slot's `periods` and `second_time`, if the minutes of "by 30 minutes to 4 pm" aren't counted
-// back.
-pub data Uncounted { periods: List<Period>, second_time: List<Int> = [] }
-
-pub fn Slot.uncounted(self) -> Slot {
-  Uncounted { periods, second_time } = @if_uncounted else return self
-  Slot { ..self, periods, second_time }
-}
-
-pub fn Slot.is_range(self) -> Bool { @periods.any(period => period.length > 0) }
-
-// Takes "10 am to 11" for a move, and returns the new time. That only takes its am or pm from the
-// first if it's then shortly after it, unlike the 10 of "11 am to 10".
-pub fn Slot.moved(self) -> Slot {
-  if @second_time.is_empty() { return self }
-  is_far = @periods.any(period => period.length > near_enough)
-  starts = if is_far { @second_time } else { @periods.map(period => period.start + period.length) }
-  Slot { ..self, periods: without_ends(starts), may_leave_part: is_far }
-}
+pub fn Slot.is_range(self) -> Bool { @timing.periods.any(period => period.length > 0) }
 
 const near_enough = 3 * hour
 
@@ -60,13 +49,21 @@ pub table own_hours(part: DayPart) -> Period {
 // Reads one slot, or several that are joined by "or", "and" or commas.
 pub fn read_slots(tokens: Tokens, at: Int, max_count: Int = max_list_size) -> Found<List<Slot>>? {
   first = try read_slot(tokens, at)
-  var slots: List<Slot> = [first.value], next = first.next
-  while slots.size < max_count and read_further_slot(tokens, next) is some(further) {
+  var slots: List<Slot> = [first.value], next = first.next, last_at = at
+  while slots.size < max_count
+      and after_joiner(tokens, next) is some(further_at)
+      and read_further_slot(tokens, further_at) is some(further) {
     slots.push(further.value)
+    last_at = further_at
     next = further.next
   }
 
-  for i in reverse 1..slots.size { slots[i - 1] = slots[i - 1].leading_up_to(slots[i]) }
+  // With only a comma before it, the last time may be an earlier one again, on another clock.
+  for i in reverse 1..slots.size {
+    slots[i - 1].lead_up_to(slots[i])
+    slots[i - 1].may_be_on_other_clock = tokens.text(last_at - 1) == ","
+  }
+
   with_clock(tokens, Found { value: slots, next })
 }
 
@@ -79,52 +76,66 @@ pub fn with_clock(tokens: Tokens, slots: Found<List<Slot>>) -> Found<List<Slot>>
 }
 
 // "To" only gets here if it doesn't make a range, as in "moved from 3 pm to 2 pm".
-fn read_further_slot(tokens: Tokens, at: Int) -> Found<Slot>? {
+fn after_joiner(tokens: Tokens, at: Int) -> Int? {
   if tokens.is_inside_something(at) { return none }
-  start = try tokens.after(at, [", or", ", and", ",", "or", "and", "to"])
-  Found { value: slot, next } = try read_slot(tokens, start)
-  if slot.is_bare and not may_follow_bare_time(tokens, next) { return none }
-  Found { value: Slot { ..slot, follows_comma: tokens.text(start - 1) == "," }, next }
+  tokens.after(at, [", or", ", and", ",", "or", "and", "to"])
+}
+
+fn read_further_slot(tokens: Tokens, at: Int) -> Found<Slot>? {
+  found = try read_slot(tokens, at)
+  if found.value.is_bare and not may_follow_bare_time(tokens, found.next) { none } else { found }
 }
 
 fn read_slot(tokens: Tokens, at: Int) -> Found<Slot>? {
-  start = try read_time_of_day(tokens, at)
+  Found { value: start, next } = try read_time_of_day(tokens, at)
   is_between = tokens.text(at - 1) == "between"
-  range_end = read_range_end(tokens, start.next, is_between)
-  if range_end is some(end)
-      and range(start.value, end.value, tokens.text(start.next) == "to") is some(slot) {
+  if read_range_end(tokens, next, is_between) is some(end)
+      and range(start, end.value, tokens.text(next) == "to") is some(timing) {
+    slot = Slot { timing, is_bare: start.is_bare and end.value.is_bare }
     return Found { value: slot, next: end.next }
   }
 
-  SaidTime { seconds, is_bare, if_uncounted } = start.value
-  slot = Slot {
-    periods: without_ends(seconds),
-    is_bare,
-    if_uncounted: if_uncounted.map(others => Uncounted { periods: without_ends(others) }),
+  var timing = without_ends(start.seconds)
+  for way in start.other_ways {
+    timing.other_ways.push(OtherWay { reason: way.reason, value: without_ends(way.value) })
   }
 
-  Found { value: slot, next: start.next }
+  Found { value: Slot { timing, is_bare: start.is_bare }, next }
 }
 
-fn range(start: SaidTime, end: SaidTime, has_to: Bool) -> Slot? {
-  var slot = Slot {
-    periods: try periods_between(start.seconds, end.seconds),
-    is_bare: start.is_bare and end.is_bare,
-    second_time: if has_to { end.seconds } else { [] },
+fn range(start: SaidTime, end: SaidTime, has_to: Bool) -> Timing? {
+  var timing = try timing_between(start.seconds, end.seconds, has_to)
+  if not (start.other_ways.is_empty() and end.other_ways.is_empty()) {
+    uncounted = timing_between(start.uncounted(), end.uncounted(), has_to)
+      else without_ends(start.uncounted())
+    timing.other_ways.push(OtherWay { reason: :uncounted, value: uncounted })
   }
 
-  if start.if_uncounted is not none or end.if_uncounted is not none {
-    slot.if_uncounted = Uncounted {
-      periods: periods_between(start.uncounted(), end.uncounted())
-        else without_ends(start.uncounted()),
-      second_time: if has_to { end.uncounted() } else { [] },
-    }
-  }
-
-  slot
+  timing
 }
 
-fn without_ends(starts: [Int]) -> List<Period> { starts.map(start => Period { start, length: 0 }) }
+// With "to", the end may be the new time of a call that's rescheduled. That only takes its am or pm
+// from the start if it's then shortly after it, as in "10 am to 11" but not "11 am to 10".
+fn timing_between(starts: [Int], ends: [Int], has_to: Bool) -> Timing? {
+  periods = try periods_between(starts, ends)
+  if not has_to { return Timing { periods } }
+
+  new_time = if periods.any(period => period.length > near_enough) {
+    Timing { ..without_ends(ends), may_leave_part: true }
+  } else {
+    ends_of(periods)
+  }
+
+  Timing { periods, other_ways: [OtherWay { reason: :rescheduled, value: new_time }] }
+}
+
+fn without_ends(starts: [Int]) -> Timing {
+  Timing { periods: starts.map(start => Period { start, length: 0 }) }
+}
+
+fn ends_of(periods: [Period]) -> Timing {
+  without_ends(periods.map(period => period.start + period.length))
+}
 
 fn read_range_end(tokens: Tokens, at: Int, is_between: Bool) -> Found<SaidTime>? {
   if read_plain_offset(tokens, at) is not none { return none }
@@ -145,8 +156,12 @@ fn read_time_of_day(tokens: Tokens, at: Int) -> Found<SaidTime>? {
   part_at = tokens.after(time.next, ["in the", "at"]) else return time
   part = DayPart.from_name(tokens.text(part_at)) else return time
   seconds = part.places_among(time.value.seconds) else return time
-  if_uncounted = time.value.if_uncounted.map(others => part.places_among(others) else others)
-  Found { value: SaidTime { seconds, is_bare: false, if_uncounted }, next: part_at + 1 }
+  other_ways = time.value.other_ways.map(way => OtherWay {
+    ..way,
+    value: part.places_among(way.value) else way.value,
+  })
+
+  Found { value: SaidTime { seconds, is_bare: false, other_ways }, next: part_at + 1 }
 }
 
 // A range is as short as its words allow, so "11-1 pm" starts in the morning.
@@ -166,34 +181,38 @@ fn periods_between(starts: [Int], ends: [Int]) -> List<Period>? {
 
 // In "3 or 4 pm", the first time takes its pm from the second. That's only safe if it's then
 // shortly before it, unlike the 9 of "9 or 6 pm".
-fn Slot.leading_up_to(self, following: Slot) -> Slot {
-  [only] = following.periods else return self
-  Slot {
-    ..self,
-    periods: shortly_before(@periods, only) else return self,
-    is_bare: @is_bare and following.is_bare,
-    if_uncounted: @if_uncounted.map(other => Uncounted {
-      ..other,
-      periods: shortly_before(other.periods, only) else other.periods,
-    }),
-  }
+fn Slot.lead_up_to(edit self, following: Slot) {
+  [only] = following.timing.periods else return
+  @timing = @timing.shortly_before(only) else return
+  @is_bare = @is_bare and following.is_bare
 }
 
-fn shortly_before(periods: [Period], later: Period) -> List<Period>? {
-  near = periods.filter(period => 0 < later.start - period.start <= near_enough)
-  if near.is_empty() { none } else { near }
+fn Timing.shortly_before(self, later: Period) -> Timing? {
+  periods = @periods.filter(period => 0 < later.start - period.start <= near_enough)
+  if periods.is_empty() { return none }
+
+  other_ways = @other_ways.map(way => OtherWay {
+    ..way,
+    value: match way.reason {
+      :uncounted => way.value.shortly_before(later) else way.value
+      :rescheduled if way.value.may_leave_part => way.value  // It doesn't go by the range's start.
+      :rescheduled => ends_of(periods)
+    },
+  })
+
+  Timing { periods, other_ways }
 }
 
-// Keeps the meanings that suit a part of the day, as in "tomorrow morning at 9".
-pub fn Slot.during(self, said_part: DayPart?) -> Slot {
-  part = said_part else return self
-  if @may_leave_part { return self }
+// Keeps the periods that suit a part of the day, as in "tomorrow morning at 9".
+pub fn Timing.during(self, said_part: DayPart?) -> List<Period> {
+  part = said_part else return @periods
+  if @may_leave_part { return @periods }
   var periods = List<Period>()
   for period in @periods {
     for start in part.places_for(period.start) { periods.push_unique(Period { ..period, start }) }
   }
 
-  if periods.is_empty() { self } else { Slot { ..self, periods } }
+  if periods.is_empty() { @periods } else { periods }
 }
 
 // A night runs on past midnight, so 1 o'clock on Friday night is on Saturday.

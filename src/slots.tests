@@ -9,7 +9,7 @@ fn in_hours(period: Period) -> Text {
 fn means(text: Str) -> Text {
   tokens = tokenize(text)
   found = read_slots(tokens, tokens.skip(0, ["between"])) else return "nothing"
-  found.value.map(slot => slot.periods.map(period => in_hours(period)).join("/")).join(", ")
+  found.value.map(slot => slot.timing.periods.map(period => in_hours(period)).join("/")).join(", ")
 }
 
 test "a range takes am or pm from either end" {
@@ -52,7 +52,7 @@ test "each time in a rising list keeps the meaning that was meant" {
     for second in first + 1..=min(first + 12, 23) {
       text = "{twelve_hour(first)} or {twelve_hour(second)} {if second < 12 { "am" } else { "pm" }}"
       slots = read_slots(tokenize(text), 0) else panic("no times")
-      expect (text, slots.value[0].periods.any(period => period.start == first * hour))
+      expect (text, slots.value[0].timing.periods.any(period => period.start == first * hour))
         == (text, true)
     }
   }
@@ -67,7 +67,7 @@ test "a part of the day keeps each time that people put in it" {
   ] {
     for meant in first..=last {
       slots = read_slots(tokenize(twelve_hour(meant)), 0) else panic("no time")
-      periods = slots.value[0].during(part).periods
+      periods = slots.value[0].timing.during(part)
       expect (part, meant, periods.any(period => period.start == meant * hour))
         == (part, meant, true)
     }

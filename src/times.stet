@@ -1,19 +1,18 @@
 // Reads a time of day, such as "3 pm", "15:00" or "half past nine".
 import ./calendar { day, hour, minute }
+import ./other_ways { OtherWay }
 import ./tokens { Found, Tokens }
 
 const half_day = 12 * hour
 
 // `seconds` has every time that the words could mean, counted from the start of the day. So the
 // midnight that ends the day is 24 hours. A bare time, such as "9", may well be some other number.
-pub data SaidTime {
-  seconds: List<Int>,
-  is_bare: Bool,
-  if_uncounted: List<Int>? = none,  // the 4 pm of "by 30 minutes to 4 pm"
-}
+pub data SaidTime { seconds: List<Int>, is_bare: Bool, other_ways: List<OtherWay<List<Int>>> = [] }
 
 // What it could mean if the minutes before it are a length of time, and aren't counted back.
-pub fn SaidTime.uncounted(self) -> List<Int> { @if_uncounted else @seconds }
+pub fn SaidTime.uncounted(self) -> List<Int> {
+  @other_ways.first_where(way => way.reason is :uncounted)?.value else @seconds
+}
 
 pub fn read_time(tokens: Tokens, at: Int) -> Found<SaidTime>? {
   offset = read_offset(tokens, at) else return read_plain_time(tokens, at)
@@ -27,8 +26,12 @@ pub fn read_time(tokens: Tokens, at: Int) -> Found<SaidTime>? {
     .map(second => if is_midnight { second } else { second.floor_mod(day) })
   may_be_length =
     tokens.after(offset.next - 2, ["minutes to"]) is not none and tokens.text(at - 1) != "at"
-  if_uncounted = if may_be_length { some(base.seconds) } else { none }
-  Found { value: SaidTime { seconds: seconds.sorted(), is_bare: false, if_uncounted }, next }
+  var time = SaidTime { seconds: seconds.sorted(), is_bare: false }
+  if may_be_length {
+    time.other_ways.push(OtherWay { reason: :uncounted, value: base.seconds })
+  }
+
+  Found { value: time, next }
 }
 
 // Reads words such as "quarter to" or "ten past", as a number of seconds.
