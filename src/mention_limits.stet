@@ -15,8 +15,22 @@ fn with_bounds(tokens: Tokens, take located: Located, before: [WrittenLimit]) ->
   Located { ..located, bounds: before + within + after, outer_end }
 }
 
-// Takes an exception's days out of the time that it's about. If that may repeat, they lose their
-// own phrases, and this returns true.
+// Takes each exception's days out of the time that it's about, and returns the dates among them.
+fn apply_exceptions(
+  tokens: Tokens,
+  context: Context,
+  edit phrases: List<Located>,
+) -> List<WrittenLimit> {
+  var dates = List<WrittenLimit>()
+  for exception in context.exceptions {
+    if leave_out(tokens, exception, context, edit phrases) { dates.extend(exception.dates) }
+  }
+
+  dates
+}
+
+// If the time that an exception is about may repeat, the days that are left out lose their own
+// phrases, and this returns true.
 fn leave_out(
   tokens: Tokens,
   exception: Exception,

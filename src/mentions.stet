@@ -1,5 +1,5 @@
 // Finds every date and time in a message, and checks each against the words around it.
-part mention_limits
+part mention_limits, mention_offers
 
 import ./bounds { read_bounds_after, read_bounds_before }
 import ./calendar { Weekday }
@@ -83,8 +83,27 @@ data Context {
 }
 
 pub fn find_mentions(message: Str) -> List<Mention> {
-  tokens = tokenize(message)
-  var phrases = List<Located>(), context = Context {}, at = 0
+  (tokens, chars) = (tokenize(message), message.char_list())
+  var context = Context {}, phrases = scan(tokens, edit context)
+  bounds = phrases.flat_map(located => located.bounds)
+  limits = bounds + apply_exceptions(tokens, context, edit phrases)
+  if limits.size > max_mentions { fail TooManyMentions {} }
+
+  var mentions = limits.map(written => {
+    (quote, position) = words_at(chars, tokens, written.start, written.end)
+    Mention { quote, position, subject: :limit(context.checked(written.limit)), clocks: [:senders] }
+  })
+
+  for list in joined_lists(tokens, phrases) {
+    context.add_mentions(chars, tokens, list, edit mentions)
+  }
+
+  mentions.sorted_by(mention => mention.position)
+}
+
+// Reads the phrases from left to right, and adds all that's said to the context.
+fn scan(tokens: Tokens, edit context: Context) -> List<Located> {
+  var phrases = List<Located>(), at = 0
   for i in 0..tokens.items.size { context.add_token(tokens, i) }
   while at < tokens.items.size {
     // The 05:00 of "10 am ET (UTC-05:00)" is no time.
@@ -99,39 +118,34 @@ pub fn find_mentions(message: Str) -> List<Mention> {
     }
   }
 
-  var limits = phrases.flat_map(located => located.bounds)
-  for exception in context.exceptions {
-    if leave_out(tokens, exception, context, edit phrases) { limits.extend(exception.dates) }
-  }
+  phrases
+}
 
-  chars = message.char_list()
-  if limits.size > max_mentions { fail TooManyMentions {} }
-  var mentions = limits.map(written => {
-    (quote, position) = words_at(chars, tokens, written.start, written.end)
-    Mention { quote, position, subject: :limit(context.checked(written.limit)), clocks: [:senders] }
-  })
-
-  for list in joined_lists(tokens, phrases) {
-    has_recurring = list.any(located => located.phrase is :recurring(_, _))
-    has_your = list.any(located => has_your_beside(tokens, located))
-    for index, located in list {
-      (quote, position) = words_at(chars, tokens, located.start, located.word_end(tokens))
-      for offer in offers(located, context, has_recurring) {
-        if mentions.size == max_mentions { fail TooManyMentions {} }
-        mentions.push(Mention {
-          quote,
-          position,
-          subject: if located.is_offset { :unknown_time } else { offer.subject },
-          other_ways: located.ways_that_count(tokens, offer),
-          clocks: context.clocks_for(located, offer, has_your),
-          left_out: located.left_out,
-          limits: context.limits_for(list, index),
-        })
-      }
+// Adds a mention for each day and time in a list of joined phrases.
+fn Context.add_mentions(
+  self,
+  chars: [Char],
+  tokens: Tokens,
+  list: [Located],
+  edit mentions: List<Mention>,
+) {
+  has_recurring = list.any(located => located.phrase is :recurring(_, _))
+  has_your = list.any(located => has_your_beside(tokens, located))
+  for index, located in list {
+    (quote, position) = words_at(chars, tokens, located.start, located.word_end(tokens))
+    for offer in offers(located, self, has_recurring) {
+      if mentions.size == max_mentions { fail TooManyMentions {} }
+      mentions.push(Mention {
+        quote,
+        position,
+        subject: if located.is_offset { :unknown_time } else { offer.subject },
+        other_ways: located.ways_that_count(tokens, offer),
+        clocks: @clocks_for(located, offer, has_your),
+        left_out: located.left_out,
+        limits: @limits_for(list, index),
+      })
     }
   }
-
-  mentions.sorted_by(mention => mention.position)
 }
 
 // Returns the sender's own words for some tokens, and how many characters come before their end.
@@ -290,145 +304,6 @@ fn Context.add_loose_token(edit self, tokens: Tokens, at: Int) {
   if hints_at_day(tokens, at) and not @leaves_out(at) { @may_name_a_day = true }
 }
 
-// One of a phrase's days, with one of its times if it has any.
-data Offer {
-  subject: Subject,
-  other_ways: List<OtherWay<Subject>> = [],
-  may_be_on_other_clock: Bool = false,
-}
-
-// `is_joined` says whether the phrase is in a list with a recurring time.
-fn offers(located: Located, context: Context, is_joined: Bool) -> List<Offer> {
-  is_unknown = located.is_left_out or located.is_modified
-  match located.phrase {
-    :from_now(seconds) => [Offer { subject: :from_now(seconds) }]
-    :recurring(_, []) if located.is_left_out => [Offer { subject: :whole_day([]) }]
-    :recurring(days, []) => coming_days(days, located.left_out).map(subject => Offer { subject })
-    :recurring(days, slots) => slots.map(slot => {
-      choices: List<Recurrence> = if is_unknown or slot.is_between_days { [] } else { days.choices }
-      offer_of(slot, timing => :recurring(choices, timing.during(days.part)))
-    })
-    :dated([], slots) =>
-      slots.map(slot => offer_of(slot, timing => context.lone_time(timing.periods, located)))
-    :dated(days, slots) => days.flat_map(day => {
-      may_be_weekly = is_joined and day.bare_weekday is not none and not slots.is_empty()
-      is_doubted = is_unknown or context.casts_doubt_on(day, may_be_weekly)
-      choices: List<Day> = if is_doubted { [] } else { day.choices }
-      if slots.is_empty() { return [Offer { subject: untimed(choices, day.part) }] }
-      slots.map(slot => offer_of(slot, timing => {
-        if slot.is_between_days { return Subject.timed([], timing.periods) }
-        if located.run is some(run) {
-          weekdays = run + days.filter_map(listed => listed.bare_weekday)
-          return Subject.once_or_repeating(choices, timing.during(day.part), :on(weekdays))
-        }
-
-        context.time_on(day, choices, timing.during(day.part), may_be_weekly)
-      }))
-    })
-  }
-}
-
-// `subject_for` puts one way to take the slot on its day.
-fn offer_of(slot: Slot, subject_for: fn(Timing) -> Subject) -> Offer {
-  subject = subject_for(slot.timing)
-  Offer {
-    subject,
-    other_ways: other_subjects(slot.timing, subject, subject_for),
-    may_be_on_other_clock: slot.may_be_on_other_clock,
-  }
-}
-
-// Lists the ways that come to something other than `plain`, each followed by its own.
-fn other_subjects(
-  timing: Timing,
-  plain: Subject,
-  subject_for: fn(Timing) -> Subject,
-) -> List<OtherWay<Subject>> {
-  var ways = List<OtherWay<Subject>>()
-  for way in timing.other_ways {
-    subject = subject_for(way.value)
-    if subject == plain { continue }
-    ways.push(OtherWay { reason: way.reason, value: subject })
-    ways.append(other_subjects(way.value, subject, subject_for))
-  }
-
-  ways
-}
-
-// A range may only be a call's old time and its new one after a word such as "move".
-fn Located.ways_that_count(self, tokens: Tokens, offer: Offer) -> List<OtherWay<Subject>> {
-  if @is_offset { return [] }
-  offer.other_ways.filter(
-    way => way.reason is not :rescheduled or follows_move_word(tokens, @start)
-  )
-}
-
-// Words can't tell "a daily call at 9" from "the daily report at 9", so both may repeat.
-fn Context.lone_time(self, periods: List<Period>, located: Located) -> Subject {
-  days = @days_for_lone_time(located)
-  if @loose_repeat_words.is_empty() { return :timed(days, periods) }
-  :once_or_repeating(
-    days,
-    periods,
-    if @loose_repeat_words.has(:daily) { every_day() } else { none },
-  )
-}
-
-// Any repeat word casts doubt on a bare weekday, even one that's part of a recurring time.
-fn Context.time_on(
-  self,
-  day: SaidDay,
-  choices: List<Day>,
-  periods: List<Period>,
-  may_be_weekly: Bool,
-) -> Subject {
-  if day.bare_weekday is some(weekday) and (may_be_weekly or not @repeat_words.is_empty()) {
-    repeats: Recurrence? = if may_be_weekly or @repeat_words.has(:weekly) {
-      :on([weekday])
-    } else {
-      none
-    }
-
-    :once_or_repeating(choices, periods, repeats)
-  } else if day.is_day_of_month_alone() and not @loose_repeat_words.is_empty() {
-    :once_or_repeating(choices, periods, none)
-  } else {
-    :timed(choices, periods)
-  }
-}
-
-// With no time, "every Friday" is restated as the coming Friday. "Every day" needs no note.
-fn coming_days(days: SaidRecurrence, left_out: [Weekday]) -> List<Subject> {
-  var weekdays = List<Weekday>()
-  for choice in days.choices {
-    :on(named) = choice else return []
-    for weekday in named { weekdays.push_unique(weekday) }
-  }
-
-  if weekdays.size >= 7 { return [] }
-  kept = weekdays.filter(weekday => not left_out.has(weekday))
-  if kept.is_empty() {
-    [:whole_day([])]
-  } else {
-    kept.map(weekday => untimed([:this(weekday)], days.part))
-  }
-}
-
-fn untimed(days: [Day], said_part: DayPart?) -> Subject {
-  if said_part is some(part) { :part_of_day(days, own_hours(part)) } else { :whole_day(days) }
-}
-
-// A time with no day beside it may be on any day that the message names. Its day is unknown if
-// the message leaves out any that aren't left out of it.
-fn Context.days_for_lone_time(self, located: Located) -> List<Day> {
-  leaves_out_more = @exceptions.any(
-    exception => exception.dates.any(written => not located.gaps.has(written.limit))
-      or exception.weekdays.any(day => not located.left_out.has(day))
-  )
-  if @names_other_period or @may_name_a_day or leaves_out_more { return [] }
-  if @named_days.is_empty() { [:unstated] } else { [Day.from_today(0)] + @named_days }
-}
-
 // A time with no clock beside it is on the sender's, or perhaps on another that the message names.
 // With "your" beside it, or beside a time that it's joined to, it may be on anyone's.
 fn Context.clocks_for(self, located: Located, offer: Offer, has_your: Bool) -> List<ClockName> {
@@ -447,12 +322,4 @@ fn has_your_beside(tokens: Tokens, located: Located) -> Bool {
   (is_beside and located.phrase.has_hours() and located.clock is none)
     or (tokens.text(located.start - 1) == "your"
       and located.phrase.slots().first()?.may_be_on_other_clock == true)
-}
-
-// After "next week is better", "Monday" needn't be the coming one. Nor need it near "every week",
-// unless it's already read both ways, or in "Monday in two weeks".
-fn Context.casts_doubt_on(self, day: SaidDay, may_be_weekly: Bool) -> Bool {
-  is_weeks_away = day.choices.any(choice => choice is :from_today(days) and days >= 7)
-  (@names_other_period or is_weeks_away or (@says_every_week and not may_be_weekly))
-    and day.choices.any(choice => choice.depends_on_context())
 }
