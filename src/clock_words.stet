@@ -86,13 +86,14 @@ fn read_one_clock(tokens: Tokens, at: Int) -> Found<ClockName>? {
   if other.value is :unknown { found } else { Found { value: :unknown, next: other.next } }
 }
 
-// Reads the clocks that come after a time's first, with only spaces or brackets between, as in
-// "(UTC-05:00) Eastern Time". There may be none.
-pub fn read_further_clocks(tokens: Tokens, start: Int) -> Found<List<ClockName>> {
-  var clocks = List<ClockName>(), end = start
-  while clocks.size < max_list_size and read_further_clock(tokens, end) is some(found) {
-    clocks.push(found.value)
-    end = found.next
+// Lists a time's first clock and those that come after it with only spaces or brackets between, as
+// in "(UTC-05:00) Eastern Time".
+pub fn with_further_clocks(tokens: Tokens, first: Found<ClockName>) -> Found<List<ClockName>> {
+  var clocks: List<ClockName> = [first.value], end = first.next
+  for _ in 0..max_list_size {
+    further = read_further_clock(tokens, end) else break
+    clocks.push(further.value)
+    end = further.next
   }
 
   Found { value: clocks, next: end }

@@ -3,7 +3,7 @@ part mention_limits, mention_offers
 
 import ./bounds { read_bounds_after, read_bounds_before }
 import ./calendar { Weekday }
-import ./clock_words { ClockName, read_distant_clock, read_further_clocks }
+import ./clock_words { ClockName, read_distant_clock, with_further_clocks }
 import ./day_parts { read_clock_of_part, without_first_of_two_parts }
 import ./day_runs { has_part_of_dates, has_time_on_part_of_dates, weekday_run }
 import ./day_words { SaidDay, is_everyday_word, parse_month, read_day }
@@ -56,17 +56,16 @@ data Located {
   phrase: Phrase,
   start: Int,
   end: Int,
-  clock: ClockName?,                        // the one that it names
-  further_clocks: Found<List<ClockName>>?,  // those straight after that, which may disagree
-  is_left_out: Bool,                        // as "Friday at 9" is in "any day but Friday at 9"
-  is_modified: Bool,                        // as "Friday" is in "a week from Friday"
-  is_offset: Bool,                          // as "3 pm" is in "an hour before 3 pm"
-  run: List<Weekday>?,                      // the days of "Mon to Fri", if it only has one of them
-  left_out: List<Weekday> = [],             // the days that are left out of it
-  gaps: List<SaidLimit> = [],               // the dates that are
-  bounds: List<WrittenLimit> = [],          // its start and its end
-  takes_limits: Bool = false,               // if the words so far show that it may repeat
-  outer_end: Int,                           // past any limits that come straight after it
+  clocks: Found<List<ClockName>>?,  // those that it names, which may disagree and run past its end
+  is_left_out: Bool,                // as "Friday at 9" is in "any day but Friday at 9"
+  is_modified: Bool,                // as "Friday" is in "a week from Friday"
+  is_offset: Bool,                  // as "3 pm" is in "an hour before 3 pm"
+  run: List<Weekday>?,              // the days of "Mon to Fri", if it only has one of them
+  left_out: List<Weekday> = [],     // the days that are left out of it
+  gaps: List<SaidLimit> = [],       // the dates that are
+  bounds: List<WrittenLimit> = [],  // its start and its end
+  takes_limits: Bool = false,       // if the words so far show that it may repeat
+  outer_end: Int,                   // past any limits that come straight after it
 }
 
 // What the rest of the message says about days and clocks.
@@ -106,11 +105,12 @@ fn scan(tokens: Tokens, edit context: Context) -> List<Located> {
   var phrases = List<Located>(), at = 0
   for i in 0..tokens.items.size { context.add_token(tokens, i) }
   while at < tokens.items.size {
-    // The 05:00 of "10 am ET (UTC-05:00)" is no time.
-    is_in_clock = phrases.last()?.further_clocks is some(clocks) and at < clocks.next
-    if not is_in_clock and context.read_located(tokens, at, phrases) is some(located) {
+    if context.read_located(tokens, at, phrases) is some(located) {
       context.add_phrase(located)
-      at = located.outer_end
+
+      // No phrase starts in a further clock, as at the 05:00 of "10 am ET (UTC-05:00)".
+      at = max(located.outer_end, located.clocks?.next else located.outer_end)
+      for i in located.outer_end..at { context.add_loose_token(tokens, i) }
       phrases.push(located)
     } else {
       context.add_loose_token(tokens, at)
@@ -194,14 +194,13 @@ fn locate(
   }
 
   clock_of_part = read_clock_of_part(tokens, found)
-  clock_end = clock_of_part?.next else found.value.slots().first()?.clock_end
+  first_clock = clock_of_part else found.value.slots().first()?.clock
   located = Located {
     phrase: with_days_beside(tokens, start, found),
     start,
     end: clock_of_part?.next else end,
     outer_end: clock_of_part?.next else end,
-    clock: clock_of_part?.value else found.value.slots().first()?.clock,
-    further_clocks: clock_end.map(at => read_further_clocks(tokens, at)),
+    clocks: first_clock.map(first => with_further_clocks(tokens, first)),
     is_left_out: context.leaves_out(start),
     is_modified: is_cut_off
       or is_modified(tokens, outer_start, end)
@@ -269,7 +268,7 @@ fn Context.add_token(edit self, tokens: Tokens, at: Int) {
 
 fn Context.add_phrase(edit self, located: Located) {
   phrase = located.phrase
-  if located.clock is some(clock) { @named_clocks.push_unique(clock) }
+  if located.clocks is some(clocks) { @named_clocks.push_unique(clocks.value[0]) }
   if located.bounds.any(bound => bound.limit == bound.limit.unknown()) {
     @names_other_period = true
   }
@@ -309,8 +308,7 @@ fn Context.add_loose_token(edit self, tokens: Tokens, at: Int) {
 fn Context.clocks_for(self, located: Located, offer: Offer, has_your: Bool) -> List<ClockName> {
   if offer.subject is :whole_day(_) or not located.phrase.has_hours() { return [:senders] }
   unnamed = if has_your { ClockName.anyones } else { :senders }
-  clock = located.clock else return [unnamed] + @named_clocks
-  named = [clock] + (located.further_clocks?.value else [])
+  named = located.clocks?.value else return [unnamed] + @named_clocks
   if offer.may_be_on_other_clock { [unnamed] + named } else { named }
 }
 
@@ -319,7 +317,7 @@ fn has_your_beside(tokens: Tokens, located: Located) -> Bool {
   end = located.word_end(tokens)
   is_beside = [located.start - 1, end].any(at => tokens.text(at) is "your" | "yours")
     or tokens.after(tokens.skip(end, [",", "("]), ["your end", "your side"]) is not none
-  (is_beside and located.phrase.has_hours() and located.clock is none)
+  (is_beside and located.phrase.has_hours() and located.clocks is none)
     or (tokens.text(located.start - 1) == "your"
       and located.phrase.slots().first()?.may_be_on_other_clock == true)
 }

@@ -301,7 +301,7 @@ fn is_lone_time(tokens: Tokens, at: Int, slots: Found<List<Slot>>) -> Bool {
 
   // "3-4 ET" is a time, but "3-1 in Dallas" needn't be.
   if slots.value[0].clock is some(clock)
-      and clock is not :unknown_place
+      and clock.value is not :unknown_place
       and slots.value[0].is_range() {
     return true
   }

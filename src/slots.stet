@@ -21,8 +21,7 @@ pub data Timing {
 pub data Slot {
   timing: Timing,
   is_bare: Bool,
-  clock: ClockName? = none,
-  clock_end: Int? = none,  // the position after that clock, where another may be
+  clock: Found<ClockName>? = none,  // the first that's named after it, where others may follow
   may_be_on_other_clock: Bool = false,  // as "10 am" may in "10 am, 5 pm your time"
   is_between_days: Bool = false,  // as "2 pm" is in "Monday at 1 pm or 2 pm or 3 pm on Friday"
 }
@@ -71,8 +70,7 @@ pub fn read_slots(tokens: Tokens, at: Int, max_count: Int = max_list_size) -> Fo
 pub fn with_clock(tokens: Tokens, slots: Found<List<Slot>>) -> Found<List<Slot>> {
   if slots.value.all(slot => slot.clock is not none) { return slots }
   clock = read_clock(tokens, slots.next) else return slots
-  value = slots.value.map(slot => Slot { ..slot, clock: clock.value, clock_end: clock.next })
-  Found { value, next: clock.next }
+  Found { value: slots.value.map(slot => Slot { ..slot, clock }), next: clock.next }
 }
 
 // "To" only gets here if it doesn't make a range, as in "moved from 3 pm to 2 pm".
