@@ -111,20 +111,15 @@ fn read_further_clock(tokens: Tokens, start: Int) -> Found<ClockName>? {
   var at = start
   while tokens.text(at) is "(" | ")" | "[" | "]" { at += 1 }
   offset = if tokens.text(at - 1) is "(" | "[" { read_bracketed_offset(tokens, at) } else { none }
-  found = (offset else read_plain_offset(tokens, at) else read_clock_name(tokens, at))
+  found = (offset
+      else read_plain_offset(tokens, at)
+      else read_clock_name(tokens, at, is_further: true))
     else return read_name_of_time(tokens, at)
   if found.value is not :unknown { return found }
 
   // "3 pm ET gives us time" names no second clock.
   is_clause = at == start and not tokens.is_capitalized(at) and found.next > at + 2
   if tokens.text(found.next - 1) == "time" and not is_clause { return found }
-
-  // With no word after it, a city isn't like the person of "3 pm ET Sofia will call".
-  name = List.filled_by(found.next - at, i => tokens.text(at + i)).join(" ")
-  if cities.get(name) is some(table) and not tokens.is_word(found.next) {
-    return Found { value: :place(table), next: found.next }
-  }
-
   read_name_of_time(tokens, at)
 }
 
@@ -199,7 +194,8 @@ fn is_name_of_time(tokens: Tokens, start: Int, end: Int) -> Bool {
     and not tokens.is_capitalized(start + 1)
 }
 
-fn read_clock_name(tokens: Tokens, at: Int) -> Found<ClockName>? {
+// `is_further` is set if the name comes straight after another clock.
+fn read_clock_name(tokens: Tokens, at: Int, is_further: Bool = false) -> Found<ClockName>? {
   if tokens.after(at, ["us", "u . s ."]) is some(region_at) and is_region(tokens.text(region_at)) {
     return read_place(tokens, region_at)
   }
@@ -217,7 +213,7 @@ fn read_clock_name(tokens: Tokens, at: Int) -> Found<ClockName>? {
   }
 
   read_persons_clock(tokens, tokens.skip(at, ["in"]))
-    else read_place(tokens, at)
+    else read_place(tokens, at, is_further)
     else read_unknown_clock(tokens, at)
 }
 
@@ -265,7 +261,7 @@ fn read_persons_clock(tokens: Tokens, at: Int) -> Found<ClockName>? {
 }
 
 // Reads "Eastern", "Eastern Standard Time", "in Paris", "Paris time" or "Europe/Paris".
-fn read_place(tokens: Tokens, at: Int) -> Found<ClockName>? {
+fn read_place(tokens: Tokens, at: Int, is_further: Bool = false) -> Found<ClockName>? {
   has_area = areas.has(tokens.text(at)) and tokens.text(at + 1) == "/" and tokens.is_word(at + 2)
   name_at = if has_area { at + 2 } else { tokens.skip(at, ["in"]) }
   words = three_words(tokens, name_at)
@@ -290,8 +286,12 @@ fn read_place(tokens: Tokens, at: Int) -> Found<ClockName>? {
       return Found { value: :place(table), next }
     }
 
-    // In "at 3 pm Sofia will call", it may be a person.
-    if tokens.is_capitalized(name_at) { return Found { value: :unknown, next } }
+    if not tokens.is_capitalized(name_at) { continue }
+
+    // In "at 3 pm Sofia will call", it may be a person. After another clock it's a city, if no word
+    // follows it and only spaces are between its own.
+    is_city = is_further and not tokens.is_word(end) and end - name_at == name.words().count()
+    return Found { value: if is_city { :place(table) } else { :unknown }, next }
   }
 
   if has_area { Found { value: :unknown, next: name_at + 1 } } else { none }

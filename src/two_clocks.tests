@@ -129,6 +129,12 @@ test "a city in brackets is a second clock, but its office isn't" {
   expect dana_reads("Tuesday at 10am ET (Amsterdam office)") == ["Tue 12 Jan 2027 17:00 IST"]
 }
 
+test "a city of several words is a second clock only if it's written with spaces" {
+  expect dana_reads("Tuesday at 10am ET (Buenos Aires)") == [whose_clock]  // It has no table here.
+  expect dana_reads("Tuesday at 10am ET ({each("Buenos-Aires", "Buenos_Aires")})")
+    == ["Tue 12 Jan 2027 17:00 IST"]
+}
+
 test "a second clock that isn't known and doesn't end in time is passed over" {
   expect dana_reads("Tuesday at 10am CST (HKT)")
     == ["Tue 12 Jan 2027 18:00 IST, outside your hours"]
