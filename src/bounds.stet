@@ -5,6 +5,7 @@ import ./exceptions { read_exception_beside }
 import ./gaps { after_bare_day }
 import ./limits { SaidLimit, WrittenLimit }
 import ./phrases { read_phrase, starts_with_time }
+import ./range_words { after_range_word, is_range_word }
 import ./recurrences { read_recurrence }
 import ./slots { words_after_times }
 import ./surroundings { ends_length, is_moved_from_after }
@@ -13,8 +14,6 @@ import ./tokens { Found, Tokens, max_list_size }
 const start_words: [Str; 7] = [
   "starting on", "starting from", "starting", "beginning on", "beginning from", "beginning", "from",
 ]
-
-const end_words: [Str; 5] = ["until", "till", "til", "through", "thru"]
 
 // Reads the starts and ends that stand together here, which may be none, and skips any dates that
 // are left out among them.
@@ -89,17 +88,17 @@ fn WrittenDay.as_limit(self, limit: SaidLimit) -> WrittenLimit {
 // Reads an end, a start, or a start that runs on to its end.
 fn read_bound(tokens: Tokens, at: Int) -> Found<List<WrittenLimit>>? {
   if tokens.after(at, ["from now", "starting now"]) is some(next) {
-    return read_end(tokens, try after_range_word(tokens, next))
+    return read_end(tokens, try after_range_word(tokens, next, :start_to_end))
   }
 
-  if tokens.after(at, end_words) is some(date_at) {
+  if after_range_word(tokens, at, :end) is some(date_at) {
     is_run = calendar.parse_weekday(tokens.text(at - 1)) is not none  // as in "Monday until Friday"
       and read_day(tokens, date_at)?.value.bare_weekday is not none
     return if is_run { none } else { read_end(tokens, date_at) }
   }
 
   first = try read_date(tokens, try tokens.after(at, start_words))
-  last_at = after_range_word(tokens, first.end)
+  last_at = after_range_word(tokens, first.end, :start_to_end)
   last = (if last_at is some(date_at) { read_date(tokens, date_at) } else { none })
     else return Found { value: [first.as_limit(:start(first.day.choices))], next: first.end }
 
@@ -117,10 +116,6 @@ fn read_bound(tokens: Tokens, at: Int) -> Found<List<WrittenLimit>>? {
     ],
     next: last.end,
   }
-}
-
-fn after_range_word(tokens: Tokens, at: Int) -> Int? {
-  tokens.after(at, ["to", "-"]) else tokens.after(at, end_words)
 }
 
 fn read_end(tokens: Tokens, at: Int) -> Found<List<WrittenLimit>>? {
@@ -163,7 +158,9 @@ fn read_date(tokens: Tokens, start: Int) -> WrittenDay? {
 fn starts_noun(tokens: Tokens, at: Int) -> Bool {
   word = tokens.text(at)
   tokens.is_word(at)
-    and not (words_after_times.has(word) or end_words.has(word) or start_words.has(word))
+    and not (words_after_times.has(word)
+      or is_range_word(tokens, at, :end)
+      or start_words.has(word))
     and read_recurrence(tokens, at) is none
     and read_exception_beside(tokens, at) is none
 }

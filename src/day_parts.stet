@@ -2,6 +2,7 @@
 import ./clock_words { ClockName, read_clock }
 import ./day_words { SaidDay }
 import ./phrases { Phrase }
+import ./range_words { is_range_word }
 import ./recurrences { SaidRecurrence }
 import ./slots { DayPart }
 import ./tokens { Found, Tokens }
@@ -30,19 +31,19 @@ pub fn without_first_of_two_parts(tokens: Tokens, take found: Found<Phrase>) -> 
   Found { value, next: found.next }
 }
 
-const joiners: [Str; 12] = [
-  "or", "and", "&", "+", "/", "-", "to", "until", "till", "through", "into", "then",
-]
+fn is_joiner(tokens: Tokens, at: Int) -> Bool {
+  tokens.text(at) is "or" | "and" | "&" | "+" | "/" | "into" | "then"
+    or is_range_word(tokens, at, :day_parts)
+}
 
 fn starts_other_part(tokens: Tokens, at: Int) -> Bool {
   joiner_at = tokens.skip(at, [",", "("])
-  joiner_end = tokens.skip(joiner_at, joiners)
+  joiner_end = if is_joiner(tokens, joiner_at) { joiner_at + 1 } else { joiner_at }
   article_end = tokens.skip(tokens.skip(joiner_end, ["maybe", "else"]), ["in the", "the", "at"])
   part_at = tokens.skip(article_end, ["early", "late"])
 
   // In "Thursday afternoon, the morning is full", a new clause starts.
-  is_clause = joiner_end == joiner_at
-    and tokens.is_word(part_at + 1)
-    and not joiners.has(tokens.text(part_at + 1))
+  is_clause =
+    joiner_end == joiner_at and tokens.is_word(part_at + 1) and not is_joiner(tokens, part_at + 1)
   DayPart.from_name(tokens.text(part_at)) is not none and not is_clause
 }

@@ -4,6 +4,7 @@ import ./calendar { Weekday }
 import ./day_words { max_date_tokens, parse_month, read_day }
 import ./moves { follows_move_word }
 import ./phrases { read_phrase, starts_with_time }
+import ./range_words { is_range_word }
 import ./slots { may_follow_bare_time }
 import ./tokens { Tokens, max_list_size }
 
@@ -35,11 +36,9 @@ pub fn weekday_run(tokens: Tokens, free_from: Int, start: Int, end: Int) -> List
 fn weekday_at(tokens: Tokens, at: Int) -> Weekday? { calendar.parse_weekday(tokens.text(at)) }
 
 fn weekday_range(tokens: Tokens, at: Int) -> List<Weekday>? {
-  if not is_range_word(tokens.text(at + 1)) { return none }
+  if not is_range_word(tokens, at + 1, :loose_days) { return none }
   (try weekday_at(tokens, at)).through(try weekday_at(tokens, at + 2))
 }
-
-fn is_range_word(word: Str) -> Bool { word is "-" | "to" | "through" | "thru" | "until" | "till" }
 
 fn is_comma_pair(tokens: Tokens, at: Int) -> Bool {
   weekday_at(tokens, at) is not none
@@ -56,7 +55,7 @@ pub fn has_part_of_dates(tokens: Tokens, free_from: Int, start: Int, end: Int) -
     and tokens.is_number(start)
     and read_day(tokens, start) is not none
   has_first_ordinal = is_suffix(tokens, end - 1)
-    and is_range_word(tokens.text(end))
+    and is_range_word(tokens, end, :loose_days)
     and is_suffix(tokens, tokens.skip(end + 1, ["the"]) + 1)
   has_last or has_first_ordinal or any at in start..end { starts_dates(tokens, at) }
 }
@@ -74,13 +73,12 @@ pub fn has_time_on_part_of_dates(tokens: Tokens, free_from: Int, start: Int, end
 // Two bare weekdays are left to `weekday_run`. A dash may join two names of one day, as in
 // "Tuesday - Jan 19", so it needs a date on each side.
 fn is_range_of_days(tokens: Tokens, free_from: Int, joiner_at: Int) -> Bool {
-  joiner = tokens.text(joiner_at)
-  if joiner is not ("-" | "to" | "through" | "thru") { return false }
+  if not is_range_word(tokens, joiner_at, :days) { return false }
   last = read_day(tokens, joiner_at + 1)?.value else return false
   any at in max(free_from, joiner_at - max_date_tokens)..joiner_at {
     read_day(tokens, at) is some(first)
       and first.next == joiner_at
-      and if joiner == "-" {
+      and if tokens.text(joiner_at) == "-" {
         first.value.is_date() and last.is_date()
       } else {
         first.value.bare_weekday is none or last.bare_weekday is none
@@ -104,6 +102,6 @@ pub fn is_day_number(tokens: Tokens, at: Int) -> Bool {
 }
 
 fn joins_dates(tokens: Tokens, at: Int) -> Bool {
-  word = tokens.text(at)
-  if word == "-" { tokens.is_joined(at) } else { is_range_word(word) or word is "or" | "and" | "&" }
+  if tokens.text(at) == "-" { return tokens.is_joined(at) }
+  is_range_word(tokens, at, :loose_days) or tokens.text(at) is "or" | "and" | "&"
 }

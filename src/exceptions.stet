@@ -4,6 +4,7 @@ import ./day_words { read_day, read_days }
 import ./gaps { read_gaps, read_months }
 import ./limits { WrittenLimit }
 import ./phrases { starts_with_time }
+import ./range_words { after_range_word }
 import ./recurrences { parse_weekday_or_plural, read_recurrence, skip_full_stop }
 import ./slots { DayPart, read_slots }
 import ./tokens { Found, Tokens, max_list_size }
@@ -143,7 +144,7 @@ fn read_weekly_days(tokens: Tokens, at: Int) -> Found<List<Weekday>>? {
 
   first = try parse_weekday_or_plural(tokens.text(at))
   if read_day(tokens, at) is some(day) and day.value.bare_weekday is none { return none }
-  if tokens.after(at + 1, ["-", "to", "through", "thru"]) is some(last_at)
+  if after_range_word(tokens, at + 1, :days) is some(last_at)
       and parse_weekday_or_plural(tokens.text(last_at)) is some(last) {
     return Found { value: first.through(last), next: last_at + 1 }
   }

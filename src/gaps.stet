@@ -2,6 +2,7 @@
 import ./day_runs { is_day_number }
 import ./day_words { SaidDay, is_everyday_word, parse_month, read_day }
 import ./limits { SaidLimit, WrittenLimit }
+import ./range_words { after_range_word, is_range_word }
 import ./slots { read_slots }
 import ./surroundings { is_modified }
 import ./tokens { Found, Tokens }
@@ -17,12 +18,12 @@ pub fn read_gaps(
   var limits = dates.map(day => SaidLimit.gap(day.choices, day.choices)), end = days.next
   first = listed[listed.size - 1]
   if first.bare_weekday is none {
-    if tokens.after(end, ["-", "to", "through", "thru"]) is some(last_at)
+    if after_range_word(tokens, end, :days) is some(last_at)
         and read_day(tokens, last_at) is some(last) {
       limits[limits.size - 1] =
         :gap(first.in_range_with(last.value), last.value.in_range_with(first))
       end = last.next
-    } else if tokens.after(end, ["until", "till", "til"]) is some(last_at)
+    } else if after_range_word(tokens, end, :gap_or_end) is some(last_at)
         and read_day(tokens, last_at) is some(last) {
       // That may end the gap or the series. Either way, the first date is left out.
       limits.push(:gap([], []))
@@ -50,9 +51,8 @@ fn without_borrowed_year(day: SaidDay) -> SaidDay {
 
 // Returns the position after what may be another date, as in "March 15, 22" or "March 15-19".
 pub fn after_bare_day(tokens: Tokens, end: Int) -> Int? {
-  at = try tokens.after(end, [
-    ", and", ", or", ",", "and", "or", "&", "+", "-", "to", "through", "thru", "until",
-  ])
+  at = try (tokens.after(end, [", and", ", or", ",", "and", "or", "&", "+"])
+    else after_range_word(tokens, end, :day_numbers))
 
   is_time = read_slots(tokens, at, 1) is some(slots) and not slots.value[0].is_bare
   if is_day_number(tokens, at) and read_day(tokens, at) is none and not is_time {
@@ -62,20 +62,14 @@ pub fn after_bare_day(tokens: Tokens, end: Int) -> Int? {
   }
 }
 
-const words_after_lists: [Str; 10] = [
-  "and", "or", "at", "to", "until", "till", "through", "from", "starting", "beginning",
-]
-
 // Reads "in March", "March 2028" or "June through August". `follows_date` is set later in a list.
 pub fn read_months(tokens: Tokens, start: Int, follows_date: Bool) -> Found<WrittenLimit>? {
   at = tokens.skip(start, ["in", "during"])
   first = try month_at(tokens, at)
-  is_listed =
-    follows_date and (not tokens.is_word(at + 1) or words_after_lists.has(tokens.text(at + 1)))
-  is_surely_month = at > start or is_listed
+  is_surely_month = at > start or (follows_date and may_end_item(tokens, at + 1))
   if not is_surely_month and is_everyday_word(tokens, at) { return none }
 
-  last_at = tokens.after(at + 1, ["-", "to", "through", "thru"]) else at
+  last_at = after_range_word(tokens, at + 1, :days) else at
   last = month_at(tokens, last_at) else first
   year_at = if last == first { at + 1 } else { last_at + 1 }
   year = tokens.digits(year_at, 4, 4)
@@ -93,6 +87,13 @@ pub fn read_months(tokens: Tokens, start: Int, follows_date: Bool) -> Found<Writ
   }
 
   Found { value: WrittenLimit { limit, start: at, end }, next: end }
+}
+
+// Whether an item of a list may end before this token, unlike the "May" of "and May will host".
+fn may_end_item(tokens: Tokens, at: Int) -> Bool {
+  not tokens.is_word(at)
+    or tokens.text(at) is "and" | "or" | "at" | "from" | "starting" | "beginning"
+    or is_range_word(tokens, at, :after_month)
 }
 
 // The month of a date or of "March's" isn't one.

@@ -3,6 +3,7 @@ import ./bounds { read_bounds }
 import ./calendar { hour, minute }
 import ./day_words { SaidDay, read_day, read_days }
 import ./exceptions { skip_exception }
+import ./range_words { is_range_word }
 import ./recurrences {
   Recurrence, SaidRecurrence, every_day, read_every_week, read_recurrence, skip_full_stop,
 }
@@ -108,7 +109,7 @@ fn with_every_week(tokens: Tokens, start: Int, found: Found<Phrase>) -> Found<Ph
   part = (try days.first()).part
   is_choice = days.size > 1 and any i in start..found.next { tokens.text(i) == "or" }
   has_earlier_days = calendar.parse_weekday(tokens.text(start - 2)) is not none
-    and tokens.text(start - 1) is "," | "&" | "-" | "to" | "through" | "thru" | "until" | "till"
+    and (tokens.text(start - 1) is "," | "&" or is_range_word(tokens, start - 1, :loose_days))
   is_plain = days.all(day => day.bare_weekday is not none and day.part == part)
   if slots.is_empty() or is_choice or has_earlier_days or not is_plain { return none }
 

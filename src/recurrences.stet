@@ -3,6 +3,7 @@ import ./calendar { Weekday }
 import ./day_words { read_day }
 import ./hours { WorkWeek }
 import ./limits { WrittenLimit }
+import ./range_words { after_range_word, is_range_word }
 import ./slots { DayPart, words_after_times }
 import ./tokens { Found, Tokens, max_list_size }
 
@@ -103,7 +104,7 @@ fn read_choices(tokens: Tokens, at: Int, has_every: Bool) -> Found<List<Recurren
 
   Found { value: weekdays, next } = try read_weekdays(tokens, at)
   is_plural = calendar.parse_weekday(tokens.text(at)) is none
-  is_range = next > at + 1 and tokens.text(at + 1) is "-" | "through" | "thru"
+  is_range = next > at + 1 and is_range_word(tokens, at + 1, :schedule)
   if not (has_every or is_plural or is_range) { return none }
 
   // "Mondays or Fridays" has a reading for each.
@@ -125,7 +126,7 @@ fn read_weekdays(tokens: Tokens, at: Int) -> Found<List<Weekday>>? {
   var weekdays: List<Weekday> = [last], next = at + 1
   for _ in 1..max_list_size {
     joiner_at = skip_full_stop(tokens, next)
-    range_end_at = tokens.after(joiner_at, ["-", "to", "through", "thru"])
+    range_end_at = after_range_word(tokens, joiner_at, :days)
     name_at = (range_end_at else after_list_joiner(tokens, joiner_at)) else break
     weekday = parse_weekday_or_plural(tokens.text(name_at)) else break
     if is_last_date(tokens, at, name_at) { break }
@@ -143,7 +144,7 @@ fn is_last_date(tokens: Tokens, first_at: Int, name_at: Int) -> Bool {
   repeats = tokens.text(first_at - 1) is "every" | "each"
     or calendar.parse_weekday(tokens.text(first_at)) is none
   repeats
-    and tokens.text(name_at - 1) is "through" | "thru"
+    and is_range_word(tokens, name_at - 1, :end_on_weekday)
     and read_day(tokens, name_at)?.value.choices is some([:date(said), ..])
     and said.month is not none
 }

@@ -2,6 +2,7 @@
 import ./calendar { day, hour }
 import ./clock_words { ClockName, read_clock, read_plain_offset }
 import ./other_ways { OtherWay }
+import ./range_words { after_range_word }
 import ./times { SaidTime, read_time }
 import ./tokens { Found, Tokens, max_list_size }
 
@@ -138,12 +139,7 @@ fn ends_of(periods: [Period]) -> Timing {
 fn read_range_end(tokens: Tokens, at: Int, is_between: Bool) -> Found<SaidTime>? {
   if read_plain_offset(tokens, at) is not none { return none }
   has_and = is_between and tokens.text(at) == "and"
-  end_at = if has_and {
-    at + 1
-  } else {
-    try tokens.after(at, ["-", "to", "until", "till", "til", "through"])
-  }
-
+  end_at = if has_and { at + 1 } else { try after_range_word(tokens, at, :times) }
   end = try read_time_of_day(tokens, end_at)
   if end.value.is_bare and not may_follow_bare_time(tokens, end.next) { none } else { end }
 }
