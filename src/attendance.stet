@@ -10,7 +10,7 @@ pub type Attendance = at_work | partly_off | off
 
 // Whether the member's clock is within one of their shifts.
 pub spec fn works_at(member: Member, instant: Moment) -> Bool {
-  any shift in member.hours.shifts { hours.covers(shift, local_seconds(member, instant)) }
+  any shift in member.profile.hours.shifts { hours.covers(shift, local_seconds(member, instant)) }
 }
 
 pub spec fn local_seconds(member: Member, instant: Moment) -> Int {
@@ -43,7 +43,7 @@ pub fn is_at_work(member: Member, instant: Moment) -> Bool {
   claim result == works_at(member, instant)
 
   shown = wall_at(member.zone.value, instant)
-  member.hours.includes(shown.weekday(), shown.second)
+  member.profile.hours.includes(shown.weekday(), shown.second)
 }
 
 pub fn attendance(member: Member, span: Span) -> Attendance {
@@ -63,7 +63,7 @@ pub fn attendance(member: Member, span: Span) -> Attendance {
 
 // Returns the first instant at which the member is at work, from this one on.
 pub fn next_at_work(member: Member, from: Moment) -> Moment {
-  require not member.hours.shifts.is_empty()
+  require not member.profile.hours.shifts.is_empty()
   claim from <= result and works_at(member, result)
   claim every instant: Moment {
     if from <= instant < result { not works_at(member, instant) }
@@ -87,7 +87,7 @@ fn next_edge(member: Member, after: Moment) -> Moment {
   claim after < result and is_steady(member, after, result)
 
   shown = wall_at(member.zone.value, after)
-  wait = member.hours.seconds_to_next_edge(shown.weekday(), shown.second)
+  wait = member.profile.hours.seconds_to_next_edge(shown.weekday(), shown.second)
   edge = Moment.from_seconds(after.seconds() + wait)
   next = min(edge, member.zone.value.next_change(after) else edge)
 
@@ -96,7 +96,7 @@ fn next_edge(member: Member, after: Moment) -> Moment {
   prove every instant: Moment {
     if after <= instant < next { works_at(member, instant) == works_at(member, after) }
   } by {
-    prove every shift in member.hours.shifts {
+    prove every shift in member.profile.hours.shifts {
       hours.covers(shift, local_seconds(member, instant)) == hours.covers(shift, local)
     } by {
       hours.is_steady_until_edge(shift, local, local_seconds(member, instant))

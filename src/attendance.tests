@@ -42,7 +42,8 @@ test "attendance agrees with checking every quarter of an hour" (
     length: 900 * (extra + 1),
   })
 
-  member = Member { ..sam(), hours: WorkWeek { shifts: work } }
+  var member = sam()
+  member.profile.hours = WorkWeek { shifts: work }
   start = utc(if is_spring { "2027-03-13 18:00" } else { "2027-11-06 18:00" }) + 15m * from
   at_work = List.filled_by(length + 1, i => is_at_work(member, start + 15m * i))
   expected: Attendance = if not at_work.has(false) {

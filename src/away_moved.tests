@@ -1,7 +1,8 @@
 // Scenes of members who come back with another zone or hours. The numbered cases are the ticket's.
 import server/scenarios { close, kill, power_loss, start, wait, write_bytes, write_file }
 import ./away { catch_up, dana_quits, restart, resume, sam_says, sam_says_long, with_dana_staying }
-import ./scenes { israel, join, new_york, receive, send, zone_file }
+import ./samples { zone_file }
+import ./scenes { israel, join, new_york, receive, send }
 
 pub const los_angeles = "America/Los_Angeles Mon-Fri 07:00-15:00"
 pub const welcome_in_israel = "WELCOME support dana Sat 9 Jan 2027 15:00 IST\n"

@@ -88,7 +88,7 @@ fn clocks_abbreviated(known: Abbreviation, occasion: Occasion) -> List<NamedCloc
 }
 
 fn clock_of(member: Member) -> NamedClock {
-  NamedClock { name: member.zone_name, zone: member.zone }
+  NamedClock { name: member.profile.zone_name, zone: member.zone }
 }
 
 fn clocks_of(occasion: Occasion, is_meant: fn(Member) -> Bool) -> List<NamedClock> {

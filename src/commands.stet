@@ -1,14 +1,11 @@
 // The lines that a client may send.
-import ./hours { WorkWeek, parse_work_week }
-import ./member { Name }
+import ./hours { parse_work_week }
+import ./member { Name, Profile }
 
 pub const max_message_size = 4000
 pub const max_line_size = "SAY ".size + max_message_size
 const min_password_size = 8
 const max_password_size = 64
-
-// A zone and hours. `text` is both, as the member wrote them.
-pub data Profile { zone: Text, hours: WorkWeek, text: Text }
 
 pub data Join { room: Name, name: Name, profile: Profile }
 
@@ -70,7 +67,7 @@ fn parse_join(arguments: Str) -> Join {
 fn parse_profile(zone: Str, hours_text: Str) -> Profile {
   hours = parse_work_week(hours_text)
     else fail Refusal { reason: "write hours like Sun-Thu 09:00-18:00, Fri 09:00-13:00" }
-  Profile { zone, hours, text: "{zone} {hours_text}" }
+  Profile { zone_name: zone, hours, text: "{zone} {hours_text}" }
 }
 
 fn parse_name(word: Str) -> Name {

@@ -199,7 +199,7 @@ fn pattern_for(
   occasion: Occasion,
 ) -> Pattern {
   spec sent = wall_at(occasion.sender.zone.value, occasion.now)
-  spec hours = occasion.sender.hours
+  spec hours = occasion.sender.profile.hours
   claim every week in result.weeks {
     every weekday in mention.left_out { not week.has(weekday) }
   }
@@ -214,7 +214,7 @@ fn pattern_for(
 
   Occasion { now, sender, .. } = occasion
   Pattern {
-    weeks: weeks_for(days, mention.left_out, sender.hours),
+    weeks: weeks_for(days, mention.left_out, sender.profile.hours),
     limits: clear_limits(mention.limits, wall_at(sender.zone.value, now)),
     periods,
     clocks: clocks_named(mention.clocks, occasion),

@@ -9,5 +9,9 @@ fn is_name_byte(byte: u8) -> Bool {
   byte.is_letter() or byte.is_digit() or byte is '_' | '-' | '.'
 }
 
-// `profile` is the zone and the hours as the member wrote them.
-pub data Member { name: Name, zone: Frozen<Zone>, zone_name: Text, hours: WorkWeek, profile: Text }
+// A zone and hours that a member gave. `text` is both, as they wrote them.
+pub data Profile { zone_name: Text, hours: WorkWeek, text: Text }
+
+// `table` is the one that was read when they gave their profile, and is empty if they brought a
+// rule. `zone` is made from that table or rule.
+pub data Member { name: Name, profile: Profile, table: List<u8>, zone: Frozen<Zone> }

@@ -2,7 +2,8 @@
 import server/scenarios { close, wait, write_bytes, write_file }
 import ./away { catch_up, restart, sam_says, sam_says_long }
 import ./away_moved { los_angeles, resume_in, welcome_in_israel, with_dana_away }
-import ./scenes { israel, receive, send, zone_file }
+import ./samples { zone_file }
+import ./scenes { israel, receive, send }
 
 // Dana takes this zone and these hours, and is away again.
 fn dana_moves(profile: Str) {

@@ -5,7 +5,7 @@ import ./tokens { tokenize }
 fn means(text: Str) -> Text {
   found = read_recurrence(tokenize(text), 0) else return "nothing"
   found.value.choices
-    .map(choice => choice.weekdays(dana().hours).map(day => day.short).join(" "))
+    .map(choice => choice.weekdays(dana().profile.hours).map(day => day.short).join(" "))
     .join(" or ")
 }
 

@@ -70,7 +70,7 @@ pub fn Rooms.join(edit self, edit tx: Tx, room: Name, member: Member) -> SeatId 
   }
 
   for seat in present {
-    @deliver(edit tx, seat.id, "JOINED {member.name} {member.profile}")
+    @deliver(edit tx, seat.id, "JOINED {member.name} {member.profile.text}")
   }
 
   id = SeatId(@next_id)
@@ -151,10 +151,12 @@ pub fn Rooms.relocate(edit self, edit tx: Tx, room: Name, id: SeatId, member: Me
 
   var present = @seats_in(room)
   at = present.find_where(seat => seat.id == id) else panic("the seat is in this room")
-  is_news = present[at].member.profile != member.profile
+  is_news = present[at].member.profile.text != member.profile.text
   present[at] = Seat { id, member: Frozen.of(member), moves: present[at].moves + 1 }
   @seats.put(room.lower_ascii(), present)
-  if is_news { @announce(edit tx, room, id, "MOVED", " {member.profile}") }
+  if is_news {
+    @announce(edit tx, room, id, "MOVED", " {member.profile.text}")
+  }
 }
 
 pub fn Rooms.is_current(self, link: Link) -> Bool {

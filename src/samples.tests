@@ -4,21 +4,23 @@ import tzdata
 import zone { Zone }
 import ./clocks { Occasion }
 import ./hours { parse_work_week }
-import ./member { Member, Name }
+import ./member { Member, Name, Profile }
 
 pub fn zone_named(name: Str) -> Zone { tzdata.load(name) else panic("no such zone") }
+
+pub fn zone_file(name: Str) -> List<u8> { tzdata.tzif(name) else panic("no such zone") }
 
 // Reads a time in UTC, such as "2027-01-09 08:00".
 pub fn utc(text: Str) -> Moment { time.parse("{text}:00Z") else panic("bad time") }
 
 pub fn member_in(name: Name, zone: Str, hours: Str) -> Member {
-  Member {
-    name,
-    zone: Frozen.of(zone_named(zone)),
+  profile = Profile {
     zone_name: zone,
     hours: parse_work_week(hours) else panic("bad hours"),
-    profile: "{zone} {hours}",
+    text: "{zone} {hours}",
   }
+
+  Member { name, profile, table: zone_file(zone), zone: Frozen.of(zone_named(zone)) }
 }
 
 pub fn dana() -> Member { member_in("dana", "Asia/Jerusalem", "Sun-Thu 09:00-18:00") }

@@ -6,7 +6,7 @@ import server/saved_state
 import server/store
 import ./commands { Refusal }
 import ./hours { WorkWeek }
-import ./member { Name }
+import ./member { Member, Name, Profile }
 import ./rooms { Seat, SeatId, message_line }
 
 pub const max_kept_seats = 1000
@@ -14,15 +14,26 @@ const max_absence = 24h * 60
 const max_held_messages = 1000
 const max_held_size = 1 << 20
 
-// What a member joined with, and the zone and hours that they last gave. `table` is that zone's,
-// and is empty if they brought a rule.
-pub data Joined {
+// The row of a kept seat's member. It's flat, as data folders have always had it, so other code
+// goes through `SavedMember.of` and `profile`.
+pub data SavedMember {
   room: Name,
   name: Name,
   zone_name: Text,
   table: List<u8>,
   hours: WorkWeek,
-  profile: Text,
+  profile_text: Text,
+}
+
+pub SavedMember is store.Row { profile_text as "profile" }
+
+pub fn SavedMember.of(room: Name, member: Member) -> SavedMember {
+  Profile { zone_name, hours, text } = member.profile
+  SavedMember { room, name: member.name, zone_name, table: member.table, hours, profile_text: text }
+}
+
+pub fn SavedMember.profile(self) -> Profile {
+  Profile { zone_name: @zone_name, hours: @hours, text: @profile_text }
 }
 
 // A seat's messages are numbered from 0. Those before `received` have been written to its member,
@@ -42,28 +53,31 @@ pub fn Kept.has_expired(self, now: Moment) -> Bool {
   @away_since is some(since) and now - since >= max_absence
 }
 
-// The clock and the hours that a note is made for. Each held message may have one, so it only has
-// hashes of the table and the hours.
-pub data Basis { zone_name: Text, table_hash: List<u8>, hours_hash: List<u8> }
+// Enough of a profile and its table to tell whether a note was made for them. Each held message may
+// have one, so it only has hashes of the table and the hours.
+pub data Fingerprint { zone_name: Text, table_hash: List<u8>, hours_hash: List<u8> }
 
-pub fn Joined.basis(self) -> Basis {
-  Basis {
-    zone_name: @zone_name,
-    table_hash: sha256.sha256(@table),
-    hours_hash: sha256.sha256(@hours.outline()),
+pub fn fingerprint(profile: Profile, table: [u8]) -> Fingerprint {
+  Fingerprint {
+    zone_name: profile.zone_name,
+    table_hash: sha256.sha256(table),
+    hours_hash: sha256.sha256(profile.hours.outline()),
   }
 }
 
+fn SavedMember.fingerprint(self) -> Fingerprint { fingerprint(@profile(), @table) }
+
 // Until its member moves, it has no `made_for`, and its notes are for the zone and hours that they
 // have.
-pub data Held { sent: Moment, line: Text, made_for: Basis? = none }
+pub data Held { sent: Moment, line: Text, made_for: Fingerprint? = none }
 
 pub Held is store.Row {
   version = 2
 
   // Only the name of an old clock was saved, and it counts as old from then on.
   fn upgrade(take old: HeldV1) -> Held {
-    made_for = old.old_zone.map(zone_name => Basis { zone_name, table_hash: [], hours_hash: [] })
+    made_for =
+      old.old_zone.map(zone_name => Fingerprint { zone_name, table_hash: [], hours_hash: [] })
     Held { sent: old.sent, line: old.line, made_for }
   }
 }
@@ -74,11 +88,11 @@ pub HeldV1 is store.Row
 // A change writes each row that it touches whole, so what's large and seldom changes is kept apart.
 pub type Saved {
   pub readonly seats: store.Table<SeatId, Kept> = store.Table(),
-  joined: store.Table<SeatId, Joined> = store.Table(),
+  members: store.Table<SeatId, SavedMember> = store.Table(),
   held: store.Table<(SeatId, Int), Held> = store.Table(),
 }
 
-pub Saved is store.Tables
+pub Saved is store.Tables { members as "joined" }
 
 pub Saved is saved_state.Stored {
   fn rules(_before: Saved, _after: Saved, edit _tx: saved_state.Tx) {}
@@ -111,7 +125,7 @@ pub fn save_in_place<T: Copy + Owned>(change: pure fn(edit Saved) -> T) -> T {
 }
 
 // Keeps a seat, or replaces its password. Returns false if no more can be kept.
-pub fn Saved.keep(edit self, id: SeatId, joined: Joined, password_hash: Text) -> Bool {
+pub fn Saved.keep(edit self, id: SeatId, member: SavedMember, password_hash: Text) -> Bool {
   claim result == ((old @seats).row(id) is not none or (old @seats).size() < 1000)
   claim if result {
     @seats.row(id)?.password_hash == password_hash
@@ -120,28 +134,28 @@ pub fn Saved.keep(edit self, id: SeatId, joined: Joined, password_hash: Text) ->
   }
 
   claim @seats.differs_only_at(old @seats, id) and identical(@held, old @held)
-  claim if (old @seats).row(id) is not none { identical(@joined, old @joined) }
+  claim if (old @seats).row(id) is not none { identical(@members, old @members) }
 
   if @seats.update(id, kept => { kept.password_hash = password_hash }) { return true }
   if @seats.size() >= max_kept_seats { return false }
   @seats.insert(id, Kept { password_hash })
-  @joined.insert(id, joined)
+  @members.insert(id, member)
   true
 }
 
 pub fn Saved.keeps_any(self, seats: [Seat]) -> Bool { seats.any(seat => @seats.has(seat.id)) }
 
-pub fn Saved.joined_with(self, id: SeatId) -> Joined {
-  @joined.get(id) else panic("the seat is kept")
+pub fn Saved.member(self, id: SeatId) -> SavedMember {
+  @members.get(id) else panic("the seat is kept")
 }
 
 // Replaces a member's zone and hours. Their room and name keep the spelling that they joined with.
-pub fn Saved.relocate(edit self, id: SeatId, wanted: Joined) {
-  claim (old @joined).row(id) is some(was)
-    and @joined.row(id) == Joined { ..wanted, room: was.room, name: was.name }
+pub fn Saved.relocate(edit self, id: SeatId, wanted: SavedMember) {
+  claim (old @members).row(id) is some(was)
+    and @members.row(id) == SavedMember { ..wanted, room: was.room, name: was.name }
 
   // No other seat moves, and no password or held message is lost or changed.
-  claim @joined.differs_only_at(old @joined, id) and identical(@seats, old @seats)
+  claim @members.differs_only_at(old @members, id) and identical(@seats, old @seats)
   claim every key: (SeatId, Int) {
     @held.row(key)?.line == (old @held).row(key)?.line
       and @held.row(key)?.sent == (old @held).row(key)?.sent
@@ -149,20 +163,20 @@ pub fn Saved.relocate(edit self, id: SeatId, wanted: Joined) {
 
   // Each held message still says which clock and hours its notes were made for.
   claim @seats.row(id) is some(seat) and every number in seat.first..seat.next {
-    @basis_of(id, number) == (old self).basis_of(id, number)
+    @fingerprint_of(id, number) == (old self).fingerprint_of(id, number)
   }
 
-  before = @joined_with(id)
-  @joined.put(id, Joined { ..wanted, room: before.room, name: before.name })
+  before = @member(id)
+  @members.put(id, SavedMember { ..wanted, room: before.room, name: before.name })
   kept = @seats.get(id) else panic("the seat is kept")
-  made_for = before.basis()
-  if wanted.basis() == made_for { return }
+  made_for = before.fingerprint()
+  if wanted.fingerprint() == made_for { return }
 
   for number in kept.first..kept.next {
     invariant every at in kept.first..kept.next {
       @held.row((id, at))?.made_for
         == if at < number {
-          (old self).basis_of(id, at)
+          (old self).fingerprint_of(id, at)
         } else {
           (old @held).row((id, at))?.made_for
         }
@@ -173,16 +187,16 @@ pub fn Saved.relocate(edit self, id: SeatId, wanted: Joined) {
   }
 }
 
-spec fn Saved.basis_of(self, id: SeatId, number: Int) -> Basis? {
-  @held.row((id, number))?.made_for else @joined.row(id).map(joined => joined.basis())
+spec fn Saved.fingerprint_of(self, id: SeatId, number: Int) -> Fingerprint? {
+  @held.row((id, number))?.made_for else @members.row(id).map(member => member.fingerprint())
 }
 
 // Undoes a move that never took effect.
-pub fn Saved.put_back(edit self, id: SeatId, before: Joined) { @joined.put(id, before) }
+pub fn Saved.put_back(edit self, id: SeatId, before: SavedMember) { @members.put(id, before) }
 
 pub fn Saved.remove(edit self, id: SeatId) {
   @seats.remove(id)
-  @joined.remove(id)
+  @members.remove(id)
   _ = @held.remove_range(:under(id))
 }
 

@@ -4,18 +4,18 @@ const id = SeatId(7)
 
 fn kept_seat() -> Saved {
   var state = Saved {}
-  expect state.keep(id, joined(), "hash")
+  expect state.keep(id, row(), "hash")
   state
 }
 
-fn joined() -> Joined {
-  Joined {
+fn row() -> SavedMember {
+  SavedMember {
     room: "support",
     name: "dana",
     zone_name: "TZ=UTC0",
     table: [],
-    hours: dana().hours,
-    profile: "",
+    hours: dana().profile.hours,
+    profile_text: "",
   }
 }
 
@@ -40,16 +40,16 @@ test "a message that's dropped while it's being written isn't lost" {
 
 test "1,000 seats are kept, and those can still change their passwords" {
   var state = Saved {}
-  for number in 0..1000 { expect state.keep(SeatId(number), joined(), "hash") }
-  expect not state.keep(SeatId(1000), joined(), "hash") and state.keep(id, joined(), "another")
+  for number in 0..1000 { expect state.keep(SeatId(number), row(), "hash") }
+  expect not state.keep(SeatId(1000), row(), "hash") and state.keep(id, row(), "another")
   _ = state.hold_for(id, of_size(1))
   state.remove(id)
-  expect state.held.size() == 0 and state.keep(SeatId(1000), joined(), "hash")
+  expect state.held.size() == 0 and state.keep(SeatId(1000), row(), "hash")
 }
 
 test "a message that an earlier broker marked as on an old clock still is" {
   upgraded = Held.upgrade(HeldV1 { sent: Moment.epoch(), line: "x", old_zone: "TZ=UTC0" })
   expect upgraded.made_for?.zone_name == "TZ=UTC0"
-  expect upgraded.made_for?.table_hash != joined().basis().table_hash
+  expect upgraded.made_for?.table_hash != row().fingerprint().table_hash
   expect Held.upgrade(HeldV1 { sent: Moment.epoch(), line: "x" }) == of_size(1)
 }

@@ -1,13 +1,10 @@
 // Helpers for the tests that run the real main on a simulated network, disk and clock.
-import tzdata
 import server/scenarios { checkpoint, move_clock, write_bytes }
 import ./main
-import ./samples { utc }
+import ./samples { utc, zone_file }
 
 pub const israel = "Asia/Jerusalem Sun-Thu 09:00-18:00"
 pub const new_york = "America/New_York Mon-Fri 09:00-17:00"
-
-pub fn zone_file(name: Str) -> List<u8> { tzdata.tzif(name) else panic("no such zone") }
 
 // Starts the broker on Thursday 7 January 2027, at 16:00 in Israel and 09:00 in New York.
 pub fn with_broker(scenario: fn()) {

@@ -14,7 +14,7 @@ import ./mentions { Mention, find_mentions }
 import ./notes { notes_in }
 import ./restate { Restated, max_added_size, restate }
 import ./rooms { Broker, Line, Link, Replaced, Rooms }
-import ./saved { Backlog, Basis, Held, Saved, database, save }
+import ./saved { Backlog, Fingerprint, Held, Saved, database, save }
 import ./tables
 import ./visits { Visit, is_away }
 import ./wall
@@ -38,7 +38,7 @@ pub fn handle_connection(edit connection: Connection, zones: Path) {
     return connection.send("ERROR {refusal.reason}\n")
   }
 
-  connection.send("WELCOME {visit.room} {visit.member.name} {local_time(visit.member)}\n")
+  connection.send("WELCOME {visit.room} {visit.member.name} {local_time(visit.member.value)}\n")
   connection.idle_timeout = forever  // A member may only listen. TCP keepalive drops a dead one.
   {
     send_lines(edit connection, visit, greeting, "")
@@ -63,12 +63,12 @@ fn enter(line: [u8], zones: Path) -> (Visit, List<Line>) {
 
 fn catch_up(backlog: Backlog, visit: Visit) -> List<Line> {
   Backlog { lost, first, messages } = backlog
-  basis = visit.basis()
+  now = saved.fingerprint(visit.member.profile, visit.member.table)
   var lines = List<Line>()
   if lost > 0 { lines.push(Line { text: "LOST {lost}", receipt: first }) }
   for i, message in messages {
     sent = wall.stamp(visit.member.zone.value, message.sent)
-    lines.push(Line { text: "SENT {sent.describe()}{warning(message, basis)}" })
+    lines.push(Line { text: "SENT {sent.describe()}{warning(message, now)}" })
     lines.push(Line { text: message.line, receipt: first + i + 1 })
   }
 
@@ -78,7 +78,7 @@ fn catch_up(backlog: Backlog, visit: Visit) -> List<Line> {
 
 // Returns the end of a held message's SENT line, for a reader who now has this clock and these
 // hours.
-fn warning(message: Held, now: Basis) -> Text {
+fn warning(message: Held, now: Fingerprint) -> Text {
   made_for = message.made_for else return ""
   if made_for == now or notes_in(message.line).is_empty() { return "" }
   if made_for.zone_name == now.zone_name and made_for.table_hash == now.table_hash {
@@ -183,7 +183,7 @@ fn say(visit: Visit, message: Str, zones: Path) -> Text {
       and any restate(text, times, occasion) returned restated {
         text == message
           and (any find_mentions(searched) returned all { searched == message and all == times })
-          and identical(occasion.sender.value, visit.member)
+          and identical(occasion.sender, visit.member)
           and restated.versions == versions
           and identical(occasion.readers, seats.map(seat => seat.member))
       }
@@ -206,7 +206,7 @@ fn say(visit: Visit, message: Str, zones: Path) -> Text {
   }
 
   needed = found.flat_map(mention => mention.clocks.filter_map(name => clocks.table_needed(name)))
-  sender = Frozen.of(visit.member)
+  sender = visit.member
   occasion = Occasion {
     now,
     sender,
@@ -242,7 +242,7 @@ fn say(visit: Visit, message: Str, zones: Path) -> Text {
   for line in restated.advice { reply.add("{line}\n") }
   for i, seat in seats {
     if numbers[i] is not none and is_away(seat.id) {
-      reply.add("{held_line(seat.member.value, visit.member, now)}\n")
+      reply.add("{held_line(seat.member.value, sender.value, now)}\n")
     }
   }
 
@@ -268,9 +268,16 @@ fn who(room: Name) -> Text {
   for seat in shared_state.read(Broker, state => state.seats_in(room)) {
     member = seat.member.value
     now = wall.wall_at(member.zone.value, Clock.now())
-    status = if member.hours.includes(now.weekday(), now.second) { "at work" } else { "off work" }
+    status = if member.profile.hours.includes(now.weekday(), now.second) {
+      "at work"
+    } else {
+      "off work"
+    }
+
     away = if is_away(seat.id) { "; away" } else { "" }
-    reply.add("MEMBER {member.name} {member.profile}; {status} at {local_time(member)}{away}\n")
+    reply.add(
+      "MEMBER {member.name} {member.profile.text}; {status} at {local_time(member)}{away}\n"
+    )
   }
 
   reply + "OK\n"

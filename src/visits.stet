@@ -1,11 +1,11 @@
 // How a connection comes to hold a seat, and what becomes of the seat when it ends.
 import shared_state
 import tasks
-import ./commands { Join, Profile, Refusal, Resume, wrong_resume }
-import ./member { Member, Name }
+import ./commands { Join, Refusal, Resume, wrong_resume }
+import ./member { Member, Name, Profile }
 import ./rooms { Broker, Link, Replaced, Rooms, SeatId }
 import ./passwords
-import ./saved { Backlog, Basis, Joined, Saved, database, save, save_in_place }
+import ./saved { Backlog, SavedMember, Saved, database, save, save_in_place }
 import ./tables
 import ./turns { Turn }
 
@@ -13,13 +13,12 @@ import ./turns { Turn }
 pub unique type Visit {
   pub readonly room: Name,
   pub readonly link: Link,
-  pub readonly member: Member,
-  joined: Joined,
+  pub readonly member: Frozen<Member>,
 } cleanup depart(room, link)
 
 pub fn join(request: Join, zones: Path) -> Visit {
   Join { room, name, profile } = request
-  (joined, member) = with_table(room, name, profile, zones)
+  member = new_member(name, profile, zones)
   id = shared_state.change(Broker, (state, tx) => state.join(edit tx, room, member)) catch e {
     fail Refusal {
       reason: match e {
@@ -29,19 +28,20 @@ pub fn join(request: Join, zones: Path) -> Visit {
     }
   }
 
-  Visit { room, link: Link { id }, member, joined }
+  Visit { room, link: Link { id }, member: Frozen.of(member) }
 }
 
 // Reads the table that a profile names, and refuses it if there's no such zone.
-fn with_table(room: Name, name: Name, profile: Profile, zones: Path) -> (Joined, Member) {
-  Profile { zone: zone_name, hours, text } = profile
-  table = tables.member_table(zones, zone_name) catch e { fail tables.unreadable(e) }
-  joined = Joined { room, name, zone_name, table, hours, profile: text }
-  member = member_of(joined) else fail Refusal {
+fn new_member(name: Name, profile: Profile, zones: Path) -> Member {
+  table = tables.member_table(zones, profile.zone_name) catch e { fail tables.unreadable(e) }
+  member_with(name, profile, table) else fail Refusal {
     reason: "write a zone like Asia/Jerusalem, or a rule like TZ=EST5EDT,M3.2.0,M11.1.0",
   }
+}
 
-  (joined, member)
+fn member_with(name: Name, take profile: Profile, take table: List<u8>) -> Member? {
+  zone = Frozen.of(try tables.member_zone(profile.zone_name, table))
+  Member { name, profile, table, zone }
 }
 
 pub fn resume(request: Resume, zones: Path) -> (Visit, Backlog) {
@@ -74,30 +74,29 @@ pub fn resume(request: Resume, zones: Path) -> (Visit, Backlog) {
   id = lock?.id else fail wrong_resume()
   if not is_right { fail wrong_resume() }
 
-  wanted =
-    request.new_profile().map(profile => with_table(request.room, request.name, profile, zones).0)
+  wanted = request.new_profile()
+    .map(profile => SavedMember.of(request.room, new_member(request.name, profile, zones)))
 
   // The seat may have been given up in that time, or given another password.
   turn = turns.wait_for(request.room)
   if lock_on(request.room, request.name) != lock { fail wrong_resume() }
 
-  unfinished = wanted.map(_ => UnfinishedMove { id, before: database.state().joined_with(id) })
+  unfinished = wanted.map(_ => UnfinishedMove { id, before: database.state().member(id) })
   cut_off = if wanted is some(new) {
     save_move(id, new)
   } else {
     save_in_place(state => state.come_back(id))
   }
 
-  joined = database.state().joined_with(id)
-  member = kept_member(joined)
+  (room, member) = kept_member(id)
   link = shared_state.change(Broker, (state, tx) => {
-    resumed = state.resume(edit tx, joined.room, id)
-    if wanted is not none { state.relocate(edit tx, joined.room, id, member) }
+    resumed = state.resume(edit tx, room, id)
+    if wanted is not none { state.relocate(edit tx, room, id, member) }
     resumed
   })
 
   if take unfinished is some(finished) { finished.cancel_cleanup() }
-  visit = Visit { room: joined.room, link, member, joined }
+  visit = Visit { room, link, member: Frozen.of(member) }
   received = received_at(id) else panic("the seat was just resumed")
   backlog = database.state().backlog(id, received)
   turn.end()
@@ -105,7 +104,7 @@ pub fn resume(request: Resume, zones: Path) -> (Visit, Backlog) {
 }
 
 // Saves the move and the return as one change, which may need more room for the table.
-fn save_move(id: SeatId, wanted: Joined) -> Int {
+fn save_move(id: SeatId, wanted: SavedMember) -> Int {
   claim before Saved.relocate(_, moved, to) { moved == id and to == wanted }
 
   save((state, _) => {
@@ -116,16 +115,14 @@ fn save_move(id: SeatId, wanted: Joined) -> Int {
 
 // A move may reach the disk even though its save fails, or its task is stopped. The room hasn't
 // heard of it then, so it's undone before the turn ends.
-unique type UnfinishedMove { id: SeatId, before: Joined } cleanup undo_move(id, before)
+unique type UnfinishedMove { id: SeatId, before: SavedMember } cleanup undo_move(id, before)
 
-fn undo_move(id: SeatId, before: Joined) {
+fn undo_move(id: SeatId, before: SavedMember) {
   loop {
     // Even if there's nothing to undo yet, this waits for a save that's under way.
-    save_in_place(state => if state.joined_with(id) != before {
-      state.put_back(id, before)
-    }) catch _ {}
+    save_in_place(state => if state.member(id) != before { state.put_back(id, before) }) catch _ {}
 
-    if database.state().joined_with(id) == before or tasks.sleep(1s) is not :woke { return }
+    if database.state().member(id) == before or tasks.sleep(1s) is not :woke { return }
   }
 }
 
@@ -139,17 +136,13 @@ fn lock_on(room: Name, name: Name) -> Lock? {
   Lock { id, password_hash: kept.password_hash }
 }
 
-fn kept_member(joined: Joined) -> Member {
-  member_of(joined) else panic("the zone was read when its member gave it")
+// Returns a kept seat's room and its member, as they're saved.
+fn kept_member(id: SeatId) -> (Name, Member) {
+  row = database.state().member(id)
+  member = member_with(row.name, row.profile(), row.table)
+    else panic("the zone was read when its member gave it")
+  (row.room, member)
 }
-
-fn member_of(joined: Joined) -> Member? {
-  Joined { name, zone_name, table, hours, profile, .. } = joined
-  zone = try tables.member_zone(zone_name, table)
-  Member { name, zone: Frozen.of(zone), zone_name, hours, profile }
-}
-
-pub fn Visit.basis(self) -> Basis { @joined.basis() }
 
 // Whatever a connection changes, it does in its room's turn, and only while the seat is its own.
 pub fn Visit.wait_for_turn(self) -> Turn {
@@ -164,7 +157,7 @@ fn is_current(link: Link) -> Bool { shared_state.read(Broker, state => state.is_
 pub fn Visit.stay(self, password: Str) {
   hash = passwords.hash(password)
   turn = @wait_for_turn()
-  if not save((state, _) => state.keep(@link.id, @joined, hash)) {
+  if not save((state, _) => state.keep(@link.id, SavedMember.of(@room, @member.value), hash)) {
     fail Refusal { reason: "the broker keeps at most {saved.max_kept_seats} seats" }
   }
 
@@ -236,7 +229,7 @@ fn review_absences() {
   for (id, kept) in database.state().seats.all().to_list() {
     is_due = is_away(id) and (kept.away_since is none or kept.has_expired(now))
     if is_due and saved.is_kept(id) {
-      review_absence(database.state().joined_with(id).room, id) catch _ { return }
+      review_absence(database.state().member(id).room, id) catch _ { return }
     }
   }
 }
@@ -248,9 +241,8 @@ pub fn watch_absences() {
 // Puts the kept seats back in their rooms as the broker starts, with their members away.
 pub fn restore_seats() {
   for (id, kept) in database.state().seats.all().to_list() {
-    joined = database.state().joined_with(id)
-    member = kept_member(joined)
-    shared_state.change(Broker, (state, _) => state.restore(joined.room, id, member, kept.received))
+    (room, member) = kept_member(id)
+    shared_state.change(Broker, (state, _) => state.restore(room, id, member, kept.received))
   }
 
   review_absences()
