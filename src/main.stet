@@ -6,6 +6,7 @@ import net
 import tasks
 import server/listener
 import server/saved_state
+import ./posting
 import ./rooms { Broker }
 import ./saved { database }
 import ./talk
@@ -13,8 +14,8 @@ import ./turns { Turns }
 import ./visits
 
 // No other code can send a message, and so go round the claims on `say`.
-claim never uses rooms.Rooms.post except [talk.say]
-claim never uses saved.Saved.hold except [talk.say]
+claim never uses rooms.Rooms.post except [posting.say]
+claim never uses saved.Saved.hold except [posting.say]
 
 // Nor can any take a kept seat, read its messages or change its zone and hours, and so go round the
 // claims on `resume`.
