@@ -2,7 +2,7 @@
 import ./clocks { Occasion }
 import ./meaning { Meaning, Reading }
 import ./member { Member }
-import ./views { View, doubts_text, is_absent, moves, view }
+import ./views { View, doubts_text, is_absent, is_shifted, view }
 
 // A mention is only quoted so that the sender can tell which it is.
 const max_quote_size = 100
@@ -21,7 +21,7 @@ pub fn Advice.line(self) -> Text {
 }
 
 // The sender hears that a time is unclear if it's flagged, of everyone who would be off and nobody
-// else, and of everyone on whose clock it moves.
+// else, and of everyone on whose clock it shifts.
 pub spec fn is_complete(advice: [Advice], meaning: Meaning, readers: [Frozen<Member>]) -> Bool {
   (any item in advice { item.topic is :unclear }) == (meaning is :flagged(_, _))
     and (every reading in meaning.readings() { misses_nobody(advice, reading, readers) })
@@ -34,7 +34,7 @@ pub spec fn is_complete(advice: [Advice], meaning: Meaning, readers: [Frozen<Mem
 spec fn misses_nobody(advice: [Advice], reading: Reading, readers: [Frozen<Member>]) -> Bool {
   every reader in readers {
     (if is_absent(reader.value, reading) { mentions(advice, :off, reader.name) })
-      and if moves(reader.value, reading) { mentions(advice, :shift, reader.name) }
+      and if is_shifted(reader.value, reading) { mentions(advice, :shift, reader.name) }
   }
 }
 

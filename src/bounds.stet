@@ -1,6 +1,6 @@
 // Reads the start and the end of a recurring time, as in "from March 1 until April 26".
 import ./calendar
-import ./day_words { SaidDay, is_everyday_word, parse_month, read_day }
+import ./day_words { SaidDay, is_month_likely_verb, parse_month, read_day }
 import ./exceptions { read_exception_beside }
 import ./gaps { after_bare_day }
 import ./limits { SaidLimit, WrittenLimit }
@@ -8,7 +8,7 @@ import ./phrases { read_phrase, starts_with_time }
 import ./range_words { after_range_word, is_range_word }
 import ./recurrences { read_recurrence }
 import ./slots { words_after_times }
-import ./surroundings { ends_length, is_moved_from_after }
+import ./surroundings { ends_length, is_modified_from_after }
 import ./tokens { Found, Tokens, max_list_size }
 
 const start_words: [Str; 7] = [
@@ -97,9 +97,9 @@ fn read_bound(tokens: Tokens, at: Int) -> Found<List<WrittenLimit>>? {
     return if is_run { none } else { read_end(tokens, date_at) }
   }
 
-  first = try read_date(tokens, try tokens.after(at, start_words))
+  first = try read_bound_day(tokens, try tokens.after(at, start_words))
   last_at = after_range_word(tokens, first.end, :start_to_end)
-  last = (if last_at is some(date_at) { read_date(tokens, date_at) } else { none })
+  last = (if last_at is some(date_at) { read_bound_day(tokens, date_at) } else { none })
     else return Found { value: [first.as_limit(:start(first.day.choices))], next: first.end }
 
   // "From Monday to Friday" is about every week.
@@ -119,13 +119,13 @@ fn read_bound(tokens: Tokens, at: Int) -> Found<List<WrittenLimit>>? {
 }
 
 fn read_end(tokens: Tokens, at: Int) -> Found<List<WrittenLimit>>? {
-  last = try read_date(tokens, at)
+  last = try read_bound_day(tokens, at)
   Found { value: [last.as_limit(:end(last.day.choices))], next: last.end }
 }
 
 // Its day has no choices if it isn't understood, as in "March", "March 1-29" or "March 1 next
 // year".
-fn read_date(tokens: Tokens, start: Int) -> WrittenDay? {
+fn read_bound_day(tokens: Tokens, start: Int) -> WrittenDay? {
   unknown = SaidDay { choices: [] }
   Found { value: day, next: end } = read_day(tokens, start)
     else return WrittenDay { day: unknown, start, end: try after_period(tokens, start) }
@@ -148,7 +148,7 @@ fn read_date(tokens: Tokens, start: Int) -> WrittenDay? {
   }
 
   WrittenDay {
-    day: if is_moved_from_after(tokens, start, end) { unknown } else { day },
+    day: if is_modified_from_after(tokens, start, end) { unknown } else { day },
     start,
     end,
   }
@@ -173,7 +173,7 @@ fn after_period(tokens: Tokens, at: Int) -> Int? {
   ])
 
   if parse_month(tokens.text(name_at)) is not none
-      and (name_at > at or not is_everyday_word(tokens, at)) {
+      and (name_at > at or not is_month_likely_verb(tokens, at)) {
     return read_day(tokens, name_at)?.next else name_at + 1
   }
 

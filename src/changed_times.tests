@@ -105,7 +105,7 @@ test "other ways to count back aren't flagged" {
   expect dana_reads("Tuesday {words} 4pm") == dana_reads("Tuesday at 15:45")
 }
 
-test "minutes that may not count back, in a range that may be a move, have all four readings" {
+test "minutes that may not count back, in a range that may be rescheduled, have all four readings" {
   expect dana_reads("Move the call on Tuesday from 9am to 30 minutes to 11am") == [
     "unclear (which time?, range or move?): Tue 12 Jan 2027 16:00-17:30 IST; or Tue 12 Jan 2027 17:30 IST; or Tue 12 Jan 2027 16:00-18:00 IST; or Tue 12 Jan 2027 18:00 IST, outside your hours",
   ]

@@ -290,12 +290,16 @@ pub fn read_plain_offset(tokens: Tokens, at: Int) -> Found<ClockName>? {
   has_four_digits = tokens.text(at + 1).size == 4
   if ends_timestamp(tokens, at) {
     is_time = tokens.joins_number(at + 2, ":") and tokens.joins_number(at + 4, ":")
-    return if is_time or tokens.text(at + 1).size < 2 { none } else { read_offset(tokens, at) }
+    return if is_time or tokens.text(at + 1).size < 2 {
+      none
+    } else {
+      read_signed_offset(tokens, at)
+    }
   }
 
   if not has_four_digits and not tokens.joins_number(at + 2, ":") { return none }
   stands_apart = has_four_digits and not tokens.is_joined(at) and tokens.is_joined(at + 1)
-  if tokens.text(at) == "+" or stands_apart { read_offset(tokens, at) } else { none }
+  if tokens.text(at) == "+" or stands_apart { read_signed_offset(tokens, at) } else { none }
 }
 
 // Whether the time that ends here has seconds, or comes after the T of a timestamp.
@@ -307,7 +311,7 @@ fn ends_timestamp(tokens: Tokens, at: Int) -> Bool {
 
 // Reads the offset of "15:00 (-05:00)".
 fn read_bracketed_offset(tokens: Tokens, at: Int) -> Found<ClockName>? {
-  if tokens.joins_number(at + 2, ":") { read_offset(tokens, at) } else { none }
+  if tokens.joins_number(at + 2, ":") { read_signed_offset(tokens, at) } else { none }
 }
 
 // Reads what follows "UTC". It's unknown if it could be an offset but isn't plainly one, as in
@@ -319,12 +323,12 @@ fn read_utc_offset(tokens: Tokens, at: Int) -> Found<ClockName>? {
 
   // In "9 am UTC - 5 pm UTC" and "09:00 UTC-11:00 UTC", the dash is no sign.
   if tokens.text(next) is "am" | "pm" | "utc" | "gmt" { return none }
-  if not has_fraction and read_offset(tokens, at) is some(found) { return found }
+  if not has_fraction and read_signed_offset(tokens, at) is some(found) { return found }
   if try tokens.digits(at + 1, 1, 2) <= 14 { Found { value: :unknown, next } } else { none }
 }
 
 // Reads "+2", "-05:00" or "+0530".
-fn read_offset(tokens: Tokens, at: Int) -> Found<ClockName>? {
+fn read_signed_offset(tokens: Tokens, at: Int) -> Found<ClockName>? {
   if tokens.text(at) is not ("+" | "-") or not tokens.is_number(at + 1) { return none }
   if tokens.text(at + 2) is "am" | "pm"
       or (tokens.text(at) == "-" and not tokens.is_joined(at + 1)) {

@@ -2,7 +2,7 @@
 // in "Mon to Fri at 9". The tokens before `free_from` belong to an earlier time.
 import ./calendar { Weekday }
 import ./day_words { max_date_tokens, parse_month, read_day }
-import ./moves { follows_move_word }
+import ./reschedules { follows_reschedule_word }
 import ./phrases { read_phrase, starts_with_time }
 import ./range_words { is_range_word }
 import ./slots { may_follow_bare_time }
@@ -66,7 +66,7 @@ pub fn has_time_on_part_of_dates(tokens: Tokens, free_from: Int, start: Int, end
   has_last = is_range_of_days(tokens, free_from, start - 1)
   has_first = is_range_of_days(tokens, start, end)
     and (read_phrase(tokens, end + 1)?.value.slots() else []).is_empty()
-  ((has_last or has_first) and not follows_move_word(tokens, start))
+  ((has_last or has_first) and not follows_reschedule_word(tokens, start))
     or has_part_of_dates(tokens, if has_last { start } else { free_from }, start, end)
 }
 

@@ -210,7 +210,7 @@ fn read_month_first(tokens: Tokens, at: Int) -> Found<Dates>? {
   month = try parse_month(tokens.text(at))
   day = try read_day_number(tokens, tokens.skip(at + 1, [".", "the"]))
   if tokens.text(day.next) is "am" | "pm" { return none }  // as in "ask Jan 3 pm or 4 pm"
-  with_year(tokens, day.next, SaidDate { day: day.value, month }, is_everyday_word(tokens, at))
+  with_year(tokens, day.next, SaidDate { day: day.value, month }, is_month_likely_verb(tokens, at))
 }
 
 // Reads "the 3rd of March 2027", "3-Mar-2027" or just "the 3rd".
@@ -222,7 +222,7 @@ fn read_day_first(tokens: Tokens, at: Int) -> Found<Dates>? {
       tokens,
       month_at + 1,
       SaidDate { day: day.value, month },
-      is_everyday_word(tokens, month_at),
+      is_month_likely_verb(tokens, month_at),
     )
   }
 
@@ -266,6 +266,6 @@ pub fn parse_month(word: Str) -> Int? {
 }
 
 // Whether the month's name is likelier to be a verb.
-pub fn is_everyday_word(tokens: Tokens, at: Int) -> Bool {
+pub fn is_month_likely_verb(tokens: Tokens, at: Int) -> Bool {
   tokens.text(at) is "may" | "march" | "mar" and not tokens.is_capitalized(at)
 }

@@ -48,7 +48,8 @@ pub fn read_exception(tokens: Tokens, at: Int) -> Exception? {
       found.weekdays.append(days.value)
       found.end = days.next
     } else if read_dates(tokens, days_at, found.has_dates()) is some(item)
-        and (not follows_comma or (found.has_dates() and not starts_clause(tokens, item.end))) {
+        and (not follows_comma
+          or (found.has_dates() and not listed_date_starts_clause(tokens, item.end))) {
       found.weekdays.extend(item.weekdays)
       found.dates.extend(item.dates)
       found.end = item.end
@@ -93,7 +94,7 @@ fn read_dates(tokens: Tokens, start: Int, follows_date: Bool) -> Exception? {
 }
 
 // Whether the date that ends here is like the second of "except Jan 18, Feb 1 is the demo".
-fn starts_clause(tokens: Tokens, end: Int) -> Bool {
+fn listed_date_starts_clause(tokens: Tokens, end: Int) -> Bool {
   if tokens.text(end) == "," { return starts_with_time(tokens, end + 1) }
   tokens.is_number(end) or (tokens.is_word(end) and tokens.text(end) is not ("and" | "or"))
 }

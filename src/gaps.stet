@@ -1,6 +1,6 @@
 // Reads the dates and months after a word such as "except".
 import ./day_runs { is_day_number }
-import ./day_words { SaidDay, is_everyday_word, parse_month, read_day }
+import ./day_words { SaidDay, is_month_likely_verb, parse_month, read_day }
 import ./limits { SaidLimit, WrittenLimit }
 import ./range_words { after_range_word, is_range_word }
 import ./slots { read_slots }
@@ -67,7 +67,7 @@ pub fn read_months(tokens: Tokens, start: Int, follows_date: Bool) -> Found<Writ
   at = tokens.skip(start, ["in", "during"])
   first = try month_at(tokens, at)
   is_surely_month = at > start or (follows_date and may_end_item(tokens, at + 1))
-  if not is_surely_month and is_everyday_word(tokens, at) { return none }
+  if not is_surely_month and is_month_likely_verb(tokens, at) { return none }
 
   last_at = after_range_word(tokens, at + 1, :days) else at
   last = month_at(tokens, last_at) else first

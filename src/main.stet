@@ -22,8 +22,8 @@ claim never uses saved.Saved.hold except [posting.say]
 claim never uses rooms.Rooms.resume except [visits.resume]
 claim never uses saved.Saved.backlog except [visits.resume]
 claim never uses rooms.Rooms.relocate except [visits.resume]
-claim never uses saved.Saved.relocate except [visits.save_move]
-claim never uses visits.save_move except [visits.resume]
+claim never uses saved.Saved.relocate except [visits.save_relocation]
+claim never uses visits.save_relocation except [visits.resume]
 claim never uses saved.Saved.put_back except [visits.resume]
 
 data Options is cli.Cli {

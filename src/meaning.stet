@@ -24,7 +24,7 @@ pub type Reading =
   | recurring(occurrences: List<Span>, extent: Extent)
 
 pub type Doubt =
-  | range_or_move
+  | range_or_rescheduled
   | once_or_repeating
   | am_or_pm
   | which_day
@@ -75,7 +75,7 @@ pub fn interpret(mention: Mention, occasion: Occasion) -> Meaning {
 
 table doubt_for(reason: Reason) -> Doubt {
   :uncounted   => :which_time
-  :rescheduled => :range_or_move
+  :rescheduled => :range_or_rescheduled
 }
 
 fn interpret_as(subject: Subject, mention: Mention, occasion: Occasion) -> Meaning {

@@ -68,9 +68,9 @@ fn other_subjects(
 
 // A range may only be a call's old time and its new one after a word such as "move".
 fn Located.ways_that_count(self, tokens: Tokens, offer: Offer) -> List<OtherWay<Subject>> {
-  if @is_offset { return [] }
+  if @is_counted_from { return [] }
   offer.other_ways.filter(
-    way => way.reason is not :rescheduled or follows_move_word(tokens, @start)
+    way => way.reason is not :rescheduled or follows_reschedule_word(tokens, @start)
   )
 }
 

@@ -6,11 +6,11 @@ import ./calendar { Weekday }
 import ./clock_words { ClockName, read_distant_clock, with_further_clocks }
 import ./day_parts { read_clock_of_part, without_first_of_two_parts }
 import ./day_runs { has_part_of_dates, has_time_on_part_of_dates, weekday_run }
-import ./day_words { SaidDay, is_everyday_word, parse_month, read_day }
+import ./day_words { SaidDay, is_month_likely_verb, parse_month, read_day }
 import ./days { Day }
 import ./exceptions { Exception, is_day_but, read_exception }
 import ./limits { SaidLimit, WrittenLimit }
-import ./moves { follows_move_word }
+import ./reschedules { follows_reschedule_word }
 import ./other_ways { OtherWay }
 import ./phrases { Phrase, read_phrase, starts_with_time, words_before_hours }
 import ./recurrences {
@@ -18,7 +18,7 @@ import ./recurrences {
 }
 import ./slots { DayPart, Period, Slot, Timing, own_hours }
 import ./surroundings {
-  hints_at_day, is_modified, is_offset, is_named_by_day, may_be_dotted_date, with_days_beside,
+  hints_at_day, is_modified, is_counted_from, is_named_by_day, may_be_dotted_date, with_days_beside,
 }
 import ./tokens { Found, Tokens, tokenize }
 
@@ -59,7 +59,7 @@ data Located {
   clocks: Found<List<ClockName>>?,  // those that it names, which may disagree and run past its end
   is_left_out: Bool,                // as "Friday at 9" is in "any day but Friday at 9"
   is_modified: Bool,                // as "Friday" is in "a week from Friday"
-  is_offset: Bool,                  // as "3 pm" is in "an hour before 3 pm"
+  is_counted_from: Bool,            // as "3 pm" is in "an hour before 3 pm"
   run: List<Weekday>?,              // the days of "Mon to Fri", if it only has one of them
   left_out: List<Weekday> = [],     // the days that are left out of it
   gaps: List<SaidLimit> = [],       // the dates that are
@@ -138,7 +138,7 @@ fn Context.add_mentions(
       mentions.push(Mention {
         quote,
         position,
-        subject: if located.is_offset { :unknown_time } else { offer.subject },
+        subject: if located.is_counted_from { :unknown_time } else { offer.subject },
         other_ways: located.ways_that_count(tokens, offer),
         clocks: @clocks_for(located, offer, has_your),
         left_out: located.left_out,
@@ -205,7 +205,7 @@ fn locate(
     is_modified: is_cut_off
       or is_modified(tokens, outer_start, end)
       or (found.value is :recurring(_, _) and context.may_miss_weeks(tokens, start, end)),
-    is_offset: is_offset(tokens, start),
+    is_counted_from: is_counted_from(tokens, start),
     run,
   }
 
@@ -288,7 +288,7 @@ fn Context.add_loose_token(edit self, tokens: Tokens, at: Int) {
 
   word = tokens.text(at)
   is_month = parse_month(word) is not none
-    and not is_everyday_word(tokens, at)
+    and not is_month_likely_verb(tokens, at)
     and not (word == "may" and tokens.text(at + 1) is "i" | "we")
   is_pointed_at = tokens.text(at - 1) is "next" | "last" | "following" | "that" | "other" | "the"
     | "every" | "each"

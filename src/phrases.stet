@@ -276,7 +276,7 @@ fn has_own_days(tokens: Tokens, at: Int, is_daily: Bool) -> Bool {
   has_own_time = tokens.text(at) != "on"
     and starts_with_time(tokens, days.next)
     and last_listed_days(tokens, at, days.next) is none
-  not has_own_time and not starts_clause(tokens, at, days.next)
+  not has_own_time and not later_day_starts_clause(tokens, at, days.next)
 }
 
 fn read_time_then_day(tokens: Tokens, at: Int) -> Found<Phrase>? {
@@ -322,11 +322,11 @@ fn read_whole_slots(tokens: Tokens, at: Int) -> Found<List<Slot>>? {
 // Reads the day after a time, unless it starts a new clause.
 fn read_later_day(tokens: Tokens, at: Int) -> Found<List<SaidDay>>? {
   days = try read_agreeing_days(tokens, tokens.skip(at, [", on", "on", ",", "("]))
-  if starts_clause(tokens, at, days.next) { none } else { days }
+  if later_day_starts_clause(tokens, at, days.next) { none } else { days }
 }
 
 // Whether the days from `start` up to `end` are like the ", Tuesday" of "3 pm, Tuesday is full".
-fn starts_clause(tokens: Tokens, start: Int, end: Int) -> Bool {
+fn later_day_starts_clause(tokens: Tokens, start: Int, end: Int) -> Bool {
   tokens.text(start) == "," and (tokens.is_word(end) or tokens.is_number(end))
 }
 

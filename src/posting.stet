@@ -18,12 +18,13 @@ import ./visits { Visit, is_away }
 // there.
 pub fn say(visit: Visit, message: Str, zones: Path) -> Text {
   // The message goes to the seats of the sender's room, each with the version for its member as
-  // they are after any moves. Those are made from all of its times, as that sender meant them.
+  // they are after any relocations. Those are made from all of its times, as that sender meant
+  // them.
   claim before Rooms.post(_, _, name, seats, versions, _) {
     name == visit.member.name
       and (any Rooms.seats_in(_, room) returned present {
         room == visit.room
-          and any Rooms.after_moves(_, same_room, listed) returned latest {
+          and any Rooms.after_relocations(_, same_room, listed) returned latest {
             same_room == room
               and identical(listed, present)
               and identical(seats, latest else present)
@@ -66,8 +67,9 @@ pub fn say(visit: Visit, message: Str, zones: Path) -> Text {
   var restated = restate_aside(message, found, occasion)
   turn = visit.wait_for_turn()
 
-  // If a reader has moved in that time, the work is done again. Nobody can move during the turn.
-  if shared_state.read(Broker, state => state.after_moves(visit.room, seats)) is some(latest) {
+  // If a reader has relocated in that time, the work is done again. Nobody can during the turn.
+  if shared_state.read(Broker, state => state.after_relocations(visit.room, seats))
+      is some(latest) {
     seats = latest
     restated = Restated { versions: [], advice: [] }  // There may not be memory for both.
     readers = seats.map(seat => seat.member)

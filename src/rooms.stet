@@ -13,8 +13,8 @@ pub shared port Broker = SharedState<Rooms>
 // runs, an id is never used again, even by someone who joins under the same name.
 pub type SeatId = distinct Int
 
-// `moves` counts the times that the member's zone and hours have been replaced.
-pub data Seat { id: SeatId, member: Frozen<Member>, moves: Size = 0 }
+// `relocations` counts the times that the member's zone and hours have been replaced.
+pub data Seat { id: SeatId, member: Frozen<Member>, relocations: Size = 0 }
 
 // One of the connections that a seat has had. They're numbered from 0, and only the latest counts.
 pub data Link { id: SeatId, number: Int = 0 }
@@ -152,7 +152,7 @@ pub fn Rooms.relocate(edit self, edit tx: Tx, room: Name, id: SeatId, member: Me
   var present = @seats_in(room)
   at = present.find_where(seat => seat.id == id) else panic("the seat is in this room")
   is_news = present[at].member.profile.text != member.profile.text
-  present[at] = Seat { id, member: Frozen.of(member), moves: present[at].moves + 1 }
+  present[at] = Seat { id, member: Frozen.of(member), relocations: present[at].relocations + 1 }
   @seats.put(room.lower_ascii(), present)
   if is_news {
     @announce(edit tx, room, id, "MOVED", " {member.profile.text}")
@@ -169,13 +169,13 @@ pub fn Rooms.seat_named(self, room: Name, name: Name) -> SeatId? {
   @seats_in(room).first_where(seat => seat.member.name.equals_no_case_ascii(name))?.id
 }
 
-// Tells the rest of the room that a member has gone away, come back or moved.
+// Tells the rest of the room that a member has gone away, come back or relocated.
 fn Rooms.announce(edit self, edit tx: Tx, room: Name, id: SeatId, news: Str, details: Str = "") {
   present = @seats_in(room)
-  mover = present.first_where(seat => seat.id == id) else panic("the seat is in this room")
+  subject = present.first_where(seat => seat.id == id) else panic("the seat is in this room")
   for seat in present {
     if seat.id != id {
-      @deliver(edit tx, seat.id, "{news} {mover.member.name}{details}")
+      @deliver(edit tx, seat.id, "{news} {subject.member.name}{details}")
     }
   }
 }
@@ -187,9 +187,9 @@ pub fn Rooms.seats_in(self, room: Name) -> List<Seat> {
   if @seats.get(room.lower_ascii()) is some(seats) { seats } else { [] }
 }
 
-// Returns the same seats as they are now, or none if nobody has moved since they were listed.
-pub fn Rooms.after_moves(self, room: Name, seats: [Seat]) -> List<Seat>? {
-  // Nobody is added or left out, and no move goes unnoticed.
+// Returns the same seats as they are now, or none if nobody has relocated since they were listed.
+pub fn Rooms.after_relocations(self, room: Name, seats: [Seat]) -> List<Seat>? {
+  // Nobody is added or left out, and no relocation goes unnoticed.
   claim if result is some(latest) {
     latest.map(seat => seat.id) == seats.map(seat => seat.id) and every i, seat in latest {
       identical(seat, seats[i]) or any now in @seats_in(room) { identical(seat, now) }
@@ -197,14 +197,15 @@ pub fn Rooms.after_moves(self, room: Name, seats: [Seat]) -> List<Seat>? {
   }
 
   claim (result is none) == every now in @seats_in(room) {
-    every seat in seats { seat.id != now.id or seat.moves >= now.moves }
+    every seat in seats { seat.id != now.id or seat.relocations >= now.relocations }
   }
 
-  moved = @seats_in(room).filter(
-    now => now.moves > 0 and seats.any(seat => seat.id == now.id and seat.moves < now.moves)
+  relocated = @seats_in(room).filter(
+    now => now.relocations > 0
+      and seats.any(seat => seat.id == now.id and seat.relocations < now.relocations)
   )
-  if moved.is_empty() { return none }
-  seats.map(seat => moved.first_where(now => now.id == seat.id) else seat)
+  if relocated.is_empty() { return none }
+  seats.map(seat => relocated.first_where(now => now.id == seat.id) else seat)
 }
 
 // Sends a message in one change, so that no other can come between two of its readers. `numbers`

@@ -67,8 +67,8 @@ pub fn fingerprint(profile: Profile, table: [u8]) -> Fingerprint {
 
 fn SavedMember.fingerprint(self) -> Fingerprint { fingerprint(@profile(), @table) }
 
-// Until its member moves, it has no `made_for`, and its notes are for the zone and hours that they
-// have.
+// Until its member relocates, it has no `made_for`, and its notes are for the zone and hours that
+// they have.
 pub data Held { sent: Moment, line: Text, made_for: Fingerprint? = none }
 
 pub Held is store.Row {
@@ -154,7 +154,7 @@ pub fn Saved.relocate(edit self, id: SeatId, wanted: SavedMember) {
   claim (old @members).row(id) is some(was)
     and @members.row(id) == SavedMember { ..wanted, room: was.room, name: was.name }
 
-  // No other seat moves, and no password or held message is lost or changed.
+  // No other seat relocates, and no password or held message is lost or changed.
   claim @members.differs_only_at(old @members, id) and identical(@seats, old @seats)
   claim every key: (SeatId, Int) {
     @held.row(key)?.line == (old @held).row(key)?.line
@@ -191,7 +191,7 @@ spec fn Saved.fingerprint_of(self, id: SeatId, number: Int) -> Fingerprint? {
   @held.row((id, number))?.made_for else @members.row(id).map(member => member.fingerprint())
 }
 
-// Undoes a move that never took effect.
+// Undoes a relocation that never took effect.
 pub fn Saved.put_back(edit self, id: SeatId, before: SavedMember) { @members.put(id, before) }
 
 pub fn Saved.remove(edit self, id: SeatId) {

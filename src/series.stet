@@ -57,7 +57,7 @@ pub fn series_for(member: Member, spans: [Span]) -> Series {
   claim result.occurrences.size == spans.size
   claim every i, span in spans { result.occurrences[i].is_of(member, span) }
 
-  // No move is missed, and the usual time isn't reported as one.
+  // No shift is missed, and the usual time isn't reported as one.
   claim every occurrence in result.occurrences {
     occurrence.time == result.usual.time
       or any shift in result.shifts { shift.time == occurrence.time }

@@ -120,11 +120,11 @@ fn days_after(tokens: Tokens, end: Int) -> List<Day> {
 
 // Whether the words next to a phrase change its day in a way that isn't understood.
 pub fn is_modified(tokens: Tokens, start: Int, end: Int) -> Bool {
-  is_moved_from_before(tokens, start) or is_moved_from_after(tokens, start, end)
+  is_modified_from_before(tokens, start) or is_modified_from_after(tokens, start, end)
 }
 
 // As in "a week from Monday", "two weeks today", "the first Monday" or "in 2 business days".
-fn is_moved_from_before(tokens: Tokens, start: Int) -> Bool {
+fn is_modified_from_before(tokens: Tokens, start: Int) -> Bool {
   (two_back, before) = (tokens.text(start - 2), tokens.text(start - 1))
   is_length = two_back is "day" | "days" | "week" | "weeks" | "month" | "months" | "fortnight"
     | "year" | "years"
@@ -145,7 +145,7 @@ fn is_moved_from_before(tokens: Tokens, start: Int) -> Bool {
 }
 
 // As in "the Friday after next" or "Friday at 3 pm after Passover".
-pub fn is_moved_from_after(tokens: Tokens, start: Int, end: Int) -> Bool {
+pub fn is_modified_from_after(tokens: Tokens, start: Int, end: Int) -> Bool {
   has_weekday = any at in start..end { calendar.parse_weekday(tokens.text(at)) is not none }
   is_counted = has_weekday
     and tokens.text(end) is "after" | "before"
@@ -164,7 +164,7 @@ fn is_year(tokens: Tokens, at: Int) -> Bool { tokens.digits(at, 4, 4) is some(20
 
 // Whether the phrase that starts here is counted from, as it is in "an hour before 3 pm". In "an
 // hour and 15 minutes before 3 pm", it has only worked out the minutes.
-pub fn is_offset(tokens: Tokens, start: Int) -> Bool {
+pub fn is_counted_from(tokens: Tokens, start: Int) -> Bool {
   if tokens.text(start - 1) is "before" | "after" { return ends_length(tokens, start - 1) }
 
   minutes_at =

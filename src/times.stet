@@ -15,17 +15,17 @@ pub fn SaidTime.uncounted(self) -> List<Int> {
 }
 
 pub fn read_time(tokens: Tokens, at: Int) -> Found<SaidTime>? {
-  offset = read_offset(tokens, at) else return read_plain_time(tokens, at)
+  minutes = read_minutes_from_hour(tokens, at) else return read_plain_time(tokens, at)
   Found { value: base, next } =
-    read_plain_time(tokens, offset.next) else return read_plain_time(tokens, at)
+    read_plain_time(tokens, minutes.next) else return read_plain_time(tokens, at)
 
   // "Quarter to twelve" is within the day, but "quarter to midnight" may be just before it.
   is_midnight = base.seconds == midnights
   seconds = base.seconds
-    .map(second => second + offset.value)
+    .map(second => second + minutes.value)
     .map(second => if is_midnight { second } else { second.floor_mod(day) })
   may_be_length =
-    tokens.after(offset.next - 2, ["minutes to"]) is not none and tokens.text(at - 1) != "at"
+    tokens.after(minutes.next - 2, ["minutes to"]) is not none and tokens.text(at - 1) != "at"
   var time = SaidTime { seconds: seconds.sorted(), is_bare: false }
   if may_be_length {
     time.other_ways.push(OtherWay { reason: :uncounted, value: base.seconds })
@@ -35,7 +35,7 @@ pub fn read_time(tokens: Tokens, at: Int) -> Found<SaidTime>? {
 }
 
 // Reads words such as "quarter to" or "ten past", as a number of seconds.
-fn read_offset(tokens: Tokens, at: Int) -> Found<Int>? {
+fn read_minutes_from_hour(tokens: Tokens, at: Int) -> Found<Int>? {
   if tokens.after(at, ["half past"]) is some(next) { return Found { value: 30 * minute, next } }
 
   quarter = tokens.after(at, ["a quarter", "quarter"])

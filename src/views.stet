@@ -22,7 +22,7 @@ pub spec fn is_absent(member: Member, reading: Reading) -> Bool {
 }
 
 // Whether the member's clock shows different times at the start of two occurrences.
-pub spec fn moves(member: Member, reading: Reading) -> Bool {
+pub spec fn is_shifted(member: Member, reading: Reading) -> Bool {
   reading is :recurring(occurrences, _) and any span in occurrences {
     (local_seconds(member, span.start) - local_seconds(member, occurrences[0].start)).floor_mod(day)
       != 0
@@ -31,7 +31,7 @@ pub spec fn moves(member: Member, reading: Reading) -> Bool {
 
 pub spec fn View.warns_of(self, reading: Reading, member: Member) -> Bool {
   @absences.is_empty() != is_absent(member, reading)
-    and if moves(member, reading) { not @shifts.is_empty() }
+    and if is_shifted(member, reading) { not @shifts.is_empty() }
 }
 
 pub fn view(reading: Reading, member: Member) -> View {
@@ -212,7 +212,7 @@ pub fn doubts_text(doubts: [Doubt]) -> Text { doubts.map(doubt => doubt_text(dou
 
 fn doubt_text(doubt: Doubt) -> Text {
   match doubt {
-    :range_or_move => "range or move?"
+    :range_or_rescheduled => "range or move?"
     :once_or_repeating => "once or repeating?"
     :am_or_pm => "am or pm?"
     :which_day => "which day?"

@@ -55,14 +55,14 @@ pub fn resume(request: Resume, zones: Path) -> (Visit, Backlog) {
   claim before Saved.backlog(_, id, _) { Rooms.resume(id: id) returned _ }
 
   // The same goes for changing its zone and hours, which the room only hears of once it's saved.
-  claim before save_move(id, _) {
+  claim before save_relocation(id, _) {
     last lock_on(request.room, request.name) returned some(latest)
       and latest.id == id
       and passwords.matches(request.password, some(latest.password_hash)) returned true
   }
 
   claim before Rooms.relocate(_, _, _, id, _) {
-    Rooms.resume(id: id) returned _ and save_move(id: id) returned _
+    Rooms.resume(id: id) returned _ and save_relocation(id: id) returned _
   }
 
   // One that's refused changes nothing in the room, and hasn't tried to save unless a save failed.
@@ -81,9 +81,9 @@ pub fn resume(request: Resume, zones: Path) -> (Visit, Backlog) {
   turn = turns.wait_for(request.room)
   if lock_on(request.room, request.name) != lock { fail wrong_resume() }
 
-  unfinished = wanted.map(_ => UnfinishedMove { id, before: database.state().member(id) })
+  unfinished = wanted.map(_ => UnfinishedRelocation { id, before: database.state().member(id) })
   cut_off = if wanted is some(new) {
-    save_move(id, new)
+    save_relocation(id, new)
   } else {
     save_in_place(state => state.come_back(id))
   }
@@ -103,9 +103,9 @@ pub fn resume(request: Resume, zones: Path) -> (Visit, Backlog) {
   (visit, Backlog { ..backlog, lost: backlog.lost + cut_off })
 }
 
-// Saves the move and the return as one change, which may need more room for the table.
-fn save_move(id: SeatId, wanted: SavedMember) -> Int {
-  claim before Saved.relocate(_, moved, to) { moved == id and to == wanted }
+// Saves the relocation and the return as one change, which may need more room for the table.
+fn save_relocation(id: SeatId, wanted: SavedMember) -> Int {
+  claim before Saved.relocate(_, relocated, to) { relocated == id and to == wanted }
 
   save((state, _) => {
     state.relocate(id, wanted)
@@ -113,11 +113,12 @@ fn save_move(id: SeatId, wanted: SavedMember) -> Int {
   })
 }
 
-// A move may reach the disk even though its save fails, or its task is stopped. The room hasn't
-// heard of it then, so it's undone before the turn ends.
-unique type UnfinishedMove { id: SeatId, before: SavedMember } cleanup undo_move(id, before)
+// A relocation may reach the disk even though its save fails, or its task is stopped. The room
+// hasn't heard of it then, so it's undone before the turn ends.
+unique type UnfinishedRelocation { id: SeatId, before: SavedMember }
+  cleanup undo_relocation(id, before)
 
-fn undo_move(id: SeatId, before: SavedMember) {
+fn undo_relocation(id: SeatId, before: SavedMember) {
   loop {
     // Even if there's nothing to undo yet, this waits for a save that's under way.
     save_in_place(state => if state.member(id) != before { state.put_back(id, before) }) catch _ {}

@@ -1,12 +1,13 @@
-// Finds the words that may turn a range into a move, as in "push it from 3 pm to 5 pm".
+// Finds the words that may make a range a call's old time and its new one, as in "push it from 3 pm
+// to 5 pm".
 import ./day_words { parse_month }
 import ./recurrences { skip_full_stop }
 import ./tokens { Tokens }
 
 // Whether such a word comes before this token in its sentence.
-pub fn follows_move_word(tokens: Tokens, start: Int) -> Bool {
+pub fn follows_reschedule_word(tokens: Tokens, start: Int) -> Bool {
   for at in reverse 0..start {
-    if is_move_word(tokens, at) { return true }
+    if is_reschedule_word(tokens, at) { return true }
     if tokens.ends_sentence(at) and not ends_abbreviation(tokens, at) { return false }
   }
 
@@ -15,7 +16,7 @@ pub fn follows_move_word(tokens: Tokens, start: Int) -> Bool {
 
 const stems: [Str; 6] = ["mov", "push", "shift", "chang", "postpon", "reschedul"]
 
-fn is_move_word(tokens: Tokens, at: Int) -> Bool {
+fn is_reschedule_word(tokens: Tokens, at: Int) -> Bool {
   word = tokens.text(at)
   has_prefix = tokens.text(at - 1) == "-" and tokens.text(at - 2) == "re"
   stems.any(stem => word.strip_prefix(stem) is some("" | "e" | "s" | "es" | "ed" | "ing" | "ement"))

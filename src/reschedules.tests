@@ -1,4 +1,5 @@
-// A move is never shown as certain to be a range, nor a range as certain to be its last day.
+// A rescheduled call is never shown as certain to be a range, nor a range of dates as certain to be
+// its last day.
 import sim
 import time { Date }
 import ./calendar
@@ -7,7 +8,7 @@ import ./samples { sam }
 
 const range_or_move = "unclear (range or move?)"
 
-test "the new time of a move isn't taken for the end of a call" {
+test "the new time of a rescheduled call isn't taken for the end of a call" {
   message = "Move the call on Tuesday from 10am to 11am"
   expect dana_reads(message) == [
     "{range_or_move}: Tue 12 Jan 2027 17:00-18:00 IST; or Tue 12 Jan 2027 18:00 IST, outside your hours",
@@ -32,7 +33,7 @@ test "other ranges aren't flagged" {
   expect sam_is_told(message) == []
 }
 
-fn move_word() -> Str {
+fn reschedule_word() -> Str {
   sim.one_of([
     "Move", "moves", "moved", "moving", "push", "pushes", "pushed", "Pushing", "shift", "shifts",
     "shifted", "shifting", "change", "changes", "CHANGED", "changing", "postpone", "postpones",
@@ -46,7 +47,7 @@ fn hour_text(hours: Int) -> Text { "{twelve_hour(hours)}{if hours < 12 { "am" } 
 
 type Hour = Int where 6 <= it <= 20
 
-test "whatever is moved, it's read as the range and as the new time" (from: Hour, to: Hour) {
+test "whatever is rescheduled, it's read as the range and as the new time" (from: Hour, to: Hour) {
   if to <= from and from - to < 8 { return }  // These make no range.
   (before, after) = sim.one_of([
     ("the call on Tuesday", ""),
@@ -57,7 +58,7 @@ test "whatever is moved, it's read as the range and as the new time" (from: Hour
   ])
 
   call = "{before} from {hour_text(from)} to {hour_text(to)}{after}"
-  note = dana_reads("{move_word()} {call}").last() else panic("no note")
+  note = dana_reads("{reschedule_word()} {call}").last() else panic("no note")
   as_range = dana_reads(call).last() else panic("no note")
   as_move = dana_reads("{before} at {hour_text(to)}{after}").last() else panic("no note")
   expect (call, note.starts_with("unclear (range or move?")) == (call, true)
@@ -65,7 +66,7 @@ test "whatever is moved, it's read as the range and as the new time" (from: Hour
 }
 
 test "a new time with no am or pm keeps the one that was meant" (from: Hour, to: Hour) {
-  if (to - from).abs() > 8 { return }  // Nobody leaves the am or pm off a longer move.
+  if (to - from).abs() > 8 { return }  // Nobody leaves the am or pm off a time that's further away.
   message = "Move it on Jan 20 from {hour_text(from)} to {twelve_hour(to)}"
   listed = dana_reads(message).flat_map(note => readings(note))
   expect (message, listed.has(dana_reads("Jan 20 at {hour_text(to)}")[0])) == (message, true)
@@ -91,7 +92,7 @@ fn written(days: DaysAhead) -> Text {
   ])
 }
 
-test "however two dates make a range, its time has no reading unless it's a move" (
+test "however two dates make a range, its time has no reading unless it's rescheduled" (
   first: DaysAhead,
   last: DaysAhead,
 ) {
@@ -107,7 +108,8 @@ test "however two dates make a range, its time has no reading unless it's a move
     expect (message, notes.size, notes[at]) == (message, 2, which_day)
   }
 
-  expect dana_reads("{move_word()} it from {dates} {time}").last() == dana_reads("{to} {time}")[0]
+  expect dana_reads("{reschedule_word()} it from {dates} {time}").last()
+    == dana_reads("{to} {time}")[0]
 }
 
 expect dana_reads("Jan 18 - 2027-01-20 at 10am") == [dana_reads("Jan 18")[0], which_day]
