@@ -5,46 +5,12 @@ import server/scenarios {
   checkpoint, close, count_writes_containing, day, kill, move_clock, power_loss, start, stored_rows,
   wait, write_bytes, write_bytes_until,
 }
-import ./samples { utc }
 import ./scenes {
-  israel, join, join_dana_and_sam, new_york, receive, send, with_broker, without_times,
+  catch_up, dana_quits, israel, join, join_dana_and_sam, new_york, receive, refusal, restart,
+  resume, resume_without_reading, sam_says, sam_says_long, send, send_until, set_clock,
+  welcome_in_israel, with_broker, with_dana_staying, without_times, wrong_password,
 }
 
-fn set_clock(time: Str) { move_clock(utc(time) - Moment.from_ms(checkpoint().at)) }
-
-// It's Saturday 9 January 2027, at 08:00 in New York. Dana has kept her seat, and Sam hasn't.
-pub fn with_dana_staying(scene: fn()) {
-  with_broker(() => {
-    set_clock("2027-01-09 13:00")
-    join_dana_and_sam()
-    expect send("dana", "STAY olive-tree-7\n") == "OK\n"
-    scene()
-  })
-}
-
-pub fn dana_quits() {
-  expect send("dana", "QUIT\n") == "BYE\n"
-  expect receive("sam") == "AWAY dana\n"
-}
-
-pub fn sam_says(message: Str) { expect send("sam", "SAY {message}\n").ends_with("OK\n") }
-
-pub fn restart() {
-  kill()
-  start([])
-}
-
-pub fn resume(connection: Str, password: Str = "olive-tree-7") -> Text {
-  send(connection, "RESUME support dana {password}\n")
-}
-
-fn is_refused(request: Str) -> Bool {
-  reply = write_bytes("refused", "RESUME {request}\n", 1s)
-  close("refused")
-  reply.bytes() == "ERROR wrong room, name or password\n" and reply.is_closed()
-}
-
-const welcome = "WELCOME support dana Sat 9 Jan 2027 15:00 IST\n"
 const sent = "SENT Sat 9 Jan 2027 15:00 IST\n"
 const dana_away = "MEMBER dana {israel}; off work at Sat 9 Jan 2027 15:00 IST; away\n"
 
@@ -131,16 +97,18 @@ test "case 3: only the right room, name and password resume a seat" with scenari
   with_dana_staying(() => {
     dana_quits()
     sam_says("Hello")
-    expect is_refused("support dana Olive-Tree-7")
-    expect is_refused("sales dana olive-tree-7")
-    expect is_refused("support sam olive-tree-7")
-    expect is_refused("support dana short") and is_refused("support dana")
-    expect is_refused("support d@na olive-tree-7") and is_refused("support dana Olive-Tree-7 x")
+    expect refusal("support dana Olive-Tree-7") == wrong_password
+    expect refusal("sales dana olive-tree-7") == wrong_password
+    expect refusal("support sam olive-tree-7") == wrong_password
+    expect refusal("support dana short") == wrong_password
+    expect refusal("support dana") == wrong_password
+    expect refusal("support d@na olive-tree-7") == wrong_password
+    expect refusal("support dana Olive-Tree-7 x") == wrong_password
     expect send("other", "JOIN support DANA UTC Mon 09:00-17:00\n")
       == "ERROR that name is taken in this room\n"
     expect receive("sam") == ""
     expect send("back", "RESUME SUPPORT Dana olive-tree-7\n")
-      == "{welcome}{sent}MSG sam Hello\nOK\n"
+      == "{welcome_in_israel}{sent}MSG sam Hello\nOK\n"
     expect receive("sam") == "BACK dana\n"
   })
 }
@@ -149,20 +117,13 @@ test "case 4: a new password replaces the old, and so does a new connection" wit
   with_dana_staying(() => {
     expect send("dana", "STAY short\n").starts_with("ERROR ")
     expect send("dana", "STAY cedar-tree-8\n") == "OK\n"
-    expect is_refused("support dana olive-tree-7")
-    expect resume("third", "cedar-tree-8") == "{welcome}OK\n"
+    expect refusal("support dana olive-tree-7") == wrong_password
+    expect resume("third", "cedar-tree-8") == "{welcome_in_israel}OK\n"
     last = write_bytes("dana", "", 1s)
     expect last.bytes() == "BYE you resumed elsewhere\n" and last.is_closed()
     expect send("sam", "SAY Hello\n") == "MSG sam Hello\nOK\n"
     expect receive("third") == "MSG sam Hello\n"
   })
-}
-
-// Sends text, and reads until what has arrived ends in this way.
-fn send_until(connection: Str, text: Str, ending: Str) -> Text {
-  write_bytes_until(connection, text, 10m, so_far => so_far.bytes().ends_with(ending))
-    .bytes()
-    .utf8_lossy()
 }
 
 test "case 5: a full seat drops its oldest messages, and says how many" with scenarios {
@@ -226,7 +187,7 @@ test "being away changes no notes and no advice" with scenarios {
 
     held = "HELD dana: next at work Sun 10 Jan 2027 02:00 EST\n"
     expect send("sam", message) == told.replace("\nOK\n", "\n{held}OK\n")
-    expect resume("back") == "{welcome}{sent}{read}OK\n"
+    expect resume("back") == "{welcome_in_israel}{sent}{read}OK\n"
   })
 }
 
@@ -236,10 +197,10 @@ test "case 7: LEAVE gives up a kept seat for good" with scenarios {
     expect receive("sam") == "LEFT dana\n"
     expect send("sam", "SAY Call on Friday at 9 am?\n")
       == "MSG sam Call on Friday at 9 am ⟦Fri 15 Jan 2027 09:00 EST⟧?\nOK\n"
-    expect is_refused("support dana olive-tree-7")
+    expect refusal("support dana olive-tree-7") == wrong_password
     restart()
-    expect is_refused("support dana olive-tree-7")
-    expect send("again", "JOIN support dana {israel}\n") == welcome
+    expect refusal("support dana olive-tree-7") == wrong_password
+    expect send("again", "JOIN support dana {israel}\n") == welcome_in_israel
   })
 }
 
@@ -251,7 +212,7 @@ test "case 8: after 60 days away, a seat and its messages are gone" with scenari
     wait(5s)
     expect send("sam", "WHO\n").starts_with("MEMBER dana ")
     set_clock("2027-03-10 13:01")
-    expect is_refused("support dana olive-tree-7")
+    expect refusal("support dana olive-tree-7") == wrong_password
     wait(2s)
     expect receive("sam") == "LEFT dana\n" and stored_rows("held").is_empty()
     expect send("new", "JOIN support dana {israel}\nSTAY olive-tree-7\nQUIT\n")
@@ -282,7 +243,10 @@ test "only days away in a row count, and restarts don't begin them again" with s
 
 test "wrong passwords don't lock a member out" with scenarios {
   with_dana_staying(() => {
-    for i in 0..40 { expect is_refused("support dana wrong-guess-{i}") }
+    for i in 0..40 {
+      expect refusal("support dana wrong-guess-{i}") == wrong_password
+    }
+
     expect resume("back").ends_with("OK\n")
   })
 }
@@ -294,17 +258,12 @@ test "a seat that's left or given a new password during a RESUME goes one way or
     (first, second) =
       simulate(only: [], () => tasks.all(() => send("dana", "{command}\n"), () => resume("new")))
     if first == done {
-      expect second == "ERROR wrong room, name or password\n"
+      expect second == wrong_password
     } else {
-      expect first == "BYE you resumed elsewhere\n" and second == "{welcome}OK\n"
-      expect receive("sam") == "" and resume("again") == "{welcome}OK\n"
+      expect first == "BYE you resumed elsewhere\n" and second == "{welcome_in_israel}OK\n"
+      expect receive("sam") == "" and resume("again") == "{welcome_in_israel}OK\n"
     }
   })
-}
-
-// Each is long enough that a few of them fill a connection that isn't being read.
-pub fn sam_says_long(count: Int) {
-  for i in 0..count { sam_says("{i} {"x".repeat(3990)}") }
 }
 
 // Returns the numbers of those messages, leaving out any that was cut short.
@@ -315,16 +274,6 @@ fn numbers_in(text: Str) -> List<Int> {
 
 fn read_to_end(connection: Str) -> Text {
   write_bytes_until(connection, "", 10m, so_far => so_far.is_closed()).bytes().utf8_lossy()
-}
-
-pub fn catch_up(connection: Str) -> Text {
-  send_until(connection, "RESUME support dana olive-tree-7\n", "\nOK\n")
-}
-
-// Resumes, and reads none of the reply.
-fn resume_without_reading(connection: Str) {
-  _ = write_bytes(connection, "RESUME support dana olive-tree-7\n", 0s)
-  wait(1s)
 }
 
 test "someone who's cut off for falling behind gets the rest later" with scenarios {

@@ -1,9 +1,11 @@
 // Kept seats when members act at once, and when the machine fails.
 import net { Net }
 import tasks
-import server/scenarios { checkpoint, close, power_loss, send_sigterm, set_disk_fault, start, wait }
-import ./away { catch_up, dana_quits, restart, resume, sam_says, with_dana_staying }
-import ./scenes { join, new_york, receive, send, without_times }
+import server/scenarios { close, power_loss, send_sigterm, set_disk_fault, start, wait }
+import ./scenes {
+  catch_up, dana_quits, join, new_york, receive, restart, resume, sam_says, send, with_dana_staying,
+  without_times,
+}
 
 fn messages_in(text: Str) -> List<Text> {
   text.lines().filter(line => line.starts_with("MSG ")).map(line => "{line}")

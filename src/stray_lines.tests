@@ -1,8 +1,7 @@
 // A line that wasn't meant as a command never costs its sender their seat or their password.
 import sim
 import server/scenarios
-import ./away { restart, resume, with_dana_staying }
-import ./scenes { receive, send }
+import ./scenes { receive, restart, resume, send, with_dana_staying }
 
 fn is_one_error(reply: Str) -> Bool { reply.starts_with("ERROR ") and reply.lines().size == 1 }
 

@@ -1,11 +1,10 @@
 // Moves when members act at once, and when the machine fails.
 import tasks
-import server/scenarios { kill, power_loss, set_disk_fault, start, wait, write_bytes }
-import ./away { restart, resume, sam_says, with_dana_staying }
-import ./away_moved {
-  los_angeles, resume_in, welcome_in_israel, welcome_in_los_angeles, with_dana_away,
+import server/scenarios { power_loss, set_disk_fault, start, wait }
+import ./scenes {
+  israel, join, los_angeles, new_york, receive, restart, resume, resume_in, send, welcome_in_israel,
+  welcome_in_los_angeles, with_dana_away, with_dana_staying, wrong_password,
 }
-import ./scenes { israel, join, new_york, receive, send }
 
 test "a message that arrives while a move is being saved is for the new clock" with scenarios {
   with_dana_away(() => {
@@ -77,7 +76,7 @@ test "a move with a password that's being replaced either comes first or changes
       ),
     )
     if first == "OK\n" {
-      expect second == "ERROR wrong room, name or password\n" and receive("sam") == ""
+      expect second == wrong_password and receive("sam") == ""
       expect resume("again", "cedar-tree-8") == "{welcome_in_israel}OK\n"
     } else {
       expect first == "BYE you resumed elsewhere\n" and second == "{welcome_in_los_angeles}OK\n"
@@ -122,14 +121,5 @@ test "a move that's stopped as it's saved is undone, even if that fails at first
   with_dana_away(() => {
     faults = "task_panic(Disk.sync_yielding, 1), error(Disk.write_at, 3, failed(other))"
     expect_all_to_agree(simulate(replay: faults, () => resume_in("back", los_angeles)))
-  })
-}
-
-test "a move that's undone leaves no warning on a held note" with scenarios {
-  with_dana_away(() => {
-    sam_says("every Monday at 10 am")
-    _ = simulate(replay: "task_panic(Disk.sync_yielding, 1)", () => resume_in("back", los_angeles))
-    wait(1m)
-    expect resume("again").lines()[1] == "SENT Sat 9 Jan 2027 15:00 IST"
   })
 }

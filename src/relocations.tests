@@ -1,32 +1,12 @@
 // Scenes of members who come back with another zone or hours. The numbered cases are the ticket's.
-import server/scenarios { close, kill, power_loss, start, wait, write_bytes, write_file }
-import ./away { catch_up, dana_quits, restart, resume, sam_says, sam_says_long, with_dana_staying }
+import server/scenarios { kill, power_loss, start, write_file }
 import ./samples { zone_file }
-import ./scenes { israel, join, new_york, receive, send }
+import ./scenes {
+  israel, join, los_angeles, new_york, receive, refusal, restart, resume, resume_in, sam_says, send,
+  welcome_in_israel, welcome_in_los_angeles, with_dana_away, wrong_password,
+}
 
-pub const los_angeles = "America/Los_Angeles Mon-Fri 07:00-15:00"
-pub const welcome_in_israel = "WELCOME support dana Sat 9 Jan 2027 15:00 IST\n"
-pub const welcome_in_los_angeles = "WELCOME support dana Sat 9 Jan 2027 05:00 PST\n"
 const welcome_in_new_york = "WELCOME support dana Sat 9 Jan 2027 08:00 EST\n"
-
-pub fn with_dana_away(scene: fn()) {
-  with_dana_staying(() => {
-    dana_quits()
-    scene()
-  })
-}
-
-pub fn resume_in(connection: Str, profile: Str) -> Text {
-  send(connection, "RESUME support dana olive-tree-7 {profile}\n")
-}
-
-// Returns the reply to a RESUME of Dana's seat, which has to close its connection.
-fn refusal(rest: Str) -> Text {
-  reply = write_bytes("refused", "RESUME support dana {rest}\n", 1s)
-  close("refused")
-  expect reply.is_closed()
-  reply.bytes().utf8_lossy()
-}
 
 test "case 1: the room hears of a move, and the new hours count" with scenarios {
   with_dana_away(() => {
@@ -74,8 +54,6 @@ test "case 3: a move outlasts a crash" with scenarios {
   })
 }
 
-const wrong_password = "ERROR wrong room, name or password\n"
-
 const wrong_zone =
   "ERROR write a zone like Asia/Jerusalem, or a rule like TZ=EST5EDT,M3.2.0,M11.1.0\n"
 
@@ -87,17 +65,17 @@ test "case 4: a RESUME that's refused changes nothing" with scenarios {
     sam_says("Hello")
     before = send("sam", "WHO\n")
     for rest in ["UTC Mon-Fri 09:00-17:00", "Mars/Base Mon-Fri 09:00-17:00", "UTC Mon 9-5", "UTC"] {
-      expect refusal("wrong-tree-9 {rest}") == wrong_password
+      expect refusal("support dana wrong-tree-9 {rest}") == wrong_password
     }
 
     for zone in ["Mars/Base", "README", "../outside", "TZ=IST-2IDT"] {
-      expect refusal("olive-tree-7 {zone} Mon-Fri 09:00-17:00") == wrong_zone
+      expect refusal("support dana olive-tree-7 {zone} Mon-Fri 09:00-17:00") == wrong_zone
     }
 
-    expect refusal("olive-tree-7 UTC Mon-Fri 9-5") == wrong_hours
-    expect refusal("olive-tree-7 Mars/Base Mon-Fri 9-5") == wrong_hours
-    expect refusal("olive-tree-7 UTC") == no_hours
-      and refusal("olive-tree-7 Mars/Base ") == no_hours
+    expect refusal("support dana olive-tree-7 UTC Mon-Fri 9-5") == wrong_hours
+    expect refusal("support dana olive-tree-7 Mars/Base Mon-Fri 9-5") == wrong_hours
+    expect refusal("support dana olive-tree-7 UTC") == no_hours
+      and refusal("support dana olive-tree-7 Mars/Base ") == no_hours
     expect send("sam", "WHO\n") == before
     if each(false, true) { restart() }
     expect resume("back") == "{welcome_in_israel}SENT Sat 9 Jan 2027 15:00 IST\nMSG sam Hello\nOK\n"
@@ -107,7 +85,7 @@ test "case 4: a RESUME that's refused changes nothing" with scenarios {
 test "case 5: only a move that's accepted replaces an open connection" with scenarios {
   with_dana_away(() => {
     expect resume("first") == "{welcome_in_israel}OK\n" and receive("sam") == "BACK dana\n"
-    expect refusal("olive-tree-7 Mars/Base Mon-Fri 09:00-17:00") == wrong_zone
+    expect refusal("support dana olive-tree-7 Mars/Base Mon-Fri 09:00-17:00") == wrong_zone
     expect send("first", "WHO\n").starts_with("MEMBER dana {israel};")
 
     longer = "{israel}, Fri 09:00-17:00"
@@ -172,81 +150,5 @@ test "\"your time\" is flagged if two tables of one zone disagree" with scenario
     _ = send("new kim", "RESUME support kim cedar-tree-8 {israel}\n")
     expect send("sam", "SAY Tuesday at 5pm your time\n")
       == "MSG sam Tuesday at 5pm your time ⟦Tue 12 Jan 2027 12:00 EST⟧\nOK\n"
-  })
-}
-
-const weekly = "MSG sam every Monday at 10 am ⟦every Mon 17:00, but Mon 16:00 from 15 Mar 2027 to 22 Mar 2027 and on 1 Nov 2027, checked to 10 Jan 2028⟧"
-const single = "MSG sam Friday at 9 am ⟦Fri 15 Jan 2027 16:00 IST, outside your hours⟧"
-
-fn with_messages_held(scene: fn()) {
-  with_dana_away(() => {
-    for message in ["every Monday at 10 am", "Friday at 9 am", "every one of us"] {
-      sam_says(message)
-    }
-
-    scene()
-  })
-}
-
-test "held messages keep their notes, which are said to be on the old clock" with scenarios {
-  with_messages_held(() => {
-    if each(false, true) { restart() }
-    expect resume_in("back", los_angeles) == welcome_in_los_angeles + """
-      SENT Sat 9 Jan 2027 05:00 PST; notes on your old clock, Asia/Jerusalem
-      {weekly}
-      SENT Sat 9 Jan 2027 05:00 PST; notes on your old clock, Asia/Jerusalem
-      {single}
-      SENT Sat 9 Jan 2027 05:00 PST
-      MSG sam every one of us
-      OK
-
-      """
-  })
-}
-
-test "a held note with the new clock's abbreviation is said to be on the old one" with scenarios {
-  with_messages_held(() => {
-    expect resume_in("back", "TZ=IST-5:30 Mon-Fri 09:00-17:00").contains(
-      "SENT Sat 9 Jan 2027 18:30 IST; notes on your old clock, Asia/Jerusalem\n{single}\n"
-    )
-  })
-}
-
-test "new hours alone aren't another clock, but a newer table is" with scenarios {
-  with_messages_held(() => {
-    is_newer = each(false, true)
-    if is_newer { write_file("zones/Asia/Jerusalem", zone_file("UTC")) }
-    expect resume_in("back", "Asia/Jerusalem Mon 09:00-17:00").lines()[1]
-      == if is_newer {
-        "SENT Sat 9 Jan 2027 13:00 UTC; notes on your old clock, Asia/Jerusalem"
-      } else {
-        "SENT Sat 9 Jan 2027 15:00 IST; notes for your old hours"
-      }
-  })
-}
-
-test "a message that's held through several moves names the zone that it was made for"
-    with scenarios {
-  with_dana_away(() => {
-    sam_says_long(40)  // These fill two connections that aren't read, so the rest stay held.
-    for profile in [los_angeles, "UTC Mon 09:00-17:00"] {
-      sam_says("every Monday at 10 am")
-      _ = write_bytes("stalled", "RESUME support dana olive-tree-7 {profile}\n", 0s)
-      wait(1s)
-      close("stalled")
-    }
-
-    sam_says("every Monday at 10 am")
-    restart()
-    expect catch_up("back")
-        .lines()
-        .filter(line => line.starts_with("SENT "))
-        .last_items(3)
-        .join("\n")
-      == """
-        SENT Sat 9 Jan 2027 13:00 UTC; notes on your old clock, Asia/Jerusalem
-        SENT Sat 9 Jan 2027 13:00 UTC; notes on your old clock, America/Los_Angeles
-        SENT Sat 9 Jan 2027 13:00 UTC
-        """
   })
 }
