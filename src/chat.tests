@@ -46,3 +46,4 @@ pub fn readings(note: Str) -> List<Text> {
 
 pub const once_or_repeating = "unclear (once or repeating?)"
 pub const which_day = "unclear (which day?)"
+pub const whose_clock = "unclear (whose clock?)"

@@ -1,9 +1,10 @@
 // A recurring time has no occurrence that its sender ruled out, and loses no other.
 import sim
 import time { Date }
-import ./chat { advice_for, all_told, dana_reads, once_or_repeating, sam_is_told, which_day }
-import ./weekly_model { CallDay, from_today, runs_text, weekly_call }
 import ./calendar
+import ./chat { advice_for, all_told, dana_reads, once_or_repeating, sam_is_told, which_day }
+import ./weekly_model { CallDay, runs_text, weekly_call }
+import ./wordings { from_today, written }
 
 test "a date that's left out is named in the note, and isn't flagged" {
   message = "every Monday at 10am and every Thursday at 10am except Mar 15"
@@ -24,17 +25,6 @@ test "a month can be left out" {
 fn any_date() -> Date {
   (first, count) = sim.one_of([(1, 364), (1, 364), (57, 28), (289, 21)])
   from_today(first + Sim.below(count))
-}
-
-fn written(date: Date) -> Text {
-  month = time.month_names[date.month - 1]
-  sim.one_of([
-    "{month} {date.day}",
-    "{month[..3]}. {date.day}th",
-    "the {date.day}th of {month}",
-    "{date}",
-    "{calendar.weekday_of(date).short} {calendar.date_text(date)}",
-  ])
 }
 
 // Returns some words for what's left out, and the dates that they cover.

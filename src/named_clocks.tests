@@ -1,9 +1,8 @@
 // A time is never shown as certain on a clock other than the one that its sender named.
 import sim
-import ./chat { dana_reads, readings, said, sam_is_told, sam_reads }
+import ./chat { dana_reads, readings, said, sam_is_told, sam_reads, whose_clock }
 import ./samples { dana }
 
-const whose_clock = "unclear (whose clock?)"
 const in_new_york = "Tue 12 Jan 2027 15:00 EST"
 
 const either_clock =

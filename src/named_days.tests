@@ -3,6 +3,7 @@ import sim
 import time { Date }
 import ./calendar { Weekday }
 import ./chat { dana_reads, readings, which_day }
+import ./wordings { from_today }
 
 test "a time isn't taken for today if the message has another day that isn't read" {
   message = each(
@@ -119,17 +120,13 @@ fn expect_no_other_date(message: Str, date: Date) {
   expect (message, listed.is_empty() or listed.has(meant)) == (message, true)
 }
 
-fn from_today(days: Int) -> Date {
-  calendar.add_days(Date { year: 2027, month: 1, day: 9 }, days)
-}
-
 type DaysAhead = Int where 8 <= it <= 250
 
 test "a weekday and its date mean that date, in either order" (days: DaysAhead) {
   date = from_today(days)
   weekday = calendar.weekday_of(date).name
   month = time.month_names[date.month - 1]
-  written = sim.one_of([
+  words = sim.one_of([
     "{month} {date.day}",
     "{date.day} {month}",
     "{date}",
@@ -140,11 +137,11 @@ test "a weekday and its date mean that date, in either order" (days: DaysAhead) 
   sign = sim.one_of([" ", ", ", " - ", ": "])
   call = sim.one_of(["{weekday} at 10am", "10am {weekday}", "on {weekday} at 10am"])
   message = sim.one_of([
-    "{written}{sign}{call}",
-    "{call}{sign}{written}",
-    "{call} ({written})",
-    "{call} [{written}]",
-    "{written} ({call})",
+    "{words}{sign}{call}",
+    "{call}{sign}{words}",
+    "{call} ({words})",
+    "{call} [{words}]",
+    "{words} ({call})",
   ])
 
   expect_no_other_date(message, date)

@@ -4,8 +4,10 @@ import time { Date }
 import ./calendar { Weekday }
 import ./chat {
   all_told, dana_reads, once_or_repeating, readings, said, sam_is_told, sam_reads, which_day,
+  whose_clock,
 }
 import ./samples { sam }
+import ./wordings { from_today }
 
 const monday = "Mon 11 Jan 2027 17:00 IST"
 const every_monday = "every Mon 17:00, but Mon 16:00 from 15 Mar 2027 to 22 Mar 2027 and on 1 Nov 2027, checked to 10 Jan 2028"
@@ -41,7 +43,7 @@ test "a repeat word leaves alone what has no time of day, or no reading" {
   expect dana_reads("The daily standup is in 20 minutes") == dana_reads("in 20 minutes")
   expect dana_reads(each("Weekly sync at 10am", "A weekly call next month, Monday at 10am"))
     == [which_day]
-  expect dana_reads("A weekly call on Monday at 10am AEST") == ["unclear (whose clock?)"]
+  expect dana_reads("A weekly call on Monday at 10am AEST") == [whose_clock]
 }
 
 const repeat_words: List<Text> = [
@@ -545,7 +547,7 @@ test "with no time, a date that's left out isn't restated as the coming one" {
 // one of the two countries is on summer time.
 fn named_date() -> Date {
   (first, count) = sim.one_of([(1, 7), (64, 13), (295, 8), (359, 8)])
-  calendar.add_days(Date { year: 2027, month: 1, day: 9 }, first + Sim.below(count))
+  from_today(first + Sim.below(count))
 }
 
 test "a date that's left out is only named as missing" (is_iso: Bool) {
@@ -597,8 +599,8 @@ test "a not that isn't about a recurring time leaves nothing out" {
 type DaysAhead = Int where 1 <= it <= 366
 
 test "however a left-out date is written, it's named as missing or has a flag" (days: DaysAhead) {
-  date = calendar.add_days(Date { year: 2027, month: 1, day: 9 }, days)
-  written = sim.one_of([
+  date = from_today(days)
+  words = sim.one_of([
     "{date}",
     "{date.month}/{date.day}",
     "{date.day}/{date.month}",
@@ -606,16 +608,16 @@ test "however a left-out date is written, it's named as missing or has a flag" (
     calendar.date_text(date).lower_ascii(),
   ])
 
-  message = "every day at 11am except {written}"
-  if written.has('/') and date.day <= 12 and date.day != date.month {
+  message = "every day at 11am except {words}"
+  if words.has('/') and date.day <= 12 and date.day != date.month {
     expect dana_reads(message) == [dana_reads("every day at 11am")[0], which_day]
     expect sam_is_told(message).last() == "UNCLEAR"
   } else {
     // With no year it may be today, and with no month it's the coming one.
-    meant = if written.starts_with("the") {
+    meant = if words.starts_with("the") {
       coming = calendar.add_days(date, -days).through(date)
       coming.first_where(each => each.day == date.day) else panic("no such day")
-    } else if written.has('/') and days > 364 {
+    } else if words.has('/') and days > 364 {
       Date { ..date, year: 2027 }
     } else {
       date

@@ -1,10 +1,9 @@
 // A rescheduled call is never shown as certain to be a range, nor a range of dates as certain to be
 // its last day.
 import sim
-import time { Date }
-import ./calendar
 import ./chat { dana_reads, readings, said, sam_is_told, which_day }
 import ./samples { sam }
+import ./wordings { from_today, twelve_hour, written }
 
 const range_or_move = "unclear (range or move?)"
 
@@ -40,8 +39,6 @@ fn reschedule_word() -> Str {
     "postponed", "postponing", "reschedule", "reschedules", "rescheduled", "re-scheduling",
   ])
 }
-
-fn twelve_hour(hours: Int) -> Text { "{(hours + 11) % 12 + 1}" }
 
 fn hour_text(hours: Int) -> Text { "{twelve_hour(hours)}{if hours < 12 { "am" } else { "pm" }}" }
 
@@ -80,23 +77,11 @@ test "a time on a range of dates isn't shown on the last alone" {
 
 type DaysAhead = Int where 1 <= it <= 250
 
-fn written(days: DaysAhead) -> Text {
-  date = calendar.add_days(Date { year: 2027, month: 1, day: 9 }, days)
-  month = time.month_names[date.month - 1]
-  sim.one_of([
-    "{month} {date.day}",
-    "{month[..3]}. {date.day}th",
-    "the {date.day}th of {month}",
-    "{date}",
-    "{calendar.weekday_of(date).short}, {calendar.date_text(date)}",
-  ])
-}
-
 test "however two dates make a range, its time has no reading unless it's rescheduled" (
   first: DaysAhead,
   last: DaysAhead,
 ) {
-  (from, to) = (written(first), written(last))
+  (from, to) = (written(from_today(first)), written(from_today(last)))
   dates = "{from}{sim.one_of([" to ", " through ", " - ", " – "])}{to}"
   time = sim.one_of(["at 10am", "from 9-11 am"])
   for (message, at) in [

@@ -1,4 +1,5 @@
 import ./tokens { tokenize }
+import ./wordings { twelve_hour }
 
 fn in_hours(period: Period) -> Text {
   start = F64(period.start) / F64(hour)
@@ -43,8 +44,6 @@ test "a time takes no pm from one that it would then come after" {
 }
 
 test "twelve in the morning may be noon" { expect means("12:30 in the morning") == "0.5/12.5" }
-
-fn twelve_hour(hours: Int) -> Text { "{(hours + 11) % 12 + 1}" }
 
 // Nobody writes "1 or 2 pm" for two times that are thirteen hours apart.
 test "each time in a rising list keeps the meaning that was meant" {

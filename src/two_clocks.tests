@@ -1,8 +1,6 @@
 // A time that's given on two clocks is never shown as certain on just one of them.
 import sim
-import ./chat { advice_for, dana_reads, readings, sam_reads }
-
-const whose_clock = "unclear (whose clock?)"
+import ./chat { advice_for, dana_reads, readings, sam_reads, whose_clock }
 
 fn invitation(date: Str) -> Text {
   "When: Tuesday, {date}, 2027 10:00 AM-11:00 AM (UTC-05:00) Eastern Time (US & Canada)"

@@ -1,12 +1,9 @@
 // A plain model of what's said about sam's weekly call at 10 am, on a day that dana works.
 import time { Date }
 import ./calendar { Weekday, date_text, weekday_of }
+import ./wordings { from_today }
 
 pub type CallDay = Weekday where it is :monday | :tuesday | :wednesday | :thursday
-
-pub fn from_today(days: Int) -> Date {
-  calendar.add_days(Date { year: 2027, month: 1, day: 9 }, days)
-}
 
 // New York changes its clocks on 14 March and 7 November, and Israel on 26 March and 31 October.
 fn time_in_israel(date: Date) -> Str {
