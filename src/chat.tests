@@ -47,3 +47,7 @@ pub fn readings(note: Str) -> List<Text> {
 pub const once_or_repeating = "unclear (once or repeating?)"
 pub const which_day = "unclear (which day?)"
 pub const whose_clock = "unclear (whose clock?)"
+
+// What dana reads for "Monday at 10am" and for "every Monday at 10am".
+pub const monday = "Mon 11 Jan 2027 17:00 IST"
+pub const every_monday = "every Mon 17:00, but Mon 16:00 from 15 Mar 2027 to 22 Mar 2027 and on 1 Nov 2027, checked to 10 Jan 2028"

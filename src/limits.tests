@@ -2,7 +2,9 @@
 import sim
 import time { Date }
 import ./calendar
-import ./chat { advice_for, all_told, dana_reads, once_or_repeating, sam_is_told, which_day }
+import ./chat {
+  advice_for, all_told, dana_reads, every_monday, monday, once_or_repeating, sam_is_told, which_day,
+}
 import ./weekly_model { CallDay, runs_text, weekly_call }
 import ./wordings { from_today, written }
 
@@ -127,6 +129,100 @@ test "an occurrence that's left out isn't flagged for a change of the clocks" {
 
 test "a missing occurrence is named by its date on the reader's clock" {
   expect dana_reads("every Monday at 9pm except Jan 18")[0].contains(", not on 19 Jan 2027,")
+}
+
+test "a date that's left out of a recurring time isn't among its shifts" {
+  told = all_told("every Monday at 10am except {each("Nov 1", "Jan 18 and Nov 1")}")
+  expect told.any(line => line.starts_with("SHIFT dana") and line.contains("15 Mar"))
+  expect told.all(line => not without_missing(line).contains("1 Nov"))
+  expect dana_reads("every weekday at 10am except Jan 18 and Friday")
+    == dana_reads("Mon-Thu at 10am except Jan 18")
+}
+
+// Drops the part of a note that names what's left out.
+fn without_missing(line: Str) -> Text {
+  (before, rest) = line.cut_text(", not on ")
+  missing = rest else return line
+  before + without_missing(missing.cut_text(", checked").1 else panic("a note has no end"))
+}
+
+test "a date is left out of a call that may be weekly" {
+  weekly = dana_reads("every Monday at 10am except Nov 1")[0]
+  expect dana_reads("A weekly call on Monday at 10am except Nov 1")
+    == ["{once_or_repeating}: {monday}; or {weekly}"]
+  expect dana_reads("A weekly call on Monday at 10am except Jan 11")
+    == ["{once_or_repeating}: {every_monday.replace(", checked", ", not on 11 Jan 2027, checked")}"]
+  expect dana_reads("every Monday at 10am and Thursday at 9am except Nov 1")[0] == weekly
+}
+
+test "with no time, a date that's left out isn't restated as the coming one" {
+  expect dana_reads("every Monday and Friday except Jan 15") == [dana_reads("Monday")[0], which_day]
+  expect sam_is_told("every Friday except Jan 15") == ["UNCLEAR"]
+  expect dana_reads("every Friday except Jan 22") == dana_reads("Friday")
+}
+
+// Days from 9 January. The notes name those of the first week and the last, and those on which only
+// one of the two countries is on summer time.
+fn named_date() -> Date {
+  (first, count) = sim.one_of([(1, 7), (64, 13), (295, 8), (359, 8)])
+  from_today(first + Sim.below(count))
+}
+
+test "a date that's left out is only named as missing" (is_iso: Bool) {
+  date = named_date()
+  day = calendar.weekday_of(date).name
+  shown = calendar.date_text(date)
+  except =
+    "{sim.one_of(["except", "apart from", "except on"])} {if is_iso { "{date}" } else { shown }}"
+  message = sim.one_of([
+    "every {day} at 11am {except}",
+    "11am on {day}s ({except})",
+    "{day} at 11am every week, {except}",
+    "daily at 11am. Except {shown}.",
+    "{except}, we meet every {day} at 9am or 11am",
+    "A weekly call on {day} at 11am {except}",
+    "A monthly call on {day} at 11am {except}",
+    "every {calendar.weekday_of(calendar.add_days(date, 1)).name} at 9am and {day} at 11am {except}",
+    "every {day} {except}",
+  ])
+
+  for line in all_told(message) { expect not without_missing(line).contains(" {shown}") }
+}
+
+test "a left-out date that could be two is flagged" {
+  expect dana_reads("every Monday at 10am except 1/11") == [every_monday, which_day]
+}
+
+type DaysAhead = Int where 1 <= it <= 366
+
+test "however a left-out date is written, it's named as missing or has a flag" (days: DaysAhead) {
+  date = from_today(days)
+  words = sim.one_of([
+    "{date}",
+    "{date.month}/{date.day}",
+    "{date.day}/{date.month}",
+    "the {date.day}th",
+    calendar.date_text(date).lower_ascii(),
+  ])
+
+  message = "every day at 11am except {words}"
+  if words.has('/') and date.day <= 12 and date.day != date.month {
+    expect dana_reads(message) == [dana_reads("every day at 11am")[0], which_day]
+    expect sam_is_told(message).last() == "UNCLEAR"
+  } else {
+    // With no year it may be today, and with no month it's the coming one.
+    meant = if words.starts_with("the") {
+      coming = calendar.add_days(date, -days).through(date)
+      coming.first_where(each => each.day == date.day) else panic("no such day")
+    } else if words.has('/') and days > 364 {
+      Date { ..date, year: 2027 }
+    } else {
+      date
+    }
+
+    [note] = dana_reads(message) else panic("not one note")
+    expect note.contains(", not on {calendar.date_text(meant)}, checked")
+  }
 }
 
 test "a recurring time stops at its end" {

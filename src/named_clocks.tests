@@ -1,7 +1,9 @@
 // A time is never shown as certain on a clock other than the one that its sender named.
 import sim
-import ./chat { dana_reads, readings, said, sam_is_told, sam_reads, whose_clock }
-import ./samples { dana }
+import ./calendar { Weekday }
+import ./chat { all_told, dana_reads, monday, readings, said, sam_is_told, sam_reads, whose_clock }
+import ./samples { dana, sam }
+import ./wordings { Call, Time, times }
 
 const in_new_york = "Tue 12 Jan 2027 15:00 EST"
 
@@ -277,4 +279,66 @@ test "wherever it stands, the time of someone who isn't named is a stranger's" (
   unnamed = message.replace("WHOSE", if is_shouted { clock.upper_ascii() } else { clock })
   expect (unnamed, dana_reads(unnamed))
     == (unnamed, dana_reads(message.replace("WHOSE", "mike's time")))
+}
+
+test "a time with your beside it may be on the reader's clock" {
+  message = each(
+    "Does your 10am Tuesday work?",
+    "Tuesday at 10am your end",
+    "Tuesday at 10am your side",
+    "Tuesday at 10am yours",
+  )
+
+  expect sam_reads(message) == [
+    "unclear (whose clock?): Tue 12 Jan 2027 03:00 EST, outside your hours; or Tue 12 Jan 2027 10:00 EST",
+  ]
+}
+
+test "your casts no doubt on a named clock, a whole day, or a time that's further off" {
+  expect sam_reads(each("Tuesday at 10am your time", "Does your 10am ET Tuesday work?"))
+    == ["Tue 12 Jan 2027 10:00 EST"]
+  expect sam_reads("Is your Tuesday free?") == sam_reads("Tuesday")
+  message = each(
+    "Your demo is Tuesday at 10am",
+    "Tuesday at 10am, your agenda is attached",
+    "Tuesday at 10am. Your thoughts?",
+    "Tuesday at 10am. I know that your 3pm Monday is taken",
+  )
+
+  expect sam_reads(message)[0] == "Tue 12 Jan 2027 03:00 EST, outside your hours"
+}
+
+test "Tel-Aviv is Tel Aviv" {
+  message = "Tuesday 10am Tel-Aviv time"
+  expect dana_reads(message) == ["Tue 12 Jan 2027 10:00 IST"]
+  expect said(sam(), message).advice
+    == [`OFF sam "Tuesday 10am Tel-Aviv time": off work: Tue 12 Jan 2027 03:00 EST`]
+}
+
+test "a hyphen in an everyday word names no clock" {
+  expect dana_reads("Monday at 10am {each("stand-up time", "in-person", "- see you")}") == [monday]
+}
+
+test "your beside any time is read as on your end is" (call: Call, other: Weekday) {
+  time = times[call.time]
+  if time.contains("Israel") or time.contains("EST") { return }
+
+  phrase = sim.one_of([
+    "{call.weekday.name} at {time}",
+    "tomorrow at {time}",
+    "every {call.weekday.name} at {time}",
+    "every day at {time} except {other.name}",
+    "{call.weekday.name} at {time} or Jan 20 at 8am",
+  ])
+
+  message = sim.one_of([
+    "Does your {phrase} work?",
+    "YOUR {phrase}",
+    "{phrase} yours",
+    "{phrase} your end",
+    "{phrase}, your side",
+    "{phrase} (your end)",
+  ])
+
+  expect all_told(message) == all_told("{phrase} on your end")
 }

@@ -2,8 +2,8 @@
 import sim
 import time { Date }
 import ./calendar { Weekday }
-import ./chat { dana_reads, readings, which_day }
-import ./wordings { from_today }
+import ./chat { dana_reads, monday, readings, which_day }
+import ./wordings { Call, from_today }
 
 test "a time isn't taken for today if the message has another day that isn't read" {
   message = each(
@@ -205,4 +205,29 @@ test "each day in a list may mean what it does when it's written out" (
 test "a date that looks like a time isn't taken for one today" {
   expect dana_reads(each("12.01, 15:00", "12.01 - 15:00")).all(note => note == which_day)
   expect dana_reads("at 12.10") == dana_reads("at 12:10")
+}
+
+test "a weekday in the week of some date isn't the coming one" {
+  expect dana_reads("Week of Jan 25: Tuesday at 10am?")[1] == which_day
+}
+
+test "other words before a bare weekday leave it the coming one" {
+  before = each("I'm away until Jan 20.", "After a week of testing,", "Week 4 is full.")
+  expect dana_reads("{before} Monday at 10am?").last() == monday
+}
+
+test "a period that's named by its date casts the same doubt without the" (call: Call) {
+  period = sim.one_of(["week", "Week", "weekend"])
+  date =
+    sim.one_of(["Jan 25", "25 January", "the 25th", "1/25", "25.1", "Monday Jan 25", "Passover"])
+  (before, after) = sim.one_of([
+    ("", ": {call.words()}?"),
+    ("How about ", "? Say {call.words()}"),
+    ("Let's talk {call.words()}, ", ""),
+    ("On the 26th at 10am (", ")"),
+  ])
+
+  notes = dana_reads("{before}{period} of {date}{after}")
+  expect notes.has(which_day)
+  expect notes == dana_reads("{before}the {period} of {date}{after}")
 }
