@@ -1,4 +1,4 @@
-// Scenes of members who keep their seats. The numbered cases are the ticket's.
+// Scenes of members who keep their seats.
 import codec
 import tasks
 import server/scenarios {
@@ -14,7 +14,7 @@ import ./scenes {
 const sent = "SENT Sat 9 Jan 2027 15:00 IST\n"
 const dana_away = "MEMBER dana {israel}; off work at Sat 9 Jan 2027 15:00 IST; away\n"
 
-test "case 1: someone who's away is still a member" with scenarios {
+test "someone who's away is still a member" with scenarios {
   with_dana_staying(() => {
     dana_quits()
     expect send("sam", "WHO\n")
@@ -62,7 +62,7 @@ test "kept seats outlast a restart, in their order and with their own tables" wi
   })
 }
 
-test "case 2: held messages outlast a crash, and are received once" with scenarios {
+test "held messages outlast a crash, and are received once" with scenarios {
   with_dana_staying(() => {
     since = checkpoint()
     close("dana")
@@ -93,7 +93,7 @@ test "case 2: held messages outlast a crash, and are received once" with scenari
   })
 }
 
-test "case 3: only the right room, name and password resume a seat" with scenarios {
+test "only the right room, name and password resume a seat" with scenarios {
   with_dana_staying(() => {
     dana_quits()
     sam_says("Hello")
@@ -113,7 +113,7 @@ test "case 3: only the right room, name and password resume a seat" with scenari
   })
 }
 
-test "case 4: a new password replaces the old, and so does a new connection" with scenarios {
+test "a new password replaces the old, and so does a new connection" with scenarios {
   with_dana_staying(() => {
     expect send("dana", "STAY short\n").starts_with("ERROR ")
     expect send("dana", "STAY cedar-tree-8\n") == "OK\n"
@@ -126,7 +126,7 @@ test "case 4: a new password replaces the old, and so does a new connection" wit
   })
 }
 
-test "case 5: a full seat drops its oldest messages, and says how many" with scenarios {
+test "a full seat drops its oldest messages, and says how many" with scenarios {
   set_time_limit(120s)
   with_dana_staying(() => {
     dana_quits()
@@ -152,7 +152,7 @@ test "case 5: a full seat drops its oldest messages, and says how many" with sce
   })
 }
 
-test "case 6: the sender is told when someone who's away is next at work" with scenarios {
+test "the sender is told when someone who's away is next at work" with scenarios {
   with_dana_staying(() => {
     set_clock("2027-03-18 15:59")
     dana_quits()
@@ -191,7 +191,7 @@ test "being away changes no notes and no advice" with scenarios {
   })
 }
 
-test "case 7: LEAVE gives up a kept seat for good" with scenarios {
+test "LEAVE gives up a kept seat for good" with scenarios {
   with_dana_staying(() => {
     expect send("dana", "LEAVE\n") == "BYE\n"
     expect receive("sam") == "LEFT dana\n"
@@ -204,7 +204,7 @@ test "case 7: LEAVE gives up a kept seat for good" with scenarios {
   })
 }
 
-test "case 8: after 60 days away, a seat and its messages are gone" with scenarios {
+test "after 60 days away, a seat and its messages are gone" with scenarios {
   with_dana_staying(() => {
     dana_quits()
     sam_says("Hello")

@@ -1,4 +1,4 @@
-// Compares kept seats with a plain model, which is written from the tickets' words.
+// Compares kept seats with a plain model, which is written from the rules and not the code.
 import server/scenarios { close, day, kill, move_clock, start, wait }
 import ./scenes { receive, send, with_broker, without_times }
 

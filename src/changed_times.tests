@@ -10,7 +10,7 @@ test "a time that's counted from another isn't taken for that other" {
   expect sam_is_told(message) == ["UNCLEAR"]
 }
 
-test "unless it's worked out" {
+test "a time that's counted from another is worked out if that's plain" {
   expect dana_reads("15 minutes before 3pm on Tuesday")
     == ["Tue 12 Jan 2027 21:45 IST, outside your hours"]
   expect dana_reads("a day after tomorrow at 10am") == ["Mon 11 Jan 2027 17:00 IST"]
@@ -40,7 +40,7 @@ test "after any length of time, a phrase is worked out or has no reading" (count
   }
 }
 
-test "before and after change nothing with no length" {
+test "\"before\" and \"after\" change nothing with no length of time" {
   words = each("Call me", "Send the minutes", "I have office hours", "It takes an hour. Do it")
   expect dana_reads("{words} {each("before", "after")} 3pm on Tuesday")
     == dana_reads("3pm on Tuesday")
@@ -58,14 +58,14 @@ test "a call that's put off by some minutes isn't shown that much early" {
   expect readings(note) == dana_reads("Mondays at 10am") + dana_reads("Mondays at 10:15am")
 }
 
-test "minutes are counted back after at, and an hour or more never is" {
+test "minutes are counted back after \"at\", and an hour or more never is" {
   expect dana_reads("Tuesday at 10 minutes to 4pm") == dana_reads("Tuesday at 15:50")
   expect dana_reads("Push it by 90 minutes to 4pm on Tuesday") == dana_reads("Tuesday at 16:00")
 }
 
 type Minutes = Int where 1 <= it < 60
 
-test "wherever minutes come before to and a time, that time is a reading unless they follow at" (
+test "the time of \"N minutes to\" is a reading too, unless that follows \"at\"" (
   minutes: Minutes,
 ) {
   (before, after) = sim.one_of([
@@ -94,13 +94,13 @@ test "wherever minutes come before to and a time, that time is a reading unless 
   expect dana_reads("Tuesday at {minutes} minutes to 4pm") == dana_reads("Tuesday at {counted}")
 }
 
-test "either time takes its am or pm from the words after it" {
+test "both readings of \"N minutes to\" take their am or pm from the words after them" {
   rest = each("in the afternoon", "or 5pm")
   expect dana_reads("Tuesday by 30 minutes to 4 {rest}")[0]
     == dana_reads("Tuesday by 30 minutes to 4pm")[0]
 }
 
-test "other ways to count back aren't flagged" {
+test "\"quarter to\" and \"minutes before\" are counted back with no flag" {
   words = each("by a quarter to", "by quarter to", "by 15 minutes before", "at fifteen minutes to")
   expect dana_reads("Tuesday {words} 4pm") == dana_reads("Tuesday at 15:45")
 }

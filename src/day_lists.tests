@@ -3,7 +3,7 @@ import sim
 import ./calendar { Weekday }
 import ./chat { dana_reads, once_or_repeating, sam_is_told, which_day }
 
-test "a list of days may be joined in other ways" {
+test "a list of days may be joined by \"&\", \"+\", \"and on\" or \"and every\"" {
   expect dana_reads("Sun & Mon at 10am") == dana_reads("Sunday and Monday at 10am")
   message = each(
     "on Fridays and on Mondays at 10am",

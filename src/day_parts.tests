@@ -12,7 +12,7 @@ test "the sender hears who works in none of an afternoon" {
     == ["OFF dana \"Thursday afternoon\": off work: {stretch}"]
 }
 
-test "someone who works in some of it isn't off" {
+test "someone who works in some of a morning isn't off" {
   expect dana_reads("Thursday morning")
     == ["some time from Thu 14 Jan 2027 13:00 IST to Thu 14 Jan 2027 19:00 IST"]
   expect sam_is_told("Thursday morning") == []
@@ -64,7 +64,7 @@ test "on any day and clock, a part of a day is some time in its hours" (
   }
 }
 
-test "other words name a part of a day too" {
+test "\"tonight\" and \"this evening\" name a part of a day, as does a day in a list" {
   expect dana_reads(each("tonight", "this evening")) == dana_reads("today in the evening")
   expect dana_reads("every Thursday afternoon") == dana_reads("Thursday afternoon")
   expect dana_reads("Monday morning or Tuesday afternoon")

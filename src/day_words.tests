@@ -17,13 +17,13 @@ test "days are named from today" {
   expect said("tonight") == SaidDay { choices: [:night(0)], part: :night }
 }
 
-test "weekdays" {
+test "a weekday may be named with its week" {
   expect said(each("Monday", "mon", "this coming Monday")).choices == [:plain(:monday)]
   expect said("next Fri").choices == [:next(:friday)]
   expect said(each("Sunday next week", "next week on Sunday")).choices == [:in_week(:sunday, 1)]
 }
 
-test "dates" {
+test "a date may be written in many ways, and 3/4 is two dates" {
   expect said(
     each(
       "2027-03-14",

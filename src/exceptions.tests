@@ -40,7 +40,7 @@ test "a recurring time with no day left, or none that's known, is flagged" {
   expect sam_is_told(message) == ["UNCLEAR"]
 }
 
-test "any other time on a day that's left out is flagged" {
+test "a single time on a day that's left out is flagged" {
   message = each(
     "Any day but Friday at 10am works",
     "Any time except on Friday at 10am",
@@ -54,7 +54,7 @@ test "any other time on a day that's left out is flagged" {
   expect dana_reads("Any day but Friday or Sunday. Say 10am?") == [which_day, which_day, which_day]
 }
 
-test "a but that starts a clause leaves nothing out" {
+test "a \"but\" that starts a clause leaves nothing out" {
   friday = "Fri 15 Jan 2027 17:00 IST, outside your hours"
   expect dana_reads("Monday is bad, but Friday at 10am works")[1] == friday
   expect dana_reads("I'm busy every day, but Friday at 10am works") == [friday]
@@ -165,7 +165,7 @@ test "a call that may be daily is followed on the days that are left" {
     == ["{once_or_repeating}: {dana_reads("Sun-Fri at 10am")[0]}"]
 }
 
-test "other everyday words leave a day out too" {
+test "\"excluding\", \"other than\" and \"not\" leave a day out" {
   message = each(
     "every weekday excluding Friday at 10am",
     "every weekday other than Friday at 10am",
@@ -181,7 +181,7 @@ test "a time may come before the day that's left out" {
     == all_told("every weekday at 10am except Friday at 10am")
 }
 
-test "a not that isn't about a recurring time leaves nothing out" {
+test "a \"not\" that isn't about a recurring time leaves nothing out" {
   expect dana_reads("Monday at 10am, not Friday") == [monday, dana_reads("Friday")[0]]
   expect dana_reads("every Monday at 10am, not just Mondays in winter") == [every_monday]
 }

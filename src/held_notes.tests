@@ -7,14 +7,15 @@ import ./scenes {
 }
 
 // Dana takes this zone and these hours, and is away again.
-fn dana_moves(profile: Str) {
-  expect send("mover", "RESUME support dana olive-tree-7 {profile}\nQUIT\n").ends_with("OK\nBYE\n")
+fn dana_relocates(profile: Str) {
+  expect send("visitor", "RESUME support dana olive-tree-7 {profile}\nQUIT\n")
+    .ends_with("OK\nBYE\n")
   _ = receive("sam")
 }
 
 test "a held note says that it's for my old hours, or on my old clock" with scenarios {
   with_dana_away(() => {
-    dana_moves("Asia/Jerusalem Mon-Fri 09:00-18:00")
+    dana_relocates("Asia/Jerusalem Mon-Fri 09:00-18:00")
     sam_says("Friday at 9am")
     sam_says("Hello")
     (profile, now, warning) = each(
@@ -35,13 +36,13 @@ test "a held note says that it's for my old hours, or on my old clock" with scen
   })
 }
 
-test "Havana's summer time isn't taken for Chicago's" with scenarios {
+test "a held note in Havana's CDT isn't taken for one in Chicago's" with scenarios {
   with_dana_away(() => {
     for name in ["America/Havana", "America/Chicago"] {
       write_file("zones/{name}", zone_file(name))
     }
 
-    dana_moves("America/Havana Mon-Fri 09:00-17:00")
+    dana_relocates("America/Havana Mon-Fri 09:00-17:00")
     sam_says("July 6 at 10am")
     expect resume_in("back", "America/Chicago Mon-Fri 09:00-17:00").lines()[1..3] == [
       "SENT Sat 9 Jan 2027 07:00 CST; notes on your old clock, America/Havana",
@@ -114,7 +115,7 @@ test "new hours alone aren't another clock, but a newer table is" with scenarios
   })
 }
 
-test "a message that's held through several moves names the zone that it was made for"
+test "a message that's held through several relocations names the zone that it was made for"
     with scenarios {
   with_dana_away(() => {
     sam_says_long(40)  // These fill two connections that aren't read, so the rest stay held.
@@ -149,14 +150,14 @@ table Profile | zone: Str             | written: Str          | hours: Int {
   india       | "TZ=IST-5:30"         | "Sun-Fri 09:00-18:00" | 2
 }
 
-test "through any moves, a held note warns me just if I no longer have what it was made for" (
-  moves: [Profile; 3],
+test "through any relocations, a held note warns me just if I no longer have what it was made for" (
+  profiles: [Profile; 3],
   restarts: Bool,
 ) with scenarios {
   set_time_limit(120s)
   with_dana_away(() => {
     sam_says_long(50)  // These fill three connections that aren't read, so the rest stay held.
-    for profile in moves {
+    for profile in profiles {
       sam_says("July 6 at 10am")
       sam_says("⟦no note⟧")
       resume_without_reading("stalled", "{profile.zone} {profile.written}")
@@ -164,8 +165,8 @@ test "through any moves, a held note warns me just if I no longer have what it w
     }
 
     if restarts { restart() }
-    now = moves[2]
-    expected = [Profile.joined, moves[0], moves[1]].flat_map(made_for => {
+    now = profiles[2]
+    expected = [Profile.joined, profiles[0], profiles[1]].flat_map(made_for => {
       warning = if made_for.zone != now.zone {
         "notes on your old clock, {made_for.zone}"
       } else if made_for.hours != now.hours {
@@ -182,7 +183,7 @@ test "through any moves, a held note warns me just if I no longer have what it w
   })
 }
 
-test "a move that's undone leaves no warning on a held note" with scenarios {
+test "a relocation that's undone leaves no warning on a held note" with scenarios {
   with_dana_away(() => {
     sam_says("every Monday at 10 am")
     _ = simulate(replay: "task_panic(Disk.sync_yielding, 1)", () => resume_in("back", los_angeles))

@@ -90,12 +90,12 @@ test "a left-out date with no year is the coming one, though it came lately" {
   expect dana_reads("every Monday at 10am except Jan 3") == [mondays_without([359])]
 }
 
-test "and though another in its list has a year" {
+test "a left-out date takes no year from another in its list" {
   dates = each("2027-01-18 and January 3", "Jan 18 and Jan 3, 2028")
   expect dana_reads("every Monday at 10am except {dates}") == [mondays_without([9, 359])]
 }
 
-test "dates and months may be listed in other ways" {
+test "left-out dates and months may be listed with commas, or as ranges" {
   expect dana_reads("every Monday at 10am except Jan 18, Feb 1.") == [mondays_without([9, 23])]
   expect dana_reads("every Monday at 10am except from Jan 18 to Jan 25")
     == [mondays_without([9, 16])]
@@ -231,7 +231,7 @@ test "a recurring time stops at its end" {
   expect sam_is_told(message) == []
 }
 
-test "and doesn't begin before its start" {
+test "a recurring time doesn't begin before its start" {
   message = "Starting March 1, every Monday at 10am until April 26"
   weeks = "from 15 Mar 2027 to 22 Mar 2027"
   expect dana_reads(message)
@@ -295,7 +295,7 @@ fn mondays(start: Int?, end: Int?) -> Text {
   weekly_call(:monday, [], start.map(day => from_today(day)), end.map(day => from_today(day))).0
 }
 
-test "an end may be written in other ways" {
+test "an end may be in digits, or follow a weekday, a clock or narrower days" {
   message = each(
     "every Monday at 10am until 2/28",
     "every Monday at 10am from now until Feb 28",
@@ -313,14 +313,14 @@ test "a range after a left-out date and a comma is the whole series" {
     == dana_reads("every Monday at 10am from March 1 to April 26 except Mar 8")
 }
 
-test "both dates are on the time's own clock" {
+test "a start and an end are on the time's own clock" {
   expect dana_reads("every Monday at 1am Israel time from Feb 1 to Feb 22")
     == ["every Mon 01:00 (outside your hours), checked from 1 Feb 2027 to 22 Feb 2027"]
   expect dana_reads("every Monday at 9pm from Feb 1 to Feb 22")
     == ["every Tue 04:00 (outside your hours), checked from 2 Feb 2027 to 23 Feb 2027"]
 }
 
-test "an unclear date is flagged, and bounds nothing" {
+test "an unclear start or end is flagged, and bounds nothing" {
   words = each(
     "until 3/4",
     "until next Sunday",
@@ -336,13 +336,13 @@ test "an unclear date is flagged, and bounds nothing" {
   expect dana_reads("every Monday {words} at 10am") == [which_day, mondays(none, none)]
 }
 
-test "so is one that the words after it move" {
+test "an end that the words after it change is flagged, and bounds nothing" {
   expect dana_reads("every Monday at 10am until Feb 28 next year")
     == [mondays(none, none), which_day]
   expect dana_reads("every Monday until Feb 28 next year at 10am")[1..] == [which_day, which_day]
 }
 
-test "it leaves the other date to do so" {
+test "a clear start or end still counts if the other is unclear" {
   expect dana_reads("every Monday at 10am from Jan 4 to Feb 28") == [mondays(none, 50), which_day]
   expect dana_reads("every Monday at 10am from March 1 to Feb 30")
     == [mondays(51, none), "unclear (no such date)"]
@@ -358,7 +358,7 @@ test "with no occurrence left, a time has no reading" {
   expect dana_reads("every Monday at {each("10am", "nine")} {words}") == [which_day]
 }
 
-test "other words bound nothing" {
+test "words that only look like a start or an end bound nothing" {
   rest = each(
     "from the 3rd floor",
     "from now on",

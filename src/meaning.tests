@@ -124,7 +124,7 @@ fn occurrences(message: Str) -> List<Span> {
   spans
 }
 
-test "today can be left out too" {
+test "today can be left out of a daily time" {
   expect occurrences("every day at 10am except today") == occurrences("every day at 10am")[1..]
 }
 

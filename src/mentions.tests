@@ -31,7 +31,7 @@ test "a lone time isn't taken for today if the message may mean another day" {
   expect last_days(each("next week at 3 pm", "3 pm some day", "מחר ב-15:00", "3 pm in March")) == []
 }
 
-test "a day that other words move isn't taken as it stands" {
+test "a day that other words change isn't taken as it stands" {
   expect last_days(
     each(
       "a week from Monday at 3 pm",

@@ -29,7 +29,7 @@ test "a clock that's named further off is flagged" {
   expect sam_reads(message) == [either_clock]
 }
 
-test "so is one that isn't known" {
+test "a clock that isn't known is flagged with no reading, wherever it's named" {
   message = each(
     "All times are AEST. Tuesday at 3pm?",
     "Tuesday at 3pm on Zoom, Texas time",
@@ -131,7 +131,7 @@ test "a clock isn't taken for the one that its name starts with" {
   expect sam_reads("Tuesday at 3pm {clock}")[0] == whose_clock
 }
 
-test "words after a whole name leave it as it is" {
+test "words after a clock's whole name leave that clock as it is" {
   rest = each("Tuesday", "on Tuesday", "Time Tuesday", "US Tuesday", "Tuesday I think")
   expect sam_reads("3pm Eastern {rest}") == [in_new_york]
   expect sam_reads("Tuesday 20:00 UTC - {each("30 min", "9 pm UTC", "21:00")}")[0] == in_new_york
@@ -148,7 +148,7 @@ test "an offset isn't taken for the end of a range, or dropped" {
   expect sam_reads(timestamp) == [in_new_york]
 }
 
-test "nor is the end of a range taken for an offset" {
+test "the end of a range isn't taken for an offset" {
   expect sam_reads("Tuesday 09:00 GMT-11:00 GMT")[0] == sam_reads("Tuesday 09:00 GMT")[0]
   expect sam_reads("2027-01-12 {each("09:00:00-11:00:00", "09:00-11:00")}")
     == sam_reads("Tuesday 9-11 am")
@@ -235,7 +235,7 @@ test "what isn't a place leaves a time as it is" (is_shouted: Bool) {
   expect (message, sam_reads(message)[0]) == (message, sam_reads(call)[0])
 }
 
-test "a known clock after in keeps its readings" {
+test "a known clock after \"in\" keeps its readings" {
   expect sam_reads("Tuesday at 3pm in {each("New York", "ET")}") == [in_new_york]
   expect sam_reads("Tuesday at 3pm in {each("EST", "the Boston office", "US Eastern")}")
     == [either_clock]
@@ -252,7 +252,7 @@ test "someone else's time isn't taken for the reader's" {
   expect dana_reads(message) == [whose_clock] and sam_is_told(message) == ["UNCLEAR"]
 }
 
-test "your time is, and time that's wasted is no clock" {
+test "\"your time\" is the reader's clock, and time that's wasted is no clock" {
   expect dana_reads("Tuesday at 10am your time") == ["Tue 12 Jan 2027 10:00 IST"]
   expect dana_reads("Call Tuesday at 10am, I don't want to waste his time")
     == ["Tue 12 Jan 2027 17:00 IST"]
@@ -281,7 +281,7 @@ test "wherever it stands, the time of someone who isn't named is a stranger's" (
     == (unnamed, dana_reads(message.replace("WHOSE", "mike's time")))
 }
 
-test "a time with your beside it may be on the reader's clock" {
+test "a time with \"your\" beside it may be on the reader's clock" {
   message = each(
     "Does your 10am Tuesday work?",
     "Tuesday at 10am your end",
@@ -294,7 +294,7 @@ test "a time with your beside it may be on the reader's clock" {
   ]
 }
 
-test "your casts no doubt on a named clock, a whole day, or a time that's further off" {
+test "\"your\" casts no doubt on a named clock, a whole day, or a time that's further off" {
   expect sam_reads(each("Tuesday at 10am your time", "Does your 10am ET Tuesday work?"))
     == ["Tue 12 Jan 2027 10:00 EST"]
   expect sam_reads("Is your Tuesday free?") == sam_reads("Tuesday")
@@ -308,7 +308,7 @@ test "your casts no doubt on a named clock, a whole day, or a time that's furthe
   expect sam_reads(message)[0] == "Tue 12 Jan 2027 03:00 EST, outside your hours"
 }
 
-test "Tel-Aviv is Tel Aviv" {
+test "a place that's written with a hyphen is still a clock" {
   message = "Tuesday 10am Tel-Aviv time"
   expect dana_reads(message) == ["Tue 12 Jan 2027 10:00 IST"]
   expect said(sam(), message).advice
@@ -319,7 +319,7 @@ test "a hyphen in an everyday word names no clock" {
   expect dana_reads("Monday at 10am {each("stand-up time", "in-person", "- see you")}") == [monday]
 }
 
-test "your beside any time is read as on your end is" (call: Call, other: Weekday) {
+test "\"your\" beside any time is read as \"on your end\" is" (call: Call, other: Weekday) {
   time = times[call.time]
   if time.contains("Israel") or time.contains("EST") { return }
 

@@ -21,7 +21,7 @@ test "a time isn't taken for today if the message has another day that isn't rea
   expect dana_reads(message) == [which_day]
 }
 
-test "words that only look like days leave it today" {
+test "words that only look like days leave a lone time on today" {
   message = each(
     "3pm on the first floor",
     "At the booth at 3pm",
@@ -78,7 +78,7 @@ test "a weekday beside its date isn't taken for the coming one" {
   expect time_note(message) == "{which_day}: {coming_tuesday}; or Tue 19 Jan 2027 17:00 IST"
 }
 
-test "nor is one that other words move" {
+test "a day that other words change isn't taken for the coming one" {
   message = each(
     "In two weeks, Tuesday at 10am",
     "Tuesday in two weeks at 10am",
@@ -170,7 +170,7 @@ test "a day in a list isn't cut off from the list's month, year or week" {
     == "{which_day}: Tue 29 Dec 2026 17:00 IST; or {coming_tuesday}"
 }
 
-test "it isn't flagged if that comes to the same date" {
+test "a day in a list isn't flagged if the list's month or week gives the same date" {
   expect dana_reads(each("Jan 12th or 13th at 10am", "Tuesday or Wednesday next week at 10am"))
     == [coming_tuesday, "Wed 13 Jan 2027 17:00 IST"]
 }
@@ -211,12 +211,12 @@ test "a weekday in the week of some date isn't the coming one" {
   expect dana_reads("Week of Jan 25: Tuesday at 10am?")[1] == which_day
 }
 
-test "other words before a bare weekday leave it the coming one" {
+test "words that name no other week leave a bare weekday the coming one" {
   before = each("I'm away until Jan 20.", "After a week of testing,", "Week 4 is full.")
   expect dana_reads("{before} Monday at 10am?").last() == monday
 }
 
-test "a period that's named by its date casts the same doubt without the" (call: Call) {
+test "\"week of\" a date casts the same doubt as \"the week of\" does" (call: Call) {
   period = sim.one_of(["week", "Week", "weekend"])
   date =
     sim.one_of(["Jan 25", "25 January", "the 25th", "1/25", "25.1", "Monday Jan 25", "Passover"])

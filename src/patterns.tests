@@ -14,7 +14,7 @@ test "a time that isn't every week isn't shown as weekly" {
   expect dana_reads(message) == [which_day]
 }
 
-test "another sentence's repeat word leaves it weekly" {
+test "another sentence's repeat word leaves a weekly time as it is" {
   expect dana_reads("The monthly report is late. We meet on Mondays at 10am")
     == dana_reads("Mondays at 10am")
   expect dana_reads("We meet on Mondays at 10am, next week too") == dana_reads("Mondays at 10am")
@@ -25,7 +25,7 @@ test "days after a daily time narrow it" {
   expect all_told(message) == all_told("Mon-Fri at 10am")
 }
 
-test "unless they start a clause or have a time of their own" {
+test "days that start a clause, or have a time of their own, don't narrow a daily time" {
   rest = each(", Fridays are optional", " Fridays included", ", Fridays at 9am")
   expect dana_reads("every day at 10am{rest}")[0] == dana_reads("every day at 10am")[0]
 }

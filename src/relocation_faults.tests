@@ -1,4 +1,4 @@
-// Moves when members act at once, and when the machine fails.
+// Changes of zone and hours when members act at once, and when the machine fails.
 import tasks
 import server/scenarios { power_loss, set_disk_fault, start, wait }
 import ./scenes {
@@ -6,7 +6,8 @@ import ./scenes {
   welcome_in_los_angeles, with_dana_away, with_dana_staying, wrong_password,
 }
 
-test "a message that arrives while a move is being saved is for the new clock" with scenarios {
+test "a message that arrives while a relocation is being saved is for the new clock"
+    with scenarios {
   with_dana_away(() => {
     set_disk_fault(:slow(2s))
     expect resume_in("back", los_angeles) == ""
@@ -25,7 +26,7 @@ test "a message that arrives while a move is being saved is for the new clock" w
   })
 }
 
-test "whoever moves or speaks at once, each message is for the zone that was last announced"
+test "whoever relocates or speaks at once, each message is for the zone that was last announced"
     with scenarios {
   with_dana_staying(() => {
     _ = join("kim", "support", "kim")
@@ -39,11 +40,11 @@ test "whoever moves or speaks at once, each message is for the zone that was las
     }))
 
     wait(1s)
-    var profile = "{israel}", moves = 0, messages = 0
+    var profile = "{israel}", relocations = 0, messages = 0
     for line in (replies[0] + receive("sam")).lines() {
       if line.strip_prefix("MOVED dana ") is some(new) {
         profile = "{new}"
-        moves += 1
+        relocations += 1
       } else if line.starts_with("MSG ") {
         time = if profile == israel {
           "03:00"
@@ -58,14 +59,14 @@ test "whoever moves or speaks at once, each message is for the zone that was las
       }
     }
 
-    expect moves == 2 and messages == 4
+    expect relocations == 2 and messages == 4
     restart()
     _ = join("ann", "support", "ann")
     expect send("ann", "WHO\n").starts_with("MEMBER dana {profile};")
   })
 }
 
-test "a move with a password that's being replaced either comes first or changes nothing"
+test "a relocation with a password that's being replaced either comes first or changes nothing"
     with scenarios {
   with_dana_staying(() => {
     (first, second) = simulate(
@@ -85,7 +86,7 @@ test "a move with a password that's being replaced either comes first or changes
   })
 }
 
-test "a move that can't be saved is refused, and changes nothing" with scenarios {
+test "a relocation that can't be saved is refused, and changes nothing" with scenarios {
   with_dana_staying(() => {
     set_disk_fault(each(:full, :error))
     expect resume_in("new", los_angeles).starts_with("ERROR ") and receive("sam") == ""
@@ -96,28 +97,30 @@ test "a move that can't be saved is refused, and changes nothing" with scenarios
   })
 }
 
-// `reply` is what Dana got for a move to Los Angeles.
+// `reply` is what Dana got for a relocation to Los Angeles.
 fn expect_all_to_agree(reply: Str) {
   wait(1m)
   _ = join("kim", "support", "kim")
-  has_moved = send("kim", "WHO\n").starts_with("MEMBER dana {los_angeles};")
-  if reply.starts_with("WELCOME") { expect has_moved }
-  if reply.starts_with("ERROR") { expect not has_moved }
+  has_relocated = send("kim", "WHO\n").starts_with("MEMBER dana {los_angeles};")
+  if reply.starts_with("WELCOME") { expect has_relocated }
+  if reply.starts_with("ERROR") { expect not has_relocated }
 
   if each(false, true) {
     power_loss()
     start([])
   }
 
-  expect resume("again").lines()[0].ends_with(if has_moved { " PST" } else { " IST" })
+  expect resume("again").lines()[0].ends_with(if has_relocated { " PST" } else { " IST" })
 }
 
-test "whatever fails during a move, the room, the member and the disk agree on it" with scenarios {
+test "whatever fails during a relocation, the room, the member and the disk agree on it"
+    with scenarios {
   set_time_limit(120s)
   with_dana_away(() => expect_all_to_agree(simulate(() => resume_in("back", los_angeles))))
 }
 
-test "a move that's stopped as it's saved is undone, even if that fails at first" with scenarios {
+test "a relocation that's stopped as it's saved is undone, even if that fails at first"
+    with scenarios {
   with_dana_away(() => {
     faults = "task_panic(Disk.sync_yielding, 1), error(Disk.write_at, 3, failed(other))"
     expect_all_to_agree(simulate(replay: faults, () => resume_in("back", los_angeles)))

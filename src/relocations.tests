@@ -1,4 +1,4 @@
-// Scenes of members who come back with another zone or hours. The numbered cases are the ticket's.
+// Scenes of members who relocate, which is to come back with another zone or hours.
 import server/scenarios { kill, power_loss, start, write_file }
 import ./samples { zone_file }
 import ./scenes {
@@ -8,7 +8,7 @@ import ./scenes {
 
 const welcome_in_new_york = "WELCOME support dana Sat 9 Jan 2027 08:00 EST\n"
 
-test "case 1: the room hears of a move, and the new hours count" with scenarios {
+test "the room hears of a relocation, and the new hours count" with scenarios {
   with_dana_away(() => {
     office = "America/New_York Mon-Fri 08:00-16:00"
     expect resume_in("back", office) == "{welcome_in_new_york}OK\n"
@@ -21,7 +21,7 @@ test "case 1: the room hears of a move, and the new hours count" with scenarios 
   })
 }
 
-test "case 2: the new clock is the one for \"your time\" and for what I write" with scenarios {
+test "the new clock is the one for \"your time\" and for what I write" with scenarios {
   with_dana_away(() => {
     expect resume_in("back", los_angeles) == "{welcome_in_los_angeles}OK\n"
     _ = receive("sam")
@@ -40,7 +40,7 @@ test "case 2: the new clock is the one for \"your time\" and for what I write" w
   })
 }
 
-test "case 3: a move outlasts a crash" with scenarios {
+test "a relocation outlasts a crash" with scenarios {
   with_dana_away(() => {
     expect resume_in("back", los_angeles).ends_with("OK\n")
     if each(true, false) { kill() } else { power_loss() }
@@ -60,7 +60,7 @@ const wrong_zone =
 const wrong_hours = "ERROR write hours like Sun-Thu 09:00-18:00, Fri 09:00-13:00\n"
 const no_hours = "ERROR write RESUME ROOM NAME PASSWORD ZONE HOURS\n"
 
-test "case 4: a RESUME that's refused changes nothing" with scenarios {
+test "a RESUME that's refused changes nothing" with scenarios {
   with_dana_away(() => {
     sam_says("Hello")
     before = send("sam", "WHO\n")
@@ -82,7 +82,7 @@ test "case 4: a RESUME that's refused changes nothing" with scenarios {
   })
 }
 
-test "case 5: only a move that's accepted replaces an open connection" with scenarios {
+test "only a relocation that's accepted replaces an open connection" with scenarios {
   with_dana_away(() => {
     expect resume("first") == "{welcome_in_israel}OK\n" and receive("sam") == "BACK dana\n"
     expect refusal("support dana olive-tree-7 Mars/Base Mon-Fri 09:00-17:00") == wrong_zone
@@ -98,7 +98,7 @@ test "case 5: only a move that's accepted replaces an open connection" with scen
   })
 }
 
-test "case 6: naming the same zone picks up its newer table" with scenarios {
+test "naming the same zone picks up its newer table" with scenarios {
   with_dana_away(() => {
     write_file("zones/Asia/Jerusalem", zone_file("America/New_York"))
     expect resume("first") == "{welcome_in_israel}OK\n" and send("first", "QUIT\n") == "BYE\n"
@@ -114,7 +114,7 @@ test "case 6: naming the same zone picks up its newer table" with scenarios {
   })
 }
 
-test "a move keeps my name's spelling, my place and my password" with scenarios {
+test "a relocation keeps my name's spelling, my place and my password" with scenarios {
   with_dana_away(() => {
     _ = send("kim", "JOIN support kim {new_york}\nSTAY cedar-tree-8\nQUIT\n")
     _ = receive("sam")

@@ -116,7 +116,7 @@ test "a weekday that's only near a recurring time is a single call" {
   expect dana_reads("every week on working days at 9am{between}Monday at 10am")[1] == monday
 }
 
-test "a time with every week after it is simply recurring" {
+test "a time with \"every week\" after it is simply recurring" {
   message = each(
     "Monday at 10am every week",
     "Monday at 10am, each week",
@@ -131,7 +131,7 @@ test "a time with every week after it is simply recurring" {
     == dana_reads("every Monday and Friday at 10am")
 }
 
-test "every week leaves in doubt the days that it may not be about" {
+test "\"every week\" leaves in doubt the days that it may not be about" {
   message = each(
     "Monday or Friday at 10am every week",
     "Monday to Friday at 10am every week",
@@ -143,7 +143,7 @@ test "every week leaves in doubt the days that it may not be about" {
   expect dana_reads("Thursday at 9am, Monday at 10am every week") == [which_day, every_monday]
 }
 
-test "a bare weekday in a list with a recurring time is flagged as with weekly" (call: Call) {
+test "a bare weekday in a list with a recurring time is flagged as with \"weekly\"" (call: Call) {
   recurring = sim.one_of(["every Tuesday at 8am", "8am on Tuesdays", "Tuesday at 8am every week"])
   joiner = sim.one_of([" and ", " or ", ", and ", " and also "])
   (message, at) = sim.one_of([

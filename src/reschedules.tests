@@ -18,7 +18,7 @@ test "the new time of a rescheduled call isn't taken for the end of a call" {
   ]
 }
 
-test "other ranges aren't flagged" {
+test "a range is only flagged if it has \"to\", and follows a word such as \"move\"" {
   message = each(
     "The call is on Tuesday from 10am to 11am",
     "We had to move. The call is on Tuesday from 10am to 11am",

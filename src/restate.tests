@@ -128,7 +128,7 @@ test "a week in which the clocks change during a call doesn't speak for the othe
   }
 }
 
-test "nor do the others speak for that week" {
+test "an absence in just the week when the clocks change during a call is reported" {
   // On 7 November, the call ends when lee's clock shows 01:30 for the second time.
   hal = member_in("hal", "America/Halifax", "Sun 00:00-24:00")
   lee = member_in("lee", "America/New_York", "Sat 20:00-01:30")

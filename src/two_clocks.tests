@@ -21,7 +21,7 @@ test "two clocks that agree aren't flagged" {
   expect dana_reads("July 6 at 10am ET (UTC-4)") == ["Tue 6 Jul 2027 17:00 IDT"]
 }
 
-test "they have to agree at each occurrence" {
+test "a recurring time's two clocks have to agree at each occurrence" {
   [note] = sam_reads("Every Monday at 17:00 (GMT+2) Jerusalem") else panic("not one note")
   expect note.starts_with(whose_clock)
   expect readings(note)
@@ -186,14 +186,16 @@ test "one call on both clocks isn't shown as two calls" {
   ]
 }
 
-test "times share a clock that's the sender's, or that comes after an or" {
+test "times share a clock that's the sender's, or that comes after an \"or\"" {
   expect dana_reads("Tuesday at 10am, 11am ET")
     == ["Tue 12 Jan 2027 17:00 IST", "Tue 12 Jan 2027 18:00 IST, outside your hours"]
   expect dana_reads("Tuesday at 10am, 11am or 2pm your time")
     == ["10:00", "11:00", "14:00"].map(time => "Tue 12 Jan 2027 {time} IST")
 }
 
-test "in any list, a time is only sure to be on the last one's clock after and or or" (at: Clock) {
+test "in any list, a time is only sure to be on the last one's clock after \"and\" or \"or\"" (
+  at: Clock,
+) {
   clock = clocks[at]
   times = ["8am", "10-11 am", "14:30", "5pm"][Sim.below(3)..].map(time => "{time}")
   (earlier, last) = (times[..times.size - 1], times[times.size - 1])
@@ -223,12 +225,12 @@ test "in any list, a time is only sure to be on the last one's clock after and o
   }
 }
 
-test "each day of such a list has both of its times" {
+test "a call on two clocks has both of its times on each day that's offered" {
   expect dana_reads("Tuesday or Wednesday at 10am, 5pm your time")
     == ["Tuesday", "Wednesday"].flat_map(day => dana_reads("{day} at 10am, 5pm your time"))
 }
 
-test "with your before it, the first time may be on the reader's clock" {
+test "with \"your\" before it, the first of two times may be on the reader's clock" {
   expect sam_reads("Your 10am, 5pm my time on Tuesday")
     == sam_reads("Your 10am on Tuesday") + sam_reads("5pm on Tuesday")
 }
