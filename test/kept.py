@@ -1,5 +1,5 @@
 #!/usr/bin/env python3
-"""Keeps the most seats, fills a room's with the largest messages, moves members, and kills the broker."""
+"""Keeps the most seats, fills a room's with the largest messages, relocates members, and kills the broker."""
 import sys
 import time
 from concurrent.futures import ThreadPoolExecutor
@@ -8,6 +8,7 @@ from pathlib import Path
 sys.dont_write_bytecode = True
 sys.path.insert(0, str(Path(__file__).parent / "support"))
 import broker
+from crowds import odd_clock, speak_at_once
 
 PASSWORD = "olive-tree-7".ljust(64, "!")
 HOURS = "Mon 09:00-12:00, Tue 00:00-24:00"
@@ -17,8 +18,7 @@ MOST_SHIFTS = ", ".join(f"{day} {hour:02}:00-{hour:02}:30" for day in "Sun Mon T
 
 
 def profile(index):
-    """No two members of a room share a clock, so they share no line of advice."""
-    return f"TZ=AAA{index % 12}:{index % 60:02}BBB,M{2 + index % 3}.{1 + index % 4}.0,M{9 + index % 3}.1.0 {HOURS}"
+    return f"{odd_clock(index)} {HOURS}"
 
 
 def keep_seats(room, count):
@@ -30,17 +30,6 @@ def keep_seats(room, count):
 def catch_up(room, name, new_profile=None):
     lines = broker.resume(room, name, PASSWORD, new_profile).read_until("OK")
     return [line for line in lines[:-1] if not line.startswith("SENT ")]
-
-
-def everyone_at_once(members):
-    def speak_and_listen(member):
-        for index in range(3):
-            member.send(f"SAY {member.name}/{index}")
-        return [member.next_message() for _ in range(3 * len(members))]
-
-    with ThreadPoolExecutor(len(members)) as pool:
-        heard = list(pool.map(speak_and_listen, members))
-    assert all(order == heard[0] for order in heard) and len(set(heard[0])) == 3 * len(members)
 
 
 def fill_seats(room):
@@ -60,16 +49,16 @@ def heaviest_message(members):
     assert reply[-1] == "OK" and sum(map(len, reply)) > 10_000_000
 
 
-def move_during_heaviest_message(room):
-    """A reader keeps moving until the message is posted, which mustn't hold it up for good."""
+def relocate_during_heaviest_message(room):
+    """A reader keeps relocating until the message is posted, which mustn't hold it up for good."""
     sender = broker.resume(room, "m0", PASSWORD)
     sender.read_until("OK")
     with ThreadPoolExecutor(1) as pool:
         said = pool.submit(sender.say, HEAVIEST)
-        moves = 0
+        relocations = 0
         while not said.done():
-            moves += 1
-            catch_up(room, "m1", profile(100 + moves % 2))
+            relocations += 1
+            catch_up(room, "m1", profile(100 + relocations % 2))
     assert said.result()[-1] == "OK" and sum(map(len, said.result())) > 10_000_000
 
 
@@ -83,13 +72,13 @@ def timed(title, work, *arguments):
 with broker.running(crashes=True):
     timed("filling 97 seats", fill_seats, "full")
     timed("the heaviest message", heaviest_message, keep_seats("heavy", 100))
-    timed("the heaviest message, while a reader moves", move_during_heaviest_message, "heavy")
-    moved = timed("moving a full seat", catch_up, "full", "m95", f"Asia/Tokyo {MOST_SHIFTS}")
+    timed("the heaviest message, while a reader relocates", relocate_during_heaviest_message, "heavy")
+    relocated = timed("relocating a full seat", catch_up, "full", "m95", f"Asia/Tokyo {MOST_SHIFTS}")
 
 with broker.running():
     # Each line has 4,007 bytes, so 261 fit in 1 MiB.
     expected = ["LOST 9"] + [f"MSG s{index % 3} {index:03} {LONGEST}" for index in range(9, 270)]
-    assert timed("catching up", catch_up, "full", "m96") == expected == moved
+    assert timed("catching up", catch_up, "full", "m96") == expected == relocated
     assert broker.resume("full", "m95", PASSWORD).welcome.endswith(" JST")
     assert [line.count(" ⟦unclear") for line in catch_up("heavy", "m99")] == [32, 32]
     assert broker.resume("full", "m0", PASSWORD.upper()).welcome == "ERROR wrong room, name or password"
@@ -98,7 +87,7 @@ with broker.running():
         for member in keep_seats(f"quiet{room}", 100):
             member.quit()
     busy = keep_seats("busy", 100)
-    timed("100 kept seats speaking at once", everyone_at_once, busy)
+    timed("100 kept seats speaking at once", speak_at_once, busy, 3)
     last = keep_seats("last", 3)
     late = broker.Member("last", "late", profile(0))
     assert late.stay(PASSWORD) == "ERROR the broker keeps at most 1000 seats"

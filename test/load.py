@@ -2,12 +2,12 @@
 """Runs the largest messages through a full room, and has all of its members speak at once."""
 import sys
 import time
-from concurrent.futures import ThreadPoolExecutor
 from pathlib import Path
 
 sys.dont_write_bytecode = True
 sys.path.insert(0, str(Path(__file__).parent / "support"))
 import broker
+from crowds import odd_clock, speak_at_once
 
 ZONES = ["Asia/Jerusalem", "America/New_York", "America/Chicago", "Australia/Sydney"]
 MAX_MESSAGE_SIZE = 4000
@@ -49,11 +49,10 @@ def largest_messages():
 
 
 def room_of_odd_clocks(room, hours, name_size=0):
-    """No two members share a clock, so they share no line of advice. Returns the sender first."""
+    """Returns a sender, and the 99 listeners who fill the room."""
     listeners = []
     for index in range(99):
-        rule = f"TZ=AAA{index % 12}:{index % 60:02}BBB,M{2 + index % 3}.{1 + index % 4}.0,M{9 + index % 3}.1.0"
-        listeners.append(broker.Member(room, f"m{index}".ljust(name_size, "x"), f"{rule} {hours}"))
+        listeners.append(broker.Member(room, f"m{index}".ljust(name_size, "x"), f"{odd_clock(index)} {hours}"))
     return broker.Member(room, "sender", profile(0)), listeners
 
 
@@ -87,16 +86,7 @@ def too_much_advice():
 
 def everyone_at_once():
     members = [broker.Member("busy", f"m{index}", profile(index)) for index in range(100)]
-
-    def speak_and_listen(member):
-        for index in range(10):
-            member.send(f"SAY {member.name}/{index} tomorrow at 3 pm")
-        return [member.next_message().split()[0] for _ in range(10 * len(members))]
-
-    with ThreadPoolExecutor(len(members)) as pool:
-        heard = list(pool.map(speak_and_listen, members))
-    assert all(order == heard[0] for order in heard)
-    assert len(set(heard[0])) == 10 * len(members)
+    speak_at_once(members, 10, " tomorrow at 3 pm")
 
 
 with broker.running():
