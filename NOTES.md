@@ -6,7 +6,7 @@ These are the rules that must always hold, and then the others that neither SPEC
 2. If a time could mean two things, or the clocks skip it or repeat it, we're all told so. Nobody is shown a guess. So if my message has a repeat word, a time on a bare weekday is never shown as a single call with no flag.
 3. If I remove the notes from a message, I have exactly what the sender wrote.
 4. When I propose a time, I'm told of everyone who would be off work then, and of nobody else.
-5. When I propose a recurring time, I'm told of every week in the coming year in which it's held and moves on someone's clock.
+5. When I propose a recurring time, I'm told of every week in the coming year in which it's held and shifts on someone's clock.
 6. Everyone in my room gets my message once, in the same order as the others do, and nobody outside it does.
 7. Nobody is shown, or reported as off or shifted on, an occurrence before my start, after my end, or that I left out.
 8. Each time in my message gets one note, on its own day.
@@ -32,7 +32,7 @@ These are the rules that must always hold, and then the others that neither SPEC
 - "Friday at midnight" and "Friday at 12 am" are flagged. "Friday night at 1" is on Saturday.
 - In "3 or 4 pm", the first time takes the pm only if it's then up to three hours before the second. So the 9 of "9 or 6 pm" is flagged. So is "12:30 in the morning".
 - A range is as short as its words allow, so "11-1 pm" starts at 11:00.
-- The new time of a move takes its am or pm from the old one only if it's then up to three hours later. Otherwise it's read alone, on the same day, so the 10 of "from 11 am to 10" is flagged.
+- The new time of a rescheduled call takes its am or pm from the old one only if it's then up to three hours later. Otherwise it's read alone, on the same day, so the 10 of "from 11 am to 10" is flagged.
 - If "N minutes to" is flagged at both ends of a range, its readings count back at both or at neither.
 - Working hours and ranges include their start but not their end. Holidays aren't known.
 - The sender is among those who may be reported as off work.
@@ -75,8 +75,8 @@ These are the rules that must always hold, and then the others that neither SPEC
 - `SENT` and `HELD` go by the minute in which the message arrived.
 - A `RESUME` that doesn't start with a room, a name and a password gets the same `ERROR` as a wrong one.
 - For `MOVED`, a zone and hours are written as before if only the spaces between their words differ. Their case counts.
-- Earlier brokers didn't save which hours a held note was for. So a change of hours that was made under one gets no warning, and a change of clock gets one even if I move back.
-- A message that arrives as I move is either posted before the move, or has its notes and advice for my new zone and hours.
+- Earlier brokers didn't save which hours a held note was for. So a change of hours that was made under one gets no warning, and a change of clock gets one even if I change back.
+- A message that arrives as I change my zone or hours is either posted before that, or has its notes and advice for the new ones.
 - If my `RESUME` gets no answer, as in a crash, its zone and hours may or may not have been saved. The next `WELCOME` and `WHO` show which.
 - A message that's partway out when I resume elsewhere stays with the old connection. If that never takes it, my next `RESUME` counts it in `LOST`.
 - If I was connected at a crash, my 60 days start when the broker does.

@@ -1,33 +1,70 @@
 # Times in Your Time
 
-A chat broker that finds the dates and times in each message, and restates them for every reader's clock and working week. It tells the sender who would be off work, and in which weeks a recurring time shifts. If a time isn't clear, it says so and doesn't guess.
+This is a chat server, or broker, for people who work in different time zones. It was made for an Israeli firm and its American customers, who kept missing calls because their weekends differ and their clocks change on different dates.
+
+Each member joins a room with their time zone and working hours. The broker finds the dates and times in each message, and adds a note that restates each one on the reader's own clock. It tells the sender who would be off work, and in which weeks a recurring time shifts. If it sees that a time is unclear, it flags it and lists what it could mean. It doesn't see every such time, so read [Limits](#limits) before you rely on it.
+
+## Running it
+Build the broker with Stet, and start it:
 
     stet build
     tmp/main --listen 127.0.0.1:9000 --zones /usr/share/zoneinfo --data data
 
-`--zones` is a folder of time zone tables in the usual TZif format. `--data` is the folder where the broker saves kept seats and their unreceived messages, and is made if it's missing. There's no encryption. Passwords and messages cross the network unencrypted, so keep the broker on a network that you trust.
+`--zones` is a folder of time zone tables in the usual TZif format. `--data` is the folder where the broker saves the seats and messages of members who are away, and it's made if it's missing. Press Ctrl-C to stop the broker.
 
-## A conversation
-Connect with any program that sends lines of UTF-8 over TCP. Dana has sent `JOIN support dana Asia/Jerusalem Sun-Thu 09:00-18:00`, and this is Sam's side, on 9 January 2027:
+### An example
+A client is any program that sends lines of UTF-8 over TCP. To type the lines yourself, run `nc 127.0.0.1 9000` or `curl telnet://127.0.0.1:9000`. This example uses bash itself as the client, with one connection for Dana and one for Sam. Paste it into bash in a second terminal:
 
-    > JOIN support sam America/New_York Mon-Fri 09:00-17:00
-    WELCOME support sam Sat 9 Jan 2027 04:15 EST
-    > SAY Call on Friday at 9 am?
-    MSG sam Call on Friday at 9 am ⟦Fri 15 Jan 2027 09:00 EST⟧?
-    OFF dana "Friday at 9 am": off work: Fri 15 Jan 2027 16:00 IST
+    exec 3<>/dev/tcp/127.0.0.1/9000 4<>/dev/tcp/127.0.0.1/9000
+    echo 'JOIN support dana Asia/Jerusalem Sun-Thu 09:00-18:00' >&3; read -r welcome <&3
+    echo 'JOIN support sam America/New_York Mon-Fri 09:00-17:00' >&4; read -r welcome <&4
+    echo 'SAY Call on 15 Jan 2027 at 9 am?' >&4
+    echo 'SAY The upgrade is on 14 March 2027 at 2:30 am' >&4
+    echo 'Sam reads:'; head -n 6 <&4
+    echo 'Dana reads:'; head -n 3 <&3
+    exec 3>&- 4>&-
+
+The messages give their years, so it prints the same on any day:
+
+    Sam reads:
+    MSG sam Call on 15 Jan 2027 at 9 am ⟦Fri 15 Jan 2027 09:00 EST⟧?
+    OFF dana "15 Jan 2027 at 9 am": off work: Fri 15 Jan 2027 16:00 IST
     OK
-    > SAY Or every Monday at 10 am
-    MSG sam Or every Monday at 10 am ⟦every Mon 10:00, checked to 10 Jan 2028⟧
-    SHIFT dana "every Monday at 10 am": Mon 16:00 instead of Mon 17:00 from 15 Mar 2027 to 22 Mar 2027 and on 1 Nov 2027
+    MSG sam The upgrade is on 14 March 2027 at 2:30 am ⟦unclear (the clocks skip Sun 14 Mar 2027 02:30)⟧
+    UNCLEAR "14 March 2027 at 2:30 am": the clocks skip Sun 14 Mar 2027 02:30
     OK
-    > SAY The upgrade is March 14 at 2:30 am
-    MSG sam The upgrade is March 14 at 2:30 am ⟦unclear (the clocks skip Sun 14 Mar 2027 02:30)⟧
-    UNCLEAR "March 14 at 2:30 am": the clocks skip Sun 14 Mar 2027 02:30
-    OK
+    Dana reads:
+    JOINED sam America/New_York Mon-Fri 09:00-17:00
+    MSG sam Call on 15 Jan 2027 at 9 am ⟦Fri 15 Jan 2027 16:00 IST, outside your hours⟧?
+    MSG sam The upgrade is on 14 March 2027 at 2:30 am ⟦unclear (the clocks skip Sun 14 Mar 2027 02:30)⟧
 
-Dana reads the first of those as:
+You can also write "tomorrow at 3 pm" or "every Monday at 10 am". For a recurring time, the sender gets a `SHIFT` line with the weeks of the coming year in which it falls at another time on someone's clock.
 
-    MSG sam Call on Friday at 9 am ⟦Fri 15 Jan 2027 16:00 IST, outside your hours⟧?
+## What's proved, and what's only tested
+Stet's compiler proves these rules for every input:
+
+- Removing the notes from a message gives back exactly what the sender wrote.
+- Everyone's note for a time is made from the same meaning. For a single time with no flag, each reader's note starts with the same instant, on their own clock.
+- If a time that was found could be two instants, or the clocks skip or repeat it, it's flagged for everyone. Working out those instants is only tested for a time that has no day, or has an abbreviation such as EST.
+- The `OFF` lines name everyone who would be off work at a time that a note lists, and nobody else. The `SHIFT` lines name everyone on whose clock a recurring time shifts.
+- A message is handed to those who were in the sender's room when it arrived, and to nobody else.
+- A seat that's kept for someone is only taken back once the check of its password has passed.
+
+The proofs start from the days, times and clocks that were found in a message. **Finding them in the English is only tested,** so a phrase that's misread can get a wrong note with no flag. Reading commands, wording and sending replies, checking a password, recovering from a crash and serving several members at once are only tested too. [The last section](#the-proofs-and-the-tests-in-detail) says exactly where each proof stops.
+
+## Limits
+**A message can be lost with no `LOST`.** It counts as received once it's written to your connection. So it's lost if you never read it, if you're cut off before you read it, or if the link has silently died.
+
+**Kept seats depend on the machine.** Putting its date 60 days ahead, even briefly, gives up the seats of those who are away, with their messages. Replacing the data folder while the broker runs can lose messages that got `OK`, so stop the broker first.
+
+**Anyone who can reach the port is trusted.** There are no accounts, so a stranger can join any room and keep a seat under any free name, and nobody can remove it. Passwords and messages cross the network unencrypted. Keep the broker on a network that you trust.
+
+**Some times are wrong with no flag,** and their `OFF` and `SHIFT` lines are then wrong too. These are exceptions to the rules further down:
+
+- A place can be taken for one with a like name. "In North Carolina" is put on the clock of northern Australia, "in London, Ontario" on England's, and "10am Mt Sinai hospital" on Mountain Time.
+- A number can be taken for a time. After a time, "through 2027" ends a call at 20:27, and "until 15.03" ends one at 15:03. "2pm - 1-on-1" lasts until 1am, and "in 10 minutes, 1 hour max" is in 70 minutes.
+- A time can land in the wrong half of a day, or on the wrong day. "Tonight at 08:30" is in the morning. The 1am of "Friday evening at 1am" or of "10pm or 1am" comes before that evening, and not after it. Just after midnight, "tomorrow" is the next date, though the sender may mean that morning. On 1 February, "the 31st" is in March.
+- Words can be passed over. The offset of "16:00 +04", the year of "Jan 20 '28" and the weekday of "Tue. Jan 20" are ignored. "Tuesdays at 3pm on alternating weeks" is every week, "every single Tuesday at 3pm" is one call, and "this week only: daily at 10am" runs all year. "Monday and Thursday at 10am and 2pm respectively" is four calls.
 
 ## The protocol
 | Send | To |
@@ -52,11 +89,11 @@ Dana reads the first of those as:
 | `JOINED NAME ZONE HOURS`, `LEFT NAME` | Someone came or went. |
 | `AWAY NAME`, `BACK NAME` | Someone with a kept seat lost their connection, or resumed. |
 | `MOVED NAME ZONE HOURS` | Someone resumed with another zone or hours. |
-| `SENT TIME` | The next `MSG` was held for you. `TIME` is on your clock. After a move, it may end `; notes on your old clock, ZONE` or `; notes for your old hours`. |
-| `LOST N` | That many messages for you were dropped. |
+| `SENT TIME` | The next `MSG` was held for you. `TIME` is on your clock. After a change of zone or hours, it may end `; notes on your old clock, ZONE` or `; notes for your old hours`. |
+| `LOST N` | That many messages for you were dropped before they were written to you. |
 | `UNCLEAR "PHRASE": WHY` | A time of yours is ambiguous, skipped or repeated. The notes list what it could mean. |
 | `OFF NAMES "PHRASE": WHEN` | These members would be off work at a time of yours. `WHEN` is on their clock. |
-| `SHIFT NAMES "PHRASE": WHEN` | A recurring time of yours moves on these members' clocks in some weeks. |
+| `SHIFT NAMES "PHRASE": WHEN` | A recurring time of yours is at another time on these members' clocks in some weeks. |
 | `HELD NAME: at work now`, `HELD NAME: next at work TIME` | Your message is held for a member who's away. `TIME` is on your clock. |
 | `OK`, `ERROR WHY` | Your `SAY`, `WHO`, `STAY` or `RESUME` is done, or a line was refused. |
 | `BYE`, perhaps with a reason | The connection is ending. |
@@ -77,10 +114,10 @@ After `STAY`, you're away whenever you aren't connected, and you're still a memb
 Anything newer comes after that `OK`. If your old connection is still open, it gets `BYE you resumed elsewhere`, and the room gets no `AWAY` or `BACK`.
 
 - A password is one word of 8 to 64 bytes, and its case matters. Only a salted hash of it is saved, and it's never logged. Wrong guesses aren't limited or slowed down, and lock nobody out, so choose one that's hard to guess.
-- A message counts as received once it's written to your connection. So **one that's written to a link that has silently died is lost**, and isn't counted in `LOST`. If you're cut off, the rest stay held.
-- Kept seats and their unreceived messages survive a restart or a crash, and their members are then away. A message is safe once its sender has `OK`. A crash may repeat one that was just received.
+- A message counts as received once it's written to your connection. So **one that's written but that you never read is lost**, even on a live link, and isn't counted in `LOST`. If you're cut off, only those that weren't yet written stay held.
+- Kept seats and their unreceived messages survive a restart or a crash, and their members are then away. A message is on the disk once its sender has `OK`, unless the data folder was replaced while the broker ran. A crash may repeat one that was just received.
 - A seat holds its newest 1,000 messages, within 1 MiB. If older ones were dropped, `LOST N` straight after `WELCOME` says how many. Nobody's message is refused because a seat is full.
-- After 60 days away in a row, a seat is given up as if by `LEAVE`.
+- After 60 days away in a row, going by the machine's date, a seat is given up as if by `LEAVE`.
 - The broker keeps 1,000 seats at most, and beyond that refuses `STAY`. With all of them full, it took 1.4 GB of memory and 5 seconds to start. Give its folder five times that much disk.
 
 Held messages are saved unencrypted, and one that has been received or dropped can stay in the folder's files for a day.
@@ -104,7 +141,7 @@ Messages that were already held keep the notes that were made for your old zone 
 Another name for your zone, or a newer table of it, counts as another clock. The same hours written another way are no change, and there's no warning once you're back on the zone and hours that a note was made for.
 
 ## What it recognizes
-It reads English. Words that it doesn't recognize get no note.
+The broker reads English. Words that it doesn't recognize get no note, and [Limits](#limits) lists some that it misreads.
 
 - **Times:** 3 pm, 15:00, at nine thirty, quarter to five, noon, 3-4 pm, 9 or 10 in the morning, in 20 minutes
 - **Days:** tomorrow, tonight, Friday, next Monday, Sunday next week, in two weeks, March 14, on 14/3, 2027-03-14
@@ -125,14 +162,14 @@ The repeat words are daily, weekly, recurring, biweekly, bi-weekly, fortnightly,
 
 A time on a bare weekday that "and" or "or" joins to a recurring one is flagged as with "weekly". "Monday at 10am every week", or "each week", is simply recurring, but "Monday or Friday" and "Monday to Friday" are flagged there.
 
-The rule doesn't ask what the word describes, so "the weekly report on Monday at 10am" is flagged too. Other words, such as "regular" or "annual", aren't noticed. A full date isn't flagged, and nor is a day with no time, "in 20 minutes", "this coming Monday" or "Monday the 11th". A time that's recurring already is flagged `which day?` with no reading if its sentence says that it misses weeks, as "biweekly on Mondays at 10am" and "every other week" do. A time that's flagged with no reading gets none from this rule.
+The rule doesn't ask what the word describes, so "the weekly report on Monday at 10am" is flagged too. Other words, such as "regular" or "annual", aren't noticed. A full date isn't flagged, and nor is a day with no time, "in 20 minutes", "this coming Monday" or "Monday the 11th". A time that's recurring already is flagged `which day?` with no reading if its sentence says that it misses weeks, as "biweekly on Mondays at 10am" and "every other week" do. "Alternating weeks" and "every fortnight" aren't noticed. A time that's flagged with no reading gets none from this rule.
 
 ### Starts and ends
 "Until", "till" or "through" and a date end a recurring time. "Starting", "beginning" or "from" and a date start it, and "from March 1 to April 26" does both. They count straight after it or between its days and its time, and a start also counts straight before it, with or without a comma. They apply to every recurring time that "and" or "or" joins, unless it has its own, and to a time that's flagged `once or repeating?`.
 
 - Both dates are included, on that time's own clock, and get no note. Notes, `OFF` and `SHIFT` cover only the occurrences between them, within the next 366 days. With a start, the note ends `checked from FIRST to LAST`. If no occurrence is left, the time is flagged `which day?` with no reading.
 - An end with no year is the coming one. An unclear date is flagged and bounds nothing, as in "until 3/4", "until March", "starting next week", "from March 1-29", or a start with no year that also came in the last 90 days.
-- Other wordings and places bound nothing, and aren't flagged. They include "for six weeks", "ending Feb 28", "until Passover", "from Monday to Friday", "on Zoom until Feb 28", "Starting March 1, we meet every Monday at 10am" and an end that comes before the recurring time. A date that's too far off to count gets a note of its own. A time that's only flagged `once or repeating?` takes none between its day and its time, so "a weekly call on Monday until Feb 28 at 10am" is one call on Feb 28.
+- Other wordings and places bound nothing, and aren't flagged, though a year or a dotted date may be taken for a time, as [Limits](#limits) says. They include "for six weeks", "ending Feb 28", "until Passover", "from Monday to Friday", "on Zoom until Feb 28", "Starting March 1, we meet every Monday at 10am" and an end that comes before the recurring time. A date that's too far off to count gets a note of its own. A time that's only flagged `once or repeating?` takes none between its day and its time, so "a weekly call on Monday until Feb 28 at 10am" is one call on Feb 28.
 
 ### Days that are left out
 Weekdays after "except", "apart from", "excluding", "other than", "but not", "every day but" or "every weekday but" are left out of a recurring time, and get no note. So are those of ", not Fridays". They may come before or after its time, with or without a comma or brackets. If no day is left, it's flagged `which day?` with no reading. So is any other time whose day comes straight after one of those words, or after "day but".
@@ -148,7 +185,7 @@ A time that names no clock is flagged `whose clock?`, with a reading for each me
 
 "Their time", "his time" and "her time" are flagged `whose clock?` with no reading, as "Mike's time" is if no member has that name. The broker doesn't work out who is meant, even if the message says where they are. Further off, those words flag each time that names no clock, unless they follow for, of, appreciate, take, value or waste.
 
-A time with "in" or "in the" and a capitalized word after it is flagged `whose clock?` with no reading, unless that's a known clock, a month, a weekday, Zoom, Teams, Meet, Slack or Room. Only the first word counts, so "in Google Meet" and "in Conference Room B" are flagged too. The "in" has to follow the time or its day. So "in Dallas at 10am", "10am on Zoom in Dallas", "in dallas", "TLV", "there" and a clock that's named in Hebrew leave the time on the sender's clock, with no flag.
+A time with "in" or "in the" and a capitalized word after it is flagged `whose clock?` with no reading, unless that starts like a known clock, or is a month, a weekday, Zoom, Teams, Meet, Slack or Room. Only the first word counts, so "in Google Meet" and "in Conference Room B" are flagged too. The "in" has to follow the time or its day. So "in Dallas at 10am", "10am on Zoom in Dallas", "in dallas", "TLV", "there" and a clock that's named in Hebrew leave the time on the sender's clock, with no flag.
 
 ### Two clocks
 A time's clock may be followed by another, with only spaces or brackets between, as in "10:00 AM (UTC-05:00) Eastern Time". If they differ then, or at any occurrence, the time is flagged `whose clock?` with a reading for each. If they agree, it isn't. Either way, the note comes after the first. If the second isn't known but ends in "time", as in "10am CST (Beijing time)", the time is flagged with no reading.
@@ -171,7 +208,7 @@ A phrase straight after a length of time and "before" or "after" is flagged `whi
 ### Which week?
 If a message has "the week of", "Week of Jan 25", "week commencing" or "w/c", a bare weekday in it is flagged `which day?`, and the week isn't worked out. The same goes for one that's right beside "in two weeks". Beside a later date that's on that weekday, as in "Jan 19, Tuesday at 10am", it's flagged with both dates. Words further off don't move it. After "I'm away until Jan 20.", "Tuesday at 10am" is still the coming Tuesday, with no flag.
 
-## What's proved, and what's tested
+## The proofs and the tests in detail
 Four gaps apply to all the rules below:
 
 - **Reading English is only tested.** The proofs start from the days, times, clocks, starts, ends and exceptions that were found in a message. They don't say that those are what the sender meant, so a phrase that's misread can get a wrong note with no flag. Nor do they say which date "Monday" is, which hours "afternoon" is, or which zone "ET" or "your time" is.
@@ -186,17 +223,19 @@ Within those, these are proved for every input:
 | The message | Removing the notes from your version gives back the sender's message exactly. | That a note holds no double brackets is checked as each is made. |
 | One instant for all | Each time that was found gets one note, except a clear date that starts, ends or is left out of a recurring time. There are no other notes. Everyone's note is made from the same meaning. For a single time with no flag, yours starts with the date and time on your clock at that instant. | The rest of a note is only tested, and so is what the note of a day or a recurring time says. |
 | No guesses | A single time, a recurring time or a part of a day is flagged if it could mean two instants, or the clocks skip or repeat it. A whole day is flagged if it could be two days. | What a single time could mean is only tested if it has no day, or has an abbreviation such as EST. |
-| Flags | Whatever is found to be "once or repeating", a possible move, counted from another time, after minutes that may not count back, or an unclear start, end or exception is flagged. Any other single time that's clear isn't. A flagged time's note starts with `unclear` for everyone. Each flagged time has an `UNCLEAR` line, and no other time does. A possible move lists the readings of both the range and the new time, or none. So does a time after such minutes, of both ways to take it. | It's only tested that a clear day, part of a day or recurring time isn't flagged. So are the reason that a flag gives, which single readings it lists, and that either of those two lists any. |
+| Flags | Whatever is found to be "once or repeating", a range that may be a rescheduled call, counted from another time, after minutes that may not count back, or an unclear start, end or exception is flagged. Any other single time that's clear isn't. A flagged time's note starts with `unclear` for everyone. Each flagged time has an `UNCLEAR` line, and no other time does. A range that may be a rescheduled call lists the readings of both the range and the new time, or none. So does a time after such minutes, of both ways to take it. | It's only tested that a clear day, part of a day or recurring time isn't flagged. So are the reason that a flag gives, which single readings it lists, and that either of those two lists any. |
 | Who is off | The `OFF` lines for a time name everyone who'd be off work at any moment of any of its readings, and nobody else. For a day or a part of one, they name those who work in none of it. | A time that's flagged with no reading has no `OFF` lines. Which line a name is on is only tested, and so are that line's dates. |
 | Recurring times | A reading has every occurrence of the next 366 days, except those that the clocks skip or repeat or that the sender ruled out. It has no others. If any readings are listed, there's one for each way to take the words that has an occurrence. | |
-| Shifts | Everyone on whose clock the start moves is on a `SHIFT` line. The dates that are worked out for each time of day on your clock cover all the occurrences at that time, and span none at another. | A move of exactly 24 hours isn't a shift, and the dates aren't proved for a clock that goes back to an earlier date. It's only tested that nobody else is on a `SHIFT` line, and that its dates break around one that's left out. |
+| Shifts | Everyone on whose clock the start shifts is on a `SHIFT` line. The dates that are worked out for each time of day on your clock cover all the occurrences at that time, and span none at another. | A change of exactly 24 hours isn't a shift, and the dates aren't proved for a clock that goes back to an earlier date. It's only tested that nobody else is on a `SHIFT` line, and that its dates break around one that's left out. |
 | Starts, ends and days that are left out | A recurring reading has no occurrence on a weekday that was left out, or on a date that a clear start, end or exception rules out. | Which times each is about, and whether it's clear, are only tested. So are the dates after `not` and `checked`, and keeping a single reading or a whole day within them. |
-| Delivery | A message goes out in one step, to those who were in the sender's room when it arrived, and to nobody else. Each is handed their own version, once. Joining or leaving changes no other room's members. Marking you as away or back changes nobody's seat. | It's only tested that a kept seat stays when its connection ends, that someone who leaves is gone, and that a reader who has just moved gets their new clock. A message that's over a limit is refused, and reaches nobody. |
+| Delivery | A message goes out in one step, to those who were in the sender's room when it arrived, and to nobody else. Each is handed their own version, once. Joining or leaving changes no other room's members. Marking you as away or back changes nobody's seat. | It's only tested that a kept seat stays when its connection ends, that someone who leaves is gone, and that a reader who has just changed zone gets their new clock. A message that's over a limit is refused, and reaches nobody. |
 | Holding a message | If a reader's seat is found to be kept, the message is saved for the kept seats before it goes out. Holding it touches no other seat, and keeps the order. A seat holds at most 1,000 messages, and drops none while it has room. | It's only tested that a full seat drops no more than it must. So are the count of its bytes, the 1 MiB and the 60 days. |
 | Catching up | The list of what you've missed has each message that isn't marked as received, in order, or counts it as lost. Marking some as received removes no later one. | It's only tested that just the messages written to you are marked, and that you're sent that list and count. |
 | Passwords | Only `RESUME` takes a kept seat, lists its held messages or changes its zone and hours. It only does so once the check of that seat's password has passed. | Finding the seat and the check itself are only tested. So is it that the right password is let in, that nobody can `JOIN` under your name, that a replaced connection can't act, and that no password is saved or logged. |
-| New zone and hours | They're saved before the room sees them. Replacing them changes nobody else's, nobody's place or password, and no held message's text or time. Nor does it change which clock and hours a held message is known to have been made for. A `RESUME` that's refused changes no room and sends it nothing. It saves nothing, unless it was refused because a save failed. | `RESUME` also marks your saved seat as back, and it's only tested that this keeps your password and messages. So are who gets `MOVED`, which `ERROR` is given, which `SENT` lines warn of an old clock or old hours, and undoing a move whose save failed or was cut short. |
+| New zone and hours | They're saved before the room sees them. Replacing them changes nobody else's, nobody's place or password, and no held message's text or time. Nor does it change which clock and hours a held message is known to have been made for. A `RESUME` that's refused changes no room and sends it nothing. It saves nothing, unless it was refused because a save failed. | `RESUME` also marks your saved seat as back, and it's only tested that this keeps your password and messages. So are who gets `MOVED`, which `ERROR` is given, which `SENT` lines warn of an old clock or old hours, and undoing a change whose save failed or was cut short. |
 | Stray lines | A line is only read as `STAY` or `LEAVE` if it starts with that word in capitals. It's only read as `LEAVE` or `QUIT` if it has no second word. | It's only tested that those commands are accepted, and that a line that's refused changes nothing. |
 | Next at work | The time for `HELD` is the first moment from then on at which that member works. | Who gets a `HELD` line is only tested. |
 
-Everything else is only tested, including repeat words. src/proposals.tests checks that each time in a list gets the notes that it gets alone. src/named_clocks.tests, src/named_days.tests, src/day_lists.tests and src/patterns.tests draw ways to name a clock or a day, and check that each gets the right note or a flag. src/two_clocks.tests, src/day_parts.tests, src/moves.tests and src/changed_times.tests do the same for two clocks, parts of a day, moves and lengths of time. src/limits.tests compares drawn starts, ends and exceptions with a plain model. src/main.tests compares delivery with a plain model, and has members speak, join and leave at once. test/reference.py checks notes, absences, shifts, starts, ends and left-out days in ten zones against Python's time zone code, and test/load.py runs the largest messages through a full room. src/away.tests has scenes of members who are away, src/away_model.tests compares kept seats with a plain model, and src/away_faults.tests tries them with races, crashes and a bad disk. src/away_moved.tests and src/away_moved_faults.tests have scenes and faults for changes of zone and hours. src/old_notes.tests holds messages through drawn moves, and src/stray_lines.tests draws lines that start like commands. test/kept.py keeps the most seats, fills a room's, moves members, and kills the built broker.
+Everything else is only tested. The tests are the .tests files in src/, each named for the module or the subject that it covers. Besides fixed examples, they draw random wordings, compare the broker with plain models, and simulate races, crashes and a bad disk. The scripts in test/ run the built broker. They check its notes against Python's time zone code, put the largest loads through it, and run the example above.
+
+To check all of it, run `stet prove --thorough`, and then `stet test --thorough --scripts`. NOTES.md has the rules that must always hold, and the smaller ones that this page leaves out.
